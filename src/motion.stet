@@ -1,0 +1,75 @@
+// One step of a rigid body's rotation, by the classic fourth-order Runge-Kutta method.
+//
+// What's integrated is the angular momentum H of the body and its wheels together, in body axes:
+//
+//     dH/dt = torque + H × rate, where rate = inverse inertia · (H - the wheels' momentum)
+//
+// So momentum that a wheel loses always goes to the body, however suddenly the wheel stops.
+//
+// One part of the spacecraft is the suspect, and a single number, its level, says what it's doing:
+// a thruster's throttle, a leak's torque or a wheel's momentum. That lets one formula with no
+// branches serve every kind of fault.
+import ./vector { Matrix, Vector }
+
+// What stays the same throughout a replay.
+pub data Body {
+  inverse_inertia: Matrix,
+  torque_per_level: Vector,    // This is zero if the suspect is a wheel.
+  momentum_per_level: Vector,  // This is zero unless the suspect is a wheel.
+}
+
+// A stretch of time with no sudden change in it, and what all but the suspect do during it.
+pub data Stride {
+  seconds: F64,
+  torque: Vector,
+  wheels_at_middle: Vector,
+  wheels_at_end: Vector,
+  fade: F64,  // The share of the suspect's level that's left after half of the stride.
+}
+
+// What differs from one case to the next.
+pub data Motion {
+  momentum: Vector,  // In N m s.
+  rate: Vector,      // In radians a second.
+  level: F64,
+  slope: F64,  // The level's change in a second.
+  doubt: F64,  // An estimate of the error in any axis of `rate`, from all the steps so far.
+}
+
+pub inline fn Body.advance(self, stride: Stride, motion: Motion) -> Motion {
+  half = stride.seconds * 0.5
+  sixth = stride.seconds * (1.0 / 6.0)
+  rise = motion.slope * half
+  level_at_middle = motion.level.mul_add(stride.fade, rise)
+  level = level_at_middle.mul_add(stride.fade, rise)
+
+  torque_at_start = stride.torque.plus_scaled(@torque_per_level, motion.level)
+  torque_at_middle = stride.torque.plus_scaled(@torque_per_level, level_at_middle)
+  torque_at_end = stride.torque.plus_scaled(@torque_per_level, level)
+  wheels_at_middle = stride.wheels_at_middle.plus_scaled(@momentum_per_level, level_at_middle)
+  wheels_at_end = stride.wheels_at_end.plus_scaled(@momentum_per_level, level)
+
+  start = motion.momentum
+  k1 = torque_at_start.plus_cross(start, motion.rate)
+  k2 = @change(start.plus_scaled(k1, half), torque_at_middle, wheels_at_middle)
+  k3 = @change(start.plus_scaled(k2, half), torque_at_middle, wheels_at_middle)
+  k4 = @change(start.plus_scaled(k3, stride.seconds), torque_at_end, wheels_at_end)
+  momentum = start.plus_scaled(k1.plus(k4).plus_scaled(k2.plus(k3), 2.0), sixth)
+  rate = @inverse_inertia.times(momentum.minus(wheels_at_end))
+
+  // Putting k5 in place of k4 gives a third-order method. The two differ by about that one's error,
+  // which is normally far more than this one's.
+  k5 = torque_at_end.plus_cross(momentum, rate)
+  doubt = k5.minus(k4).sum_of_magnitudes().mul_add(sixth * @rate_per_momentum(), motion.doubt)
+
+  Motion { momentum, rate, level, slope: motion.slope, doubt }
+}
+
+inline fn Body.change(self, momentum: Vector, torque: Vector, wheels: Vector) -> Vector {
+  torque.plus_cross(momentum, @inverse_inertia.times(momentum.minus(wheels)))
+}
+
+// No entry of a positive definite matrix is larger than the largest on its diagonal.
+inline fn Body.rate_per_momentum(self) -> F64 {
+  max(@inverse_inertia.x.x, max(@inverse_inertia.y.y, @inverse_inertia.z.z))
+}

@@ -1,0 +1,97 @@
+// Vectors and matrices in the spacecraft's own axes. What the integrator calls is `inline`, so that
+// it can be vectorized across lanes.
+
+pub table Axis {
+  x
+  y
+  z
+}
+
+pub data Vector { x: F64, y: F64, z: F64 }
+
+// The fields are the rows.
+pub data Matrix { x: Vector, y: Vector, z: Vector }
+
+pub const zero = Vector { x: 0.0, y: 0.0, z: 0.0 }
+
+pub fn Vector.new(x: F64, y: F64, z: F64) -> Vector { Vector { x, y, z } }
+
+pub inline fn Vector.along(self, axis: Axis) -> F64 {
+  match axis {
+    :x => @x
+    :y => @y
+    :z => @z
+  }
+}
+
+pub inline fn Vector.plus(self, other: Vector) -> Vector {
+  Vector { x: @x + other.x, y: @y + other.y, z: @z + other.z }
+}
+
+pub inline fn Vector.minus(self, other: Vector) -> Vector {
+  Vector { x: @x - other.x, y: @y - other.y, z: @z - other.z }
+}
+
+pub inline fn Vector.scaled(self, factor: F64) -> Vector {
+  Vector { x: @x * factor, y: @y * factor, z: @z * factor }
+}
+
+pub inline fn Vector.plus_scaled(self, other: Vector, factor: F64) -> Vector {
+  Vector {
+    x: other.x.mul_add(factor, @x),
+    y: other.y.mul_add(factor, @y),
+    z: other.z.mul_add(factor, @z),
+  }
+}
+
+// Adds the cross product of `a` and `b`.
+pub inline fn Vector.plus_cross(self, a: Vector, b: Vector) -> Vector {
+  Vector {
+    x: a.y.mul_add(b.z, (-a.z).mul_add(b.y, @x)),
+    y: a.z.mul_add(b.x, (-a.x).mul_add(b.z, @y)),
+    z: a.x.mul_add(b.y, (-a.y).mul_add(b.x, @z)),
+  }
+}
+
+pub inline fn Vector.dot(self, other: Vector) -> F64 {
+  @x.mul_add(other.x, @y.mul_add(other.y, @z * other.z))
+}
+
+pub inline fn Vector.sum_of_magnitudes(self) -> F64 { @x.abs() + @y.abs() + @z.abs() }
+
+pub fn Vector.length(self) -> F64 { @x.hypot(@y).hypot(@z) }
+
+pub fn Matrix.diagonal(x: F64, y: F64, z: F64) -> Matrix {
+  Matrix { x: Vector(x, 0.0, 0.0), y: Vector(0.0, y, 0.0), z: Vector(0.0, 0.0, z) }
+}
+
+pub inline fn Matrix.times(self, vector: Vector) -> Vector {
+  Vector { x: @x.dot(vector), y: @y.dot(vector), z: @z.dot(vector) }
+}
+
+// Returns none unless the matrix is symmetric and positive definite, as an inertia is.
+pub fn Matrix.inverse(self) -> Matrix? {
+  if @x.y != @y.x or @x.z != @z.x or @y.z != @z.y { return none }
+
+  (x, y, z) = (zero.plus_cross(@y, @z), zero.plus_cross(@z, @x), zero.plus_cross(@x, @y))
+  determinant = @x.dot(x)
+  if not (@x.x > 0.0 and z.z > 0.0 and determinant > 0.0) { return none }
+
+  factor = 1.0 / determinant
+  if not (determinant.is_finite() and factor.is_finite()) { return none }
+  Matrix { x: x.scaled(factor), y: y.scaled(factor), z: z.scaled(factor) }
+}
+
+test "the inverse undoes the matrix" {
+  matrix = Matrix { x: Vector(9.0, 1.0, -2.0), y: Vector(1.0, 7.0, 0.5), z: Vector(-2.0, 0.5, 5.0) }
+  inverse = matrix.inverse() else panic("the matrix is positive definite")
+  vector = Vector(0.3, -1.1, 2.0)
+  expect inverse.times(matrix.times(vector)).minus(vector).length() < 1e-14
+}
+
+test "a matrix that can't be an inertia has no inverse" {
+  expect Matrix.diagonal(1.0, 1.0, 0.0).inverse() is none
+  expect Matrix.diagonal(1.0, -1.0, -1.0).inverse() is none
+  expect Matrix.diagonal(-1.0, -1.0, 1.0).inverse() is none
+  expect Matrix { ..Matrix.diagonal(1.0, 1.0, 1.0), x: Vector(1.0, 0.1, 0.0) }.inverse() is none
+}
