@@ -1,0 +1,101 @@
+// The measured spin rates, and what it takes for one of them to contradict a prediction.
+import csv
+import math { pi }
+import ./motion { Motion }
+import ./seconds { Seconds, Time }
+import ./vector { Axis, Vector }
+
+pub const degrees_per_radian = 180.0 / pi
+
+// One row of the record. Rates are in degrees a second, and none is a gap.
+pub data Sample { line: Size, time: Time, x: F64?, y: F64?, z: F64? }
+
+pub data Record {
+  samples: List<Sample>,  // These are in order of time, and each has at least one reading.
+  tolerance: Vector,      // How far noise can put a reading from the truth, in degrees a second.
+}
+
+pub data BadRecord { line: Size, problem: Text }
+
+pub fn Sample.reading(self, axis: Axis) -> F64? {
+  match axis {
+    :x => @x
+    :y => @y
+    :z => @z
+  }
+}
+
+pub fn Sample.reading_count(self) -> Int { Axis.all.count(axis => @reading(axis) is not none) }
+
+// The integrator's error widens the limit, so that it can't rule a case out. A prediction or a
+// doubt that isn't a number contradicts nothing, since the comparison is then false.
+pub inline fn is_too_far(measured: F64, rate: F64, doubt: F64, tolerance: F64) -> Bool {
+  (rate * degrees_per_radian - measured).abs() > doubt * degrees_per_radian + tolerance
+}
+
+// Returns the first axis on which the sample contradicts the motion.
+pub fn Sample.contradiction(self, motion: Motion, tolerance: Vector) -> Axis? {
+  for axis in Axis.all {
+    measured = @reading(axis) else continue
+    if is_too_far(measured, motion.rate.along(axis), motion.doubt, tolerance.along(axis)) {
+      return axis
+    }
+  }
+
+  none
+}
+
+// Reads CSV with the columns time, x, y and z. Rows with no reading are left out, and the rest are
+// sorted by time, with those at the same time staying in the file's order.
+pub fn read_samples(text: Str, start: Time) -> List<Sample> {
+  var samples = List<Sample>()
+  {
+    var reader = csv.named_reader(text, ',')
+    reader.rename_columns(name => name.trim().lower_ascii())
+    for name in ["time", "x", "y", "z"] {
+      if not reader.names.has(name) {
+        fail BadRecord { line: 1, problem: "no column is named {name}" }
+      }
+    }
+
+    while reader.next() {
+      sample = read_sample(reader) else continue
+      if sample.time < start {
+        problem = "the sample is from before the start, at {seconds.show(start)} s"
+        fail BadRecord { line: sample.line, problem }
+      }
+
+      samples.push(sample)
+    }
+  } catch csv.ParseError(e) {
+    fail BadRecord { line: e.line, problem: "{e.kind.message()}" }
+  }
+
+  samples.sort_by_int(sample => sample.time.units)
+  samples
+}
+
+fn read_sample(row: csv.Reader) -> Sample? {
+  (x, y, z) = (read_rate(row, :x), read_rate(row, :y), read_rate(row, :z))
+  if x is none and y is none and z is none { return none }
+
+  time = read_time(cell(row, "time"))
+    else fail BadRecord { line: row.line, problem: "the time must be seconds, from -1e12 to 1e12" }
+  Sample { line: row.line, time, x, y, z }
+}
+
+// This rounds, since programs often write a time such as 0.30000000000000004.
+fn read_time(text: Str) -> Time? {
+  Time.of(try (Seconds.read(text) else Seconds.from_float(try text.to_float(), :half_even)))
+}
+
+fn read_rate(row: csv.Reader, axis: Axis) -> F64? {
+  text = cell(row, axis.name)
+  if text.is_empty() or text.equals_no_case_ascii("nan") { return none }
+  if text.to_float() is some(rate) and rate.is_finite() { return rate }
+  fail BadRecord { line: row.line, problem: "{axis.name} must be a number, or blank for a gap" }
+}
+
+fn cell(row: csv.Reader, column: Str) -> Str {
+  (row.get(column) else panic("the header was checked for this column")).trim()
+}
