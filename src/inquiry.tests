@@ -1,0 +1,46 @@
+import ./fixtures { edited, inquiry_text }
+
+fn refusal(before: Str, after: Str) -> Text {
+  _ = read(edited(before, after)) catch e { return "{e}" }
+  "accepted"
+}
+
+test "what's left out has a default" {
+  inquiry = read(inquiry_text)
+  expect inquiry.start == 0 and inquiry.step == 0.1
+  expect inquiry.tolerance() == Vector(0.05, 0.05, 0.1)
+  expect inquiry.thrusters[0].commands[0].throttle == 1.0
+}
+
+test "a range includes its end only if a step lands on it" {
+  theories = read(inquiry_text).theories
+  expect theories[1].size.values() == [-0.3, 0, 0.3, 0.6]
+  expect theories[1].onset.values() == [5, 5.75, 6.5]
+  expect theories[2].size.values() == [0.5] and theories[2].onset.values() == [6]
+}
+
+test "an impossible inertia is refused" {
+  expected = `"inertia": can't be a real body's inertia`
+  expect refusal("[3, 100", "[4, 100") == expected
+  expect refusal("80]", "-80]") == expected
+  expect refusal("120", "1200") == expected
+}
+
+test "commands to one part may touch but not overlap" {
+  expect refusal(`"to": 5}`, `"to": 12}`) == "accepted"
+  expect refusal(`"to": 5}`, `"to": 12.1}`) == `"thrusters[1]": has commands that overlap`
+  expect refusal(`"to": 5}`, `"to": 4}`) == `"thrusters[1].commands[1]": must end after it begins`
+}
+
+test "other mistakes are refused with their place" {
+  expect refusal("0.02]", "0]") == `"noise[2]": must be above 0`
+  expect refusal("[2, 0, 0]", "[0, 0, 0]") == `"wheels[0].axis": must have a direction`
+  expect refusal(`, "step": 0.25`, "") == `"theories[0].size": needs a step above 0`
+  expect refusal("0.25", "0") == `"theories[0].size": needs a step above 0`
+  expect refusal(`"to": 8`, `"to": 3`) == `"theories[0].onset": must not end before it begins`
+  expect refusal(`"name": "leak"`, `"name": "stuck"`).contains("two theories have the same name")
+  expect refusal(`"name": "leak"`, `"name": "a\nb"`).starts_with(`"theories[1].name": must be one`)
+  expect refusal(`"throttle": 0.5`, `"throttle": 2`).ends_with(`throttle": must be from 0 to 1`)
+  expect refusal(`"decay"`, `"decoy"`).contains("decoy")
+  expect refusal("-2}", "1e999}").starts_with(`"wheels[1].momentum"`)
+}
