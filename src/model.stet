@@ -1,0 +1,178 @@
+// The spacecraft under one theory: how its fault acts, and how a case moves from step to step.
+import ./inquiry { Amount, Fault, Inquiry, to_matrix, to_unit_vector, to_vector }
+import ./motion { Body, Motion, Stride }
+import ./record { degrees_per_radian }
+import ./schedule { Span }
+import ./seconds { Interval, Seconds, Time, end_of_time }
+import ./vector { zero }
+
+// A leak that fades faster than this would be integrated badly, in a way that the doubt can't see.
+const min_steps_per_decay = 10
+
+// By then, a leak's torque is lost in rounding. Left to fade further, it would become a subnormal
+// number, on which processors are very slow.
+const decays_until_empty = 50.0
+
+pub type Model {
+  pub readonly body: Body,
+  pub readonly initial: Motion,
+  fault: Fault?,
+  decay: Interval?,
+  start: Time,
+  step: Interval,
+  spans: List<Span>,
+}
+
+// One size and onset of a fault. The suspect follows its commands until `onset`. Then it takes this
+// level and slope, and from `ends` on it's at rest.
+pub data Case { onset: Seconds, level: F64, slope: F64, ends: Seconds }
+
+pub const healthy = Case { onset: end_of_time, level: 0.0, slope: 0.0, ends: end_of_time }
+
+// Steps end at multiples of the inquiry's step and at commands. They never depend on the record, so
+// a gap in it can't change a prediction.
+pub data Step { from: Seconds, to: Seconds, span: Size }
+
+pub data BadTheory { problem: Text }
+
+// With no fault, the only case is `healthy`.
+pub fn Model.new(inquiry: Inquiry, fault: Fault?) -> Model {
+  inertia = to_matrix(inquiry.inertia)
+  var body = Body {
+    inverse_inertia: inertia.inverse() else panic("an Inertia has an inverse"),
+    torque_per_level: zero,
+    momentum_per_level: zero,
+  }
+
+  var decay: Interval? = none
+  match fault {
+    none => {}
+    some(:stuck_thruster(name)) => {
+      thruster = inquiry.thrusters.first_where(each => each.name == name)
+        else fail BadTheory { problem: "no thruster is named {name}" }
+      body.torque_per_level = to_vector(thruster.torque)
+    }
+    some(:leak(leak)) => {
+      if leak.decay is some(time) and time.units / min_steps_per_decay < inquiry.step.units {
+        fail BadTheory {
+          problem: "the decay must last {min_steps_per_decay} steps: shorten the step",
+        }
+      }
+
+      body.torque_per_level = to_unit_vector(leak.axis)
+      decay = leak.decay
+    }
+    some(:seized_wheel(name)) => {
+      wheel = inquiry.wheels.first_where(each => each.name == name)
+        else fail BadTheory { problem: "no wheel is named {name}" }
+      body.momentum_per_level = to_unit_vector(wheel.axis)
+    }
+  }
+
+  spans = schedule.spans(inquiry, fault)
+  rate = to_vector(inquiry.initial_rate).scaled(1.0 / degrees_per_radian)
+  wheels = spans[0].wheels.plus_scaled(body.momentum_per_level, spans[0].level)
+  momentum = inertia.times(rate).plus(wheels)
+  initial = Motion { momentum, rate, level: spans[0].level, slope: spans[0].slope, doubt: 0.0 }
+  Model { body, initial, fault, decay, start: inquiry.start, step: inquiry.step, spans }
+}
+
+// Fails if a case with this size and onset would make no sense.
+pub fn Model.check(self, size: Amount, onset: Time) {
+  if onset < @start {
+    fail BadTheory { problem: "an onset is before the start, at {seconds.show(@start)} s" }
+  }
+
+  if @fault is some(:stuck_thruster(_)) and not (0 <= size <= 1) {
+    fail BadTheory { problem: "a stuck thruster's size is its throttle, from 0 to 1" }
+  }
+
+  if @fault is some(:seized_wheel(_)) and size < 0 {
+    fail BadTheory { problem: "a seized wheel's size is its friction, which can't be negative" }
+  }
+}
+
+pub fn Model.case(self, size: Amount, onset: Time) -> Case {
+  require onset >= @start
+
+  level = F64(size.units) / 1e9
+  if @fault is some(:seized_wheel(_)) {
+    span = @spans[@spans.partition_point(span => span.to <= onset)]
+    return seizure(onset, span.level_at(onset), level)
+  }
+
+  decay = @decay else return Case { onset, level, slope: 0.0, ends: end_of_time }
+  ends = later(onset, decays_until_empty * seconds.between(0, decay)) else end_of_time
+  Case { onset, level, slope: 0.0, ends }
+}
+
+// Friction slows the wheel evenly until it stops.
+fn seizure(onset: Time, momentum: F64, friction: F64) -> Case {
+  ends = later(onset, momentum.abs() / friction) else return Case {
+    onset,
+    level: momentum,
+    slope: -friction.copysign(momentum),
+    ends: end_of_time,
+  }
+
+  // The stop was rounded to a microsecond, and this slope reaches zero just then.
+  Case { onset, level: momentum, slope: -momentum / seconds.between(onset, ends), ends }
+}
+
+// Returns a time that's at least a microsecond after `time`, or none if it's too far off to matter.
+fn later(time: Time, wait: F64) -> Seconds? {
+  microseconds = try (wait * 1e6).round().to_int(0, end_of_time.units)
+  time + Seconds.units(max(microseconds, 1))
+}
+
+pub fn Model.first_step(self) -> Step { @step_from(@start, 0) }
+
+pub fn Model.step_after(self, step: Step) -> Step {
+  @step_from(step.to, if step.to == @spans[step.span].to { step.span + 1 } else { step.span })
+}
+
+fn Model.step_from(self, from: Seconds, span: Size) -> Step {
+  next_multiple = from + Seconds.units(@step.units - (from - @start).units % @step.units)
+  Step { from, to: min(next_multiple, @spans[span].to), span }
+}
+
+// `from` and `to` have to be within the step.
+pub fn Model.stride(self, step: Step, from: Seconds, to: Seconds) -> Stride {
+  span = @spans[step.span]
+  length = seconds.between(from, to)
+  elapsed = seconds.between(span.from, from)
+  Stride {
+    seconds: length,
+    torque: span.torque,
+    wheels_at_middle: span.wheels_at(elapsed + 0.5 * length),
+    wheels_at_end: span.wheels_at(elapsed + length),
+    fade: if @decay is some(decay) {
+      (-0.5 * length / seconds.between(0, decay)).exp()
+    } else {
+      1.0
+    },
+  }
+}
+
+// Takes a case's motion from the beginning of a step to a time within it, or to its end. The step
+// is split where the fault begins or ends, so those needn't fall on the grid.
+pub fn Model.carry(self, case: Case, step: Step, start: Motion, to: Seconds) -> Motion {
+  var motion = start, now = step.from
+  while now < to {
+    span = @spans[step.span]
+    if now < case.onset {
+      motion = Motion { ..motion, level: span.level_at(now), slope: span.slope }
+    } else if now == case.onset {
+      motion = Motion { ..motion, level: case.level, slope: case.slope }
+    } else if now == case.ends {
+      motion = Motion { ..motion, level: 0.0, slope: 0.0 }
+    }
+
+    change = if now < case.onset { case.onset } else if now < case.ends { case.ends } else { to }
+    until = min(change, to)
+    motion = @body.advance(@stride(step, now, until), motion)
+    now = until
+  }
+
+  motion
+}
