@@ -1,0 +1,179 @@
+// Gives every case of a theory the verdict that a plain replay would, with far less work:
+// - Until its onset, a case is the healthy spacecraft, so that part is flown just once.
+// - After it, cases run side by side in SIMD lanes, and each gives up its lane when it's ruled out.
+// - Batches of cases run on all cores.
+import ./inquiry { Amount }
+import ./lanes { Lanes }
+import ./model { Case, Model, Step, healthy }
+import ./motion { Motion }
+import ./record { Record }
+import ./replay { Flight, Verdict }
+import ./seconds { Seconds, Time, end_of_time }
+
+// A batch this large fits in the first-level cache, and still fills its lanes when most have left.
+const cases_per_batch = 256
+
+// The cases are numbered by onset, and then by size.
+pub data Grid { sizes: List<Amount>, onsets: List<Time> }
+  where not sizes.is_empty(), onsets.is_sorted()
+
+pub fn Grid.case_count(self) -> Size { @sizes.size * @onsets.size }
+
+pub fn Grid.size_of(self, number: Size) -> Amount { @sizes[number % @sizes.size] }
+
+pub fn Grid.onset_of(self, number: Size) -> Time { @onsets[number / @sizes.size] }
+
+pub fn Grid.case(self, model: Model, number: Size) -> Case {
+  model.case(@size_of(number), @onset_of(number))
+}
+
+pub fn plain_sweep(model: Model, grid: Grid, record: Record) -> List<Verdict> {
+  List.filled_by(
+    grid.case_count(),
+    number => replay.replay(model, grid.case(model, number), record),
+  )
+}
+
+pub fn sweep(
+  model: Model,
+  grid: Grid,
+  record: Record,
+  batch_size: Size = cases_per_batch,
+) -> List<Verdict> {
+  // A fault that begins after the healthy spacecraft's verdict is in can't change that verdict.
+  if_healthy = replay.replay(model, healthy, record)
+  var verdicts = List.filled(grid.case_count(), if_healthy)
+  last = record.samples.last() else return verdicts
+  decided_at = if if_healthy is :ruled_out(cited) {
+    record.samples[cited.sample].time
+  } else {
+    last.time
+  }
+
+  var flight = Flight(model), departures = List<Flight>()
+  for onset in grid.onsets {
+    if onset >= decided_at { break }
+    flight.fly_to(model, healthy, onset)
+    departures.push(flight)
+  }
+
+  plan = Plan { model, grid, record, departures }
+  verdicts[..departures.size * grid.sizes.size].parallel_chunks(batch_size, (first, edit part) => {
+    run_batch(plan, first, edit part)
+  })
+
+  verdicts
+}
+
+// `departures` has the healthy flight at each onset's step. No sample before one contradicts it.
+data Plan { model: read Model, grid: read Grid, record: read Record, departures: [Flight] }
+
+// `slot` is where the case's verdict goes.
+data Member { slot: Size, case: Case }
+
+// The cases of a batch that are still running, all at the beginning of the same step.
+type Batch {
+  step: Step,
+  first: Size,  // The number of the batch's first case.
+  size: Size,
+  joined: Size = 0,  // The rest are waiting for their onsets.
+  lanes: Lanes = Lanes(),
+  members: List<Member> = [],       // These are in the same order as `lanes`.
+  next_end: Seconds = end_of_time,  // No member's fault ends before this, from this step on.
+  // A case whose fault begins or ends in this step needs the step split, and takes it by itself.
+  singles: List<(Member, Motion)> = [],
+  side_trip: Lanes = Lanes(),  // These two are scratch space.
+  leaving: List<Size> = [],
+}
+
+fn run_batch(plan: Plan, first: Size, edit verdicts: [Verdict]) {
+  var batch = Batch { step: plan.departure(first).step, first, size: verdicts.size }
+  batch.begin_step(plan)
+
+  samples = plan.record.samples
+  for index in samples.partition_point(sample => sample.time < batch.step.from)..samples.size {
+    while batch.step.to <= samples[index].time {
+      batch.finish_step(plan.model)
+      batch.begin_step(plan)
+    }
+
+    batch.judge_singles(plan, index, edit verdicts)
+    batch.judge_lanes(plan, index, edit verdicts)
+    if batch.joined == batch.size and batch.members.is_empty() and batch.singles.is_empty() {
+      return
+    }
+  }
+
+  panic("the last sample gives every case a verdict")
+}
+
+fn Plan.departure(self, number: Size) -> Flight { @departures[number / @grid.sizes.size] }
+
+fn Batch.begin_step(edit self, plan: Plan) {
+  while @joined < @size and plan.grid.onset_of(@first + @joined) < @step.to {
+    member = Member { slot: @joined, case: plan.grid.case(plan.model, @first + @joined) }
+    @singles.push((member, plan.departure(@first + @joined).motion))
+    @joined += 1
+  }
+
+  if @next_end >= @step.to { return }
+
+  @next_end = end_of_time
+  for lane in reverse 0..@members.size {
+    ends = @members[lane].case.ends
+    if ends >= @step.to {
+      @next_end = min(@next_end, ends)
+    } else if ends >= @step.from {
+      @singles.push((@members.swap_remove(lane), @lanes.get(lane)))
+      @lanes.swap_remove(lane)
+    }
+  }
+}
+
+fn Batch.finish_step(edit self, model: Model) {
+  @lanes.advance(model.body, model.stride(@step, @step.from, @step.to))
+  for (member, motion) in @singles {
+    @lanes.push(model.carry(member.case, @step, motion, @step.to))
+    @members.push(member)
+    if member.case.ends >= @step.to { @next_end = min(@next_end, member.case.ends) }
+  }
+
+  @singles.clear()
+  @step = model.step_after(@step)
+}
+
+fn Batch.judge_singles(edit self, plan: Plan, index: Size, edit verdicts: [Verdict]) {
+  for at in reverse 0..@singles.size {
+    (member, motion) = @singles[at]
+    prediction = plan.model.carry(member.case, @step, motion, plan.record.samples[index].time)
+    verdicts[member.slot] = replay.judge(plan.record, index, prediction) else continue
+    _ = @singles.swap_remove(at)
+  }
+}
+
+fn Batch.judge_lanes(edit self, plan: Plan, index: Size, edit verdicts: [Verdict]) {
+  sample = plan.record.samples[index]
+  is_between_steps = sample.time > @step.from
+  if is_between_steps {
+    @side_trip.copy_from(@lanes)
+    @side_trip.advance(plan.model.body, plan.model.stride(@step, @step.from, sample.time))
+  }
+
+  predictions = if is_between_steps { @side_trip } else { @lanes }
+  @leaving.clear()
+  if index + 1 == plan.record.samples.size {
+    for lane in 0..predictions.size { @leaving.push(lane) }
+  } else {
+    predictions.find_contradicted(sample, plan.record.tolerance, edit @leaving)
+  }
+
+  for lane in @leaving {
+    verdicts[@members[lane].slot] = replay.judge(plan.record, index, predictions.get(lane))
+      else panic("a lane leaves only if it's contradicted, or at the last sample")
+  }
+
+  for lane in reverse @leaving {
+    @lanes.swap_remove(lane)
+    _ = @members.swap_remove(lane)
+  }
+}
