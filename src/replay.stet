@@ -16,6 +16,10 @@ pub type Verdict =
 // `sample` is a position in the record's samples, and `predicted` is in degrees a second.
 pub data Citation { sample: Size, axis: Axis, predicted: F64 }
 
+pub fn Citation.measured(self, record: Record) -> F64 {
+  record.samples[@sample].reading(@axis) else panic("a gap is never cited")
+}
+
 // A case's motion at the beginning of a step.
 pub data Flight { step: Step, motion: Motion }
 

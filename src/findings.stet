@@ -1,0 +1,68 @@
+// Tries each of the board's theories against the record.
+import parallel
+import ./inquiry { Fault, Inquiry, Theory }
+import ./model { BadTheory, Model }
+import ./record { Record }
+import ./replay { Verdict }
+import ./sweep { Grid }
+
+// A theory that makes sense for this spacecraft, with all of its cases.
+pub data Candidate { name: Text, fault: Fault?, model: Model, grid: Grid }
+
+// There's a verdict for each case of the grid, in its order.
+pub data Finding { candidate: Candidate, verdicts: List<Verdict> }
+
+pub data RefusedTheory { name: Text, problem: Text }
+
+// The first candidate is always that nothing failed, with a single case.
+pub fn candidates(inquiry: Inquiry) -> List<Candidate> {
+  var all: List<Candidate> = [
+    Candidate {
+      name: "no fault",
+      fault: none,
+      model: Model(inquiry, none) catch _ { panic("only a fault can be refused") },
+      grid: Grid { sizes: [0], onsets: [inquiry.start] },
+    },
+  ]
+
+  for theory in inquiry.theories {
+    if theory.name == all[0].name {
+      fail RefusedTheory {
+        name: theory.name,
+        problem: "that name is taken, since it's always tried",
+      }
+    }
+
+    all.push(candidate(inquiry, theory) catch e {
+      fail RefusedTheory { name: theory.name, problem: e.problem }
+    })
+  }
+
+  all
+}
+
+fn candidate(inquiry: Inquiry, theory: Theory) -> Candidate {
+  model = Model(inquiry, theory.fault)
+  model.check(theory.size.from, theory.onset.from)
+  model.check(theory.size.to, theory.onset.to)
+
+  // This only keeps the size of the list of verdicts from overflowing. Memory runs out far sooner.
+  if i128(theory.size.count()) * theory.onset.count() > 1 << 48 {
+    fail BadTheory { problem: "it has too many cases to hold in memory" }
+  }
+
+  grid = Grid { sizes: theory.size.values(), onsets: theory.onset.values() }
+  Candidate { name: theory.name, fault: theory.fault, model, grid }
+}
+
+pub fn investigate(candidates: [Candidate], record: Record, is_plain: Bool) -> List<Finding> {
+  parallel.map(candidates, candidate => {
+    verdicts = if is_plain {
+      sweep.plain_sweep(candidate.model, candidate.grid, record)
+    } else {
+      sweep.sweep(candidate.model, candidate.grid, record)
+    }
+
+    Finding { candidate, verdicts }
+  })
+}
