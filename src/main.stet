@@ -7,14 +7,17 @@ import ./case_list
 import ./findings { Candidate }
 import ./inquiry
 import ./record { Record }
+import ./report
 
 // Replays possible faults against a spacecraft's recorded spin rates, and shows which survive.
 type Command =
   | fit(inquiry: cli.File, record: cli.File, Fit)  // try every case of every theory
 
 data Fit {
+  brief: Bool,  // leave out the list of cases that were ruled out
+  csv: Bool,    // print a row for each case, in place of the report
   plain: Bool,  // replay each case by itself, which is slow but gives the same verdicts
-}
+} where not (brief and csv), "--brief and --csv can't be used together"
 
 Command is cli.Cli
 Fit is cli.Cli
@@ -45,7 +48,13 @@ fn load(inquiry_file: cli.File, record_file: cli.File) -> (List<Candidate>, Reco
 fn fit(inquiry_file: cli.File, record_file: cli.File, options: Fit) {
   (candidates, record) = load(inquiry_file, record_file)
   found = findings.investigate(candidates, record, options.plain)
-  io.with_stdout(add => case_list.write(found, record, add))
+  io.with_stdout(add => {
+    if options.csv {
+      case_list.write(found, record, add)
+    } else {
+      add(report.text(found, record, options.brief))
+    }
+  })
 }
 
 fn run(command: Command) {

@@ -41,7 +41,7 @@ fn rounded(case_list: Str) -> List<Text> {
 
 test "each case gets a verdict, and the same one from a plain replay" with scenarios {
   with_tool(() => {
-    result = run_command("fit ball.json rates.csv")
+    result = run_command("fit ball.json rates.csv --csv")
     expect rounded(result.stdout) == [
       "theory,size,onset,verdict,line,time,axis,measured,predicted",
       "no fault,,,ruled out,6,4,x,2.04,0",
@@ -55,7 +55,88 @@ test "each case gets a verdict, and the same one from a plain replay" with scena
       "X seized,1,2,ruled out,7,5,x,2.98,2",
       "X seized,2,2,ruled out,7,5,x,2.98,2",
     ]
-    expect run_command("fit ball.json rates.csv --plain") == CommandResult { stdout: result.stdout }
+    expect run_command("fit ball.json rates.csv --csv --plain")
+      == CommandResult { stdout: result.stdout }
+  })
+}
+
+const ball_report = """
+  2 explanations survive, and this record can't tell them apart:
+    A stuck
+    leak
+
+  theory    cases  surviving  undecided  ruled out
+  no fault      1          0          0          1
+  A stuck       6          1          0          5
+  leak          1          1          0          0
+  X seized      2          0          0          2
+
+  The record has 13 readings, from 0 s to 5 s.
+  A reading rules a case out if it misses by more than 0.1, 0.1 or 0.1 deg/s on x, y or z.
+
+  SURVIVING
+
+  A stuck
+    onset (s)  throttle  cases
+    2          0.5       1
+
+  leak
+    onset (s)  torque (N m)  cases
+    2          1             1
+
+  RULED OUT
+
+  no fault
+    line  time (s)  axis  measured  predicted
+    6     4         x     2.0400    0.0000
+
+  A stuck
+    line  time (s)  axis  measured  predicted  onset (s)  throttle  cases
+    6     4         x     2.0400    4.0000     2          1         1
+    6     4         x     2.0400    1.0000     3          0.5       1
+    6     4         x     2.0400    0.0000     4          0.5 to 1  2
+    7     5         x     2.9800    4.0000     3          1         1
+
+  X seized
+    line  time (s)  axis  measured  predicted  onset (s)  friction (N m)  cases
+    7     5         x     2.9800    2.0000     2          1 to 2          2
+
+  """
+
+test "the report lists all that survives, and what ruled out the rest" with scenarios {
+  with_tool(() => {
+    expect run_command("fit ball.json rates.csv") == CommandResult { stdout: ball_report }
+    expect run_command("fit ball.json rates.csv --brief").stdout
+      == ball_report.cut_text("\nRULED").0
+  })
+}
+
+fn report_on(readings: Str) -> Text {
+  write_file("other.csv", "time,x,y,z\n{readings}")
+  run_command("fit ball.json other.csv").stdout
+}
+
+test "the report says when all, one or none of the explanations survive" with scenarios {
+  with_tool(() => {
+    only_gaps = report_on("1,,,\n9,,,\n")
+    expect only_gaps.starts_with("4 explanations survive") and not only_gaps.contains("RULED OUT")
+    expect only_gaps.contains("The record has no readings") and only_gaps.contains("\n\nno fault\n")
+    expect only_gaps.contains("  2 to 4     0.5 to 1  6\n")
+    expect report_on("9,0,0,0\n").starts_with("One explanation survives:\n  no fault\n\n")
+    expect report_on("9,0,5,0\n").starts_with("None of the cases")
+  })
+}
+
+test "cases that the step can't decide are listed as such" with scenarios {
+  with_tool(() => {
+    write_file(
+      "fast.json",
+      ball.replace("[0, 0, 0]", "[0, 3000, 0]").replace("um\": 2", "um\": 900"),
+    )
+    write_file("late.csv", "time,x,y,z\n60,0,3000,0\n")
+    report = run_command("fit fast.json late.csv").stdout
+    expect report.contains("The step was too long to decide 10 cases.")
+    expect report.contains("\nUNDECIDED\n") and not report.contains("RULED OUT")
   })
 }
 

@@ -27,7 +27,7 @@ cat > ball.json <<'END'
 }
 END
 printf 'time,x,y,z\n1,0,,0\n2,0,3,0\n' > rates.csv
-expect_exit 0 "$PROGRAM" fit ball.json rates.csv
+expect_exit 0 "$PROGRAM" fit ball.json rates.csv --csv
 expect_text out 'no fault,,,ruled out,3,2,y,3,0'
 
 expect_exit 2 "$PROGRAM" fit ball.json missing
