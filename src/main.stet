@@ -3,15 +3,19 @@ import cli
 import io
 import json
 import system
+import ./audit
 import ./case_list
 import ./findings { Candidate }
-import ./inquiry
+import ./inquiry { Amount }
+import ./model { Case }
 import ./record { Record }
 import ./report
+import ./seconds { Time }
 
 // Replays possible faults against a spacecraft's recorded spin rates, and shows which survive.
 type Command =
-  | fit(inquiry: cli.File, record: cli.File, Fit)  // try every case of every theory
+  | fit(inquiry: cli.File, record: cli.File, Fit)        // try every case of every theory
+  | replay(inquiry: cli.File, record: cli.File, Replay)  // show one case, sample by sample
 
 data Fit {
   brief: Bool,  // leave out the list of cases that were ruled out
@@ -19,8 +23,18 @@ data Fit {
   plain: Bool,  // replay each case by itself, which is slow but gives the same verdicts
 } where not (brief and csv), "--brief and --csv can't be used together"
 
+data Replay {
+  theory: Text,   // the theory's name, or "no fault"
+  size: Amount?,  // the fault's size, which needn't be in the theory's range
+  onset: Time?,   // when it begins, in seconds
+}
+
 Command is cli.Cli
 Fit is cli.Cli
+
+Replay is cli.Cli {
+  theory as "--theory NAME", size as "--size SIZE", onset as "--onset TIME"
+}
 
 // Each case holds the message for the user.
 type Failure = bad_input(Text) | write_failed(Text)
@@ -57,9 +71,30 @@ fn fit(inquiry_file: cli.File, record_file: cli.File, options: Fit) {
   })
 }
 
+fn replay(inquiry_file: cli.File, record_file: cli.File, options: Replay) {
+  (candidates, record) = load(inquiry_file, record_file)
+  candidate = candidates.first_where(each => each.name == options.theory)
+    else fail Failure.bad_input("{inquiry_file.text()}: no theory is named {options.theory}")
+  case = chosen_case(candidate, options)
+  io.with_stdout(add => add(audit.text(candidate.model, case, record)))
+}
+
+fn chosen_case(candidate: Candidate, options: Replay) -> Case {
+  if candidate.fault is none {
+    if options.size is none and options.onset is none { return model.healthy }
+    fail Failure.bad_input("with no fault, there's no --size or --onset")
+  }
+
+  (some(size), some(onset)) = (options.size, options.onset)
+    else fail Failure.bad_input("a fault needs a --size and an --onset")
+  candidate.model.check(size, onset) catch e { fail Failure.bad_input(e.problem) }
+  candidate.model.case(size, onset)
+}
+
 fn run(command: Command) {
   match command {
     :fit(inquiry_file, record_file, options) => fit(inquiry_file, record_file, options)
+    :replay(inquiry_file, record_file, options) => replay(inquiry_file, record_file, options)
   } catch io.Error(e) {
     fail Failure.write_failed("the output is incomplete: {e.text()}")
   }

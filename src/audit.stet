@@ -1,0 +1,46 @@
+// Shows a plain replay of one case, sample by sample, so that anyone can check a verdict.
+import unicode
+import ./figures
+import ./model { Case, Model }
+import ./record { Record, degrees_per_radian }
+import ./replay { Flight, Verdict }
+import ./seconds
+import ./vector { Axis }
+
+pub fn text(model: Model, case: Case, record: Record) -> Text {
+  verdict = replay.replay(model, case, record)
+  shown = if verdict is :ruled_out(cited) { cited.sample + 1 } else { record.samples.size }
+
+  var rows: List<List<Text>> = [["line", "time (s)"]]
+  for axis in Axis.all { rows[0].extend(["{axis.name} measured", "predicted"]) }
+
+  var flight = Flight(model)
+  for sample in record.samples[..shown] {
+    predicted = flight.predict(model, case, sample.time).rate.scaled(degrees_per_radian)
+    var row: List<Text> = ["{sample.line}", seconds.show(sample.time)]
+    for axis in Axis.all {
+      tolerance = record.tolerance.along(axis)
+      row.push(sample.reading(axis).map(rate => figures.rate(rate, tolerance)) else "-")
+      row.push(figures.rate(predicted.along(axis), tolerance))
+    }
+
+    rows.push(row)
+  }
+
+  table = unicode.format_table(rows, List.filled(rows[0].size, unicode.Align.right))
+  "{table}\n{conclusion(verdict, record)}\n"
+}
+
+fn conclusion(verdict: Verdict, record: Record) -> Text {
+  match verdict {
+    :fits => "It survives: no reading contradicts it."
+    :undecided => "It's undecided: the step is too long. Run again with a shorter one."
+    :ruled_out(cited) => {
+      sample = record.samples[cited.sample]
+      tolerance = record.tolerance.along(cited.axis)
+      miss = figures.rate((cited.measured(record) - cited.predicted).abs(), tolerance)
+      place = "line {sample.line}, at {seconds.show(sample.time)} s"
+      "It's ruled out by {place}, where it misses {cited.axis.name} by {miss} deg/s."
+    }
+  }
+}
