@@ -22,6 +22,10 @@ pub fn write<E>(findings: [Finding], record: Record, add: fn([u8]) fails E) {
 
       add("{name},{case},{verdict_cells(verdict, record)}\n")
     }
+
+    if finding.fit_between is some(fit) {
+      add("{name},{figures.size(fit.size)},{seconds.show(fit.onset)},survives between cases,,,,,\n")
+    }
   }
 }
 

@@ -3,14 +3,18 @@ import parallel
 import ./inquiry { Fault, Inquiry, Theory }
 import ./model { BadTheory, Model }
 import ./record { Record }
+import ./refine { Fit }
 import ./replay { Verdict }
 import ./sweep { Grid }
 
 // A theory that makes sense for this spacecraft, with all of its cases.
 pub data Candidate { name: Text, fault: Fault?, model: Model, grid: Grid }
 
-// There's a verdict for each case of the grid, in its order.
-pub data Finding { candidate: Candidate, verdicts: List<Verdict> }
+pub data Finding {
+  candidate: Candidate,
+  verdicts: List<Verdict>,  // There's one for each case of the grid, in its order.
+  fit_between: Fit?,        // This is only looked for if none of those fits.
+}
 
 pub data RefusedTheory { name: Text, problem: Text }
 
@@ -63,6 +67,8 @@ pub fn investigate(candidates: [Candidate], record: Record, is_plain: Bool) -> L
       sweep.sweep(candidate.model, candidate.grid, record)
     }
 
-    Finding { candidate, verdicts }
+    if verdicts.has(:fits) { return Finding { candidate, verdicts, fit_between: none } }
+    fit_between = refine.fit_between(candidate.model, candidate.grid, verdicts, record)
+    Finding { candidate, verdicts, fit_between }
   })
 }

@@ -127,6 +127,27 @@ test "the report says when all, one or none of the explanations survive" with sc
   })
 }
 
+// The leak would have to be 1 N m from 2 s on, and neither is among its cases.
+test "a theory isn't dismissed because its ranges are coarse" with scenarios {
+  coarse = ball.replace(
+    `{"from": 1, "to": 1}, "onset": {"from": 2, "to": 2}`,
+    `{"from": 0.3, "to": 3.3, "step": 1}, "onset": {"from": 0.3, "to": 3.3, "step": 1.5}`,
+  )
+  with_tool(() => {
+    write_file("coarse.json", coarse)
+    report = run_command("fit coarse.json rates.csv").stdout
+    expect report.starts_with("2 explanations survive")
+    expect report.contains("\n  leak, but only between its cases, as with size ")
+    expect report.contains("\nleak         12          0          0         12\n")
+
+    rows = run_command("fit coarse.json rates.csv --csv").stdout
+    [row] = rows.lines().filter(line => line.contains("between")) else panic("there's one such row")
+    ["leak", size, onset, ..] = row.split(',').list() else panic("it's the leak's")
+    check = run_command("replay coarse.json rates.csv --theory leak --size {size} --onset {onset}")
+    expect check.stdout.contains("\nIt survives")
+  })
+}
+
 test "cases that the step can't decide are listed as such" with scenarios {
   with_tool(() => {
     write_file(

@@ -46,12 +46,7 @@ pub fn text(findings: [Finding], record: Record, is_brief: Bool) -> Text {
 }
 
 fn conclusion(findings: [Finding]) -> Text {
-  names = findings.filter_map(each => if each.verdicts.has(:fits) {
-    some(each.candidate.name)
-  } else {
-    none
-  })
-
+  names = findings.filter_map(as_survivor)
   var text: Text = match names.size {
     0 => "None of the cases that were tried is known to fit the record.\n"
     1 => "One explanation survives:\n"
@@ -67,6 +62,16 @@ fn conclusion(findings: [Finding]) -> Text {
   }
 
   text
+}
+
+// Returns the theory's line in the list of those that survive.
+fn as_survivor(finding: Finding) -> Text? {
+  name = finding.candidate.name
+  if finding.verdicts.has(:fits) { return name }
+
+  fit = try finding.fit_between
+  case = "size {figures.size(fit.size)} from {seconds.show(fit.onset)} s"
+  "{name}, but only between its cases, as with {case}. Try finer ranges."
 }
 
 fn tally_table(findings: [Finding]) -> Text {
