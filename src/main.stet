@@ -39,11 +39,13 @@ Replay is cli.Cli {
 // Each case holds the message for the user.
 type Failure = bad_input(Text) | write_failed(Text)
 
+data Evidence { candidates: List<Candidate>, record: Record, sigmas: F64 }
+
 fn read_file(file: cli.File) -> Text {
   io.read_text(file.path()) catch e { fail Failure.bad_input("{e.unquoted()}") }
 }
 
-fn load(inquiry_file: cli.File, record_file: cli.File) -> (List<Candidate>, Record) {
+fn load(inquiry_file: cli.File, record_file: cli.File) -> Evidence {
   entered = inquiry.read(read_file(inquiry_file)) catch json.Error(e) {
     fail Failure.bad_input("{inquiry_file.text()}: {e}")
   }
@@ -56,23 +58,27 @@ fn load(inquiry_file: cli.File, record_file: cli.File) -> (List<Candidate>, Reco
     fail Failure.bad_input("{record_file.text()}: line {e.line}: {e.problem}")
   }
 
-  (candidates, Record { samples, tolerance: entered.tolerance() })
+  Evidence {
+    candidates,
+    record: Record { samples, tolerance: entered.tolerance() },
+    sigmas: entered.sigmas,
+  }
 }
 
 fn fit(inquiry_file: cli.File, record_file: cli.File, options: Fit) {
-  (candidates, record) = load(inquiry_file, record_file)
+  Evidence { candidates, record, sigmas } = load(inquiry_file, record_file)
   found = findings.investigate(candidates, record, options.plain)
   io.with_stdout(add => {
     if options.csv {
       case_list.write(found, record, add)
     } else {
-      add(report.text(found, record, options.brief))
+      add(report.text(found, record, sigmas, options.brief))
     }
   })
 }
 
 fn replay(inquiry_file: cli.File, record_file: cli.File, options: Replay) {
-  (candidates, record) = load(inquiry_file, record_file)
+  Evidence { candidates, record, .. } = load(inquiry_file, record_file)
   candidate = candidates.first_where(each => each.name == options.theory)
     else fail Failure.bad_input("{inquiry_file.text()}: no theory is named {options.theory}")
   case = chosen_case(candidate, options)

@@ -73,6 +73,8 @@ const ball_report = """
 
   The record has 13 readings, from 0 s to 5 s.
   A reading rules a case out if it misses by more than 0.1, 0.1 or 0.1 deg/s on x, y or z.
+  The chance that normal noise alone rules out the true case is at most 0.01%.
+  A verdict is about one size and onset. A fault between those that were tried may still fit.
 
   SURVIVING
 

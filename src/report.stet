@@ -22,7 +22,7 @@ fn key(verdict: Verdict) -> Int {
 }
 
 // A brief report leaves out the list of cases that were ruled out.
-pub fn text(findings: [Finding], record: Record, is_brief: Bool) -> Text {
+pub fn text(findings: [Finding], record: Record, sigmas: F64, is_brief: Bool) -> Text {
   var survivors = "", undecided = "", ruled_out = ""
   for finding in findings {
     all = patches.cover(finding.verdicts.map(key), finding.candidate.grid.sizes.size)
@@ -33,7 +33,7 @@ pub fn text(findings: [Finding], record: Record, is_brief: Bool) -> Text {
     }
   }
 
-  var report = "{conclusion(findings)}\n{tally_table(findings)}\n{about_record(record)}"
+  var report = "{conclusion(findings)}\n{tally_table(findings)}\n{about_record(record, sigmas)}"
   for (title, body) in [
     ("SURVIVING", survivors),
     ("UNDECIDED", undecided),
@@ -90,7 +90,7 @@ fn tally_table(findings: [Finding]) -> Text {
   unicode.format_table(rows, [:left, :right, :right, :right, :right])
 }
 
-fn about_record(record: Record) -> Text {
+fn about_record(record: Record, sigmas: F64) -> Text {
   [first, ..] = record.samples else return "The record has no readings, so it rules nothing out.\n"
   last = record.samples[record.samples.size - 1]
   readings = record.samples.sum(sample => sample.reading_count())
@@ -99,9 +99,27 @@ fn about_record(record: Record) -> Text {
   """
     The record has {readings.with_noun("reading", "readings")}, {period}.
     A reading rules a case out if it misses by more than {limits} on x, y or z.
+    {false_alarm_risk(readings, sigmas)}
+    A verdict is about one size and onset. A fault between those that were tried may still fit.
 
     """
 }
+
+// The tolerance doesn't adapt to the number of readings, or a gap would tighten it. So a long
+// record can need more sigmas, and the board should know.
+fn false_alarm_risk(readings: Int, sigmas: F64) -> Text {
+  chance = F64(readings) * (sigmas / 2.0.sqrt()).erfc()
+  if chance >= 1.0 {
+    return "Noise alone is likely to rule out the true case. Allow more sigmas."
+  }
+
+  percent = max((chance * 10_000.0).ceil() / 100.0, 0.01)
+  "The chance that normal noise alone rules out the true case is at most {percent}%."
+}
+
+// A reading is over 3 sigmas out 0.26998% of the time.
+expect false_alarm_risk(10, 3.0).ends_with("at most 2.7%.")
+expect false_alarm_risk(400, 3.0).ends_with("Allow more sigmas.")
 
 fn limit(record: Record, axis: Axis) -> Text {
   tolerance = record.tolerance.along(axis)
