@@ -4,7 +4,8 @@ import ./motion { Body, Motion, Stride }
 import ./record { Sample, is_too_far }
 import ./vector { Vector }
 
-const width = 8
+// Two AVX-512 vectors or four of AVX2, so that one's latency is hidden behind the others' work.
+const width = 16
 
 type Row = [F64; width]
 type Lane = Int where 0 <= it < width
