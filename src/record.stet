@@ -33,8 +33,21 @@ pub inline fn is_too_far(measured: F64, rate: F64, doubt: F64, tolerance: F64) -
   (rate * degrees_per_radian - measured).abs() > doubt * degrees_per_radian + tolerance
 }
 
+pub spec fn Sample.is_missed(self, axis: Axis, motion: Motion, tolerance: Vector) -> Bool {
+  measured = @reading(axis) else return false
+  miss = (motion.rate.along(axis) * degrees_per_radian - measured).abs()
+  miss > motion.doubt * degrees_per_radian + tolerance.along(axis)
+}
+
 // Returns the first axis on which the sample contradicts the motion.
 pub fn Sample.contradiction(self, motion: Motion, tolerance: Vector) -> Axis? {
+  // A gap is never cited.
+  claim if result is some(axis) { @reading(axis) is not none }
+  claim if result is some(axis) { @is_missed(axis, motion, tolerance) }
+  claim if result is none {
+    every axis: Axis { not @is_missed(axis, motion, tolerance) }
+  }
+
   for axis in Axis.all {
     measured = @reading(axis) else continue
     if is_too_far(measured, motion.rate.along(axis), motion.doubt, tolerance.along(axis)) {

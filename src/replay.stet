@@ -20,6 +20,10 @@ pub fn Citation.measured(self, record: Record) -> F64 {
   record.samples[@sample].reading(@axis) else panic("a gap is never cited")
 }
 
+spec fn Citation.is_a_reading(self, record: Record) -> Bool {
+  @sample < record.samples.size and record.samples[@sample].reading(@axis) is not none
+}
+
 // A case's motion at the beginning of a step.
 pub data Flight { step: Step, motion: Motion }
 
@@ -43,6 +47,8 @@ pub fn Flight.predict(edit self, model: Model, case: Case, time: Seconds) -> Mot
 }
 
 pub fn replay(model: Model, case: Case, record: Record) -> Verdict {
+  claim if result is :ruled_out(cited) { cited.is_a_reading(record) }
+
   var flight = Flight(model)
   for index, sample in record.samples {
     motion = flight.predict(model, case, sample.time)
@@ -54,6 +60,23 @@ pub fn replay(model: Model, case: Case, record: Record) -> Verdict {
 
 // Returns the verdict on a case that has got as far as this sample, or none if it goes on.
 pub fn judge(record: Record, index: Size, motion: Motion) -> Verdict? {
+  require index < record.samples.size
+
+  claim (result is some(:ruled_out(_))) == any axis: Axis {
+    record.samples[index].is_missed(axis, motion, record.tolerance)
+  }
+
+  claim if result is some(:ruled_out(cited)) {
+    cited.sample == index and cited.is_a_reading(record)
+  }
+
+  claim if result is some(:ruled_out(cited)) {
+    record.samples[index].is_missed(cited.axis, motion, record.tolerance)
+  }
+
+  // No case survives before the last sample.
+  claim if result is some(:fits) { index == record.samples.size - 1 }
+
   if record.samples[index].contradiction(motion, record.tolerance) is some(axis) {
     predicted = motion.rate.along(axis) * degrees_per_radian
     return :ruled_out(Citation { sample: index, axis, predicted })
