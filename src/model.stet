@@ -31,7 +31,7 @@ pub const healthy = Case { onset: end_of_time, level: 0.0, slope: 0.0, ends: end
 
 // Steps end at multiples of the inquiry's step and at commands. They never depend on the record, so
 // a gap in it can't change a prediction.
-pub data Step { from: Seconds, to: Seconds, span: Size }
+pub data Step { from: Seconds, to: Seconds, span: Size } where from < to
 
 pub data BadTheory { problem: Text }
 
@@ -128,6 +128,8 @@ fn later(time: Time, wait: F64) -> Seconds? {
 pub fn Model.first_step(self) -> Step { @step_from(@start, 0) }
 
 pub fn Model.step_after(self, step: Step) -> Step {
+  claim result.from == step.to
+
   @step_from(step.to, if step.to == @spans[step.span].to { step.span + 1 } else { step.span })
 }
 

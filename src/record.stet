@@ -11,9 +11,9 @@ pub const degrees_per_radian = 180.0 / pi
 pub data Sample { line: Size, time: Time, x: F64?, y: F64?, z: F64? }
 
 pub data Record {
-  samples: List<Sample>,  // These are in order of time, and each has at least one reading.
+  samples: List<Sample>,  // Each has at least one reading.
   tolerance: Vector,      // How far noise can put a reading from the truth, in degrees a second.
-}
+} where every i in 1..samples.size { samples[i - 1].time <= samples[i].time }
 
 pub data BadRecord { line: Size, problem: Text }
 

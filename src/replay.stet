@@ -31,11 +31,21 @@ pub fn Flight.new(model: Model) -> Flight {
   Flight { step: model.first_step(), motion: model.initial }
 }
 
+// Returns the flight one step on, or none if this step is the last.
+fn Flight.next(self, model: Model, case: Case) -> Flight? {
+  if @step.to == seconds.end_of_time { return none }
+  Flight { step: model.step_after(@step), motion: model.carry(case, @step, @motion, @step.to) }
+}
+
 // Takes whole steps, up to the one that `time` falls in.
 pub fn Flight.fly_to(edit self, model: Model, case: Case, time: Seconds) {
+  claim identical(self, flown(model, case, old self, time))
+
   while @step.to <= time {
-    @motion = model.carry(case, @step, @motion, @step.to)
-    @step = model.step_after(@step)
+    invariant identical(flown(model, case, self, time), flown(model, case, old self, time))
+    decreases time.units - @step.to.units
+
+    self = @next(model, case) else panic("nothing is recorded at the end of time")
   }
 }
 
@@ -47,10 +57,39 @@ pub fn Flight.predict(edit self, model: Model, case: Case, time: Seconds) -> Mot
 }
 
 pub fn replay(model: Model, case: Case, record: Record) -> Verdict {
-  claim if result is :ruled_out(cited) { cited.is_a_reading(record) }
+  // The cited reading exists and contradicts the case, and no earlier sample does.
+  claim if result is :ruled_out(cited) {
+    cited.is_a_reading(record)
+      and contradicts(record, cited.sample, cited.axis, model, case)
+      and every i in 0..cited.sample { agrees(record, i, model, case) }
+  }
+
+  claim if result is not :ruled_out(_) {
+    every i in 0..record.samples.size { agrees(record, i, model, case) }
+  }
 
   var flight = Flight(model)
   for index, sample in record.samples {
+    invariant every i in 0..index { agrees(record, i, model, case) }
+    invariant identical(
+      flight,
+      if index == 0 {
+        Flight(model)
+      } else {
+        flown(model, case, Flight(model), record.samples[index - 1].time)
+      },
+    )
+
+    if index > 0 {
+      proof stops_change_nothing(
+        model,
+        case,
+        Flight(model),
+        record.samples[index - 1].time,
+        sample.time,
+      )
+    }
+
     motion = flight.predict(model, case, sample.time)
     if judge(record, index, motion) is some(verdict) { return verdict }
   }
@@ -89,4 +128,44 @@ pub fn judge(record: Record, index: Size, motion: Motion) -> Verdict? {
 fn is_trustworthy(motion: Motion, tolerance: Vector) -> Bool {
   tightest = min(tolerance.x, min(tolerance.y, tolerance.z))
   motion.doubt * degrees_per_radian <= max_doubt_share * tightest
+}
+
+// The terms that `replay`'s claims use. A prediction depends on the time alone, and not on the
+// record.
+
+spec fn contradicts(record: Record, index: Int, axis: Axis, model: Model, case: Case) -> Bool {
+  sample = record.samples.get(index) else return false
+  sample.is_missed(axis, prediction(model, case, sample.time), record.tolerance)
+}
+
+spec fn agrees(record: Record, index: Int, model: Model, case: Case) -> Bool {
+  every axis: Axis { not contradicts(record, index, axis, model, case) }
+}
+
+spec fn prediction(model: Model, case: Case, time: Seconds) -> Motion {
+  flight = flown(model, case, Flight(model), time)
+  model.carry(case, flight.step, flight.motion, time)
+}
+
+spec fn flown(model: Model, case: Case, flight: Flight, time: Seconds) -> Flight {
+  decreases max(time.units - flight.step.to.units + 1, 0)
+
+  if flight.step.to > time { return flight }
+  next = flight.next(model, case) else return flight
+  flown(model, case, next, time)
+}
+
+proof fn stops_change_nothing(
+  model: Model,
+  case: Case,
+  flight: Flight,
+  stop: Seconds,
+  time: Seconds,
+) {
+  require stop <= time
+
+  claim identical(
+    flown(model, case, flown(model, case, flight, stop), time),
+    flown(model, case, flight, time),
+  )
 }
