@@ -9,13 +9,12 @@ import ./vector { Axis }
 
 pub fn text(model: Model, case: Case, record: Record) -> Text {
   verdict = replay.replay(model, case, record)
-  shown = if verdict is :ruled_out(cited) { cited.sample + 1 } else { record.samples.size }
 
   var rows: List<List<Text>> = [["line", "time (s)"]]
   for axis in Axis.all { rows[0].extend(["{axis.name} measured", "predicted"]) }
 
   var flight = Flight(model)
-  for sample in record.samples[..shown] {
+  for sample in record.samples[..verdict.samples_used(record)] {
     predicted = flight.predict(model, case, sample.time).rate.scaled(degrees_per_radian)
     var row: List<Text> = ["{sample.line}", seconds.show(sample.time)]
     for axis in Axis.all {
@@ -34,7 +33,7 @@ pub fn text(model: Model, case: Case, record: Record) -> Text {
 fn conclusion(verdict: Verdict, record: Record) -> Text {
   match verdict {
     :fits => "It survives: no reading contradicts it."
-    :undecided => "It's undecided: the step is too long. Run again with a shorter one."
+    :undecided(_) => "It's undecided: the step is too long. Run again with a shorter one."
     :ruled_out(cited) => {
       sample = record.samples[cited.sample]
       tolerance = record.tolerance.along(cited.axis)

@@ -39,7 +39,7 @@ fn quoted(name: Str) -> Text {
 fn verdict_cells(verdict: Verdict, record: Record) -> Text {
   match verdict {
     :fits => "survives,,,,,"
-    :undecided => "undecided,,,,,"
+    :undecided(_) => "undecided,,,,,"
     :ruled_out(cited) => {
       sample = record.samples[cited.sample]
       place = "{sample.line},{seconds.show(sample.time)},{cited.axis.name}"

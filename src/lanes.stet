@@ -64,9 +64,9 @@ pub simd fn Lanes.find_contradicted(
   for at, block in @blocks {
     var strays: u64 = 0
     for k in 0..width {
-      has_strayed = is_too_far(x, block.rate.x[k], block.doubt[k], tolerance.x)
-        | is_too_far(y, block.rate.y[k], block.doubt[k], tolerance.y)
-        | is_too_far(z, block.rate.z[k], block.doubt[k], tolerance.z)
+      has_strayed = is_too_far(x, block.rate.x[k], tolerance.x)
+        | is_too_far(y, block.rate.y[k], tolerance.y)
+        | is_too_far(z, block.rate.z[k], tolerance.z)
       strays |= if has_strayed { u64(1) << k } else { 0 }
     }
 

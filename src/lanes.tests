@@ -1,4 +1,4 @@
-import ./vector { Matrix, zero }
+import ./vector { Axis, Matrix, zero }
 
 const body = Body {
   inverse_inertia: Matrix.diagonal(0.01, 0.02, 0.015),
@@ -52,7 +52,9 @@ test "lanes act as a plain list of motions does" (actions: List<Action>, start: 
         var found = List<Size>(), expected = List<Size>()
         lanes.find_contradicted(sample, tolerance, edit found)
         for i, motion in plain {
-          if sample.contradiction(motion, tolerance) is not none { expected.push(i) }
+          if Axis.all.any(axis => sample.misses(axis, motion.rate, tolerance.along(axis))) {
+            expected.push(i)
+          }
         }
 
         expect found == expected

@@ -1,7 +1,6 @@
 // The measured spin rates, and what it takes for one of them to contradict a prediction.
 import csv
 import math { pi }
-import ./motion { Motion }
 import ./seconds { Seconds, Time }
 import ./vector { Axis, Vector }
 
@@ -27,35 +26,14 @@ pub fn Sample.reading(self, axis: Axis) -> F64? {
 
 pub fn Sample.reading_count(self) -> Int { Axis.all.count(axis => @reading(axis) is not none) }
 
-// The integrator's error widens the limit, so that it can't rule a case out. A prediction or a
-// doubt that isn't a number contradicts nothing, since the comparison is then false.
-pub inline fn is_too_far(measured: F64, rate: F64, doubt: F64, tolerance: F64) -> Bool {
-  (rate * degrees_per_radian - measured).abs() > doubt * degrees_per_radian + tolerance
+// `rate` is in radians a second. If either number is a NaN, this is false.
+pub inline fn is_too_far(measured: F64, rate: F64, tolerance: F64) -> Bool {
+  (rate * degrees_per_radian - measured).abs() > tolerance
 }
 
-pub spec fn Sample.is_missed(self, axis: Axis, motion: Motion, tolerance: Vector) -> Bool {
-  measured = @reading(axis) else return false
-  miss = (motion.rate.along(axis) * degrees_per_radian - measured).abs()
-  miss > motion.doubt * degrees_per_radian + tolerance.along(axis)
-}
-
-// Returns the first axis on which the sample contradicts the motion.
-pub fn Sample.contradiction(self, motion: Motion, tolerance: Vector) -> Axis? {
-  // A gap is never cited.
-  claim if result is some(axis) { @reading(axis) is not none }
-  claim if result is some(axis) { @is_missed(axis, motion, tolerance) }
-  claim if result is none {
-    every axis: Axis { not @is_missed(axis, motion, tolerance) }
-  }
-
-  for axis in Axis.all {
-    measured = @reading(axis) else continue
-    if is_too_far(measured, motion.rate.along(axis), motion.doubt, tolerance.along(axis)) {
-      return axis
-    }
-  }
-
-  none
+// A gap misses nothing.
+pub fn Sample.misses(self, axis: Axis, rate: Vector, tolerance: F64) -> Bool {
+  is_too_far(@reading(axis) else return false, rate.along(axis), tolerance)
 }
 
 // Reads CSV with the columns time, x, y and z. Rows with no reading are left out, and the rest are

@@ -37,25 +37,9 @@ test "a bad header is refused" {
   }
 }
 
-const still = Motion { momentum: zero, rate: zero, level: 0.0, slope: 0.0, doubt: 0.0 }
-const tolerance = Vector(1.0, 2.0, 3.0)
-
-fn sample(x: F64?, y: F64?, z: F64?) -> Sample { Sample { line: 2, time: 0, x, y, z } }
-
-test "a reading contradicts only beyond its own axis's tolerance" {
-  expect sample(1.0, -2.0, 3.0).contradiction(still, tolerance) is none
-  expect sample(1.0, -2.001, 3.0).contradiction(still, tolerance) == :y
-  expect sample(none, none, 3.001).contradiction(still, tolerance) == :z
-  expect sample(9.0, 9.0, 9.0).contradiction(still, tolerance) == :x
-}
-
-test "a gap isn't read as zero" {
-  tumbling = Motion { ..still, rate: Vector(5.0, 0.0, 5.0) }
-  expect sample(none, 0.0, none).contradiction(tumbling, tolerance) is none
-}
-
-test "the integrator's error doesn't contradict" {
-  far = sample(50.0, none, none)
-  expect far.contradiction(Motion { ..still, doubt: 0.8 }, tolerance) == :x
-  expect far.contradiction(Motion { ..still, doubt: each(0.9, F64.nan()) }, tolerance) is none
+test "a reading misses only beyond the tolerance, and a gap isn't read as zero" {
+  sample = Sample { line: 2, time: 0, x: 1.0, y: -2.001, z: none }
+  expect not sample.misses(:x, zero, 1.0) and sample.misses(:y, zero, 2.0)
+  expect not sample.misses(:x, Vector(0.0175, 0.0, 0.0), 0.01)
+  expect not sample.misses(:z, Vector(5.0, 5.0, 5.0), 1.0)
 }

@@ -1,20 +1,33 @@
 // The plain replay: one case, from the start, against each sample in turn. It defines the verdicts.
 import ./model { Case, Model, Step }
 import ./motion { Motion }
-import ./record { Record, degrees_per_radian }
+import ./record { Record, Sample, degrees_per_radian }
 import ./seconds { Seconds }
 import ./vector { Axis, Vector }
 
-// A case can only be said to fit if the integrator's error is at most this share of the tolerance.
-const max_doubt_share = 0.1
+// An error in the integration doesn't matter if it's at most this share of the tolerance.
+const negligible_share = 0.1
+
+// The doubt adds up each step's error, but an unstable tumble goes on to amplify those. In 40,000
+// such tumbles with steps that were far too long, the worst error was 214 times the doubt.
+const max_amplification = 1000.0
 
 pub type Verdict =
   | fits
-  | undecided  // No sample rules it out, but the step was too long to trust its predictions.
+  | undecided(sample: Size)  // At this sample, the step was too long to tell.
   | ruled_out(Citation)
 
 // `sample` is a position in the record's samples, and `predicted` is in degrees a second.
 pub data Citation { sample: Size, axis: Axis, predicted: F64 }
+
+// Returns how many samples it took to reach the verdict.
+pub fn Verdict.samples_used(self, record: Record) -> Size {
+  match self {
+    :fits => record.samples.size
+    :undecided(sample) => sample + 1
+    :ruled_out(cited) => cited.sample + 1
+  }
+}
 
 pub fn Citation.measured(self, record: Record) -> F64 {
   record.samples[@sample].reading(@axis) else panic("a gap is never cited")
@@ -64,8 +77,13 @@ pub fn replay(model: Model, case: Case, record: Record) -> Verdict {
       and every i in 0..cited.sample { agrees(record, i, model, case) }
   }
 
-  claim if result is not :ruled_out(_) {
+  claim if result is :fits {
     every i in 0..record.samples.size { agrees(record, i, model, case) }
+  }
+
+  // A case that's within the noise at every reading is never ruled out.
+  claim if every i in 0..record.samples.size { agrees(record, i, model, case) } {
+    result is not :ruled_out(_)
   }
 
   var flight = Flight(model)
@@ -97,37 +115,49 @@ pub fn replay(model: Model, case: Case, record: Record) -> Verdict {
   :fits  // The record is empty.
 }
 
-// Returns the verdict on a case that has got as far as this sample, or none if it goes on.
+// Returns the verdict on a case that has got as far as this sample, or none if it goes on. The
+// first miss always ends a case, so a later sample is never cited in its place.
 pub fn judge(record: Record, index: Size, motion: Motion) -> Verdict? {
   require index < record.samples.size
 
-  claim (result is some(:ruled_out(_))) == any axis: Axis {
-    record.samples[index].is_missed(axis, motion, record.tolerance)
+  claim if result is none | some(:fits) {
+    every axis: Axis {
+      not is_missed(record.samples[index], axis, motion, record.tolerance)
+    }
   }
 
-  claim if result is some(:ruled_out(cited)) {
-    cited.sample == index and cited.is_a_reading(record)
-  }
-
-  claim if result is some(:ruled_out(cited)) {
-    record.samples[index].is_missed(cited.axis, motion, record.tolerance)
-  }
-
-  // No case survives before the last sample.
   claim if result is some(:fits) { index == record.samples.size - 1 }
-
-  if record.samples[index].contradiction(motion, record.tolerance) is some(axis) {
-    predicted = motion.rate.along(axis) * degrees_per_radian
-    return :ruled_out(Citation { sample: index, axis, predicted })
+  claim if result is some(:ruled_out(cited)) {
+    cited.sample == index and is_missed(record.samples[index], cited.axis, motion, record.tolerance)
   }
 
+  (sample, tolerance) = (record.samples[index], record.tolerance)
+  var has_missed = false
+  for axis in Axis.all {
+    if not sample.misses(axis, motion.rate, tolerance.along(axis)) { continue }
+
+    has_missed = true
+    if is_sure_miss(sample, axis, motion, tolerance.along(axis)) {
+      predicted = motion.rate.along(axis) * degrees_per_radian
+      return :ruled_out(Citation { sample: index, axis, predicted })
+    }
+  }
+
+  if has_missed { return :undecided(index) }
   if index + 1 < record.samples.size { return none }
-  if is_trustworthy(motion, record.tolerance) { :fits } else { :undecided }
+  if is_trustworthy(motion, tolerance) { :fits } else { :undecided(index) }
 }
 
+// Says whether a miss is the case's own, and not the integrator's.
+fn is_sure_miss(sample: Sample, axis: Axis, motion: Motion, tolerance: F64) -> Bool {
+  error = max_amplification * motion.doubt * degrees_per_radian
+  error <= negligible_share * tolerance or sample.misses(axis, motion.rate, tolerance + error)
+}
+
+// This needs no margin for amplification, since a stray prediction wouldn't have met the readings.
 fn is_trustworthy(motion: Motion, tolerance: Vector) -> Bool {
   tightest = min(tolerance.x, min(tolerance.y, tolerance.z))
-  motion.doubt * degrees_per_radian <= max_doubt_share * tightest
+  motion.doubt * degrees_per_radian <= negligible_share * tightest
 }
 
 // The terms that `replay`'s claims use. A prediction depends on the time alone, and not on the
@@ -135,7 +165,12 @@ fn is_trustworthy(motion: Motion, tolerance: Vector) -> Bool {
 
 spec fn contradicts(record: Record, index: Int, axis: Axis, model: Model, case: Case) -> Bool {
   sample = record.samples.get(index) else return false
-  sample.is_missed(axis, prediction(model, case, sample.time), record.tolerance)
+  is_missed(sample, axis, prediction(model, case, sample.time), record.tolerance)
+}
+
+spec fn is_missed(sample: Sample, axis: Axis, motion: Motion, tolerance: Vector) -> Bool {
+  measured = sample.reading(axis) else return false
+  (motion.rate.along(axis) * degrees_per_radian - measured).abs() > tolerance.along(axis)
 }
 
 spec fn agrees(record: Record, index: Int, model: Model, case: Case) -> Bool {

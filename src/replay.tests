@@ -1,9 +1,11 @@
+import random
 import ./fixtures { edited, inquiry_text }
 import ./inquiry { Amount, Fault, Leak }
 import ./model { healthy }
 import ./record { Sample }
 import ./reference
 import ./seconds { Time }
+import ./vector { zero }
 
 const tolerance = Vector(0.05, 0.05, 0.1)
 
@@ -35,6 +37,44 @@ test "a leak follows the reference, steady or fading" {
 
 test "a seized wheel follows the reference, even if it stops within one step" {
   expect_true_to_reference(:seized_wheel(each("X", "S")), each(0, 0.4, 100), 5.01)
+}
+
+// Judges a spacecraft at rest by its only sample. The doubt is in degrees a second.
+fn verdict_at_rest(x: F64?, y: F64?, z: F64?, doubt: F64) -> Verdict? {
+  record = Record {
+    samples: [Sample { line: 2, time: 0, x, y, z }],
+    tolerance: Vector(1.0, 2.0, 3.0),
+  }
+
+  judge(record, 0, Motion {
+    momentum: zero,
+    rate: zero,
+    level: 0.0,
+    slope: 0.0,
+    doubt: doubt / degrees_per_radian,
+  })
+}
+
+fn cites(axis: Axis) -> Verdict { :ruled_out(Citation { sample: 0, axis, predicted: 0.0 }) }
+
+test "a reading contradicts only beyond its own axis's tolerance" {
+  expect verdict_at_rest(1.0, -2.0, 3.0, 0.0) == :fits
+  expect verdict_at_rest(1.0, -2.001, 3.0, 0.0) == cites(:y)
+  expect verdict_at_rest(none, none, 3.001, 0.0) == cites(:z)
+  expect verdict_at_rest(9.0, 9.0, 9.0, 0.0) == cites(:x)
+}
+
+test "a miss that could be the integrator's leaves the case undecided" {
+  expect verdict_at_rest(1.001, none, none, 0.00009) == cites(:x)
+  expect verdict_at_rest(1.001, none, none, 0.00011) == :undecided(0)
+  expect verdict_at_rest(50.0, none, none, 0.048) == cites(:x)
+  expect verdict_at_rest(50.0, none, none, each(0.05, F64.nan())) == :undecided(0)
+  expect verdict_at_rest(1.001, 50.0, none, 0.01) == cites(:y)
+}
+
+test "a case fits only if the integrator's error is small" {
+  expect verdict_at_rest(0.0, none, none, 0.09) == :fits
+  expect verdict_at_rest(0.0, none, none, each(0.11, F64.nan())) == :undecided(0)
 }
 
 // Thruster B stuck at half thrust from 6 s on.
@@ -78,15 +118,18 @@ test "an empty record rules nothing out" {
   expect stuck_verdict(1, 0, Record { samples: [], tolerance }) == :fits
 }
 
-// By the end of this gap, a stuck B has spun the spacecraft up to 262 deg/s, which steps of 2 s can
-// still follow roughly. A stuck A gets it to over 1,000 deg/s, and the integration blows up.
-test "a case that outruns the integrator during a gap is undecided" {
-  spacecraft = inquiry.read(edited(`"noise"`, `"step": 2, "noise"`))
+// By the end of this gap, a stuck B has spun the spacecraft up to 262 deg/s. A stuck A gets it to
+// over 1,000 deg/s, and with steps of 2 s the integration blows up.
+test "a case that outruns the integrator during a gap is undecided, until the step is shorter" {
+  var spacecraft = inquiry.read(edited(`"noise"`, `"step": 2, "noise"`))
   record = Record { samples: [Sample { line: 2, time: 5000, x: 0.0, y: 0.0, z: 0.0 }], tolerance }
-  (a, b) = (Model(spacecraft, :stuck_thruster("A")), Model(spacecraft, :stuck_thruster("B")))
-  expect replay(a, a.case(1, 6), record) == :undecided
-  expect replay(b, b.case(1, 6), record) is :ruled_out(cited)
-    and cited.predicted.is_near(-262.0, 3.0)
+  coarse = Model(spacecraft, :stuck_thruster(each("A", "B")))
+  expect replay(coarse, coarse.case(1, 6), record) == :undecided(0)
+
+  spacecraft.step = 0.04
+  fine = Model(spacecraft, :stuck_thruster("B"))
+  expect replay(fine, fine.case(1, 6), record) is :ruled_out(cited)
+    and cited.predicted.is_near(-262.3, 0.1)
 }
 
 test "no step is so long that it rules out the true case" {
@@ -100,5 +143,36 @@ test "no step is so long that it rules out the true case" {
   step: Time = each(0.1, 0.5, 1, 2, 5, 100)
   model = Model(inquiry.Inquiry { ..inquiry.read(fast), step }, :stuck_thruster("B"))
   verdict = replay(model, model.case(0.5, 6), Record { samples, tolerance })
-  expect verdict == if step == 0.1 { :fits } else { :undecided }
+  if step == 0.1 { expect verdict == :fits } else { expect verdict is :undecided(_) }
+}
+
+test "nor does it in a long tumble, from any spin" (seed: u64) { expect_truth_to_stand(seed) }
+
+test "nor in the tumbles that were found to amplify the error most" {
+  expect_truth_to_stand(each(148, 815, 10_970, 25_435, 31_069, 39_973))
+}
+
+// Spin about y is unstable, so a small error there grows quickly.
+fn expect_truth_to_stand(seed: u64) {
+  var rng = random.new(seed)
+  wobble = 10.0.powi(-rng.below(4))
+  initial_rate = [wobble * 20.0 * rng.normal(), 20.0 * rng.normal(), wobble * 20.0 * rng.normal()]
+  var spacecraft = inquiry.Inquiry { ..inquiry.read(inquiry_text), initial_rate, step: 0.02 }
+  if rng.chance(0.5) {
+    (spacecraft.wheels, spacecraft.thrusters[0].commands) = ([], [])
+  }
+
+  size = Amount.units(rng.below(10.pow(rng.between(4, 9))))
+
+  fine = Model(spacecraft, :stuck_thruster("B"))
+  var flight = Flight(fine), samples = List<Sample>()
+  for line in 1..=40 {
+    time = Time.units(line * 7_300_000)
+    rate = flight.predict(fine, fine.case(size, 0), time).rate.scaled(degrees_per_radian)
+    samples.push(Sample { line, time, x: rate.x, y: rate.y, z: rate.z })
+  }
+
+  spacecraft.step = Time.units(100_000 * rng.between(1, 40))
+  coarse = Model(spacecraft, :stuck_thruster("B"))
+  expect replay(coarse, coarse.case(size, 0), Record { samples, tolerance }) is not :ruled_out(_)
 }

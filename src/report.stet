@@ -16,7 +16,7 @@ const undecided_key = -2
 fn key(verdict: Verdict) -> Int {
   match verdict {
     :fits => fits_key
-    :undecided => undecided_key
+    :undecided(_) => undecided_key
     :ruled_out(cited) => cited.sample * Axis.all.size + Int(cited.axis)
   }
 }
@@ -55,7 +55,7 @@ fn conclusion(findings: [Finding]) -> Text {
 
   for name in names { text += "  {name}\n" }
 
-  undecided = findings.sum(each => each.verdicts.count(verdict => verdict is :undecided))
+  undecided = findings.sum(each => each.verdicts.count(verdict => verdict is :undecided(_)))
   if undecided > 0 {
     text += "The step was too long to decide {undecided.with_noun("case", "cases")}. "
     text += "Run again with a shorter one.\n"
@@ -81,7 +81,7 @@ fn tally_table(findings: [Finding]) -> Text {
     counts = [
       verdicts.size,
       verdicts.count(verdict => verdict is :fits),
-      verdicts.count(verdict => verdict is :undecided),
+      verdicts.count(verdict => verdict is :undecided(_)),
       verdicts.count(verdict => verdict is :ruled_out(_)),
     ]
     rows.push([finding.candidate.name] + counts.map(count => count.with_commas()))

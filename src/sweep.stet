@@ -43,12 +43,7 @@ pub fn sweep(
   // A fault that begins after the healthy spacecraft's verdict is in can't change that verdict.
   if_healthy = replay.replay(model, healthy, record)
   var verdicts = List.filled(grid.case_count(), if_healthy)
-  last = record.samples.last() else return verdicts
-  decided_at = if if_healthy is :ruled_out(cited) {
-    record.samples[cited.sample].time
-  } else {
-    last.time
-  }
+  decided_at = (record.samples[..if_healthy.samples_used(record)].last() else return verdicts).time
 
   var flight = Flight(model), departures = List<Flight>()
   for onset in grid.onsets {

@@ -85,13 +85,17 @@ test "the sweep gives a plain replay's verdicts, to the last bit" (seed: u64, ba
   _ = expect_plain_verdicts(any_trial(seed), 1 + batch_size % 60)
 }
 
+test "it does so when the healthy spacecraft is undecided partway through the record" {
+  _ = expect_plain_verdicts(any_trial(16_367_925_033_681_455_070), 1)
+}
+
 test "it does so for every kind of verdict" {
   var verdicts = List<Verdict>()
   for seed in 0..60 {
     verdicts.append(expect_plain_verdicts(any_trial(u64(seed)), 20))
   }
 
-  expect verdicts.has(:fits) and verdicts.has(:undecided)
+  expect verdicts.has(:fits) and verdicts.any(verdict => verdict is :undecided(_))
   for axis in Axis.all {
     expect verdicts.any(verdict => verdict is :ruled_out(cited) and cited.axis == axis)
   }
@@ -115,7 +119,7 @@ test "losing readings rules nothing out, and moves only the citations that were 
   after = patchy.verdicts()
   for number, verdict in trial.verdicts() {
     :ruled_out(before) = verdict else {
-      expect after[number] is not :ruled_out(_)
+      if verdict is :fits { expect after[number] is not :ruled_out(_) }
       continue
     }
 
