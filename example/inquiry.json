@@ -1,5 +1,6 @@
 {
   "inertia": [[420, 6, -4], [6, 360, 3], [-4, 3, 250]],
+  "start": 0,
   "initial_rate": [0.02, -0.06, 0.5],
   "noise": [0.01, 0.01, 0.01],
   "thrusters": [

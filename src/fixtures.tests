@@ -3,6 +3,7 @@
 pub const inquiry_text = """
   \{
     "inertia": [[120, 3, -2], [3, 100, 1.5], [-2, 1.5, 80]],
+    "start": 0,
     "initial_rate": [0.5, -0.3, 2],
     "noise": [0.01, 0.01, 0.02],
     "thrusters": [

@@ -4,8 +4,8 @@ import ./seconds { Interval, Time }
 import ./vector { Matrix, Vector }
 
 pub data Inquiry {
-  inertia: Inertia,  // In kg m², with the wheels free to spin.
-  start: Time = 0,
+  inertia: Inertia,        // In kg m², with the wheels free to spin.
+  start: Time,             // On the record's clock.
   initial_rate: Triple,    // In degrees a second, at the start.
   noise: [Positive; 3],    // A reading's standard deviation on each axis, in degrees a second.
   sigmas: Positive = 5.0,  // How many of those a reading may be from the prediction.

@@ -7,7 +7,7 @@ fn refusal(before: Str, after: Str) -> Text {
 
 test "what's left out has a default" {
   inquiry = read(inquiry_text)
-  expect inquiry.start == 0 and inquiry.step == 0.1
+  expect inquiry.step == 0.1
   expect inquiry.tolerance() == Vector(0.05, 0.05, 0.1)
   expect inquiry.thrusters[0].commands[0].throttle == 1.0
 }
@@ -41,6 +41,7 @@ test "other mistakes are refused with their place" {
   expect refusal(`"name": "leak"`, `"name": "stuck"`).contains("two theories have the same name")
   expect refusal(`"name": "leak"`, `"name": "a\nb"`).starts_with(`"theories[1].name": must be one`)
   expect refusal(`"throttle": 0.5`, `"throttle": 2`).ends_with(`throttle": must be from 0 to 1`)
+  expect refusal(`"start": 0,`, "").starts_with(`"start"`)
   expect refusal(`"decay"`, `"decoy"`).contains("decoy")
   expect refusal("-2}", "1e999}").starts_with(`"wheels[1].momentum"`)
 }

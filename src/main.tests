@@ -6,7 +6,7 @@ import server/scenarios { CommandResult, run_command, start_command, write_file 
 const ball = """
   \{
     "inertia": [[57.29577951308232, 0, 0], [0, 57.29577951308232, 0], [0, 0, 57.29577951308232]],
-    "initial_rate": [0, 0, 0], "noise": [0.02, 0.02, 0.02],
+    "start": 0, "initial_rate": [0, 0, 0], "noise": [0.02, 0.02, 0.02],
     "thrusters": [\{"name": "A", "torque": [2, 0, 0]}],
     "wheels": [\{"name": "X", "axis": [1, 0, 0], "momentum": 2}],
     "theories": [
@@ -183,7 +183,7 @@ test "bad input is refused with its place" with scenarios {
       == refusal(`bad.json: theory "A stuck": no thruster is named A`)
     expect fit_edited(`"to": 1, "step"`, `"to": 2, "step"`)
       == refusal(`bad.json: theory "A stuck": a stuck thruster's size is its throttle, from 0 to 1`)
-    expect fit_edited(`"noise"`, `"start": 3, "noise"`)
+    expect fit_edited(`"start": 0`, `"start": 3`)
       == refusal(`bad.json: theory "A stuck": an onset is before the start, at 3 s`)
     expect fit_edited(`"name": "leak"`, `"name": "no fault"`)
       == refusal(`bad.json: theory "no fault": that name is taken, since it's always tried`)

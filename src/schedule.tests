@@ -21,7 +21,7 @@ test "a wheel's momentum builds up over its commands" {
 }
 
 test "only the part of a command that's after the start counts" {
-  cut = spans(inquiry.read(edited(`"noise"`, `"start": 4.5, "noise"`)), :seized_wheel("X"))
+  cut = spans(inquiry.read(edited(`"start": 0`, `"start": 4.5`)), :seized_wheel("X"))
   expect cut.map(span => span.from) == [4.5, 5, 9.33, 12, 14]
   expect cut[0].torque == Vector(0.0, -0.6, 0.0) and cut[0].level == 1.5 and cut[0].slope == 0.05
 }

@@ -21,6 +21,7 @@ expect_text() {
 cat > ball.json <<'END'
 {
   "inertia": [[10, 0, 0], [0, 10, 0], [0, 0, 10]],
+  "start": 0,
   "initial_rate": [0, 0, 0],
   "noise": [0.01, 0.01, 0.01],
   "theories": []
