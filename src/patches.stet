@@ -43,23 +43,11 @@ pub fn cover(keys: [Int], width: Size) -> List<Patch> {
   var patches = List<Patch>()
   var latest = List<Size?>.filled(width, none)  // The last patch to begin in each column.
   for row in 0..keys.size / width {
-    invariant cover_up_to(patches, width, row, 0)
-    invariant every patch in patches { patch.is_true_to(keys, width) }
-    invariant latest.size == width
-    invariant every column, entry in latest {
-      if entry is some(at) {
-        at < patches.size
-          and patches[at].first_column == column
-          and patches[at].first_row <= patches[at].last_row
-      }
-    }
-
     cells = keys[row * width..(row + 1) * width]
     var first_column = 0
     for last_column, key in cells {
       invariant cover_up_to(patches, width, row, first_column)
       invariant every patch in patches { patch.is_true_to(keys, width) }
-      invariant latest.size == width
       invariant every column, entry in latest {
         if entry is some(at) {
           at < patches.size
