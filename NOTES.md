@@ -4,6 +4,7 @@
 - **How well are the inertia and the starting rate known?** The spec only speaks of noise in the measurements, so both are taken as exact. A board that doubts them has to widen the tolerance, or run again with other values.
 - **How far is "too far"?** One reading that's more than a fixed number of standard deviations from the prediction, five unless the board says otherwise. So one wild reading can rule out the true fault, and the board has to blank the readings that it doesn't trust.
 - **What does a fault's size mean?** For a stuck thruster it's the share of full thrust, for a leak the torque at onset, and for a seized wheel the friction torque. Each case has one fault.
+- **What about a case that the integrator can't follow?** The spec has only survivors and eliminated cases. Calling such a case either would be a guess, so it's listed as undecided.
 
 ## Rules that must always hold
 1. A case that's ruled out cites the first sample that contradicts it, and that's the sample that a plain replay of the case finds.
@@ -12,3 +13,17 @@
 4. A case is ruled out by a measurement, and never by the integrator's own error.
 5. The report accounts for every case, exactly once.
 6. Input that makes no sense is refused with its place, and never guessed at.
+
+## Other rules
+- "no fault" is always tried as well, and no theory may take that name.
+- The record may be in any order. "First" means earliest, and at the same time, first in the file. If a sample surely misses on several axes, the first of x, y and z is cited.
+- The record's other columns are ignored, and so is a row with no readings. A reading or an onset from before `start` is refused. Of a command, only the part after `start` counts.
+- The record's times are rounded to the microsecond. In the inquiry, a time with more than 6 places or a size with more than 9 is refused. Times are within ±1e12 s and sizes within ±1e9, so that their arithmetic is exact.
+- A range includes `to` only if a step lands on it. One with a single value needs no step.
+- A fault that begins after the last reading survives if "no fault" does, since nothing speaks against it.
+- A miss rules a case out if 1,000 times the estimated error is at most a tenth of the tolerance, or is too small to explain the miss. Otherwise the case is undecided. A case that never misses is undecided if the estimate itself ends above a tenth of the smallest tolerance.
+- An inertia has to be symmetric and positive definite, and no moment may exceed the other two together by more than 1%.
+- Commands to one part may not overlap, and unknown fields are refused. Wheels do as they're commanded, with no limit on speed.
+- A leak's size may be negative, for the opposite direction. Its decay has to last at least 10 steps, and it's empty after 50 decays.
+- A fit that's found between a theory's cases is named at the top of the report, and gets an extra row in the CSV. It isn't counted among the cases.
+- Only memory limits the number of cases. If that runs out, the exit code is 102.
