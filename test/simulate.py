@@ -32,22 +32,25 @@ def true_rates(inquiry, stuck, throttle, onset, duration):
     """Yields the rates in deg/s at each tick, by Euler's equations."""
     a, b, c = inertia = inquiry["inertia"]
     inverse = [[v / dot(a, cross(b, c)) for v in row] for row in (cross(b, c), cross(c, a), cross(a, b))]
-    (wheel,) = inquiry["wheels"]
-    axis = [v / math.hypot(*wheel["axis"]) for v in wheel["axis"]]
-    rate, stored = [math.radians(v) for v in inquiry["initial_rate"]], wheel["momentum"]
+    wheels = [(wheel, [v / math.hypot(*wheel["axis"]) for v in wheel["axis"]]) for wheel in inquiry["wheels"]]
+    rate, stored = [math.radians(v) for v in inquiry["initial_rate"]], [0.0] * 3
+    for wheel, axis in wheels:
+        stored = add(stored, axis, wheel["momentum"])
     dt = 1 / TICKS_PER_SECOND
     for tick in range(duration * TICKS_PER_SECOND + 1):
         yield [math.degrees(v) for v in rate]
         time = (tick + 0.5) * dt
-        drive = commanded(wheel, "torque", 0.0, time)
-        torque = [-drive * v for v in axis]
+        drive = [0.0] * 3
+        for wheel, axis in wheels:
+            drive = add(drive, axis, commanded(wheel, "torque", 0.0, time))
+        torque = [-v for v in drive]
         for thruster in inquiry["thrusters"]:
             is_stuck = thruster["name"] == stuck and time > onset
             level = throttle if is_stuck else commanded(thruster, "throttle", 1.0, time)
             torque = add(torque, thruster["torque"], level)
 
         def acceleration(w, elapsed):
-            momentum = add([dot(row, w) for row in inertia], axis, stored + drive * elapsed)
+            momentum = add([dot(row, w) for row in inertia], add(stored, drive, elapsed))
             net = add(torque, cross(w, momentum), -1.0)
             return [dot(row, net) for row in inverse]
 
@@ -56,7 +59,7 @@ def true_rates(inquiry, stuck, throttle, onset, duration):
         k3 = acceleration(add(rate, k2, dt / 2), dt / 2)
         k4 = acceleration(add(rate, k3, dt), dt)
         rate = add(rate, add(add(k1, k4), add(k2, k3), 2.0), dt / 6)
-        stored += drive * dt
+        stored = add(stored, drive, dt)
 
 
 def record(inquiry, rates, ticks_per_sample, blackout):
