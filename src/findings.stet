@@ -1,11 +1,12 @@
 // Tries each of the board's theories against the record.
 import parallel
+import ./baseline { Baseline }
 import ./inquiry { Fault, Inquiry, Theory }
 import ./model { BadTheory, Model }
 import ./record { Record }
 import ./refine { Fit }
 import ./replay { Verdict }
-import ./sweep { Grid }
+import ./sweep { Grid, Plan }
 
 // A theory that makes sense for this spacecraft, with all of its cases.
 pub data Candidate { name: Text, fault: Fault?, model: Model, grid: Grid }
@@ -61,14 +62,16 @@ fn candidate(inquiry: Inquiry, theory: Theory) -> Candidate {
 
 pub fn investigate(candidates: [Candidate], record: Record, is_plain: Bool) -> List<Finding> {
   parallel.map(candidates, candidate => {
+    baseline = Baseline(candidate.model, record, candidate.grid.onsets)
+    plan = Plan { model: candidate.model, record, baseline }
     verdicts = if is_plain {
       sweep.plain_sweep(candidate.model, candidate.grid, record)
     } else {
-      sweep.sweep(candidate.model, candidate.grid, record)
+      sweep.sweep(plan, candidate.grid)
     }
 
     if verdicts.has(:fits) { return Finding { candidate, verdicts, fit_between: none } }
-    fit_between = refine.fit_between(candidate.model, candidate.grid, verdicts, record)
+    fit_between = refine.fit_between(plan, candidate.grid, verdicts)
     Finding { candidate, verdicts, fit_between }
   })
 }

@@ -2,11 +2,10 @@
 // them. This looks there, by zooming in on the case that lasted longest. It can miss a fit, but one
 // that it finds is real.
 import ./inquiry { Amount }
-import ./model { Model }
 import ./record { Record }
 import ./replay { Verdict }
 import ./seconds { Time }
-import ./sweep { Grid }
+import ./sweep { Grid, Plan }
 
 // A larger size can make up for a later onset, so the best case isn't always right beside the
 // truth. The window therefore starts wide, and only halves in each round, which lets it drift.
@@ -17,19 +16,19 @@ const points_to_each_side = 8
 pub data Fit { size: Amount, onset: Time }
 
 // The fit is always within the grid's ranges.
-pub fn fit_between(model: Model, grid: Grid, verdicts: [Verdict], record: Record) -> Fit? {
+pub fn fit_between(plan: Plan, grid: Grid, verdicts: [Verdict]) -> Fit? {
   sizes = grid.sizes.map(size => size.units)
   onsets = grid.onsets.map(onset => onset.units)
-  var best = case_of(grid, try longest_lasting(verdicts, record))
+  var best = case_of(grid, try longest_lasting(verdicts, plan.record))
   for round in 0..rounds {
     finer = Grid {
       sizes: window(sizes, best.size.units, round).map(units => Amount.units(units)),
       onsets: window(onsets, best.onset.units, round).map(units => Time.units(units)),
     }
 
-    results = sweep.sweep(model, finer, record)
+    results = sweep.sweep(plan, finer)
     if results.find(:fits) is some(number) { return case_of(finer, number) }
-    best = case_of(finer, try longest_lasting(results, record))
+    best = case_of(finer, try longest_lasting(results, plan.record))
   }
 
   none

@@ -2,9 +2,10 @@
 // - Until its onset, a case is the healthy spacecraft, so that part is flown just once.
 // - After it, cases run side by side in SIMD lanes, and each gives up its lane when it's ruled out.
 // - Batches of cases run on all cores.
+import ./baseline { Baseline }
 import ./inquiry { Amount }
 import ./lanes { Lanes }
-import ./model { Case, Model, Step, healthy }
+import ./model { Case, Model, Step }
 import ./motion { Motion }
 import ./record { Record }
 import ./replay { Flight, Verdict }
@@ -34,34 +35,18 @@ pub fn plain_sweep(model: Model, grid: Grid, record: Record) -> List<Verdict> {
   )
 }
 
-pub fn sweep(
-  model: Model,
-  grid: Grid,
-  record: Record,
-  batch_size: Size = cases_per_batch,
-) -> List<Verdict> {
-  // A fault that begins after the healthy spacecraft's verdict is in can't change that verdict.
-  if_healthy = replay.replay(model, healthy, record)
-  var verdicts = List.filled(grid.case_count(), if_healthy)
-  decided_at = (record.samples[..if_healthy.samples_used(record)].last() else return verdicts).time
+// All that a theory's cases share.
+pub data Plan { model: read Model, record: read Record, baseline: read Baseline }
 
-  var flight = Flight(model), departures = List<Flight>()
-  for onset in grid.onsets {
-    if onset >= decided_at { break }
-    flight.fly_to(model, healthy, onset)
-    departures.push(flight)
-  }
-
-  plan = Plan { model, grid, record, departures }
-  verdicts[..departures.size * grid.sizes.size].parallel_chunks(batch_size, (first, edit part) => {
-    run_batch(plan, first, edit part)
+pub fn sweep(plan: Plan, grid: Grid, batch_size: Size = cases_per_batch) -> List<Verdict> {
+  var verdicts = List.filled(grid.case_count(), plan.baseline.verdict)
+  open = grid.onsets.partition_point(onset => not plan.baseline.decides(onset)) * grid.sizes.size
+  verdicts[..open].parallel_chunks(batch_size, (first, edit part) => {
+    run_batch(plan, List.filled_by(part.size, i => grid.case(plan.model, first + i)), edit part)
   })
 
   verdicts
 }
-
-// `departures` has the healthy flight at each onset's step. No sample before one contradicts it.
-data Plan { model: read Model, grid: read Grid, record: read Record, departures: [Flight] }
 
 // `slot` is where the case's verdict goes.
 data Member { slot: Size, case: Case }
@@ -69,9 +54,9 @@ data Member { slot: Size, case: Case }
 // The cases of a batch that are still running, all at the beginning of the same step.
 type Batch {
   step: Step,
-  first: Size,  // The number of the batch's first case.
-  size: Size,
-  joined: Size = 0,  // The rest are waiting for their onsets.
+  cases: [Case],
+  joined: Size = 0,   // The rest are waiting for their onsets.
+  departure: Flight,  // The healthy flight, at the latest of those onsets.
   lanes: Lanes = Lanes(),
   members: List<Member> = [],       // These are in the same order as `lanes`.
   next_end: Seconds = end_of_time,  // No member's fault ends before this, from this step on.
@@ -81,8 +66,11 @@ type Batch {
   leaving: List<Size> = [],
 }
 
-fn run_batch(plan: Plan, first: Size, edit verdicts: [Verdict]) {
-  var batch = Batch { step: plan.departure(first).step, first, size: verdicts.size }
+// The cases are in order of onset, and the baseline decides none of them.
+fn run_batch(plan: Plan, cases: [Case], edit verdicts: [Verdict]) {
+  var departure = Flight(plan.model)
+  plan.baseline.seek(plan.model, edit departure, cases[0].onset)
+  var batch = Batch { step: departure.step, cases, departure }
   batch.begin_step(plan)
 
   samples = plan.record.samples
@@ -94,7 +82,7 @@ fn run_batch(plan: Plan, first: Size, edit verdicts: [Verdict]) {
 
     batch.judge_singles(plan, index, edit verdicts)
     batch.judge_lanes(plan, index, edit verdicts)
-    if batch.joined == batch.size and batch.members.is_empty() and batch.singles.is_empty() {
+    if batch.joined == cases.size and batch.members.is_empty() and batch.singles.is_empty() {
       return
     }
   }
@@ -102,12 +90,10 @@ fn run_batch(plan: Plan, first: Size, edit verdicts: [Verdict]) {
   panic("the last sample gives every case a verdict")
 }
 
-fn Plan.departure(self, number: Size) -> Flight { @departures[number / @grid.sizes.size] }
-
 fn Batch.begin_step(edit self, plan: Plan) {
-  while @joined < @size and plan.grid.onset_of(@first + @joined) < @step.to {
-    member = Member { slot: @joined, case: plan.grid.case(plan.model, @first + @joined) }
-    @singles.push((member, plan.departure(@first + @joined).motion))
+  while @cases.get(@joined) is some(case) and case.onset < @step.to {
+    plan.baseline.seek(plan.model, edit @departure, case.onset)
+    @singles.push((Member { slot: @joined, case }, @departure.motion))
     @joined += 1
   }
 
