@@ -2,6 +2,7 @@
 import masks
 import ./motion { Body, Motion, Stride }
 import ./record { Sample, is_too_far }
+import ./rows { Rows }
 import ./vector { Vector }
 
 // Two AVX-512 vectors or four of AVX2, so that one's latency is hidden behind the others' work.
@@ -10,8 +11,7 @@ const width = 16
 type Row = [F64; width]
 type Lane = Int where 0 <= it < width
 
-data Rows { x: Row, y: Row, z: Row }
-data Block { momentum: Rows, rate: Rows, level: Row, slope: Row, doubt: Row }
+data Block { momentum: Rows<width>, rate: Rows<width>, level: Row, slope: Row, doubt: Row }
 
 // The motions are packed, so only the last block can have idle lanes. Those hold zeros or a motion
 // that has left, and their results are never used.
@@ -87,11 +87,10 @@ simd fn advance_blocks(edit blocks: [Block], body: Body, stride: Stride) {
 }
 
 const idle_row: Row = [0.0; width]
-const idle_rows = Rows { x: idle_row, y: idle_row, z: idle_row }
 
 const idle_block = Block {
-  momentum: idle_rows,
-  rate: idle_rows,
+  momentum: rows.zeros<width>(),
+  rate: rows.zeros<width>(),
   level: idle_row,
   slope: idle_row,
   doubt: idle_row,
@@ -113,12 +112,4 @@ inline fn Block.set(edit self, k: Lane, motion: Motion) {
   @level[k] = motion.level
   @slope[k] = motion.slope
   @doubt[k] = motion.doubt
-}
-
-inline fn Rows.get(self, k: Lane) -> Vector { Vector { x: @x[k], y: @y[k], z: @z[k] } }
-
-inline fn Rows.set(edit self, k: Lane, vector: Vector) {
-  @x[k] = vector.x
-  @y[k] = vector.y
-  @z[k] = vector.z
 }

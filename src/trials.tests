@@ -24,7 +24,7 @@ fn any_fault(edit rng: Rng) -> Fault {
 }
 
 // Most gaps between times are round, so that onsets, samples, commands and steps often coincide.
-fn any_gap(edit rng: Rng) -> Seconds {
+pub fn any_gap(edit rng: Rng) -> Seconds {
   if rng.chance(0.2) { return Seconds.units(rng.below(900_000)) }
   gaps: List<Seconds> = [0, 0.01, 0.05, 0.25, 0.5, 1, 2]
   gaps[rng.below(gaps.size)]

@@ -1,0 +1,169 @@
+// Many cases' motions in SIMD lanes, stripped of all that a prediction doesn't need. A lane rounds
+// just as `Body.advance` does, but it keeps no doubt, and skips the terms that its kind of fault
+// makes zero. That leaves 93 to 101 of the 126 operations in a step.
+import cpu/simd512
+import ./motion { Body, Motion, Stride }
+import ./rows { Rows }
+import ./vector { Vector, zero }
+
+// Four AVX-512 vectors are enough to keep a core's multipliers busy all of the time.
+const width = 32
+
+type Row = [F64; width]
+
+// `torque` is the whole torque at the beginning of the step.
+data Block { momentum: Rows<width>, rate: Rows<width>, torque: Rows<width>, level: Row, slope: Row }
+
+// What the suspect's level stands for.
+type Kind = steady_torque | fading_torque | wheel
+
+// The motions are packed, so only the last block can have idle lanes, whose results aren't used.
+pub type BareLanes {
+  body: Body,
+  other_torque: Vector = zero,  // What each lane's `torque` has from the other parts.
+  blocks: List<Block> = [],
+  pub readonly size: Size = 0,
+}
+
+pub fn BareLanes.new(body: Body) -> BareLanes { BareLanes { body } }
+
+pub fn BareLanes.push(edit self, motion: Motion) {
+  if @size % width == 0 { @blocks.push(idle_block) }
+  @size += 1
+  @set(@size - 1, motion)
+}
+
+// Moves the last motion into the gap. The motion that's returned has no doubt.
+pub fn BareLanes.swap_remove(edit self, index: Size) -> Motion {
+  require index < @size
+
+  removed = @get(index)
+  @set(index, @get(@size - 1))
+  @size -= 1
+  if @size % width == 0 { @blocks.truncate(@size / width) }
+  removed
+}
+
+fn BareLanes.get(self, index: Size) -> Motion {
+  block = @blocks[index / width]
+  k = index % width
+  (momentum, rate) = (block.momentum.get(k), block.rate.get(k))
+  Motion { momentum, rate, level: block.level[k], slope: block.slope[k], doubt: 0.0 }
+}
+
+fn BareLanes.set(edit self, index: Size, motion: Motion) {
+  edit block = @blocks[index / width]
+  k = index % width
+  block.momentum.set(k, motion.momentum)
+  block.rate.set(k, motion.rate)
+  block.torque.set(k, @other_torque.plus_scaled(@body.torque_per_level, motion.level))
+  block.level[k] = motion.level
+  block.slope[k] = motion.slope
+}
+
+// Every motion has to be finite, and only a wheel may have a slope.
+pub simd fn BareLanes.advance(edit self, stride: Stride) {
+  simd512.enable()
+  body = @body
+  if stride.torque != @other_torque {
+    @other_torque = stride.torque
+    for edit block in @blocks {
+      for k in 0..width {
+        block.torque.set(k, stride.torque.plus_scaled(body.torque_per_level, block.level[k]))
+      }
+    }
+  }
+
+  if body.momentum_per_level != zero {
+    for edit block in @blocks { block.advance(body, stride, :wheel) }
+  } else if stride.fade != 1.0 {
+    for edit block in @blocks { block.advance(body, stride, :fading_torque) }
+  } else {
+    for edit block in @blocks { block.advance(body, stride, :steady_torque) }
+  }
+}
+
+// This is the hot loop of `--csv`. The instructions come out in the order that they're written, so
+// each short piece has a loop of its own, in which the vectors hide one another's latency. A single
+// loop over the lanes is a sixth slower.
+inline fn Block.advance(edit self, body: Body, stride: Stride, kind: Kind) {
+  half = stride.seconds * 0.5
+  sixth = stride.seconds * (1.0 / 6.0)
+  k1 = @change(@momentum, @rate)
+
+  var wheels = @pass_half(body, stride, stride.wheels_at_middle, kind)
+  var momentum = plus_scaled(@momentum, k1, half)
+  k2 = @change(momentum, rates(body, momentum, wheels))
+  momentum = plus_scaled(@momentum, k2, half)
+  k3 = @change(momentum, rates(body, momentum, wheels))
+
+  wheels = @pass_half(body, stride, stride.wheels_at_end, kind)
+  momentum = plus_scaled(@momentum, k3, stride.seconds)
+  middle = plus(k2, k3)
+  k4 = @change(momentum, rates(body, momentum, wheels))
+  @momentum = plus_scaled(@momentum, plus_scaled(plus(k1, k4), middle, 2.0), sixth)
+  @rate = rates(body, @momentum, wheels)
+}
+
+// Takes the level and the torque half a stride on, and returns all the wheels' momentum then.
+inline fn Block.pass_half(
+  edit self,
+  body: Body,
+  stride: Stride,
+  other_wheels: Vector,
+  kind: Kind,
+) -> Rows<width> {
+  var wheels = rows.zeros<width>()
+  match kind {
+    :steady_torque => for k in 0..width { wheels.set(k, other_wheels) }
+    :fading_torque => for k in 0..width {
+      @level[k] *= stride.fade
+      @torque.set(k, stride.torque.plus_scaled(body.torque_per_level, @level[k]))
+      wheels.set(k, other_wheels)
+    }
+    :wheel => for k in 0..width {
+      @level[k] += @slope[k] * (stride.seconds * 0.5)
+      wheels.set(k, other_wheels.plus_scaled(body.momentum_per_level, @level[k]))
+    }
+  }
+
+  wheels
+}
+
+inline fn Block.change(self, momentum: Rows<width>, rate: Rows<width>) -> Rows<width> {
+  var change = rows.zeros<width>()
+  for k in 0..width {
+    change.set(k, @torque.get(k).plus_cross(momentum.get(k), rate.get(k)))
+  }
+
+  change
+}
+
+inline fn rates(body: Body, momentum: Rows<width>, wheels: Rows<width>) -> Rows<width> {
+  var rate = rows.zeros<width>()
+  for k in 0..width {
+    rate.set(k, body.inverse_inertia.times(momentum.get(k).minus(wheels.get(k))))
+  }
+
+  rate
+}
+
+inline fn plus(a: Rows<width>, b: Rows<width>) -> Rows<width> {
+  var sum = rows.zeros<width>()
+  for k in 0..width { sum.set(k, a.get(k).plus(b.get(k))) }
+  sum
+}
+
+inline fn plus_scaled(a: Rows<width>, b: Rows<width>, factor: F64) -> Rows<width> {
+  var sum = rows.zeros<width>()
+  for k in 0..width { sum.set(k, a.get(k).plus_scaled(b.get(k), factor)) }
+  sum
+}
+
+const idle_block = Block {
+  momentum: rows.zeros<width>(),
+  rate: rows.zeros<width>(),
+  torque: rows.zeros<width>(),
+  level: [0.0; width],
+  slope: [0.0; width],
+}
