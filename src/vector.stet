@@ -44,6 +44,18 @@ pub inline fn Vector.plus_scaled(self, other: Vector, factor: F64) -> Vector {
   }
 }
 
+// Multiplies axis by axis.
+pub inline fn Vector.times(self, other: Vector) -> Vector {
+  Vector { x: @x * other.x, y: @y * other.y, z: @z * other.z }
+}
+
+// These give each axis the value of the next one around, or of the one before.
+pub inline fn Vector.next(self) -> Vector { Vector { x: @y, y: @z, z: @x } }
+
+pub inline fn Vector.previous(self) -> Vector { Vector { x: @z, y: @x, z: @y } }
+
+pub inline fn Vector.largest(self) -> F64 { max(@x, max(@y, @z)) }
+
 // Adds the cross product of `a` and `b`.
 pub inline fn Vector.plus_cross(self, a: Vector, b: Vector) -> Vector {
   Vector {
@@ -68,6 +80,33 @@ pub fn Matrix.diagonal(x: F64, y: F64, z: F64) -> Matrix {
 pub inline fn Matrix.times(self, vector: Vector) -> Vector {
   Vector { x: @x.dot(vector), y: @y.dot(vector), z: @z.dot(vector) }
 }
+
+pub fn Matrix.identity() -> Matrix { Matrix.diagonal(1.0, 1.0, 1.0) }
+
+pub inline fn Matrix.transposed(self) -> Matrix {
+  Matrix { x: Vector(@x.x, @y.x, @z.x), y: Vector(@x.y, @y.y, @z.y), z: Vector(@x.z, @y.z, @z.z) }
+}
+
+// The product, which has the effect of `first` and then of this matrix.
+pub inline fn Matrix.after(self, first: Matrix) -> Matrix {
+  columns = first.transposed()
+  Matrix { x: columns.times(@x), y: columns.times(@y), z: columns.times(@z) }
+}
+
+pub inline fn Matrix.scaled(self, factor: F64) -> Matrix {
+  Matrix { x: @x.scaled(factor), y: @y.scaled(factor), z: @z.scaled(factor) }
+}
+
+pub inline fn Matrix.plus_scaled(self, other: Matrix, factor: F64) -> Matrix {
+  Matrix {
+    x: @x.plus_scaled(other.x, factor),
+    y: @y.plus_scaled(other.y, factor),
+    z: @z.plus_scaled(other.z, factor),
+  }
+}
+
+// The Frobenius norm. The matrix stretches no vector by more.
+pub inline fn Matrix.norm(self) -> F64 { (@x.dot(@x) + @y.dot(@y) + @z.dot(@z)).sqrt() }
 
 // Returns none unless the matrix is symmetric and positive definite, as an inertia is.
 pub fn Matrix.inverse(self) -> Matrix? {
