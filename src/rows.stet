@@ -13,3 +13,24 @@ pub inline fn Rows.set(edit self, k: Int, vector: Vector) {
   @y[k] = vector.y
   @z[k] = vector.z
 }
+
+// None of the numbers may be a NaN.
+pub inline fn least(row: [F64; 16]) -> F64 { fold(row, (a, b) => vector.lesser(a, b)) }
+
+pub inline fn greatest(row: [F64; 16]) -> F64 { fold(row, (a, b) => vector.greater(a, b)) }
+
+pub inline fn least_of(rows: Rows<16>) -> Vector {
+  Vector(least(rows.x), least(rows.y), least(rows.z))
+}
+
+pub inline fn greatest_of(rows: Rows<16>) -> Vector {
+  Vector(greatest(rows.x), greatest(rows.y), greatest(rows.z))
+}
+
+// Joins the halves, and then their halves, so that each round is one instruction.
+inline fn fold(row: [F64; 16], join: fn(F64, F64) -> F64) -> F64 {
+  var eight = [0.0; 8], four = [0.0; 4]
+  for k in 0..8 { eight[k] = join(row[k], row[k + 8]) }
+  for k in 0..4 { four[k] = join(eight[k], eight[k + 4]) }
+  join(join(four[0], four[2]), join(four[1], four[3]))
+}

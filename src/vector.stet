@@ -49,6 +49,29 @@ pub inline fn Vector.times(self, other: Vector) -> Vector {
   Vector { x: @x * other.x, y: @y * other.y, z: @z * other.z }
 }
 
+pub inline fn Vector.plus_times(self, a: Vector, b: Vector) -> Vector {
+  Vector { x: a.x.mul_add(b.x, @x), y: a.y.mul_add(b.y, @y), z: a.z.mul_add(b.z, @z) }
+}
+
+pub inline fn Vector.negated(self) -> Vector { Vector { x: -@x, y: -@y, z: -@z } }
+
+// Unlike `min` and `max`, these are one instruction each, and may lose a NaN.
+pub inline fn lesser(a: F64, b: F64) -> F64 {
+  if a < b { a } else { b }
+}
+
+pub inline fn greater(a: F64, b: F64) -> F64 {
+  if a > b { a } else { b }
+}
+
+pub inline fn Vector.lesser(self, other: Vector) -> Vector {
+  Vector { x: lesser(@x, other.x), y: lesser(@y, other.y), z: lesser(@z, other.z) }
+}
+
+pub inline fn Vector.greater(self, other: Vector) -> Vector {
+  Vector { x: greater(@x, other.x), y: greater(@y, other.y), z: greater(@z, other.z) }
+}
+
 // These give each axis the value of the next one around, or of the one before.
 pub inline fn Vector.next(self) -> Vector { Vector { x: @y, y: @z, z: @x } }
 

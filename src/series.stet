@@ -1,0 +1,325 @@
+// Many cases' momenta in SIMD lanes, each of which leaps ahead by its own Taylor series. A leap
+// covers about a hundred steps for the cost of five. Vectors are in the principal axes, where
+//
+//     dHx/dt = torque.x + cx Hy Hz + vy Hz - vz Hy, and so on around,
+//
+// and v is the rate that the wheels' momentum would give the body. A series is in the share of its
+// leap that has passed, from 0 to 1.
+import masks
+import cpu/simd512
+import ./principal { Frame }
+import ./rows { Rows }
+import ./vector { Matrix, Vector }
+
+pub const max_order = 20
+pub type Order = Int where 3 <= it <= max_order
+
+const width = 16
+
+type Row = [F64; width]
+
+data Block { momentum: Rows<width>, level: Row, slope: Row }
+
+// The terms of a block's series for the body's own momentum, without the wheels'.
+type Terms = [Rows<width>; max_order + 1]
+
+pub data State { momentum: Vector, level: F64, slope: F64 }
+
+// What acts on the spacecraft, from the beginning of a leap.
+pub data Field {
+  frame: Frame,
+  torque: Vector,  // These three leave out the suspect.
+  wheels: Vector,
+  wheel_torque: Vector,
+  torque_per_level: Vector,
+  momentum_per_level: Vector,
+  fade_rate: F64,  // The share of the level that's lost in a second.
+}
+
+// Each part of every lane's state is between that of `low` and that of `high`.
+pub data Extent { low: State, high: State, largest_momentum: F64 }
+
+// The states are packed. Idle lanes repeat a busy one, so that they never widen a range.
+pub type SeriesLanes {
+  blocks: List<Block> = [],
+  terms: List<Terms> = [],  // From the last leap, if it kept them.
+  order: Order = 3,
+  pub readonly size: Size = 0,
+}
+
+pub fn SeriesLanes.new() -> SeriesLanes { SeriesLanes {} }
+
+pub fn SeriesLanes.get(self, index: Size) -> State {
+  require index < @size
+
+  @blocks[index / width].get(index % width)
+}
+
+pub fn SeriesLanes.set(edit self, index: Size, state: State) {
+  require index < @size
+
+  @blocks[index / width].set(index % width, state)
+}
+
+pub fn SeriesLanes.push(edit self, state: State) {
+  if @size % width == 0 { @blocks.push(idle_block) }
+  @size += 1
+  @set(@size - 1, state)
+}
+
+// Moves the last state into the gap.
+pub fn SeriesLanes.swap_remove(edit self, index: Size) {
+  @set(index, @get(@size - 1))
+  @size -= 1
+  if @size % width == 0 { @blocks.truncate(@size / width) }
+}
+
+inline fn SeriesLanes.fill_idle_lanes(edit self) {
+  if @size % width == 0 { return }
+
+  edit block = @blocks[@size / width]
+  for k in @size % width..width { block.set(k, block.get(0)) }
+}
+
+// There has to be a lane, and its state has to be finite.
+pub simd fn SeriesLanes.extent(edit self) -> Extent {
+  simd512.enable()
+  @fill_idle_lanes()
+  var low = copy @blocks[0], high = copy @blocks[0], squares: Row = [0.0; width]
+  for block in @blocks {
+    for k in 0..width {
+      state = block.get(k)
+      low.set(k, low.get(k).lesser(state))
+      high.set(k, high.get(k).greater(state))
+      squares[k] = vector.greater(squares[k], state.momentum.dot(state.momentum))
+    }
+  }
+
+  Extent {
+    low: State {
+      momentum: rows.least_of(low.momentum),
+      level: rows.least(low.level),
+      slope: rows.least(low.slope),
+    },
+    high: State {
+      momentum: rows.greatest_of(high.momentum),
+      level: rows.greatest(high.level),
+      slope: rows.greatest(high.slope),
+    },
+    largest_momentum: rows.greatest(squares).sqrt(),
+  }
+}
+
+// The lanes can only be asked about their rates during the leap if it `keeps_terms`.
+pub simd fn SeriesLanes.leap(
+  edit self,
+  field: Field,
+  seconds: F64,
+  order: Order,
+  keeps_terms: Bool,
+) {
+  simd512.enable()
+  @fill_idle_lanes()
+  @order = order
+  @terms.grow_to(if keeps_terms { @blocks.size } else { 1 }, no_terms)
+  fade = if field.fade_rate == 0.0 { 1.0 } else { (-field.fade_rate * seconds).exp() }
+  for at, edit block in @blocks {
+    block.expand(edit @terms[if keeps_terms { at } else { 0 }], field, seconds, order)
+    for k in 0..width {
+      block.level[k] = block.slope[k].mul_add(seconds, block.level[k] * fade)
+    }
+  }
+}
+
+// This is the hot loop of a report. Term n + 1 of H is term n of dH/dt, times the leap's length
+// over n + 1. In the product cx Hy Hz, the terms that have H's first two as a factor are gathered
+// with those of v, which only has two.
+inline fn Block.expand(edit self, edit terms: Terms, field: Field, seconds: F64, order: Order) {
+  c = field.frame.coupling()
+  fade = -field.fade_rate * seconds
+  var by_previous = [rows.zeros<width>(); 2], by_next = [rows.zeros<width>(); 2]
+  var sum = rows.zeros<width>()
+  for k in 0..width {
+    (h0, level) = (@momentum.get(k), @level[k])
+    wheels = field.wheels.plus_scaled(field.momentum_per_level, level)
+    rise = field.wheel_torque.plus_scaled(field.momentum_per_level, @slope[k]).scaled(seconds)
+    (v0, v1) = (field.frame.rate_of(wheels), field.frame.rate_of(rise))
+    push = field.torque_per_level.scaled(level)
+
+    a0 = v0.next().plus_times(c, h0.next())
+    b0 = v0.previous().negated().plus_times(c, h0.previous())
+    torque = field.torque.plus(push)
+    h1 = plus_around(torque, a0, v0.previous().negated(), h0).scaled(seconds)
+
+    second = plus_around(push.scaled(fade), v1.next(), v1.previous().negated(), h0)
+    h2 = plus_around(second, a0, b0, h1).scaled(seconds * 0.5)
+
+    a1 = v1.next().plus_times(c, h1.next())
+    b1 = v1.previous().negated().plus_times(c, h1.previous())
+    third = plus_around(push.scaled(fade * fade * 0.5), a1, v1.previous().negated(), h1)
+    h3 = plus_around(third, a0, b0, h2).scaled(seconds * (1.0 / 3.0))
+
+    by_previous[0].set(k, a0)
+    by_previous[1].set(k, a1)
+    by_next[0].set(k, b0)
+    by_next[1].set(k, b1)
+    terms[0].set(k, h0.minus(wheels))
+    terms[1].set(k, h1.minus(rise))
+    terms[2].set(k, h2)
+    terms[3].set(k, h3)
+    sum.set(k, h1.plus(h2.plus(h3)))
+  }
+
+  var fading = fade * fade * 0.5
+  for n in 3..max_order {
+    if n >= order { break }
+
+    var change = rows.zeros<width>()
+    for i in 2..n - 1 {
+      for k in 0..width {
+        change.set(
+          k,
+          change.get(k).plus_times(terms[i].get(k).next(), terms[n - i].get(k).previous()),
+        )
+      }
+    }
+
+    for k in 0..width { change.set(k, c.times(change.get(k))) }
+    if fade != 0.0 {
+      fading *= fade * reciprocals[n]
+      push = field.torque_per_level.scaled(fading)
+      for k in 0..width { change.set(k, change.get(k).plus_scaled(push, @level[k])) }
+    }
+
+    for k in 0..width {
+      (before, latest) = (terms[n - 1].get(k), terms[n].get(k))
+      older = plus_around(change.get(k), by_previous[1].get(k), by_next[1].get(k), before)
+      whole = plus_around(older, by_previous[0].get(k), by_next[0].get(k), latest)
+      term = whole.scaled(seconds * reciprocals[n + 1])
+      terms[n + 1].set(k, term)
+      sum.set(k, sum.get(k).plus(term))
+    }
+  }
+
+  for k in 0..width { @momentum.set(k, @momentum.get(k).plus(sum.get(k))) }
+}
+
+pub const reciprocals: List<F64> = List.filled_by(max_order + 2, n => 1.0 / F64(n))
+
+inline fn plus_around(sum: Vector, by_previous: Vector, by_next: Vector, h: Vector) -> Vector {
+  sum.plus_times(by_previous, h.previous()).plus_times(by_next, h.next())
+}
+
+// Two cubics in the share of the leap. Every lane's first four terms are between theirs.
+pub data Envelope { low: [Vector; 4], high: [Vector; 4] }
+
+// `to_rate` turns the body's own momentum into the rate that's wanted.
+pub simd fn SeriesLanes.envelope(self, to_rate: Matrix) -> Envelope {
+  simd512.enable()
+  var envelope = Envelope { low: [vector.zero; 4], high: [vector.zero; 4] }
+  for n in 0..4 {
+    var low = rows.zeros<width>()
+    for k in 0..width { low.set(k, to_rate.times(@terms[0][n].get(k))) }
+    var high = copy low
+    for terms in @terms[1..@blocks.size] {
+      for k in 0..width {
+        rate = to_rate.times(terms[n].get(k))
+        low.set(k, low.get(k).lesser(rate))
+        high.set(k, high.get(k).greater(rate))
+      }
+    }
+
+    (envelope.low[n], envelope.high[n]) = (rows.least_of(low), rows.greatest_of(high))
+  }
+
+  envelope
+}
+
+pub inline fn Envelope.at(self, share: F64) -> (Vector, Vector) {
+  (cubic(@low, share), cubic(@high, share))
+}
+
+inline fn cubic(terms: [Vector; 4], share: F64) -> Vector {
+  terms[0].plus_scaled(terms[1].plus_scaled(terms[2].plus_scaled(terms[3], share), share), share)
+}
+
+// The lanes of one leap that haven't strayed yet, with a bit for each.
+pub type Watch { masks: List<u64> = [] }
+
+pub fn Watch.new() -> Watch { Watch {} }
+
+pub fn Watch.reset(edit self, size: Size) {
+  @masks.clear()
+  for first in 0..size by width { @masks.push((u64(1) << min(size - first, width)) - 1) }
+}
+
+// Finds the watched lanes whose rates, at this share of the leap, are further than `limit` from
+// `measured` on some axis. It adds them to `found` with those rates, and stops watching them. No
+// rate is far from a NaN.
+pub simd fn SeriesLanes.find_strays(
+  self,
+  to_rate: Matrix,
+  share: F64,
+  measured: Vector,
+  limit: Vector,
+  edit watch: Watch,
+  edit found: List<(Size, Vector)>,
+) {
+  simd512.enable()
+  for at, edit watched in watch.masks {
+    if watched == 0 { continue }
+
+    terms = @terms[at]
+    var rates = copy terms[@order]
+    for n in reverse 0..@order {
+      for k in 0..width {
+        rates.set(k, terms[n].get(k).plus_scaled(rates.get(k), share))
+      }
+    }
+
+    for k in 0..width { rates.set(k, to_rate.times(rates.get(k))) }
+    var strays: u64 = 0
+    for k in 0..width {
+      miss = rates.get(k).minus(measured)
+      has_strayed = (miss.x.abs() > limit.x) | (miss.y.abs() > limit.y) | (miss.z.abs() > limit.z)
+      strays |= if has_strayed { u64(1) << k } else { 0 }
+    }
+
+    strays &= watched
+    watched ^= strays
+    while strays != 0 {
+      k = masks.first_set_bit(strays)
+      found.push((at * width + k, rates.get(k)))
+      strays = masks.clear_first_set_bit(strays)
+    }
+  }
+}
+
+const idle_block = Block { momentum: rows.zeros<width>(), level: [0.0; width], slope: [0.0; width] }
+const no_terms: Terms = [rows.zeros<width>(); max_order + 1]
+
+inline fn Block.get(self, k: Int) -> State {
+  State { momentum: @momentum.get(k), level: @level[k], slope: @slope[k] }
+}
+
+inline fn Block.set(edit self, k: Int, state: State) {
+  @momentum.set(k, state.momentum)
+  @level[k] = state.level
+  @slope[k] = state.slope
+}
+
+inline fn State.lesser(self, other: State) -> State {
+  State {
+    momentum: @momentum.lesser(other.momentum),
+    level: vector.lesser(@level, other.level),
+    slope: vector.lesser(@slope, other.slope),
+  }
+}
+
+inline fn State.greater(self, other: State) -> State {
+  State {
+    momentum: @momentum.greater(other.momentum),
+    level: vector.greater(@level, other.level),
+    slope: vector.greater(@slope, other.slope),
+  }
+}
