@@ -59,8 +59,7 @@ pub simd fn Lanes.find_contradicted(
   tolerance: Vector,
   edit found: List<Size>,
 ) {
-  // No rate is too far from a NaN, so a gap needs no branch.
-  (x, y, z) = (sample.x else F64.nan(), sample.y else F64.nan(), sample.z else F64.nan())
+  Vector { x, y, z } = sample.readings()
   for at, block in @blocks {
     var strays: u64 = 0
     for k in 0..width {

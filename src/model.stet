@@ -17,10 +17,11 @@ pub type Model {
   pub readonly body: Body,
   pub readonly initial: Motion,
   fault: Fault?,
-  decay: Interval?,
+  pub readonly decay: Interval?,
   start: Time,
-  step: Interval,
-  spans: List<Span>,
+  pub readonly step: Interval,
+  pub readonly spans: List<Span>,
+  pub readonly wheel_scale: F64,
 }
 
 // One size and onset of a fault. The suspect follows its commands until `onset`. Then it takes this
@@ -74,7 +75,8 @@ pub fn Model.new(inquiry: Inquiry, fault: Fault?) -> Model {
   wheels = spans[0].wheels.plus_scaled(body.momentum_per_level, spans[0].level)
   momentum = inertia.times(rate).plus(wheels)
   initial = Motion { momentum, rate, level: spans[0].level, slope: spans[0].slope, doubt: 0.0 }
-  Model { body, initial, fault, decay, start: inquiry.start, step: inquiry.step, spans }
+  (start, step, wheel_scale) = (inquiry.start, inquiry.step, schedule.wheel_scale(inquiry))
+  Model { body, initial, fault, decay, start, step, spans, wheel_scale }
 }
 
 // Fails if a case with this size and onset would make no sense.

@@ -48,3 +48,18 @@ pub inline fn Frame.coupling(self) -> Vector {
 
 // The rate that a momentum in the principal axes gives, in those axes.
 pub inline fn Frame.rate_of(self, momentum: Vector) -> Vector { @inverse_moments.times(momentum) }
+
+pub inline fn Frame.to_rate(self) -> Matrix {
+  Matrix.diagonal(@inverse_moments.x, @inverse_moments.y, @inverse_moments.z)
+}
+
+// How the momentum's change in a second depends on the momentum, in the principal axes.
+pub inline fn Frame.jacobian(self, momentum: Vector, wheels: Vector) -> Matrix {
+  by_previous = @rate_of(wheels).next().plus_times(@coupling(), momentum.next())
+  by_next = @rate_of(wheels).previous().negated().plus_times(@coupling(), momentum.previous())
+  Matrix {
+    x: Vector(0.0, by_next.x, by_previous.x),
+    y: Vector(by_previous.y, 0.0, by_next.y),
+    z: Vector(by_next.z, by_previous.z, 0.0),
+  }
+}

@@ -25,3 +25,13 @@ test "a ball has principal axes, and so does a body that's very nearly one" {
     z: Vector(product, product, 5.0),
   })
 }
+
+test "the Jacobian is the derivative of H × rate" {
+  found = frame(Matrix.diagonal(0.3, 0.5, 0.4)) else panic("it's diagonal already")
+  (at, wheels, shift) = (Vector(1.0, -2.0, 0.7), Vector(0.4, 0.9, -1.5), Vector(0.2, 0.3, -0.1))
+  changes = [at.minus(shift), at.plus(shift)].map(
+    momentum => vector.zero.plus_cross(momentum, found.rate_of(momentum.minus(wheels)))
+  )
+  expected = changes[1].minus(changes[0]).scaled(0.5)
+  expect found.jacobian(at, wheels).times(shift).minus(expected).length() < 1e-15
+}

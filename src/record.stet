@@ -24,6 +24,11 @@ pub fn Sample.reading(self, axis: Axis) -> F64? {
   }
 }
 
+// A gap is a NaN here, which no rate is too far from.
+pub inline fn Sample.readings(self) -> Vector {
+  Vector(@x else F64.nan(), @y else F64.nan(), @z else F64.nan())
+}
+
 pub fn Sample.reading_count(self) -> Int { Axis.all.count(axis => @reading(axis) is not none) }
 
 // `rate` is in radians a second. If either number is a NaN, this is false.

@@ -136,7 +136,8 @@ pub fn judge(record: Record, index: Size, motion: Motion) -> Verdict? {
     if not sample.misses(axis, motion.rate, tolerance.along(axis)) { continue }
 
     has_missed = true
-    if is_sure_miss(sample, axis, motion, tolerance.along(axis)) {
+    limit = tolerance.along(axis) + allowance(motion.doubt, tolerance.along(axis))
+    if sample.misses(axis, motion.rate, limit) {
       predicted = motion.rate.along(axis) * degrees_per_radian
       return :ruled_out(Citation { sample: index, axis, predicted })
     }
@@ -144,19 +145,19 @@ pub fn judge(record: Record, index: Size, motion: Motion) -> Verdict? {
 
   if has_missed { return :undecided(index) }
   if index + 1 < record.samples.size { return none }
-  if is_trustworthy(motion, tolerance) { :fits } else { :undecided(index) }
+  if is_trustworthy(motion.doubt, tolerance) { :fits } else { :undecided(index) }
 }
 
-// Says whether a miss is the case's own, and not the integrator's.
-fn is_sure_miss(sample: Sample, axis: Axis, motion: Motion, tolerance: F64) -> Bool {
-  error = max_amplification * motion.doubt * degrees_per_radian
-  error <= negligible_share * tolerance or sample.misses(axis, motion.rate, tolerance + error)
+// How far beyond the tolerance a miss has to be, to be the case's own and not the integrator's.
+pub fn allowance(doubt: F64, tolerance: F64) -> F64 {
+  error = max_amplification * doubt * degrees_per_radian
+  if error <= negligible_share * tolerance { 0.0 } else { error }
 }
 
 // This needs no margin for amplification, since a stray prediction wouldn't have met the readings.
-fn is_trustworthy(motion: Motion, tolerance: Vector) -> Bool {
+pub fn is_trustworthy(doubt: F64, tolerance: Vector) -> Bool {
   tightest = min(tolerance.x, min(tolerance.y, tolerance.z))
-  motion.doubt * degrees_per_radian <= negligible_share * tightest
+  doubt * degrees_per_radian <= negligible_share * tightest
 }
 
 // The terms that `replay`'s claims use. A prediction depends on the time alone, and not on the

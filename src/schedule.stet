@@ -43,6 +43,19 @@ pub fn spans(inquiry: Inquiry, fault: Fault?) -> List<Span> {
   spans
 }
 
+// A momentum that the wheels together never reach, and beside which the spans' rounding is slight.
+pub fn wheel_scale(inquiry: Inquiry) -> F64 {
+  var total = 0.0
+  for wheel in inquiry.wheels {
+    total += wheel.momentum.abs()
+    for drive in wheel.commands {
+      total += drive.torque.abs() * seconds.between(drive.from, drive.to)
+    }
+  }
+
+  total * (1.0 + 0.01 * F64(inquiry.wheels.size))
+}
+
 // Returns how many spans begin before this time.
 pub fn count_before(spans: [Span], time: Seconds) -> Int {
   spans.partition_point(span => span.from < time)

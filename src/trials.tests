@@ -60,12 +60,41 @@ pub fn any_trial(seed: u64) -> Trial {
   Trial { model, grid, record, baseline: Baseline(model, record, grid.onsets), truth }
 }
 
+// A few cases that are close together, and a gap of minutes after their onsets. The spin is often
+// near the unstable axis, and the step is short or long beside it.
+pub fn long_trial(seed: u64) -> Trial {
+  var rng = random.new(seed), spacecraft = inquiry.read(inquiry_text)
+  wobble = 0.1.powi(rng.below(4))
+  spin = 8.0 * 0.1.powi(rng.below(3))
+  spacecraft.initial_rate = [wobble * spin * rng.normal(), spin, wobble * spin * rng.normal()]
+  spacecraft.step = Time.units(100_000 * rng.between(2, 10))
+  if rng.chance(0.5) { spacecraft.thrusters[0].commands = [] }
+  for edit wheel in spacecraft.wheels { wheel.momentum *= 0.1.powi(rng.below(3)) }
+
+  var fault = any_fault(edit rng)
+  if edit fault is :leak(leak) and leak.decay is not none {
+    leak.decay = Time.units(10_000_000 * rng.between(1, 30))
+  }
+
+  model = Model(spacecraft, fault)
+  size = rng.below(10.pow(rng.between(5, 8)))
+  sizes: List<Amount> = [Amount.units(size), Amount.units(size + size / 10.pow(rng.below(4)))]
+  grid = Grid { sizes, onsets: [any_gap(edit rng), 2 + any_gap(edit rng)] }
+
+  // The last reading rules out every case, and so shows its prediction.
+  var record =
+    any_record(edit rng, model, grid.case(model, 0), Seconds.units(20_000_000 * rng.between(1, 20)))
+  end = record.samples.last()?.time else 100
+  record.samples.push(Sample { line: 99, time: end, x: none, y: none, z: 1000.0 })
+  Trial { model, grid, record, baseline: Baseline(model, record, grid.onsets), truth: 0 }
+}
+
 pub fn Trial.plan(self) -> Plan { Plan { model: @model, record: @record, baseline: @baseline } }
 
 // The noise is always within the tolerance.
-fn any_record(edit rng: Rng, model: Model, truth: Case) -> Record {
+fn any_record(edit rng: Rng, model: Model, truth: Case, start: Seconds = 0) -> Record {
   tolerance = Vector(1.0, 1.0, 2.0).scaled(10.0.powi(-rng.below(4)))
-  var flight = Flight(model), time: Seconds = 0, samples = List<Sample>()
+  var flight = Flight(model), time = start, samples = List<Sample>()
   for line in 0..rng.below(40) {
     time += any_gap(edit rng)
     rate = flight.predict(model, truth, time).rate.scaled(degrees_per_radian)

@@ -94,6 +94,14 @@ pub inline fn Vector.dot(self, other: Vector) -> F64 {
 
 pub inline fn Vector.sum_of_magnitudes(self) -> F64 { @x.abs() + @y.abs() + @z.abs() }
 
+// This is quicker than `length`, but can overflow or underflow.
+pub inline fn Vector.norm(self) -> F64 { @dot(self).sqrt() }
+
+// A NaN exceeds nothing.
+pub inline fn Vector.exceeds(self, limit: Vector) -> Bool {
+  (@x > limit.x) | (@y > limit.y) | (@z > limit.z)
+}
+
 pub fn Vector.length(self) -> F64 { @x.hypot(@y).hypot(@z) }
 
 pub fn Matrix.diagonal(x: F64, y: F64, z: F64) -> Matrix {

@@ -1,0 +1,168 @@
+// How far a plain replay can be from the Taylor series, for every case of a batch. This is a bound
+// and not an estimate. It adds up what the series leave out, what the plain steps leave out and the
+// rounding of both, and follows how the motion amplifies them.
+import ./ellipsoid { Ellipsoid }
+import ./majorant { Expansion, Majorant }
+import ./model { Model }
+import ./seconds
+import ./series { Extent, Field, Order }
+import ./vector { Matrix, Vector }
+
+// The relative error that's allowed for in any short computation, including the turn to the
+// principal axes. It's 512 units in the last place, where the longest needs under 100.
+pub const rounding = 512.0 * F64.epsilon()
+
+// This is added to errors, so that underflow can't matter.
+pub const least_error = 1e-50
+
+// A leap's series are cut off where they would add this share to the margin so far.
+const share_of_margin = 0.002
+
+pub type Margin {
+  step: F64,  // The plain replay's, in seconds.
+  wheel_scale: F64,
+  region: Ellipsoid = Ellipsoid(0.0),  // It holds the difference in momentum.
+  strides: F64 = 0.0,                  // No case has taken more since its onset.
+  largest_level: F64 = 0.0,
+  pub readonly doubt: F64 = 0.0,  // No case's is greater, up to the end of the last leap.
+}
+
+pub fn Margin.new(model: Model) -> Margin {
+  Margin { step: seconds.between(0, model.step), wheel_scale: model.wheel_scale }
+}
+
+// A case joins with the plain replay's own motion, so it adds nothing to the difference.
+pub fn Margin.admit(edit self, level: F64, doubt: F64) {
+  @largest_level = max(@largest_level, level.abs())
+  @doubt = max(@doubt, doubt)
+}
+
+pub fn majorant_of(field: Field, extent: Extent) -> Majorant {
+  (low, high, frame) = (extent.low, extent.high, field.frame)
+  level = max(low.level.abs(), high.level.abs())
+  rate_per_level = frame.rate_of(field.momentum_per_level)
+  Majorant {
+    momentum: extent.largest_momentum,
+    torque: longest(field.torque, field.torque_per_level, low.level, high.level),
+    fading_torque: if field.fade_rate == 0.0 { 0.0 } else { field.torque_per_level.norm() * level },
+    fade_rate: field.fade_rate,
+    wheel_rate: longest(frame.rate_of(field.wheels), rate_per_level, low.level, high.level),
+    wheel_change: longest(frame.rate_of(field.wheel_torque), rate_per_level, low.slope, high.slope),
+    asymmetry: 0.5 * (frame.inverse_moments.largest() + frame.inverse_moments.negated().largest()),
+  }
+}
+
+// A vector that moves along a line is longest at one of the ends.
+inline fn longest(base: Vector, direction: Vector, low: F64, high: F64) -> F64 {
+  max(base.plus_scaled(direction, low).norm(), base.plus_scaled(direction, high).norm())
+}
+
+// What's known about a leap before it's taken.
+pub type Leap {
+  pub readonly seconds: F64,
+  pub readonly order: Order,
+  pub readonly rate_error: F64,  // At any time in the leap, in radians a second.
+  pub readonly past_cubic: F64,  // What a rate's terms after the fourth add up to, at most.
+  majorant: Majorant,
+  expansion: Expansion,
+  growth: F64,     // No difference in momentum grows by a larger factor.
+  steepness: F64,  // A limit on the equations' Jacobian.
+  added: F64,      // What the leap adds to the difference.
+  radius: F64,     // A limit on the difference, at any time in the leap.
+}
+
+// Returns none if the errors are too large to bound, or anything isn't finite. `goal` is an error
+// in momentum that's too small to be worth another term.
+pub fn Margin.begin(edit self, field: Field, majorant: Majorant, seconds: F64, goal: F64) -> Leap? {
+  expansion = majorant.expand(seconds, goal + share_of_margin * @region.radius)
+
+  // The plain strides that end in this leap can begin up to a step before it. Only a torque changes
+  // the momentum's length, and the extra hundredth is for the errors that are added below.
+  period = seconds + @step
+  faded = if majorant.fade_rate == 0.0 { 0.0 } else { (majorant.fade_rate * period).expm1() }
+  torque = majorant.torque + majorant.fading_torque * faded
+  momentum = 1.01 * (majorant.momentum + @region.radius + torque * period) + 1e6 * least_error
+  wide = Majorant {
+    ..majorant,
+    momentum,
+    torque,
+    fading_torque: majorant.fading_torque * (1.0 + faded),
+    wheel_rate: majorant.wheel_rate + majorant.wheel_change * period,
+  }
+
+  stride = try wide.stride_error(@step)
+
+  // Besides the whole steps, there's one at each end, and the side trip to a sample.
+  strides = seconds / @step + 3.0
+  @strides += strides
+
+  // These come from rounding. A plain replay's level drifts a little in every stride.
+  inverse_moment = field.frame.inverse_moments.largest()
+  drift = 8.0 * F64.epsilon() * @strides * @largest_level
+  wheel_error = rounding * (momentum + @wheel_scale) + field.momentum_per_level.norm() * drift
+  torque_error = rounding * (field.torque.norm() + torque)
+    + field.torque_per_level.norm() * (drift + rounding * @largest_level)
+    + 2.0 * momentum * inverse_moment * wheel_error
+
+  added = expansion.defect
+    + strides * (stride.momentum + F64.epsilon() * momentum + @step * torque_error)
+    + rounding * (momentum + expansion.speed)
+    + least_error
+  if not (added <= 0.005 * momentum) { return none }
+
+  steepness = wide.wheel_rate + 2.2 * wide.asymmetry * momentum
+  slopes = stride.slopes + 2.0 * (torque_error + steepness * rounding * momentum)
+  @doubt += strides * 3.0.sqrt() * slopes * @step / 6.0 * inverse_moment
+
+  // The part of the Jacobian that isn't a rotation is at most the asymmetry times the momentum.
+  growth = (1.1 * wide.asymmetry * momentum * seconds).exp()
+  radius = growth * (@region.radius + added)
+  Leap {
+    seconds,
+    order: expansion.order,
+    rate_error: 1.01 * inverse_moment * (radius + wheel_error) + least_error,
+    past_cubic: 1.01 * inverse_moment * expansion.rest,
+    majorant,
+    expansion,
+    growth,
+    steepness,
+    added,
+    radius,
+  }
+}
+
+// Carries the difference through the leap by the Jacobian at the middle of the batch, and allows
+// for how far each lane's own can be from that.
+pub fn Margin.finish(edit self, field: Field, leap: Leap, before: Extent, after: Extent) {
+  (seconds, frame) = (leap.seconds, field.frame)
+  low = before.low.momentum.plus(after.low.momentum).scaled(0.5)
+  high = before.high.momentum.plus(after.high.momentum).scaled(0.5)
+  low_level = before.low.level + 0.5 * seconds * before.low.slope
+  high_level = before.high.level + 0.5 * seconds * before.high.slope
+  wheels = field.wheels
+    .plus_scaled(field.wheel_torque, 0.5 * seconds)
+    .plus_scaled(field.momentum_per_level, 0.5 * (low_level + high_level))
+
+  // `map` is the exponential of `turn`, as far as its cube.
+  turn = frame.jacobian(low.plus(high).scaled(0.5), wheels).scaled(seconds)
+  square = turn.after(turn)
+  map = Matrix.identity()
+    .plus_scaled(turn, 1.0)
+    .plus_scaled(square, 0.5)
+    .plus_scaled(square.after(turn), 1.0 / 6.0)
+  from_series = square.norm() * square.norm() / 24.0
+
+  // A lane's mean momentum is within a twelfth of its bend from the mean of its two ends.
+  off_center = 0.5 * high.minus(low).norm() + leap.expansion.bend / 12.0 + leap.radius
+  wheels_off_center =
+    0.5 * (high_level - low_level) * frame.rate_of(field.momentum_per_level).norm()
+  from_spread = seconds * (2.0 * leap.majorant.asymmetry * off_center + wheels_off_center)
+
+  // A Jacobian that changes during the leap acts as its mean does, apart from this.
+  change =
+    2.0 * leap.majorant.asymmetry * leap.expansion.speed + leap.majorant.wheel_change * seconds
+  from_change = leap.steepness * change * seconds * seconds / 6.0
+
+  wobble = from_series + from_spread + from_change + 1e-9
+  @region = @region.mapped(map, leap.growth * (wobble * @region.radius + leap.added), leap.radius)
+}
