@@ -67,7 +67,7 @@ pub fn investigate(candidates: [Candidate], record: Record, is_plain: Bool) -> L
     verdicts = if is_plain {
       sweep.plain_sweep(candidate.model, candidate.grid, record)
     } else {
-      sweep.sweep(plan, candidate.grid)
+      sweep.sweep_grid(plan, candidate.grid)
     }
 
     if verdicts.has(:fits) { return Finding { candidate, verdicts, fit_between: none } }

@@ -26,7 +26,7 @@ pub fn fit_between(plan: Plan, grid: Grid, verdicts: [Verdict]) -> Fit? {
       onsets: window(onsets, best.onset.units, round).map(units => Time.units(units)),
     }
 
-    results = sweep.sweep(plan, finer)
+    results = sweep.sweep_grid(plan, finer)
     if results.find(:fits) is some(number) { return case_of(finer, number) }
     best = case_of(finer, try longest_lasting(results, plan.record))
   }

@@ -28,6 +28,17 @@ pub fn Grid.case(self, model: Model, number: Size) -> Case {
   model.case(@size_of(number), @onset_of(number))
 }
 
+pub fn Grid.cases(self, model: Model, first: Size, count: Size) -> List<Case> {
+  var cases = List<Case>(), row = first / @sizes.size, column = first % @sizes.size
+  cases.reserve(count)
+  for _ in 0..count {
+    cases.push(model.case(@sizes[column], @onsets[row]))
+    (row, column) = if column + 1 == @sizes.size { (row + 1, 0) } else { (row, column + 1) }
+  }
+
+  cases
+}
+
 pub fn plain_sweep(model: Model, grid: Grid, record: Record) -> List<Verdict> {
   List.filled_by(
     grid.case_count(),
@@ -38,11 +49,16 @@ pub fn plain_sweep(model: Model, grid: Grid, record: Record) -> List<Verdict> {
 // All that a theory's cases share.
 pub data Plan { model: read Model, record: read Record, baseline: read Baseline }
 
-pub fn sweep(plan: Plan, grid: Grid, batch_size: Size = cases_per_batch) -> List<Verdict> {
-  var verdicts = List.filled(grid.case_count(), plan.baseline.verdict)
-  open = grid.onsets.partition_point(onset => not plan.baseline.decides(onset)) * grid.sizes.size
-  verdicts[..open].parallel_chunks(batch_size, (first, edit part) => {
-    run_batch(plan, List.filled_by(part.size, i => grid.case(plan.model, first + i)), edit part)
+// `case_at` gives the cases, in order of onset. The baseline decides none of them.
+pub fn sweep(
+  plan: Plan,
+  count: Size,
+  case_at: pure fn(Size) -> Case,
+  batch_size: Size = cases_per_batch,
+) -> List<Verdict> {
+  var verdicts = List<Verdict>.filled(count, :fits)
+  verdicts.parallel_chunks(batch_size, (first, edit part) => {
+    run_batch(plan, List.filled_by(part.size, i => case_at(first + i)), edit part)
   })
 
   verdicts
@@ -66,7 +82,6 @@ type Batch {
   leaving: List<Size> = [],
 }
 
-// The cases are in order of onset, and the baseline decides none of them.
 fn run_batch(plan: Plan, cases: [Case], edit verdicts: [Verdict]) {
   var departure = Flight(plan.model)
   plan.baseline.seek(plan.model, edit departure, cases[0].onset)
@@ -157,4 +172,11 @@ fn Batch.judge_lanes(edit self, plan: Plan, index: Size, edit verdicts: [Verdict
     @lanes.swap_remove(lane)
     _ = @members.swap_remove(lane)
   }
+}
+
+pub fn sweep_grid(plan: Plan, grid: Grid, batch_size: Size = cases_per_batch) -> List<Verdict> {
+  open = grid.onsets.partition_point(onset => not plan.baseline.decides(onset)) * grid.sizes.size
+  var verdicts = sweep(plan, open, number => grid.case(plan.model, number), batch_size)
+  verdicts.grow_to(grid.case_count(), plan.baseline.verdict)
+  verdicts
 }

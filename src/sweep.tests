@@ -2,10 +2,10 @@ import random
 import ./trials { Trial, any_trial }
 import ./vector { Axis }
 
-fn verdicts_of(trial: Trial) -> List<Verdict> { sweep(trial.plan(), trial.grid) }
+fn verdicts_of(trial: Trial) -> List<Verdict> { sweep_grid(trial.plan(), trial.grid) }
 
 fn expect_plain_verdicts(trial: Trial, batch_size: Size) -> List<Verdict> {
-  verdicts = sweep(trial.plan(), trial.grid, batch_size)
+  verdicts = sweep_grid(trial.plan(), trial.grid, batch_size)
   expect verdicts == plain_sweep(trial.model, trial.grid, trial.record)
   verdicts
 }

@@ -1,0 +1,138 @@
+// The plain replay's verdicts on a run of a grid's cases, each found in the cheapest way that's
+// certain: by the baseline, by the scout, or else by the sweep. A prediction from the scout is only
+// known to within an error, until something asks for it to be sharpened.
+import parallel
+import ./pinpoint { Query }
+import ./principal
+import ./record { Record, degrees_per_radian }
+import ./replay { Citation, Verdict }
+import ./scout { Estimate }
+import ./sweep { Grid, Plan }
+import ./vector { Axis }
+
+// The scout's work for each leap is shared by a batch. But each wheel that stops cuts a leap short
+// for all of its batch, so those have smaller ones.
+const cases_per_batch = 256
+const wheels_per_batch = 64
+
+// Pinpointing a few cases takes a core as long as a whole block of them does.
+const queries_per_batch = 256
+
+// A verdict without its prediction. A citation's key is 0 or more, and rises with the sample and
+// then with the axis.
+pub const fits_key = -1
+pub const undecided_key = -2
+const unknown_key = -3
+
+pub fn sample_of(key: Int) -> Size { key / Axis.all.size }
+
+pub fn axis_of(key: Int) -> Axis { Axis.all[key % Axis.all.size] }
+
+// Each list has an item for each case, from the grid's case `first` on.
+pub type Outcomes {
+  pub readonly first: Size,
+  pub readonly keys: List<Int>,
+  pub readonly predictions: List<F64>,  // In degrees a second, for the cases that are ruled out.
+  errors: List<F32>,
+}
+
+fn unknown(first: Size, count: Size) -> Outcomes {
+  Outcomes {
+    first,
+    keys: List.filled(count, unknown_key),
+    predictions: List.filled(count, 0.0),
+    errors: List.filled(count, F32(0)),
+  }
+}
+
+// Returns what goes in each list. The error is rounded up.
+inline fn entry(verdict: Verdict, error: F64 = 0.0) -> (Int, F64, F32) {
+  match verdict {
+    :fits => (fits_key, 0.0, F32(0))
+    :undecided(_) => (undecided_key, 0.0, F32(0))
+    :ruled_out(cited) => {
+      bound = if error == 0.0 { F32(0) } else { F32(error * 1.000001) + F32.smallest_normal() }
+      (cited.sample * Axis.all.size + Int(cited.axis), cited.predicted, bound)
+    }
+  }
+}
+
+fn Outcomes.set(edit self, index: Size, verdict: Verdict) {
+  (@keys[index], @predictions[index], @errors[index]) = entry(verdict)
+}
+
+// Replays each case by itself.
+pub fn plain(plan: Plan, grid: Grid, first: Size, count: Size) -> Outcomes {
+  var outcomes = unknown(first, count)
+  for i in 0..count {
+    outcomes.set(i, replay.replay(plan.model, grid.case(plan.model, first + i), plan.record))
+  }
+
+  outcomes
+}
+
+pub fn fast(plan: Plan, grid: Grid, first: Size, count: Size) -> Outcomes {
+  var outcomes = unknown(first, count)
+  end = grid.onsets.partition_point(onset => not plan.baseline.decides(onset)) * grid.sizes.size
+  open = (end - first).clamp(0, count)
+  for i in open..count { outcomes.set(i, plan.baseline.verdict) }
+  outcomes.scout(plan, grid, open)
+
+  var left = List<Size>()
+  for i, key in outcomes.keys {
+    if key == unknown_key { left.push(i) }
+  }
+
+  verdicts = sweep.sweep(plan, left.size, i => grid.case(plan.model, first + left[i]))
+  for i, verdict in verdicts { outcomes.set(left[i], verdict) }
+  outcomes
+}
+
+// Fills in what the scout can tell of the first `count` cases.
+fn Outcomes.scout(edit self, plan: Plan, grid: Grid, count: Size) {
+  frame = principal.frame(plan.model.body.inverse_inertia) else return
+  is_wheel = plan.model.body.momentum_per_level != vector.zero
+  size = even_share(count, if is_wheel { wheels_per_batch } else { cases_per_batch })
+  first = @first
+  edit keys = @keys[..count]
+  edit predictions = @predictions[..count]
+  edit errors = @errors[..count]
+  parallel.each_index(count.ceil_div(size), batch => {
+    edit key = keys.chunk_up_to(batch, size)
+    edit prediction = predictions.chunk_up_to(batch, size)
+    edit error = errors.chunk_up_to(batch, size)
+    cases = grid.cases(plan.model, first + batch * size, key.size)
+    for i, estimate in scout.estimates(plan, frame, cases) {
+      if estimate is some(found) {
+        (key[i], prediction[i], error[i]) = entry(found.verdict, found.error)
+      }
+    }
+  })
+}
+
+// Returns a size of at most `most` that splits the cases about evenly, and fills whole blocks.
+fn even_share(count: Size, most: Size) -> Size {
+  max(count, 1).ceil_div(max(count.ceil_div(most), 1)).round_up(32)
+}
+
+// The plain replay's prediction is at most this far from the one in `predictions`.
+pub inline fn Outcomes.error(self, index: Size) -> F64 { F64(@errors[index]) }
+
+// Gives these cases the plain replay's predictions, to the last bit.
+pub fn Outcomes.sharpen(edit self, plan: Plan, grid: Grid, indexes: [Size]) {
+  blurred = indexes.filter(i => @errors[i] > F32(0))
+  batches = blurred.chunks(queries_per_batch).list()
+  rates = parallel.map(batches, batch => {
+    pinpoint.rates(plan, batch.map(i => {
+      case = grid.case(plan.model, @first + i)
+      Query { case, time: plan.record.samples[sample_of(@keys[i])].time }
+    }))
+  })
+
+  for number, batch in batches {
+    for at, i in batch {
+      @predictions[i] = rates[number][at].along(axis_of(@keys[i])) * degrees_per_radian
+      @errors[i] = F32(0)
+    }
+  }
+}
