@@ -89,31 +89,37 @@ pub simd fn BareLanes.advance(edit self, stride: Stride) {
 inline fn Block.advance(edit self, body: Body, stride: Stride, kind: Kind) {
   half = stride.seconds * 0.5
   sixth = stride.seconds * (1.0 / 6.0)
-  k1 = @change(@momentum, @rate)
+  var k1 = zeros, k2 = zeros, k3 = zeros, k4 = zeros, wheels = zeros
+  for k in 0..width {
+    k1.set(k, @torque.get(k).plus_cross(@momentum.get(k), @rate.get(k)))
+  }
 
-  var wheels = @pass_half(body, stride, stride.wheels_at_middle, kind)
-  var momentum = plus_scaled(@momentum, k1, half)
-  k2 = @change(momentum, rates(body, momentum, wheels))
-  momentum = plus_scaled(@momentum, k2, half)
-  k3 = @change(momentum, rates(body, momentum, wheels))
+  @pass_half(edit wheels, body, stride, stride.wheels_at_middle, kind)
+  @find_change(edit k2, body, wheels, k1, half)
+  @find_change(edit k3, body, wheels, k2, half)
+  for k in 0..width { k2.set(k, k2.get(k).plus(k3.get(k))) }
 
-  wheels = @pass_half(body, stride, stride.wheels_at_end, kind)
-  momentum = plus_scaled(@momentum, k3, stride.seconds)
-  middle = plus(k2, k3)
-  k4 = @change(momentum, rates(body, momentum, wheels))
-  @momentum = plus_scaled(@momentum, plus_scaled(plus(k1, k4), middle, 2.0), sixth)
-  @rate = rates(body, @momentum, wheels)
+  @pass_half(edit wheels, body, stride, stride.wheels_at_end, kind)
+  @find_change(edit k4, body, wheels, k3, stride.seconds)
+  for k in 0..width {
+    sum = k1.get(k).plus(k4.get(k)).plus_scaled(k2.get(k), 2.0)
+    @momentum.set(k, @momentum.get(k).plus_scaled(sum, sixth))
+  }
+
+  for k in 0..width {
+    @rate.set(k, body.inverse_inertia.times(@momentum.get(k).minus(wheels.get(k))))
+  }
 }
 
-// Takes the level and the torque half a stride on, and returns all the wheels' momentum then.
+// Takes the level and the torque half a stride on, and finds all the wheels' momentum then.
 inline fn Block.pass_half(
   edit self,
+  edit wheels: Rows<width>,
   body: Body,
   stride: Stride,
   other_wheels: Vector,
   kind: Kind,
-) -> Rows<width> {
-  var wheels = rows.zeros<width>()
+) {
   match kind {
     :steady_torque => for k in 0..width { wheels.set(k, other_wheels) }
     :fading_torque => for k in 0..width {
@@ -126,44 +132,37 @@ inline fn Block.pass_half(
       wheels.set(k, other_wheels.plus_scaled(body.momentum_per_level, @level[k]))
     }
   }
-
-  wheels
 }
 
-inline fn Block.change(self, momentum: Rows<width>, rate: Rows<width>) -> Rows<width> {
-  var change = rows.zeros<width>()
+// Finds how fast the momentum would change, after it had gone at the `last` change for `seconds`.
+inline fn Block.find_change(
+  self,
+  edit change: Rows<width>,
+  body: Body,
+  wheels: Rows<width>,
+  last: Rows<width>,
+  seconds: F64,
+) {
+  var momentum = zeros, rate = zeros
   for k in 0..width {
-    change.set(k, @torque.get(k).plus_cross(momentum.get(k), rate.get(k)))
+    momentum.set(k, @momentum.get(k).plus_scaled(last.get(k), seconds))
   }
 
-  change
-}
-
-inline fn rates(body: Body, momentum: Rows<width>, wheels: Rows<width>) -> Rows<width> {
-  var rate = rows.zeros<width>()
   for k in 0..width {
     rate.set(k, body.inverse_inertia.times(momentum.get(k).minus(wheels.get(k))))
   }
 
-  rate
+  for k in 0..width {
+    change.set(k, @torque.get(k).plus_cross(momentum.get(k), rate.get(k)))
+  }
 }
 
-inline fn plus(a: Rows<width>, b: Rows<width>) -> Rows<width> {
-  var sum = rows.zeros<width>()
-  for k in 0..width { sum.set(k, a.get(k).plus(b.get(k))) }
-  sum
-}
-
-inline fn plus_scaled(a: Rows<width>, b: Rows<width>, factor: F64) -> Rows<width> {
-  var sum = rows.zeros<width>()
-  for k in 0..width { sum.set(k, a.get(k).plus_scaled(b.get(k), factor)) }
-  sum
-}
+const zeros = rows.zeros<width>()
 
 const idle_block = Block {
-  momentum: rows.zeros<width>(),
-  rate: rows.zeros<width>(),
-  torque: rows.zeros<width>(),
+  momentum: zeros,
+  rate: zeros,
+  torque: zeros,
   level: [0.0; width],
   slope: [0.0; width],
 }

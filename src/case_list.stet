@@ -1,32 +1,111 @@
-// The verdicts as CSV, with a row for each case.
+// The verdicts as CSV, with a row for each case. It's worked out and written a piece at a time, so
+// its memory doesn't grow with the number of cases.
+import cores
 import csv
+import io
 import ./figures
-import ./findings { Finding }
+import ./findings { Study }
+import ./inquiry { Amount }
+import ./outcomes { Outcomes, fits_key, undecided_key }
 import ./record { Record }
-import ./replay { Verdict }
-import ./seconds
+import ./refine { Lead }
+import ./seconds { Time }
 
-// Passes the text to `add`, a row at a time.
-pub fn write<E>(findings: [Finding], record: Record, add: fn([u8]) fails E) {
-  add("theory,size,onset,verdict,line,time,axis,measured,predicted\n")
-  for finding in findings {
-    candidate = finding.candidate
-    name = quoted(candidate.name)
-    for number, verdict in finding.verdicts {
-      (size, onset) = (candidate.grid.size_of(number), candidate.grid.onset_of(number))
-      case = if candidate.fault is none {
-        ","
-      } else {
-        "{figures.size(size)},{seconds.show(onset)}"
+// Enough to fill the lanes when most of a piece's cases have left them.
+const cases_per_piece = 1024
+
+// A run of one study's cases.
+data Piece { study: Size, first: Size, count: Size }
+
+// What the search between cases needs to know of a theory's rows.
+data Progress { has_fit: Bool = false, lead: Lead? = none }
+
+data Rows { piece: Piece, text: Text, progress: Progress }
+
+pub fn write(studies: [Study], piece_size: Size = cases_per_piece) {
+  io.write_stdout("theory,size,onset,verdict,line,time,axis,measured,predicted\n")
+  _ = cores.fold_stream(
+    Piece { study: 0, first: 0, count: 0 },
+    (edit last) => {
+      last = try piece_after(last, studies, piece_size)
+      last
+    },
+    :in_order,
+    Progress {},
+    piece => rows_of(studies[piece.study], piece),
+    (edit progress, take rows) => {
+      io.write_stdout(rows.text)
+      progress.has_fit = progress.has_fit or rows.progress.has_fit
+      progress.lead = refine.better(progress.lead, rows.progress.lead)
+      study = studies[rows.piece.study]
+      if rows.piece.first + rows.piece.count == study.candidate.grid.case_count() {
+        if row_between(study, replace(edit progress, Progress {})) is some(row) {
+          io.write_stdout(row)
+        }
       }
+    },
+  )
+}
 
-      add("{name},{case},{verdict_cells(verdict, record)}\n")
-    }
-
-    if finding.fit_between is some(fit) {
-      add("{name},{figures.size(fit.size)},{seconds.show(fit.onset)},survives between cases,,,,,\n")
-    }
+fn piece_after(last: Piece, studies: [Study], size: Size) -> Piece? {
+  end = last.first + last.count
+  is_over = end == (try studies.get(last.study)).candidate.grid.case_count()
+  (study, first) = if is_over { (last.study + 1, 0) } else { (last.study, end) }
+  Piece {
+    study,
+    first,
+    count: min(size, (try studies.get(study)).candidate.grid.case_count() - first),
   }
+}
+
+fn rows_of(study: Study, piece: Piece) -> Rows {
+  (plan, grid) = (study.plan(), study.candidate.grid)
+  var found = study.outcomes(piece.first, piece.count)
+  found.sharpen(plan, grid, List.filled_by(piece.count, i => i))
+  progress = Progress {
+    has_fit: found.keys.has(fits_key),
+    lead: refine.lead(plan, grid, edit found),
+  }
+
+  Rows { piece, text: text_of(study, found), progress }
+}
+
+fn text_of(study: Study, found: Outcomes) -> Text {
+  (name, grid) = (quoted(study.candidate.name), study.candidate.grid)
+  var text = "", verdict = "", last_key: Int? = none
+  text.reserve(found.keys.size * (name.size + 72))
+  for i, key in found.keys {
+    text.add(name)
+    if study.candidate.fault is none {
+      text.add(",,,")
+    } else {
+      add_case(edit text, grid.size_of(found.first + i), grid.onset_of(found.first + i))
+    }
+
+    if replace(edit last_key, key) != key { verdict = verdict_cells(key, study.record) }
+    text.add(verdict)
+    if key >= 0 { text.add_f64(found.predictions[i]) }
+    text.push('\n')
+  }
+
+  text
+}
+
+fn add_case(edit text: Text, size: Amount, onset: Time) {
+  text.push(',')
+  figures.add_decimal(edit text, size)
+  text.push(',')
+  figures.add_decimal(edit text, onset)
+  text.push(',')
+}
+
+fn row_between(study: Study, progress: Progress) -> Text? {
+  if progress.has_fit { return none }
+
+  fit = try refine.fit_between(study.plan(), study.candidate.grid, try progress.lead)
+  var row = quoted(study.candidate.name)
+  add_case(edit row, fit.size, fit.onset)
+  row + "survives between cases,,,,,\n"
 }
 
 // A name is the only cell that could need quotes, or run as a formula in a spreadsheet.
@@ -36,16 +115,14 @@ fn quoted(name: Str) -> Text {
   writer.take_text().trim_suffix("\n")
 }
 
-fn verdict_cells(verdict: Verdict, record: Record) -> Text {
-  match verdict {
-    :fits => "survives,,,,,"
-    :undecided(_) => "undecided,,,,,"
-    :ruled_out(cited) => {
-      sample = record.samples[cited.sample]
-      place = "{sample.line},{seconds.show(sample.time)},{cited.axis.name}"
-      "ruled out,{place},{cited.measured(record)},{cited.predicted}"
-    }
-  }
+// Leaves out the prediction, which comes last.
+fn verdict_cells(key: Int, record: Record) -> Text {
+  if key == fits_key { return "survives,,,,," }
+  if key == undecided_key { return "undecided,,,,," }
+
+  sample = record.samples[outcomes.sample_of(key)]
+  place = "{sample.line},{seconds.show(sample.time)},{outcomes.axis_of(key).name}"
+  "ruled out,{place},{outcomes.measured(key, record)},"
 }
 
 expect quoted(`A, "stuck"`) == `"A, ""stuck"""` and quoted("=1+1") == `"'=1+1"`

@@ -3,6 +3,7 @@ import parallel
 import ./baseline { Baseline }
 import ./inquiry { Fault, Inquiry, Theory }
 import ./model { BadTheory, Model }
+import ./outcomes { Outcomes }
 import ./record { Record }
 import ./refine { Fit }
 import ./replay { Verdict }
@@ -60,18 +61,55 @@ fn candidate(inquiry: Inquiry, theory: Theory) -> Candidate {
   Candidate { name: theory.name, fault: theory.fault, model, grid }
 }
 
-pub fn investigate(candidates: [Candidate], record: Record, is_plain: Bool) -> List<Finding> {
-  parallel.map(candidates, candidate => {
-    baseline = Baseline(candidate.model, record, candidate.grid.onsets)
-    plan = Plan { model: candidate.model, record, baseline }
-    verdicts = if is_plain {
-      sweep.plain_sweep(candidate.model, candidate.grid, record)
+// A candidate that's ready to be tried against the record.
+pub type Study {
+  pub readonly candidate: read Candidate,
+  pub readonly record: read Record,
+  baseline: Baseline,
+  is_plain: Bool,
+}
+
+// If `is_plain`, each case will be replayed by itself.
+pub fn studies(candidates: [Candidate], record: Record, is_plain: Bool) -> List<Study> {
+  var baselines = parallel.map(candidates, each => Baseline(each.model, record, each.grid.onsets))
+  var all = List<Study>()
+  for i, baseline in take baselines {
+    all.push(Study { candidate: candidates[i], record, baseline, is_plain })
+  }
+
+  all
+}
+
+pub fn Study.plan(self) -> Plan {
+  Plan { model: @candidate.model, record: @record, baseline: @baseline }
+}
+
+pub fn Study.outcomes(self, first: Size, count: Size) -> Outcomes {
+  if @is_plain {
+    return outcomes.plain(@plan(), @candidate.grid, first, count)
+  }
+
+  outcomes.fast(@plan(), @candidate.grid, first, count)
+}
+
+pub fn investigate(studies: [Study]) -> List<Finding> {
+  parallel.map(studies, study => {
+    (candidate, plan) = (study.candidate, study.plan())
+    verdicts = if study.is_plain {
+      sweep.plain_sweep(candidate.model, candidate.grid, study.record)
     } else {
       sweep.sweep_grid(plan, candidate.grid)
     }
 
     if verdicts.has(:fits) { return Finding { candidate, verdicts, fit_between: none } }
-    fit_between = refine.fit_between(plan, candidate.grid, verdicts)
+    var found = study.outcomes(0, verdicts.size)
+    lead = refine.lead(plan, candidate.grid, edit found)
+    fit_between = if lead is some(start) {
+      refine.fit_between(plan, candidate.grid, start)
+    } else {
+      none
+    }
+
     Finding { candidate, verdicts, fit_between }
   })
 }

@@ -1,4 +1,4 @@
-// The command line. This is the only module that reads files or prints.
+// The command line. This is the only module that reads files.
 import cli
 import io
 import json
@@ -36,8 +36,8 @@ Replay is cli.Cli {
   theory as "--theory NAME", size as "--size SIZE", onset as "--onset TIME"
 }
 
-// Each case holds the message for the user.
-type Failure = bad_input(Text) | write_failed(Text)
+// A Text is the message for the user.
+type Failure = bad_input(Text) | write_failed(Text) | reader_left
 
 data Evidence { candidates: List<Candidate>, record: Record, sigmas: F64 }
 
@@ -67,14 +67,12 @@ fn load(inquiry_file: cli.File, record_file: cli.File) -> Evidence {
 
 fn fit(inquiry_file: cli.File, record_file: cli.File, options: Fit) {
   Evidence { candidates, record, sigmas } = load(inquiry_file, record_file)
-  found = findings.investigate(candidates, record, options.plain)
-  io.with_stdout(add => {
-    if options.csv {
-      case_list.write(found, record, add)
-    } else {
-      add(report.text(found, record, sigmas, options.brief))
-    }
-  })
+  studies = findings.studies(candidates, record, options.plain)
+  if options.csv {
+    case_list.write(studies)
+  } else {
+    io.write_stdout(report.text(findings.investigate(studies), record, sigmas, options.brief))
+  }
 }
 
 fn replay(inquiry_file: cli.File, record_file: cli.File, options: Replay) {
@@ -102,6 +100,7 @@ fn run(command: Command) {
     :fit(inquiry_file, record_file, options) => fit(inquiry_file, record_file, options)
     :replay(inquiry_file, record_file, options) => replay(inquiry_file, record_file, options)
   } catch io.Error(e) {
+    if e.reason is :closed { fail Failure.reader_left }
     fail Failure.write_failed("the output is incomplete: {e.text()}")
   }
 }
@@ -117,6 +116,7 @@ fn main() -> u8 {
     return match failure {
       :bad_input(message) => report_error(2, message)
       :write_failed(message) => report_error(3, message)
+      :reader_left => 141  // As a shell reports a program that a closed pipe has ended.
     }
   }
 

@@ -233,7 +233,7 @@ test "damaged input is read or refused, and never panics" (position: u16, new_by
 
 test "a reader that goes away ends the tool with 141" with scenarios {
   with_tool(() => {
-    process = start_command("fit ball.json rates.csv")
+    process = start_command(each("fit ball.json rates.csv", "fit ball.json rates.csv --csv"))
     process.close_output()
     expect process.wait_for_exit(1m) == 141
   })

@@ -16,7 +16,7 @@ const cases_per_batch = 256
 const wheels_per_batch = 64
 
 // Pinpointing a few cases takes a core as long as a whole block of them does.
-const queries_per_batch = 256
+const queries_per_batch = 1024
 
 // A verdict without its prediction. A citation's key is 0 or more, and rises with the sample and
 // then with the axis.
@@ -27,6 +27,10 @@ const unknown_key = -3
 pub fn sample_of(key: Int) -> Size { key / Axis.all.size }
 
 pub fn axis_of(key: Int) -> Axis { Axis.all[key % Axis.all.size] }
+
+pub fn measured(key: Int, record: Record) -> F64 {
+  record.samples[sample_of(key)].reading(axis_of(key)) else panic("a gap is never cited")
+}
 
 // Each list has an item for each case, from the grid's case `first` on.
 pub type Outcomes {

@@ -2,8 +2,7 @@
 // them. This looks there, by zooming in on the case that lasted longest. It can miss a fit, but one
 // that it finds is real.
 import ./inquiry { Amount }
-import ./record { Record }
-import ./replay { Verdict }
+import ./outcomes { Outcomes, fits_key }
 import ./seconds { Time }
 import ./sweep { Grid, Plan }
 
@@ -15,20 +14,23 @@ const points_to_each_side = 8
 
 pub data Fit { size: Amount, onset: Time }
 
+// The case that lasted longest, of those that were ruled out.
+pub data Lead { number: Size, key: Int, miss: F64 }
+
 // The fit is always within the grid's ranges.
-pub fn fit_between(plan: Plan, grid: Grid, verdicts: [Verdict]) -> Fit? {
+pub fn fit_between(plan: Plan, grid: Grid, start: Lead) -> Fit? {
   sizes = grid.sizes.map(size => size.units)
   onsets = grid.onsets.map(onset => onset.units)
-  var best = case_of(grid, try longest_lasting(verdicts, plan.record))
+  var best = case_of(grid, start.number)
   for round in 0..rounds {
     finer = Grid {
       sizes: window(sizes, best.size.units, round).map(units => Amount.units(units)),
       onsets: window(onsets, best.onset.units, round).map(units => Time.units(units)),
     }
 
-    results = sweep.sweep_grid(plan, finer)
-    if results.find(:fits) is some(number) { return case_of(finer, number) }
-    best = case_of(finer, try longest_lasting(results, plan.record))
+    var found = outcomes.fast(plan, finer, 0, finer.case_count())
+    if found.keys.find(fits_key) is some(number) { return case_of(finer, number) }
+    best = case_of(finer, (try lead(plan, finer, edit found)).number)
   }
 
   none
@@ -38,15 +40,44 @@ fn case_of(grid: Grid, number: Size) -> Fit {
   Fit { size: grid.size_of(number), onset: grid.onset_of(number) }
 }
 
-// Of the cases that the same sample ruled out, this prefers one that met it on more axes, and then
-// the nearest miss.
-fn longest_lasting(verdicts: [Verdict], record: Record) -> Size? {
-  best = try verdicts.find_max_by(verdict => {
-    :ruled_out(cited) = verdict else return (-1, 0, 0.0)
-    (Int(cited.sample), Int(cited.axis), -(cited.predicted - cited.measured(record)).abs())
+// Of the cases that the same sample ruled out, this prefers one that met it on more axes, then the
+// nearest miss, and then the first. It sharpens those that it can't tell apart.
+pub fn lead(plan: Plan, grid: Grid, edit found: Outcomes) -> Lead? {
+  key = try found.keys.max()
+  if key < 0 { return none }
+
+  measured = outcomes.measured(key, plan.record)
+  var rivals = List<Size>(), nearest = F64.infinity()
+  for i, each_key in found.keys {
+    if each_key != key { continue }
+
+    miss = (found.predictions[i] - measured).abs()
+    nearest = min(nearest, miss + found.error(i))
+    if could_be_within(miss, found.error(i), nearest) { rivals.push(i) }
+  }
+
+  rivals.retain(
+    i => could_be_within((found.predictions[i] - measured).abs(), found.error(i), nearest)
+  )
+  if rivals.size > 1 { found.sharpen(plan, grid, rivals) }
+  leads = rivals.map(i => Lead {
+    number: found.first + i,
+    key,
+    miss: (found.predictions[i] - measured).abs(),
   })
 
-  if verdicts[best] is :ruled_out(_) { best } else { none }
+  leads.min_by(each => each.miss)
+}
+
+// Two misses can round to the same number, so a near thing counts.
+fn could_be_within(miss: F64, error: F64, limit: F64) -> Bool {
+  miss <= (limit + error) * (1.0 + 8.0 * F64.epsilon())
+}
+
+// Joins the leads of two runs of cases. Both have to have been sharpened.
+pub fn better(earlier: Lead?, later: Lead?) -> Lead? {
+  (some(a), some(b)) = (earlier, later) else return earlier else later
+  if (b.key, -b.miss) > (a.key, -a.miss) { b } else { a }
 }
 
 // Returns evenly spaced values around `center`, within the span of `range`, which is evenly spaced

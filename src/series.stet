@@ -137,44 +137,51 @@ pub simd fn SeriesLanes.leap(
 inline fn Block.expand(edit self, edit terms: Terms, field: Field, seconds: F64, order: Order) {
   c = field.frame.coupling()
   fade = -field.fade_rate * seconds
-  var by_previous = [rows.zeros<width>(); 2], by_next = [rows.zeros<width>(); 2]
-  var sum = rows.zeros<width>()
+  var v0 = zeros, a0 = zeros, b0 = zeros, v1 = zeros, a1 = zeros, b1 = zeros
+  var h1 = zeros, h2 = zeros, sum = zeros
   for k in 0..width {
-    (h0, level) = (@momentum.get(k), @level[k])
-    wheels = field.wheels.plus_scaled(field.momentum_per_level, level)
+    wheels = field.wheels.plus_scaled(field.momentum_per_level, @level[k])
+    v0.set(k, field.frame.rate_of(wheels))
+    terms[0].set(k, @momentum.get(k).minus(wheels))
+  }
+
+  gather(edit a0, edit b0, c, v0, @momentum)
+  for k in 0..width {
+    torque = field.torque.plus_scaled(field.torque_per_level, @level[k])
+    h1.set(
+      k,
+      plus_around(torque, a0.get(k), v0.get(k).previous().negated(), @momentum.get(k))
+        .scaled(seconds),
+    )
+  }
+
+  for k in 0..width {
     rise = field.wheel_torque.plus_scaled(field.momentum_per_level, @slope[k]).scaled(seconds)
-    (v0, v1) = (field.frame.rate_of(wheels), field.frame.rate_of(rise))
-    push = field.torque_per_level.scaled(level)
+    v1.set(k, field.frame.rate_of(rise))
+    terms[1].set(k, h1.get(k).minus(rise))
+  }
 
-    a0 = v0.next().plus_times(c, h0.next())
-    b0 = v0.previous().negated().plus_times(c, h0.previous())
-    torque = field.torque.plus(push)
-    h1 = plus_around(torque, a0, v0.previous().negated(), h0).scaled(seconds)
+  gather(edit a1, edit b1, c, v1, h1)
+  for k in 0..width {
+    push = field.torque_per_level.scaled(fade).scaled(@level[k])
+    older = plus_around(push, v1.get(k).next(), v1.get(k).previous().negated(), @momentum.get(k))
+    h2.set(k, plus_around(older, a0.get(k), b0.get(k), h1.get(k)).scaled(seconds * 0.5))
+    terms[2].set(k, h2.get(k))
+  }
 
-    second = plus_around(push.scaled(fade), v1.next(), v1.previous().negated(), h0)
-    h2 = plus_around(second, a0, b0, h1).scaled(seconds * 0.5)
-
-    a1 = v1.next().plus_times(c, h1.next())
-    b1 = v1.previous().negated().plus_times(c, h1.previous())
-    third = plus_around(push.scaled(fade * fade * 0.5), a1, v1.previous().negated(), h1)
-    h3 = plus_around(third, a0, b0, h2).scaled(seconds * (1.0 / 3.0))
-
-    by_previous[0].set(k, a0)
-    by_previous[1].set(k, a1)
-    by_next[0].set(k, b0)
-    by_next[1].set(k, b1)
-    terms[0].set(k, h0.minus(wheels))
-    terms[1].set(k, h1.minus(rise))
-    terms[2].set(k, h2)
+  for k in 0..width {
+    push = field.torque_per_level.scaled(fade * fade * 0.5).scaled(@level[k])
+    older = plus_around(push, a1.get(k), v1.get(k).previous().negated(), h1.get(k))
+    h3 = plus_around(older, a0.get(k), b0.get(k), h2.get(k)).scaled(seconds * (1.0 / 3.0))
     terms[3].set(k, h3)
-    sum.set(k, h1.plus(h2.plus(h3)))
+    sum.set(k, h1.get(k).plus(h2.get(k).plus(h3)))
   }
 
   var fading = fade * fade * 0.5
   for n in 3..max_order {
     if n >= order { break }
 
-    var change = rows.zeros<width>()
+    var change = zeros
     for i in 2..n - 1 {
       for k in 0..width {
         change.set(
@@ -193,8 +200,8 @@ inline fn Block.expand(edit self, edit terms: Terms, field: Field, seconds: F64,
 
     for k in 0..width {
       (before, latest) = (terms[n - 1].get(k), terms[n].get(k))
-      older = plus_around(change.get(k), by_previous[1].get(k), by_next[1].get(k), before)
-      whole = plus_around(older, by_previous[0].get(k), by_next[0].get(k), latest)
+      older = plus_around(change.get(k), a1.get(k), b1.get(k), before)
+      whole = plus_around(older, a0.get(k), b0.get(k), latest)
       term = whole.scaled(seconds * reciprocals[n + 1])
       terms[n + 1].set(k, term)
       sum.set(k, sum.get(k).plus(term))
@@ -205,6 +212,19 @@ inline fn Block.expand(edit self, edit terms: Terms, field: Field, seconds: F64,
 }
 
 pub const reciprocals: List<F64> = List.filled_by(max_order + 2, n => 1.0 / F64(n))
+
+inline fn gather(
+  edit a: Rows<width>,
+  edit b: Rows<width>,
+  c: Vector,
+  v: Rows<width>,
+  h: Rows<width>,
+) {
+  for k in 0..width { a.set(k, v.get(k).next().plus_times(c, h.get(k).next())) }
+  for k in 0..width {
+    b.set(k, v.get(k).previous().negated().plus_times(c, h.get(k).previous()))
+  }
+}
 
 inline fn plus_around(sum: Vector, by_previous: Vector, by_next: Vector, h: Vector) -> Vector {
   sum.plus_times(by_previous, h.previous()).plus_times(by_next, h.next())
@@ -218,7 +238,7 @@ pub simd fn SeriesLanes.envelope(self, to_rate: Matrix) -> Envelope {
   simd512.enable()
   var envelope = Envelope { low: [vector.zero; 4], high: [vector.zero; 4] }
   for n in 0..4 {
-    var low = rows.zeros<width>()
+    var low = zeros
     for k in 0..width { low.set(k, to_rate.times(@terms[0][n].get(k))) }
     var high = copy low
     for terms in @terms[1..@blocks.size] {
@@ -295,8 +315,9 @@ pub simd fn SeriesLanes.find_strays(
   }
 }
 
-const idle_block = Block { momentum: rows.zeros<width>(), level: [0.0; width], slope: [0.0; width] }
-const no_terms: Terms = [rows.zeros<width>(); max_order + 1]
+const zeros = rows.zeros<width>()
+const idle_block = Block { momentum: zeros, level: [0.0; width], slope: [0.0; width] }
+const no_terms: Terms = [zeros; max_order + 1]
 
 inline fn Block.get(self, k: Int) -> State {
   State { momentum: @momentum.get(k), level: @level[k], slope: @slope[k] }

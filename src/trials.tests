@@ -1,8 +1,9 @@
 // Generates theories and records, for the tests that compare fast code with the plain replay.
 import random { Rng }
 import ./baseline { Baseline }
+import ./findings { Candidate }
 import ./fixtures { inquiry_text }
-import ./inquiry { Amount, Fault, Inquiry, Leak }
+import ./inquiry { Amount, Fault, Inquiry, Leak, Onsets, Sizes }
 import ./model { Case, Model }
 import ./record { Record, Sample, degrees_per_radian }
 import ./replay { Flight }
@@ -87,6 +88,29 @@ pub fn long_trial(seed: u64) -> Trial {
   end = record.samples.last()?.time else 100
   record.samples.push(Sample { line: 99, time: end, x: none, y: none, z: 1000.0 })
   Trial { model, grid, record, baseline: Baseline(model, record, grid.onsets), truth: 0 }
+}
+
+// The fixture's theories with a few cases each, and a short record of a fault that's one of those,
+// or is between them.
+pub fn any_board(seed: u64) -> (List<Candidate>, Record) {
+  var rng = random.new(seed), spacecraft = inquiry.read(inquiry_text)
+  spacecraft.step = if rng.chance(0.2) { 2 } else { 0.5 }
+  if rng.chance(0.2) { spacecraft.initial_rate = [2.0, -3.0, 9.0] }
+  for edit theory in spacecraft.theories {
+    if rng.chance(0.5) {
+      theory.size = Sizes { from: theory.size.to, to: theory.size.to, step: none }
+    }
+
+    if rng.chance(0.7) { theory.onset = Onsets { from: 6, to: 6, step: none } }
+  }
+
+  candidates = findings.candidates(spacecraft) catch _ { panic("the theories make sense") }
+  Candidate { model, grid, .. } = candidates[rng.between(1, 3)]
+  number = rng.below(grid.case_count())
+  size = Amount.units(grid.size_of(number).units * rng.between(9, 10) / 10)
+  var record = any_record(edit rng, model, model.case(size, grid.onset_of(number)), 5)
+  record.samples.truncate(10)
+  (candidates, record)
 }
 
 pub fn Trial.plan(self) -> Plan { Plan { model: @model, record: @record, baseline: @baseline } }

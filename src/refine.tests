@@ -1,0 +1,12 @@
+import ./plain
+import ./trials { any_trial }
+
+test "the lead is the case that lasts longest in a plain replay" (seed: u64, has_twins: Bool) {
+  var trial = any_trial(seed)
+  if has_twins { trial.grid.sizes = [0, 0, 0.000000001] }
+
+  var found = outcomes.fast(trial.plan(), trial.grid, 0, trial.grid.case_count())
+  verdicts = sweep.plain_sweep(trial.model, trial.grid, trial.record)
+  expect lead(trial.plan(), trial.grid, edit found)?.number
+    == plain.longest_lasting(verdicts, trial.record)
+}
