@@ -1,5 +1,6 @@
 // How numbers are written in reports.
 import ./inquiry { Amount }
+import ./vector { Vector }
 
 pub fn size(amount: Amount) -> Text { amount.text().without_trailing_zeros() }
 
@@ -17,9 +18,46 @@ pub inline fn add_decimal<D: Decimal>(edit text: Text, number: D) {
 }
 
 // Writes a rate in degrees a second, to a thousandth of its tolerance or better.
-pub fn rate(value: F64, tolerance: F64) -> Text {
-  text = value.to_fixed((3.0 - tolerance.log10()).ceil().to_int_clamped(0, 20))
+pub fn rate(value: F64, tolerance: F64) -> Text { fixed(value, places_for(tolerance)) }
+
+fn places_for(tolerance: F64) -> Int { (3.0 - tolerance.log10()).ceil().to_int_clamped(0, 20) }
+
+fn fixed(value: F64, places: Int) -> Text {
+  text = value.to_fixed(places)
   if text.trim_chars(minus_zero).is_empty() { text.trim_prefix("-") } else { text }
+}
+
+// Writes many rates that have the same tolerance, as `rate` does. `scale` is 10 to the `places`.
+pub type Precision { places: Int, scale: F64 }
+
+pub fn Precision.new(tolerance: F64) -> Precision {
+  places = places_for(tolerance)
+  Precision { places, scale: F64.from_decimal(1, places) }
+}
+
+pub fn precisions(tolerance: Vector) -> [Precision; 3] {
+  [Precision(tolerance.x), Precision(tolerance.y), Precision(tolerance.z)]
+}
+
+// Returns the rate in units of its last place, or none if that's too large, or too near a tie, to
+// find by one multiplication.
+inline fn Precision.units(self, value: F64) -> Int? {
+  scaled = value * @scale
+  nearest = scaled.round_half_even()
+  if not ((scaled - nearest).abs() < 0.5 - 2.0 * F64.epsilon() * scaled.abs()) { return none }
+  nearest.to_int()
+}
+
+// True means that all the rates from `low` to `high` are written alike. False means nothing.
+pub fn Precision.are_alike(self, low: F64, high: F64) -> Bool {
+  @units(low) is some(units) and @units(high) == units
+}
+
+pub fn Precision.add_rate(self, edit text: Text, value: F64) {
+  units = @units(value) else return text.add(fixed(value, @places))
+  if units < 0 { text.push('-') }
+  text.add_padded(units.abs(), @places + 1)
+  if @places > 0 { text.insert(text.size - @places, ".") }
 }
 
 const minus_zero = ascii_set("-0.")
@@ -33,3 +71,15 @@ test "a decimal is added as the library writes it" (units: i32, zeros: u8) {
   add_decimal(edit text, amount)
   expect text == size(amount)
 }
+
+test "a rate is added as it's written, even at a tie" (any_rate: F64, eighths: i16, power: i8) {
+  tolerance = 10.0.powi(power / 5)
+  for value in [any_rate, F64(eighths) / 8.0, F64(eighths) * tolerance * 0.0005] {
+    var text = ""
+    Precision(tolerance).add_rate(edit text, value)
+    expect text == rate(value, tolerance)
+  }
+}
+
+expect Precision(0.05).are_alike(0.123451, 0.123454)
+  and not Precision(0.05).are_alike(0.123454, 0.123456)

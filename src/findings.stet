@@ -1,21 +1,23 @@
 // Tries each of the board's theories against the record.
 import parallel
 import ./baseline { Baseline }
+import ./groups { Group }
 import ./inquiry { Fault, Inquiry, Theory }
 import ./model { BadTheory, Model }
-import ./outcomes { Outcomes }
+import ./outcomes { Outcomes, fits_key, undecided_key }
 import ./record { Record }
-import ./refine { Fit }
-import ./replay { Verdict }
+import ./refine { Fit, Lead }
 import ./sweep { Grid, Plan }
 
 // A theory that makes sense for this spacecraft, with all of its cases.
 pub data Candidate { name: Text, fault: Fault?, model: Model, grid: Grid }
 
 pub data Finding {
-  candidate: Candidate,
-  verdicts: List<Verdict>,  // There's one for each case of the grid, in its order.
-  fit_between: Fit?,        // This is only looked for if none of those fits.
+  candidate: read Candidate,
+  surviving: Int,  // These two count cases.
+  undecided: Int,
+  groups: List<Group>,  // In order of key.
+  fit_between: Fit?,    // This is only looked for if no case fits.
 }
 
 pub data RefusedTheory { name: Text, problem: Text }
@@ -92,24 +94,22 @@ pub fn Study.outcomes(self, first: Size, count: Size) -> Outcomes {
   outcomes.fast(@plan(), @candidate.grid, first, count)
 }
 
-pub fn investigate(studies: [Study]) -> List<Finding> {
-  parallel.map(studies, study => {
-    (candidate, plan) = (study.candidate, study.plan())
-    verdicts = if study.is_plain {
-      sweep.plain_sweep(candidate.model, candidate.grid, study.record)
-    } else {
-      sweep.sweep_grid(plan, candidate.grid)
-    }
+// If `is_brief`, the cases that are ruled out get no groups.
+pub fn investigate(studies: [Study], is_brief: Bool) -> List<Finding> {
+  parallel.map(studies, study => study.finding(is_brief))
+}
 
-    if verdicts.has(:fits) { return Finding { candidate, verdicts, fit_between: none } }
-    var found = study.outcomes(0, verdicts.size)
-    lead = refine.lead(plan, candidate.grid, edit found)
-    fit_between = if lead is some(start) {
-      refine.fit_between(plan, candidate.grid, start)
-    } else {
-      none
-    }
+fn Study.finding(self, is_brief: Bool) -> Finding {
+  (plan, grid) = (@plan(), @candidate.grid)
+  var found = @outcomes(0, grid.case_count())
+  all = groups.of(plan, grid, edit found, with_ruled_out: not is_brief)
+  (surviving, undecided) = (count(all, fits_key), count(all, undecided_key))
+  lead: Lead? = if surviving == 0 { refine.lead(plan, grid, edit found) } else { none }
+  _ = take found
+  fit_between: Fit? = if lead is some(start) { refine.fit_between(plan, grid, start) } else { none }
+  Finding { candidate: @candidate, surviving, undecided, groups: all, fit_between }
+}
 
-    Finding { candidate, verdicts, fit_between }
-  })
+fn count(groups: [Group], key: Int) -> Int {
+  groups.sum(group => if group.patch.key == key { group.patch.cell_count() } else { 0 })
 }

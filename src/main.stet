@@ -71,7 +71,7 @@ fn fit(inquiry_file: cli.File, record_file: cli.File, options: Fit) {
   if options.csv {
     case_list.write(studies)
   } else {
-    io.write_stdout(report.text(findings.investigate(studies), record, sigmas, options.brief))
+    report.write(findings.investigate(studies, options.brief), record, sigmas)
   }
 }
 

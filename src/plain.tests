@@ -1,19 +1,30 @@
 // The whole of `fit`, in the slow and obvious way: each case is replayed by itself, and all of the
 // verdicts are kept. The fast code's tests compare with this.
 import csv
+import unicode
 import ./figures
 import ./findings { Candidate }
 import ./inquiry { Amount }
+import ./model { Model }
+import ./patches { Patch }
 import ./record { Record }
 import ./refine { Fit }
-import ./replay { Verdict }
+import ./replay { Citation, Verdict }
 import ./seconds { Time }
 import ./sweep { Grid }
+import ./vector { Axis }
 
 pub data Finding { candidate: Candidate, verdicts: List<Verdict>, fit_between: Fit? }
 
+pub fn plain_verdicts(model: Model, grid: Grid, record: Record) -> List<Verdict> {
+  List.filled_by(
+    grid.case_count(),
+    number => replay.replay(model, grid.case(model, number), record),
+  )
+}
+
 pub fn finding(candidate: Candidate, record: Record) -> Finding {
-  verdicts = sweep.plain_sweep(candidate.model, candidate.grid, record)
+  verdicts = plain_verdicts(candidate.model, candidate.grid, record)
   if verdicts.has(:fits) { return Finding { candidate, verdicts, fit_between: none } }
   Finding { candidate, verdicts, fit_between: fit_between(candidate, verdicts, record) }
 }
@@ -29,7 +40,7 @@ fn fit_between(candidate: Candidate, verdicts: [Verdict], record: Record) -> Fit
       onsets: window(onsets, best.onset.units, round).map(units => Time.units(units)),
     }
 
-    results = sweep.plain_sweep(candidate.model, finer, record)
+    results = plain_verdicts(candidate.model, finer, record)
     if results.find(:fits) is some(number) { return case_of(finer, number) }
     best = case_of(finer, try longest_lasting(results, record))
   }
@@ -98,4 +109,124 @@ fn verdict_cells(verdict: Verdict, record: Record) -> Text {
       "ruled out,{place},{cited.measured(record)},{cited.predicted}"
     }
   }
+}
+
+// Cases are listed together if their verdicts have the same key. A citation's is 0 or more, and
+// rises with the sample.
+const fits_key = -1
+const undecided_key = -2
+
+fn key(verdict: Verdict) -> Int {
+  match verdict {
+    :fits => fits_key
+    :undecided(_) => undecided_key
+    :ruled_out(cited) => cited.sample * Axis.all.size + Int(cited.axis)
+  }
+}
+
+// The part of the report that lists cases.
+pub fn lists(findings: [Finding], record: Record, is_brief: Bool) -> Text {
+  var survivors = "", undecided = "", ruled_out = ""
+  for finding in findings {
+    all = patches.cover(finding.verdicts.map(key), finding.candidate.grid.sizes.size)
+    survivors += case_table(finding, all.filter(patch => patch.key == fits_key))
+    undecided += case_table(finding, all.filter(patch => patch.key == undecided_key))
+    if not is_brief {
+      ruled_out += citation_table(finding, record, all.filter(patch => patch.key >= 0))
+    }
+  }
+
+  var report = ""
+  for (title, body) in [
+    ("SURVIVING", survivors),
+    ("UNDECIDED", undecided),
+    ("RULED OUT", ruled_out),
+  ] {
+    if not body.is_empty() { report += "\n{title}\n{body}" }
+  }
+
+  report
+}
+
+fn case_table(finding: Finding, patches: [Patch]) -> Text {
+  if patches.is_empty() { return "" }
+  if finding.candidate.fault is none { return "\n{finding.candidate.name}\n" }
+
+  var rows: List<List<Text>> = [case_headings(finding)]
+  for patch in patches { rows.push(case_cells(finding, patch)) }
+  titled(finding, unicode.format_table(rows, []))
+}
+
+fn citation_table(finding: Finding, record: Record, patches: [Patch]) -> Text {
+  if patches.is_empty() { return "" }
+
+  var rows: List<List<Text>> = [["line", "time (s)", "axis", "measured", "predicted"]]
+  rows[0].append(case_headings(finding))
+  for patch in patches.sorted_by(each => each.key) {
+    rows.push(citation_cells(finding, record, patch) + case_cells(finding, patch))
+  }
+
+  titled(finding, unicode.format_table(rows, []))
+}
+
+fn titled(finding: Finding, table: Str) -> Text {
+  var text = "\n{finding.candidate.name}\n"
+  for line in table.lines() { text += "  {line}\n" }
+  text
+}
+
+fn case_headings(finding: Finding) -> List<Text> {
+  size: Text = match finding.candidate.fault {
+    none => return []
+    some(:stuck_thruster(_)) => "throttle"
+    some(:leak(_)) => "torque (N m)"
+    some(:seized_wheel(_)) => "friction (N m)"
+  }
+
+  ["onset (s)", size, "cases"]
+}
+
+fn case_cells(finding: Finding, patch: Patch) -> List<Text> {
+  if finding.candidate.fault is none { return [] }
+
+  grid = finding.candidate.grid
+  [
+    range(seconds.show(grid.onsets[patch.first_row]), seconds.show(grid.onsets[patch.last_row])),
+    range(
+      figures.size(grid.sizes[patch.first_column]),
+      figures.size(grid.sizes[patch.last_column]),
+    ),
+    patch.cell_count().with_commas(),
+  ]
+}
+
+fn citation_cells(finding: Finding, record: Record, patch: Patch) -> List<Text> {
+  cited = citation_at(finding, patch.first_row, patch.first_column)
+  var lowest = cited.predicted, highest = cited.predicted
+  for row in patch.first_row..=patch.last_row {
+    for column in patch.first_column..=patch.last_column {
+      predicted = citation_at(finding, row, column).predicted
+      (lowest, highest) = (min(lowest, predicted), max(highest, predicted))
+    }
+  }
+
+  sample = record.samples[cited.sample]
+  tolerance = record.tolerance.along(cited.axis)
+  [
+    "{sample.line}",
+    seconds.show(sample.time),
+    cited.axis.name,
+    figures.rate(cited.measured(record), tolerance),
+    range(figures.rate(lowest, tolerance), figures.rate(highest, tolerance)),
+  ]
+}
+
+fn citation_at(finding: Finding, row: Size, column: Size) -> Citation {
+  :ruled_out(cited) = finding.verdicts[row * finding.candidate.grid.sizes.size + column]
+    else panic("the cases of a patch have the same kind of verdict")
+  cited
+}
+
+fn range(low: Str, high: Str) -> Text {
+  if low == high { low } else { "{low} to {high}" }
 }

@@ -1,48 +1,53 @@
 // The report for the board: what survives, and what ruled out the rest.
+import cores
+import io
 import unicode
-import ./figures
+import ./columns { Columns }
+import ./figures { Precision }
 import ./findings { Finding }
+import ./groups { Group }
+import ./outcomes { fits_key, undecided_key }
 import ./patches { Patch }
 import ./record { Record }
-import ./replay { Citation, Verdict }
 import ./seconds
+import ./sweep { Grid }
 import ./vector { Axis }
 
-// Cases are listed together if their verdicts have the same key. A citation's is 0 or more, and
-// rises with the sample.
-const fits_key = -1
-const undecided_key = -2
+table Section | title: Str {
+  surviving   | "SURVIVING"
+  undecided   | "UNDECIDED"
+  ruled_out   | "RULED OUT"
+}
 
-fn key(verdict: Verdict) -> Int {
-  match verdict {
-    :fits => fits_key
-    :undecided(_) => undecided_key
-    :ruled_out(cited) => cited.sample * Axis.all.size + Int(cited.axis)
+fn Section.groups_of(self, finding: Finding) -> [Group] {
+  all = finding.groups[..]
+  undecided = all.partition_point(group => group.patch.key <= undecided_key)
+  unrefuted = all.partition_point(group => group.patch.key <= fits_key)
+  match self {
+    :surviving => all[undecided..unrefuted]
+    :undecided => all[..undecided]
+    :ruled_out => all[unrefuted..]
   }
 }
 
-// A brief report leaves out the list of cases that were ruled out.
-pub fn text(findings: [Finding], record: Record, sigmas: F64, is_brief: Bool) -> Text {
-  var survivors = "", undecided = "", ruled_out = ""
-  for finding in findings {
-    all = patches.cover(finding.verdicts.map(key), finding.candidate.grid.sizes.size)
-    survivors += case_table(finding, all.filter(patch => patch.key == fits_key))
-    undecided += case_table(finding, all.filter(patch => patch.key == undecided_key))
-    if not is_brief {
-      ruled_out += citation_table(finding, record, all.filter(patch => patch.key >= 0))
-    }
-  }
+pub fn write(findings: [Finding], record: Record, sigmas: F64) {
+  io.write_stdout(opening(findings, record, sigmas))
+  for section in Section.all {
+    if findings.all(finding => section.groups_of(finding).is_empty()) { continue }
 
-  var report = "{conclusion(findings)}\n{tally_table(findings)}\n{about_record(record, sigmas)}"
-  for (title, body) in [
-    ("SURVIVING", survivors),
-    ("UNDECIDED", undecided),
-    ("RULED OUT", ruled_out),
-  ] {
-    if not body.is_empty() { report += "\n{title}\n{body}" }
+    io.write_stdout("\n{section.title}\n")
+    _ = cores.fold(
+      findings,
+      :in_order,
+      0,
+      finding => list(finding, record, section),
+      (edit _, take text) => io.write_stdout(text),
+    )
   }
+}
 
-  report
+fn opening(findings: [Finding], record: Record, sigmas: F64) -> Text {
+  "{conclusion(findings)}\n{tally_table(findings)}\n{about_record(record, sigmas)}"
 }
 
 fn conclusion(findings: [Finding]) -> Text {
@@ -55,7 +60,7 @@ fn conclusion(findings: [Finding]) -> Text {
 
   for name in names { text += "  {name}\n" }
 
-  undecided = findings.sum(each => each.verdicts.count(verdict => verdict is :undecided(_)))
+  undecided = findings.sum(each => each.undecided)
   if undecided > 0 {
     text += "The step was too long to decide {undecided.with_noun("case", "cases")}. "
     text += "Run again with a shorter one.\n"
@@ -67,7 +72,7 @@ fn conclusion(findings: [Finding]) -> Text {
 // Returns the theory's line in the list of those that survive.
 fn as_survivor(finding: Finding) -> Text? {
   name = finding.candidate.name
-  if finding.verdicts.has(:fits) { return name }
+  if finding.surviving > 0 { return name }
 
   fit = try finding.fit_between
   case = "size {figures.size(fit.size)} from {seconds.show(fit.onset)} s"
@@ -77,13 +82,9 @@ fn as_survivor(finding: Finding) -> Text? {
 fn tally_table(findings: [Finding]) -> Text {
   var rows: List<List<Text>> = [["theory", "cases", "surviving", "undecided", "ruled out"]]
   for finding in findings {
-    verdicts = finding.verdicts
-    counts = [
-      verdicts.size,
-      verdicts.count(verdict => verdict is :fits),
-      verdicts.count(verdict => verdict is :undecided(_)),
-      verdicts.count(verdict => verdict is :ruled_out(_)),
-    ]
+    (cases, surviving, undecided) =
+      (finding.candidate.grid.case_count(), finding.surviving, finding.undecided)
+    counts = [cases, surviving, undecided, cases - surviving - undecided]
     rows.push([finding.candidate.name] + counts.map(count => count.with_commas()))
   }
 
@@ -126,85 +127,79 @@ fn limit(record: Record, axis: Axis) -> Text {
   figures.rate(tolerance, tolerance).without_trailing_zeros()
 }
 
-fn case_table(finding: Finding, patches: [Patch]) -> Text {
-  if patches.is_empty() { return "" }
-  if finding.candidate.fault is none { return "\n{finding.candidate.name}\n" }
+// One theory's part of a section.
+fn list(finding: Finding, record: Record, section: Section) -> List<u8> {
+  (groups, is_cited) = (section.groups_of(finding), section is :ruled_out)
+  if groups.is_empty() { return [] }
 
-  var rows: List<List<Text>> = [case_headings(finding)]
-  for patch in patches { rows.push(case_cells(finding, patch)) }
-  titled(finding, unicode.format_table(rows, []))
-}
-
-fn citation_table(finding: Finding, record: Record, patches: [Patch]) -> Text {
-  if patches.is_empty() { return "" }
-
-  var rows: List<List<Text>> = [["line", "time (s)", "axis", "measured", "predicted"]]
-  rows[0].append(case_headings(finding))
-  for patch in patches.sorted_by(each => each.key) {
-    rows.push(citation_cells(finding, record, patch) + case_cells(finding, patch))
+  var text = concat(["\n{finding.candidate.name}\n"])
+  var headings: List<Str> = if is_cited {
+    ["line", "time (s)", "axis", "measured", "predicted"]
+  } else {
+    []
   }
 
-  titled(finding, unicode.format_table(rows, []))
-}
+  size = size_heading(finding)
+  if size is some(heading) { headings.extend(["onset (s)", heading, "cases"]) }
+  if headings.is_empty() { return text }
 
-fn titled(finding: Finding, table: Str) -> Text {
-  var text = "\n{finding.candidate.name}\n"
-  for line in table.lines() { text += "  {line}\n" }
+  precisions = figures.precisions(record.tolerance)
+  var columns = Columns(headings)
+  for group in groups {
+    if is_cited { add_citation(edit columns, group, record, precisions) }
+    if size is not none { add_cases(edit columns, group.patch, finding.candidate.grid) }
+  }
+
+  columns.lay_out(edit text)
   text
 }
 
-fn case_headings(finding: Finding) -> List<Text> {
-  size: Text = match finding.candidate.fault {
-    none => return []
-    some(:stuck_thruster(_)) => "throttle"
-    some(:leak(_)) => "torque (N m)"
-    some(:seized_wheel(_)) => "friction (N m)"
+fn size_heading(finding: Finding) -> Str? {
+  match try finding.candidate.fault {
+    :stuck_thruster(_) => "throttle"
+    :leak(_) => "torque (N m)"
+    :seized_wheel(_) => "friction (N m)"
   }
-
-  ["onset (s)", size, "cases"]
 }
 
-fn case_cells(finding: Finding, patch: Patch) -> List<Text> {
-  if finding.candidate.fault is none { return [] }
-
-  grid = finding.candidate.grid
-  [
-    range(seconds.show(grid.onsets[patch.first_row]), seconds.show(grid.onsets[patch.last_row])),
-    range(
-      figures.size(grid.sizes[patch.first_column]),
-      figures.size(grid.sizes[patch.last_column]),
-    ),
-    patch.cell_count().with_commas(),
-  ]
+fn add_citation(edit columns: Columns, group: Group, record: Record, precisions: [Precision; 3]) {
+  key = group.patch.key
+  (sample, axis) = (record.samples[outcomes.sample_of(key)], outcomes.axis_of(key))
+  precision = precisions[Int(axis)]
+  columns.text.add_int(sample.line)
+  columns.end_cell()
+  figures.add_decimal(edit columns.text, sample.time)
+  columns.end_cell()
+  columns.text.add(axis.name)
+  columns.end_cell()
+  precision.add_rate(edit columns.text, outcomes.measured(key, record))
+  columns.end_cell()
+  add_range(
+    edit columns,
+    group.lowest,
+    group.highest,
+    (edit text, rate) => precision.add_rate(edit text, rate),
+  )
 }
 
-fn citation_cells(finding: Finding, record: Record, patch: Patch) -> List<Text> {
-  cited = citation_at(finding, patch.first_row, patch.first_column)
-  var lowest = cited.predicted, highest = cited.predicted
-  for row in patch.first_row..=patch.last_row {
-    for column in patch.first_column..=patch.last_column {
-      predicted = citation_at(finding, row, column).predicted
-      (lowest, highest) = (min(lowest, predicted), max(highest, predicted))
-    }
-  }
-
-  sample = record.samples[cited.sample]
-  tolerance = record.tolerance.along(cited.axis)
-  [
-    "{sample.line}",
-    seconds.show(sample.time),
-    cited.axis.name,
-    figures.rate(cited.measured(record), tolerance),
-    range(figures.rate(lowest, tolerance), figures.rate(highest, tolerance)),
-  ]
+fn add_cases(edit columns: Columns, patch: Patch, grid: Grid) {
+  (first, last) = (grid.onsets[patch.first_row], grid.onsets[patch.last_row])
+  add_range(edit columns, first, last, (edit text, onset) => figures.add_decimal(edit text, onset))
+  (least, most) = (grid.sizes[patch.first_column], grid.sizes[patch.last_column])
+  add_range(edit columns, least, most, (edit text, size) => figures.add_decimal(edit text, size))
+  count = patch.cell_count()
+  if count < 1000 { columns.text.add_int(count) } else { columns.text.add(count.with_commas()) }
+  columns.end_cell()
 }
 
-fn citation_at(finding: Finding, row: Size, column: Size) -> Citation {
-  :ruled_out(cited) = finding.verdicts[row * finding.candidate.grid.sizes.size + column]
-    else panic("the cases of a patch have the same kind of verdict")
-  cited
-}
-
-fn range(low: Str, high: Str) -> Text {
-  if low == high { low } else { "{low} to {high}" }
+// Two ends that are written alike are written once.
+inline fn add_range<T: Plain>(edit columns: Columns, low: T, high: T, add: fn(edit Text, T)) {
+  edit text = columns.text
+  start = text.size
+  add(edit text, low)
+  middle = text.size
+  text.add(" to ")
+  add(edit text, high)
+  if text.bytes[start..middle] == text.bytes[middle + 4..] { text.truncate(middle) }
+  columns.end_cell()
 }

@@ -39,13 +39,6 @@ pub fn Grid.cases(self, model: Model, first: Size, count: Size) -> List<Case> {
   cases
 }
 
-pub fn plain_sweep(model: Model, grid: Grid, record: Record) -> List<Verdict> {
-  List.filled_by(
-    grid.case_count(),
-    number => replay.replay(model, grid.case(model, number), record),
-  )
-}
-
 // All that a theory's cases share.
 pub data Plan { model: read Model, record: read Record, baseline: read Baseline }
 
@@ -172,11 +165,4 @@ fn Batch.judge_lanes(edit self, plan: Plan, index: Size, edit verdicts: [Verdict
     @lanes.swap_remove(lane)
     _ = @members.swap_remove(lane)
   }
-}
-
-pub fn sweep_grid(plan: Plan, grid: Grid, batch_size: Size = cases_per_batch) -> List<Verdict> {
-  open = grid.onsets.partition_point(onset => not plan.baseline.decides(onset)) * grid.sizes.size
-  var verdicts = sweep(plan, open, number => grid.case(plan.model, number), batch_size)
-  verdicts.grow_to(grid.case_count(), plan.baseline.verdict)
-  verdicts
 }

@@ -1,12 +1,20 @@
 import random
+import ./plain { plain_verdicts }
 import ./trials { Trial, any_trial }
 import ./vector { Axis }
+
+fn sweep_grid(plan: Plan, grid: Grid, batch_size: Size = cases_per_batch) -> List<Verdict> {
+  open = grid.onsets.partition_point(onset => not plan.baseline.decides(onset)) * grid.sizes.size
+  var verdicts = sweep(plan, open, number => grid.case(plan.model, number), batch_size)
+  verdicts.grow_to(grid.case_count(), plan.baseline.verdict)
+  verdicts
+}
 
 fn verdicts_of(trial: Trial) -> List<Verdict> { sweep_grid(trial.plan(), trial.grid) }
 
 fn expect_plain_verdicts(trial: Trial, batch_size: Size) -> List<Verdict> {
   verdicts = sweep_grid(trial.plan(), trial.grid, batch_size)
-  expect verdicts == plain_sweep(trial.model, trial.grid, trial.record)
+  expect verdicts == plain_verdicts(trial.model, trial.grid, trial.record)
   verdicts
 }
 

@@ -1,0 +1,76 @@
+// The cases that a report lists together, with the range of their predictions.
+import ./figures { Precision }
+import ./outcomes { Outcomes }
+import ./patches { Patch }
+import ./sweep { Grid, Plan }
+import ./vector
+
+// If the patch's cases are ruled out, the two ends are written just as a plain replay's would be.
+pub data Group { patch: Patch, lowest: F64 = 0.0, highest: F64 = 0.0 }
+
+// `found` has all of the grid's cases. The groups are in order of key, and then of their first
+// case.
+pub fn of(plan: Plan, grid: Grid, edit found: Outcomes, with_ruled_out: Bool) -> List<Group> {
+  width = grid.sizes.size
+  var all = patches.cover(found.keys, width)
+  if not with_ruled_out { all.retain(patch => patch.key < 0) }
+  all.sort_by_int(patch => patch.key)
+
+  // An end is only sharpened if its error could change a digit, and that's rare.
+  precisions = figures.precisions(plan.record.tolerance)
+  var groups = List<Group>(), unclear = List<Size>(), blurred = List<Size>()
+  groups.reserve_exact(all.size)
+  for patch in all {
+    if patch.key < 0 {
+      groups.push(Group { patch })
+      continue
+    }
+
+    (group, error) = measure(patch, found, width)
+    precision = precisions[Int(outcomes.axis_of(patch.key))]
+    count = blurred.size
+    for end in [group.lowest, group.highest] {
+      if error > 0.0 and not precision.are_alike(end - error, end + error) {
+        add_near(edit blurred, patch, found, width, end, 2.0 * error)
+      }
+    }
+
+    if blurred.size > count { unclear.push(groups.size) }
+    groups.push(group)
+  }
+
+  blurred.sort()
+  blurred.dedup()
+  found.sharpen(plan, grid, blurred)
+  for at in unclear { groups[at] = measure(groups[at].patch, found, width).0 }
+  groups
+}
+
+// Also returns the largest error of the patch's predictions.
+fn measure(patch: Patch, found: Outcomes, width: Size) -> (Group, F64) {
+  var lowest = F64.infinity(), highest = -F64.infinity(), error = 0.0
+  for row in patch.first_row..=patch.last_row {
+    for i in row * width + patch.first_column..=row * width + patch.last_column {
+      lowest = vector.lesser(found.predictions[i], lowest)
+      highest = vector.greater(found.predictions[i], highest)
+      error = vector.greater(found.error(i), error)
+    }
+  }
+
+  (Group { patch, lowest, highest }, error)
+}
+
+fn add_near(
+  edit cases: List<Size>,
+  patch: Patch,
+  found: Outcomes,
+  width: Size,
+  end: F64,
+  reach: F64,
+) {
+  for row in patch.first_row..=patch.last_row {
+    for i in row * width + patch.first_column..=row * width + patch.last_column {
+      if (found.predictions[i] - end).abs() <= reach { cases.push(i) }
+    }
+  }
+}

@@ -1,0 +1,28 @@
+import ./trials { long_trial }
+
+// Returns whether any prediction had to be sharpened.
+fn expect_plain_ends(seed: u64) -> Bool {
+  trial = long_trial(seed)
+  (plan, grid) = (trial.plan(), trial.grid)
+  var found = outcomes.fast(plan, grid, 0, grid.case_count())
+  var exact = outcomes.plain(plan, grid, 0, grid.case_count())
+  before = copy found.predictions
+  expect written(of(plan, grid, edit found, true), plan)
+    == written(of(plan, grid, edit exact, true), plan)
+  found.predictions != before
+}
+
+fn written(groups: [Group], plan: Plan) -> List<(Patch, Text, Text)> {
+  groups.map(group => {
+    tolerance = plan.record.tolerance.along(outcomes.axis_of(max(group.patch.key, 0)))
+    (group.patch, figures.rate(group.lowest, tolerance), figures.rate(group.highest, tolerance))
+  })
+}
+
+test "a group's range is written as the plain replay's is" (seed: u64) {
+  _ = expect_plain_ends(seed)
+}
+
+test "it is when the scout's error could change a digit" {
+  expect expect_plain_ends(each(2, 5, 7, 10, 14, 17))
+}

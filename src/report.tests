@@ -1,0 +1,26 @@
+import system { FakeStdout }
+import ./plain
+import ./trials { any_board }
+
+with Stdout = FakeStdout.new()
+
+fn expect_plain_report(seed: u64, is_brief: Bool) {
+  (candidates, record) = any_board(seed)
+  found = findings.investigate(findings.studies(candidates, record, is_plain: false), is_brief)
+  expected = candidates.map(each => plain.finding(each, record))
+  for i, finding in found {
+    expect finding.fit_between == expected[i].fit_between
+    expect finding.surviving == expected[i].verdicts.count(verdict => verdict is :fits)
+    expect finding.undecided == expected[i].verdicts.count(verdict => verdict is :undecided(_))
+  }
+
+  write(found, record, 5.0)
+  expect Stdout.out.utf8_lossy()
+    == opening(found, record, 5.0) + plain.lists(expected, record, is_brief)
+}
+
+test "the report's counts and lists are the plain ones" (seed: u64, is_brief: Bool) {
+  expect_plain_report(seed, is_brief)
+}
+
+test "they are when a fit is found between cases" { expect_plain_report(13, false) }
