@@ -9,6 +9,9 @@ import ./vector { Vector, zero }
 // Four AVX-512 vectors are enough to keep a core's multipliers busy all of the time.
 const width = 32
 
+// This many stay in the first-level cache while they take a run of strides.
+const blocks_per_tile = 12
+
 type Row = [F64; width]
 
 // `torque` is the whole torque at the beginning of the step.
@@ -61,25 +64,31 @@ fn BareLanes.set(edit self, index: Size, motion: Motion) {
   block.slope[k] = motion.slope
 }
 
-// Every motion has to be finite, and only a wheel may have a slope.
-pub simd fn BareLanes.advance(edit self, stride: Stride) {
+// Takes one stride after another, all with the same torque. Every motion has to be finite, and only
+// a wheel may have a slope.
+pub simd fn BareLanes.advance(edit self, strides: [Stride]) {
   simd512.enable()
-  body = @body
-  if stride.torque != @other_torque {
-    @other_torque = stride.torque
+  (body, torque) = (@body, strides[0].torque)
+  if torque != @other_torque {
+    @other_torque = torque
     for edit block in @blocks {
       for k in 0..width {
-        block.torque.set(k, stride.torque.plus_scaled(body.torque_per_level, block.level[k]))
+        block.torque.set(k, torque.plus_scaled(body.torque_per_level, block.level[k]))
       }
     }
   }
 
-  if body.momentum_per_level != zero {
-    for edit block in @blocks { block.advance(body, stride, :wheel) }
-  } else if stride.fade != 1.0 {
-    for edit block in @blocks { block.advance(body, stride, :fading_torque) }
-  } else {
-    for edit block in @blocks { block.advance(body, stride, :steady_torque) }
+  for first in 0..@blocks.size by blocks_per_tile {
+    edit tile = @blocks[first..min(first + blocks_per_tile, @blocks.size)]
+    for stride in strides {
+      if body.momentum_per_level != zero {
+        for edit block in tile { block.advance(body, stride, :wheel) }
+      } else if stride.fade != 1.0 {
+        for edit block in tile { block.advance(body, stride, :fading_torque) }
+      } else {
+        for edit block in tile { block.advance(body, stride, :steady_torque) }
+      }
+    }
   }
 }
 
@@ -91,24 +100,22 @@ inline fn Block.advance(edit self, body: Body, stride: Stride, kind: Kind) {
   sixth = stride.seconds * (1.0 / 6.0)
   var k1 = zeros, k2 = zeros, k3 = zeros, k4 = zeros, wheels = zeros
   for k in 0..width {
-    k1.set(k, @torque.get(k).plus_cross(@momentum.get(k), @rate.get(k)))
+    k1.set(k, @torque_at(k, stride, kind).plus_cross(@momentum.get(k), @rate.get(k)))
   }
 
   @pass_half(edit wheels, body, stride, stride.wheels_at_middle, kind)
-  @find_change(edit k2, body, wheels, k1, half)
-  @find_change(edit k3, body, wheels, k2, half)
+  @find_change(edit k2, body, stride, kind, wheels, k1, half)
+  @find_change(edit k3, body, stride, kind, wheels, k2, half)
   for k in 0..width { k2.set(k, k2.get(k).plus(k3.get(k))) }
 
   @pass_half(edit wheels, body, stride, stride.wheels_at_end, kind)
-  @find_change(edit k4, body, wheels, k3, stride.seconds)
+  @find_change(edit k4, body, stride, kind, wheels, k3, stride.seconds)
   for k in 0..width {
     sum = k1.get(k).plus(k4.get(k)).plus_scaled(k2.get(k), 2.0)
     @momentum.set(k, @momentum.get(k).plus_scaled(sum, sixth))
   }
 
-  for k in 0..width {
-    @rate.set(k, body.inverse_inertia.times(@momentum.get(k).minus(wheels.get(k))))
-  }
+  for k in 0..width { @rate.set(k, rate_of(body, @momentum.get(k), wheels.get(k))) }
 }
 
 // Takes the level and the torque half a stride on, and finds all the wheels' momentum then.
@@ -135,10 +142,13 @@ inline fn Block.pass_half(
 }
 
 // Finds how fast the momentum would change, after it had gone at the `last` change for `seconds`.
+// Only a steady torque leaves registers enough to keep all the rates between two loops.
 inline fn Block.find_change(
   self,
   edit change: Rows<width>,
   body: Body,
+  stride: Stride,
+  kind: Kind,
   wheels: Rows<width>,
   last: Rows<width>,
   seconds: F64,
@@ -148,13 +158,25 @@ inline fn Block.find_change(
     momentum.set(k, @momentum.get(k).plus_scaled(last.get(k), seconds))
   }
 
-  for k in 0..width {
-    rate.set(k, body.inverse_inertia.times(momentum.get(k).minus(wheels.get(k))))
+  if kind is :steady_torque {
+    for k in 0..width { rate.set(k, rate_of(body, momentum.get(k), wheels.get(k))) }
+    for k in 0..width {
+      change.set(k, @torque.get(k).plus_cross(momentum.get(k), rate.get(k)))
+    }
+  } else {
+    for k in 0..width {
+      turning = rate_of(body, momentum.get(k), wheels.get(k))
+      change.set(k, @torque_at(k, stride, kind).plus_cross(momentum.get(k), turning))
+    }
   }
+}
 
-  for k in 0..width {
-    change.set(k, @torque.get(k).plus_cross(momentum.get(k), rate.get(k)))
-  }
+inline fn Block.torque_at(self, k: Int, stride: Stride, kind: Kind) -> Vector {
+  if kind is :wheel { stride.torque } else { @torque.get(k) }
+}
+
+inline fn rate_of(body: Body, momentum: Vector, wheels: Vector) -> Vector {
+  body.inverse_inertia.times(momentum.minus(wheels))
 }
 
 const zeros = rows.zeros<width>()

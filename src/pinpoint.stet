@@ -2,11 +2,14 @@
 // looks at no sample on the way, so it's for cases whose verdicts are known already.
 import ./bare_lanes { BareLanes }
 import ./model { Case, Step }
-import ./motion { Motion }
+import ./motion { Motion, Stride }
 import ./replay { Flight }
 import ./seconds { Seconds }
 import ./sweep { Plan }
 import ./vector { Vector, zero }
+
+// Between events, the lanes take up to this many steps at a time.
+const longest_run = 32
 
 pub data Query { case: Case, time: Seconds } where case.onset < time
 
@@ -40,6 +43,7 @@ pub fn rates(plan: Plan, queries: [Query]) -> List<Vector> {
   var rates = List.filled(queries.size, zero), last_seen = List<Step?>.filled(queries.size, none)
   var fleet = Fleet { lanes: BareLanes(model.body), lane_of: List.filled(queries.size, none) }
   var departure = Flight(model), step = departure.step, singles = List<(Size, Motion)>(), next = 0
+  var strides = List<Stride>()
   while next < events.size {
     if fleet.lanes.size == 0 {
       plan.baseline.seek(model, edit departure, events[next].time)
@@ -69,10 +73,18 @@ pub fn rates(plan: Plan, queries: [Query]) -> List<Vector> {
 
     if next == events.size { break }
 
-    fleet.lanes.advance(model.stride(step, step.from, step.to))
+    span = step.span
+    strides.clear()
+    loop {
+      strides.push(model.stride(step, step.from, step.to))
+      step = model.step_after(step)
+      is_quiet = singles.is_empty() and step.span == span and step.to <= events[next].time
+      if not is_quiet or strides.size == longest_run { break }
+    }
+
+    fleet.lanes.advance(strides)
     for (query, motion) in singles { fleet.add(query, motion) }
     singles.clear()
-    step = model.step_after(step)
   }
 
   rates
