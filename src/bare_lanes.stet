@@ -2,7 +2,7 @@
 // just as `Body.advance` does, but it keeps no doubt, and skips the terms that its kind of fault
 // makes zero. That leaves 93 to 101 of the 126 operations in a step.
 import cpu/simd512
-import ./motion { Body, Motion, Stride }
+import ./motion { Body, Kind, Motion, Stride }
 import ./rows { Rows }
 import ./vector { Vector, zero }
 
@@ -16,9 +16,6 @@ type Row = [F64; width]
 
 // `torque` is the whole torque at the beginning of the step.
 data Block { momentum: Rows<width>, rate: Rows<width>, torque: Rows<width>, level: Row, slope: Row }
-
-// What the suspect's level stands for.
-type Kind = steady_torque | fading_torque | wheel
 
 // The motions are packed, so only the last block can have idle lanes, whose results aren't used.
 pub type BareLanes {

@@ -73,9 +73,14 @@ pub type Leap {
 
 // Returns none if the errors are too large to bound, or anything isn't finite. `goal` is an error
 // in momentum that's too small to be worth another term.
-pub fn Margin.begin(edit self, field: Field, majorant: Majorant, seconds: F64, goal: F64) -> Leap? {
-  expansion = majorant.expand(seconds, goal + share_of_margin * @region.radius)
-
+pub fn Margin.begin(
+  edit self,
+  field: Field,
+  majorant: Majorant,
+  seconds: F64,
+  goal: F64,
+  may_stop: Bool,
+) -> Leap? {
   // The plain strides that end in this leap can begin up to a step before it. Only a torque changes
   // the momentum's length, and the extra hundredth is for the errors that are added below.
   period = seconds + @step
@@ -91,6 +96,11 @@ pub fn Margin.begin(edit self, field: Field, majorant: Majorant, seconds: F64, g
   }
 
   stride = try wide.stride_error(@step)
+
+  // A lane whose wheel stops begins a new series then. The two parts' defects add up to less than
+  // that of a whole leap.
+  start = if may_stop { wide } else { majorant }
+  expansion = start.expand(seconds, goal + share_of_margin * @region.radius)
 
   // Besides the whole steps, there's one at each end, and the side trip to a sample.
   strides = seconds / @step + 3.0
@@ -152,8 +162,9 @@ pub fn Margin.finish(edit self, field: Field, leap: Leap, before: Extent, after:
     .plus_scaled(square.after(turn), 1.0 / 6.0)
   from_series = square.norm() * square.norm() / 24.0
 
-  // A lane's mean momentum is within a twelfth of its bend from the mean of its two ends.
-  off_center = 0.5 * high.minus(low).norm() + leap.expansion.bend / 12.0 + leap.radius
+  // A lane's mean momentum is within a twelfth of its bend from the mean of its two ends. The last
+  // term is for the difference itself, and for the slight kink where a new series begins.
+  off_center = 0.5 * high.minus(low).norm() + leap.expansion.bend / 12.0 + 4.0 * leap.radius
   wheels_off_center =
     0.5 * (high_level - low_level) * frame.rate_of(field.momentum_per_level).norm()
   from_spread = seconds * (2.0 * leap.majorant.asymmetry * off_center + wheels_off_center)

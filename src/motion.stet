@@ -11,6 +11,9 @@
 // branches serve every kind of fault.
 import ./vector { Matrix, Vector }
 
+// What the level stands for. The hot loops have a copy for each, without the terms that are zero.
+pub type Kind = steady_torque | fading_torque | wheel
+
 // What stays the same throughout a replay.
 pub data Body {
   inverse_inertia: Matrix,

@@ -10,10 +10,8 @@ import ./scout { Estimate }
 import ./sweep { Grid, Plan }
 import ./vector { Axis }
 
-// The scout's work for each leap is shared by a batch. But each wheel that stops cuts a leap short
-// for all of its batch, so those have smaller ones.
-const cases_per_batch = 256
-const wheels_per_batch = 64
+// The margin's work for each leap is shared by a batch.
+const cases_per_batch = 512
 
 // Pinpointing a few cases takes a core as long as a whole block of them does.
 const queries_per_batch = 1024
@@ -95,8 +93,7 @@ pub fn fast(plan: Plan, grid: Grid, first: Size, count: Size) -> Outcomes {
 // Fills in what the scout can tell of the first `count` cases.
 fn Outcomes.scout(edit self, plan: Plan, grid: Grid, count: Size) {
   frame = principal.frame(plan.model.body.inverse_inertia) else return
-  is_wheel = plan.model.body.momentum_per_level != vector.zero
-  size = even_share(count, if is_wheel { wheels_per_batch } else { cases_per_batch })
+  size = even_share(count, cases_per_batch)
   first = @first
   edit keys = @keys[..count]
   edit predictions = @predictions[..count]

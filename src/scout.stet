@@ -17,7 +17,7 @@ const reach = 0.2
 
 // These are shares of the tightest tolerance. A leap aims to add no more error than the first, and
 // at the second, the margin is too wide to be of use.
-const goal_share = 1e-10
+const goal_share = 3e-9
 const useless_share = 0.01
 
 // The plain replay's verdict, except that its prediction can be out by `error`.
@@ -43,7 +43,7 @@ type Scout {
   next_sample: Size = 0,  // The first that's after `now`.
   lanes: SeriesLanes = SeriesLanes(),
   members: List<Size> = [],         // The case in each lane.
-  next_end: Seconds = end_of_time,  // No member's fault ends before this, after `now`.
+  next_end: Seconds = end_of_time,  // No member's fault ends before this, unless it's over.
   extent: Extent? = none,           // It holds the lanes, if it's known.
   margin: Margin,
   credit: F64 = 0.0,       // Roughly, how many more leaps would still be less work than the sweep.
@@ -57,7 +57,7 @@ fn Scout.new(plan: Plan, frame: Frame, cases: [Case]) -> Scout {
   Scout { plan, frame, cases, estimates: List.filled(cases.size, none), departure, margin }
 }
 
-// Begins and ends the faults that are due. Returns false if there's no more that can be done.
+// Begins the faults that are due. Returns false if there's no more that can be done.
 fn Scout.gather(edit self) -> Bool {
   model = @plan.model
   if @members.is_empty() {
@@ -67,7 +67,6 @@ fn Scout.gather(edit self) -> Bool {
     (@margin, @next_end, @credit) = (Margin(model), end_of_time, 64.0)
   }
 
-  if @next_end == @now { @end_faults() }
   if @cases.get(@joined)?.onset != @now { return true }
 
   @plan.baseline.seek(model, edit @departure, @now)
@@ -94,7 +93,7 @@ fn Scout.end_faults(edit self) {
   (@next_end, @extent) = (end_of_time, none)
   for lane, member in @members {
     ends = @cases[member].ends
-    if ends == @now {
+    if ends <= @now {
       @lanes.set(lane, State { ..@lanes.get(lane), level: 0.0, slope: 0.0 })
     }
 
@@ -109,13 +108,26 @@ fn Scout.leap(edit self) -> Bool {
   field = @field()
   before = @extent else @lanes.extent()
   majorant = margin.majorant_of(field, before)
-  to = @landing(reach / majorant.pace())
+
+  // The lanes stop their own wheels, unless their rates will be needed along the way.
+  var to = @landing(reach / majorant.pace())
+  is_wheel = field.momentum_per_level != vector.zero
+  if not is_wheel or samples[@next_sample].time <= to {
+    if @next_end <= @now {
+      @end_faults()
+      return true
+    }
+
+    to = min(to, @next_end)
+  }
+
+  has_samples = samples[@next_sample].time <= to
+  may_stop = not has_samples and before.low.slope != before.high.slope
   goal = goal_share * tightest / @frame.inverse_moments.largest()
-  leap = @margin.begin(field, majorant, seconds.between(@now, to), goal) else return false
+  leap = @margin.begin(field, majorant, seconds.between(@now, to), goal, may_stop) else return false
   @credit += 0.5 * F64((to - @now).units) / F64(model.step.units) - 1.0
   if not (leap.rate_error <= useless_share * tightest and @credit >= 0.0) { return false }
 
-  has_samples = samples[@next_sample].time <= to
   @lanes.leap(field, leap.seconds, leap.order, keeps_terms: has_samples)
   after = @lanes.extent()
   @margin.finish(field, leap, before, after)
@@ -147,12 +159,11 @@ fn Scout.field(self) -> Field {
   }
 }
 
-// Nothing changes suddenly during a leap. The time until something does is divided evenly.
+// No command or onset comes during a leap. The time until the next is divided evenly.
 fn Scout.landing(self, longest: F64) -> Seconds {
   samples = @plan.record.samples
   onset = @cases.get(@joined)?.onset else end_of_time
-  change =
-    min(min(@plan.model.spans[@span].to, samples[samples.size - 1].time), min(onset, @next_end))
+  change = min(min(@plan.model.spans[@span].to, samples[samples.size - 1].time), onset)
   wait = seconds.between(@now, change)
   if wait <= longest { return change }
 

@@ -7,6 +7,7 @@
 // leap that has passed, from 0 to 1.
 import masks
 import cpu/simd512
+import ./motion { Kind }
 import ./principal { Frame }
 import ./rows { Rows }
 import ./vector { Matrix, Vector }
@@ -36,13 +37,15 @@ pub data Field {
   fade_rate: F64,  // The share of the level that's lost in a second.
 }
 
-// Each part of every lane's state is between that of `low` and that of `high`.
+// Each part of every lane's state is between that of `low` and that of `high`. So is a slope of
+// zero, since a wheel may stop.
 pub data Extent { low: State, high: State, largest_momentum: F64 }
 
 // The states are packed. Idle lanes repeat a busy one, so that they never widen a range.
 pub type SeriesLanes {
   blocks: List<Block> = [],
-  terms: List<Terms> = [],  // From the last leap, if it kept them.
+  terms: List<Terms> = [],    // From the last leap, if it kept them.
+  has_changed: Bool = false,  // Whether the idle lanes need to be filled again.
   order: Order = 3,
   pub readonly size: Size = 0,
 }
@@ -59,6 +62,7 @@ pub fn SeriesLanes.set(edit self, index: Size, state: State) {
   require index < @size
 
   @blocks[index / width].set(index % width, state)
+  @has_changed = true
 }
 
 pub fn SeriesLanes.push(edit self, state: State) {
@@ -75,7 +79,7 @@ pub fn SeriesLanes.swap_remove(edit self, index: Size) {
 }
 
 inline fn SeriesLanes.fill_idle_lanes(edit self) {
-  if @size % width == 0 { return }
+  if not replace(edit @has_changed, false) or @size % width == 0 { return }
 
   edit block = @blocks[@size / width]
   for k in @size % width..width { block.set(k, block.get(0)) }
@@ -99,18 +103,19 @@ pub simd fn SeriesLanes.extent(edit self) -> Extent {
     low: State {
       momentum: rows.least_of(low.momentum),
       level: rows.least(low.level),
-      slope: rows.least(low.slope),
+      slope: min(rows.least(low.slope), 0.0),
     },
     high: State {
       momentum: rows.greatest_of(high.momentum),
       level: rows.greatest(high.level),
-      slope: rows.greatest(high.slope),
+      slope: max(rows.greatest(high.slope), 0.0),
     },
     largest_momentum: rows.greatest(squares).sqrt(),
   }
 }
 
-// The lanes can only be asked about their rates during the leap if it `keeps_terms`.
+// The lanes can only be asked about their rates during the leap if it `keeps_terms`, and then no
+// wheel may stop in it. Otherwise a wheel whose level reaches zero stays there.
 pub simd fn SeriesLanes.leap(
   edit self,
   field: Field,
@@ -121,94 +126,207 @@ pub simd fn SeriesLanes.leap(
   simd512.enable()
   @fill_idle_lanes()
   @order = order
-  @terms.grow_to(if keeps_terms { @blocks.size } else { 1 }, no_terms)
-  fade = if field.fade_rate == 0.0 { 1.0 } else { (-field.fade_rate * seconds).exp() }
-  for at, edit block in @blocks {
-    block.expand(edit @terms[if keeps_terms { at } else { 0 }], field, seconds, order)
-    for k in 0..width {
-      block.level[k] = block.slope[k].mul_add(seconds, block.level[k] * fade)
+  spacing = Int(keeps_terms)
+  @terms.grow_to((@blocks.size - 1) * spacing + 1, no_terms)
+  if field.momentum_per_level != vector.zero {
+    for at, edit block in @blocks {
+      block.slow_down(edit @terms[at * spacing], field, seconds, order, not keeps_terms)
+    }
+  } else if field.fade_rate != 0.0 {
+    fade = (-field.fade_rate * seconds).exp()
+    for at, edit block in @blocks {
+      block.expand(
+        edit @terms[at * spacing],
+        field,
+        no_time,
+        [seconds; width],
+        seconds,
+        order,
+        :fading_torque,
+      )
+      for k in 0..width { block.level[k] *= fade }
+    }
+  } else {
+    for at, edit block in @blocks {
+      block.expand(
+        edit @terms[at * spacing],
+        field,
+        no_time,
+        [seconds; width],
+        seconds,
+        order,
+        :steady_torque,
+      )
     }
   }
 }
 
+// A block in which a wheel stops takes the leap in two parts, whose lengths differ by lane.
+inline fn Block.slow_down(
+  edit self,
+  edit terms: Terms,
+  field: Field,
+  seconds: F64,
+  order: Order,
+  may_stop: Bool,
+) {
+  var stops: u64 = 0, starts = no_time, lengths = [seconds; width]
+  for k in 0..width {
+    stops |= if @stops_within(k, seconds) { u64(1) << k } else { 0 }
+  }
+
+  var is_first_of_two = may_stop and stops != 0
+  if is_first_of_two {
+    for k in 0..width {
+      wait = vector.greater(vector.lesser(-@level[k] / @slope[k], seconds), 0.0)
+      lengths[k] = if @stops_within(k, seconds) { wait } else { seconds }
+    }
+  }
+
+  loop {
+    @expand(edit terms, field, starts, lengths, seconds, order, :wheel)
+    if not is_first_of_two { break }
+
+    is_first_of_two = false
+    for k in 0..width {
+      has_stopped = @stops_within(k, seconds)
+      @level[k] = if has_stopped { 0.0 } else { @level[k] }
+      @slope[k] = if has_stopped { 0.0 } else { @slope[k] }
+      (starts[k], lengths[k]) = (lengths[k], seconds - lengths[k])
+    }
+  }
+
+  for k in 0..width { @level[k] = @slope[k].mul_add(seconds, @level[k]) }
+}
+
+// Friction is against the wheel's spin, so the two only agree once it has passed zero.
+inline fn Block.stops_within(self, k: Int, seconds: F64) -> Bool {
+  (@slope[k] != 0.0) & (@slope[k] * @slope[k].mul_add(seconds, @level[k]) >= 0.0)
+}
+
 // This is the hot loop of a report. Term n + 1 of H is term n of dH/dt, times the leap's length
 // over n + 1. In the product cx Hy Hz, the terms that have H's first two as a factor are gathered
-// with those of v, which only has two.
-inline fn Block.expand(edit self, edit terms: Terms, field: Field, seconds: F64, order: Order) {
+// with those of v, which only has two: a multiplies Hz, and b multiplies Hy.
+//
+// The loops are short because the compiler doesn't vectorize longer ones.
+inline fn Block.expand(
+  edit self,
+  edit terms: Terms,
+  field: Field,
+  starts: Row,
+  lengths: Row,
+  seconds: F64,
+  order: Order,
+  kind: Kind,
+) {
   c = field.frame.coupling()
   fade = -field.fade_rate * seconds
   var v0 = zeros, a0 = zeros, b0 = zeros, v1 = zeros, a1 = zeros, b1 = zeros
   var h1 = zeros, h2 = zeros, sum = zeros
   for k in 0..width {
-    wheels = field.wheels.plus_scaled(field.momentum_per_level, @level[k])
+    wheels = if kind is :wheel {
+      field.wheels
+        .plus_scaled(field.wheel_torque, starts[k])
+        .plus_scaled(field.momentum_per_level, @level[k])
+    } else {
+      field.wheels
+    }
+
     v0.set(k, field.frame.rate_of(wheels))
     terms[0].set(k, @momentum.get(k).minus(wheels))
   }
 
   gather(edit a0, edit b0, c, v0, @momentum)
   for k in 0..width {
-    torque = field.torque.plus_scaled(field.torque_per_level, @level[k])
-    h1.set(
-      k,
-      plus_around(torque, a0.get(k), v0.get(k).previous().negated(), @momentum.get(k))
-        .scaled(seconds),
-    )
+    torque = if kind is :wheel {
+      field.torque
+    } else {
+      field.torque.plus_scaled(field.torque_per_level, @level[k])
+    }
+
+    change = plus_around(torque, a0.get(k), v0.get(k).previous().negated(), @momentum.get(k))
+    h1.set(k, change.scaled(lengths[k]))
   }
 
   for k in 0..width {
-    rise = field.wheel_torque.plus_scaled(field.momentum_per_level, @slope[k]).scaled(seconds)
-    v1.set(k, field.frame.rate_of(rise))
-    terms[1].set(k, h1.get(k).minus(rise))
+    drive = if kind is :wheel {
+      field.wheel_torque.plus_scaled(field.momentum_per_level, @slope[k])
+    } else {
+      field.wheel_torque
+    }
+
+    v1.set(k, field.frame.rate_of(drive.scaled(lengths[k])))
+    terms[1].set(k, h1.get(k).minus(drive.scaled(lengths[k])))
   }
 
   gather(edit a1, edit b1, c, v1, h1)
   for k in 0..width {
-    push = field.torque_per_level.scaled(fade).scaled(@level[k])
+    push = @push(k, field, fade, kind)
     older = plus_around(push, v1.get(k).next(), v1.get(k).previous().negated(), @momentum.get(k))
-    h2.set(k, plus_around(older, a0.get(k), b0.get(k), h1.get(k)).scaled(seconds * 0.5))
+    h2.set(k, plus_around(older, a0.get(k), b0.get(k), h1.get(k)).scaled(lengths[k] * 0.5))
     terms[2].set(k, h2.get(k))
   }
 
+  var fading = fade * fade * 0.5
   for k in 0..width {
-    push = field.torque_per_level.scaled(fade * fade * 0.5).scaled(@level[k])
-    older = plus_around(push, a1.get(k), v1.get(k).previous().negated(), h1.get(k))
-    h3 = plus_around(older, a0.get(k), b0.get(k), h2.get(k)).scaled(seconds * (1.0 / 3.0))
+    older = plus_around(
+      @push(k, field, fading, kind),
+      a1.get(k),
+      v1.get(k).previous().negated(),
+      h1.get(k),
+    )
+    h3 = plus_around(older, a0.get(k), b0.get(k), h2.get(k)).scaled(lengths[k] * (1.0 / 3.0))
     terms[3].set(k, h3)
     sum.set(k, h1.get(k).plus(h2.get(k).plus(h3)))
   }
 
-  var fading = fade * fade * 0.5
+  // Its bounds are constant, so that it's unrolled.
   for n in 3..max_order {
     if n >= order { break }
 
-    var change = zeros
-    for i in 2..n - 1 {
+    var term = zeros
+    for i in 2..(n + 1) / 2 {
       for k in 0..width {
-        change.set(
-          k,
-          change.get(k).plus_times(terms[i].get(k).next(), terms[n - i].get(k).previous()),
-        )
+        (early, late) = (terms[i].get(k), terms[n - i].get(k))
+        term.set(k, plus_around(term.get(k), early.next(), early.previous(), late))
       }
     }
 
-    for k in 0..width { change.set(k, c.times(change.get(k))) }
-    if fade != 0.0 {
-      fading *= fade * reciprocals[n]
-      push = field.torque_per_level.scaled(fading)
-      for k in 0..width { change.set(k, change.get(k).plus_scaled(push, @level[k])) }
+    if n % 2 == 0 {
+      for k in 0..width {
+        middle = terms[n / 2].get(k)
+        term.set(k, term.get(k).plus_times(middle.next(), middle.previous()))
+      }
+    }
+
+    fading *= fade * reciprocals[n]
+    for k in 0..width {
+      term.set(k, @push(k, field, fading, kind).plus_times(c, term.get(k)))
     }
 
     for k in 0..width {
-      (before, latest) = (terms[n - 1].get(k), terms[n].get(k))
-      older = plus_around(change.get(k), a1.get(k), b1.get(k), before)
-      whole = plus_around(older, a0.get(k), b0.get(k), latest)
-      term = whole.scaled(seconds * reciprocals[n + 1])
-      terms[n + 1].set(k, term)
-      sum.set(k, sum.get(k).plus(term))
+      term.set(k, plus_around(term.get(k), a1.get(k), b1.get(k), terms[n - 1].get(k)))
     }
+
+    for k in 0..width {
+      change = plus_around(term.get(k), a0.get(k), b0.get(k), terms[n].get(k))
+      term.set(k, change.scaled(lengths[k] * reciprocals[n + 1]))
+    }
+
+    for k in 0..width { sum.set(k, sum.get(k).plus(term.get(k))) }
+    for k in 0..width { terms[n + 1].set(k, term.get(k)) }
   }
 
   for k in 0..width { @momentum.set(k, @momentum.get(k).plus(sum.get(k))) }
+}
+
+// A later term of the torque, given that term of the share of the level that's left.
+inline fn Block.push(self, k: Int, field: Field, share: F64, kind: Kind) -> Vector {
+  if kind is :fading_torque {
+    field.torque_per_level.scaled(share).scaled(@level[k])
+  } else {
+    vector.zero
+  }
 }
 
 pub const reciprocals: List<F64> = List.filled_by(max_order + 2, n => 1.0 / F64(n))
@@ -318,6 +436,7 @@ pub simd fn SeriesLanes.find_strays(
 const zeros = rows.zeros<width>()
 const idle_block = Block { momentum: zeros, level: [0.0; width], slope: [0.0; width] }
 const no_terms: Terms = [zeros; max_order + 1]
+const no_time: Row = [0.0; width]
 
 inline fn Block.get(self, k: Int) -> State {
   State { momentum: @momentum.get(k), level: @level[k], slope: @slope[k] }

@@ -86,7 +86,7 @@ test "the extent and the envelope just hold the busy lanes" (seed: u64) {
   extent = lanes.extent()
   expect extent.low.momentum.y == states.map(state => state.momentum.y).min()
   expect extent.high.momentum.z == states.map(state => state.momentum.z).max()
-  expect extent.low.slope == states.map(state => state.slope).min()
+  expect extent.low.slope == (states.map(state => state.slope) + [0.0]).min()
   expect extent.high.level == states.map(state => state.level).max()
   expect extent.largest_momentum
     == states.map(state => state.momentum.dot(state.momentum).sqrt()).max()
@@ -127,5 +127,29 @@ test "a lane strays only once, and never from a gap" {
   for _ in 0..2 {
     lanes.find_strays(to_rate, 1.0, Vector(F64.nan(), 9.0, F64.nan()), zero, edit watch, edit found)
     expect found.size == 3
+  }
+}
+
+test "a wheel that stops during a leap stays stopped" (seed: u64) {
+  var rng = random.new(seed), lanes = SeriesLanes()
+  field = Field {
+    ..any_field(edit rng),
+    torque_per_level: zero,
+    momentum_per_level: any_vector(edit rng, 1.0),
+    fade_rate: 0.0,
+  }
+
+  waits = [0.0, 0.3, 2.0, 5.0]
+  states =
+    waits.map(wait => State { momentum: any_vector(edit rng, 20.0), level: wait, slope: -1.0 })
+  for state in states { lanes.push(state) }
+  lanes.leap(field, 2.0, max_order, keeps_terms: false)
+  for i, state in states {
+    wait = min(waits[i], 2.0)
+    stopped = State { momentum: stepped(field, state, wait).momentum, level: 0.0, slope: 0.0 }
+    later = Field { ..field, wheels: field.wheels.plus_scaled(field.wheel_torque, wait) }
+    expect lanes.get(i).momentum.minus(stepped(later, stopped, 2.0 - wait).momentum).length()
+      < 1e-11
+    expect lanes.get(i).level == waits[i] - wait and (lanes.get(i).slope == 0.0) == (i < 3)
   }
 }
