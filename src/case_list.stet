@@ -61,7 +61,7 @@ fn piece_after(last: Piece, studies: [Study], size: Size) -> Piece? {
 fn rows_of(study: Study, piece: Piece) -> Rows {
   (plan, grid) = (study.plan(), study.candidate.grid)
   var found = study.outcomes(piece.first, piece.count)
-  found.sharpen(plan, grid, List.filled_by(piece.count, i => i))
+  found.sharpen(plan, grid, List.filled_by(piece.count, i => i), batch_size: piece.count)
   progress = Progress {
     has_fit: found.keys.has(fits_key),
     lead: refine.lead(plan, grid, edit found),

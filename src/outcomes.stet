@@ -10,11 +10,14 @@ import ./scout { Estimate }
 import ./sweep { Grid, Plan }
 import ./vector { Axis }
 
-// The margin's work for each leap is shared by a batch.
-const cases_per_batch = 512
+// A core takes a band of onsets, and scouts it in strips of sizes. The cases of a batch share the
+// work on their margin, which is as wide as the fastest of them needs, so they should be alike.
+const cases_per_band = 4096
+const cases_per_strip = 512
+const largest_batch = 768  // With few sizes, a strip is longer than it's meant to be.
 
-// Pinpointing a few cases takes a core as long as a whole block of them does.
-const queries_per_batch = 1024
+// A report only pinpoints a few cases, and small batches spread those over the cores.
+const queries_per_batch = 128
 
 // A verdict without its prediction. A citation's key is 0 or more, and rises with the sample and
 // then with the axis.
@@ -93,36 +96,42 @@ pub fn fast(plan: Plan, grid: Grid, first: Size, count: Size) -> Outcomes {
 // Fills in what the scout can tell of the first `count` cases.
 fn Outcomes.scout(edit self, plan: Plan, grid: Grid, count: Size) {
   frame = principal.frame(plan.model.body.inverse_inertia) else return
-  size = even_share(count, cases_per_batch)
   first = @first
   edit keys = @keys[..count]
   edit predictions = @predictions[..count]
   edit errors = @errors[..count]
-  parallel.each_index(count.ceil_div(size), batch => {
-    edit key = keys.chunk_up_to(batch, size)
-    edit prediction = predictions.chunk_up_to(batch, size)
-    edit error = errors.chunk_up_to(batch, size)
-    cases = grid.cases(plan.model, first + batch * size, key.size)
-    for i, estimate in scout.estimates(plan, frame, cases) {
-      if estimate is some(found) {
-        (key[i], prediction[i], error[i]) = entry(found.verdict, found.error)
+  parallel.each_index(count.ceil_div(cases_per_band), band => {
+    edit key = keys.chunk_up_to(band, cases_per_band)
+    edit prediction = predictions.chunk_up_to(band, cases_per_band)
+    edit error = errors.chunk_up_to(band, cases_per_band)
+    start = first + band * cases_per_band
+    strips = min(key.size.ceil_div(cases_per_strip), grid.sizes.size)
+    for strip in 0..strips {
+      for batch in grid.strip(start, start + key.size, strip, strips).chunks(largest_batch) {
+        cases = batch.map(cell => plan.model.case(grid.sizes[cell.column], grid.onsets[cell.row]))
+        for at, estimate in scout.estimates(plan, frame, cases) {
+          Estimate { verdict, error: bound } = estimate else continue
+          i = batch[at].row * grid.sizes.size + batch[at].column - start
+          (key[i], prediction[i], error[i]) = entry(verdict, bound)
+        }
       }
     }
   })
-}
-
-// Returns a size of at most `most` that splits the cases about evenly, and fills whole blocks.
-fn even_share(count: Size, most: Size) -> Size {
-  max(count, 1).ceil_div(max(count.ceil_div(most), 1)).round_up(32)
 }
 
 // The plain replay's prediction is at most this far from the one in `predictions`.
 pub inline fn Outcomes.error(self, index: Size) -> F64 { F64(@errors[index]) }
 
 // Gives these cases the plain replay's predictions, to the last bit.
-pub fn Outcomes.sharpen(edit self, plan: Plan, grid: Grid, indexes: [Size]) {
+pub fn Outcomes.sharpen(
+  edit self,
+  plan: Plan,
+  grid: Grid,
+  indexes: [Size],
+  batch_size: Size = queries_per_batch,
+) {
   blurred = indexes.filter(i => @errors[i] > F32(0))
-  batches = blurred.chunks(queries_per_batch).list()
+  batches = blurred.chunks(batch_size).list()
   rates = parallel.map(batches, batch => {
     pinpoint.rates(plan, batch.map(i => {
       case = grid.case(plan.model, @first + i)

@@ -25,6 +25,6 @@ test "they are after a long tumble" (seed: u64) { expect_plain_outcomes(long_tri
 
 test "they are when the cases take several batches" {
   var trial = any_trial(each(3, 4, 5, 7))
-  trial.grid.sizes = List.filled_by(300 / trial.grid.onsets.size, i => Amount.units(i * 3_000_000))
+  trial.grid.sizes = List.filled_by(1100 / trial.grid.onsets.size, i => Amount.units(i * 900_000))
   expect_plain_outcomes(trial, 5)
 }

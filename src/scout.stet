@@ -18,7 +18,7 @@ const reach = 0.2
 // These are shares of the tightest tolerance. A leap aims to add no more error than the first, and
 // at the second, the margin is too wide to be of use.
 const goal_share = 3e-9
-const useless_share = 0.01
+const useless_share = 0.5
 
 // The plain replay's verdict, except that its prediction can be out by `error`.
 pub data Estimate { verdict: Verdict, error: F64 }

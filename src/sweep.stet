@@ -28,15 +28,19 @@ pub fn Grid.case(self, model: Model, number: Size) -> Case {
   model.case(@size_of(number), @onset_of(number))
 }
 
-pub fn Grid.cases(self, model: Model, first: Size, count: Size) -> List<Case> {
-  var cases = List<Case>(), row = first / @sizes.size, column = first % @sizes.size
-  cases.reserve(count)
-  for _ in 0..count {
-    cases.push(model.case(@sizes[column], @onsets[row]))
-    (row, column) = if column + 1 == @sizes.size { (row + 1, 0) } else { (row, column + 1) }
+pub data Cell { row: Size, column: Size }
+
+// Splits the sizes into `count` strips, and returns one strip's cases from `first` up to `end`.
+pub fn Grid.strip(self, first: Size, end: Size, strip: Size, count: Size) -> List<Cell> {
+  width = @sizes.size
+  var cells = List<Cell>()
+  for row in first / width..end.ceil_div(width) {
+    from = max(strip * width / count, first - row * width)
+    to = min((strip + 1) * width / count, end - row * width)
+    for column in from..to { cells.push(Cell { row, column }) }
   }
 
-  cases
+  cells
 }
 
 // All that a theory's cases share.
