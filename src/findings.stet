@@ -94,9 +94,20 @@ pub fn Study.outcomes(self, first: Size, count: Size) -> Outcomes {
   outcomes.fast(@plan(), @candidate.grid, first, count)
 }
 
-// If `is_brief`, the cases that are ruled out get no groups.
-pub fn investigate(studies: [Study], is_brief: Bool) -> List<Finding> {
-  parallel.map(studies, study => study.finding(is_brief))
+// If `is_brief`, the cases that are ruled out get no groups. Each theory uses all the cores that
+// are free, but holds all of its outcomes meanwhile, so only `at_once` are studied at a time.
+pub fn investigate(studies: [Study], is_brief: Bool, at_once: Size = 2) -> List<Finding> {
+  var queues = parallel.filled_by(at_once, queue => {
+    var found = List<Finding>()
+    for i in queue..studies.size by at_once { found.push(studies[i].finding(is_brief)) }
+    found.reverse()
+    found
+  })
+
+  List.filled_by(
+    studies.size,
+    i => queues[i % at_once].pop() else panic("each study was in a queue"),
+  )
 }
 
 fn Study.finding(self, is_brief: Bool) -> Finding {

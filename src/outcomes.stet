@@ -7,6 +7,7 @@ import ./principal
 import ./record { Record, degrees_per_radian }
 import ./replay { Citation, Verdict }
 import ./scout { Estimate }
+import ./series { SeriesLanes }
 import ./sweep { Grid, Plan }
 import ./vector { Axis }
 
@@ -106,10 +107,11 @@ fn Outcomes.scout(edit self, plan: Plan, grid: Grid, count: Size) {
     edit error = errors.chunk_up_to(band, cases_per_band)
     start = first + band * cases_per_band
     strips = min(key.size.ceil_div(cases_per_strip), grid.sizes.size)
+    var lanes = SeriesLanes()
     for strip in 0..strips {
       for batch in grid.strip(start, start + key.size, strip, strips).chunks(largest_batch) {
         cases = batch.map(cell => plan.model.case(grid.sizes[cell.column], grid.onsets[cell.row]))
-        for at, estimate in scout.estimates(plan, frame, cases) {
+        for at, estimate in scout.estimates(plan, frame, cases, edit lanes) {
           Estimate { verdict, error: bound } = estimate else continue
           i = batch[at].row * grid.sizes.size + batch[at].column - start
           (key[i], prediction[i], error[i]) = entry(verdict, bound)

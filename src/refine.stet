@@ -21,16 +21,19 @@ pub data Lead { number: Size, key: Int, miss: F64 }
 pub fn fit_between(plan: Plan, grid: Grid, start: Lead) -> Fit? {
   sizes = grid.sizes.map(size => size.units)
   onsets = grid.onsets.map(onset => onset.units)
-  var best = case_of(grid, start.number)
+  var best = case_of(grid, start.number), last: Grid? = none
   for round in 0..rounds {
     finer = Grid {
       sizes: window(sizes, best.size.units, round).map(units => Amount.units(units)),
       onsets: window(onsets, best.onset.units, round).map(units => Time.units(units)),
     }
 
+    if finer == (last else grid) { continue }  // It would only find the same lead again.
+
     var found = outcomes.fast(plan, finer, 0, finer.case_count())
     if found.keys.find(fits_key) is some(number) { return case_of(finer, number) }
     best = case_of(finer, (try lead(plan, finer, edit found)).number)
+    last = finer
   }
 
   none

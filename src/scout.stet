@@ -24,10 +24,18 @@ const useless_share = 0.5
 pub data Estimate { verdict: Verdict, error: F64 }
 
 // The cases are in order of onset, and the baseline decides none of them. A case's estimate is none
-// if it's too close to call.
-pub fn estimates(plan: Plan, frame: Frame, cases: [Case]) -> List<Estimate?> {
+// if it's too close to call. `spare` only lends its memory.
+pub fn estimates(
+  plan: Plan,
+  frame: Frame,
+  cases: [Case],
+  edit spare: SeriesLanes,
+) -> List<Estimate?> {
   var scout = Scout(plan, frame, cases)
+  spare.clear()
+  swap(edit spare, edit scout.lanes)
   while scout.gather() and scout.leap() {}
+  swap(edit spare, edit scout.lanes)
   take scout.estimates
 }
 
@@ -202,7 +210,8 @@ fn Scout.check_samples(edit self, leap: Leap, to: Seconds) {
   }
 
   if @leaving.size == @members.size {
-    (@lanes, @members) = (SeriesLanes(), [])
+    @lanes.clear()
+    @members.clear()
     return
   }
 

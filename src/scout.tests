@@ -16,7 +16,8 @@ fn open_cases(trial: Trial) -> List<Case> {
 // Returns how many of the cases got an estimate, and how many there were.
 fn expect_plain_verdicts(trial: Trial) -> (Int, Int) {
   cases = open_cases(trial)
-  found = estimates(trial.plan(), frame_of(trial), cases)
+  var lanes = SeriesLanes()
+  found = estimates(trial.plan(), frame_of(trial), cases, edit lanes)
   for i, estimate in found {
     Estimate { verdict, error } = estimate else continue
     plain = replay.replay(trial.model, cases[i], trial.record)

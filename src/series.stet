@@ -12,7 +12,7 @@ import ./principal { Frame }
 import ./rows { Rows }
 import ./vector { Matrix, Vector }
 
-pub const max_order = 20
+pub const max_order = 14
 pub type Order = Int where 3 <= it <= max_order
 
 const width = 16
@@ -71,6 +71,11 @@ pub fn SeriesLanes.push(edit self, state: State) {
   @set(@size - 1, state)
 }
 
+pub fn SeriesLanes.clear(edit self) {
+  @blocks.clear()
+  @size = 0
+}
+
 // Moves the last state into the gap.
 pub fn SeriesLanes.swap_remove(edit self, index: Size) {
   @set(index, @get(@size - 1))
@@ -127,7 +132,12 @@ pub simd fn SeriesLanes.leap(
   @fill_idle_lanes()
   @order = order
   spacing = Int(keeps_terms)
-  @terms.grow_to((@blocks.size - 1) * spacing + 1, no_terms)
+  needed = (@blocks.size - 1) * spacing + 1
+  if needed > @terms.size {
+    @terms = []  // The old ones are freed first.
+    @terms = List.filled(needed, no_terms)
+  }
+
   if field.momentum_per_level != vector.zero {
     for at, edit block in @blocks {
       block.slow_down(edit @terms[at * spacing], field, seconds, order, not keeps_terms)
