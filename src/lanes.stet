@@ -59,7 +59,7 @@ pub simd fn Lanes.find_contradicted(
   tolerance: Vector,
   edit found: List<Size>,
 ) {
-  Vector { x, y, z } = sample.readings()
+  Vector { x, y, z } = sample.readings
   for at, block in @blocks {
     var strays: u64 = 0
     for k in 0..width {

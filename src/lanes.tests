@@ -47,7 +47,7 @@ test "lanes act as a plain list of motions does" (actions: List<Action>, start: 
         plain = plain.map(motion => body.advance(stride, motion))
       }
       :check(x, y, z) => {
-        sample = Sample { line: 2, time: 0, x: reading(x), y: reading(y), z: reading(z) }
+        sample = Sample(2, 0, reading(x), reading(y), reading(z))
         tolerance = Vector(0.5, 1.0, 0.7)
         var found = List<Size>(), expected = List<Size>()
         lanes.find_contradicted(sample, tolerance, edit found)
@@ -70,7 +70,7 @@ fn reading(hundredths: i8?) -> F64? { F64(try hundredths) / 100.0 }
 test "an idle lane is never reported" {
   var lanes = Lanes(), found = List<Size>()
   lanes.push(Motion { ..some_motion(1), rate: zero })
-  sample = Sample { line: 2, time: 0, x: 9.0, y: none, z: none }
+  sample = Sample(2, 0, 9.0, none, none)
   lanes.find_contradicted(sample, Vector(1.0, 1.0, 1.0), edit found)
   expect found == [0]
 }

@@ -6,8 +6,13 @@ import ./vector { Axis, Vector }
 
 pub const degrees_per_radian = 180.0 / pi
 
-// One row of the record. Rates are in degrees a second, and none is a gap.
-pub data Sample { line: Size, time: Time, x: F64?, y: F64?, z: F64? }
+// One row of the record. Rates are in degrees a second. A gap is kept as a NaN, which takes less
+// room than an optional, and which no rate is too far from.
+pub data Sample { line: Size, time: Time, readings: Vector }
+
+pub inline fn Sample.new(line: Size, time: Time, x: F64?, y: F64?, z: F64?) -> Sample {
+  Sample { line, time, readings: Vector(x else F64.nan(), y else F64.nan(), z else F64.nan()) }
+}
 
 pub data Record {
   samples: List<Sample>,  // Each has at least one reading.
@@ -16,17 +21,9 @@ pub data Record {
 
 pub data BadRecord { line: Size, problem: Text }
 
+// Returns none for a gap.
 pub fn Sample.reading(self, axis: Axis) -> F64? {
-  match axis {
-    :x => @x
-    :y => @y
-    :z => @z
-  }
-}
-
-// A gap is a NaN here, which no rate is too far from.
-pub inline fn Sample.readings(self) -> Vector {
-  Vector(@x else F64.nan(), @y else F64.nan(), @z else F64.nan())
+  if @readings.along(axis).is_nan() { none } else { @readings.along(axis) }
 }
 
 pub fn Sample.reading_count(self) -> Int { Axis.all.count(axis => @reading(axis) is not none) }
@@ -77,7 +74,7 @@ fn read_sample(row: csv.Reader) -> Sample? {
 
   time = read_time(cell(row, "time"))
     else fail BadRecord { line: row.line, problem: "the time must be seconds, from -1e12 to 1e12" }
-  Sample { line: row.line, time, x, y, z }
+  Sample(row.line, time, x, y, z)
 }
 
 // This rounds, since programs often write a time such as 0.30000000000000004.

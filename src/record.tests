@@ -2,16 +2,21 @@ import ./vector { zero }
 
 fn rows(text: Str) -> List<Sample> { read_samples("time,x,y,z\n{text}", 0) }
 
+// A NaN isn't equal to itself, so samples are compared by these.
+fn cells(samples: [Sample]) -> List<(Size, Time, List<u64?>)> {
+  samples.map(sample => {
+    (sample.line, sample.time, Axis.all.map(axis => sample.reading(axis).map(F64.bits)))
+  })
+}
+
 test "a blank or NaN cell is a gap, and a row of gaps is no sample" {
-  expect rows("1,0.5,,-2\n2,,,\n,,,\n3, NaN ,0,nan\n") == [
-    Sample { line: 2, time: 1, x: 0.5, y: none, z: -2.0 },
-    Sample { line: 5, time: 3, x: none, y: 0.0, z: none },
-  ]
+  expect cells(rows("1,0.5,,-2\n2,,,\n,,,\n3, NaN ,0,nan\n"))
+    == cells([Sample(2, 1, 0.5, none, -2.0), Sample(5, 3, none, 0.0, none)])
 }
 
 test "columns are found by name, and others are ignored" {
   expect read_samples("Z, note ,y,x, Time\r\n3,ok,2,1,7.5\r\n", 0)
-    == [Sample { line: 2, time: 7.5, x: 1.0, y: 2.0, z: 3.0 }]
+    == [Sample(2, 7.5, 1.0, 2.0, 3.0)]
 }
 
 test "samples are sorted by time, and keep their lines" {
@@ -38,7 +43,7 @@ test "a bad header is refused" {
 }
 
 test "a reading misses only beyond the tolerance, and a gap isn't read as zero" {
-  sample = Sample { line: 2, time: 0, x: 1.0, y: -2.001, z: none }
+  sample = Sample(2, 0, 1.0, -2.001, none)
   expect not sample.misses(:x, zero, 1.0) and sample.misses(:y, zero, 2.0)
   expect not sample.misses(:x, Vector(0.0175, 0.0, 0.0), 0.01)
   expect not sample.misses(:z, Vector(5.0, 5.0, 5.0), 1.0)

@@ -41,10 +41,7 @@ test "a seized wheel follows the reference, even if it stops within one step" {
 
 // Judges a spacecraft at rest by its only sample. The doubt is in degrees a second.
 fn verdict_at_rest(x: F64?, y: F64?, z: F64?, doubt: F64) -> Verdict? {
-  record = Record {
-    samples: [Sample { line: 2, time: 0, x, y, z }],
-    tolerance: Vector(1.0, 2.0, 3.0),
-  }
+  record = Record { samples: [Sample(2, 0, x, y, z)], tolerance: Vector(1.0, 2.0, 3.0) }
 
   judge(record, 0, Motion {
     momentum: zero,
@@ -82,7 +79,7 @@ fn stuck_record() -> Record {
   times = sample_times()
   rates = reference.true_rates(inquiry.read(inquiry_text), :stuck_thruster("B"), 0.5, 6, times)
   samples = List.filled_by(times.size, i => {
-    Sample { line: i + 2, time: times[i], x: rates[i][0], y: rates[i][1], z: rates[i][2] }
+    Sample(i + 2, times[i], rates[i][0], rates[i][1], rates[i][2])
   })
 
   Record { samples, tolerance }
@@ -103,14 +100,14 @@ test "the true case fits, and a later onset is ruled out by the first sample tha
 
 test "with that reading gone, the next one is cited" {
   var record = stuck_record()
-  record.samples[26].y = none
+  record.samples[26].readings.y = F64.nan()
   expect stuck_verdict(0.5, 9, record) is :ruled_out(Citation { sample: 27, axis: :y, .. })
 }
 
 test "the very first and last samples count" {
   var record = stuck_record()
   index = each(0, 59)
-  record.samples[index].z = 40.0
+  record.samples[index].readings.z = 40.0
   expect stuck_verdict(0.5, 6, record) is :ruled_out(citation) and citation.sample == index
 }
 
@@ -122,7 +119,7 @@ test "an empty record rules nothing out" {
 // over 1,000 deg/s, and with steps of 2 s the integration blows up.
 test "a case that outruns the integrator during a gap is undecided, until the step is shorter" {
   var spacecraft = inquiry.read(edited(`"noise"`, `"step": 2, "noise"`))
-  record = Record { samples: [Sample { line: 2, time: 5000, x: 0.0, y: 0.0, z: 0.0 }], tolerance }
+  record = Record { samples: [Sample(2, 5000, 0.0, 0.0, 0.0)], tolerance }
   coarse = Model(spacecraft, :stuck_thruster(each("A", "B")))
   expect replay(coarse, coarse.case(1, 6), record) == :undecided(0)
 
@@ -137,7 +134,7 @@ test "no step is so long that it rules out the true case" {
   times = sample_times()
   rates = reference.true_rates(inquiry.read(fast), :stuck_thruster("B"), 0.5, 6, times)
   samples = List.filled_by(times.size, i => {
-    Sample { line: i + 2, time: times[i], x: rates[i][0], y: rates[i][1], z: rates[i][2] }
+    Sample(i + 2, times[i], rates[i][0], rates[i][1], rates[i][2])
   })
 
   step: Time = each(0.1, 0.5, 1, 2, 5, 100)
@@ -169,7 +166,7 @@ fn expect_truth_to_stand(seed: u64) {
   for line in 1..=40 {
     time = Time.units(line * 7_300_000)
     rate = flight.predict(fine, fine.case(size, 0), time).rate.scaled(degrees_per_radian)
-    samples.push(Sample { line, time, x: rate.x, y: rate.y, z: rate.z })
+    samples.push(Sample(line, time, rate.x, rate.y, rate.z))
   }
 
   spacecraft.step = Time.units(100_000 * rng.between(1, 40))

@@ -195,7 +195,7 @@ fn Scout.check_samples(edit self, leap: Leap, to: Seconds) {
   while samples.get(@next_sample) is some(sample) and sample.time <= to {
     @next_sample += 1
     share = F64((sample.time - @now).units) * share_per_unit
-    measured = sample.readings()
+    measured = sample.readings
     (low, high) = envelope.at(share)
     if not high.minus(measured).greater(measured.minus(low)).exceeds(clear_of_envelope) { continue }
 

@@ -52,7 +52,8 @@ test "and when a reading is as near to a case's tolerance as it can be" (seed: u
 
     predicted = flight.predict(trial.model, truth, sample.time).rate.y * degrees_per_radian
     offset = (rng.float() - 0.8) * 0.1.powi(rng.between(4, 17))
-    sample.y = predicted + (trial.record.tolerance.y * (1.0 + offset)).copysign(rng.normal())
+    sample.readings.y =
+      predicted + (trial.record.tolerance.y * (1.0 + offset)).copysign(rng.normal())
   }
 
   trial.baseline = Baseline(trial.model, trial.record, trial.grid.onsets)
@@ -76,7 +77,7 @@ test "a spacecraft whose numbers overflow gets no estimates" {
   var trial = any_trial(3)
   text = fixtures.edited("[0.5, 0, 0.1]", each("[1e308, 0, 1e308]", "[1e160, 0, 1e160]"))
   trial.model = model.Model(inquiry.read(text), :stuck_thruster("A"))
-  trial.record.samples = [Sample { line: 2, time: 30, x: 0.0, y: 0.0, z: 0.0 }]
+  trial.record.samples = [Sample(2, 30, 0.0, 0.0, 0.0)]
   trial.baseline = Baseline(trial.model, trial.record, trial.grid.onsets)
   expect expect_plain_verdicts(trial).0 == 0
 }

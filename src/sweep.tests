@@ -47,9 +47,9 @@ test "losing readings rules nothing out, and moves only the citations that were 
   trial = any_trial(seed)
   var rng = random.stream(seed, 1), patchy = copy trial
   for edit sample in patchy.record.samples {
-    if rng.chance(0.4) { sample.x = none }
-    if rng.chance(0.4) { sample.y = none }
-    if rng.chance(0.4) { sample.z = none }
+    if rng.chance(0.4) { sample.readings.x = F64.nan() }
+    if rng.chance(0.4) { sample.readings.y = F64.nan() }
+    if rng.chance(0.4) { sample.readings.z = F64.nan() }
   }
 
   patchy.record.samples.retain(sample => sample.reading_count() > 0)

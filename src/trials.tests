@@ -86,7 +86,7 @@ pub fn long_trial(seed: u64) -> Trial {
   var record =
     any_record(edit rng, model, grid.case(model, 0), Seconds.units(20_000_000 * rng.between(1, 20)))
   end = record.samples.last()?.time else 100
-  record.samples.push(Sample { line: 99, time: end, x: none, y: none, z: 1000.0 })
+  record.samples.push(Sample(99, end, none, none, 1000.0))
   Trial { model, grid, record, baseline: Baseline(model, record, grid.onsets), truth: 0 }
 }
 
@@ -128,7 +128,7 @@ fn any_record(edit rng: Rng, model: Model, truth: Case, start: Seconds = 0) -> R
       readings.push(if rng.chance(0.3) { none } else { rate.along(axis) + noise })
     }
 
-    sample = Sample { line, time, x: readings[0], y: readings[1], z: readings[2] }
+    sample = Sample(line, time, readings[0], readings[1], readings[2])
     if sample.reading_count() > 0 { samples.push(sample) }
   }
 
