@@ -1,3 +1,4 @@
+import random { Rng }
 import ./vector { zero }
 
 fn rows(text: Str) -> List<Sample> { read_samples("time,x,y,z\n{text}", 0) }
@@ -47,4 +48,60 @@ test "a reading misses only beyond the tolerance, and a gap isn't read as zero" 
   expect not sample.misses(:x, zero, 1.0) and sample.misses(:y, zero, 2.0)
   expect not sample.misses(:x, Vector(0.0175, 0.0, 0.0), 0.01)
   expect not sample.misses(:z, Vector(5.0, 5.0, 5.0), 1.0)
+}
+
+const usual_cells: List<Text> = ["", "NaN", "0", "-0", "-0.0", "007.50", "999999999999.999", "0.1"]
+
+const odd_cells: List<Text> = [
+  " 1", "1 ", "+1", "1.", ".5", "-", "1e3", "nAn", "NaNa", "\"1\"", "1\r", "1,", "0.1234567", "-3",
+  "1000000000001", "0.1234567890123456", "123456789012345678901234567890", "é",
+]
+
+fn any_cell(edit rng: Rng, oddness: F64) -> Text {
+  if rng.chance(oddness) { return odd_cells[rng.below(odd_cells.size)] }
+  if rng.chance(0.3) { return usual_cells[rng.below(usual_cells.size)] }
+  places = rng.between(1, 6)
+  "{rng.below(10.pow(rng.below(10)))}.{rng.below(10.pow(places)).zero_pad(places)}"
+}
+
+fn any_text(seed: u64) -> Text {
+  var rng = random.new(seed)
+  headers = [
+    "time,x,y,z",
+    "Z, other ,y,note,x,TIME",
+    "time,x,y,z,,",
+    "\ntime,x,y,z",
+    "x,y,z,time,X",
+  ]
+  header = headers[if rng.chance(0.7) { rng.below(2) } else { rng.below(5) }]
+  line_end = if rng.chance(0.3) { "\r\n" } else { "\n" }
+  oddness = if rng.chance(0.5) { 0.0 } else { 0.05 }
+  var text = "{header}"
+  for _ in 0..rng.below(5) {
+    if rng.chance(0.1) { text += line_end }
+    text += line_end
+      + List.filled_by(header.count(",") + 1, _ => any_cell(edit rng, oddness)).join(",")
+  }
+
+  if rng.chance(0.5) { text + line_end } else { text }
+}
+
+// Returns whether the quick reader took the text.
+fn expect_same_rows(text: Str) -> Bool {
+  quick = quick_rows.read(text, -1) else return false
+  expect cells(quick) == cells(read_rows(text, -1))
+  true
+}
+
+test "what the quick reader takes, it reads as the general one does" (seed: u64) {
+  _ = expect_same_rows(any_text(seed))
+}
+
+test "a byte-order mark doesn't hide a repeated column" {
+  expect read_samples("\u{feff}x,time,x,y,z\n1,1,1,1,1\n", 0) fails BadRecord { line: 1, .. }
+}
+
+test "it takes many records, and leaves many" {
+  expect 100 < List.filled_by(400, seed => any_text(u64(seed))).count(expect_same_rows) < 300
+  expect expect_same_rows("time,x,y,z\n0.1246,-0.02741,,NaN\n")
 }
