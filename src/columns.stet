@@ -1,10 +1,15 @@
 // A long table of ASCII cells, laid out as `unicode.format_table` would with far less memory.
 
 // Write a cell to `text`, and then end it. Every row needs the same number of cells.
-pub type Columns { pub text: Text = "", ends: List<Size> = [], widths: List<Size> }
+pub type Columns {
+  pub text: Text = "",
+  ended: Size = 0,  // How much of the text is in cells that have ended.
+  sizes: List<u16> = [],
+  count: Size,
+}
 
 pub fn Columns.new(headings: [Str]) -> Columns {
-  var columns = Columns { widths: List.filled(headings.size, 0) }
+  var columns = Columns { count: headings.size }
   for heading in headings {
     columns.text.add(heading)
     columns.end_cell()
@@ -13,27 +18,26 @@ pub fn Columns.new(headings: [Str]) -> Columns {
   columns
 }
 
-pub inline fn Columns.end_cell(edit self) { @ends.push(@text.size) }
+// A cell holds at most two numbers, and no number takes 500 characters.
+pub inline fn Columns.end_cell(edit self) {
+  @sizes.push(u16(@text.size - @ended))
+  @ended = @text.size
+}
 
 // Adds the table to `output`, with each line indented by two spaces.
-pub fn Columns.lay_out(take self, edit output: List<u8>) {
-  count = @widths.size
-  var start = 0
-  for row in 0..@ends.size / count {
-    for column, end in @ends[row * count..(row + 1) * count] {
-      @widths[column] = max(@widths[column], end - start)
-      start = end
-    }
+pub fn Columns.lay_out(self, edit output: List<u8>) {
+  var widths = List.filled(@count, 0)
+  for row in @sizes.chunks(@count) {
+    for column, size in row { widths[column] = max(widths[column], size) }
   }
 
-  var at = output.size
-  output.grow_by(@ends.size / count * (@widths.sum() + 2 * count + 1), ' ')
-  start = 0
-  for row in 0..@ends.size / count {
-    for column, end in @ends[row * count..(row + 1) * count] {
-      output[at + 2..at + 2 + end - start].copy_from(@text.bytes[start..end])
-      at += 2 + if column + 1 < count { @widths[column] } else { end - start }
-      start = end
+  var at = output.size, start = 0
+  output.grow_by(@sizes.size / @count * (widths.sum() + 2 * @count + 1), ' ')
+  for row in @sizes.chunks(@count) {
+    for column, size in row {
+      output[at + 2..at + 2 + size].copy_from(@text.bytes[start..start + size])
+      at += 2 + if column + 1 < @count { widths[column] } else { size }
+      start += size
     }
 
     output[at] = '\n'

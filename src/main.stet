@@ -8,7 +8,8 @@ import ./case_list
 import ./findings { Candidate }
 import ./inquiry { Amount }
 import ./model { Case }
-import ./record { Record }
+import ./quick_rows { QuickRows }
+import ./record { Record, Sample }
 import ./report
 import ./seconds { Time }
 
@@ -45,6 +46,27 @@ fn read_file(file: cli.File) -> Text {
   io.read_text(file.path()) catch e { fail Failure.bad_input("{e.unquoted()}") }
 }
 
+fn read_samples(file: cli.File, start: Time) -> List<Sample> {
+  if read_quickly(file, start) is some(samples) { return samples }
+
+  record.read_samples(read_file(file), start) catch record.BadRecord(e) {
+    fail Failure.bad_input("{file.text()}: line {e.line}: {e.problem}")
+  }
+}
+
+// Whatever goes wrong here is left for a second reading to report, so a pipe isn't touched.
+fn read_quickly(file: cli.File, start: Time) -> List<Sample>? {
+  var rows = QuickRows(start)
+  {
+    if io.stat(file.path())?.kind != :file { return none }
+    io.reader(file.path()).each_line(line => rows.add(line))
+  } catch _ {
+    return none
+  }
+
+  if rows.has_header() { record.in_order(take rows.samples) } else { none }
+}
+
 fn load(inquiry_file: cli.File, record_file: cli.File) -> Evidence {
   entered = inquiry.read(read_file(inquiry_file)) catch json.Error(e) {
     fail Failure.bad_input("{inquiry_file.text()}: {e}")
@@ -54,10 +76,7 @@ fn load(inquiry_file: cli.File, record_file: cli.File) -> Evidence {
     fail Failure.bad_input("{inquiry_file.text()}: theory \"{e.name}\": {e.problem}")
   }
 
-  samples = record.read_samples(read_file(record_file), entered.start) catch record.BadRecord(e) {
-    fail Failure.bad_input("{record_file.text()}: line {e.line}: {e.problem}")
-  }
-
+  samples = read_samples(record_file, entered.start)
   Evidence {
     candidates,
     record: Record { samples, tolerance: entered.tolerance() },

@@ -192,6 +192,25 @@ test "bad input is refused with its place" with scenarios {
   })
 }
 
+test "a record reads the same in any dress, and odd ones are still refused" with scenarios {
+  with_tool(() => {
+    expected = report_on(rates.cut('\n').1 else "")
+    for text in [
+      "\u{feff}{rates}",
+      rates.replace("\n", "\r\n"),
+      rates.replace("2.04", "\"204e-2\""),
+    ] {
+      write_file("other.csv", text)
+      expect run_command("fit ball.json other.csv").stdout == expected
+    }
+
+    for text in ["", "\u{feff}x,time,x,y,z\n1,1,1,1,1\n", "time,x,y,z\n1,0,0,0\r"] {
+      write_file("other.csv", text)
+      expect run_command("fit ball.json other.csv").exit_code == 2
+    }
+  })
+}
+
 fn replay_of(options: Str) -> CommandResult { run_command("replay ball.json rates.csv {options}") }
 
 test "a replay shows each sample, up to the one that rules the case out" with scenarios {

@@ -1,7 +1,6 @@
 // The measured spin rates, and what it takes for one of them to contradict a prediction.
 import csv
 import math { pi }
-import ./quick_rows
 import ./seconds { Seconds, Time }
 import ./vector { Axis, Vector }
 
@@ -42,15 +41,6 @@ pub fn Sample.misses(self, axis: Axis, rate: Vector, tolerance: F64) -> Bool {
 // Reads CSV with the columns time, x, y and z. Rows with no reading are left out, and the rest are
 // sorted by time, with those at the same time staying in the file's order.
 pub fn read_samples(text: Str, start: Time) -> List<Sample> {
-  var samples = quick_rows.read(text, start) else read_rows(text, start)
-  if not every i in 1..samples.size { samples[i - 1].time <= samples[i].time } {
-    samples.sort_by_int(sample => sample.time.units)
-  }
-
-  samples
-}
-
-fn read_rows(text: Str, start: Time) -> List<Sample> {
   var samples = List<Sample>()
   {
     var reader = csv.named_reader(text, ',')
@@ -72,6 +62,14 @@ fn read_rows(text: Str, start: Time) -> List<Sample> {
     }
   } catch csv.ParseError(e) {
     fail BadRecord { line: e.line, problem: "{e.kind.message()}" }
+  }
+
+  in_order(samples)
+}
+
+pub fn in_order(take samples: List<Sample>) -> List<Sample> {
+  if not every i in 1..samples.size { samples[i - 1].time <= samples[i].time } {
+    samples.sort_by_int(sample => sample.time.units)
   }
 
   samples

@@ -1,4 +1,5 @@
 import random { Rng }
+import ./quick_rows { QuickRows }
 import ./vector { zero }
 
 fn rows(text: Str) -> List<Sample> { read_samples("time,x,y,z\n{text}", 0) }
@@ -88,17 +89,17 @@ fn any_text(seed: u64) -> Text {
 
 // Returns whether the quick reader took the text.
 fn expect_same_rows(text: Str) -> Bool {
-  quick = quick_rows.read(text, -1) else return false
-  expect cells(quick) == cells(read_rows(text, -1))
+  var quick = QuickRows(-1)
+  for line in text.lines() {
+    quick.add(line) catch _ { return false }
+  }
+
+  expect cells(in_order(quick.samples)) == cells(read_samples(text, -1))
   true
 }
 
 test "what the quick reader takes, it reads as the general one does" (seed: u64) {
   _ = expect_same_rows(any_text(seed))
-}
-
-test "a byte-order mark doesn't hide a repeated column" {
-  expect read_samples("\u{feff}x,time,x,y,z\n1,1,1,1,1\n", 0) fails BadRecord { line: 1, .. }
 }
 
 test "it takes many records, and leaves many" {

@@ -36,3 +36,7 @@ expect_text err 'no such file or folder'
 
 expect_exit 0 "$PROGRAM" --help
 expect_text out usage
+
+# A record in a pipe can only be read once.
+printf 'time,x,y,z\n2,0,"3",0\n' | expect_exit 0 "$PROGRAM" fit ball.json /dev/stdin --csv
+expect_text out 'no fault,,,ruled out,2,2,y,3,0'
