@@ -12,7 +12,11 @@ import ./refine { Lead }
 import ./seconds { Time }
 
 // Enough to fill the lanes when most of a piece's cases have left them.
-const cases_per_piece = 1024
+const largest_piece = 1024
+
+// A small inquiry is cut finer, so that it still keeps the cores busy.
+const smallest_piece = 64
+const fewest_pieces = 16
 
 // A run of one study's cases.
 data Piece { study: Size, first: Size, count: Size }
@@ -22,7 +26,14 @@ data Progress { has_fit: Bool = false, lead: Lead? = none }
 
 data Rows { piece: Piece, text: Text, progress: Progress }
 
-pub fn write(studies: [Study], piece_size: Size = cases_per_piece) {
+pub fn write(studies: [Study]) {
+  share = studies.sum(
+    study => min(study.candidate.grid.case_count(), fewest_pieces * largest_piece)
+  ) / fewest_pieces
+  write_pieces(studies, share.round_up(smallest_piece).clamp(smallest_piece, largest_piece))
+}
+
+fn write_pieces(studies: [Study], piece_size: Size) {
   io.write_stdout("theory,size,onset,verdict,line,time,axis,measured,predicted\n")
   _ = cores.fold_stream(
     Piece { study: 0, first: 0, count: 0 },

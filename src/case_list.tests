@@ -6,7 +6,7 @@ with Stdout = FakeStdout.new()
 
 fn expect_plain_rows(seed: u64, piece_size: Size) -> Text {
   (candidates, record) = any_board(seed)
-  write(findings.studies(candidates, record, is_plain: false), piece_size)
+  write_pieces(findings.studies(candidates, record, is_plain: false), piece_size)
   expected = plain.case_list(candidates.map(each => plain.finding(each, record)), record)
   expect Stdout.out.utf8_lossy() == expected
   expected

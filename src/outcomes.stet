@@ -70,10 +70,11 @@ fn Outcomes.set(edit self, index: Size, verdict: Verdict) {
 // Replays each case by itself.
 pub fn plain(plan: Plan, grid: Grid, first: Size, count: Size) -> Outcomes {
   var outcomes = unknown(first, count)
-  for i in 0..count {
-    outcomes.set(i, replay.replay(plan.model, grid.case(plan.model, first + i), plan.record))
-  }
+  verdicts = parallel.filled_by(count, i => {
+    replay.replay(plan.model, grid.case(plan.model, first + i), plan.record)
+  })
 
+  for i, verdict in verdicts { outcomes.set(i, verdict) }
   outcomes
 }
 
