@@ -21,8 +21,8 @@ const share_of_margin = 0.002
 pub type Margin {
   step: F64,  // The plain replay's, in seconds.
   wheel_scale: F64,
-  region: Ellipsoid = Ellipsoid(0.0),  // It holds the difference in momentum.
-  strides: F64 = 0.0,                  // No case has taken more since its onset.
+  pub readonly region: Ellipsoid = Ellipsoid(0.0),  // It holds the difference in momentum.
+  strides: F64 = 0.0,                               // No case has taken more since its onset.
   largest_level: F64 = 0.0,
   pub readonly doubt: F64 = 0.0,  // No case's is greater, up to the end of the last leap.
 }

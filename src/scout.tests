@@ -73,6 +73,37 @@ test "after every leap, each case's doubt is within the margin" (seed: u64) {
   }
 }
 
+// The real errors are mostly far inside the margin, so this plants one that isn't. It returns how
+// many times larger that became.
+fn expect_nudge_within_margin(seed: u64) -> F64 {
+  trial = long_trial(seed)
+  twins = List.filled(2, open_cases(trial).first() else return 0.0)
+  var scout = Scout(trial.plan(), frame_of(trial), twins), rng = random.stream(seed, 1)
+  if not (scout.gather() and scout.leap() and scout.lanes.size == 2) { return 0.0 }
+
+  (state, nudge) = (scout.lanes.get(1), 0.9 * scout.margin.region.radius)
+  direction = Vector(rng.normal(), rng.normal(), rng.normal())
+  momentum = state.momentum.plus_scaled(direction, nudge / direction.length())
+  scout.lanes.set(1, State { ..state, momentum })
+  scout.extent = none
+
+  var distance = 0.0
+  while scout.gather() and scout.leap() and scout.lanes.size == 2 {
+    distance = scout.lanes.get(1).momentum.minus(scout.lanes.get(0).momentum).length()
+    expect distance <= scout.margin.region.radius
+  }
+
+  distance / nudge
+}
+
+test "the margin grows at least as fast as an error does" (seed: u64) {
+  _ = expect_nudge_within_margin(seed)
+}
+
+test "it does in the tumbles that were found to amplify an error most" {
+  expect expect_nudge_within_margin(each(234, 245, 279, 416, 1085)) > 50.0
+}
+
 test "a spacecraft whose numbers overflow gets no estimates" {
   var trial = any_trial(3)
   text = fixtures.edited("[0.5, 0, 0.1]", each("[1e308, 0, 1e308]", "[1e160, 0, 1e160]"))
