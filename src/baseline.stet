@@ -41,3 +41,6 @@ pub fn Baseline.seek(self, model: Model, edit flight: Flight, time: Seconds) {
   if nearest.step.from > flight.step.from { flight = nearest }
   flight.fly_to(model, healthy, time)
 }
+
+// All that a theory's cases share.
+pub data Plan { model: read Model, record: read Record, baseline: read Baseline }

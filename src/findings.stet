@@ -1,13 +1,13 @@
 // Tries each of the board's theories against the record.
 import parallel
-import ./baseline { Baseline }
+import ./baseline { Baseline, Plan }
+import ./grid { Grid }
 import ./groups { Group }
 import ./inquiry { Fault, Inquiry, Theory }
 import ./model { BadTheory, Model }
 import ./outcomes { Outcomes, fits_key, undecided_key }
 import ./record { Record }
 import ./refine { Fit, Lead }
-import ./sweep { Grid, Plan }
 
 // A theory that makes sense for this spacecraft, with all of its cases.
 pub data Candidate { name: Text, fault: Fault?, model: Model, grid: Grid }
@@ -94,9 +94,12 @@ pub fn Study.outcomes(self, first: Size, count: Size) -> Outcomes {
   outcomes.fast(@plan(), @candidate.grid, first, count)
 }
 
-// If `is_brief`, the cases that are ruled out get no groups. Each theory uses all the cores that
-// are free, but holds all of its outcomes meanwhile, so only `at_once` are studied at a time.
-pub fn investigate(studies: [Study], is_brief: Bool, at_once: Size = 2) -> List<Finding> {
+// A theory uses all the cores that are free, and holds all of its outcomes meanwhile. A second one
+// keeps the cores busy while the first is summed up, and more would only take memory.
+const at_once = 2
+
+// If `is_brief`, the cases that are ruled out get no groups.
+pub fn investigate(studies: [Study], is_brief: Bool) -> List<Finding> {
   var queues = parallel.filled_by(at_once, queue => {
     var found = List<Finding>()
     for i in queue..studies.size by at_once { found.push(studies[i].finding(is_brief)) }

@@ -1,8 +1,9 @@
 // The cases that a report lists together, with the range of their predictions.
+import ./baseline { Plan }
 import ./figures { Precision }
+import ./grid { Grid }
 import ./outcomes { Outcomes }
 import ./patches { Patch }
-import ./sweep { Grid, Plan }
 import ./vector
 
 // If the patch's cases are ruled out, the two ends are written just as a plain replay's would be.

@@ -1,3 +1,4 @@
+import ./baseline { Plan }
 import ./trials { long_trial }
 
 // Returns whether any prediction had to be sharpened.

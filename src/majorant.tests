@@ -47,7 +47,7 @@ test "a stride's error and its doubt are within the bounds" (seed: u64) {
     fade_rate,
     wheel_rate: moments.times(wheels).length(),
     wheel_change: moments.times(wheel_torque).length(),
-    asymmetry: 0.5 * (moments.largest() + moments.negated().largest()),
+    asymmetry: 0.5 * (moments.largest() - moments.smallest()),
   }.stride_error(0.5) else return
 
   rate = moments.times(momentum.minus(wheels))

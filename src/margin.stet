@@ -48,7 +48,7 @@ pub fn majorant_of(field: Field, extent: Extent) -> Majorant {
     fade_rate: field.fade_rate,
     wheel_rate: longest(frame.rate_of(field.wheels), rate_per_level, low.level, high.level),
     wheel_change: longest(frame.rate_of(field.wheel_torque), rate_per_level, low.slope, high.slope),
-    asymmetry: 0.5 * (frame.inverse_moments.largest() + frame.inverse_moments.negated().largest()),
+    asymmetry: 0.5 * (frame.inverse_moments.largest() - frame.inverse_moments.smallest()),
   }
 }
 

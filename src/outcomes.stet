@@ -2,13 +2,15 @@
 // certain: by the baseline, by the scout, or else by the sweep. A prediction from the scout is only
 // known to within an error, until something asks for it to be sharpened.
 import parallel
+import ./baseline { Plan }
+import ./grid { Grid }
 import ./pinpoint { Query }
 import ./principal
 import ./record { Record, degrees_per_radian }
 import ./replay { Citation, Verdict }
 import ./scout { Estimate }
 import ./series { SeriesLanes }
-import ./sweep { Grid, Plan }
+import ./sweep
 import ./vector { Axis }
 
 // A core takes a band of onsets, and scouts it in strips of sizes. The cases of a batch share the

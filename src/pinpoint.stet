@@ -1,11 +1,11 @@
 // Works out what a plain replay predicts for each of many cases at one time, to the last bit. It
 // looks at no sample on the way, so it's for cases whose verdicts are known already.
 import ./bare_lanes { BareLanes }
+import ./baseline { Plan }
 import ./model { Case, Step }
 import ./motion { Motion, Stride }
 import ./replay { Flight }
 import ./seconds { Seconds }
-import ./sweep { Plan }
 import ./vector { Vector, zero }
 
 // Between events, the lanes take up to this many steps at a time.

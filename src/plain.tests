@@ -4,6 +4,7 @@ import csv
 import unicode
 import ./figures
 import ./findings { Candidate }
+import ./grid { Grid }
 import ./inquiry { Amount }
 import ./model { Model }
 import ./patches { Patch }
@@ -11,7 +12,6 @@ import ./record { Record }
 import ./refine { Fit }
 import ./replay { Citation, Verdict }
 import ./seconds { Time }
-import ./sweep { Grid }
 import ./vector { Axis }
 
 pub data Finding { candidate: Candidate, verdicts: List<Verdict>, fit_between: Fit? }

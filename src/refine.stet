@@ -1,10 +1,11 @@
 // A theory can be true and still lose all of its cases, if the real size or onset lies between
 // them. This looks there, by zooming in on the case that lasted longest. It can miss a fit, but one
 // that it finds is real.
+import ./baseline { Plan }
+import ./grid { Grid }
 import ./inquiry { Amount }
 import ./outcomes { Outcomes, fits_key }
 import ./seconds { Time }
-import ./sweep { Grid, Plan }
 
 // A larger size can make up for a later onset, so the best case isn't always right beside the
 // truth. The window therefore starts wide, and only halves in each round, which lets it drift.

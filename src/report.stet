@@ -5,12 +5,12 @@ import unicode
 import ./columns { Columns }
 import ./figures { Precision }
 import ./findings { Finding }
+import ./grid { Grid }
 import ./groups { Group }
 import ./outcomes { fits_key, undecided_key }
 import ./patches { Patch }
 import ./record { Record }
 import ./seconds
-import ./sweep { Grid }
 import ./vector { Axis }
 
 table Section | title: Str {

@@ -1,6 +1,7 @@
 // Finds nearly every case's verdict for a twentieth of the work, by leaps of Taylor series in place
 // of the plain replay's steps. The verdicts are the plain replay's: a margin says how far apart the
 // two can be, and a case that comes that close to the tolerance is left for the sweep.
+import ./baseline { Plan }
 import ./margin { Leap, Margin }
 import ./model { Case, healthy }
 import ./principal { Frame }
@@ -8,7 +9,6 @@ import ./record { Sample, degrees_per_radian }
 import ./replay { Citation, Flight, Verdict }
 import ./seconds { Seconds, end_of_time }
 import ./series { Extent, Field, SeriesLanes, State, Watch }
-import ./sweep { Plan }
 import ./vector { Axis, Matrix, Vector }
 
 // A leap is at most this long, as a multiple of the time in which the motion changes. A longer one
@@ -112,7 +112,7 @@ fn Scout.end_faults(edit self) {
 // Takes one leap, and checks the samples in it. Returns false if there's no more that can be done.
 fn Scout.leap(edit self) -> Bool {
   (model, samples) = (@plan.model, @plan.record.samples)
-  tightest = -@plan.record.tolerance.negated().largest() / degrees_per_radian
+  tightest = @plan.record.tolerance.smallest() / degrees_per_radian
   field = @field()
   before = @extent else @lanes.extent()
   majorant = margin.majorant_of(field, before)

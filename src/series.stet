@@ -1,5 +1,5 @@
 // Many cases' momenta in SIMD lanes, each of which leaps ahead by its own Taylor series. A leap
-// covers about a hundred steps for the cost of five. Vectors are in the principal axes, where
+// covers about a hundred steps for the cost of three. Vectors are in the principal axes, where
 //
 //     dHx/dt = torque.x + cx Hy Hz + vy Hz - vz Hy, and so on around,
 //
@@ -218,7 +218,8 @@ inline fn Block.stops_within(self, k: Int, seconds: F64) -> Bool {
 // over n + 1. In the product cx Hy Hz, the terms that have H's first two as a factor are gathered
 // with those of v, which only has two: a multiplies Hz, and b multiplies Hy.
 //
-// The loops are short because the compiler doesn't vectorize longer ones.
+// Each lane goes from its own start for its own length, which only a wheel's may differ in. The
+// loops are short because the compiler doesn't vectorize longer ones.
 inline fn Block.expand(
   edit self,
   edit terms: Terms,
@@ -341,6 +342,7 @@ inline fn Block.push(self, k: Int, field: Field, share: F64, kind: Kind) -> Vect
 
 pub const reciprocals: List<F64> = List.filled_by(max_order + 2, n => 1.0 / F64(n))
 
+// Finds a term of a and of b, from that term of v and of H.
 inline fn gather(
   edit a: Rows<width>,
   edit b: Rows<width>,
@@ -354,6 +356,7 @@ inline fn gather(
   }
 }
 
+// Adds to x the multiples of Hz and of Hy, and so on around.
 inline fn plus_around(sum: Vector, by_previous: Vector, by_next: Vector, h: Vector) -> Vector {
   sum.plus_times(by_previous, h.previous()).plus_times(by_next, h.next())
 }

@@ -1,50 +1,17 @@
-// Gives every case of a theory the verdict that a plain replay would, with far less work:
-// - Until its onset, a case is the healthy spacecraft, so that part is flown just once.
-// - After it, cases run side by side in SIMD lanes, and each gives up its lane when it's ruled out.
+// Gives cases the verdicts that a plain replay would, by taking its very steps and checking every
+// sample. It's for the cases that the scout can't decide.
+// - After their onsets, cases run side by side in SIMD lanes, and each gives up its lane when it's
+//   ruled out.
 // - Batches of cases run on all cores.
-import ./baseline { Baseline }
-import ./inquiry { Amount }
+import ./baseline { Baseline, Plan }
 import ./lanes { Lanes }
 import ./model { Case, Model, Step }
 import ./motion { Motion }
-import ./record { Record }
 import ./replay { Flight, Verdict }
 import ./seconds { Seconds, Time, end_of_time }
 
 // A batch this large fits in the first-level cache, and still fills its lanes when most have left.
 const cases_per_batch = 256
-
-// The cases are numbered by onset, and then by size.
-pub data Grid { sizes: List<Amount>, onsets: List<Time> }
-  where not sizes.is_empty(), onsets.is_sorted()
-
-pub fn Grid.case_count(self) -> Size { @sizes.size * @onsets.size }
-
-pub fn Grid.size_of(self, number: Size) -> Amount { @sizes[number % @sizes.size] }
-
-pub fn Grid.onset_of(self, number: Size) -> Time { @onsets[number / @sizes.size] }
-
-pub fn Grid.case(self, model: Model, number: Size) -> Case {
-  model.case(@size_of(number), @onset_of(number))
-}
-
-pub data Cell { row: Size, column: Size }
-
-// Splits the sizes into `count` strips, and returns one strip's cases from `first` up to `end`.
-pub fn Grid.strip(self, first: Size, end: Size, strip: Size, count: Size) -> List<Cell> {
-  width = @sizes.size
-  var cells = List<Cell>()
-  for row in first / width..end.ceil_div(width) {
-    from = max(strip * width / count, first - row * width)
-    to = min((strip + 1) * width / count, end - row * width)
-    for column in from..to { cells.push(Cell { row, column }) }
-  }
-
-  cells
-}
-
-// All that a theory's cases share.
-pub data Plan { model: read Model, record: read Record, baseline: read Baseline }
 
 // `case_at` gives the cases, in order of onset. The baseline decides none of them.
 pub fn sweep(

@@ -1,14 +1,14 @@
 // Generates theories and records, for the tests that compare fast code with the plain replay.
 import random { Rng }
-import ./baseline { Baseline }
+import ./baseline { Baseline, Plan }
 import ./findings { Candidate }
 import ./fixtures { inquiry_text }
+import ./grid { Grid }
 import ./inquiry { Amount, Fault, Inquiry, Leak, Onsets, Sizes }
 import ./model { Case, Model }
 import ./record { Record, Sample, degrees_per_radian }
 import ./replay { Flight }
 import ./seconds { Seconds, Time }
-import ./sweep { Grid, Plan }
 import ./vector { Axis, Vector }
 
 // A theory, and a noisy, patchy record of one of its cases.

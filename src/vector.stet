@@ -77,6 +77,8 @@ pub inline fn Vector.next(self) -> Vector { Vector { x: @y, y: @z, z: @x } }
 
 pub inline fn Vector.previous(self) -> Vector { Vector { x: @z, y: @x, z: @y } }
 
+pub inline fn Vector.smallest(self) -> F64 { min(@x, min(@y, @z)) }
+
 pub inline fn Vector.largest(self) -> F64 { max(@x, max(@y, @z)) }
 
 // Adds the cross product of `a` and `b`.
