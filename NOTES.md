@@ -12,7 +12,8 @@
 3. Every case that fits within the noise is listed, whichever theory it belongs to. None is dropped because another fits better.
 4. A case is ruled out by a measurement, and never by the integrator's own error.
 5. The report accounts for every case, exactly once.
-6. Input that makes no sense is refused with its place, and never guessed at.
+6. `fit` prints the same bytes with and without `--plain`, on any processor and any number of cores.
+7. Input that makes no sense is refused with its place, and never guessed at.
 
 ## Other rules
 - "no fault" is always tried as well, and no theory may take that name.
@@ -26,4 +27,4 @@
 - Commands to one part may not overlap, and unknown fields are refused. Wheels do as they're commanded, with no limit on speed.
 - A leak's size may be negative, for the opposite direction. Its decay has to last at least 10 steps, and it's empty after 50 decays.
 - A fit that's found between a theory's cases is named at the top of the report, and gets an extra row in the CSV. It isn't counted among the cases.
-- Only memory limits the number of cases. If that runs out, the exit code is 102.
+- Only memory limits the number of cases in a report. If that runs out, the exit code is 102. `--csv` prints its rows as it finds them, so its memory doesn't grow with their number.

@@ -47,3 +47,4 @@ assert truth in found and len(found) > 5000, len(found)
 
 few = with_ranges(inquiry, size=(0.0018, 0.0022, 0.00004), onset=(550, 650, 12.5))
 assert fit(few, "400 cases", "--csv") == fit(few, "the same, plainly", "--csv", "--plain")
+assert fit(few, "their report") == fit(few, "the same, plainly", "--plain")
