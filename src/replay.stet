@@ -1,7 +1,10 @@
 // The plain replay: one case, from the start, against each sample in turn. It defines the verdicts.
 import ./model { Case, Model, Step }
 import ./motion { Motion }
-import ./record { Record, Sample, degrees_per_radian }
+import ./record { Record, degrees_per_radian }
+import ./rules {
+  agrees_before, contradicts, in_degrees, is_ended_by, is_met, is_verdict, motion_at,
+}
 import ./seconds { Seconds }
 import ./vector { Axis, Vector }
 
@@ -33,7 +36,7 @@ pub fn Citation.measured(self, record: Record) -> F64 {
   record.samples[@sample].reading(@axis) else panic("a gap is never cited")
 }
 
-spec fn Citation.is_a_reading(self, record: Record) -> Bool {
+pub spec fn Citation.is_a_reading(self, record: Record) -> Bool {
   @sample < record.samples.size and record.samples[@sample].reading(@axis) is not none
 }
 
@@ -69,20 +72,34 @@ pub fn Flight.predict(edit self, model: Model, case: Case, time: Seconds) -> Mot
 }
 
 pub fn replay(model: Model, case: Case, record: Record) -> Verdict {
+  claim is_verdict(result, model, case, record)
+
   // The cited reading exists and contradicts the case, and no earlier sample does.
   claim if result is :ruled_out(cited) {
     cited.is_a_reading(record)
       and contradicts(record, cited.sample, cited.axis, model, case)
-      and every i in 0..cited.sample { agrees(record, i, model, case) }
+      and agrees_before(record, cited.sample, model, case)
   }
 
-  claim if result is :fits {
-    every i in 0..record.samples.size { agrees(record, i, model, case) }
-  }
+  claim if result is :fits { agrees_before(record, record.samples.size, model, case) }
 
-  // A case that's within the noise at every reading is never ruled out.
-  claim if every i in 0..record.samples.size { agrees(record, i, model, case) } {
+  // A case that's within the noise at every reading is never ruled out. It survives, unless the
+  // integrator's error has grown large.
+  claim if agrees_before(record, record.samples.size, model, case) {
+    last = motion_at(record, record.samples.size - 1, model, case)
     result is not :ruled_out(_)
+      and (result is :fits or not rules.has_small_error(last, record.tolerance))
+  }
+
+  // If a case's first miss is a sure one, that sample rules it out.
+  claim every index, sample in record.samples {
+    every axis: Axis {
+      motion = motion_at(record, index, model, case)
+      if agrees_before(record, index, model, case)
+          and rules.is_sure_miss(sample, axis, motion, record.tolerance) {
+        result is :ruled_out(cited) and cited.sample == index
+      }
+    }
   }
 
   var flight = Flight(model)
@@ -96,6 +113,9 @@ pub fn replay(model: Model, case: Case, record: Record) -> Verdict {
         flown(model, case, Flight(model), record.samples[index - 1].time)
       },
     )
+
+    invariant agrees_before(record, index, model, case)
+    invariant index < record.samples.size or index == 0
 
     if index > 0 {
       proof stops_change_nothing(
@@ -119,15 +139,14 @@ pub fn replay(model: Model, case: Case, record: Record) -> Verdict {
 pub fn judge(record: Record, index: Size, motion: Motion) -> Verdict? {
   require index < record.samples.size
 
-  claim if result is none | some(:fits) {
-    every axis: Axis {
-      not is_missed(record.samples[index], axis, motion, record.tolerance)
-    }
+  claim match result {
+    some(verdict) => is_ended_by(record, index, motion, verdict)
+    none =>
+      index + 1 < record.samples.size and is_met(record.samples[index], motion, record.tolerance)
   }
 
-  claim if result is some(:fits) { index == record.samples.size - 1 }
   claim if result is some(:ruled_out(cited)) {
-    cited.sample == index and is_missed(record.samples[index], cited.axis, motion, record.tolerance)
+    identical(cited.predicted, in_degrees(motion, cited.axis))
   }
 
   (sample, tolerance) = (record.samples[index], record.tolerance)
@@ -160,29 +179,13 @@ pub fn is_trustworthy(doubt: F64, tolerance: Vector) -> Bool {
   doubt * degrees_per_radian <= negligible_share * tightest
 }
 
-// The terms that `replay`'s claims use. A prediction depends on the time alone, and not on the
-// record.
-
-spec fn contradicts(record: Record, index: Int, axis: Axis, model: Model, case: Case) -> Bool {
-  sample = record.samples.get(index) else return false
-  is_missed(sample, axis, prediction(model, case, sample.time), record.tolerance)
-}
-
-spec fn is_missed(sample: Sample, axis: Axis, motion: Motion, tolerance: Vector) -> Bool {
-  measured = sample.reading(axis) else return false
-  (motion.rate.along(axis) * degrees_per_radian - measured).abs() > tolerance.along(axis)
-}
-
-spec fn agrees(record: Record, index: Int, model: Model, case: Case) -> Bool {
-  every axis: Axis { not contradicts(record, index, axis, model, case) }
-}
-
-spec fn prediction(model: Model, case: Case, time: Seconds) -> Motion {
+// A prediction depends on the time alone, and not on the record.
+pub spec fn prediction(model: Model, case: Case, time: Seconds) -> Motion {
   flight = flown(model, case, Flight(model), time)
   model.carry(case, flight.step, flight.motion, time)
 }
 
-spec fn flown(model: Model, case: Case, flight: Flight, time: Seconds) -> Flight {
+pub spec fn flown(model: Model, case: Case, flight: Flight, time: Seconds) -> Flight {
   decreases max(time.units - flight.step.to.units + 1, 0)
 
   if flight.step.to > time { return flight }
@@ -190,7 +193,7 @@ spec fn flown(model: Model, case: Case, flight: Flight, time: Seconds) -> Flight
   flown(model, case, next, time)
 }
 
-proof fn stops_change_nothing(
+pub proof fn stops_change_nothing(
   model: Model,
   case: Case,
   flight: Flight,

@@ -1,0 +1,136 @@
+// What a verdict means, in the terms that claims use. None of this is run, and it shares no test
+// with the code that judges a case. Every road to a verdict is proved against it.
+import ./model { Case, Model }
+import ./motion { Motion }
+import ./record { Record, Sample, degrees_per_radian }
+import ./replay { Citation, Verdict, prediction }
+import ./vector { Axis, Vector }
+
+// The verdict is the one that the record gives the case, with the very prediction that missed.
+pub spec fn is_verdict(verdict: Verdict, model: Model, case: Case, record: Record) -> Bool {
+  is_due(verdict, model, case, record)
+    and if verdict is :ruled_out(cited) {
+      identical(
+        cited.predicted,
+        in_degrees(motion_at(record, cited.sample, model, case), cited.axis),
+      )
+    } else {
+      true
+    }
+}
+
+// The same, whatever a citation says was predicted.
+pub spec fn is_due(verdict: Verdict, model: Model, case: Case, record: Record) -> Bool {
+  index = last_used(verdict, record)
+  if record.samples.is_empty() { return verdict is :fits }
+  agrees_before(record, index, model, case)
+    and is_ended_by(record, index, motion_at(record, index, model, case), verdict)
+}
+
+pub spec fn last_used(verdict: Verdict, record: Record) -> Int {
+  match verdict {
+    :fits => record.samples.size - 1
+    :undecided(sample) => sample
+    :ruled_out(cited) => cited.sample
+  }
+}
+
+// This sample gives that verdict to a case that has got so far, and has this motion.
+pub spec fn is_ended_by(record: Record, index: Int, motion: Motion, verdict: Verdict) -> Bool {
+  sample = record.samples.get(index) else return false
+  tolerance = record.tolerance
+  (on_x, on_y, on_z) = (
+    is_sure_miss(sample, :x, motion, tolerance),
+    is_sure_miss(sample, :y, motion, tolerance),
+    is_sure_miss(sample, :z, motion, tolerance),
+  )
+
+  is_last = index == record.samples.size - 1
+  last_used(verdict, record) == index and match verdict {
+    :fits => is_met(sample, motion, tolerance) and has_small_error(motion, tolerance)
+    :undecided(_) => not (on_x or on_y or on_z)
+      and (not is_met(sample, motion, tolerance)
+        or (is_last and not has_small_error(motion, tolerance)))
+    :ruled_out(cited) => match cited.axis {
+      :x => on_x
+      :y => on_y and not on_x
+      :z => on_z and not on_x and not on_y
+    }
+  }
+}
+
+// No sample before `end` contradicts the case.
+pub spec fn agrees_before(record: Record, end: Int, model: Model, case: Case) -> Bool {
+  every i in 0..end { agrees(record, i, model, case) }
+}
+
+pub spec fn agrees(record: Record, index: Int, model: Model, case: Case) -> Bool {
+  sample = record.samples.get(index) else return true
+  is_met(sample, prediction(model, case, sample.time), record.tolerance)
+}
+
+pub spec fn contradicts(record: Record, index: Int, axis: Axis, model: Model, case: Case) -> Bool {
+  sample = record.samples.get(index) else return false
+  is_miss(sample, axis, prediction(model, case, sample.time), record.tolerance.along(axis))
+}
+
+pub spec fn motion_at(record: Record, index: Int, model: Model, case: Case) -> Motion {
+  sample = record.samples.get(index) else return model.initial
+  prediction(model, case, sample.time)
+}
+
+pub spec fn is_met(sample: Sample, motion: Motion, tolerance: Vector) -> Bool {
+  not is_miss(sample, :x, motion, tolerance.x)
+    and not is_miss(sample, :y, motion, tolerance.y)
+    and not is_miss(sample, :z, motion, tolerance.z)
+}
+
+// Only a reading can be missed, and never a gap.
+pub spec fn is_miss(sample: Sample, axis: Axis, motion: Motion, limit: F64) -> Bool {
+  measured = sample.readings.along(axis)
+  not measured.is_nan() and (in_degrees(motion, axis) - measured).abs() > limit
+}
+
+// A thousand times the estimated error is at most a tenth of the tolerance, or is too small to
+// explain the miss.
+pub spec fn is_sure_miss(sample: Sample, axis: Axis, motion: Motion, tolerance: Vector) -> Bool {
+  (limit, error) = (tolerance.along(axis), 1000.0 * motion.doubt * degrees_per_radian)
+  is_miss(sample, axis, motion, limit)
+    and (error <= 0.1 * limit or is_miss(sample, axis, motion, limit + error))
+}
+
+// The estimated error is at most a tenth of the smallest tolerance.
+pub spec fn has_small_error(motion: Motion, tolerance: Vector) -> Bool {
+  motion.doubt * degrees_per_radian <= 0.1 * min(tolerance.x, min(tolerance.y, tolerance.z))
+}
+
+pub spec fn in_degrees(motion: Motion, axis: Axis) -> F64 {
+  motion.rate.along(axis) * degrees_per_radian
+}
+
+// The rules leave no choice, so any code that follows them gives the plain replay's verdicts.
+pub proof fn only_one_verdict(a: Verdict, b: Verdict, model: Model, case: Case, record: Record) {
+  require is_verdict(a, model, case, record), is_verdict(b, model, case, record)
+
+  claim identical(a, b)
+}
+
+// Each of the sample's readings is also one of the other's, at the same time.
+spec fn is_part_of(sample: Sample, whole: Sample) -> Bool {
+  sample.time == whole.time and every axis: Axis {
+    measured = sample.readings.along(axis)
+    measured.is_nan() or identical(measured, whole.readings.along(axis))
+  }
+}
+
+// Taking readings or whole samples away never rules out a case that had survived.
+pub proof fn gaps_rule_nothing_out(model: Model, case: Case, full: Record, patchy: Record) {
+  require identical(patchy.tolerance, full.tolerance)
+  require every sample in patchy.samples {
+    any whole in full.samples { is_part_of(sample, whole) }
+  }
+
+  require is_due(:fits, model, case, full)
+
+  claim every cited: Citation { not is_due(:ruled_out(cited), model, case, patchy) }
+}
