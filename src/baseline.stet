@@ -1,8 +1,10 @@
 // The healthy spacecraft's flight under one theory. Until its onset, every case of the theory flies
 // just that way, so this part is worked out once.
-import ./model { Model, healthy }
+import ./course { flight_at, is_on_course, is_on_way }
+import ./model { Case, Model, healthy }
 import ./record { Record }
 import ./replay { Flight, Verdict }
+import ./rules { agrees_before, is_verdict }
 import ./seconds { Seconds, Time, end_of_time }
 
 pub type Baseline {
@@ -11,11 +13,31 @@ pub type Baseline {
   checkpoints: List<Flight>,  // These are in order, and the first is the start.
 }
 
+pub spec fn Baseline.is_for(self, model: Model, record: Record) -> Bool {
+  is_verdict(@verdict, model, healthy, record)
+    and (record.samples.is_empty()
+      or record.samples.get(rules.last_used(@verdict, record))?.time == @decided_at)
+    and every flight in @checkpoints { is_on_course(model, healthy, flight) }
+}
+
 // `onsets` are in order, and say where flights will be wanted most.
 pub fn Baseline.new(model: Model, record: Record, onsets: [Time]) -> Baseline {
+  claim result.is_for(model, record)
+
   var flight = Flight(model), checkpoints: List<Flight> = [Flight(model)], passed = 0
   for index, sample in record.samples {
+    invariant index == 0 or index < record.samples.size
+    invariant if record.samples.get(index) is some(next) {
+      is_on_way(model, healthy, flight, next.time)
+    }
+
+    invariant every each in checkpoints { is_on_course(model, healthy, each) }
+    invariant agrees_before(record, index, model, healthy)
+
     while onsets.get(passed) is some(onset) and onset < sample.time {
+      invariant is_on_way(model, healthy, flight, sample.time)
+      invariant every each in checkpoints { is_on_course(model, healthy, each) }
+
       flight.fly_to(model, healthy, onset)
       if checkpoints[checkpoints.size - 1].step != flight.step { checkpoints.push(flight) }
       passed += 1
@@ -33,14 +55,60 @@ pub fn Baseline.new(model: Model, record: Record, onsets: [Time]) -> Baseline {
 // A fault that begins after the healthy spacecraft's verdict is in can't change that verdict.
 pub fn Baseline.decides(self, onset: Seconds) -> Bool { onset >= @decided_at }
 
-// Brings a healthy flight forward, to the step that `time` falls in.
-pub fn Baseline.seek(self, model: Model, edit flight: Flight, time: Seconds) {
-  if time < flight.step.to { return }
+// All that a theory's cases share.
+pub type Plan {
+  pub readonly model: read Model,
+  pub readonly record: read Record,
+  pub readonly baseline: read Baseline,
+}
+  claim @baseline.is_for(@model, @record)
 
-  nearest = @checkpoints[@checkpoints.partition_point(each => each.step.from <= time) - 1]
-  if nearest.step.from > flight.step.from { flight = nearest }
-  flight.fly_to(model, healthy, time)
+pub fn Plan.new(model: Model, record: Record, baseline: Baseline) -> Plan {
+  proved require baseline.is_for(model, record)
+
+  Plan { model, record, baseline }
 }
 
-// All that a theory's cases share.
-pub data Plan { model: read Model, record: read Record, baseline: read Baseline }
+// Brings a healthy flight forward, to the step that `time` falls in.
+pub fn Plan.seek(self, edit flight: Flight, time: Seconds) {
+  claim if is_on_way(@model, healthy, old flight, time) {
+    identical(flight, flight_at(@model, healthy, time))
+      and is_on_way(@model, healthy, flight, time)
+      and time < flight.step.to
+  }
+
+  proof if is_on_course(@model, healthy, flight) { course.resumes(@model, healthy, flight, time) }
+  if time < flight.step.to { return }
+
+  checkpoints = @baseline.checkpoints
+  nearest = checkpoints[checkpoints.partition_point(each => each.step.from <= time) - 1]
+  if nearest.step.from > flight.step.from { flight = nearest }
+  flight.fly_to(@model, healthy, time)
+}
+
+// A case that the baseline decides has the baseline's verdict. Any other is still standing at its
+// onset.
+pub proof fn settles(plan: Plan, case: Case) {
+  claim if plan.baseline.decides(case.onset) {
+    is_verdict(plan.baseline.verdict, plan.model, case, plan.record)
+  }
+
+  claim if not plan.baseline.decides(case.onset) {
+    every i, sample in plan.record.samples {
+      if sample.time <= case.onset { rules.agrees(plan.record, i, plan.model, case) }
+    }
+  }
+
+  (model, record) = (plan.model, plan.record)
+  record.is_in_order()
+  prove every sample in record.samples {
+    if sample.time <= case.onset {
+      identical(
+        course.prediction(model, case, sample.time),
+        course.prediction(model, healthy, sample.time),
+      )
+    }
+  } by {
+    course.is_healthy_until_onset(model, case, sample.time)
+  }
+}

@@ -10,7 +10,7 @@ test "seeking ends where flying all the way does" (seed: u64, waits: [u8; 4]) {
   var sought = Flight(trial.model), flown = Flight(trial.model), time: Seconds = 0
   for wait in waits {
     time += Seconds.units(Int(wait) * 10_000)
-    trial.baseline.seek(trial.model, edit sought, time)
+    trial.plan().seek(edit sought, time)
     flown.fly_to(trial.model, healthy, time)
     expect sought == flown
   }

@@ -70,6 +70,7 @@ pub type Study {
   baseline: Baseline,
   is_plain: Bool,
 }
+  claim @baseline.is_for(@candidate.model, @record)
 
 // If `is_plain`, each case will be replayed by itself.
 pub fn studies(candidates: [Candidate], record: Record, is_plain: Bool) -> List<Study> {
@@ -82,9 +83,7 @@ pub fn studies(candidates: [Candidate], record: Record, is_plain: Bool) -> List<
   all
 }
 
-pub fn Study.plan(self) -> Plan {
-  Plan { model: @candidate.model, record: @record, baseline: @baseline }
-}
+pub fn Study.plan(self) -> Plan { Plan(@candidate.model, @record, @baseline) }
 
 pub fn Study.outcomes(self, first: Size, count: Size) -> Outcomes {
   if @is_plain {

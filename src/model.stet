@@ -1,4 +1,5 @@
 // The spacecraft under one theory: how its fault acts, and how a case moves from step to step.
+import ./course { carried }
 import ./inquiry { Amount, Fault, Inquiry, to_matrix, to_unit_vector, to_vector }
 import ./motion { Body, Motion, Stride }
 import ./record { degrees_per_radian }
@@ -19,10 +20,12 @@ pub type Model {
   fault: Fault?,
   pub readonly decay: Interval?,
   start: Time,
+  pub readonly first_step: Step,
   pub readonly step: Interval,
   pub readonly spans: List<Span>,
   pub readonly wheel_scale: F64,
 }
+  claim @first_step.from == @start
 
 // One size and onset of a fault. The suspect follows its commands until `onset`. Then it takes this
 // level and slope, and from `ends` on it's at rest.
@@ -76,7 +79,8 @@ pub fn Model.new(inquiry: Inquiry, fault: Fault?) -> Model {
   momentum = inertia.times(rate).plus(wheels)
   initial = Motion { momentum, rate, level: spans[0].level, slope: spans[0].slope, doubt: 0.0 }
   (start, step, wheel_scale) = (inquiry.start, inquiry.step, schedule.wheel_scale(inquiry))
-  Model { body, initial, fault, decay, start, step, spans, wheel_scale }
+  first_step = Step { from: start, to: min(start + step, spans[0].to), span: 0 }
+  Model { body, initial, fault, decay, start, first_step, step, spans, wheel_scale }
 }
 
 // Fails if a case with this size and onset would make no sense.
@@ -96,6 +100,8 @@ pub fn Model.check(self, size: Amount, onset: Time) {
 
 pub fn Model.case(self, size: Amount, onset: Time) -> Case {
   require onset >= @start
+
+  claim result.onset == onset and result.onset >= @first_step.from
 
   level = F64(size.units) / 1e9
   if @fault is some(:seized_wheel(_)) {
@@ -127,21 +133,20 @@ fn later(time: Time, wait: F64) -> Seconds? {
   time + Seconds.units(max(microseconds, 1))
 }
 
-pub fn Model.first_step(self) -> Step { @step_from(@start, 0) }
-
 pub fn Model.step_after(self, step: Step) -> Step {
   claim result.from == step.to
+  claim course.step_after(self, step) == result
 
-  @step_from(step.to, if step.to == @spans[step.span].to { step.span + 1 } else { step.span })
-}
-
-fn Model.step_from(self, from: Seconds, span: Size) -> Step {
+  from = step.to
+  span = if from == @spans[step.span].to { step.span + 1 } else { step.span }
   next_multiple = from + Seconds.units(@step.units - (from - @start).units % @step.units)
   Step { from, to: min(next_multiple, @spans[span].to), span }
 }
 
 // `from` and `to` have to be within the step.
 pub fn Model.stride(self, step: Step, from: Seconds, to: Seconds) -> Stride {
+  claim course.can_stride(self, step, from, to)
+
   span = @spans[step.span]
   length = seconds.between(from, to)
   elapsed = seconds.between(span.from, from)
@@ -161,8 +166,15 @@ pub fn Model.stride(self, step: Step, from: Seconds, to: Seconds) -> Stride {
 // Takes a case's motion from the beginning of a step to a time within it, or to its end. The step
 // is split where the fault begins or ends, so those needn't fall on the grid.
 pub fn Model.carry(self, case: Case, step: Step, start: Motion, to: Seconds) -> Motion {
+  claim identical(result, carried(self, case, step, start, step.from, to))
+
   var motion = start, now = step.from
   while now < to {
+    invariant identical(
+      carried(self, case, step, motion, now, to),
+      carried(self, case, step, start, step.from, to),
+    )
+
     span = @spans[step.span]
     if now < case.onset {
       motion = Motion { ..motion, level: span.level_at(now), slope: span.slope }

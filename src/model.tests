@@ -5,7 +5,7 @@ fn model_of(fault: Fault?) -> Model { Model(inquiry.read(inquiry_text), fault) }
 
 test "steps stay on the grid, and also end at commands" {
   model = Model(inquiry.read(edited(`"noise"`, `"step": 1.5, "noise"`)), none)
-  var step = model.first_step(), ends = List<Seconds>()
+  var step = model.first_step, ends = List<Seconds>()
   while step.to <= 6 {
     ends.push(step.to)
     step = model.step_after(step)

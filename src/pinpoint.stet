@@ -46,7 +46,7 @@ pub fn rates(plan: Plan, queries: [Query]) -> List<Vector> {
   var strides = List<Stride>()
   while next < events.size {
     if fleet.lanes.size == 0 {
-      plan.baseline.seek(model, edit departure, events[next].time)
+      plan.seek(edit departure, events[next].time)
       step = departure.step
     }
 
@@ -58,7 +58,7 @@ pub fn rates(plan: Plan, queries: [Query]) -> List<Vector> {
       motion = if fleet.lane_of[query] is some(lane) {
         fleet.remove(query, lane)
       } else {
-        plan.baseline.seek(model, edit departure, time)
+        plan.seek(edit departure, time)
         departure.motion
       }
 

@@ -19,6 +19,12 @@ pub data Record {
   tolerance: Vector,      // How far noise can put a reading from the truth, in degrees a second.
 } where every i in 1..samples.size { samples[i - 1].time <= samples[i].time }
 
+pub proof fn Record.is_in_order(self) {
+  claim every j in 0..@samples.size {
+    every i in 0..j { @samples[i].time <= @samples[j].time }
+  }
+}
+
 pub data BadRecord { line: Size, problem: Text }
 
 // Returns none for a gap.

@@ -1,4 +1,5 @@
 // The plain replay: one case, from the start, against each sample in turn. It defines the verdicts.
+import ./course { flight_at, flown, is_on_course, is_on_way, prediction }
 import ./model { Case, Model, Step }
 import ./motion { Motion }
 import ./record { Record, degrees_per_radian }
@@ -44,29 +45,34 @@ pub spec fn Citation.is_a_reading(self, record: Record) -> Bool {
 pub data Flight { step: Step, motion: Motion }
 
 pub fn Flight.new(model: Model) -> Flight {
-  Flight { step: model.first_step(), motion: model.initial }
-}
-
-// Returns the flight one step on, or none if this step is the last.
-fn Flight.next(self, model: Model, case: Case) -> Flight? {
-  if @step.to == seconds.end_of_time { return none }
-  Flight { step: model.step_after(@step), motion: model.carry(case, @step, @motion, @step.to) }
+  Flight { step: model.first_step, motion: model.initial }
 }
 
 // Takes whole steps, up to the one that `time` falls in.
 pub fn Flight.fly_to(edit self, model: Model, case: Case, time: Seconds) {
   claim identical(self, flown(model, case, old self, time))
+  claim time < @step.to
+  claim if is_on_course(model, case, old self) { is_on_course(model, case, self) }
+  claim if is_on_way(model, case, old self, time) { identical(self, flight_at(model, case, time)) }
+
+  proof if is_on_course(model, case, self) { course.resumes(model, case, self, time) }
 
   while @step.to <= time {
+    invariant identical(flown(model, case, self, time), flown(model, case, old self, time))
     decreases time.units - @step.to.units
 
-    self = @next(model, case) else panic("nothing is recorded at the end of time")
+    motion = model.carry(case, @step, @motion, @step.to)
+    self = Flight { step: model.step_after(@step), motion }
   }
 }
 
 // Times have to be asked for in order. The last part of the way is a side trip, which the flight
 // doesn't keep, so that one sample has no effect on the prediction for the next.
 pub fn Flight.predict(edit self, model: Model, case: Case, time: Seconds) -> Motion {
+  claim if is_on_way(model, case, old self, time) {
+    is_on_way(model, case, self, time) and identical(result, prediction(model, case, time))
+  }
+
   @fly_to(model, case, time)
   model.carry(case, @step, @motion, time)
 }
@@ -104,28 +110,12 @@ pub fn replay(model: Model, case: Case, record: Record) -> Verdict {
 
   var flight = Flight(model)
   for index, sample in record.samples {
-    // Stopping for the earlier samples has left the flight just where a fresh one would be.
-    invariant identical(
-      flight,
-      if index == 0 {
-        Flight(model)
-      } else {
-        flown(model, case, Flight(model), record.samples[index - 1].time)
-      },
-    )
+    invariant index == 0 or index < record.samples.size
+    invariant if record.samples.get(index) is some(next) {
+      is_on_way(model, case, flight, next.time)
+    }
 
     invariant agrees_before(record, index, model, case)
-    invariant index < record.samples.size or index == 0
-
-    if index > 0 {
-      proof stops_change_nothing(
-        model,
-        case,
-        Flight(model),
-        record.samples[index - 1].time,
-        sample.time,
-      )
-    }
 
     motion = flight.predict(model, case, sample.time)
     if judge(record, index, motion) is some(verdict) { return verdict }
@@ -177,33 +167,4 @@ pub fn allowance(doubt: F64, tolerance: F64) -> F64 {
 pub fn is_trustworthy(doubt: F64, tolerance: Vector) -> Bool {
   tightest = min(tolerance.x, min(tolerance.y, tolerance.z))
   doubt * degrees_per_radian <= negligible_share * tightest
-}
-
-// A prediction depends on the time alone, and not on the record.
-pub spec fn prediction(model: Model, case: Case, time: Seconds) -> Motion {
-  flight = flown(model, case, Flight(model), time)
-  model.carry(case, flight.step, flight.motion, time)
-}
-
-pub spec fn flown(model: Model, case: Case, flight: Flight, time: Seconds) -> Flight {
-  decreases max(time.units - flight.step.to.units + 1, 0)
-
-  if flight.step.to > time { return flight }
-  next = flight.next(model, case) else return flight
-  flown(model, case, next, time)
-}
-
-pub proof fn stops_change_nothing(
-  model: Model,
-  case: Case,
-  flight: Flight,
-  stop: Seconds,
-  time: Seconds,
-) {
-  require stop <= time
-
-  claim identical(
-    flown(model, case, flown(model, case, flight, stop), time),
-    flown(model, case, flight, time),
-  )
 }

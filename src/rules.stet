@@ -1,9 +1,10 @@
 // What a verdict means, in the terms that claims use. None of this is run, and it shares no test
 // with the code that judges a case. Every road to a verdict is proved against it.
+import ./course { prediction }
 import ./model { Case, Model }
 import ./motion { Motion }
 import ./record { Record, Sample, degrees_per_radian }
-import ./replay { Citation, Verdict, prediction }
+import ./replay { Citation, Verdict }
 import ./vector { Axis, Vector }
 
 // The verdict is the one that the record gives the case, with the very prediction that missed.

@@ -77,7 +77,7 @@ fn Scout.gather(edit self) -> Bool {
 
   if @cases.get(@joined)?.onset != @now { return true }
 
-  @plan.baseline.seek(model, edit @departure, @now)
+  @plan.seek(edit @departure, @now)
   motion = model.carry(healthy, @departure.step, @departure.motion, @now)
   momentum = @frame.from_body.times(motion.momentum)
   if not momentum.norm().is_finite() { return false }

@@ -48,7 +48,7 @@ type Batch {
 
 fn run_batch(plan: Plan, cases: [Case], edit verdicts: [Verdict]) {
   var departure = Flight(plan.model)
-  plan.baseline.seek(plan.model, edit departure, cases[0].onset)
+  plan.seek(edit departure, cases[0].onset)
   var batch = Batch { step: departure.step, cases, departure }
   batch.begin_step(plan)
 
@@ -71,7 +71,7 @@ fn run_batch(plan: Plan, cases: [Case], edit verdicts: [Verdict]) {
 
 fn Batch.begin_step(edit self, plan: Plan) {
   while @cases.get(@joined) is some(case) and case.onset < @step.to {
-    plan.baseline.seek(plan.model, edit @departure, case.onset)
+    plan.seek(edit @departure, case.onset)
     @singles.push((Member { slot: @joined, case }, @departure.motion))
     @joined += 1
   }

@@ -113,7 +113,7 @@ pub fn any_board(seed: u64) -> (List<Candidate>, Record) {
   (candidates, record)
 }
 
-pub fn Trial.plan(self) -> Plan { Plan { model: @model, record: @record, baseline: @baseline } }
+pub fn Trial.plan(self) -> Plan { Plan(@model, @record, @baseline) }
 
 // The noise is always within the tolerance.
 fn any_record(edit rng: Rng, model: Model, truth: Case, start: Seconds = 0) -> Record {
