@@ -1,6 +1,7 @@
 // The healthy spacecraft's flight under one theory. Until its onset, every case of the theory flies
 // just that way, so this part is worked out once.
 import ./course { flight_at, is_on_course, is_on_way }
+import ./grid { Grid }
 import ./model { Case, Model, healthy }
 import ./record { Record }
 import ./replay { Flight, Verdict }
@@ -17,6 +18,7 @@ pub spec fn Baseline.is_for(self, model: Model, record: Record) -> Bool {
   is_verdict(@verdict, model, healthy, record)
     and (record.samples.is_empty()
       or record.samples.get(rules.last_used(@verdict, record))?.time == @decided_at)
+    and @decided_at <= end_of_time
     and every flight in @checkpoints { is_on_course(model, healthy, flight) }
 }
 
@@ -69,6 +71,42 @@ pub fn Plan.new(model: Model, record: Record, baseline: Baseline) -> Plan {
   Plan { model, record, baseline }
 }
 
+// The cases are in order of onset, and the baseline decides none of them.
+pub spec fn Plan.leaves_open(self, cases: [Case]) -> Bool {
+  (every j in 0..cases.size {
+    every i in 0..j { cases[i].onset <= cases[j].onset }
+  }) and every case in cases { @model.first_step.from <= case.onset < @baseline.decided_at }
+}
+
+// The grid has this case, and the baseline doesn't decide it.
+pub spec fn Plan.is_open(self, grid: Grid, number: Int) -> Bool {
+  grid.onsets.get(number / grid.sizes.size) is some(onset) and onset < @baseline.decided_at
+}
+
+// Returns the grid's cases with these numbers.
+pub fn Plan.cases(self, grid: Grid, numbers: [Size]) -> List<Case> {
+  proved require every j in 0..numbers.size {
+    every i in 0..j { numbers[i] <= numbers[j] }
+  }
+
+  proved require every number in numbers { @is_open(grid, number) }
+  claim result.size == numbers.size and @leaves_open(result)
+  claim every i, number in numbers { identical(result[i], grid.case(@model, number)) }
+
+  numbers.map(number => grid.case(@model, number))
+}
+
+// Returns how many of the grid's cases the baseline doesn't decide. They come first.
+pub fn Plan.open_count(self, grid: Grid) -> Size {
+  claim every number in 0..grid.sizes.size * grid.onsets.size {
+    @is_open(grid, number) == (number < result)
+  }
+
+  claim result <= grid.sizes.size * grid.onsets.size
+
+  grid.onsets.partition_point(onset => not @baseline.decides(onset)) * grid.sizes.size
+}
+
 // Brings a healthy flight forward, to the step that `time` falls in.
 pub fn Plan.seek(self, edit flight: Flight, time: Seconds) {
   claim if is_on_way(@model, healthy, old flight, time) {
@@ -94,7 +132,7 @@ pub proof fn settles(plan: Plan, case: Case) {
   }
 
   claim if not plan.baseline.decides(case.onset) {
-    every i, sample in plan.record.samples {
+    case.onset < end_of_time and every i, sample in plan.record.samples {
       if sample.time <= case.onset { rules.agrees(plan.record, i, plan.model, case) }
     }
   }

@@ -143,3 +143,41 @@ proof fn flies_as_healthy(model: Model, case: Case, flight: Flight, time: Second
 
   claim identical(flown(model, case, flight, time), flown(model, healthy, flight, time))
 }
+
+// A flight that's on course gives the prediction for any time in its step.
+pub proof fn predicts(model: Model, case: Case, flight: Flight, time: Seconds) {
+  require is_on_course(model, case, flight), flight.step.from <= time < flight.step.to
+
+  claim identical(flight_at(model, case, time), flight)
+  claim identical(
+    prediction(model, case, time),
+    carried(model, case, flight.step, flight.motion, flight.step.from, time),
+  )
+
+  resumes(model, case, flight, time)
+}
+
+pub proof fn moves_on(model: Model, case: Case, flight: Flight, next: Step) {
+  require is_on_course(model, case, flight), step_after(model, flight.step) == next
+
+  claim is_on_course(model, case, Flight {
+    step: next,
+    motion: carried(model, case, flight.step, flight.motion, flight.step.from, flight.step.to),
+  })
+
+  resumes(model, case, flight, flight.step.to)
+}
+
+// The fault is under way, and doesn't end in the step. So the step is the same for all such cases.
+pub spec fn is_steady(case: Case, step: Step) -> Bool {
+  case.onset < step.from and (case.ends < step.from or case.ends >= step.to)
+}
+
+pub proof fn takes_one_stride(model: Model, case: Case, step: Step, motion: Motion, to: Seconds) {
+  require is_steady(case, step), step.from < to <= step.to, can_stride(model, step, step.from, to)
+
+  claim identical(
+    carried(model, case, step, motion, step.from, to),
+    model.body.advance(model.stride(step, step.from, to), motion),
+  )
+}

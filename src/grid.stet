@@ -14,6 +14,8 @@ pub fn Grid.size_of(self, number: Size) -> Amount { @sizes[number % @sizes.size]
 pub fn Grid.onset_of(self, number: Size) -> Time { @onsets[number / @sizes.size] }
 
 pub fn Grid.case(self, model: Model, number: Size) -> Case {
+  claim result.onset == @onset_of(number) and result.onset >= model.first_step.from
+
   model.case(@size_of(number), @onset_of(number))
 }
 

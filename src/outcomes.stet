@@ -82,18 +82,23 @@ pub fn plain(plan: Plan, grid: Grid, first: Size, count: Size) -> Outcomes {
 
 pub fn fast(plan: Plan, grid: Grid, first: Size, count: Size) -> Outcomes {
   var outcomes = unknown(first, count)
-  end = grid.onsets.partition_point(onset => not plan.baseline.decides(onset)) * grid.sizes.size
-  open = (end - first).clamp(0, count)
+  open = (plan.open_count(grid) - first).clamp(0, count)
   for i in open..count { outcomes.set(i, plan.baseline.verdict) }
   outcomes.scout(plan, grid, open)
 
   var left = List<Size>()
-  for i, key in outcomes.keys {
-    if key == unknown_key { left.push(i) }
+  for i, key in outcomes.keys[..open] {
+    invariant every b in 0..left.size {
+      every a in 0..b { left[a] <= left[b] }
+    }
+
+    invariant every number in left { first <= number < first + i }
+
+    if key == unknown_key { left.push(first + i) }
   }
 
-  verdicts = sweep.sweep(plan, left.size, i => grid.case(plan.model, first + left[i]))
-  for i, verdict in verdicts { outcomes.set(left[i], verdict) }
+  verdicts = sweep.sweep(plan, grid, left)
+  for i, verdict in verdicts { outcomes.set(left[i] - first, verdict) }
   outcomes
 }
 

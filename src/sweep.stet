@@ -4,25 +4,44 @@
 //   ruled out.
 // - Batches of cases run on all cores.
 import ./baseline { Baseline, Plan }
+import ./course { is_on_course, is_on_way, is_steady, prediction }
+import ./grid { Grid }
 import ./lanes { Lanes }
-import ./model { Case, Model, Step }
+import ./model { Case, Model, Step, healthy }
 import ./motion { Motion }
 import ./replay { Flight, Verdict }
+import ./rules { agrees_before, is_verdict }
 import ./seconds { Seconds, Time, end_of_time }
 
 // A batch this large fits in the first-level cache, and still fills its lanes when most have left.
 const cases_per_batch = 256
 
-// `case_at` gives the cases, in order of onset. The baseline decides none of them.
+// `numbers` are cases of the grid, in rising order. The baseline decides none of them.
 pub fn sweep(
   plan: Plan,
-  count: Size,
-  case_at: pure fn(Size) -> Case,
+  grid: Grid,
+  numbers: [Size],
   batch_size: Size = cases_per_batch,
 ) -> List<Verdict> {
-  var verdicts = List<Verdict>.filled(count, :fits)
+  proved require every j in 0..numbers.size {
+    every i in 0..j { numbers[i] <= numbers[j] }
+  }
+
+  proved require every number in numbers { plan.is_open(grid, number) }
+
+  // Each case gets its own verdict, with the plain replay's prediction to the last bit.
+  claim result.size == numbers.size
+  claim every i, number in numbers {
+    is_verdict(result[i], plan.model, grid.case(plan.model, number), plan.record)
+  }
+
+  var verdicts = List<Verdict>.filled(numbers.size, :fits)
   verdicts.parallel_chunks(batch_size, (first, edit part) => {
-    run_batch(plan, List.filled_by(part.size, i => case_at(first + i)), edit part)
+    invariant every i in 0..min(first, numbers.size) {
+      is_verdict(verdicts[i], plan.model, grid.case(plan.model, numbers[i]), plan.record)
+    }
+
+    run_batch(plan, plan.cases(grid, numbers[first..first + part.size]), edit part)
   })
 
   verdicts
@@ -46,17 +65,94 @@ type Batch {
   leaving: List<Size> = [],
 }
 
+// The member is one of the cases, has this motion at this step, and has met the samples so far.
+spec fn Member.is_running(
+  self,
+  plan: Plan,
+  cases: [Case],
+  step: Step,
+  motion: Motion,
+  met: Int,
+) -> Bool {
+  @slot < cases.size
+    and identical(@case, cases[@slot])
+    and is_on_course(plan.model, @case, Flight { step, motion })
+    and agrees_before(plan.record, met, plan.model, @case)
+}
+
+spec fn Batch.lanes_have_met(self, plan: Plan, met: Int) -> Bool {
+  @members.size == @lanes.size and every lane, member in @members {
+    member.is_running(plan, @cases, @step, @lanes.at(lane), met) and member.case.onset < @step.from
+  }
+}
+
+spec fn Batch.singles_have_met(self, plan: Plan, met: Int) -> Bool {
+  every single in @singles {
+    single.0.is_running(plan, @cases, @step, single.1, met) and single.0.case.onset < @step.to
+  }
+}
+
+// No member's fault ends from this step on, until `time`.
+spec fn Batch.has_no_end_before(self, time: Seconds) -> Bool {
+  every member in @members { member.case.ends < @step.from or member.case.ends >= time }
+}
+
+// The step is one of the model's, and the cases that haven't joined have onsets from `time` on.
+spec fn Batch.awaits(self, plan: Plan, time: Seconds) -> Bool {
+  plan.leaves_open(@cases)
+    and @joined <= @cases.size
+    and course.flight_at(plan.model, healthy, @step.from).step == @step
+    and every i in @joined..@cases.size {
+      @cases[i].onset >= time and is_on_way(plan.model, healthy, @departure, @cases[i].onset)
+    }
+}
+
+spec fn Batch.is_running(self, slot: Int) -> Bool {
+  (any member in @members { member.slot == slot })
+    or any single in @singles { single.0.slot == slot }
+}
+
+// Each case that has joined and isn't running has its verdict.
+spec fn Batch.accounts_for(self, plan: Plan, verdicts: [Verdict]) -> Bool {
+  verdicts.size == @cases.size and @joined <= @cases.size and every slot in 0..@joined {
+    @is_running(slot) or is_verdict(verdicts[slot], plan.model, @cases[slot], plan.record)
+  }
+}
+
+// The batch is ready for a sample in its step, having met those before `met`.
+spec fn Batch.is_ready(self, plan: Plan, met: Int) -> Bool {
+  @lanes_have_met(plan, met)
+    and @singles_have_met(plan, met)
+    and @awaits(plan, @step.to)
+    and @has_no_end_before(@next_end)
+    and @has_no_end_before(@step.to)
+}
+
 fn run_batch(plan: Plan, cases: [Case], edit verdicts: [Verdict]) {
+  proved require plan.leaves_open(cases), verdicts.size == cases.size
+  claim every i, case in cases { is_verdict(verdicts[i], plan.model, case, plan.record) }
+
   var departure = Flight(plan.model)
   plan.seek(edit departure, cases[0].onset)
   var batch = Batch { step: departure.step, cases, departure }
-  batch.begin_step(plan)
-
   samples = plan.record.samples
-  for index in samples.partition_point(sample => sample.time < batch.step.from)..samples.size {
+  first = samples.partition_point(sample => sample.time < batch.step.from)
+  proof plan.record.is_in_order()
+  batch.begin_step(plan, proof_only(first))
+  for index in first..samples.size {
+    invariant batch.is_ready(plan, index) and batch.accounts_for(plan, verdicts)
+    invariant identical(batch.cases, cases)
+    invariant every i in 0..index { samples[i].time < batch.step.to }
+    invariant every i in index..samples.size { batch.step.from <= samples[i].time }
+
     while batch.step.to <= samples[index].time {
-      batch.finish_step(plan.model)
-      batch.begin_step(plan)
+      invariant batch.is_ready(plan, index) and batch.accounts_for(plan, verdicts)
+      invariant identical(batch.cases, cases)
+      invariant every i in 0..index { samples[i].time < batch.step.to }
+      invariant batch.step.from <= samples[index].time
+
+      batch.finish_step(plan, proof_only(index))
+      batch.begin_step(plan, proof_only(index))
     }
 
     batch.judge_singles(plan, index, edit verdicts)
@@ -69,17 +165,62 @@ fn run_batch(plan: Plan, cases: [Case], edit verdicts: [Verdict]) {
   panic("the last sample gives every case a verdict")
 }
 
-fn Batch.begin_step(edit self, plan: Plan) {
+// `met` is the number of samples that have been judged.
+fn Batch.begin_step(edit self, plan: Plan, met: ProofOnly<Size>) {
+  proved require @lanes_have_met(plan, met),
+    @singles.is_empty(),
+    @awaits(plan, @step.from),
+    @has_no_end_before(@next_end)
+  proved require every i, sample in plan.record.samples { i >= met or sample.time < @step.from }
+  claim @is_ready(plan, met) and @keeps(old self) and @step == old @step
+
+  @admit(plan, met)
+  if @next_end < @step.to { @single_out_ends(plan, met) }
+}
+
+// No case has been dropped since `before`.
+spec fn Batch.keeps(self, before: Batch) -> Bool {
+  identical(@cases, before.cases) and every slot in 0..@joined {
+    @is_running(slot) or (slot < before.joined and not before.is_running(slot))
+  }
+}
+
+fn Batch.admit(edit self, plan: Plan, met: ProofOnly<Size>) {
+  proved require @singles.is_empty(), @awaits(plan, @step.from)
+  proved require every i, sample in plan.record.samples { i >= met or sample.time < @step.from }
+  claim @singles_have_met(plan, met) and @awaits(plan, @step.to) and @keeps(old self)
+
   while @cases.get(@joined) is some(case) and case.onset < @step.to {
+    invariant @singles_have_met(plan, met) and @awaits(plan, @step.from) and @keeps(old self)
+
+    proof baseline.settles(plan, case)
+    proof course.is_healthy_until_onset(plan.model, case, @step.from)
+    proof course.predicts(
+      plan.model,
+      healthy,
+      course.flight_at(plan.model, healthy, @step.from),
+      case.onset,
+    )
     plan.seek(edit @departure, case.onset)
     @singles.push((Member { slot: @joined, case }, @departure.motion))
     @joined += 1
   }
+}
 
-  if @next_end >= @step.to { return }
+fn Batch.single_out_ends(edit self, plan: Plan, met: ProofOnly<Size>) {
+  proved require @lanes_have_met(plan, met), @singles_have_met(plan, met)
+  claim @lanes_have_met(plan, met) and @singles_have_met(plan, met) and @keeps(old self)
+  claim @has_no_end_before(@next_end) and @has_no_end_before(@step.to)
 
   @next_end = end_of_time
   for lane in reverse 0..@members.size {
+    invariant @lanes_have_met(plan, met) and @singles_have_met(plan, met) and @keeps(old self)
+    invariant lane <= @members.size
+    invariant every i in lane..@members.size {
+      ends = @members[i].case.ends
+      ends < @step.from or (ends >= @step.to and ends >= @next_end)
+    }
+
     ends = @members[lane].case.ends
     if ends >= @step.to {
       @next_end = min(@next_end, ends)
@@ -90,28 +231,81 @@ fn Batch.begin_step(edit self, plan: Plan) {
   }
 }
 
-fn Batch.finish_step(edit self, model: Model) {
+fn Batch.finish_step(edit self, plan: Plan, met: ProofOnly<Size>) {
+  proved require @is_ready(plan, met)
+  claim @lanes_have_met(plan, met)
+    and @singles.is_empty()
+    and @awaits(plan, @step.from)
+    and @has_no_end_before(@next_end)
+  claim @keeps(old self) and @step.from == old @step.to
+
+  model = plan.model
+  next = model.step_after(@step)
   @lanes.advance(model.body, model.stride(@step, @step.from, @step.to))
-  for (member, motion) in @singles {
+  prove every lane, member in @members {
+    member.is_running(plan, @cases, next, @lanes.at(lane), met)
+  } by {
+    course.takes_one_stride(model, member.case, @step, (old @lanes).at(lane), @step.to)
+    course.moves_on(model, member.case, Flight { step: @step, motion: (old @lanes).at(lane) }, next)
+  }
+
+  for at, (member, motion) in @singles {
+    invariant @members.size == @lanes.size
+    invariant every lane, each in @members {
+      each.is_running(plan, @cases, next, @lanes.at(lane), met)
+        and each.case.onset < next.from
+        and (each.case.ends < next.from or each.case.ends >= @next_end)
+    }
+
+    invariant @members.size == (old @members).size + at
+    invariant every i, each in old @members { @members[i].slot == each.slot }
+    invariant every i in 0..at { @members[(old @members).size + i].slot == @singles[i].0.slot }
+
+    proof course.moves_on(model, member.case, Flight { step: @step, motion }, next)
     @lanes.push(model.carry(member.case, @step, motion, @step.to))
     @members.push(member)
     if member.case.ends >= @step.to { @next_end = min(@next_end, member.case.ends) }
   }
 
   @singles.clear()
-  @step = model.step_after(@step)
+  proof course.moves_on(model, healthy, course.flight_at(model, healthy, @step.from), next)
+  @step = next
 }
 
 fn Batch.judge_singles(edit self, plan: Plan, index: Size, edit verdicts: [Verdict]) {
+  proved require index < plan.record.samples.size,
+    @step.from <= plan.record.samples[index].time < @step.to
+  proved require @singles_have_met(plan, index), @accounts_for(plan, verdicts)
+  claim @singles_have_met(plan, index + 1) and @accounts_for(plan, verdicts)
+
   for at in reverse 0..@singles.size {
+    invariant @singles_have_met(plan, index) and @accounts_for(plan, verdicts)
+    invariant at <= @singles.size
+    invariant every i in at..@singles.size {
+      rules.agrees(plan.record, index, plan.model, @singles[i].0.case)
+    }
+
     (member, motion) = @singles[at]
-    prediction = plan.model.carry(member.case, @step, motion, plan.record.samples[index].time)
-    verdicts[member.slot] = replay.judge(plan.record, index, prediction) else continue
+    proof course.predicts(
+      plan.model,
+      member.case,
+      Flight { step: @step, motion },
+      plan.record.samples[index].time,
+    )
+    predicted = plan.model.carry(member.case, @step, motion, plan.record.samples[index].time)
+    verdicts[member.slot] = replay.judge(plan.record, index, predicted) else continue
     _ = @singles.swap_remove(at)
   }
 }
 
 fn Batch.judge_lanes(edit self, plan: Plan, index: Size, edit verdicts: [Verdict]) {
+  proved require index < plan.record.samples.size,
+    @step.from <= plan.record.samples[index].time < @step.to
+  proved require @lanes_have_met(plan, index), @accounts_for(plan, verdicts)
+  proved require @has_no_end_before(@next_end), @has_no_end_before(@step.to)
+  claim @lanes_have_met(plan, index + 1) and @accounts_for(plan, verdicts)
+  claim @has_no_end_before(@next_end) and @has_no_end_before(@step.to)
+
   sample = plan.record.samples[index]
   is_between_steps = sample.time > @step.from
   if is_between_steps {
@@ -120,19 +314,58 @@ fn Batch.judge_lanes(edit self, plan: Plan, index: Size, edit verdicts: [Verdict
   }
 
   predictions = if is_between_steps { @side_trip } else { @lanes }
+  prove predictions.size == @members.size
+  prove every lane, member in @members {
+    identical(predictions.at(lane), prediction(plan.model, member.case, sample.time))
+  } by {
+    course.predicts(
+      plan.model,
+      member.case,
+      Flight { step: @step, motion: @lanes.at(lane) },
+      sample.time,
+    )
+    if is_between_steps {
+      course.takes_one_stride(plan.model, member.case, @step, @lanes.at(lane), sample.time)
+    }
+  }
+
   @leaving.clear()
   if index + 1 == plan.record.samples.size {
-    for lane in 0..predictions.size { @leaving.push(lane) }
+    for lane in 0..predictions.size {
+      invariant @leaving.size == lane and every i, each in @leaving { each == i }
+
+      @leaving.push(lane)
+    }
   } else {
     predictions.find_contradicted(sample, plan.record.tolerance, edit @leaving)
   }
 
-  for lane in @leaving {
+  prove every lane, member in @members {
+    @leaving.has(lane) or rules.agrees(plan.record, index, plan.model, member.case)
+  }
+
+  for at, lane in @leaving {
+    invariant @accounts_for(plan, verdicts)
+    invariant every i in 0..at {
+      member = @members[@leaving[i]]
+      is_verdict(verdicts[member.slot], plan.model, member.case, plan.record)
+    }
+
     verdicts[@members[lane].slot] = replay.judge(plan.record, index, predictions.get(lane))
       else panic("a lane leaves only if it's contradicted, or at the last sample")
   }
 
-  for lane in reverse @leaving {
+  for at, lane in reverse @leaving {
+    invariant @lanes_have_met(plan, index) and @accounts_for(plan, verdicts)
+    invariant @has_no_end_before(@next_end) and @has_no_end_before(@step.to)
+    invariant every i in 0..at {
+      @leaving[i] < @members.size and identical(@members[@leaving[i]], (old @members)[@leaving[i]])
+    }
+
+    invariant every i, member in @members {
+      @leaving[..at].has(i) or rules.agrees(plan.record, index, plan.model, member.case)
+    }
+
     @lanes.swap_remove(lane)
     _ = @members.swap_remove(lane)
   }

@@ -1,12 +1,10 @@
 import random
-import ./grid { Grid }
 import ./plain { plain_verdicts }
 import ./trials { Trial, any_trial }
 import ./vector { Axis }
 
 fn sweep_grid(plan: Plan, grid: Grid, batch_size: Size = cases_per_batch) -> List<Verdict> {
-  open = grid.onsets.partition_point(onset => not plan.baseline.decides(onset)) * grid.sizes.size
-  var verdicts = sweep(plan, open, number => grid.case(plan.model, number), batch_size)
+  var verdicts = sweep(plan, grid, List.filled_by(plan.open_count(grid), i => i), batch_size)
   verdicts.grow_to(grid.case_count(), plan.baseline.verdict)
   verdicts
 }
