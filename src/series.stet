@@ -10,7 +10,7 @@ import cpu/simd512
 import ./motion { Kind }
 import ./principal { Frame }
 import ./rows { Rows }
-import ./vector { Matrix, Vector }
+import ./vector { Axis, Matrix, Vector }
 
 pub const max_order = 14
 pub type Order = Int where 3 <= it <= max_order
@@ -49,6 +49,7 @@ pub type SeriesLanes {
   order: Order = 3,
   pub readonly size: Size = 0,
 }
+  claim @blocks.size == (@size + width - 1) / width
 
 pub fn SeriesLanes.new() -> SeriesLanes { SeriesLanes {} }
 
@@ -396,12 +397,52 @@ inline fn cubic(terms: [Vector; 4], share: F64) -> Vector {
 
 // The lanes of one leap that haven't strayed yet, with a bit for each.
 pub type Watch { masks: List<u64> = [] }
+  claim every mask in @masks {
+    every k in width..64 { not has_bit(mask, k) }
+  }
+
+pub spec fn Watch.has(self, lane: Int) -> Bool {
+  lane >= 0 and @masks.get(lane / width) is some(mask) and has_bit(mask, lane % width)
+}
 
 pub fn Watch.new() -> Watch { Watch {} }
 
 pub fn Watch.reset(edit self, size: Size) {
+  claim every lane in 0..size { @has(lane) }
+
   @masks.clear()
-  for first in 0..size by width { @masks.push((u64(1) << min(size - first, width)) - 1) }
+  for first in 0..size by width {
+    invariant first == @masks.size * width
+    invariant every lane in 0..min(first, size) { @has(lane) }
+    invariant every mask in @masks {
+      every k in width..64 { not has_bit(mask, k) }
+    }
+
+    mask = (u64(1) << min(size - first, width)) - 1
+    prove every k in 0..64 { has_bit(mask, k) == (k < min(size - first, width)) }
+    @masks.push(mask)
+  }
+}
+
+// A lane's rate at this share of the last leap.
+pub spec fn SeriesLanes.rate_at(self, lane: Int, to_rate: Matrix, share: F64) -> Vector {
+  terms = @terms.get(lane / width) else return vector.zero
+  to_rate.times(sum_from(terms, lane % width, 0, @order, share))
+}
+
+spec fn sum_from(terms: Terms, k: Int, n: Int, order: Order, share: F64) -> Vector {
+  decreases max(order - n, 0)
+
+  if not (0 <= k < width and n >= 0) { return vector.zero }
+  if n >= order { return terms[order].get(k) }
+  terms[n].get(k).plus_scaled(sum_from(terms, k, n + 1, order, share), share)
+}
+
+// The rate is too far from a real reading. No rate strays from a gap.
+pub spec fn is_stray(rate: Vector, measured: Vector, limit: Vector) -> Bool {
+  (not measured.x.is_nan() and (rate.x - measured.x).abs() > limit.x)
+    or (not measured.y.is_nan() and (rate.y - measured.y).abs() > limit.y)
+    or (not measured.z.is_nan() and (rate.z - measured.z).abs() > limit.z)
 }
 
 // Finds the watched lanes whose rates, at this share of the leap, are further than `limit` from
@@ -416,33 +457,154 @@ pub simd fn SeriesLanes.find_strays(
   edit watch: Watch,
   edit found: List<(Size, Vector)>,
 ) {
+  proved require found.is_empty()
+  claim every (lane, rate) in found {
+    (old watch).has(lane)
+      and identical(rate, @rate_at(lane, to_rate, share))
+      and is_stray(rate, measured, limit)
+  }
+
+  claim every lane: Size {
+    if watch.has(lane) {
+      (old watch).has(lane) and not is_stray(@rate_at(lane, to_rate, share), measured, limit)
+    } else {
+      not (old watch).has(lane) or any stray in found { stray.0 == lane }
+    }
+  }
+
   simd512.enable()
   for at, edit watched in watch.masks {
-    if watched == 0 { continue }
+    invariant every i in at..watch.masks.size { watch.masks[i] == (old watch.masks)[i] }
+    invariant every mask in watch.masks {
+      every k in width..64 { not has_bit(mask, k) }
+    }
 
-    terms = @terms[at]
-    var rates = copy terms[@order]
-    for n in reverse 0..@order {
-      for k in 0..width {
-        rates.set(k, terms[n].get(k).plus_scaled(rates.get(k), share))
+    invariant every (lane, rate) in found {
+      (old watch).has(lane)
+        and identical(rate, @rate_at(lane, to_rate, share))
+        and is_stray(rate, measured, limit)
+    }
+
+    invariant every lane in 0..at * width {
+      if watch.has(lane) {
+        (old watch).has(lane) and not is_stray(@rate_at(lane, to_rate, share), measured, limit)
+      } else {
+        not (old watch).has(lane) or any stray in found { stray.0 == lane }
       }
     }
 
-    for k in 0..width { rates.set(k, to_rate.times(rates.get(k))) }
-    var strays: u64 = 0
-    for k in 0..width {
-      miss = rates.get(k).minus(measured)
-      has_strayed = (miss.x.abs() > limit.x) | (miss.y.abs() > limit.y) | (miss.z.abs() > limit.z)
-      strays |= if has_strayed { u64(1) << k } else { 0 }
+    if watched == 0 { continue }
+
+    terms = @terms[at]
+    rates = rates_of(terms, @order, to_rate, share)
+    prove every k in 0..width {
+      identical(rates.get(k), @rate_at(at * width + k, to_rate, share))
     }
 
-    strays &= watched
-    watched ^= strays
-    while strays != 0 {
-      k = masks.first_set_bit(strays)
-      found.push((at * width + k, rates.get(k)))
-      strays = masks.clear_first_set_bit(strays)
+    strays = strays_among(rates, measured, limit) & watched
+    prove every k in 0..64 {
+      has_bit(strays, k)
+        == (k < width and has_bit(watched, k) and is_stray(rates.get(k), measured, limit))
     }
+
+    prove every k in 0..64 {
+      has_bit(watched ^ strays, k) == (has_bit(watched, k) and not has_bit(strays, k))
+    }
+
+    watched ^= strays
+    add_strays(edit found, at * width, strays, rates)
+  }
+}
+
+inline fn rates_of(terms: Terms, order: Order, to_rate: Matrix, share: F64) -> Rows<width> {
+  claim every k in 0..width {
+    identical(result.get(k), to_rate.times(sum_from(terms, k, 0, order, share)))
+  }
+
+  var rates = copy terms[order]
+  for n in reverse 0..order {
+    invariant every j in 0..width { identical(rates.get(j), sum_from(terms, j, n, order, share)) }
+
+    for k in 0..width {
+      invariant every j in 0..width {
+        identical(rates.get(j), sum_from(terms, j, if j < k { n } else { n + 1 }, order, share))
+      }
+
+      rates.set(k, terms[n].get(k).plus_scaled(rates.get(k), share))
+    }
+  }
+
+  spec sums = rates
+  for k in 0..width {
+    invariant every j in 0..width {
+      identical(rates.get(j), if j < k { to_rate.times(sums.get(j)) } else { sums.get(j) })
+    }
+
+    rates.set(k, to_rate.times(rates.get(k)))
+  }
+
+  rates
+}
+
+inline fn strays_among(rates: Rows<width>, measured: Vector, limit: Vector) -> u64 {
+  claim every k in 0..64 {
+    has_bit(result, k) == (k < width and is_stray(rates.get(k), measured, limit))
+  }
+
+  var strays: u64 = 0
+  for k in 0..width {
+    invariant every j in 0..64 {
+      has_bit(strays, j) == (j < k and is_stray(rates.get(j), measured, limit))
+    }
+
+    miss = rates.get(k).minus(measured)
+    has_strayed = (miss.x.abs() > limit.x) | (miss.y.abs() > limit.y) | (miss.z.abs() > limit.z)
+    strays |= if has_strayed { u64(1) << k } else { 0 }
+  }
+
+  strays
+}
+
+// `first` is the block's first lane.
+inline fn add_strays(
+  edit found: List<(Size, Vector)>,
+  first: Size,
+  strays: u64,
+  rates: Rows<width>,
+) {
+  claim found.size >= (old found).size
+    and every i, stray in old found { identical(found[i], stray) }
+  claim every i in (old found).size..found.size {
+    k = found[i].0 - first
+    0 <= k < width and has_bit(strays, k) and identical(found[i].1, rates.get(k))
+  }
+
+  claim every k in 0..width {
+    if has_bit(strays, k) {
+      any stray in found { stray.0 == first + k }
+    }
+  }
+
+  var left = strays
+  while left != 0 {
+    invariant found.size >= (old found).size
+      and every i, stray in old found { identical(found[i], stray) }
+    invariant every i in (old found).size..found.size {
+      k = found[i].0 - first
+      0 <= k < width and has_bit(strays, k) and identical(found[i].1, rates.get(k))
+    }
+
+    invariant every k in 0..64 {
+      if has_bit(left, k) {
+        has_bit(strays, k)
+      } else {
+        not has_bit(strays, k) or any stray in found { stray.0 == first + k }
+      }
+    }
+
+    k = masks.first_set_bit(left)
+    found.push((first + k, rates.get(k)))
+    left = masks.clear_first_set_bit(left)
   }
 }
 
