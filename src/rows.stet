@@ -15,15 +15,39 @@ pub inline fn Rows.set(edit self, k: Int, vector: Vector) {
 }
 
 // None of the numbers may be a NaN.
-pub inline fn least(row: [F64; 16]) -> F64 { fold(row, (a, b) => vector.lesser(a, b)) }
+pub inline fn least(row: [F64; 16]) -> F64 {
+  claim if every k in 0..16 { not row[k].is_nan() } {
+    (every k in 0..16 { result <= row[k] }) and any k in 0..16 { result == row[k] }
+  }
 
-pub inline fn greatest(row: [F64; 16]) -> F64 { fold(row, (a, b) => vector.greater(a, b)) }
+  fold(row, (a, b) => vector.lesser(a, b))
+}
+
+pub inline fn greatest(row: [F64; 16]) -> F64 {
+  claim if every k in 0..16 { not row[k].is_nan() } {
+    (every k in 0..16 { result >= row[k] }) and any k in 0..16 { result == row[k] }
+  }
+
+  fold(row, (a, b) => vector.greater(a, b))
+}
+
+pub spec fn are_ordinary(rows: Rows<16>) -> Bool {
+  every k in 0..16 { rows.get(k).is_within(1e8) }
+}
 
 pub inline fn least_of(rows: Rows<16>) -> Vector {
+  claim if are_ordinary(rows) {
+    result.is_within(1e8) and every k in 0..16 { result.is_at_most(rows.get(k)) }
+  }
+
   Vector(least(rows.x), least(rows.y), least(rows.z))
 }
 
 pub inline fn greatest_of(rows: Rows<16>) -> Vector {
+  claim if are_ordinary(rows) {
+    result.is_within(1e8) and every k in 0..16 { rows.get(k).is_at_most(result) }
+  }
+
   Vector(greatest(rows.x), greatest(rows.y), greatest(rows.z))
 }
 

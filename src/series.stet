@@ -365,16 +365,143 @@ inline fn plus_around(sum: Vector, by_previous: Vector, by_next: Vector, h: Vect
 // Two cubics in the share of the leap. Every lane's first four terms are between theirs.
 pub data Envelope { low: [Vector; 4], high: [Vector; 4] }
 
+// A term of a lane's series for the rate, from the last leap.
+pub spec fn SeriesLanes.term(self, lane: Int, n: Int, to_rate: Matrix) -> Vector {
+  terms = @terms.get(lane / width) else return vector.zero
+  if lane >= 0 and 0 <= n < 4 { to_rate.times(terms[n].get(lane % width)) } else { vector.zero }
+}
+
+// The first four terms are of an ordinary size, in the idle lanes too.
+pub spec fn SeriesLanes.has_ordinary_terms(self, to_rate: Matrix) -> Bool {
+  every lane in 0..@blocks.size * width {
+    every n in 0..4 { @term(lane, n, to_rate).is_within(1e8) }
+  }
+}
+
+// What those four terms add up to, at this share of the leap.
+pub spec fn SeriesLanes.cubic_at(self, lane: Int, to_rate: Matrix, share: F64) -> Vector {
+  cubic(
+    [
+      @term(lane, 0, to_rate),
+      @term(lane, 1, to_rate),
+      @term(lane, 2, to_rate),
+      @term(lane, 3, to_rate),
+    ],
+    share,
+  )
+}
+
+pub spec fn Envelope.holds(self, lanes: SeriesLanes, to_rate: Matrix) -> Bool {
+  every n in 0..4 { @holds_term(lanes, n, to_rate) }
+}
+
+spec fn Envelope.holds_term(self, lanes: SeriesLanes, n: Int, to_rate: Matrix) -> Bool {
+  0 <= n < 4
+    and @low[n].is_within(1e8)
+    and @high[n].is_within(1e8)
+    and every lane in 0..lanes.size { lanes.term(lane, n, to_rate).is_between(@low[n], @high[n]) }
+}
+
+// Rounding never takes a lane's cubic outside the envelope.
+pub proof fn Envelope.holds_cubic(
+  self,
+  lanes: SeriesLanes,
+  to_rate: Matrix,
+  lane: Int,
+  share: F64,
+) {
+  require @holds(lanes, to_rate), 0 <= lane < lanes.size, 0.0 <= share <= 1.01
+
+  claim lanes.cubic_at(lane, to_rate, share).is_between(@at(share).0, @at(share).1)
+  claim @at(share).0.is_within(1e9) and @at(share).1.is_within(1e9)
+
+  (t0, t1, t2, t3) = (
+    lanes.term(lane, 0, to_rate),
+    lanes.term(lane, 1, to_rate),
+    lanes.term(lane, 2, to_rate),
+    lanes.term(lane, 3, to_rate),
+  )
+  prove @holds_term(lanes, 0, to_rate)
+    and @holds_term(lanes, 1, to_rate)
+    and @holds_term(lanes, 2, to_rate)
+    and @holds_term(lanes, 3, to_rate)
+  cubic_rises(@low, [t0, t1, t2, t3], share, :x)
+  cubic_rises(@low, [t0, t1, t2, t3], share, :y)
+  cubic_rises(@low, [t0, t1, t2, t3], share, :z)
+  cubic_rises([t0, t1, t2, t3], @high, share, :x)
+  cubic_rises([t0, t1, t2, t3], @high, share, :y)
+  cubic_rises([t0, t1, t2, t3], @high, share, :z)
+}
+
+proof fn cubic_rises(low: [Vector; 4], high: [Vector; 4], share: F64, axis: Axis) {
+  require 0.0 <= share <= 1.01
+  require every n in 0..4 { -1e8 <= low[n].along(axis) <= high[n].along(axis) <= 1e8 }
+
+  claim -1e9 <= cubic(low, share).along(axis) <= cubic(high, share).along(axis) <= 1e9
+
+  (a0, a1, a2, a3) =
+    (low[0].along(axis), low[1].along(axis), low[2].along(axis), low[3].along(axis))
+  (b0, b1, b2, b3) =
+    (high[0].along(axis), high[1].along(axis), high[2].along(axis), high[3].along(axis))
+  horner_rises(a0, a1, a2, a3, b0, b1, b2, b3, share)
+}
+
+proof fn horner_rises(
+  a0: F64,
+  a1: F64,
+  a2: F64,
+  a3: F64,
+  b0: F64,
+  b1: F64,
+  b2: F64,
+  b3: F64,
+  share: F64,
+) {
+  require 0.0 <= share <= 1.01
+  require -1e8 <= a0 <= b0 <= 1e8,
+    -1e8 <= a1 <= b1 <= 1e8,
+    -1e8 <= a2 <= b2 <= 1e8,
+    -1e8 <= a3 <= b3 <= 1e8
+
+  claim -1e9
+    <= a3.mul_add(share, a2).mul_add(share, a1).mul_add(share, a0)
+    <= b3.mul_add(share, b2).mul_add(share, b1).mul_add(share, b0)
+    <= 1e9
+
+  prove -3e8 <= a3.mul_add(share, a2) <= b3.mul_add(share, b2) <= 3e8
+  prove -5e8
+    <= a3.mul_add(share, a2).mul_add(share, a1)
+    <= b3.mul_add(share, b2).mul_add(share, b1)
+    <= 5e8
+}
+
 // `to_rate` turns the body's own momentum into the rate that's wanted.
 pub simd fn SeriesLanes.envelope(self, to_rate: Matrix) -> Envelope {
+  claim if @has_ordinary_terms(to_rate) { result.holds(self, to_rate) }
+
   simd512.enable()
+  spec is_ordinary = @has_ordinary_terms(to_rate)
   var envelope = Envelope { low: [vector.zero; 4], high: [vector.zero; 4] }
   for n in 0..4 {
+    invariant if is_ordinary {
+      every m in 0..n { envelope.holds_term(self, m, to_rate) }
+    }
+
     var low = zeros
-    for k in 0..width { low.set(k, to_rate.times(@terms[0][n].get(k))) }
+    for k in 0..width {
+      invariant every j in 0..k { identical(low.get(j), @term(j, n, to_rate)) }
+
+      low.set(k, to_rate.times(@terms[0][n].get(k)))
+    }
+
     var high = copy low
-    for terms in @terms[1..@blocks.size] {
+    for at, terms in @terms[1..@blocks.size] {
+      invariant if is_ordinary { @is_spanned(low, high, n, to_rate, (at + 1) * width) }
+
       for k in 0..width {
+        invariant if is_ordinary { @is_spanned(low, high, n, to_rate, (at + 1) * width + k) }
+
+        prove identical(to_rate.times(terms[n].get(k)), @term((at + 1) * width + k, n, to_rate))
         rate = to_rate.times(terms[n].get(k))
         low.set(k, low.get(k).lesser(rate))
         high.set(k, high.get(k).greater(rate))
@@ -382,9 +509,33 @@ pub simd fn SeriesLanes.envelope(self, to_rate: Matrix) -> Envelope {
     }
 
     (envelope.low[n], envelope.high[n]) = (rows.least_of(low), rows.greatest_of(high))
+    prove if is_ordinary {
+      every lane in 0..@size {
+        @term(lane, n, to_rate).is_between(envelope.low[n], envelope.high[n])
+      }
+    } by {
+      prove every lane in 0..@size {
+        envelope.low[n].is_at_most(low.get(lane % width))
+          and high.get(lane % width).is_at_most(envelope.high[n])
+      }
+    }
   }
 
   envelope
+}
+
+// The rows hold term `n` of the lanes before `end`, each in its place in a block.
+spec fn SeriesLanes.is_spanned(
+  self,
+  low: Rows<width>,
+  high: Rows<width>,
+  n: Int,
+  to_rate: Matrix,
+  end: Int,
+) -> Bool {
+  rows.are_ordinary(low) and rows.are_ordinary(high) and every lane in 0..end {
+    @term(lane, n, to_rate).is_between(low.get(lane % width), high.get(lane % width))
+  }
 }
 
 pub inline fn Envelope.at(self, share: F64) -> (Vector, Vector) {

@@ -104,6 +104,19 @@ pub inline fn Vector.exceeds(self, limit: Vector) -> Bool {
   (@x > limit.x) | (@y > limit.y) | (@z > limit.z)
 }
 
+// No axis is further from zero than this, or a NaN.
+pub spec fn Vector.is_within(self, limit: F64) -> Bool {
+  @x.abs() <= limit and @y.abs() <= limit and @z.abs() <= limit
+}
+
+pub spec fn Vector.is_between(self, low: Vector, high: Vector) -> Bool {
+  low.is_at_most(self) and @is_at_most(high)
+}
+
+pub spec fn Vector.is_at_most(self, other: Vector) -> Bool {
+  @x <= other.x and @y <= other.y and @z <= other.z
+}
+
 pub fn Vector.length(self) -> F64 { @x.hypot(@y).hypot(@z) }
 
 pub fn Matrix.diagonal(x: F64, y: F64, z: F64) -> Matrix {
