@@ -2,6 +2,7 @@
 // of the plain replay's steps. The verdicts are the plain replay's: a margin says how far apart the
 // two can be, and a case that comes that close to the tolerance is left for the sweep.
 import ./baseline { Plan }
+import ./clearance { Clearance }
 import ./margin { Leap, Margin }
 import ./model { Case, healthy }
 import ./principal { Frame }
@@ -183,10 +184,8 @@ fn Scout.landing(self, longest: F64) -> Seconds {
 fn Scout.check_samples(edit self, leap: Leap, to: Seconds) {
   (samples, tolerance) = (@plan.record.samples, @plan.record.tolerance)
   to_rate = @frame.to_body.after(@frame.to_rate()).scaled(degrees_per_radian)
-  error = leap.rate_error * degrees_per_radian
-  clear = tolerance.scaled(1.0 - margin.rounding).minus(Vector(error, error, error))
-  slack = leap.past_cubic * degrees_per_radian
-  clear_of_envelope = clear.minus(Vector(slack, slack, slack))
+  (error, slack) = (leap.rate_error * degrees_per_radian, leap.past_cubic * degrees_per_radian)
+  clearance = Clearance { tolerance, error, slack, doubt: @margin.doubt }
   envelope = @lanes.envelope(to_rate)
   share_per_unit = 1.0 / F64((to - @now).units)
 
@@ -195,15 +194,23 @@ fn Scout.check_samples(edit self, leap: Leap, to: Seconds) {
   while samples.get(@next_sample) is some(sample) and sample.time <= to {
     @next_sample += 1
     share = F64((sample.time - @now).units) * share_per_unit
-    measured = sample.readings
     (low, high) = envelope.at(share)
-    if not high.minus(measured).greater(measured.minus(low)).exceeds(clear_of_envelope) { continue }
+    if clearance.clears_all(sample, low, high) { continue }
 
     @strays.clear()
-    @lanes.find_strays(to_rate, share, measured, clear, edit @watch, edit @strays)
+    @lanes.find_strays(
+      to_rate,
+      share,
+      sample.readings,
+      clearance.limit(),
+      edit @watch,
+      edit @strays,
+    )
     for (lane, rate) in @strays {
-      @estimates[@members[lane]] = @judge(@next_sample - 1, rate, error)
       @leaving.push(lane)
+      axis = clearance.sure_miss(sample, rate) else continue
+      cited = Citation { sample: @next_sample - 1, axis, predicted: rate.along(axis) }
+      @estimates[@members[lane]] = Estimate { verdict: :ruled_out(cited), error }
     }
 
     if @leaving.size == @members.size { break }
@@ -220,22 +227,4 @@ fn Scout.check_samples(edit self, leap: Leap, to: Seconds) {
     @lanes.swap_remove(lane)
     _ = @members.swap_remove(lane)
   }
-}
-
-// Says what `replay.judge` would, if that's the same for any rate within `error` of this one, and
-// any doubt up to the margin's. Both are in degrees a second.
-fn Scout.judge(self, index: Size, rate: Vector, error: F64) -> Estimate? {
-  sample = @plan.record.samples[index]
-  for axis in Axis.all {
-    predicted = rate.along(axis)
-    miss = (predicted - (sample.reading(axis) else continue)).abs()
-    tolerance = @plan.record.tolerance.along(axis)
-    if miss <= tolerance * (1.0 - margin.rounding) - error { continue }
-
-    needed = tolerance + replay.allowance(@margin.doubt, tolerance)
-    if not (miss > needed * (1.0 + margin.rounding) + error) { return none }
-    return Estimate { verdict: :ruled_out(Citation { sample: index, axis, predicted }), error }
-  }
-
-  none
 }
