@@ -1,7 +1,7 @@
 // The healthy spacecraft's flight under one theory. Until its onset, every case of the theory flies
 // just that way, so this part is worked out once.
 import ./course { flight_at, is_on_course, is_on_way }
-import ./grid { Grid }
+import ./grid { Cell, Grid }
 import ./model { Case, Model, healthy }
 import ./record { Record }
 import ./replay { Flight, Verdict }
@@ -16,9 +16,8 @@ pub type Baseline {
 
 pub spec fn Baseline.is_for(self, model: Model, record: Record) -> Bool {
   is_verdict(@verdict, model, healthy, record)
-    and (record.samples.is_empty()
-      or record.samples.get(rules.last_used(@verdict, record))?.time == @decided_at)
-    and @decided_at <= end_of_time
+    and @decided_at
+      == (record.samples.get(rules.last_used(@verdict, record))?.time else -end_of_time)
     and every flight in @checkpoints { is_on_course(model, healthy, flight) }
 }
 
@@ -91,9 +90,23 @@ pub fn Plan.cases(self, grid: Grid, numbers: [Size]) -> List<Case> {
 
   proved require every number in numbers { @is_open(grid, number) }
   claim result.size == numbers.size and @leaves_open(result)
-  claim every i, number in numbers { identical(result[i], grid.case(@model, number)) }
+  claim every i, number in numbers { identical(result[i], grid.case_at(@model, number)) }
 
   numbers.map(number => grid.case(@model, number))
+}
+
+pub fn Plan.cases_at(self, grid: Grid, cells: [Cell]) -> List<Case> {
+  proved require every j in 0..cells.size {
+    every i in 0..j { cells[i].row <= cells[j].row }
+  }
+
+  proved require every cell in cells { @is_open(grid, cell.row * grid.sizes.size + cell.column) }
+  claim result.size == cells.size and @leaves_open(result)
+  claim every i, cell in cells {
+    identical(result[i], grid.case_at(@model, cell.row * grid.sizes.size + cell.column))
+  }
+
+  cells.map(cell => @model.case(grid.sizes[cell.column], grid.onsets[cell.row]))
 }
 
 // Returns how many of the grid's cases the baseline doesn't decide. They come first.
@@ -132,9 +145,12 @@ pub proof fn settles(plan: Plan, case: Case) {
   }
 
   claim if not plan.baseline.decides(case.onset) {
-    case.onset < end_of_time and every i, sample in plan.record.samples {
-      if sample.time <= case.onset { rules.agrees(plan.record, i, plan.model, case) }
-    }
+    case.onset < end_of_time
+      and (plan.record.samples.is_empty()
+        or case.onset < plan.record.samples[plan.record.samples.size - 1].time)
+      and every i, sample in plan.record.samples {
+        if sample.time <= case.onset { rules.agrees(plan.record, i, plan.model, case) }
+      }
   }
 
   (model, record) = (plan.model, plan.record)

@@ -3,6 +3,7 @@
 // two can be, and a case that comes that close to the tolerance is left for the sweep.
 import ./baseline { Plan }
 import ./clearance { Clearance }
+import ./course { prediction }
 import ./margin { Leap, Margin }
 import ./model { Case, healthy }
 import ./principal { Frame }
@@ -11,6 +12,7 @@ import ./replay { Citation, Flight, Verdict }
 import ./seconds { Seconds, end_of_time }
 import ./series { Extent, Field, SeriesLanes, State, Watch }
 import ./vector { Axis, Matrix, Vector }
+import ./rules
 
 // A leap is at most this long, as a multiple of the time in which the motion changes. A longer one
 // needs more terms than it's worth.
@@ -22,7 +24,23 @@ const goal_share = 3e-9
 const useless_share = 0.5
 
 // The plain replay's verdict, except that its prediction can be out by `error`.
-pub data Estimate { verdict: Verdict, error: F64 }
+pub type Estimate {
+  pub readonly verdict: Verdict,
+  pub readonly error: F64,
+  pub readonly margin_held: ProofOnly<Bool>,  // `Scout.margin_holds` was true of each leap so far.
+}
+
+pub spec fn Estimate.is_right(self, plan: Plan, case: Case) -> Bool {
+  (model, record) = (plan.model, plan.record)
+  (not @margin_held or rules.is_due(@verdict, model, case, record))
+    and if @verdict is :ruled_out(cited) {
+      predicted = rules.in_degrees(rules.motion_at(record, cited.sample, model, case), cited.axis)
+      cited.is_a_reading(record)
+        and (not @margin_held or ((cited.predicted - predicted).abs() <= @error <= 1e8))
+    } else {
+      @verdict is :fits
+    }
+}
 
 // The cases are in order of onset, and the baseline decides none of them. A case's estimate is none
 // if it's too close to call. `spare` only lends its memory.
@@ -32,10 +50,22 @@ pub fn estimates(
   cases: [Case],
   edit spare: SeriesLanes,
 ) -> List<Estimate?> {
+  proved require plan.leaves_open(cases)
+
+  // A gap is never cited. If the margin held, each case has its own verdict from the plain replay.
+  claim result.size == cases.size
+  claim every i, entry in result {
+    if entry is some(estimate) { estimate.is_right(plan, cases[i]) }
+  }
+
   var scout = Scout(plan, frame, cases)
   spare.clear()
   swap(edit spare, edit scout.lanes)
-  while scout.gather() and scout.leap() {}
+  while scout.gather() and scout.leap() {
+    invariant identical(scout.plan, plan) and identical(scout.cases, cases)
+    invariant scout.is_sound() and (scout.members.is_empty() or scout.is_at(scout.now))
+  }
+
   swap(edit spare, edit scout.lanes)
   take scout.estimates
 }
@@ -55,6 +85,7 @@ type Scout {
   next_end: Seconds = end_of_time,  // No member's fault ends before this, unless it's over.
   extent: Extent? = none,           // It holds the lanes, if it's known.
   margin: Margin,
+  margin_held: ProofOnly<Bool> = proof_only(true),
   credit: F64 = 0.0,       // Roughly, how many more leaps would still be less work than the sweep.
   watch: Watch = Watch(),  // These three are scratch space.
   strays: List<(Size, Vector)> = [],
@@ -68,6 +99,10 @@ fn Scout.new(plan: Plan, frame: Frame, cases: [Case]) -> Scout {
 
 // Begins the faults that are due. Returns false if there's no more that can be done.
 fn Scout.gather(edit self) -> Bool {
+  proved require @is_sound(), @members.is_empty() or @is_at(@now)
+  claim @is_sound() and (not result or @is_at(@now))
+
+  proof @plan.record.is_in_order()
   model = @plan.model
   if @members.is_empty() {
     @now = (@cases.get(@joined) else return false).onset
@@ -84,6 +119,9 @@ fn Scout.gather(edit self) -> Bool {
   if not momentum.norm().is_finite() { return false }
 
   while @cases.get(@joined) is some(case) and case.onset == @now {
+    invariant @is_sound() and @is_at(@now)
+
+    proof baseline.settles(@plan, case)
     if not (case.level.is_finite() and case.slope.is_finite()) { return false }
 
     @lanes.push(State { momentum, level: case.level, slope: case.slope })
@@ -99,6 +137,8 @@ fn Scout.gather(edit self) -> Bool {
 }
 
 fn Scout.end_faults(edit self) {
+  claim @lanes.size == old @lanes.size
+
   (@next_end, @extent) = (end_of_time, none)
   for lane, member in @members {
     ends = @cases[member].ends
@@ -112,6 +152,35 @@ fn Scout.end_faults(edit self) {
 
 // Takes one leap, and checks the samples in it. Returns false if there's no more that can be done.
 fn Scout.leap(edit self) -> Bool {
+  proved require @is_sound(), @is_at(@now)
+  claim @has_right_estimates() and identical(@cases, old @cases) and identical(@plan, old @plan)
+  claim if result { @is_sound() and (@members.is_empty() or @is_at(@now)) }
+
+  samples = @plan.record.samples
+  (leap, to) = match @fly() {
+    :leapt(leap, to) => (leap, to)
+    :ended_faults => return true
+    :gave_up => return false
+  }
+
+  proof @plan.record.is_in_order()
+  if samples[@next_sample].time <= to { @check_samples(leap, to) }
+
+  @now = to
+  if to == @plan.model.spans[@span].to { @span += 1 }
+  if @next_sample < samples.size { return true }
+
+  if replay.is_trustworthy(@margin.doubt, @plan.record.tolerance) { @let_survive() }
+  false
+}
+
+type Progress = leapt(Leap, to: Seconds) | ended_faults | gave_up
+
+// Takes the lanes and the margin through a leap, unless some faults have to end first.
+fn Scout.fly(edit self) -> Progress {
+  claim @lanes.size == old @lanes.size
+  claim if result is :leapt(_, to) { @is_before_next_onset(to) }
+
   (model, samples) = (@plan.model, @plan.record.samples)
   tightest = @plan.record.tolerance.smallest() / degrees_per_radian
   field = @field()
@@ -124,7 +193,7 @@ fn Scout.leap(edit self) -> Bool {
   if not is_wheel or samples[@next_sample].time <= to {
     if @next_end <= @now {
       @end_faults()
-      return true
+      return :ended_faults
     }
 
     to = min(to, @next_end)
@@ -133,25 +202,45 @@ fn Scout.leap(edit self) -> Bool {
   has_samples = samples[@next_sample].time <= to
   may_stop = not has_samples and before.low.slope != before.high.slope
   goal = goal_share * tightest / @frame.inverse_moments.largest()
-  leap = @margin.begin(field, majorant, seconds.between(@now, to), goal, may_stop) else return false
+  leap =
+    @margin.begin(field, majorant, seconds.between(@now, to), goal, may_stop) else return :gave_up
   @credit += 0.5 * F64((to - @now).units) / F64(model.step.units) - 1.0
-  if not (leap.rate_error <= useless_share * tightest and @credit >= 0.0) { return false }
+  if not (leap.rate_error <= useless_share * tightest and @credit >= 0.0) { return :gave_up }
 
   @lanes.leap(field, leap.seconds, leap.order, keeps_terms: has_samples)
   after = @lanes.extent()
   @margin.finish(field, leap, before, after)
   @extent = after
-  if has_samples { @check_samples(leap, to) }
+  :leapt(leap, to)
+}
 
-  @now = to
-  if to == model.spans[@span].to { @span += 1 }
-  if @next_sample < samples.size { return true }
+// The members have met the last sample.
+fn Scout.let_survive(edit self) {
+  proved require @has_right_estimates(),
+    @members_stand(),
+    @next_sample >= @plan.record.samples.size > 0
+  proved require replay.is_trustworthy(@margin.doubt, @plan.record.tolerance)
+  claim @has_right_estimates()
 
-  if replay.is_trustworthy(@margin.doubt, @plan.record.tolerance) {
-    for member in @members { @estimates[member] = Estimate { verdict: :fits, error: 0.0 } }
+  for member in @members {
+    invariant @has_right_estimates()
+
+    proof if @margin_held {
+      record = @plan.record
+      small_errors(
+        rules.motion_at(record, record.samples.size - 1, @plan.model, @cases[member]).doubt,
+        @margin.doubt,
+      )
+    }
+
+    @estimates[member] = Estimate { verdict: :fits, error: 0.0, margin_held: @margin_held }
   }
+}
 
-  false
+proof fn small_errors(doubt: F64, most: F64) {
+  require 0.0 <= doubt <= most <= 1e8
+
+  claim doubt * degrees_per_radian <= most * degrees_per_radian
 }
 
 fn Scout.field(self) -> Field {
@@ -170,6 +259,8 @@ fn Scout.field(self) -> Field {
 
 // No command or onset comes during a leap. The time until the next is divided evenly.
 fn Scout.landing(self, longest: F64) -> Seconds {
+  claim @is_before_next_onset(result)
+
   samples = @plan.record.samples
   onset = @cases.get(@joined)?.onset else end_of_time
   change = min(min(@plan.model.spans[@span].to, samples[samples.size - 1].time), onset)
@@ -180,41 +271,162 @@ fn Scout.landing(self, longest: F64) -> Seconds {
   @now + Seconds.units((wait / (wait / longest).ceil() * 1e6).to_int_clamped(1, units))
 }
 
+// How the lanes' series are read during one leap.
+data View { clearance: Clearance, to_rate: Matrix, from: Seconds, to: Seconds, share_per_unit: F64 }
+
+fn Scout.view(self, leap: Leap, to: Seconds) -> View {
+  (error, slack) = (leap.rate_error * degrees_per_radian, leap.past_cubic * degrees_per_radian)
+  View {
+    clearance: Clearance { tolerance: @plan.record.tolerance, error, slack, doubt: @margin.doubt },
+    to_rate: @frame.to_body.after(@frame.to_rate()).scaled(degrees_per_radian),
+    from: @now,
+    to,
+    share_per_unit: 1.0 / F64((to - @now).units),
+  }
+}
+
+inline fn View.share(self, time: Seconds) -> F64 { F64((time - @from).units) * @share_per_unit }
+
+// This is all that the scout's verdicts take on trust. At each sample in the leap, each lane's
+// series is as near to the plain replay as the margin says, and the numbers are of an ordinary
+// size.
+spec fn Scout.margin_holds(self, view: View) -> Bool {
+  @lanes.has_ordinary_terms(view.to_rate) and every sample in @plan.record.samples {
+    if view.from < sample.time <= view.to { @margin_holds_at(view, sample) }
+  }
+}
+
+spec fn Scout.margin_holds_at(self, view: View, sample: Sample) -> Bool {
+  share = view.share(sample.time)
+  view.clearance.is_ordinary(sample) and every lane, member in @members {
+    @cases.get(member) is some(case)
+      and view.clearance.holds(
+        @lanes.rate_at(lane, view.to_rate, share),
+        @lanes.cubic_at(lane, view.to_rate, share),
+        prediction(@plan.model, case, sample.time),
+      )
+  }
+}
+
 // Few samples come near any lane's tolerance, and the batch's envelope clears the rest at once.
 fn Scout.check_samples(edit self, leap: Leap, to: Seconds) {
-  (samples, tolerance) = (@plan.record.samples, @plan.record.tolerance)
-  to_rate = @frame.to_body.after(@frame.to_rate()).scaled(degrees_per_radian)
-  (error, slack) = (leap.rate_error * degrees_per_radian, leap.past_cubic * degrees_per_radian)
-  clearance = Clearance { tolerance, error, slack, doubt: @margin.doubt }
-  envelope = @lanes.envelope(to_rate)
-  share_per_unit = 1.0 / F64((to - @now).units)
+  proved require @has_right_estimates(),
+    @members_stand(),
+    @members.size == @lanes.size,
+    @is_at(@now)
+  proved require @next_sample < @plan.record.samples.size
+  claim @has_right_estimates() and @members_stand() and @members.size == @lanes.size
+  claim @members.is_empty()
+    or every i, sample in @plan.record.samples { i < @next_sample or sample.time > to }
+  claim every i, sample in @plan.record.samples {
+    i < old @next_sample or i >= @next_sample or sample.time <= to
+  }
+
+  (samples, view) = (@plan.record.samples, @view(leap, to))
+  @margin_held = proof_only(@margin_held and @margin_holds(view))
+  envelope = @lanes.envelope(view.to_rate)
+  proof @plan.record.is_in_order()
 
   @watch.reset(@lanes.size)
   @leaving.clear()
   while samples.get(@next_sample) is some(sample) and sample.time <= to {
-    @next_sample += 1
-    share = F64((sample.time - @now).units) * share_per_unit
-    (low, high) = envelope.at(share)
-    if clearance.clears_all(sample, low, high) { continue }
-
-    @strays.clear()
-    @lanes.find_strays(
-      to_rate,
-      share,
-      sample.readings,
-      clearance.limit(),
-      edit @watch,
-      edit @strays,
-    )
-    for (lane, rate) in @strays {
-      @leaving.push(lane)
-      axis = clearance.sure_miss(sample, rate) else continue
-      cited = Citation { sample: @next_sample - 1, axis, predicted: rate.along(axis) }
-      @estimates[@members[lane]] = Estimate { verdict: :ruled_out(cited), error }
+    invariant @has_right_estimates() and @watched_stand() and @next_sample >= old @next_sample
+    invariant every i, each in samples {
+      i < old @next_sample or i >= @next_sample or each.time <= to
     }
 
+    share = view.share(sample.time)
+    (low, high) = envelope.at(share)
+    prove if @margin_held { @margin_holds_at(view, sample) }
+    if view.clearance.clears_all(sample, low, high) {
+      proof shares(sample.time.units - @now.units, to.units - @now.units)
+      prove every lane, member in @members {
+        if @margin_held { @meets(member, sample) }
+      } by {
+        envelope.holds_cubic(@lanes, view.to_rate, lane, share)
+        view.clearance.clears_envelope(
+          sample,
+          low,
+          high,
+          @lanes.rate_at(lane, view.to_rate, share),
+          @lanes.cubic_at(lane, view.to_rate, share),
+          prediction(@plan.model, @cases[member], sample.time),
+        )
+      }
+
+      @next_sample += 1
+      continue
+    }
+
+    @judge_strays(view)
     if @leaving.size == @members.size { break }
   }
+
+  @remove_leaving()
+}
+
+proof fn shares(part: Int, whole: Int) {
+  require 0 < part <= whole <= Int.max_value()
+
+  claim 0.0 <= F64(part) * (1.0 / F64(whole)) <= 1.01
+}
+
+// Checks each watched lane against the next sample.
+fn Scout.judge_strays(edit self, view: View) {
+  proved require @has_right_estimates(), @watched_stand(), @next_sample < @plan.record.samples.size
+  proved require identical(view.clearance.tolerance, @plan.record.tolerance),
+    identical(view.clearance.doubt, @margin.doubt)
+  proved require if @margin_held { @margin_holds_at(view, @plan.record.samples[@next_sample]) }
+  claim @has_right_estimates() and @watched_stand() and @next_sample == old @next_sample + 1
+
+  (sample, clearance) = (@plan.record.samples[@next_sample], view.clearance)
+  share = view.share(sample.time)
+  @strays.clear()
+  @lanes.find_strays(
+    view.to_rate,
+    share,
+    sample.readings,
+    clearance.limit(),
+    edit @watch,
+    edit @strays,
+  )
+  prove every lane, member in @members {
+    if @margin_held and @watch.has(lane) { @meets(member, sample) }
+  } by {
+    clearance.clears_lane(
+      sample,
+      @lanes.rate_at(lane, view.to_rate, share),
+      prediction(@plan.model, @cases[member], sample.time),
+    )
+  }
+
+  for at, (lane, rate) in @strays {
+    invariant @has_right_estimates()
+    invariant every each in old @leaving { @leaving.has(each) }
+    invariant every i in 0..at { @leaving.has(@strays[i].0) }
+
+    @leaving.push(lane)
+    axis = clearance.sure_miss(sample, rate) else continue
+    member = @members[lane]
+    cited = Citation { sample: @next_sample, axis, predicted: rate.along(axis) }
+    prove if @margin_held {
+      clearance.is_near(rate, prediction(@plan.model, @cases[member], sample.time))
+    }
+
+    @estimates[member] = Estimate {
+      verdict: :ruled_out(cited),
+      error: clearance.error,
+      margin_held: @margin_held,
+    }
+  }
+
+  @next_sample += 1
+}
+
+fn Scout.remove_leaving(edit self) {
+  proved require @watched_stand(), @members.size == @lanes.size
+  claim @members_stand() and @members.size == @lanes.size
+  claim if (old @leaving).size == (old @members).size { @members.is_empty() }
 
   if @leaving.size == @members.size {
     @lanes.clear()
@@ -223,8 +435,70 @@ fn Scout.check_samples(edit self, leap: Leap, to: Seconds) {
   }
 
   @leaving.sort()
-  for lane in reverse @leaving {
+  for at, lane in reverse @leaving {
+    invariant @members.size == @lanes.size
+    invariant every i, member in @members { @leaving[..at].has(i) or @stands(member) }
+
     @lanes.swap_remove(lane)
     _ = @members.swap_remove(lane)
   }
+}
+
+// What the proofs keep track of.
+
+spec fn Scout.is_sound(self) -> Bool {
+  @plan.leaves_open(@cases)
+    and @has_right_estimates()
+    and @members_stand()
+    and @members.size == @lanes.size
+}
+
+spec fn Scout.has_right_estimates(self) -> Bool {
+  @estimates.size == @cases.size and every i, entry in @estimates {
+    if entry is some(estimate) { estimate.is_right(@plan, @cases[i]) }
+  }
+}
+
+// The samples that are still to come are after `time`, and none that has been passed is after the
+// next onset.
+spec fn Scout.is_at(self, time: Seconds) -> Bool {
+  every i, sample in @plan.record.samples {
+    if i < @next_sample { @is_before_next_onset(sample.time) } else { sample.time > time }
+  }
+}
+
+spec fn Scout.is_before_next_onset(self, time: Seconds) -> Bool {
+  case = @cases.get(@joined) else return true
+  time <= case.onset
+}
+
+spec fn Scout.members_stand(self) -> Bool {
+  every member in @members { @stands(member) }
+}
+
+// Each lane is either leaving, or is watched and stands.
+spec fn Scout.watched_stand(self) -> Bool {
+  every lane, member in @members {
+    if @watch.has(lane) { @stands(member) } else { @leaving.has(lane) }
+  }
+}
+
+// If the margin has held, the case has met the samples that have been passed.
+spec fn Scout.stands(self, member: Int) -> Bool {
+  case = @cases.get(member) else return false
+  (model, record) = (@plan.model, @plan.record)
+  not @margin_held
+    or (rules.agrees_before(record, @next_sample, model, case)
+      and (@next_sample < record.samples.size
+        or 0.0
+          <= rules.motion_at(record, record.samples.size - 1, model, case).doubt
+          <= @margin.doubt
+          <= 1e8))
+}
+
+spec fn Scout.meets(self, member: Int, sample: Sample) -> Bool {
+  case = @cases.get(member) else return false
+  motion = prediction(@plan.model, case, sample.time)
+  rules.is_met(sample, motion, @plan.record.tolerance)
+    and 0.0 <= motion.doubt <= @margin.doubt <= 1e8
 }

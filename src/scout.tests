@@ -19,7 +19,7 @@ fn expect_plain_verdicts(trial: Trial) -> (Int, Int) {
   var lanes = SeriesLanes()
   found = estimates(trial.plan(), frame_of(trial), cases, edit lanes)
   for i, estimate in found {
-    Estimate { verdict, error } = estimate else continue
+    Estimate { verdict, error, .. } = estimate else continue
     plain = replay.replay(trial.model, cases[i], trial.record)
     if verdict is :ruled_out(cited) {
       expect plain is :ruled_out(truth)

@@ -32,13 +32,13 @@ pub fn sweep(
   // Each case gets its own verdict, with the plain replay's prediction to the last bit.
   claim result.size == numbers.size
   claim every i, number in numbers {
-    is_verdict(result[i], plan.model, grid.case(plan.model, number), plan.record)
+    is_verdict(result[i], plan.model, grid.case_at(plan.model, number), plan.record)
   }
 
   var verdicts = List<Verdict>.filled(numbers.size, :fits)
   verdicts.parallel_chunks(batch_size, (first, edit part) => {
     invariant every i in 0..min(first, numbers.size) {
-      is_verdict(verdicts[i], plan.model, grid.case(plan.model, numbers[i]), plan.record)
+      is_verdict(verdicts[i], plan.model, grid.case_at(plan.model, numbers[i]), plan.record)
     }
 
     run_batch(plan, plan.cases(grid, numbers[first..first + part.size]), edit part)
