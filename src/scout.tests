@@ -2,7 +2,7 @@ import random
 import ./baseline { Baseline }
 import ./fixtures
 import ./inquiry
-import ./trials { Trial, any_trial, long_trial }
+import ./trials { Trial, any_gap, any_trial, long_trial, odd_trial }
 
 fn frame_of(trial: Trial) -> Frame {
   principal.frame(trial.model.body.inverse_inertia) else panic("an inertia has principal axes")
@@ -44,6 +44,10 @@ test "most cases get one" {
 
 test "that holds through a long tumble" (seed: u64) { _ = expect_plain_verdicts(long_trial(seed)) }
 
+test "and for any shape and size of spacecraft" (seed: u64) {
+  _ = expect_plain_verdicts(odd_trial(seed))
+}
+
 test "and when a reading is as near to a case's tolerance as it can be" (seed: u64) {
   var trial = any_trial(seed), rng = random.stream(seed, 1), flight = Flight(trial.model)
   truth = trial.grid.case(trial.model, trial.truth)
@@ -71,6 +75,86 @@ test "after every leap, each case's doubt is within the margin" (seed: u64) {
       expect motion.doubt <= scout.margin.doubt
     }
   }
+}
+
+// Tries `Scout.margin_holds`, which is what the proofs take on trust. The samples are all gaps, so
+// that no case leaves. This returns the largest share of the margin that an error took up.
+fn expect_margin_to_hold(take trial: Trial, seed: u64) -> F64 {
+  var rng = random.stream(seed, 2), time: Seconds = 0, largest = 0.0
+  pause = Seconds.units(1 + (trial.record.samples.last()?.time else 0).units / 5)
+  trial.record.samples = List.filled_by(12, line => {
+    time += if rng.chance(0.5) { any_gap(edit rng) } else { Seconds.units(rng.below(pause.units)) }
+    Sample(line, time, none, none, none)
+  })
+
+  trial.baseline = Baseline(trial.model, trial.record, trial.grid.onsets)
+
+  // A case by itself has the narrowest margin, and its envelope is its own cubic.
+  all = open_cases(trial)
+  cases = if rng.chance(0.5) { all[..] } else { all.last_items(1) }
+  var scout = Scout(trial.plan(), frame_of(trial), cases)
+  var flights = List.filled(cases.size, Flight(trial.model))
+  while scout.gather() {
+    var ahead = copy scout
+    if ahead.fly() is :leapt(leap, to) {
+      for sample in trial.record.samples.filter(each => scout.now < each.time <= to) {
+        largest = max(largest, ahead.expect_margin_at(ahead.view(leap, to), sample, edit flights))
+      }
+    }
+
+    if not scout.leap() { break }
+  }
+
+  largest
+}
+
+fn Scout.expect_margin_at(self, view: View, sample: Sample, edit flights: [Flight]) -> F64 {
+  Clearance { tolerance, error, slack, doubt } = view.clearance
+  expect 0.0 <= error <= tolerance.smallest() and 0.0 <= slack <= 1e8 and doubt <= 1e8
+
+  // Every lane strays beyond a limit that's below zero, and so shows its rate.
+  var watch = Watch(), rates = List<(Size, Vector)>(), largest = 0.0
+  watch.reset(@lanes.size)
+  share = view.share(sample.time)
+  @lanes.find_strays(
+    view.to_rate,
+    share,
+    vector.zero,
+    Vector(-1.0, -1.0, -1.0),
+    edit watch,
+    edit rates,
+  )
+  expect rates.size == @members.size
+
+  (low, high) = @lanes.envelope(view.to_rate).at(share)
+  for (lane, rate) in rates {
+    motion = flights[@members[lane]].predict(@plan.model, @cases[@members[lane]], sample.time)
+    expect 0.0 <= motion.doubt <= doubt
+    for axis in Axis.all {
+      predicted = motion.rate.along(axis) * degrees_per_radian
+      expect (rate.along(axis) - predicted).abs() <= error
+      expect max(low.along(axis) - predicted, predicted - high.along(axis)) <= error + slack
+      largest = max(largest, (rate.along(axis) - predicted).abs() / error)
+    }
+  }
+
+  largest
+}
+
+test "at each sample, every lane is within the margin of its plain replay" (seed: u64) {
+  _ = expect_margin_to_hold(any_trial(seed), seed)
+}
+
+test "it is through a long tumble" (seed: u64) { _ = expect_margin_to_hold(long_trial(seed), seed) }
+
+test "it is for any shape and size of spacecraft" (seed: u64) {
+  _ = expect_margin_to_hold(odd_trial(seed), seed)
+}
+
+// Of 600,000 trials, none took up more than 98%.
+test "it is in the trials that were found to take up most of the margin" {
+  seed: u64 = each(3497, 489_027, 508_812)
+  expect expect_margin_to_hold(odd_trial(seed), seed) > 0.9
 }
 
 // The real errors are mostly far inside the margin, so this plants one that isn't. It returns how

@@ -4,12 +4,12 @@ import ./baseline { Baseline, Plan }
 import ./findings { Candidate }
 import ./fixtures { inquiry_text }
 import ./grid { Grid }
-import ./inquiry { Amount, Fault, Inquiry, Leak, Onsets, Sizes }
+import ./inquiry { Amount, Fault, Inertia, Inquiry, Leak, Onsets, Sizes }
 import ./model { Case, Model }
 import ./record { Record, Sample, degrees_per_radian }
 import ./replay { Flight }
 import ./seconds { Seconds, Time }
-import ./vector { Axis, Vector }
+import ./vector { Axis, Matrix, Vector }
 
 // A theory, and a noisy, patchy record of one of its cases.
 pub data Trial { model: Model, grid: Grid, record: Record, baseline: Baseline, truth: Size }
@@ -88,6 +88,61 @@ pub fn long_trial(seed: u64) -> Trial {
   end = record.samples.last()?.time else 100
   record.samples.push(Sample(99, end, none, none, 1000.0))
   Trial { model, grid, record, baseline: Baseline(model, record, grid.onsets), truth: 0 }
+}
+
+// The other trials all fly the fixture's spacecraft. This one's may be a ball, a rod or a plate, at
+// any tilt and from a few grams to many tonnes, with parts that are weak or strong beside it.
+pub fn odd_trial(seed: u64) -> Trial {
+  var rng = random.new(seed), spacecraft = inquiry.read(inquiry_text)
+  mass = 10.0.powi(rng.between(-6, 5))
+  spacecraft.inertia = any_inertia(edit rng, 100.0 * mass)
+  spin = 10.0.powi(rng.between(-3, 1))
+  spacecraft.initial_rate = [spin * rng.normal(), spin * rng.normal(), spin * rng.normal()]
+  spacecraft.step = Time.units(10_000 * rng.between(3, 60))
+  for edit thruster in spacecraft.thrusters {
+    torque = mass * 0.1.powi(rng.below(4))
+    thruster.torque = [torque * rng.normal(), torque * rng.normal(), torque * rng.normal()]
+  }
+
+  for edit wheel in spacecraft.wheels {
+    wheel.momentum *= mass * 10.0.powi(rng.between(-2, 1))
+    for edit drive in wheel.commands { drive.torque *= mass * 10.0.powi(rng.between(-2, 1)) }
+  }
+
+  var fault = any_fault(edit rng)
+  if edit fault is :leak(leak) and leak.decay is not none {
+    leak.decay = Time.units(spacecraft.step.units * 10 * rng.between(1, 4))
+  }
+
+  model = Model(spacecraft, fault)
+  largest = (if fault is :stuck_thruster(_) { 1e9 } else { 1e9 * mass }) * 0.1.powi(rng.below(3))
+  sizes: List<Amount> =
+    List.filled_by(3, i => Amount.units((largest * F64(i) / 2.0).to_int_clamped()))
+  grid = Grid { sizes, onsets: [any_gap(edit rng), 2 + any_gap(edit rng)] }
+  truth = rng.below(grid.case_count())
+  record = any_record(edit rng, model, grid.case(model, truth), any_gap(edit rng) * 20)
+  Trial { model, grid, record, baseline: Baseline(model, record, grid.onsets), truth }
+}
+
+// That of three pairs of masses, which are often alike or next to nothing.
+fn any_inertia(edit rng: Rng, scale: F64) -> Inertia {
+  weights = [1.0, 1.0, 0.999, 0.5, 0.1, 0.01]
+  moments = List.filled_by(3, _ => weights[rng.below(weights.size)] * scale)
+  upright =
+    Matrix.diagonal(moments[1] + moments[2], moments[0] + moments[2], moments[0] + moments[1])
+
+  // A reflection tilts the axes as well as a rotation would.
+  var normal = Vector(rng.normal(), rng.normal(), rng.normal())
+  normal = normal.scaled(if rng.chance(0.2) { 0.0 } else { 1.0 / normal.length() })
+  outer = Matrix {
+    x: normal.scaled(normal.x),
+    y: normal.scaled(normal.y),
+    z: normal.scaled(normal.z),
+  }
+
+  mirror = Matrix.identity().plus_scaled(outer, -2.0)
+  Matrix { x, y, z } = mirror.after(upright).after(mirror)
+  [[x.x, x.y, x.z], [x.y, y.y, y.z], [x.z, y.z, z.z]]
 }
 
 // The fixture's theories with a few cases each, and a short record of a fault that's one of those,
