@@ -12,12 +12,27 @@ import ./refine { Fit, Lead }
 // A theory that makes sense for this spacecraft, with all of its cases.
 pub data Candidate { name: Text, fault: Fault?, model: Model, grid: Grid }
 
-pub data Finding {
-  candidate: read Candidate,
-  surviving: Int,  // These two count cases.
-  undecided: Int,
-  groups: List<Group>,  // In order of key.
-  fit_between: Fit?,    // This is only looked for if no case fits.
+pub type Finding {
+  pub readonly candidate: read Candidate,
+  pub readonly surviving: Int,  // These two count cases.
+  pub readonly undecided: Int,
+  pub readonly groups: List<Group>,
+  pub readonly fit_between: Fit?,  // This is only looked for if no case fits.
+  study: ProofOnly<Study>,         // These three are what the rest was made from.
+  outcomes: ProofOnly<Outcomes>,
+  is_brief: ProofOnly<Bool>,
+}
+  // Each of the study's cases is counted by its own verdict, and is in just one group, which has
+  // it.
+  claim identical(@candidate, @study.candidate)
+  claim @study.has_outcomes(@outcomes, 0, @candidate.grid.sizes.size * @candidate.grid.onsets.size)
+  claim @surviving == @outcomes.keys.count(key => key == fits_key)
+  claim @undecided == @outcomes.keys.count(key => key == undecided_key)
+  claim groups.account_for(@groups, @outcomes.keys, @candidate.grid.sizes.size, not @is_brief)
+  claim groups.are_in_order(@groups)
+
+pub spec fn Finding.is_of(self, study: Study, is_brief: Bool) -> Bool {
+  identical(@study, study) and @is_brief == is_brief
 }
 
 pub data RefusedTheory { name: Text, problem: Text }
@@ -74,6 +89,11 @@ pub type Study {
 
 // If `is_plain`, each case will be replayed by itself.
 pub fn studies(candidates: [Candidate], record: Record, is_plain: Bool) -> List<Study> {
+  claim result.size == candidates.size
+  claim every i, study in result {
+    identical(study.candidate, candidates[i]) and identical(study.record, record)
+  }
+
   var baselines = parallel.map(candidates, each => Baseline(each.model, record, each.grid.onsets))
   var all = List<Study>()
   for i, baseline in take baselines {
@@ -85,7 +105,15 @@ pub fn studies(candidates: [Candidate], record: Record, is_plain: Bool) -> List<
 
 pub fn Study.plan(self) -> Plan { Plan(@candidate.model, @record, @baseline) }
 
+pub spec fn Study.has_outcomes(self, found: Outcomes, first: Int, count: Int) -> Bool {
+  found.first == first and found.keys.size == count and every i in 0..count {
+    found.has_entry(@plan(), @candidate.grid, i) and (found.margin_held[i] or not @is_plain)
+  }
+}
+
 pub fn Study.outcomes(self, first: Size, count: Size) -> Outcomes {
+  claim @has_outcomes(result, first, count)
+
   if @is_plain {
     return outcomes.plain(@plan(), @candidate.grid, first, count)
   }
@@ -99,30 +127,74 @@ const at_once = 2
 
 // If `is_brief`, the cases that are ruled out get no groups.
 pub fn investigate(studies: [Study], is_brief: Bool) -> List<Finding> {
-  var queues = parallel.filled_by(at_once, queue => {
-    var found = List<Finding>()
-    for i in queue..studies.size by at_once { found.push(studies[i].finding(is_brief)) }
-    found.reverse()
-    found
-  })
+  // No theory is left out, whatever the others' verdicts.
+  claim result.size == studies.size
+    and every i, finding in result { finding.is_of(studies[i], is_brief) }
 
-  List.filled_by(
-    studies.size,
-    i => queues[i % at_once].pop() else panic("each study was in a queue"),
-  )
+  var queues = parallel.filled_by(at_once, queue => { queue_of(studies, queue, is_brief) })
+
+  var all = List<Finding>()
+  for i in 0..studies.size {
+    invariant all.size == i and every j, finding in all { finding.is_of(studies[j], is_brief) }
+    invariant queues.size == at_once and every queue, left in queues {
+      is_queue(left, studies, queue, (i - queue + at_once - 1) / at_once, is_brief)
+    }
+
+    all.push(queues[i % at_once].pop() else panic("each study was in a queue"))
+  }
+
+  all
+}
+
+// Returns the findings of every other study, with the first one last.
+fn queue_of(studies: [Study], queue: Size, is_brief: Bool) -> List<Finding> {
+  claim is_queue(result, studies, queue, 0, is_brief)
+
+  var found = List<Finding>()
+  for i in queue..studies.size by at_once {
+    invariant i == queue + at_once * found.size
+    invariant every j, finding in found { finding.is_of(studies[queue + at_once * j], is_brief) }
+
+    found.push(studies[i].finding(is_brief))
+  }
+
+  found.reverse()
+  found
+}
+
+spec fn is_queue(
+  left: [Finding],
+  studies: [Study],
+  queue: Int,
+  taken: Int,
+  is_brief: Bool,
+) -> Bool {
+  every j, finding in left {
+    studies.get(queue + at_once * (taken + left.size - 1 - j)) is some(study)
+      and finding.is_of(study, is_brief)
+  }
 }
 
 fn Study.finding(self, is_brief: Bool) -> Finding {
+  claim result.is_of(self, is_brief)
+
   (plan, grid) = (@plan(), @candidate.grid)
   var found = @outcomes(0, grid.case_count())
+  spec original = found
+  surviving = found.keys.count(key => key == fits_key)
+  undecided = found.keys.count(key => key == undecided_key)
   all = groups.of(plan, grid, edit found, with_ruled_out: not is_brief)
-  (surviving, undecided) = (count(all, fits_key), count(all, undecided_key))
   lead: Lead? = if surviving == 0 { refine.lead(plan, grid, edit found) } else { none }
   _ = take found
   fit_between: Fit? = if lead is some(start) { refine.fit_between(plan, grid, start) } else { none }
-  Finding { candidate: @candidate, surviving, undecided, groups: all, fit_between }
-}
-
-fn count(groups: [Group], key: Int) -> Int {
-  groups.sum(group => if group.patch.key == key { group.patch.cell_count() } else { 0 })
+  Finding {
+    candidate: @candidate,
+    surviving,
+    undecided,
+    groups: all,
+    fit_between,
+    study: proof_only(self),
+    outcomes: proof_only(original),
+    is_brief: proof_only(is_brief),
+  }
 }

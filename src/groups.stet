@@ -9,19 +9,44 @@ import ./vector
 // If the patch's cases are ruled out, the two ends are written just as a plain replay's would be.
 pub data Group { patch: Patch, lowest: F64 = 0.0, highest: F64 = 0.0 }
 
+// `keys` has a grid's cases, row by row. Each is in exactly one group, which has its key. Without
+// `with_ruled_out`, those that are ruled out are in none.
+pub spec fn account_for(groups: [Group], keys: [Int], width: Int, with_ruled_out: Bool) -> Bool {
+  (every group in groups { group.patch.is_true_to(keys, width) }) and every row: Int, column: Int {
+    groups.count(group => group.patch.holds(row, column))
+      == if is_listed(keys, width, row, column, with_ruled_out) { 1 } else { 0 }
+  }
+}
+
+spec fn is_listed(keys: [Int], width: Int, row: Int, column: Int, with_ruled_out: Bool) -> Bool {
+  row >= 0
+    and 0 <= column < width
+    and keys.get(row * width + column) is some(key)
+    and (with_ruled_out or key < 0)
+}
+
+pub spec fn are_in_order(groups: [Group]) -> Bool {
+  every j in 0..groups.size {
+    every i in 0..j { groups[i].patch.key <= groups[j].patch.key }
+  }
+}
+
 // `found` has all of the grid's cases. The groups are in order of key, and then of their first
 // case.
 pub fn of(plan: Plan, grid: Grid, edit found: Outcomes, with_ruled_out: Bool) -> List<Group> {
+  claim account_for(result, old found.keys, grid.sizes.size, with_ruled_out)
+    and are_in_order(result)
+
   width = grid.sizes.size
-  var all = patches.cover(found.keys, width)
-  if not with_ruled_out { all.retain(patch => patch.key < 0) }
-  all.sort_by_int(patch => patch.key)
+  all = listed_patches(found.keys, width, with_ruled_out)
 
   // An end is only sharpened if its error could change a digit, and that's rare.
   precisions = figures.precisions(plan.record.tolerance)
   var groups = List<Group>(), unclear = List<Size>(), blurred = List<Size>()
   groups.reserve_exact(all.size)
-  for patch in all {
+  for at, patch in all {
+    invariant groups.size == at and every i in 0..at { groups[i].patch == all[i] }
+
     if patch.key < 0 {
       groups.push(Group { patch })
       continue
@@ -43,12 +68,56 @@ pub fn of(plan: Plan, grid: Grid, edit found: Outcomes, with_ruled_out: Bool) ->
   blurred.sort()
   blurred.dedup()
   found.sharpen(plan, grid, blurred)
-  for at in unclear { groups[at] = measure(groups[at].patch, found, width).0 }
+  for at in unclear {
+    invariant groups.size == all.size and every i in 0..all.size { groups[i].patch == all[i] }
+
+    groups[at] = measure(groups[at].patch, found, width).0
+  }
+
+  prove every row: Int, column: Int {
+    groups.count(group => group.patch.holds(row, column))
+      == all.count(patch => patch.holds(row, column))
+  }
+
   groups
+}
+
+fn listed_patches(keys: [Int], width: Size, with_ruled_out: Bool) -> List<Patch> {
+  claim every patch in result { patch.is_true_to(keys, width) }
+  claim every row: Int, column: Int {
+    result.count(patch => patch.holds(row, column))
+      == if is_listed(keys, width, row, column, with_ruled_out) { 1 } else { 0 }
+  }
+
+  claim every j in 0..result.size {
+    every i in 0..j { result[i].key <= result[j].key }
+  }
+
+  var all = patches.cover(keys, width)
+  prove every row: Int, column: Int {
+    all.count(patch => patch.holds(row, column))
+      == if is_listed(keys, width, row, column, true) { 1 } else { 0 }
+  }
+
+  spec whole = all
+  if not with_ruled_out { all.retain(patch => patch.key < 0) }
+  prove every row: Int, column: Int {
+    all.count(patch => patch.holds(row, column))
+      == if is_listed(keys, width, row, column, with_ruled_out) {
+        whole.count(patch => patch.holds(row, column))
+      } else {
+        0
+      }
+  }
+
+  all.sort_by_int(patch => patch.key)
+  all
 }
 
 // Also returns the largest error of the patch's predictions.
 fn measure(patch: Patch, found: Outcomes, width: Size) -> (Group, F64) {
+  claim result.0.patch == patch
+
   var lowest = F64.infinity(), highest = -F64.infinity(), error = 0.0
   for row in patch.first_row..=patch.last_row {
     for i in row * width + patch.first_column..=row * width + patch.last_column {

@@ -8,7 +8,7 @@ pub fn Patch.cell_count(self) -> Int {
   (@last_row - @first_row + 1) * (@last_column - @first_column + 1)
 }
 
-spec fn Patch.holds(self, row: Int, column: Int) -> Bool {
+pub spec fn Patch.holds(self, row: Int, column: Int) -> Bool {
   @first_row <= row <= @last_row and @first_column <= column <= @last_column
 }
 
@@ -26,7 +26,7 @@ spec fn cover_up_to(patches: [Patch], width: Int, end_row: Int, end_column: Int)
   }
 }
 
-spec fn Patch.is_true_to(self, keys: [Int], width: Int) -> Bool {
+pub spec fn Patch.is_true_to(self, keys: [Int], width: Int) -> Bool {
   every row: Int, column: Int {
     if @holds(row, column) { keys.get(row * width + column) == @key }
   }

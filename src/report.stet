@@ -19,15 +19,41 @@ table Section | title: Str {
   ruled_out   | "RULED OUT"
 }
 
+// Each key is listed in just one section.
+spec fn Section.lists(self, key: Int) -> Bool {
+  match self {
+    :surviving => key == fits_key
+    :undecided => key <= undecided_key
+    :ruled_out => key >= 0
+  }
+}
+
 fn Section.groups_of(self, finding: Finding) -> [Group] {
+  claim identical(result, finding.groups.filter(group => @lists(group.patch.key)))
+
   all = finding.groups[..]
   undecided = all.partition_point(group => group.patch.key <= undecided_key)
   unrefuted = all.partition_point(group => group.patch.key <= fits_key)
-  match self {
-    :surviving => all[undecided..unrefuted]
-    :undecided => all[..undecided]
-    :ruled_out => all[unrefuted..]
+  (from, to) = match self {
+    :surviving => (undecided, unrefuted)
+    :undecided => (0, undecided)
+    :ruled_out => (unrefuted, all.size)
   }
+
+  proof only_between(self, all, from, to)
+  all[from..to]
+}
+
+proof fn only_between(section: Section, all: [Group], from: Int, to: Int) {
+  require 0 <= from <= to <= all.size
+  require every i, group in all { section.lists(group.patch.key) == (from <= i < to) }
+
+  claim identical(all[from..to], all.filter(group => section.lists(group.patch.key)))
+
+  prove identical(all, all[..from] + all[from..to] + all[to..])
+  prove all[..from].filter(group => section.lists(group.patch.key)).is_empty()
+  prove all[to..].filter(group => section.lists(group.patch.key)).is_empty()
+  prove identical(all[from..to].filter(group => section.lists(group.patch.key)), all[from..to])
 }
 
 pub fn write(findings: [Finding], record: Record, sigmas: F64) {
