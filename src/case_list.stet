@@ -3,13 +3,14 @@
 import cores
 import csv
 import io
-import ./figures
+import ./figures { decimal_text }
 import ./findings { Study }
 import ./inquiry { Amount }
 import ./outcomes { Outcomes, fits_key, undecided_key }
 import ./record { Record }
 import ./refine { Lead }
 import ./seconds { Time }
+import ./vector { Axis }
 
 // Enough to fill the lanes when most of a piece's cases have left them.
 const largest_piece = 1024
@@ -24,7 +25,13 @@ data Piece { study: Size, first: Size, count: Size }
 // What the search between cases needs to know of a theory's rows.
 data Progress { has_fit: Bool = false, lead: Lead? = none }
 
-data Rows { piece: Piece, text: Text, progress: Progress }
+data Rows {
+  piece: Piece,
+  text: Text,
+  progress: Progress,
+  outcomes: ProofOnly<Outcomes>,
+  predictions: ProofOnly<List<F64>>,
+}
 
 pub fn write(studies: [Study]) {
   share = studies.sum(
@@ -59,6 +66,22 @@ fn write_pieces(studies: [Study], piece_size: Size) {
 }
 
 fn piece_after(last: Piece, studies: [Study], size: Size) -> Piece? {
+  // The pieces follow on from one another, through all of each study's cases in turn.
+  claim if studies.get(last.study) is some(study) {
+    (end, cases) = (last.first + last.count, study.candidate.grid.case_count())
+    if end == cases and last.study + 1 == studies.size {
+      result is none
+    } else {
+      result is some(next)
+        and (if end == cases {
+          next.study == last.study + 1 and next.first == 0
+        } else {
+          next.study == last.study and next.first == end
+        })
+        and next.count == min(size, studies[next.study].candidate.grid.case_count() - next.first)
+    }
+  }
+
   end = last.first + last.count
   is_over = end == (try studies.get(last.study)).candidate.grid.case_count()
   (study, first) = if is_over { (last.study + 1, 0) } else { (last.study, end) }
@@ -70,22 +93,84 @@ fn piece_after(last: Piece, studies: [Study], size: Size) -> Piece? {
 }
 
 fn rows_of(study: Study, piece: Piece) -> Rows {
+  // There's a row for each of the piece's cases, in order, with that case's own verdict.
+  claim result.piece == piece and study.has_outcomes(result.outcomes, piece.first, piece.count)
+  claim result.text == rows_text(
+    quoted(study.candidate.name),
+    study,
+    result.outcomes.keys,
+    result.predictions,
+    piece.first,
+  )
+
   (plan, grid) = (study.plan(), study.candidate.grid)
   var found = study.outcomes(piece.first, piece.count)
+  spec original = found
   found.sharpen(plan, grid, List.filled_by(piece.count, i => i), batch_size: piece.count)
   progress = Progress {
     has_fit: found.keys.has(fits_key),
     lead: refine.lead(plan, grid, edit found),
   }
 
-  Rows { piece, text: text_of(study, found), progress }
+  Rows {
+    piece,
+    text: text_of(study, found),
+    progress,
+    outcomes: proof_only(original),
+    predictions: proof_only(found.predictions),
+  }
+}
+
+spec fn rows_text(name: [u8], study: Study, keys: [Int], predictions: [F64], first: Int) -> [u8] {
+  key = keys.last() else return []
+  i = keys.size - 1
+  predicted = predictions.get(i) else 0.0
+  rows_text(name, study, keys[..i], predictions, first)
+    + name
+    + case_text(study, first + i)
+    + verdict_text(key, study.record)
+    + (if key >= 0 { figures.exact(predicted).bytes } else { [] })
+    + "\n".bytes
+}
+
+spec fn case_text(study: Study, number: Int) -> [u8] {
+  grid = study.candidate.grid
+  if study.candidate.fault is none { return ",,,".bytes }
+  size = grid.sizes.get(number % grid.sizes.size) else return []
+  onset = grid.onsets.get(number / grid.sizes.size) else return []
+  size_and_onset(size, onset)
+}
+
+spec fn size_and_onset(size: Amount, onset: Time) -> [u8] {
+  ",".bytes + decimal_text(size.units, 9) + ",".bytes + decimal_text(onset.units, 6) + ",".bytes
+}
+
+spec fn verdict_text(key: Int, record: Record) -> [u8] {
+  if key == fits_key { return "survives,,,,,".bytes }
+  if key < 0 { return "undecided,,,,,".bytes }
+
+  sample = record.samples.get(key / 3) else return []
+  axis = Axis.all[key % 3]
+  "ruled out,{sample.line},".bytes
+    + decimal_text(sample.time.units, 6)
+    + ",{axis.name},".bytes
+    + figures.exact(sample.readings.along(axis)).bytes
+    + ",".bytes
 }
 
 fn text_of(study: Study, found: Outcomes) -> Text {
+  proved require every key in found.keys { key >= undecided_key }
+  claim result
+    == rows_text(quoted(study.candidate.name), study, found.keys, found.predictions, found.first)
+
   (name, grid) = (quoted(study.candidate.name), study.candidate.grid)
   var text = "", verdict = "", last_key: Int? = none
   text.reserve(found.keys.size * (name.size + 72))
   for i, key in found.keys {
+    invariant text == rows_text(name, study, found.keys[..i], found.predictions, found.first)
+    invariant if last_key is some(last) { verdict == verdict_text(last, study.record) }
+
+    spec start = text
     text.add(name)
     if study.candidate.fault is none {
       text.add(",,,")
@@ -93,6 +178,7 @@ fn text_of(study: Study, found: Outcomes) -> Text {
       add_case(edit text, grid.size_of(found.first + i), grid.onset_of(found.first + i))
     }
 
+    prove text == start + name + case_text(study, found.first + i)
     if replace(edit last_key, key) != key { verdict = verdict_cells(key, study.record) }
     text.add(verdict)
     if key >= 0 { text.add_f64(found.predictions[i]) }
@@ -103,6 +189,8 @@ fn text_of(study: Study, found: Outcomes) -> Text {
 }
 
 fn add_case(edit text: Text, size: Amount, onset: Time) {
+  claim text == old text + size_and_onset(size, onset)
+
   text.push(',')
   figures.add_decimal(edit text, size)
   text.push(',')
@@ -128,12 +216,17 @@ fn quoted(name: Str) -> Text {
 
 // Leaves out the prediction, which comes last.
 fn verdict_cells(key: Int, record: Record) -> Text {
+  claim if key >= undecided_key { result == verdict_text(key, record) }
+
   if key == fits_key { return "survives,,,,," }
   if key == undecided_key { return "undecided,,,,," }
 
   sample = record.samples[outcomes.sample_of(key)]
-  place = "{sample.line},{seconds.show(sample.time)},{outcomes.axis_of(key).name}"
-  "ruled out,{place},{outcomes.measured(key, record)},"
+  var cells = "ruled out,{sample.line},"
+  figures.add_decimal(edit cells, sample.time)
+  (axis, measured) = (outcomes.axis_of(key), outcomes.measured(key, record))
+  prove axis == Axis.all[key % 3] and identical(measured, sample.readings.along(axis))
+  cells + ",{axis.name},{figures.exact(measured)},"
 }
 
 expect quoted(`A, "stuck"`) == `"A, ""stuck"""` and quoted("=1+1") == `"'=1+1"`

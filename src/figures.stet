@@ -4,17 +4,46 @@ import ./vector { Vector }
 
 pub fn size(amount: Amount) -> Text { amount.text().without_trailing_zeros() }
 
+// A number that has this many places, without its trailing zeros.
+pub spec fn decimal_text(units: Int, places: Int) -> [u8] {
+  one = 10.power(max(places, 0))
+  (if units < 0 { "-".bytes } else { [] })
+    + signed_decimal(units.abs() / one)
+    + fraction_text(units.abs() % one, places)
+}
+
+spec fn fraction_text(fraction: Int, places: Int) -> [u8] {
+  if fraction <= 0 { return [] }
+  if fraction % 10 == 0 { return fraction_text(fraction / 10, places - 1) }
+  ".".bytes + zero_padded(fraction, places)
+}
+
 // Adds a size or a time, without trailing zeros.
 pub inline fn add_decimal<D: Decimal>(edit text: Text, number: D) {
+  claim text == old text + decimal_text(number.units, D.places)
+
   if number.units < 0 { text.push('-') }
   one = 10.pow(D.places)
   text.add_int(number.units.abs() / one)
   var fraction = number.units.abs() % one, places = D.places
   if fraction == 0 { return }
 
-  while fraction % 10 == 0 { (fraction, places) = (fraction / 10, places - 1) }
+  while fraction % 10 == 0 {
+    invariant fraction > 0
+      and fraction_text(fraction, places) == fraction_text(number.units.abs() % one, D.places)
+
+    (fraction, places) = (fraction / 10, places - 1)
+  }
+
   text.push('.')
   text.add_padded(fraction, places)
+}
+
+// Writes a number in full, with the fewest digits that read back as it.
+pub fn exact(value: F64) -> Text {
+  var text = ""
+  text.add_f64(value)
+  text
 }
 
 // Writes a rate in degrees a second, to a thousandth of its tolerance or better.
