@@ -70,20 +70,40 @@ pub fn precisions(tolerance: Vector) -> [Precision; 3] {
 
 // Returns the rate in units of its last place, or none if that's too large, or too near a tie, to
 // find by one multiplication.
-inline fn Precision.units(self, value: F64) -> Int? {
+inline fn Precision.units(self, value: F64) -> F64? {
   scaled = value * @scale
   nearest = scaled.round_half_even()
   if not ((scaled - nearest).abs() < 0.5 - 2.0 * F64.epsilon() * scaled.abs()) { return none }
-  nearest.to_int()
+  nearest
 }
 
 // True means that all the rates from `low` to `high` are written alike. False means nothing.
 pub fn Precision.are_alike(self, low: F64, high: F64) -> Bool {
-  @units(low) is some(units) and @units(high) == units
+  // Each of them is less than half of the last place from the same number.
+  claim every rate: F64 {
+    if result and -1e9 <= low <= rate <= high <= 1e9 and 1.0 <= @scale <= 1e20 {
+      (rate * @scale - (low * @scale).round_half_even()).abs() < 0.5
+    }
+  }
+
+  units = @units(low) else return false
+  if @units(high) != units { return false }
+  prove every rate: F64 {
+    if -1e9 <= low <= rate <= high <= 1e9 and 1.0 <= @scale <= 1e20 {
+      (rate * @scale - units).abs() < 0.5
+    }
+  } by {
+    prove low * @scale <= rate * @scale <= high * @scale
+    prove (low * @scale - units).abs() < 0.5 and (high * @scale - units).abs() < 0.5
+    prove units.abs() <= 1e30
+    prove low * @scale - units <= rate * @scale - units <= high * @scale - units
+  }
+
+  true
 }
 
 pub fn Precision.add_rate(self, edit text: Text, value: F64) {
-  units = @units(value) else return text.add(fixed(value, @places))
+  units = @units(value)?.to_int() else return text.add(fixed(value, @places))
   if units < 0 { text.push('-') }
   text.add_padded(units.abs(), @places + 1)
   if @places > 0 { text.insert(text.size - @places, ".") }

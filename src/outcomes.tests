@@ -1,5 +1,9 @@
+import random
+import ./figures
+import ./groups { Group }
 import ./inquiry { Amount }
-import ./trials { Trial, any_trial, long_trial }
+import ./refine
+import ./trials { Trial, any_trial, long_trial, odd_trial }
 
 fn expect_plain_outcomes(trial: Trial, skipped: Size) {
   (plan, grid) = (trial.plan(), trial.grid)
@@ -23,8 +27,55 @@ test "the outcomes are the plain replay's, and sharpen to its last bit" (seed: u
 
 test "they are after a long tumble" (seed: u64) { expect_plain_outcomes(long_trial(seed), 0) }
 
+test "they are for any shape and size of spacecraft" (seed: u64) {
+  expect_plain_outcomes(odd_trial(seed), 0)
+}
+
 test "they are when the cases take several batches" {
   var trial = any_trial(each(3, 4, 5, 7))
   trial.grid.sizes = List.filled_by(1100 / trial.grid.onsets.size, i => Amount.units(i * 900_000))
   expect_plain_outcomes(trial, 5)
+}
+
+// The scout's real errors seldom reach a digit that's printed. So this plants errors that do, and
+// often puts a prediction as far out as its error allows.
+fn Outcomes.blur(edit self, plan: Plan, grid: Grid, seed: u64) {
+  var rng = random.stream(seed, 1)
+  for i, key in @keys {
+    if key < 0 or plan.record.samples[sample_of(key)].time <= grid.onset_of(i) { continue }
+    if not (@predictions[i].abs() < 1e6) { continue }  // The scout never gets this far.
+
+    @errors[i] = F32(plan.record.tolerance.along(axis_of(key)) * 0.1.powi(rng.between(2, 5)))
+    @predictions[i] += 0.999 * @error(i) * (2.0 * rng.normal()).clamp(-1.0, 1.0)
+  }
+}
+
+fn written(all: [Group], record: Record) -> List<(Text, Text)> {
+  all.map(group => {
+    tolerance = record.tolerance.along(axis_of(max(group.patch.key, 0)))
+    (figures.rate(group.lowest, tolerance), figures.rate(group.highest, tolerance))
+  })
+}
+
+// The sizes are so close that a group's predictions are often within their errors of one another.
+fn expect_blur_to_change_nothing(seed: u64) {
+  var trial = any_trial(seed)
+  spacing = 10.pow(2 + Int(seed % 5))
+  trial.grid.sizes = List.filled_by(5, i => Amount.units(500_000_000 + i * spacing))
+  (plan, grid) = (trial.plan(), trial.grid)
+  var exact = plain(plan, grid, 0, grid.case_count())
+  var for_report = copy exact, for_search = copy exact
+  for_report.blur(plan, grid, seed)
+  for_search.blur(plan, grid, seed)
+
+  expect written(groups.of(plan, grid, edit for_report, true), plan.record)
+    == written(groups.of(plan, grid, edit exact, true), plan.record)
+  expect refine.lead(plan, grid, edit for_search)?.number
+    == refine.lead(plan, grid, edit exact)?.number
+}
+
+test "no error within its bound changes a digit of the report, or where the search starts" (
+  seed: u64,
+) {
+  expect_blur_to_change_nothing(seed)
 }
