@@ -2,7 +2,7 @@ import random
 import ./baseline { Baseline }
 import ./fixtures
 import ./inquiry
-import ./trials { Trial, any_gap, any_trial, long_trial, odd_trial }
+import ./trials { Trial, any_gap, any_trial, ball_trial, long_trial, odd_trial }
 
 fn frame_of(trial: Trial) -> Frame {
   principal.frame(trial.model.body.inverse_inertia) else panic("an inertia has principal axes")
@@ -149,6 +149,14 @@ test "it is through a long tumble" (seed: u64) { _ = expect_margin_to_hold(long_
 
 test "it is for any shape and size of spacecraft" (seed: u64) {
   _ = expect_margin_to_hold(odd_trial(seed), seed)
+}
+
+test "it is when rounding is the only error" (seed: u64) {
+  _ = expect_margin_to_hold(ball_trial(seed), seed)
+}
+
+test "it is in a trial where a seized wheel's level drifts by rounding" {
+  expect expect_margin_to_hold(ball_trial(325), 325) > 0.0
 }
 
 // Of 600,000 trials, none took up more than 98%.

@@ -4,7 +4,7 @@ import ./baseline { Baseline, Plan }
 import ./findings { Candidate }
 import ./fixtures { inquiry_text }
 import ./grid { Grid }
-import ./inquiry { Amount, Fault, Inertia, Inquiry, Leak, Onsets, Sizes }
+import ./inquiry { Amount, Fault, Inertia, Inquiry, Leak, Onsets, Sizes, Thruster, Wheel }
 import ./model { Case, Model }
 import ./record { Record, Sample, degrees_per_radian }
 import ./replay { Flight }
@@ -122,6 +122,27 @@ pub fn odd_trial(seed: u64) -> Trial {
   truth = rng.below(grid.case_count())
   record = any_record(edit rng, model, grid.case(model, truth), any_gap(edit rng) * 20)
   Trial { model, grid, record, baseline: Baseline(model, record, grid.onsets), truth }
+}
+
+// A ball's motion is so simple that neither method leaves anything out, and only rounding is left.
+// That's worst when two wheels hold far more than the body does, or one slows for many steps.
+pub fn ball_trial(seed: u64) -> Trial {
+  var rng = random.new(seed), spacecraft = inquiry.read(inquiry_text)
+  spacecraft.inertia = [[97.0, 0.0, 0.0], [0.0, 97.0, 0.0], [0.0, 0.0, 97.0]]
+  spacecraft.initial_rate = [rng.normal() * 0.1.powi(rng.below(8)), 0.0, 0.0]
+  spacecraft.step = Time.units(10_000 * rng.between(3, 60))
+  spacecraft.thrusters = [Thruster { name: "B", torque: [0.1.powi(rng.below(6)), 0.0, 0.0] }]
+  momentum = rng.float() * 0.1.powi(rng.below(5))
+  spacecraft.wheels = [
+    Wheel { name: "X", axis: [1.0, 0.0, 0.0], momentum },
+    Wheel { name: "S", axis: [-1.0, 0.0, 0.0], momentum },
+  ]
+
+  model = Model(spacecraft, if rng.chance(0.5) { :stuck_thruster("B") } else { :seized_wheel("X") })
+  size = Amount.units(1 + rng.below(10.pow(rng.between(1, 6))))
+  grid = Grid { sizes: [size], onsets: [any_gap(edit rng)] }
+  record = any_record(edit rng, model, grid.case(model, 0), 100)
+  Trial { model, grid, record, baseline: Baseline(model, record, grid.onsets), truth: 0 }
 }
 
 // That of three pairs of masses, which are often alike or next to nothing.
