@@ -211,6 +211,32 @@ test "a record reads the same in any dress, and odd ones are still refused" with
   })
 }
 
+type Piece = row | gaps | short_row | lf | cr | space | mark
+
+// A quote in the header leaves the record to the general reader. The two find their lines in
+// different ways, which only a real file shows.
+test "a record reads the same by either reader, whatever is between its rows" (pieces: List<Piece>)
+    with scenarios {
+  body = pieces.first_items(8)
+    .map(piece => match piece {
+      :row => "4,2.04,0,"
+      :gaps => ",,,\n"
+      :short_row => "5,2.98\n"
+      :lf => "\n"
+      :cr => "\r"
+      :space => " "
+      :mark => "\u{feff}"
+    })
+    .join("")
+
+  with_tool(() => {
+    write_file("other.csv", "time,x,y,z\n{body}5,2.98,0,0")
+    quick = run_command("fit ball.json other.csv --csv")
+    write_file("other.csv", "\"time\",x,y,z\n{body}5,2.98,0,0")
+    expect run_command("fit ball.json other.csv --csv") == quick
+  })
+}
+
 fn replay_of(options: Str) -> CommandResult { run_command("replay ball.json rates.csv {options}") }
 
 test "a replay shows each sample, up to the one that rules the case out" with scenarios {

@@ -74,6 +74,19 @@ pub fn read_samples(text: Str, start: Time) -> List<Sample> {
 }
 
 pub fn in_order(take samples: List<Sample>) -> List<Sample> {
+  // No sample is lost, and those at the same time stay in the file's order.
+  claim is_permutation(result, old samples)
+  claim every i in 1..result.size { result[i - 1].time <= result[i].time }
+  claim if every j in 0..(old samples).size {
+    every i in 0..j { (old samples)[i].line < (old samples)[j].line }
+  } {
+    every j in 0..result.size {
+      every i in 0..j {
+        result[i].time < result[j].time or result[i].line < result[j].line
+      }
+    }
+  }
+
   if not every i in 1..samples.size { samples[i - 1].time <= samples[i].time } {
     samples.sort_by_int(sample => sample.time.units)
   }

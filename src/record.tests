@@ -106,3 +106,31 @@ test "it takes many records, and leaves many" {
   expect 100 < List.filled_by(400, seed => any_text(u64(seed))).count(expect_same_rows) < 300
   expect expect_same_rows("time,x,y,z\n0.1246,-0.02741,,NaN\n")
 }
+
+test "the two agree on every short cell, as a time, a rate or a column that's ignored" {
+  var cells: List<Text> = [""], taken = 0
+  for _ in 0..4 {
+    cells = [""] + cells.flat_map(cell => "07-.,N\"\r ".char_list().map(char => "{cell}{char}"))
+  }
+
+  (before, after) = each(("", ",1,1,,1"), ("1,", ",1,,1"), ("1,1,1,", ",1"), ("1,,,,", ""))
+  for cell in cells {
+    taken += Int(expect_same_rows("time,x,y,note,z\n{before}{cell}{after}\n"))
+  }
+
+  expect taken > 40
+}
+
+// The quick reader's one division has to round just as `to_float` does.
+test "and on a number of any length, wherever its point is" (digits: u64, is_negative: Bool) {
+  all = Int(digits % 1_000_000_000_000_000_000).zero_pad(18)
+  for size in 1..=18 {
+    for places in 0..size {
+      (whole, fraction) = (all[18 - size..18 - places], all[18 - places..])
+      number =
+        "{if is_negative { "-" } else { "" }}{whole}{if places > 0 { "." } else { "" }}{fraction}"
+      expect expect_same_rows("time,x,y,z\n0,,{number},\n") == (size <= 15)
+      _ = expect_same_rows("time,x,y,z\n{number},0,,\n")
+    }
+  }
+}
