@@ -39,6 +39,19 @@ pub data RefusedTheory { name: Text, problem: Text }
 
 // The first candidate is always that nothing failed, with a single case.
 pub fn candidates(inquiry: Inquiry) -> List<Candidate> {
+  // Every theory is tried, with all of its sizes and onsets.
+  claim if succeeds {
+    result.size == inquiry.theories.size + 1
+      and result[0].fault is none
+      and every i, theory in inquiry.theories {
+        tried = result[i + 1]
+        tried.name == theory.name
+          and identical(tried.fault, some(theory.fault))
+          and tried.grid.sizes == theory.size.values()
+          and tried.grid.onsets == theory.onset.values()
+      }
+  }
+
   var all: List<Candidate> = [
     Candidate {
       name: "no fault",

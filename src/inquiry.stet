@@ -70,13 +70,23 @@ pub fn Sizes.count(self) -> Int { (@to - @from).units / (@step else return 1).un
 pub fn Onsets.count(self) -> Int { (@to - @from).units / (@step else return 1).units + 1 }
 
 pub fn Sizes.values(self) -> List<Amount> {
+  claim is_range(result.map(each => each.units), @from.units, @to.units, @step?.units else 1)
+
   step = @step else return [@from]
   List.filled_by(@count(), i => @from + step * i)
 }
 
 pub fn Onsets.values(self) -> List<Time> {
+  claim is_range(result.map(each => each.units), @from.units, @to.units, @step?.units else 1)
+
   step = @step else return [@from]
   List.filled_by(@count(), i => @from + step * i)
+}
+
+// The values go from `from` by `step`, and stop only where the next would pass `to`.
+spec fn is_range(values: [Int], from: Int, to: Int, step: Int) -> Bool {
+  (every i, value in values { value == from + step * i })
+    and from + step * (values.size - 1) <= to < from + step * values.size
 }
 
 pub fn to_vector(triple: Triple) -> Vector { Vector(triple[0], triple[1], triple[2]) }

@@ -48,3 +48,10 @@ assert truth in found and len(found) > 5000, len(found)
 few = with_ranges(inquiry, size=(0.0018, 0.0022, 0.00004), onset=(550, 650, 12.5))
 assert fit(few, "400 cases", "--csv") == fit(few, "the same, plainly", "--csv", "--plain")
 assert fit(few, "their report") == fit(few, "the same, plainly", "--plain")
+
+# The cores share out bands, batches and pieces of the CSV, which mustn't show in the output.
+if hasattr(os, "sched_setaffinity"):
+    many = with_ranges(inquiry, size=(0, 0.01, 0.0001), onset=(500, 700, 2))
+    outputs = fit(many, "40,000 cases"), fit(many, "their CSV", "--csv")
+    os.sched_setaffinity(0, {min(os.sched_getaffinity(0))})
+    assert outputs == (fit(many, "on one core"), fit(many, "their CSV", "--csv"))
