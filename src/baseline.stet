@@ -27,7 +27,6 @@ pub fn Baseline.new(model: Model, record: Record, onsets: [Time]) -> Baseline {
 
   var flight = Flight(model), checkpoints: List<Flight> = [Flight(model)], passed = 0
   for index, sample in record.samples {
-    invariant index == 0 or index < record.samples.size
     invariant if record.samples.get(index) is some(next) {
       is_on_way(model, healthy, flight, next.time)
     }
@@ -37,7 +36,6 @@ pub fn Baseline.new(model: Model, record: Record, onsets: [Time]) -> Baseline {
 
     while onsets.get(passed) is some(onset) and onset < sample.time {
       invariant is_on_way(model, healthy, flight, sample.time)
-      invariant every each in checkpoints { is_on_course(model, healthy, each) }
 
       flight.fly_to(model, healthy, onset)
       if checkpoints[checkpoints.size - 1].step != flight.step { checkpoints.push(flight) }

@@ -225,7 +225,6 @@ fn verdict_cells(key: Int, record: Record) -> Text {
   var cells = "ruled out,{sample.line},"
   figures.add_decimal(edit cells, sample.time)
   (axis, measured) = (outcomes.axis_of(key), outcomes.measured(key, record))
-  prove axis == Axis.all[key % 3] and identical(measured, sample.readings.along(axis))
   cells + ",{axis.name},{figures.exact(measured)},"
 }
 

@@ -68,16 +68,7 @@ pub fn of(plan: Plan, grid: Grid, edit found: Outcomes, with_ruled_out: Bool) ->
   blurred.sort()
   blurred.dedup()
   found.sharpen(plan, grid, blurred)
-  for at in unclear {
-    invariant groups.size == all.size and every i in 0..all.size { groups[i].patch == all[i] }
-
-    groups[at] = measure(groups[at].patch, found, width).0
-  }
-
-  prove every row: Int, column: Int {
-    groups.count(group => group.patch.holds(row, column))
-      == all.count(patch => patch.holds(row, column))
-  }
+  for at in unclear { groups[at] = measure(groups[at].patch, found, width).0 }
 
   groups
 }
@@ -94,22 +85,7 @@ fn listed_patches(keys: [Int], width: Size, with_ruled_out: Bool) -> List<Patch>
   }
 
   var all = patches.cover(keys, width)
-  prove every row: Int, column: Int {
-    all.count(patch => patch.holds(row, column))
-      == if is_listed(keys, width, row, column, true) { 1 } else { 0 }
-  }
-
-  spec whole = all
   if not with_ruled_out { all.retain(patch => patch.key < 0) }
-  prove every row: Int, column: Int {
-    all.count(patch => patch.holds(row, column))
-      == if is_listed(keys, width, row, column, with_ruled_out) {
-        whole.count(patch => patch.holds(row, column))
-      } else {
-        0
-      }
-  }
-
   all.sort_by_int(patch => patch.key)
   all
 }

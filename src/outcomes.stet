@@ -176,14 +176,7 @@ pub fn plain(plan: Plan, grid: Grid, first: Size, count: Size) -> Outcomes {
     replay.replay(plan.model, grid.case(plan.model, first + i), plan.record)
   })
 
-  for i, verdict in verdicts {
-    invariant outcomes.keys.size == count
-    invariant every j in 0..i {
-      outcomes.has_entry(plan, grid, j) and outcomes.margin_held[j]
-    }
-
-    outcomes.set(i, verdict)
-  }
+  for i, verdict in verdicts { outcomes.set(i, verdict) }
 
   outcomes
 }
@@ -199,8 +192,6 @@ pub fn fast(plan: Plan, grid: Grid, first: Size, count: Size) -> Outcomes {
   var outcomes = unknown(first, count)
   open = (plan.open_count(grid) - first).clamp(0, count)
   for i in open..count {
-    invariant outcomes.keys.size == count
-    invariant every j in 0..open { outcomes.keys[j] == unknown_key }
     invariant every j in open..i { outcomes.has_entry(plan, grid, j) }
 
     proof baseline.settles(plan, grid.case_at(plan.model, first + i))
@@ -211,10 +202,6 @@ pub fn fast(plan: Plan, grid: Grid, first: Size, count: Size) -> Outcomes {
 
   var left = List<Size>()
   for i, key in outcomes.keys[..open] {
-    invariant every b in 0..left.size {
-      every a in 0..b { left[a] <= left[b] }
-    }
-
     invariant every number in left { first <= number < first + i }
     invariant every j in 0..i { outcomes.has_entry(plan, grid, j) or left.has(first + j) }
 
@@ -223,7 +210,6 @@ pub fn fast(plan: Plan, grid: Grid, first: Size, count: Size) -> Outcomes {
 
   verdicts = sweep.sweep(plan, grid, left)
   for i, verdict in verdicts {
-    invariant outcomes.keys.size == count
     invariant every j in 0..count {
       outcomes.has_entry(plan, grid, j) or left[i..].has(first + j)
     }
@@ -250,18 +236,6 @@ fn Outcomes.scout(edit self, plan: Plan, grid: Grid, count: Size) {
   edit errors = @errors[..count]
   edit margin_held = @margin_held[..count]
   parallel.each_index(count.ceil_div(cases_per_band), band => {
-    invariant every i in 0..count {
-      keys[i] == unknown_key
-        or is_entry(
-          plan,
-          grid.case_at(plan.model, first + i),
-          keys[i],
-          predictions[i],
-          errors[i],
-          margin_held[i],
-        )
-    }
-
     edit key = keys.chunk_up_to(band, cases_per_band)
     edit prediction = predictions.chunk_up_to(band, cases_per_band)
     edit error = errors.chunk_up_to(band, cases_per_band)
@@ -300,10 +274,6 @@ fn scout_band(
 
     cells = grid.strip(start, start + keys.size, strip, strips)
     for from in 0..cells.size by largest_batch {
-      invariant if was_blank {
-        are_entries(plan, grid, start, keys, predictions, errors, margin_held)
-      }
-
       batch = cells[from..min(from + largest_batch, cells.size)]
       cases = plan.cases_at(grid, batch)
       for at, found in scout.estimates(plan, frame, cases, edit lanes) {

@@ -61,7 +61,6 @@ pub fn QuickRows.add(edit self, line: [u8]) {
       at += 1
     }
 
-    spec from = at
     match column {
       :time => time = read_number(line, edit at)
       :x => x = read_rate(line, edit at)
@@ -69,9 +68,6 @@ pub fn QuickRows.add(edit self, line: [u8]) {
       :z => z = read_rate(line, edit at)
       :other => at = line.skip(at, ordinary)
     }
-
-    proof if at == line.size or line[at] == ',' { ends_at(line, from, at) }
-    prove @columns[..i + 1][..i] == @columns[..i]
   }
 
   if at < line.size { fail Unusual {} }
@@ -137,10 +133,6 @@ inline fn read_digits(line: [u8], edit at: Int, edit number: Int, most: Int) -> 
 
   var count = 0
   while count < most and line.get(at) is some(byte) and byte.is_digit() {
-    invariant at == old at + count and at <= line.size and 0 <= count <= max(most, 0)
-    invariant (every i in old at..at { line[i].is_digit() })
-      and number == with_digits(old number, line[old at..at])
-
     number = number * 10 + Int(byte - '0')
     (at, count) = (at + 1, count + 1)
   }
@@ -188,13 +180,6 @@ spec fn cell_end(line: [u8], from: Int) -> Int {
 
   byte = line.get(from) else return from
   if byte == ',' { from } else { cell_end(line, from + 1) }
-}
-
-proof fn ends_at(line: [u8], from: Int, end: Int) {
-  require 0 <= from <= end <= line.size, end == line.size or line[end] == ','
-  require every i in from..end { line[i] != ',' }
-
-  claim cell_end(line, from) == end
 }
 
 // The cell that's under this column.

@@ -58,6 +58,7 @@ pub fn Flight.fly_to(edit self, model: Model, case: Case, time: Seconds) {
   proof if is_on_course(model, case, self) { course.resumes(model, case, self, time) }
 
   while @step.to <= time {
+    // Flying on from here ends where flying on from the old flight would.
     invariant identical(flown(model, case, self, time), flown(model, case, old self, time))
     decreases time.units - @step.to.units
 

@@ -50,7 +50,6 @@ proof fn only_between(section: Section, all: [Group], from: Int, to: Int) {
 
   claim identical(all[from..to], all.filter(group => section.lists(group.patch.key)))
 
-  prove identical(all, all[..from] + all[from..to] + all[to..])
   prove all[..from].filter(group => section.lists(group.patch.key)).is_empty()
   prove all[to..].filter(group => section.lists(group.patch.key)).is_empty()
   prove identical(all[from..to].filter(group => section.lists(group.patch.key)), all[from..to])

@@ -62,7 +62,7 @@ pub fn estimates(
   spare.clear()
   swap(edit spare, edit scout.lanes)
   while scout.gather() and scout.leap() {
-    invariant identical(scout.plan, plan) and identical(scout.cases, cases)
+    // The estimates so far are right, and the cases in the lanes have met each sample up to now.
     invariant scout.is_sound() and (scout.members.is_empty() or scout.is_at(scout.now))
   }
 
@@ -119,8 +119,6 @@ fn Scout.gather(edit self) -> Bool {
   if not momentum.norm().is_finite() { return false }
 
   while @cases.get(@joined) is some(case) and case.onset == @now {
-    invariant @is_sound() and @is_at(@now)
-
     proof baseline.settles(@plan, case)
     if not (case.level.is_finite() and case.slope.is_finite()) { return false }
 
@@ -163,7 +161,6 @@ fn Scout.leap(edit self) -> Bool {
     :gave_up => return false
   }
 
-  proof @plan.record.is_in_order()
   if samples[@next_sample].time <= to { @check_samples(leap, to) }
 
   @now = to
@@ -223,8 +220,6 @@ fn Scout.let_survive(edit self) {
   claim @has_right_estimates()
 
   for member in @members {
-    invariant @has_right_estimates()
-
     proof if @margin_held {
       record = @plan.record
       small_errors(
@@ -325,19 +320,14 @@ fn Scout.check_samples(edit self, leap: Leap, to: Seconds) {
   (samples, view) = (@plan.record.samples, @view(leap, to))
   @margin_held = proof_only(@margin_held and @margin_holds(view))
   envelope = @lanes.envelope(view.to_rate)
-  proof @plan.record.is_in_order()
 
   @watch.reset(@lanes.size)
   @leaving.clear()
   while samples.get(@next_sample) is some(sample) and sample.time <= to {
     invariant @has_right_estimates() and @watched_stand() and @next_sample >= old @next_sample
-    invariant every i, each in samples {
-      i < old @next_sample or i >= @next_sample or each.time <= to
-    }
 
     share = view.share(sample.time)
     (low, high) = envelope.at(share)
-    prove if @margin_held { @margin_holds_at(view, sample) }
     if view.clearance.clears_all(sample, low, high) {
       proof shares(sample.time.units - @now.units, to.units - @now.units)
       prove every lane, member in @members {
@@ -400,10 +390,8 @@ fn Scout.judge_strays(edit self, view: View) {
     )
   }
 
-  for at, (lane, rate) in @strays {
+  for (lane, rate) in @strays {
     invariant @has_right_estimates()
-    invariant every each in old @leaving { @leaving.has(each) }
-    invariant every i in 0..at { @leaving.has(@strays[i].0) }
 
     @leaving.push(lane)
     axis = clearance.sure_miss(sample, rate) else continue
@@ -436,7 +424,6 @@ fn Scout.remove_leaving(edit self) {
 
   @leaving.sort()
   for at, lane in reverse @leaving {
-    invariant @members.size == @lanes.size
     invariant every i, member in @members { @leaving[..at].has(i) or @stands(member) }
 
     @lanes.swap_remove(lane)

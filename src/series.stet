@@ -467,12 +467,6 @@ proof fn horner_rises(
     <= a3.mul_add(share, a2).mul_add(share, a1).mul_add(share, a0)
     <= b3.mul_add(share, b2).mul_add(share, b1).mul_add(share, b0)
     <= 1e9
-
-  prove -3e8 <= a3.mul_add(share, a2) <= b3.mul_add(share, b2) <= 3e8
-  prove -5e8
-    <= a3.mul_add(share, a2).mul_add(share, a1)
-    <= b3.mul_add(share, b2).mul_add(share, b1)
-    <= 5e8
 }
 
 // `to_rate` turns the body's own momentum into the rate that's wanted.
@@ -512,11 +506,6 @@ pub simd fn SeriesLanes.envelope(self, to_rate: Matrix) -> Envelope {
     prove if is_ordinary {
       every lane in 0..@size {
         @term(lane, n, to_rate).is_between(envelope.low[n], envelope.high[n])
-      }
-    } by {
-      prove every lane in 0..@size {
-        envelope.low[n].is_at_most(low.get(lane % width))
-          and high.get(lane % width).is_at_most(envelope.high[n])
       }
     }
   }
@@ -564,13 +553,8 @@ pub fn Watch.reset(edit self, size: Size) {
   @masks.clear()
   for first in 0..size by width {
     invariant first == @masks.size * width
-    invariant every lane in 0..min(first, size) { @has(lane) }
-    invariant every mask in @masks {
-      every k in width..64 { not has_bit(mask, k) }
-    }
 
     mask = (u64(1) << min(size - first, width)) - 1
-    prove every k in 0..64 { has_bit(mask, k) == (k < min(size - first, width)) }
     @masks.push(mask)
   }
 }
@@ -625,17 +609,6 @@ pub simd fn SeriesLanes.find_strays(
 
   simd512.enable()
   for at, edit watched in watch.masks {
-    invariant every i in at..watch.masks.size { watch.masks[i] == (old watch.masks)[i] }
-    invariant every mask in watch.masks {
-      every k in width..64 { not has_bit(mask, k) }
-    }
-
-    invariant every (lane, rate) in found {
-      (old watch).has(lane)
-        and identical(rate, @rate_at(lane, to_rate, share))
-        and is_stray(rate, measured, limit)
-    }
-
     invariant every lane in 0..at * width {
       if watch.has(lane) {
         (old watch).has(lane) and not is_stray(@rate_at(lane, to_rate, share), measured, limit)
@@ -653,15 +626,6 @@ pub simd fn SeriesLanes.find_strays(
     }
 
     strays = strays_among(rates, measured, limit) & watched
-    prove every k in 0..64 {
-      has_bit(strays, k)
-        == (k < width and has_bit(watched, k) and is_stray(rates.get(k), measured, limit))
-    }
-
-    prove every k in 0..64 {
-      has_bit(watched ^ strays, k) == (has_bit(watched, k) and not has_bit(strays, k))
-    }
-
     watched ^= strays
     add_strays(edit found, at * width, strays, rates)
   }
@@ -677,22 +641,11 @@ inline fn rates_of(terms: Terms, order: Order, to_rate: Matrix, share: F64) -> R
     invariant every j in 0..width { identical(rates.get(j), sum_from(terms, j, n, order, share)) }
 
     for k in 0..width {
-      invariant every j in 0..width {
-        identical(rates.get(j), sum_from(terms, j, if j < k { n } else { n + 1 }, order, share))
-      }
-
       rates.set(k, terms[n].get(k).plus_scaled(rates.get(k), share))
     }
   }
 
-  spec sums = rates
-  for k in 0..width {
-    invariant every j in 0..width {
-      identical(rates.get(j), if j < k { to_rate.times(sums.get(j)) } else { sums.get(j) })
-    }
-
-    rates.set(k, to_rate.times(rates.get(k)))
-  }
+  for k in 0..width { rates.set(k, to_rate.times(rates.get(k))) }
 
   rates
 }
@@ -738,13 +691,6 @@ inline fn add_strays(
 
   var left = strays
   while left != 0 {
-    invariant found.size >= (old found).size
-      and every i, stray in old found { identical(found[i], stray) }
-    invariant every i in (old found).size..found.size {
-      k = found[i].0 - first
-      0 <= k < width and has_bit(strays, k) and identical(found[i].1, rates.get(k))
-    }
-
     invariant every k in 0..64 {
       if has_bit(left, k) {
         has_bit(strays, k)

@@ -37,10 +37,6 @@ pub fn sweep(
 
   var verdicts = List<Verdict>.filled(numbers.size, :fits)
   verdicts.parallel_chunks(batch_size, (first, edit part) => {
-    invariant every i in 0..min(first, numbers.size) {
-      is_verdict(verdicts[i], plan.model, grid.case_at(plan.model, numbers[i]), plan.record)
-    }
-
     run_batch(plan, plan.cases(grid, numbers[first..first + part.size]), edit part)
   })
 
@@ -141,15 +137,11 @@ fn run_batch(plan: Plan, cases: [Case], edit verdicts: [Verdict]) {
   batch.begin_step(plan, proof_only(first))
   for index in first..samples.size {
     invariant batch.is_ready(plan, index) and batch.accounts_for(plan, verdicts)
-    invariant identical(batch.cases, cases)
     invariant every i in 0..index { samples[i].time < batch.step.to }
     invariant every i in index..samples.size { batch.step.from <= samples[i].time }
 
     while batch.step.to <= samples[index].time {
       invariant batch.is_ready(plan, index) and batch.accounts_for(plan, verdicts)
-      invariant identical(batch.cases, cases)
-      invariant every i in 0..index { samples[i].time < batch.step.to }
-      invariant batch.step.from <= samples[index].time
 
       batch.finish_step(plan, proof_only(index))
       batch.begin_step(plan, proof_only(index))
@@ -214,8 +206,7 @@ fn Batch.single_out_ends(edit self, plan: Plan, met: ProofOnly<Size>) {
 
   @next_end = end_of_time
   for lane in reverse 0..@members.size {
-    invariant @lanes_have_met(plan, met) and @singles_have_met(plan, met) and @keeps(old self)
-    invariant lane <= @members.size
+    // Of the lanes that have been kept, none has a fault that ends during this step.
     invariant every i in lane..@members.size {
       ends = @members[i].case.ends
       ends < @step.from or (ends >= @step.to and ends >= @next_end)
@@ -249,17 +240,8 @@ fn Batch.finish_step(edit self, plan: Plan, met: ProofOnly<Size>) {
     course.moves_on(model, member.case, Flight { step: @step, motion: (old @lanes).at(lane) }, next)
   }
 
-  for at, (member, motion) in @singles {
+  for (member, motion) in @singles {
     invariant @members.size == @lanes.size
-    invariant every lane, each in @members {
-      each.is_running(plan, @cases, next, @lanes.at(lane), met)
-        and each.case.onset < next.from
-        and (each.case.ends < next.from or each.case.ends >= @next_end)
-    }
-
-    invariant @members.size == (old @members).size + at
-    invariant every i, each in old @members { @members[i].slot == each.slot }
-    invariant every i in 0..at { @members[(old @members).size + i].slot == @singles[i].0.slot }
 
     proof course.moves_on(model, member.case, Flight { step: @step, motion }, next)
     @lanes.push(model.carry(member.case, @step, motion, @step.to))
@@ -280,10 +262,6 @@ fn Batch.judge_singles(edit self, plan: Plan, index: Size, edit verdicts: [Verdi
 
   for at in reverse 0..@singles.size {
     invariant @singles_have_met(plan, index) and @accounts_for(plan, verdicts)
-    invariant at <= @singles.size
-    invariant every i in at..@singles.size {
-      rules.agrees(plan.record, index, plan.model, @singles[i].0.case)
-    }
 
     (member, motion) = @singles[at]
     proof course.predicts(

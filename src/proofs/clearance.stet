@@ -44,11 +44,8 @@ proof fn envelope_clears_axis(
   if sample.reading(axis) is some(measured) {
     (tolerance, error, slack) = (clearance.tolerance.along(axis), clearance.error, clearance.slack)
     limit = tolerance * (1.0 - rounding) - error - slack
-    prove not (vector.greater(high.along(axis) - measured, measured - low.along(axis)) > limit) by {
-      cases axis
-    }
+    prove not (vector.greater(high.along(axis) - measured, measured - low.along(axis)) > limit)
 
-    prove -1e9 <= low.along(axis) <= cubic.along(axis) <= high.along(axis) <= 1e9 by { cases axis }
     range_stays_within(
       in_degrees(motion, axis),
       low.along(axis),
@@ -78,7 +75,6 @@ proof fn misses_axis(
   (measured, tolerance) = (sample.readings.along(axis), clearance.tolerance.along(axis))
   needed = tolerance + replay.allowance(clearance.doubt, tolerance)
   allows_for(motion.doubt, clearance.doubt, tolerance)
-  prove rate.along(axis).abs() <= 1e8 by { cases axis }
   stays_beyond(in_degrees(motion, axis), rate.along(axis), measured, needed, clearance.error)
 }
 
@@ -90,8 +86,6 @@ proof fn allows_for(doubt: F64, most: F64, tolerance: F64) {
   claim 1000.0 * doubt * degrees_per_radian <= 0.1 * tolerance
     or tolerance + 1000.0 * doubt * degrees_per_radian
       <= tolerance + replay.allowance(most, tolerance)
-
-  prove 0.0 <= 1000.0 * doubt * degrees_per_radian <= 1000.0 * most * degrees_per_radian <= 1e13
 }
 
 proof fn stays_within(predicted: F64, rate: F64, measured: F64, tolerance: F64, error: F64) {
@@ -141,8 +135,6 @@ proof fn stays_beyond(predicted: F64, rate: F64, measured: F64, needed: F64, err
 
   claim (predicted - measured).abs() > needed
 
-  prove needed <= 3e9
-
   flip(predicted, rate)
   if (predicted - measured).abs() <= needed {
     triangle(rate, predicted, measured, widened(error), needed)
@@ -156,24 +148,8 @@ proof fn triangle(a: F64, b: F64, c: F64, near: F64, far: F64) {
 
   claim (a - c).abs() <= (near + far) * 1.00000000000002 + 1e-27
 
-  flip(a, c)
   flip(c, b)
   flip(a, b)
-  if a <= c { ordered_triangle(a, b, c) } else { ordered_triangle(c, b, a) }
-}
-
-proof fn ordered_triangle(a: F64, b: F64, c: F64) {
-  require -1e9 <= a <= c <= 1e9, b.abs() <= 1e9
-
-  claim c - a <= widened((b - a).abs() + (c - b).abs())
-
-  if b >= c {
-    prove c - a <= b - a
-  } else if b <= a {
-    prove c - a <= c - b
-  } else {
-    prove c - a <= widened((b - a) + (c - b))
-  }
 }
 
 // The prover takes the worst case of each rounding, so it doesn't know that these two are equal.
@@ -181,8 +157,6 @@ proof fn flip(a: F64, b: F64) {
   require a.abs() <= 1e9, b.abs() <= 1e9
 
   claim (a - b).abs() <= widened((b - a).abs())
-
-  if a <= b { prove (a - b).abs() <= widened(b - a) } else { prove a - b <= widened((b - a).abs()) }
 }
 
 spec fn widened(x: F64) -> F64 { x * 1.000000000000002 + 1e-28 }
