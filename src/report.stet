@@ -76,7 +76,7 @@ fn opening(findings: [Finding], record: Record, sigmas: F64) -> Text {
 }
 
 fn conclusion(findings: [Finding]) -> Text {
-  names = findings.filter_map(as_survivor)
+  names = survivors(findings)
   var text: Text = match names.size {
     0 => "None of the cases that were tried is known to fit the record.\n"
     1 => "One explanation survives:\n"
@@ -94,8 +94,25 @@ fn conclusion(findings: [Finding]) -> Text {
   text
 }
 
+fn survivors(findings: [Finding]) -> List<Text> {
+  // Each theory that has a fit is named, however many others do, and no other theory is.
+  claim result.size == findings.count(has_fit)
+  claim every i, finding in findings.filter(has_fit) {
+    result[i].starts_with(finding.candidate.name)
+  }
+
+  findings.filter_map(as_survivor)
+}
+
+spec fn has_fit(finding: Finding) -> Bool {
+  finding.surviving > 0 or finding.fit_between is not none
+}
+
 // Returns the theory's line in the list of those that survive.
 fn as_survivor(finding: Finding) -> Text? {
+  claim (result is not none) == has_fit(finding)
+  claim if result is some(line) { line.starts_with(finding.candidate.name) }
+
   name = finding.candidate.name
   if finding.surviving > 0 { return name }
 
