@@ -2,9 +2,10 @@
 // them. This looks there, by zooming in on the case that lasted longest. It can miss a fit, but one
 // that it finds is real.
 import ./baseline { Plan }
-import ./grid { Grid }
+import ./grid { Grid, known_case }
 import ./inquiry { Amount }
 import ./outcomes { Outcomes, fits_key }
+import ./rules
 import ./seconds { Time }
 
 // A larger size can make up for a later onset, so the best case isn't always right beside the
@@ -32,12 +33,27 @@ pub fn fit_between(plan: Plan, grid: Grid, start: Lead) -> Fit? {
     if finer == (last else grid) { continue }  // It would only find the same lead again.
 
     var found = outcomes.fast(plan, finer, 0, finer.case_count())
-    if found.keys.find(fits_key) is some(number) { return case_of(finer, number) }
+    if first_fit(plan, finer, found) is some(fit) { return fit }
     best = case_of(finer, (try lead(plan, finer, edit found)).number)
     last = finer
   }
 
   none
+}
+
+fn first_fit(plan: Plan, finer: Grid, found: Outcomes) -> Fit? {
+  proved require found.first == 0, every i in 0..found.keys.size { found.has_entry(plan, finer, i) }
+
+  // If the scout's margin held, a plain replay of this size and onset survives.
+  claim if result is some(fit) and every i in 0..found.keys.size { found.margin_held[i] } {
+    if known_case(plan.model, fit.size, fit.onset) is some(case) {
+      rules.is_due(:fits, plan.model, case, plan.record)
+    }
+  }
+
+  claim (result is not none) == found.keys.has(fits_key)
+
+  case_of(finer, try found.keys.find(fits_key))
 }
 
 fn case_of(grid: Grid, number: Size) -> Fit {
