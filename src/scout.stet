@@ -317,6 +317,9 @@ fn Scout.check_samples(edit self, leap: Leap, to: Seconds) {
     i < old @next_sample or i >= @next_sample or sample.time <= to
   }
 
+  // The other claims excuse a verdict once this is false, so nothing else may make it false.
+  claim @margin_held == (old @margin_held and (old self).margin_holds((old self).view(leap, to)))
+
   (samples, view) = (@plan.record.samples, @view(leap, to))
   @margin_held = proof_only(@margin_held and @margin_holds(view))
   envelope = @lanes.envelope(view.to_rate)
