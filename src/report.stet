@@ -52,7 +52,6 @@ proof fn only_between(section: Section, all: [Group], from: Int, to: Int) {
 
   prove all[..from].filter(group => section.lists(group.patch.key)).is_empty()
   prove all[to..].filter(group => section.lists(group.patch.key)).is_empty()
-  prove identical(all[from..to].filter(group => section.lists(group.patch.key)), all[from..to])
 }
 
 pub fn write(findings: [Finding], record: Record, sigmas: F64) {

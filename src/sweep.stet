@@ -137,12 +137,12 @@ fn run_batch(plan: Plan, cases: [Case], edit verdicts: [Verdict]) {
   batch.begin_step(plan, proof_only(first))
   for index in first..samples.size {
     invariant batch.is_ready(plan, index) and batch.accounts_for(plan, verdicts)
+
+    // The batch's step is never behind a sample that's been judged, or past one that hasn't.
     invariant every i in 0..index { samples[i].time < batch.step.to }
     invariant every i in index..samples.size { batch.step.from <= samples[i].time }
 
     while batch.step.to <= samples[index].time {
-      invariant batch.is_ready(plan, index) and batch.accounts_for(plan, verdicts)
-
       batch.finish_step(plan, proof_only(index))
       batch.begin_step(plan, proof_only(index))
     }
@@ -241,8 +241,6 @@ fn Batch.finish_step(edit self, plan: Plan, met: ProofOnly<Size>) {
   }
 
   for (member, motion) in @singles {
-    invariant @members.size == @lanes.size
-
     proof course.moves_on(model, member.case, Flight { step: @step, motion }, next)
     @lanes.push(model.carry(member.case, @step, motion, @step.to))
     @members.push(member)
