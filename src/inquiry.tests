@@ -26,6 +26,11 @@ test "an impossible inertia is refused" {
   expect refusal("120", "1200") == expected
 }
 
+// Its diagonal is the fixture's, but its principal moments are about 19, 80 and 201.
+test "so is one whose mistake is in a product of inertia" {
+  expect refusal("3, -2], [3,", "90, -2], [90,") == `"inertia": can't be a real body's inertia`
+}
+
 test "commands to one part may touch but not overlap" {
   expect refusal(`"to": 5}`, `"to": 12}`) == "accepted"
   expect refusal(`"to": 5}`, `"to": 12.1}`) == `"thrusters[1]": has commands that overlap`
