@@ -31,6 +31,35 @@ test "so is one whose mistake is in a product of inertia" {
   expect refusal("3, -2], [3,", "90, -2], [90,") == `"inertia": can't be a real body's inertia`
 }
 
+// Whether a body with these principal moments is accepted, in axes that are mirrored across
+// `normal`.
+fn is_accepted(moments: Vector, normal: Vector) -> Bool {
+  outer = Matrix {
+    x: normal.scaled(normal.x),
+    y: normal.scaled(normal.y),
+    z: normal.scaled(normal.z),
+  }
+
+  mirror = Matrix.identity().plus_scaled(outer, -2.0 / normal.dot(normal))
+  Matrix { x, y, z } = mirror.after(Matrix.diagonal(moments.x, moments.y, moments.z)).after(mirror)
+  Inertia.of([[x.x, x.y, x.z], [x.y, y.y, y.z], [x.z, y.z, z.z]]) is not none
+}
+
+test "an inertia is accepted by its body's shape, whatever the axes or the scale" (
+  others: [u8; 2],
+  tilt: [i8; 3],
+  power: i8,
+) {
+  (a, b) = (1.0 + F64(others[0]), 1.0 + F64(others[1]))
+  normal = Vector(F64(tilt[0]) + 0.5, F64(tilt[1]), F64(tilt[2]))
+  for share in [1.0, 1.009, 1.011, 1.5, 10.0] {
+    moments = Vector(a, (a + b) * share, b).scaled(10.0.powi(power / 10))
+    expect is_accepted(moments, normal) == (share < 1.01)
+  }
+
+  expect is_accepted(Vector(a, max(a, b), b), normal)
+}
+
 test "commands to one part may touch but not overlap" {
   expect refusal(`"to": 5}`, `"to": 12}`) == "accepted"
   expect refusal(`"to": 5}`, `"to": 12.1}`) == `"thrusters[1]": has commands that overlap`
