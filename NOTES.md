@@ -23,7 +23,7 @@
 - A range includes `to` only if a step lands on it. One with a single value needs no step.
 - A fault that begins after the last reading survives if "no fault" does, since nothing speaks against it.
 - A miss rules a case out if 1,000 times the estimated error is at most a tenth of the tolerance, or is too small to explain the miss. Otherwise the case is undecided. A case that never misses is undecided if the estimate itself ends above a tenth of the smallest tolerance.
-- An inertia has to be symmetric and positive definite, and no moment may exceed the other two together by more than 1%.
+- An inertia has to be symmetric and positive definite, and no principal moment may exceed the other two together by more than 1%.
 - Commands to one part may not overlap, and unknown fields are refused. Wheels do as they're commanded, with no limit on speed.
 - A leak's size may be negative, for the opposite direction. Its decay has to last at least 10 steps, and it's empty after 50 decays.
 - A fit that's found between a theory's cases is named at the top of the report, and gets an extra row in the CSV. It isn't counted among the cases.

@@ -102,9 +102,14 @@ pub fn to_matrix(rows: [Triple; 3]) -> Matrix {
 // No body's moment about one axis exceeds the other two together, so that's a typing mistake. A
 // flat body is right at the limit, and gets 1% for rounding.
 fn is_inertia(matrix: Matrix) -> Bool {
-  (x, y, z) = (matrix.x.x, matrix.y.y, matrix.z.z)
-  largest = max(x, max(y, z))
-  matrix.inverse() is not none and largest <= 1.01 * (x + y + z - largest)
+  // A moment is at most 1.01 times the other two if it's at most this share of all three. The last
+  // term is for a body that has just that share.
+  largest_share = 1.01 / 2.01 + 1e-12
+
+  // This is positive definite if that holds about every axis, and not only about x, y and z.
+  trace = matrix.x.x + matrix.y.y + matrix.z.z
+  room = Matrix.identity().scaled(largest_share).plus_scaled(matrix, -1.0 / trace)
+  matrix.inverse() is not none and room.inverse() is not none
 }
 
 fn is_name(text: Str) -> Bool {

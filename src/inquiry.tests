@@ -52,9 +52,9 @@ test "an inertia is accepted by its body's shape, whatever the axes or the scale
 ) {
   (a, b) = (1.0 + F64(others[0]), 1.0 + F64(others[1]))
   normal = Vector(F64(tilt[0]) + 0.5, F64(tilt[1]), F64(tilt[2]))
-  for share in [1.0, 1.009, 1.011, 1.5, 10.0] {
+  for share in [1.0, 1.009, 1.01, 1.011, 1.5, 10.0] {
     moments = Vector(a, (a + b) * share, b).scaled(10.0.powi(power / 10))
-    expect is_accepted(moments, normal) == (share < 1.01)
+    expect is_accepted(moments, normal) == (share <= 1.01)
   }
 
   expect is_accepted(Vector(a, max(a, b), b), normal)
