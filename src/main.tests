@@ -211,6 +211,24 @@ test "a record reads the same in any dress, and odd ones are still refused" with
   })
 }
 
+// The second is as Excel saves a degree sign on Windows.
+test "other columns are ignored, even if they share a name or aren't UTF-8" with scenarios {
+  headings = each(concat(["flag,flag"]), concat(["flag,", [u8(0xB0)], "C"]))
+  with_tool(() => {
+    expected = report_on("4,2.04,0,\n")
+    write_file("other.csv", concat(["time,x,y,z,", headings, "\n4,2.04,0,,ok,1\n"]))
+    expect run_command("fit ball.json other.csv") == CommandResult { stdout: expected }
+  })
+}
+
+test "a byte that isn't UTF-8 is refused with its place" with scenarios {
+  with_tool(() => {
+    write_file("bad.csv", concat(["time,x,y,z\n1,0,0,0\n2,0,3", [u8(0xB0)], ",0\n"]))
+    expect run_command("fit ball.json bad.csv")
+      == refusal("bad.csv: line 3: y must be a number, or blank for a gap")
+  })
+}
+
 type Piece = row | gaps | short_row | lf | cr | space | mark
 
 // A quote in the header leaves the record to the general reader. The two find their lines in
