@@ -221,6 +221,48 @@ test "other columns are ignored, even if they share a name or aren't UTF-8" with
   })
 }
 
+data OtherColumn { place: u8, copies: u8, heading: List<u8>, cell: List<u8> }
+
+fn as_cell(bytes: [u8]) -> List<u8> {
+  concat(["#", bytes.filter(byte => byte is not ',' | '"' | '\r' | '\n')])
+}
+
+test "no other column changes the output, wherever it is and whatever it holds" (
+  others: List<OtherColumn>,
+) with scenarios {
+  var file = List<u8>()
+  for i, line in rates.lines() {
+    var cells = line.split(',').map(cell => copy cell.bytes)
+    for other in others.first_items(4) {
+      cell = as_cell(if i == 0 { other.heading } else { other.cell })
+      for _ in 0..=other.copies % 2 { cells.insert(other.place % (cells.size + 1), cell) }
+    }
+
+    file += cells.join(",") + ['\n']
+  }
+
+  with_tool(() => {
+    write_file("other.csv", file)
+    expect run_command("fit ball.json other.csv") == CommandResult { stdout: ball_report }
+  })
+}
+
+test "a stray byte anywhere in the record is refused by its line" (position: u8, byte: u8)
+    with scenarios {
+  at = position % rates.size
+  with_tool(() => {
+    write_file("bad.csv", concat([rates[..at], [byte | 0x80], rates[at..]]))
+    result = run_command("fit ball.json bad.csv")
+    line = 1 + rates[..at].count("\n")
+    is_in_time_of_gaps = line == 4 and not rates[..at].ends_with(",")
+    if is_in_time_of_gaps {
+      expect result == CommandResult { stdout: ball_report }
+    } else {
+      expect result.exit_code == 2 and result.stderr.starts_with("tumble: bad.csv: line {line}: ")
+    }
+  })
+}
+
 test "a byte that isn't UTF-8 is refused with its place" with scenarios {
   with_tool(() => {
     write_file("bad.csv", concat(["time,x,y,z\n1,0,0,0\n2,0,3", [u8(0xB0)], ",0\n"]))
