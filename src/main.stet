@@ -42,16 +42,26 @@ type Failure = bad_input(Text) | write_failed(Text) | reader_left
 
 data Evidence { candidates: List<Candidate>, record: Record, sigmas: F64 }
 
-fn read_file(file: cli.File) -> Text {
-  io.read_text(file.path()) catch e { fail Failure.bad_input("{e.unquoted()}") }
+fn read_file(file: cli.File) -> List<u8> {
+  io.read(file.path()) catch e { fail Failure.bad_input("{e.unquoted()}") }
 }
 
 fn read_samples(file: cli.File, start: Time) -> List<Sample> {
   if read_quickly(file, start) is some(samples) { return samples }
 
-  record.read_samples(read_file(file), start) catch record.BadRecord(e) {
+  record.read_samples(record_text(file), start) catch record.BadRecord(e) {
     fail Failure.bad_input("{file.text()}: line {e.line}: {e.problem}")
   }
+}
+
+// The cells that are read are all ASCII, so the others may be in any encoding that extends it.
+fn record_text(file: cli.File) -> Text {
+  bytes = read_file(file)
+  if bytes.starts_with([0xFF, 0xFE]) or bytes.starts_with([0xFE, 0xFF]) {
+    fail Failure.bad_input("{file.text()}: line 1: it's in UTF-16, so save it as UTF-8")
+  }
+
+  bytes.utf8_lossy()
 }
 
 // Whatever goes wrong here is left for a second reading to report, so a pipe isn't touched.

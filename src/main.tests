@@ -268,6 +268,10 @@ test "a byte that isn't UTF-8 is refused with its place" with scenarios {
     write_file("bad.csv", concat(["time,x,y,z\n1,0,0,0\n2,0,3", [u8(0xB0)], ",0\n"]))
     expect run_command("fit ball.json bad.csv")
       == refusal("bad.csv: line 3: y must be a number, or blank for a gap")
+
+    write_file("bad.csv", concat([[u8(0xFF), 0xFE], "t\0i\0m\0e\0\r\0\n\0"]))
+    expect run_command("fit ball.json bad.csv")
+      == refusal("bad.csv: line 1: it's in UTF-16, so save it as UTF-8")
   })
 }
 

@@ -49,16 +49,10 @@ pub fn Sample.misses(self, axis: Axis, rate: Vector, tolerance: F64) -> Bool {
 pub fn read_samples(text: Str, start: Time) -> List<Sample> {
   var samples = List<Sample>()
   {
-    var reader = csv.named_reader(text, ',')
-    reader.rename_columns(name => name.trim().lower_ascii())
-    for name in ["time", "x", "y", "z"] {
-      if not reader.names.has(name) {
-        fail BadRecord { line: 1, problem: "no column is named {name}" }
-      }
-    }
-
+    var reader = csv.reader(text, ',')
+    layout = read_header(edit reader)
     while reader.next() {
-      sample = read_sample(reader) else continue
+      sample = read_sample(reader, layout) else continue
       if sample.time < start {
         problem = "the sample is from before the start, at {seconds.show(start)} s"
         fail BadRecord { line: sample.line, problem }
@@ -94,11 +88,41 @@ pub fn in_order(take samples: List<Sample>) -> List<Sample> {
   samples
 }
 
-fn read_sample(row: csv.Reader) -> Sample? {
-  (x, y, z) = (read_rate(row, :x), read_rate(row, :y), read_rate(row, :z))
+// How many cells a row has, and which of them are read.
+data Layout { size: Size, time: Size, x: Size, y: Size, z: Size }
+
+fn read_header(edit reader: csv.Reader) -> Layout {
+  if not reader.next() { fail BadRecord { line: 1, problem: "there's no header" } }
+
+  Layout {
+    size: reader.row.size,
+    time: find_column(reader, "time"),
+    x: find_column(reader, "x"),
+    y: find_column(reader, "y"),
+    z: find_column(reader, "z"),
+  }
+}
+
+// Only a column that's read needs a name of its own.
+fn find_column(header: csv.Reader, name: Str) -> Size {
+  names = header.row.map(each => each.trim().lower_ascii())
+  if names.count(each => each == name) > 1 {
+    fail BadRecord { line: header.line, problem: "two columns are named {name}" }
+  }
+
+  names.find(name) else fail BadRecord { line: header.line, problem: "no column is named {name}" }
+}
+
+fn read_sample(row: csv.Reader, layout: Layout) -> Sample? {
+  if row.row.size != layout.size {
+    fail csv.ParseError { line: row.line, kind: :wrong_cell_count }
+  }
+
+  (x, y, z) =
+    (read_rate(row, layout.x, :x), read_rate(row, layout.y, :y), read_rate(row, layout.z, :z))
   if x is none and y is none and z is none { return none }
 
-  time = read_time(cell(row, "time"))
+  time = read_time(cell(row, layout.time))
     else fail BadRecord { line: row.line, problem: "the time must be seconds, from -1e12 to 1e12" }
   Sample(row.line, time, x, y, z)
 }
@@ -108,13 +132,11 @@ fn read_time(text: Str) -> Time? {
   Time.of(try (Seconds.read(text) else Seconds.from_float(try text.to_float(), :half_even)))
 }
 
-fn read_rate(row: csv.Reader, axis: Axis) -> F64? {
-  text = cell(row, axis.name)
+fn read_rate(row: csv.Reader, column: Size, axis: Axis) -> F64? {
+  text = cell(row, column)
   if text.is_empty() or text.equals_no_case_ascii("nan") { return none }
   if text.to_float() is some(rate) and rate.is_finite() { return rate }
   fail BadRecord { line: row.line, problem: "{axis.name} must be a number, or blank for a gap" }
 }
 
-fn cell(row: csv.Reader, column: Str) -> Str {
-  (row.get(column) else panic("the header was checked for this column")).trim()
-}
+fn cell(row: csv.Reader, column: Size) -> Str { row.row[column].trim() }

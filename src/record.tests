@@ -42,6 +42,8 @@ test "a bad header is refused" {
     line: 1,
     ..,
   }
+
+  expect read_samples("\n\ntime,x,y\n", 0) fails BadRecord { line: 3, .. }
 }
 
 test "a reading misses only beyond the tolerance, and a gap isn't read as zero" {
