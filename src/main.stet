@@ -11,7 +11,7 @@ import ./model { Case }
 import ./quick_rows { QuickRows }
 import ./record { Record, Sample }
 import ./report
-import ./seconds { Time }
+import ./seconds { Interval, Time }
 
 // Replays possible faults against a spacecraft's recorded spin rates, and shows which survive.
 type Command =
@@ -46,10 +46,12 @@ fn read_file(file: cli.File) -> List<u8> {
   io.read(file.path()) catch e { fail Failure.bad_input("{e.unquoted()}") }
 }
 
-fn read_samples(file: cli.File, start: Time) -> List<Sample> {
-  if read_quickly(file, start) is some(samples) { return samples }
-
-  record.read_samples(record_text(file), start) catch record.BadRecord(e) {
+fn read_samples(file: cli.File, start: Time, step: Interval) -> List<Sample> {
+  {
+    samples = read_quickly(file, start) else record.read_samples(record_text(file), start)
+    record.check_span(samples, start, step)
+    samples
+  } catch record.BadRecord(e) {
     fail Failure.bad_input("{file.text()}: line {e.line}: {e.problem}")
   }
 }
@@ -86,7 +88,7 @@ fn load(inquiry_file: cli.File, record_file: cli.File) -> Evidence {
     fail Failure.bad_input("{inquiry_file.text()}: theory \"{e.name}\": {e.problem}")
   }
 
-  samples = read_samples(record_file, entered.start)
+  samples = read_samples(record_file, entered.start, entered.step)
   Evidence {
     candidates,
     record: Record { samples, tolerance: entered.tolerance() },

@@ -192,6 +192,40 @@ test "bad input is refused with its place" with scenarios {
   })
 }
 
+fn too_late(line: Int) -> CommandResult {
+  late = "the reading is more than 100,000,000 steps after the start"
+  refusal("late.csv: line {line}: {late}: check its time, and the inquiry's start and step")
+}
+
+// The quotes leave the record to the general reader.
+test "a reading too many steps after the start is refused, by the first such line" with scenarios {
+  header = each("time,x,y,z", "\"time\",x,y,z")
+  command = each("fit ball.json late.csv", "replay ball.json late.csv --theory 'no fault'")
+  with_tool(() => {
+    rows = "1,0,0,0\n1700000000,,,\n10000000.000001,0,0,0\n1700000001,0,0,0\n"
+    write_file("late.csv", "{header}\n{rows}")
+    expect run_command(command) == too_late(4)
+
+    write_file("late.csv", "{header}\n1,0,0,0\n1700000000,,0,\n20000000,0,0,0\n")
+    expect run_command(command) == too_late(3)
+  })
+}
+
+// The first reading rules the case out, so the steps are never taken.
+test "exactly that many steps are allowed, from any start and of any length" with scenarios {
+  (start, step, last) = each((0, "0.1", 10_000_000), (-50, "0.000001", 50), (1, "2", 200_000_001))
+  with_tool(() => {
+    spacecraft = ball.replace(`"start": 0`, "\"start\": {start}, \"step\": {step}")
+    write_file("late.json", spacecraft.cut_text(`"theories"`).0 + `"theories": []}`)
+    write_file("late.csv", "time,x,y,z\n{start},1,0,0\n{last},1,0,0\n1700000000,,,\n")
+    expect run_command("fit late.json late.csv --csv").stdout
+      .ends_with("\nno fault,,,ruled out,2,{start},x,1,0\n")
+
+    write_file("late.csv", "time,x,y,z\n{start},1,0,0\n{last}.000001,1,0,0\n")
+    expect run_command("fit late.json late.csv --csv") == too_late(3)
+  })
+}
+
 test "a record reads the same in any dress, and odd ones are still refused" with scenarios {
   with_tool(() => {
     expected = report_on(rates.cut('\n').1 else "")

@@ -1,10 +1,13 @@
 // The measured spin rates, and what it takes for one of them to contradict a prediction.
 import csv
 import math { pi }
-import ./seconds { Seconds, Time }
+import ./seconds { Interval, Seconds, Time }
 import ./vector { Axis, Vector }
 
 pub const degrees_per_radian = 180.0 / pi
+
+// The work grows with the steps that a record spans, so a time on the wrong clock would never end.
+const max_steps = 100_000_000
 
 // One row of the record. Rates are in degrees a second. A gap is kept as a NaN, which takes less
 // room than an optional, and which no rate is too far from.
@@ -86,6 +89,24 @@ pub fn in_order(take samples: List<Sample>) -> List<Sample> {
   }
 
   samples
+}
+
+// Fails with the first line in the file whose readings are too many steps after the start.
+pub fn check_span(samples: [Sample], start: Time, step: Interval) {
+  claim succeeds
+    == every sample in samples { sample.time.units <= start.units + 100_000_000 * step.units }
+
+  var first: Size? = none
+  for sample in samples {
+    if (sample.time - start).units > i128(step.units) * max_steps {
+      first = min(sample.line, first else sample.line)
+    }
+  }
+
+  if first is some(line) {
+    late = "the reading is more than {max_steps.with_commas()} steps after the start"
+    fail BadRecord { line, problem: "{late}: check its time, and the inquiry's start and step" }
+  }
 }
 
 // How many cells a row has, and which of them are read.

@@ -136,3 +136,7 @@ test "and on a number of any length, wherever its point is" (digits: u64, is_neg
     }
   }
 }
+
+test "the longest step and the widest span don't overflow the limit on steps" {
+  check_span([Sample(2, 1_000_000_000_000, 0.0, 0.0, 0.0)], -1_000_000_000_000, 1_000_000_000_000)
+}
