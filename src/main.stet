@@ -63,20 +63,36 @@ fn record_text(file: cli.File) -> Text {
     fail Failure.bad_input("{file.text()}: line 1: it's in UTF-16, so save it as UTF-8")
   }
 
+  if may_be_cut_short(bytes.last()) { warn_of_cut(file, bytes.count(byte => byte == '\n') + 1) }
   bytes.utf8_lossy()
 }
 
 // Whatever goes wrong here is left for a second reading to report, so a pipe isn't touched.
 fn read_quickly(file: cli.File, start: Time) -> List<Sample>? {
   var rows = QuickRows(start)
-  {
+  last_byte = {
     if io.stat(file.path())?.kind != :file { return none }
-    io.reader(file.path()).each_line(line => rows.add(line))
+
+    // Both reads stop at this size, even if the file is still being written.
+    opened = io.open(file.path())
+    size = opened.size()
+    opened.reader(max_bytes: size).each_line(line => rows.add(line))
+    if not rows.has_header() { return none }
+    (try opened.read_exact(size - 1, 1))[0]
   } catch _ {
     return none
   }
 
-  if rows.has_header() { record.in_order(take rows.samples) } else { none }
+  if may_be_cut_short(last_byte) { warn_of_cut(file, rows.line) }
+  record.in_order(take rows.samples)
+}
+
+// CSV needs no line ending at the end, so this is only a suspicion.
+fn may_be_cut_short(last_byte: u8?) -> Bool { last_byte is some(byte) and byte != '\n' }
+
+fn warn_of_cut(file: cli.File, line: Size) {
+  warning = "warning: {file.text()}: line {line} has no line ending, so it may be cut short"
+  Log.line("tumble: {system.unquoted_line(warning)}")
 }
 
 fn load(inquiry_file: cli.File, record_file: cli.File) -> Evidence {

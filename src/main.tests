@@ -245,6 +245,38 @@ test "a record reads the same in any dress, and odd ones are still refused" with
   })
 }
 
+fn cut_warning(line: Int) -> Text {
+  "tumble: warning: cut.csv: line {line} has no line ending, so it may be cut short\n"
+}
+
+test "a last line with no ending is used, with a warning that names it" with scenarios {
+  header = each("time,x,y,z", "\"time\",x,y,z")
+  command = each("fit ball.json cut.csv", "replay ball.json cut.csv --theory 'no fault'")
+  (rows, line) = each(("\n1,0,0,0\n2,0,0,0.4", 3), ("\r\n\r\n2,0,0,0\r\n1,,,", 4), ("", 1))
+  with_tool(() => {
+    write_file("cut.csv", "{header}{rows}\n")
+    whole = run_command(command)
+    expect whole.exit_code == 0 and whole.stderr.is_empty()
+
+    write_file("cut.csv", "{header}{rows}")
+    expect run_command(command) == CommandResult { stdout: whole.stdout, stderr: cut_warning(line) }
+  })
+}
+
+test "wherever the record is cut within a line, that line is warned of" (position: u8)
+    with scenarios {
+  kept = rates[..position % rates.size]
+  with_tool(() => {
+    write_file("cut.csv", kept)
+    stderr = run_command("fit ball.json cut.csv --csv").stderr
+    if kept.is_empty() or kept.ends_with("\n") {
+      expect not stderr.contains("warning")
+    } else {
+      expect stderr.starts_with(cut_warning(kept.lines().size)) and stderr.count("warning") == 1
+    }
+  })
+}
+
 // The second is as Excel saves a degree sign on Windows.
 test "other columns are ignored, even if they share a name or aren't UTF-8" with scenarios {
   headings = each(concat(["flag,flag"]), concat(["flag,", [u8(0xB0)], "C"]))

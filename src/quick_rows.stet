@@ -21,7 +21,7 @@ pub type Unusual {}
 pub type QuickRows {
   start: Time,
   columns: List<Column> = [],
-  line: Size = 0,
+  pub readonly line: Size = 0,  // How many lines have been added.
   pub samples: List<Sample> = [],
 }
 

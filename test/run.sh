@@ -40,3 +40,7 @@ expect_text out usage
 # A record in a pipe can only be read once.
 printf 'time,x,y,z\n2,0,"3",0\n' | expect_exit 0 "$PROGRAM" fit ball.json /dev/stdin --csv
 expect_text out 'no fault,,,ruled out,2,2,y,3,0'
+
+printf 'time,x,y,z\n1,0,0,0\n2,0,3,0' | expect_exit 0 "$PROGRAM" fit ball.json /dev/stdin --csv
+expect_text out 'no fault,,,ruled out,3,2,y,3,0'
+expect_text err 'line 3 has no line ending, so it may be cut short'
