@@ -163,6 +163,61 @@ test "cases that the step can't decide are listed as such" with scenarios {
   })
 }
 
+// Writes free.json and free.csv, for a body that nothing acts on. Its middle axis is y.
+fn write_free_spin(initial_rate: Str, step: Str, readings: Str) {
+  write_file("free.csv", "time,x,y,z\n{readings}")
+  write_file(
+    "free.json",
+    """
+      \{"inertia": [[300, 0, 0], [0, 200, 0], [0, 0, 110]], "start": 0, "step": {step},
+        "initial_rate": [{initial_rate}], "noise": [0.01, 0.01, 0.01], "theories": []}
+      """,
+  )
+}
+
+fn free_spin_row(initial_rate: Str, step: Str, readings: Str) -> Text {
+  write_free_spin(initial_rate, step, readings)
+  run_command("fit free.json free.csv --csv").stdout.lines()[1]
+}
+
+// A spin that's almost exactly about the middle axis, and its exact rates at 270 s.
+const poised = "0.000001, 20, 0"
+const poised_reading = "270,0.5872,-19.9727,-1.0221\n"
+
+test "a spin that magnifies rounding is undecided, however short the step" with scenarios {
+  step = each("0.1", "0.05", "0.01", "0.001")
+  with_tool(() => {
+    expect free_spin_row(poised, step, poised_reading) == "no fault,,,undecided,,,,,"
+  })
+}
+
+test "a spin that magnifies rounding is still ruled out before it has done so" with scenarios {
+  expected = """
+    None of the cases that were tried is known to fit the record.
+
+    theory    cases  surviving  undecided  ruled out
+    no fault      1          0          0          1
+
+    The record has 6 readings, from 10 s to 270 s.
+    A reading rules a case out if it misses by more than 0.05, 0.05 or 0.05 deg/s on x, y or z.
+    The chance that normal noise alone rules out the true case is at most 0.01%.
+    A verdict is about one size and onset. A fault between those that were tried may still fit.
+
+    """
+  with_tool(() => {
+    write_free_spin(poised, "0.1", "10,1,20,0\n{poised_reading}")
+    expect run_command("fit free.json free.csv --brief") == CommandResult { stdout: expected }
+  })
+}
+
+test "a spin survives if it's stable, or so exact that it has no error to magnify" with scenarios {
+  (initial_rate, rates_later) = each(("20, 0.000001, 0", "20,0,0"), ("0, 20, 0", "0,20,0"))
+  with_tool(() => {
+    expect free_spin_row(initial_rate, "0.1", "270,{rates_later}\n3600,{rates_later}\n")
+      == "no fault,,,survives,,,,,"
+  })
+}
+
 fn refusal(message: Str) -> CommandResult {
   CommandResult { exit_code: 2, stderr: "tumble: {message}\n" }
 }
