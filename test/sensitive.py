@@ -1,0 +1,106 @@
+#!/usr/bin/env python3
+"""Draws motions that magnify small errors, and checks the verdicts against the exact motion.
+
+To try more, give it a first seed and how many to draw.
+"""
+import collections
+import csv
+import json
+import multiprocessing
+import os
+import pathlib
+import random
+import subprocess
+import sys
+import tempfile
+from decimal import Decimal
+
+sys.dont_write_bytecode = True
+from exact import ZERO, add, dot, true_rates
+
+FOLDER = os.getcwd()
+TOLERANCE = 0.05
+TIMES = [10, 90, 170, 250, 330, 410]
+
+# Each has the principal axes as its rows, with the middle one second. Their numbers are exact in
+# decimal, and the tilted ones aren't in binary.
+UPRIGHT = "1 0 0, 0 1 0, 0 0 1"
+FRAMES = [UPRIGHT, UPRIGHT, "0 0 1, 1 0 0, 0 1 0", "0.6 0.8 0, -0.8 0.6 0, 0 0 1",
+          "0.36 0.48 -0.8, -0.8 0.6 0, 0.48 0.64 0.6"]
+
+
+def hundredths(rng, low, high):
+    return Decimal(rng.randint(low, high)) / 100
+
+
+def draw(rng):
+    """Returns an inquiry with one case, which spins about its middle axis, or very nearly."""
+    axes = [[Decimal(v) for v in row.split()] for row in rng.choice(FRAMES).split(",")]
+    moments = [300, rng.randint(180, 240), rng.randint(121, 150)]
+    inertia = [[dot(moments, [axis[i] * axis[j] for axis in axes]) for j in range(3)] for i in range(3)]
+    wobble = rng.choice([0, Decimal(10) ** -rng.randint(1, 12), Decimal(10) ** -rng.randint(5, 7)])
+    rate = ZERO
+    for axis, share in zip(axes, [wobble * rng.randint(-9, 9), rng.randint(15, 25), wobble * rng.randint(-9, 9)]):
+        rate = add(rate, axis, share)
+
+    def thruster(name, axis, torque, throttles):
+        commands = [{"from": 0, "to": 1000, "throttle": each} for each in throttles]
+        return {"name": name, "torque": add(ZERO, axis, torque), "commands": commands}
+
+    # Parts that push across the spin cancel exactly, though their floating-point sums don't.
+    thrusters = [thruster("T", axes[1], Decimal("0.02"), [])]
+    wheels = [{"name": "W", "axis": axes[1], "momentum": hundredths(rng, 10, 300)}]
+    if rng.random() < 0.25:
+        throttle = hundredths(rng, 1, 99)
+        thrusters += [thruster(f"{each}", axes[0], Decimal(each), [throttle]) for each in ("0.1", "0.2", "-0.3")]
+    if rng.random() < 0.25:
+        wheels += [{"name": each, "axis": axes[2], "momentum": Decimal(each)} for each in ("1.1", "2.2", "-3.3")]
+
+    fault = rng.choice([{"stuck_thruster": "T"}, {"leak": {"axis": axes[1], "decay": 10}}, {"seized_wheel": "W"}])
+    size, onset = hundredths(rng, 1, 30), hundredths(rng, 0, rng.choice([500, 30_000]))
+    theory = {"name": "true", "fault": fault, "size": {"from": size, "to": size}, "onset": {"from": onset, "to": onset}}
+    return {"inertia": inertia, "start": 0, "initial_rate": rate, "noise": [TOLERANCE / 5] * 3,
+            "step": rng.choice([1, 0.3, 0.1, 0.1, 0.02, 0.005]),
+            "thrusters": thrusters, "wheels": wheels, "theories": [theory]}
+
+
+def row_for(time, rates, *options):
+    """Returns the case's row, for a record with just this sample."""
+    pathlib.Path("rates.csv").write_text("time,x,y,z\n" + ",".join(map(str, [time, *rates])) + "\n")
+    command = [os.environ["PROGRAM"], "fit", "inquiry.json", "rates.csv", "--csv", *options]
+    output = subprocess.run(command, check=True, stdout=subprocess.PIPE, text=True).stdout
+    return list(csv.DictReader(output.splitlines()))[1]
+
+
+def check(seed):
+    """Returns the true case's verdicts, and what was wrong."""
+    os.chdir(tempfile.mkdtemp(dir=FOLDER))
+    inquiry = draw(random.Random(seed))
+    pathlib.Path("inquiry.json").write_text(json.dumps(inquiry, default=float))
+    [theory] = inquiry["theories"]
+    truth = true_rates(inquiry, theory["fault"], theory["size"]["from"], theory["onset"]["from"], TIMES)
+    verdicts, faults = [], []
+    for time, rates in zip(TIMES, truth):
+        row = row_for(time, rates)
+        verdicts.append(row["verdict"])
+        wrong = row_for(time, add(rates, [0, 0, 1.5 * TOLERANCE]))["verdict"]
+        if row["verdict"] == "ruled out":
+            faults.append(f"seed {seed}: the exact rates at {time} s rule it out")
+        if wrong == "survives":
+            faults.append(f"seed {seed}: it survives a wrong reading at {time} s")
+        if time == TIMES[0] and (row["verdict"], wrong) != ("survives", "ruled out"):
+            faults.append(f"seed {seed}: it isn't decided even at {time} s")
+        if time == TIMES[seed % len(TIMES)] and row != row_for(time, rates, "--plain"):
+            faults.append(f"seed {seed}: --plain differs at {time} s")
+    return verdicts, faults
+
+
+if __name__ == "__main__":
+    first, count = map(int, sys.argv[1:] or (0, 40))
+    with multiprocessing.Pool() as pool:
+        results = pool.map(check, range(first, first + count), chunksize=1)
+    tally = collections.Counter(verdict for verdicts, _ in results for verdict in verdicts)
+    failed = [faults[0] for _, faults in results if faults]
+    print(*failed, f"{len(failed)} of {count} motions failed: {dict(tally)}", sep="\n")
+    assert not failed
+    assert tally["survives"] > tally["undecided"]
