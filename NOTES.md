@@ -1,14 +1,13 @@
 # Notes
 
 ## Open questions
-- **Should a motion that's too sensitive to predict be undecided?** Rule 4 fails for a spin that's almost exactly about the middle axis, where rounding decides when the body flips. With moments of 300, 200 and 110 and an `initial_rate` of `[0.000001, 20, 0]`, the exact rates at 270 s are 0.5872, -19.9727 and -1.0221, yet that reading rules out "no fault", and a shorter step doesn't help. It takes a starting rate that's known far better than a gyro could, so it's left as it is. Following how each case's errors grow would mend this and answer the question above, but would slow every step.
 - **Is the search between cases good enough?** If it misses, a true theory is shown with every case ruled out. For a stuck thruster on the example's spacecraft, at a throttle from 0.05 to 0.95, it missed 14 of 150 true faults with steps of 0.01 and 1 s, and 52 with steps of 0.1 and 10 s. The report only warns of that in general. A least-squares search might miss fewer.
 
 ## Rules that must always hold
 1. A case that's ruled out cites the first sample that contradicts it, and that's the sample that a plain replay of the case finds.
 2. A gap is never evidence. A missing reading is never cited, and taking readings away never rules out a case that had survived.
 3. Every case that fits within the noise is listed, whichever theory it belongs to. None is dropped because another fits better.
-4. A case is ruled out by a measurement, and never by the integrator's own error. The open questions have the one known exception.
+4. A case is ruled out by a measurement, and never by the integrator's own error. Where the motion magnifies that error, rounding included, enough to decide a verdict, the case is undecided.
 5. The report accounts for every case, exactly once.
 6. `fit` prints the same bytes with and without `--plain`, on any processor and any number of cores.
 7. Input that makes no sense is refused with its place, and never guessed at.
@@ -23,7 +22,8 @@
 - The record's times are rounded to the microsecond. In the inquiry, a time with more than 6 places or a size with more than 9 is refused. Times are within ±1e12 s and sizes within ±1e9, so that their arithmetic is exact.
 - A range includes `to` only if a step lands on it. One with a single value needs no step.
 - A fault that begins after the last reading survives if "no fault" does, since nothing speaks against it.
-- A miss rules a case out if 1,000 times the estimated error is at most a tenth of the tolerance, or is too small to explain the miss. Otherwise the case is undecided. A case that never misses is undecided if the estimate itself ends above a tenth of the smallest tolerance.
+- A miss rules a case out if 1,000 times the estimated error is at most a tenth of the tolerance, or is too small to explain the miss. Otherwise the case is undecided. A case that never misses is undecided if the estimate itself ends above a tenth of the smallest tolerance. The estimate never falls, so a case that has once been too sensitive to predict isn't decided by a later reading that merely looks calm.
+- A spin that's exactly about the middle axis is decided as usual if the other axes have only zeros, since then there's no rounding to magnify. If the inertia is tilted, or parts only cancel one another, it's undecided once rounding could have grown.
 - An inertia has to be symmetric and positive definite, and no principal moment may exceed the other two together by more than 1%.
 - Commands to one part may not overlap, and unknown fields are refused. Wheels do as they're commanded, with no limit on speed.
 - A leak's size may be negative, for the opposite direction. Its decay has to last at least 10 steps, and it's empty after 50 decays.

@@ -1,6 +1,6 @@
 // Many cases' motions in SIMD lanes, stripped of all that a prediction doesn't need. A lane rounds
-// just as `Body.advance` does, but it keeps no doubt, and skips the terms that its kind of fault
-// makes zero. That leaves 93 to 101 of the 126 operations in a step.
+// just as `Body.advance` does, but it keeps no doubt or drift, and skips the terms that its kind of
+// fault makes zero. That leaves 93 to 101 operations in a step, which is about a third.
 import cpu/simd512
 import ./motion { Body, Kind, Motion, Stride }
 import ./rows { Rows }

@@ -87,6 +87,7 @@ pub spec fn can_stride(model: Model, step: Step, from: Seconds, to: Seconds) -> 
     and fits(to.units)
     and fits(to.units - from.units)
     and fits(from.units - span.from.units)
+    and fits(to.units - model.first_step.from.units)
 }
 
 spec fn fits(number: Int) -> Bool { Int.min_value() <= number <= Int.max_value() }

@@ -12,6 +12,14 @@ pub fn Ellipsoid.new(radius: F64) -> Ellipsoid {
   Ellipsoid { shape: Matrix.identity().scaled(radius * radius), radius }
 }
 
+// Returns a region that holds this one, and every point that's within `length` of zero.
+pub fn Ellipsoid.widened_to(self, length: F64) -> Ellipsoid {
+  Ellipsoid {
+    shape: @shape.plus_scaled(Matrix.identity(), length * length),
+    radius: max(@radius, length),
+  }
+}
+
 // Returns a region that holds every `map` p + e, where p is in this one and e is at most `extra`
 // long, as far as those are within `limit` of zero.
 pub fn Ellipsoid.mapped(self, map: Matrix, extra: F64, limit: F64) -> Ellipsoid {

@@ -12,7 +12,14 @@ const width = 16
 type Row = [F64; width]
 type Lane = Int where 0 <= it < width
 
-data Block { momentum: Rows<width>, rate: Rows<width>, level: Row, slope: Row, doubt: Row }
+data Block {
+  momentum: Rows<width>,
+  rate: Rows<width>,
+  level: Row,
+  slope: Row,
+  doubt: Row,
+  drift: Rows<width>,
+}
 
 // The motions are packed, so only the last block can have idle lanes. Those hold zeros or a motion
 // that has left, and their results are never used.
@@ -177,6 +184,7 @@ const idle_block = Block {
   level: idle_row,
   slope: idle_row,
   doubt: idle_row,
+  drift: rows.zeros<width>(),
 }
 
 inline fn Block.get(self, k: Lane) -> Motion {
@@ -186,13 +194,19 @@ inline fn Block.get(self, k: Lane) -> Motion {
     level: @level[k],
     slope: @slope[k],
     doubt: @doubt[k],
+    drift: @drift.get(k),
   }
 }
 
 inline fn Block.set(edit self, k: Lane, motion: Motion) {
+  claim every j in 0..width {
+    identical(@get(j), if j == k { motion } else { (old self).get(j) })
+  }
+
   @momentum.set(k, motion.momentum)
   @rate.set(k, motion.rate)
   @level[k] = motion.level
   @slope[k] = motion.slope
   @doubt[k] = motion.doubt
+  @drift.set(k, motion.drift)
 }

@@ -2,8 +2,10 @@
 // and not an estimate. It adds up what the series leave out, what the plain steps leave out and the
 // rounding of both, and follows how the motion amplifies them.
 import ./ellipsoid { Ellipsoid }
+import ./input_error { InputError }
 import ./majorant { Expansion, Majorant }
 import ./model { Model }
+import ./motion { Motion }
 import ./seconds
 import ./series { Extent, Field, Order }
 import ./vector { Matrix, Vector }
@@ -22,6 +24,7 @@ pub type Margin {
   step: F64,  // The plain replay's, in seconds.
   wheel_scale: F64,
   pub readonly region: Ellipsoid = Ellipsoid(0.0),  // It holds the difference in momentum.
+  pub readonly drift: Ellipsoid = Ellipsoid(0.0),   // It holds each plain replay's drift.
   strides: F64 = 0.0,                               // No case has taken more since its onset.
   largest_level: F64 = 0.0,
   pub readonly doubt: F64 = 0.0,  // No case's is greater, up to the end of the last leap.
@@ -32,9 +35,12 @@ pub fn Margin.new(model: Model) -> Margin {
 }
 
 // A case joins with the plain replay's own motion, so it adds nothing to the difference.
-pub fn Margin.admit(edit self, level: F64, doubt: F64) {
-  @largest_level = max(@largest_level, level.abs())
-  @doubt = max(@doubt, doubt)
+pub fn Margin.admit(edit self, level: F64) { @largest_level = max(@largest_level, level.abs()) }
+
+// It does bring the doubt and the drift that the healthy flight has by then.
+pub fn Margin.inherit(edit self, motion: Motion) {
+  @doubt = max(@doubt, motion.doubt)
+  @drift = @drift.widened_to(motion.drift.length())
 }
 
 pub fn majorant_of(field: Field, extent: Extent) -> Majorant {
@@ -65,10 +71,14 @@ pub type Leap {
   pub readonly past_cubic: F64,  // What a rate's terms after the fourth add up to, at most.
   majorant: Majorant,
   expansion: Expansion,
-  growth: F64,     // No difference in momentum grows by a larger factor.
-  steepness: F64,  // A limit on the equations' Jacobian.
-  added: F64,      // What the leap adds to the difference.
-  radius: F64,     // A limit on the difference, at any time in the leap.
+  growth: F64,           // No difference in momentum grows by a larger factor.
+  steepness: F64,        // A limit on the equations' Jacobian.
+  added: F64,            // What the leap adds to the difference.
+  radius: F64,           // A limit on the difference, at any time in the leap.
+  momentum: F64,         // A limit on its length, in the plain strides that end in the leap.
+  strides: F64,          // A limit on the number of those,
+  stride_error: F64,     // on the error of one,
+  stride_rounding: F64,  // and on its rounding.
 }
 
 // Returns none if the errors are too large to bound, or anything isn't finite. `goal` is an error
@@ -114,8 +124,9 @@ pub fn Margin.begin(
     + field.torque_per_level.norm() * (drift + rounding * @largest_level)
     + 2.0 * momentum * inverse_moment * wheel_error
 
+  stride_rounding = F64.epsilon() * momentum + @step * torque_error
   added = expansion.defect
-    + strides * (stride.momentum + F64.epsilon() * momentum + @step * torque_error)
+    + strides * (stride.momentum + stride_rounding)
     + rounding * (momentum + expansion.speed)
     + least_error
   if not (added <= 0.005 * momentum) { return none }
@@ -138,12 +149,23 @@ pub fn Margin.begin(
     steepness,
     added,
     radius,
+    momentum,
+    strides,
+    stride_error: stride.momentum,
+    stride_rounding,
   }
 }
 
 // Carries the difference through the leap by the Jacobian at the middle of the batch, and allows
 // for how far each lane's own can be from that.
-pub fn Margin.finish(edit self, field: Field, leap: Leap, before: Extent, after: Extent) {
+pub fn Margin.finish(
+  edit self,
+  field: Field,
+  leap: Leap,
+  before: Extent,
+  after: Extent,
+  error: InputError,
+) {
   (seconds, frame) = (leap.seconds, field.frame)
   low = before.low.momentum.plus(after.low.momentum).scaled(0.5)
   high = before.high.momentum.plus(after.high.momentum).scaled(0.5)
@@ -176,4 +198,22 @@ pub fn Margin.finish(edit self, field: Field, leap: Leap, before: Extent, after:
 
   wobble = from_series + from_spread + from_change + 1e-9
   @region = @region.mapped(map, leap.growth * (wobble * @region.radius + leap.added), leap.radius)
+
+  // A stride's derivative is out by the derivative of its error, which is of the fifth degree.
+  slip = 20.0 * leap.strides * leap.stride_error / leap.momentum
+  added = slip * @drift.radius + @added_drift(field, leap, before, error)
+  limit = leap.growth * (@drift.radius + added)
+  @drift = @drift.mapped(map, leap.growth * (wobble * @drift.radius + added), limit)
+  @doubt = max(@doubt, 1.01 * 3.0.sqrt() * frame.inverse_moments.largest() * limit)
+}
+
+// A limit on what the leap's strides add to a drift. What each takes for its own error is less
+// than twice the limit on the real one.
+fn Margin.added_drift(self, field: Field, leap: Leap, before: Extent, error: InputError) -> F64 {
+  level = error.in_level(@largest_level, max(-before.low.slope, before.high.slope))
+  wheels = error.wheels.norm() + field.momentum_per_level.norm() * level
+  torque = error.torque.norm()
+    + field.torque_per_level.norm() * level
+    + leap.momentum * field.frame.inverse_moments.largest() * wheels
+  2.0 * leap.strides * (leap.stride_error + leap.stride_rounding + @step * torque) + least_error
 }

@@ -46,7 +46,7 @@ fn expect_nudges_within_margin(seed: u64) -> F64 {
     majorant = majorant_of(field, before)
     leap = margin.begin(field, majorant, 0.2 / majorant.pace(), 0.0, may_stop: false) else break
     lanes.leap(field, leap.seconds, series.max_order, keeps_terms: false)
-    margin.finish(field, leap, before, lanes.extent())
+    margin.finish(field, leap, before, lanes.extent(), InputError {})
     for lane in 0..lanes.size {
       distance = lanes.get(lane).momentum.minus(lanes.get(lane / 8 * 8).momentum).length()
       expect distance <= margin.region.radius

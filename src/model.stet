@@ -1,5 +1,6 @@
 // The spacecraft under one theory: how its fault acts, and how a case moves from step to step.
 import ./course { carried }
+import ./input_error { InputError, LevelError }
 import ./inquiry { Amount, Fault, Inquiry, to_matrix, to_unit_vector, to_vector }
 import ./motion { Body, Motion, Stride }
 import ./record { degrees_per_radian }
@@ -24,6 +25,7 @@ pub type Model {
   pub readonly step: Interval,
   pub readonly spans: List<Span>,
   pub readonly wheel_scale: F64,
+  level_error: LevelError,
 }
   claim @first_step.from == @start
 
@@ -77,10 +79,20 @@ pub fn Model.new(inquiry: Inquiry, fault: Fault?) -> Model {
   rate = to_vector(inquiry.initial_rate).scaled(1.0 / degrees_per_radian)
   wheels = spans[0].wheels.plus_scaled(body.momentum_per_level, spans[0].level)
   momentum = inertia.times(rate).plus(wheels)
-  initial = Motion { momentum, rate, level: spans[0].level, slope: spans[0].slope, doubt: 0.0 }
+  gross = inertia.magnitudes().times(rate.magnitudes()).plus(momentum.magnitudes())
+  initial = Motion {
+    momentum,
+    rate,
+    level: spans[0].level,
+    slope: spans[0].slope,
+    doubt: 0.0,
+    drift: input_error.of_sum(gross),
+  }
+
   (start, step, wheel_scale) = (inquiry.start, inquiry.step, schedule.wheel_scale(inquiry))
   first_step = Step { from: start, to: min(start + step, spans[0].to), span: 0 }
-  Model { body, initial, fault, decay, start, first_step, step, spans, wheel_scale }
+  level_error = LevelError(fault, step)
+  Model { body, initial, fault, decay, start, first_step, step, spans, wheel_scale, level_error }
 }
 
 // Fails if a case with this size and onset would make no sense.
@@ -160,6 +172,16 @@ pub fn Model.stride(self, step: Step, from: Seconds, to: Seconds) -> Stride {
     } else {
       1.0
     },
+    error: @input_error(span, to),
+  }
+}
+
+// For a stride in this span that ends at `time`. It's no less for a later one.
+pub fn Model.input_error(self, span: Span, time: Seconds) -> InputError {
+  InputError {
+    torque: input_error.of_sum(span.gross_torque),
+    wheels: input_error.of_sum(span.gross_wheels),
+    level_share: @level_error.share_after(time - @start),
   }
 }
 

@@ -9,7 +9,8 @@
 // One part of the spacecraft is the suspect, and a single number, its level, says what it's doing:
 // a thruster's throttle, a leak's torque or a wheel's momentum. That lets one formula with no
 // branches serve every kind of fault.
-import ./vector { Matrix, Vector }
+import ./input_error { InputError }
+import ./vector { Matrix, Vector, zero }
 
 // What the level stands for. The hot loops have a copy for each, without the terms that are zero.
 pub type Kind = steady_torque | fading_torque | wheel
@@ -28,6 +29,7 @@ pub data Stride {
   wheels_at_middle: Vector,
   wheels_at_end: Vector,
   fade: F64,  // The share of the suspect's level that's left after half of the stride.
+  error: InputError = InputError {},
 }
 
 // What differs from one case to the next.
@@ -37,9 +39,22 @@ pub data Motion {
   level: F64,
   slope: F64,  // The level's change in a second.
   doubt: F64,  // An estimate of the error in any axis of `rate`, from all the steps so far.
+  drift: Vector = zero,  // The error in `momentum`, as nearly as it's known, with its direction.
 }
 
 pub inline fn Body.advance(self, stride: Stride, motion: Motion) -> Motion {
+  end = @move(stride, motion)
+  (middle, own_error) = @look_back(stride, motion, end)
+  drift = @carry_drift(stride, motion, middle, end).plus(own_error)
+
+  // The strides' errors normally add up to far more than the drift, unless the motion magnifies
+  // them. The doubt never falls again, since a prediction that was far out may only seem to return.
+  doubt = vector.greater(@inverse_inertia.times(drift).sum_of_magnitudes(), end.doubt)
+  Motion { ..end, doubt, drift }
+}
+
+// Takes the stride, and adds its error to the doubt, but leaves the drift as it was.
+inline fn Body.move(self, stride: Stride, motion: Motion) -> Motion {
   half = stride.seconds * 0.5
   sixth = stride.seconds * (1.0 / 6.0)
   rise = motion.slope * half
@@ -65,11 +80,74 @@ pub inline fn Body.advance(self, stride: Stride, motion: Motion) -> Motion {
   k5 = torque_at_end.plus_cross(momentum, rate)
   doubt = k5.minus(k4).sum_of_magnitudes().mul_add(sixth * @rate_per_momentum(), motion.doubt)
 
-  Motion { momentum, rate, level, slope: motion.slope, doubt }
+  Motion { momentum, rate, level, slope: motion.slope, doubt, drift: motion.drift }
+}
+
+// A state at which the momentum's change is found, or a small error in one.
+data Stage { momentum: Vector, rate: Vector }
+
+// Returns the middle of a stride that's been taken, and about the error that it made, rounding
+// included. That's how it differs from Simpson's rule along the cubic through its two ends.
+inline fn Body.look_back(self, stride: Stride, start: Motion, end: Motion) -> (Stage, Vector) {
+  level = start.level.mul_add(stride.fade, start.slope * (stride.seconds * 0.5))
+  at_start = @change_at(stride, start.level, start.momentum, start.rate)
+  at_end = @change_at(stride, end.level, end.momentum, end.rate)
+  gone = end.momentum.minus(start.momentum)
+  middle = @stage(
+    start.momentum
+      .plus_scaled(gone, 0.5)
+      .plus_scaled(at_start.minus(at_end), stride.seconds * 0.125),
+    stride.wheels_at_middle.plus_scaled(@momentum_per_level, level),
+  )
+
+  at_middle = @change_at(stride, level, middle.momentum, middle.rate)
+  sum = at_start.plus(at_end).plus_scaled(at_middle, 4.0)
+  (middle, gone.plus_scaled(sum, stride.seconds * (-1.0 / 6.0)))
+}
+
+// Returns what the stride makes of the drift so far, and of the errors in its inputs. It takes the
+// same kind of step as `move`, by the equations that a small error obeys. So the drift grows, turns
+// and shrinks just as a real error would.
+inline fn Body.carry_drift(
+  self,
+  stride: Stride,
+  start: Motion,
+  middle: Stage,
+  end: Motion,
+) -> Vector {
+  level = stride.error.in_level(start.level, start.slope)
+  torque = stride.error.torque.plus_scaled(@torque_per_level, level)
+  wheels = stride.error.wheels.plus_scaled(@momentum_per_level, level)
+
+  (drift, half) = (start.drift, stride.seconds * 0.5)
+  k1 = @stage(drift, wheels).effect(torque, start.momentum, start.rate)
+  k2 = @stage(drift.plus_scaled(k1, half), wheels).effect(torque, middle.momentum, middle.rate)
+  k3 = @stage(drift.plus_scaled(k2, half), wheels).effect(torque, middle.momentum, middle.rate)
+  k4 = @stage(drift.plus_scaled(k3, stride.seconds), wheels).effect(torque, end.momentum, end.rate)
+  drift.plus_scaled(k1.plus(k4).plus_scaled(k2.plus(k3), 2.0), stride.seconds * (1.0 / 6.0))
+}
+
+inline fn Body.stage(self, momentum: Vector, wheels: Vector) -> Stage {
+  Stage { momentum, rate: @inverse_inertia.times(momentum.minus(wheels)) }
+}
+
+inline fn Body.change_at(
+  self,
+  stride: Stride,
+  level: F64,
+  momentum: Vector,
+  rate: Vector,
+) -> Vector {
+  stride.torque.plus_scaled(@torque_per_level, level).plus_cross(momentum, rate)
+}
+
+// What this error in a state, and that one in the torque, do to the momentum's change.
+inline fn Stage.effect(self, torque: Vector, momentum: Vector, rate: Vector) -> Vector {
+  torque.plus_cross(@momentum, rate).plus_cross(momentum, @rate)
 }
 
 inline fn Body.change(self, momentum: Vector, torque: Vector, wheels: Vector) -> Vector {
-  torque.plus_cross(momentum, @inverse_inertia.times(momentum.minus(wheels)))
+  torque.plus_cross(momentum, @stage(momentum, wheels).rate)
 }
 
 // No entry of a positive definite matrix is larger than the largest on its diagonal.

@@ -45,6 +45,27 @@ test "the doubt covers the real error, even when the step is far too long" {
   expect error < doubt
 }
 
+test "the drift is the real error in size and direction, to within a quarter" {
+  end = coast(top, spinning(Vector(0.1, 0.0, 0.5)), 100.0, each(200, 1000, 10_000))
+  error = end.momentum.minus(inertia.times(Vector(0.1 * 30.0.cos(), 0.1 * 30.0.sin(), 0.5)))
+  expect end.drift.minus(error).length() < 0.25 * error.length()
+}
+
+// The wobble is about the middle axis, so it grows.
+test "a drift grows as a real error does, and the doubt keeps up" {
+  moments = Matrix.diagonal(300.0, 200.0, 110.0)
+  body = Body { ..top, inverse_inertia: moments.inverse() else panic("it's an inertia") }
+  (momentum, nudge) = (Vector(1e-4, 70.0, 0.0), Vector(1e-9, 0.0, -1e-9))
+  ends = [momentum, momentum.plus(nudge)].map(each => {
+    rate = body.inverse_inertia.times(each)
+    coast(body, Motion { ..spinning(zero), momentum: each, rate, drift: nudge }, 80.0, 8000)
+  })
+
+  error = ends[1].momentum.minus(ends[0].momentum)
+  expect error.length() > 1e-4 and ends[0].drift.minus(error).length() < 1e-3 * error.length()
+  expect ends[0].doubt >= ends[1].rate.minus(ends[0].rate).length()
+}
+
 test "a fading torque gives its whole impulse" {
   body = Body { ..top, torque_per_level: Vector(0.0, 0.0, 1.0) }
   end = coast(body, Motion { ..spinning(zero), level: 2.0 }, 20.0, 200, fade: (-0.05 / 4.0).exp())

@@ -3,7 +3,7 @@ import ./figures
 import ./groups { Group }
 import ./inquiry { Amount }
 import ./refine
-import ./trials { Trial, any_trial, long_trial, odd_trial }
+import ./trials { Trial, any_trial, long_trial, odd_trial, poised_trial }
 
 fn expect_plain_outcomes(trial: Trial, skipped: Size) {
   (plan, grid) = (trial.plan(), trial.grid)
@@ -26,6 +26,10 @@ test "the outcomes are the plain replay's, and sharpen to its last bit" (seed: u
 }
 
 test "they are after a long tumble" (seed: u64) { expect_plain_outcomes(long_trial(seed), 0) }
+
+test "they are when the motion magnifies its errors" (seed: u64) {
+  expect_plain_outcomes(poised_trial(seed), 0)
+}
 
 test "they are for any shape and size of spacecraft" (seed: u64) {
   expect_plain_outcomes(odd_trial(seed), 0)

@@ -12,13 +12,13 @@ import ./vector { Axis, Vector }
 // An error in the integration doesn't matter if it's at most this share of the tolerance.
 const negligible_share = 0.1
 
-// The doubt adds up each step's error, but an unstable tumble goes on to amplify those. In 40,000
-// such tumbles with steps that were far too long, the worst error was 214 times the doubt.
-const max_amplification = 1000.0
+// The doubt is an estimate and not a bound, so ruling a case out allows for an error that's this
+// many times larger.
+const doubt_margin = 1000.0
 
 pub type Verdict =
   | fits
-  | undecided(sample: Size)  // At this sample, the step was too long to tell.
+  | undecided(sample: Size)  // At this sample, the integrator's error was too large to tell.
   | ruled_out(Citation)
 
 // `sample` is a position in the record's samples, and `predicted` is in degrees a second.
@@ -160,11 +160,11 @@ pub fn judge(record: Record, index: Size, motion: Motion) -> Verdict? {
 
 // How far beyond the tolerance a miss has to be, to be the case's own and not the integrator's.
 pub fn allowance(doubt: F64, tolerance: F64) -> F64 {
-  error = max_amplification * doubt * degrees_per_radian
+  error = doubt_margin * doubt * degrees_per_radian
   if error <= negligible_share * tolerance { 0.0 } else { error }
 }
 
-// This needs no margin for amplification, since a stray prediction wouldn't have met the readings.
+// This needs no margin, since a stray prediction wouldn't have met the readings.
 pub fn is_trustworthy(doubt: F64, tolerance: Vector) -> Bool {
   tightest = min(tolerance.x, min(tolerance.y, tolerance.z))
   doubt * degrees_per_radian <= negligible_share * tightest

@@ -13,6 +13,9 @@ pub data Span {
   wheel_torque: Vector = zero,  // The change of that in a second.
   level: F64 = 0.0,             // The suspect's commanded level, at `from`.
   slope: F64 = 0.0,             // The change of that in a second.
+  // What `torque` and the other wheels' momentum would reach, if no part ever opposed another.
+  gross_torque: Vector = zero,
+  gross_wheels: Vector = zero,
 }
 
 pub fn Span.wheels_at(self, elapsed: F64) -> Vector { @wheels.plus_scaled(@wheel_torque, elapsed) }
@@ -30,7 +33,9 @@ pub fn spans(inquiry: Inquiry, fault: Fault?) -> List<Span> {
         if is_suspect {
           span.level = firing.throttle
         } else {
-          span.torque = span.torque.plus_scaled(to_vector(thruster.torque), firing.throttle)
+          torque = to_vector(thruster.torque)
+          span.torque = span.torque.plus_scaled(torque, firing.throttle)
+          span.gross_torque = span.gross_torque.plus_scaled(torque.magnitudes(), firing.throttle)
         }
       }
     }
@@ -86,14 +91,17 @@ fn add_wheel(edit spans: [Span], wheel: Wheel, is_suspect: Bool) {
   axis = to_unit_vector(wheel.axis)
   var momentum = wheel.momentum
   for i, edit span in spans {
+    gain = torques[i] * seconds.between(span.from, span.to)
     if is_suspect {
       span.level = momentum
       span.slope = torques[i]
     } else {
       span.wheels = span.wheels.plus_scaled(axis, momentum)
       span.wheel_torque = span.wheel_torque.plus_scaled(axis, torques[i])
+      span.gross_wheels =
+        span.gross_wheels.plus_scaled(axis.magnitudes(), momentum.abs() + gain.abs())
     }
 
-    momentum += torques[i] * seconds.between(span.from, span.to)
+    momentum += gain
   }
 }

@@ -118,13 +118,14 @@ fn Scout.gather(edit self) -> Bool {
   momentum = @frame.from_body.times(motion.momentum)
   if not momentum.norm().is_finite() { return false }
 
+  @margin.inherit(motion)
   while @cases.get(@joined) is some(case) and case.onset == @now {
     proof baseline.settles(@plan, case)
     if not (case.level.is_finite() and case.slope.is_finite()) { return false }
 
     @lanes.push(State { momentum, level: case.level, slope: case.slope })
     @members.push(@joined)
-    @margin.admit(case.level, motion.doubt)
+    @margin.admit(case.level)
     @next_end = min(@next_end, case.ends)
     @joined += 1
     @credit += 2.0
@@ -206,7 +207,7 @@ fn Scout.fly(edit self) -> Progress {
 
   @lanes.leap(field, leap.seconds, leap.order, keeps_terms: has_samples)
   after = @lanes.extent()
-  @margin.finish(field, leap, before, after)
+  @margin.finish(field, leap, before, after, model.input_error(model.spans[@span], to))
   @extent = after
   :leapt(leap, to)
 }

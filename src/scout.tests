@@ -2,7 +2,7 @@ import random
 import ./baseline { Baseline }
 import ./fixtures
 import ./inquiry
-import ./trials { Trial, any_gap, any_trial, ball_trial, long_trial, odd_trial }
+import ./trials { Trial, any_gap, any_trial, ball_trial, long_trial, odd_trial, poised_trial }
 
 fn frame_of(trial: Trial) -> Frame {
   principal.frame(trial.model.body.inverse_inertia) else panic("an inertia has principal axes")
@@ -48,6 +48,10 @@ test "and for any shape and size of spacecraft" (seed: u64) {
   _ = expect_plain_verdicts(odd_trial(seed))
 }
 
+test "and when the motion magnifies its errors" (seed: u64) {
+  _ = expect_plain_verdicts(poised_trial(seed))
+}
+
 test "and when a reading is as near to a case's tolerance as it can be" (seed: u64) {
   var trial = any_trial(seed), rng = random.stream(seed, 1), flight = Flight(trial.model)
   truth = trial.grid.case(trial.model, trial.truth)
@@ -64,8 +68,7 @@ test "and when a reading is as near to a case's tolerance as it can be" (seed: u
   _ = expect_plain_verdicts(trial)
 }
 
-test "after every leap, each case's doubt is within the margin" (seed: u64) {
-  trial = long_trial(seed)
+fn expect_doubts_within_margin(trial: Trial) {
   cases = open_cases(trial)
   var scout = Scout(trial.plan(), frame_of(trial), cases)
   var flights = List.filled(cases.size, Flight(trial.model))
@@ -73,7 +76,18 @@ test "after every leap, each case's doubt is within the margin" (seed: u64) {
     for member in scout.members {
       motion = flights[member].predict(trial.model, cases[member], scout.now)
       expect motion.doubt <= scout.margin.doubt
+      expect motion.drift.length() <= scout.margin.drift.radius
     }
+  }
+}
+
+test "after every leap, each case's doubt and drift are within the margin" (seed: u64) {
+  expect_doubts_within_margin(long_trial(seed))
+}
+
+test "they are for any spacecraft, whether or not it magnifies its errors" (seed: u64) {
+  for trial in [any_trial(seed), odd_trial(seed), ball_trial(seed), poised_trial(seed)] {
+    expect_doubts_within_margin(trial)
   }
 }
 
@@ -149,6 +163,10 @@ test "it is through a long tumble" (seed: u64) { _ = expect_margin_to_hold(long_
 
 test "it is for any shape and size of spacecraft" (seed: u64) {
   _ = expect_margin_to_hold(odd_trial(seed), seed)
+}
+
+test "it is when the motion magnifies its errors" (seed: u64) {
+  _ = expect_margin_to_hold(poised_trial(seed), seed)
 }
 
 test "it is when rounding is the only error" (seed: u64) {

@@ -90,7 +90,29 @@ pub fn long_trial(seed: u64) -> Trial {
   Trial { model, grid, record, baseline: Baseline(model, record, grid.onsets), truth: 0 }
 }
 
-// The other trials all fly the fixture's spacecraft. This one's may be a ball, a rod or a plate, at
+// A spin that's very nearly about the middle axis, with a fault that leaves it so. The motion
+// magnifies its errors, both before the onsets and after them.
+pub fn poised_trial(seed: u64) -> Trial {
+  var rng = random.new(seed), spacecraft = inquiry.read(inquiry_text)
+  spacecraft.inertia = [[300.0, 0.0, 0.0], [0.0, 200.0, 0.0], [0.0, 0.0, 110.0]]
+  spacecraft.initial_rate = [0.1.powi(rng.below(9)) * rng.normal(), 20.0, 0.0]
+  spacecraft.step = Time.units(50_000 * rng.between(2, 6))
+  spacecraft.thrusters = [Thruster { name: "B", torque: [0.0, 0.05, 0.0] }]
+  spacecraft.wheels = [Wheel { name: "X", axis: [0.0, 1.0, 0.0], momentum: rng.float() }]
+  faults: List<Fault> = [
+    :stuck_thruster("B"),
+    :leak(Leak { axis: [0.0, 1.0, 0.0], decay: 5 }),
+    :seized_wheel("X"),
+  ]
+  model = Model(spacecraft, faults[rng.below(faults.size)])
+
+  onset = Time.units(rng.below(280_000_000))
+  grid = Grid { sizes: [0, 0.1], onsets: [onset, onset + any_gap(edit rng)] }
+  record = any_record(edit rng, model, grid.case(model, 1), onset + any_gap(edit rng) * 30)
+  Trial { model, grid, record, baseline: Baseline(model, record, grid.onsets), truth: 1 }
+}
+
+// The other trials' spacecraft are all much alike. This one's may be a ball, a rod or a plate, at
 // any tilt and from a few grams to many tonnes, with parts that are weak or strong beside it.
 pub fn odd_trial(seed: u64) -> Trial {
   var rng = random.new(seed), spacecraft = inquiry.read(inquiry_text)

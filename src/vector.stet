@@ -94,6 +94,8 @@ pub inline fn Vector.dot(self, other: Vector) -> F64 {
   @x.mul_add(other.x, @y.mul_add(other.y, @z * other.z))
 }
 
+pub inline fn Vector.magnitudes(self) -> Vector { Vector { x: @x.abs(), y: @y.abs(), z: @z.abs() } }
+
 pub inline fn Vector.sum_of_magnitudes(self) -> F64 { @x.abs() + @y.abs() + @z.abs() }
 
 // This is quicker than `length`, but can overflow or underflow.
@@ -128,6 +130,10 @@ pub inline fn Matrix.times(self, vector: Vector) -> Vector {
 }
 
 pub fn Matrix.identity() -> Matrix { Matrix.diagonal(1.0, 1.0, 1.0) }
+
+pub fn Matrix.magnitudes(self) -> Matrix {
+  Matrix { x: @x.magnitudes(), y: @y.magnitudes(), z: @z.magnitudes() }
+}
 
 pub inline fn Matrix.transposed(self) -> Matrix {
   Matrix { x: Vector(@x.x, @y.x, @z.x), y: Vector(@x.y, @y.y, @z.y), z: Vector(@x.z, @y.z, @z.z) }

@@ -88,7 +88,7 @@ def check(seed):
             faults.append(f"seed {seed}: the exact rates at {time} s rule it out")
         if wrong == "survives":
             faults.append(f"seed {seed}: it survives a wrong reading at {time} s")
-        if time == TIMES[0] and (row["verdict"], wrong) != ("survives", "ruled out"):
+        if time == TIMES[0] and inquiry["step"] < 1 and (row["verdict"], wrong) != ("survives", "ruled out"):
             faults.append(f"seed {seed}: it isn't decided even at {time} s")
         if time == TIMES[seed % len(TIMES)] and row != row_for(time, rates, "--plain"):
             faults.append(f"seed {seed}: --plain differs at {time} s")
