@@ -23,6 +23,7 @@
 - A range includes `to` only if a step lands on it. One with a single value needs no step.
 - A fault that begins after the last reading survives if "no fault" does, since nothing speaks against it.
 - A miss rules a case out if 1,000 times the estimated error is at most a tenth of the tolerance, or is too small to explain the miss. Otherwise the case is undecided. A case that never misses is undecided if the estimate itself ends above a tenth of the smallest tolerance. The estimate never falls, so a case that has once been too sensitive to predict isn't decided by a later reading that merely looks calm.
+- Undecided cases all get the same advice, which doesn't promise that a shorter step will help. A step that's too long can hide that the motion is too sensitive as well.
 - A spin that's exactly about the middle axis is decided as usual if the other axes have only zeros, since then there's no rounding to magnify. If the inertia is tilted, or parts only cancel one another, it's undecided once rounding could have grown.
 - An inertia has to be symmetric and positive definite, and no principal moment may exceed the other two together by more than 1%.
 - Commands to one part may not overlap, and unknown fields are refused. Wheels do as they're commanded, with no limit on speed.

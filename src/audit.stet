@@ -3,7 +3,7 @@ import unicode
 import ./figures
 import ./model { Case, Model }
 import ./record { Record, degrees_per_radian }
-import ./replay { Flight, Verdict }
+import ./replay { Flight, Verdict, advice_if_undecided }
 import ./seconds
 import ./vector { Axis }
 
@@ -33,7 +33,8 @@ pub fn text(model: Model, case: Case, record: Record) -> Text {
 fn conclusion(verdict: Verdict, record: Record) -> Text {
   match verdict {
     :fits => "It survives: no reading contradicts it."
-    :undecided(_) => "It's undecided: the step is too long. Run again with a shorter one."
+    :undecided(_) =>
+      "It's undecided: the integrator's own error could be what decides it.\n{advice_if_undecided}"
     :ruled_out(cited) => {
       sample = record.samples[cited.sample]
       tolerance = record.tolerance.along(cited.axis)

@@ -158,7 +158,7 @@ test "cases that the step can't decide are listed as such" with scenarios {
     )
     write_file("late.csv", "time,x,y,z\n60,0,3000,0\n")
     report = run_command("fit fast.json late.csv").stdout
-    expect report.contains("The step was too long to decide 10 cases.")
+    expect report.contains("The integrator's own error could be what decides 10 cases.")
     expect report.contains("\nUNDECIDED\n") and not report.contains("RULED OUT")
   })
 }
@@ -188,6 +188,18 @@ test "a spin that magnifies rounding is undecided, however short the step" with 
   step = each("0.1", "0.05", "0.01", "0.001")
   with_tool(() => {
     expect free_spin_row(poised, step, poised_reading) == "no fault,,,undecided,,,,,"
+  })
+}
+
+test "a spin that's too sensitive gets no promise that a shorter step will do" with scenarios {
+  step = each("0.1", "5")
+  advice = "A shorter step may or may not help: some motions are too sensitive to predict."
+  with_tool(() => {
+    write_free_spin(poised, step, poised_reading)
+    expect run_command("fit free.json free.csv").stdout.lines()[1..4]
+      == ["The integrator's own error could be what decides 1 case.", advice, ""]
+    expect run_command("replay free.json free.csv --theory 'no fault'").stdout.lines()[2..]
+      == ["", "It's undecided: the integrator's own error could be what decides it.", advice]
   })
 }
 

@@ -21,6 +21,11 @@ pub type Verdict =
   | undecided(sample: Size)  // At this sample, the integrator's error was too large to tell.
   | ruled_out(Citation)
 
+// A step that's too long can hide that the motion is too sensitive as well, so this is the same for
+// every undecided case.
+pub const advice_if_undecided =
+  "A shorter step may or may not help: some motions are too sensitive to predict."
+
 // `sample` is a position in the record's samples, and `predicted` is in degrees a second.
 pub data Citation { sample: Size, axis: Axis, predicted: F64 }
 

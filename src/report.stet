@@ -10,6 +10,7 @@ import ./groups { Group }
 import ./outcomes { fits_key, undecided_key }
 import ./patches { Patch }
 import ./record { Record }
+import ./replay { advice_if_undecided }
 import ./seconds
 import ./vector { Axis }
 
@@ -86,8 +87,8 @@ fn conclusion(findings: [Finding]) -> Text {
 
   undecided = findings.sum(each => each.undecided)
   if undecided > 0 {
-    text += "The step was too long to decide {undecided.with_noun("case", "cases")}. "
-    text += "Run again with a shorter one.\n"
+    cases = undecided.with_noun("case", "cases")
+    text += "The integrator's own error could be what decides {cases}.\n{advice_if_undecided}\n"
   }
 
   text
