@@ -150,6 +150,90 @@ test "a theory isn't dismissed because its ranges are coarse" with scenarios {
   })
 }
 
+// Neither fault is among its theory's cases, and both begin while the signal is lost.
+const stuck_theory = """
+  \{"name": "B1 stuck", "fault": \{"stuck_thruster": "B1"},
+    "size": \{"from": 0, "to": 1, "step": 0.01}, "onset": \{"from": 100, "to": 160, "step": 1}}
+  """
+
+const stuck_rates = """
+  time,x,y,z
+  0,0.020,-0.060,0.500
+  100,-0.367,0.028,-0.174
+  150,0.086,0.002,0.506
+  160,0.281,2.063,0.997
+  170,0.618,4.103,1.421
+  180,1.147,6.094,1.796
+  190,1.915,7.991,2.158
+  200,3.000,9.718,2.561
+  210,4.521,11.136,3.055
+  220,6.621,12.000,3.628
+  230,9.318,11.990,4.074
+  240,12.217,11.081,3.881
+  250,14.453,10.250,2.618
+  260,15.350,11.038,0.970
+  270,15.182,13.332,0.503
+  280,15.359,15.128,1.706
+  290,17.252,14.673,3.366
+  300,20.151,12.179,3.329
+
+  """
+
+const leak_theory = """
+  \{"name": "Leak", "fault": \{"leak": \{"axis": [1, 0.3, 0.2], "decay": 200}},
+    "size": \{"from": 0, "to": 1, "step": 0.1}, "onset": \{"from": 100, "to": 160, "step": 10}}
+  """
+
+const leak_rates = """
+  time,x,y,z
+  0,0.020,-0.060,0.500
+  50,0.314,0.039,-0.289
+  100,-0.367,0.028,-0.174
+  160,0.810,0.136,0.520
+  180,2.894,1.186,-0.805
+  200,2.807,3.378,-2.982
+  220,0.296,5.371,-3.440
+  240,-2.141,5.462,-1.955
+  260,-2.380,5.224,0.352
+  280,-0.379,5.615,2.005
+  300,2.544,5.724,1.956
+
+  """
+
+fn expect_fit_between(name: Str, theory: Str, readings: Str, truth: Str) {
+  write_file("r.csv", readings)
+  write_file(
+    "q.json",
+    """
+      \{"inertia": [[420, 6, -4], [6, 360, 3], [-4, 3, 250]], "start": 0,
+        "initial_rate": [0.02, -0.06, 0.5], "noise": [0.01, 0.01, 0.01],
+        "thrusters": [\{"name": "B1", "torque": [0, 1.5, 0.3]}],
+        "wheels": [\{"name": "pitch", "axis": [0, 1, 0.2], "momentum": 14}], "theories": [{theory}]}
+      """,
+  )
+
+  rows = run_command("fit q.json r.csv --csv").stdout.lines()
+  expect rows[rows.size - 1].ends_with(",survives between cases,,,,,")
+  [_, size, onset, ..] = rows[rows.size - 1].split(',').list() else panic("a row has nine cells")
+
+  line = "{name}, but only between its cases, as with size {size} from {onset} s. Try finer ranges."
+  expect run_command("fit q.json r.csv").stdout.starts_with("One explanation survives:\n  {line}\n")
+  for case in [truth, "--size {size} --onset {onset}"] {
+    expect run_command("replay q.json r.csv --theory '{name}' {case}").stdout
+      .ends_with("\nIt survives: no reading contradicts it.\n")
+  }
+}
+
+test "a strongly stuck thruster is found between its cases" with scenarios {
+  with_tool(() => {
+    expect_fit_between("B1 stuck", stuck_theory, stuck_rates, "--size 0.866 --onset 149.7")
+  })
+}
+
+test "a strong leak is found between its cases" with scenarios {
+  with_tool(() => expect_fit_between("Leak", leak_theory, leak_rates, "--size 0.91 --onset 155.1"))
+}
+
 test "cases that the step can't decide are listed as such" with scenarios {
   with_tool(() => {
     write_file(
