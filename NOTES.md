@@ -1,7 +1,7 @@
 # Notes
 
 ## Open questions
-- **Is the search between cases good enough?** If it misses, a true theory is shown with every case ruled out. For a stuck thruster on the example's spacecraft, at a throttle from 0.05 to 0.95, it missed 14 of 150 true faults with steps of 0.01 and 1 s, and 52 with steps of 0.1 and 10 s. The report only warns of that in general. A least-squares search might miss fewer.
+None.
 
 ## Rules that must always hold
 1. A case that's ruled out cites the first sample that contradicts it, and that's the sample that a plain replay of the case finds.
@@ -28,6 +28,6 @@
 - An inertia has to be symmetric and positive definite, and no principal moment may exceed the other two together by more than 1%.
 - Commands to one part may not overlap, and unknown fields are refused. Wheels do as they're commanded, with no limit on speed.
 - A leak's size may be negative, for the opposite direction. Its decay has to last at least 10 steps, and it's empty after 50 decays.
-- A fit that's found between a theory's cases is named at the top of the report, and gets an extra row in the CSV. It isn't counted among the cases.
+- A fit that's found between a theory's cases is named at the top of the report, and gets an extra row in the CSV. It isn't counted among the cases. The search stays between the first case and the last, so it doesn't reach a `to` that no step lands on.
 - In the CSV, a theory's name that a spreadsheet could run as a formula, such as `-Y leak`, gets a `'` before it.
 - Only memory limits the number of cases in a report. If that runs out, the exit code is 102. `--csv` prints its rows as it finds them, so its memory grows with the number of sizes and of onsets, and not with that of their pairs.

@@ -201,7 +201,7 @@ fn add_case(edit text: Text, size: Amount, onset: Time) {
 fn row_between(study: Study, progress: Progress) -> Text? {
   if progress.has_fit { return none }
 
-  fit = try refine.fit_between(study.plan(), study.candidate.grid, try progress.lead)
+  fit = try study.fit_between(progress.lead)
   var row = quoted(study.candidate.name)
   add_case(edit row, fit.size, fit.onset)
   row + "survives between cases,,,,,\n"

@@ -18,6 +18,7 @@ pub type Finding {
   pub readonly undecided: Int,
   pub readonly groups: List<Group>,
   pub readonly fit_between: Fit?,  // This is only looked for if no case fits.
+  lead: Lead?,                     // Where that begins.
   study: ProofOnly<Study>,         // These three are what the rest was made from.
   outcomes: ProofOnly<Outcomes>,
   is_brief: ProofOnly<Bool>,
@@ -134,6 +135,10 @@ pub fn Study.outcomes(self, first: Size, count: Size) -> Outcomes {
   outcomes.fast(@plan(), @candidate.grid, first, count)
 }
 
+pub fn Study.fit_between(self, lead: Lead?) -> Fit? {
+  refine.fit_between(@plan(), @candidate.grid, try lead)
+}
+
 // A theory uses all the cores that are free, and holds all of its outcomes meanwhile. A second one
 // keeps the cores busy while the first is summed up, and more would only take memory.
 const at_once = 2
@@ -155,6 +160,10 @@ pub fn investigate(studies: [Study], is_brief: Bool) -> List<Finding> {
 
     all.push(queues[i % at_once].pop() else panic("each study was in a queue"))
   }
+
+  // A search mostly keeps to one core and takes little memory, so they all run together.
+  fits = parallel.filled_by(all.size, i => studies[i].fit_between(all[i].lead))
+  for i, edit finding in all { finding.fit_between = fits[i] }
 
   all
 }
@@ -198,14 +207,13 @@ fn Study.finding(self, is_brief: Bool) -> Finding {
   undecided = found.keys.count(key => key == undecided_key)
   all = groups.of(plan, grid, edit found, with_ruled_out: not is_brief)
   lead: Lead? = if surviving == 0 { refine.lead(plan, grid, edit found) } else { none }
-  _ = take found
-  fit_between: Fit? = if lead is some(start) { refine.fit_between(plan, grid, start) } else { none }
   Finding {
     candidate: @candidate,
     surviving,
     undecided,
     groups: all,
-    fit_between,
+    fit_between: none,
+    lead,
     study: proof_only(self),
     outcomes: proof_only(original),
     is_brief: proof_only(is_brief),

@@ -35,7 +35,7 @@ fn is_dismissed(fault: Fault, size_step: Amount, onset_step: Interval, seed: u64
   size = Amount.units(rng.between(50_000_000, 950_000_000))
   onset = Time.units(rng.between(102_000_000, 158_000_000))
   record = noisy_record(tried.model, size, onset, edit rng)
-  finding = studies([tried], record, is_plain: false)[0].finding(is_brief: true)
+  finding = investigate(studies([tried], record, is_plain: false), is_brief: true)[0]
   fit = finding.fit_between else return finding.surviving == 0
 
   expect 0 <= fit.size <= 1 and 100 <= fit.onset <= 160

@@ -2,6 +2,8 @@
 // verdicts are kept. The fast code's tests compare with this.
 import csv
 import unicode
+import ./baseline { Baseline, Plan }
+import ./descent
 import ./figures
 import ./findings { Candidate }
 import ./grid { Grid }
@@ -26,10 +28,20 @@ pub fn plain_verdicts(model: Model, grid: Grid, record: Record) -> List<Verdict>
 pub fn finding(candidate: Candidate, record: Record) -> Finding {
   verdicts = plain_verdicts(candidate.model, candidate.grid, record)
   if verdicts.has(:fits) { return Finding { candidate, verdicts, fit_between: none } }
-  Finding { candidate, verdicts, fit_between: fit_between(candidate, verdicts, record) }
+  fit_between: Fit? = zoom(candidate, verdicts, record) else descend(candidate, verdicts, record)
+  Finding { candidate, verdicts, fit_between }
 }
 
-fn fit_between(candidate: Candidate, verdicts: [Verdict], record: Record) -> Fit? {
+// Any fit will do, so the descent has no plain version. This only says when it runs, and from which
+// case. What it finds is tested in findings.tests and descent.tests.
+fn descend(candidate: Candidate, verdicts: [Verdict], record: Record) -> Fit? {
+  Candidate { model, grid, .. } = candidate
+  lead = case_of(grid, try longest_lasting(verdicts, record))
+  baseline = Baseline(model, record, grid.onsets)
+  descent.search(Plan(model, record, baseline), grid, lead)
+}
+
+fn zoom(candidate: Candidate, verdicts: [Verdict], record: Record) -> Fit? {
   grid = candidate.grid
   sizes = grid.sizes.map(size => size.units)
   onsets = grid.onsets.map(onset => onset.units)

@@ -1,7 +1,8 @@
 // A theory can be true and still lose all of its cases, if the real size or onset lies between
-// them. This looks there, by zooming in on the case that lasted longest. It can miss a fit, but one
-// that it finds is real.
+// them. This looks there, by zooming in on the case that lasted longest, and if that fails, by
+// the descent. It can miss a fit, but one that it finds is real.
 import ./baseline { Plan }
+import ./descent
 import ./grid { Grid, known_case }
 import ./inquiry { Amount }
 import ./outcomes { Outcomes, fits_key }
@@ -21,6 +22,10 @@ pub data Lead { number: Size, key: Int, miss: F64 }
 
 // The fit is always within the grid's ranges.
 pub fn fit_between(plan: Plan, grid: Grid, start: Lead) -> Fit? {
+  zoom(plan, grid, start) else descent.search(plan, grid, case_of(grid, start.number))
+}
+
+fn zoom(plan: Plan, grid: Grid, start: Lead) -> Fit? {
   sizes = grid.sizes.map(size => size.units)
   onsets = grid.onsets.map(onset => onset.units)
   var best = case_of(grid, start.number), last: Grid? = none

@@ -1,0 +1,257 @@
+// Looks for a fit between a theory's cases, by moving several guesses so that their worst misses
+// shrink.
+//
+// The guesses only have to meet the *clues*, which are the samples that have ruled one out so far.
+// Each is where a guess had only just strayed, so the misses stay nearly linear in the size and the
+// onset, however wild the tumble becomes later. And a false theory is given up after a few clues.
+import parallel
+import ./baseline { Plan }
+import ./grid { Grid }
+import ./inquiry { Amount }
+import ./outcomes { fits_key, undecided_key }
+import ./pinpoint { Query }
+import ./record { Sample, degrees_per_radian }
+import ./refine { Fit }
+import ./seconds { Time }
+import ./vector { Axis, Vector }
+
+// A batch is one block of lanes. With the lead there are ten guesses, which at first just fill it.
+const queries_per_batch = 32
+const starts_to_a_side = 3
+
+const max_rounds = 40
+const max_moves = 16  // In one round.
+
+// These are shares of a range's step. Slopes are taken over the first, and two guesses that are
+// within the second count as one.
+const nudge_share = 1.0 / 4096.0
+const alike_share = 1.0 / 64.0
+
+// The sizes or the onsets that may be tried, in their smallest units.
+data Range { low: Int, high: Int, step: Int } where low <= high
+
+// A change of the size and the onset, as shares of their ranges.
+data Move { size: F64, onset: F64 }
+
+// How far a prediction is above a reading, in tolerances, and that's slopes along the two ranges.
+data Miss { by: F64, per_size: F64, per_onset: F64 }
+
+// `reach` is the longest move over which the slopes are trusted.
+data Guess { at: Fit, misses: List<Miss>, reach: F64 = 0.5 }
+
+type Search { plan: Plan, sizes: Range, onsets: Range, clues: List<Sample> }
+
+// `lead` is the case that lasted longest.
+pub fn search(plan: Plan, grid: Grid, lead: Fit) -> Fit? {
+  if grid.case_count() == 1 { return none }
+
+  // A fault that begins once the healthy spacecraft has its verdict can only share that.
+  samples = plan.record.samples
+  deciding = samples[plan.baseline.verdict.samples_used(plan.record) - 1]
+  var search = Search {
+    plan,
+    sizes: try range_of(grid.sizes.map(size => size.units), Int.max_value()),
+    onsets: try range_of(grid.onsets.map(onset => onset.units), deciding.time.units - 1),
+    clues: [deciding],
+  }
+
+  var places = search.starts(lead)
+  for _ in 0..max_rounds {
+    places = search.descend(places)
+    best = try places.first()
+    key = outcomes.fast(plan, Grid { sizes: [best.size], onsets: [best.onset] }, 0, 1).keys[0]
+    if key == fits_key { return best }
+
+    if key == undecided_key {
+      _ = places.remove(0)
+    } else {
+      search.clues.push(samples[outcomes.sample_of(key)])
+    }
+  }
+
+  none
+}
+
+// The values are evenly spaced. This is none if they're all above the limit.
+fn range_of(values: [Int], limit: Int) -> Range? {
+  (low, high) = (values[0], min(values[values.size - 1], limit))
+  if low > high { return none }
+  Range { low, high, step: (values.get(1) else low) - low }
+}
+
+fn Range.width(self) -> F64 { F64(@high - @low) }
+
+// Returns the value that's this share of the range further on, or the nearest that's in it.
+fn Range.moved(self, value: Int, share: F64) -> Int {
+  (value + (share * @width()).round().to_int_clamped(@low - @high, @high - @low)).clamp(@low, @high)
+}
+
+// The shares by which the value can move down and up, within the range and the reach.
+fn Range.room(self, value: Int, reach: F64) -> (F64, F64) {
+  if @low == @high { return (0.0, 0.0) }
+  (max(F64(@low - value) / @width(), -reach), min(F64(@high - value) / @width(), reach))
+}
+
+// A nearby value to take a slope to. It's the same one if the range has no other.
+fn Range.beside(self, value: Int) -> Int {
+  nudge = (F64(@step) * nudge_share).to_int_clamped(1, max(@step, 1))
+  if @high - value >= value - @low { min(value + nudge, @high) } else { max(value - nudge, @low) }
+}
+
+// `change` is from the value to the one beside it.
+fn Range.slope(self, value: Int, change: F64) -> F64 {
+  if @low == @high { 0.0 } else { change * @width() / F64(@beside(value) - value) }
+}
+
+fn Range.are_alike(self, a: Int, b: Int) -> Bool { F64(a - b).abs() <= F64(@step) * alike_share }
+
+fn Search.moved(self, from: Fit, move: Move) -> Fit {
+  Fit {
+    size: Amount.units(@sizes.moved(from.size.units, move.size)),
+    onset: Time.units(@onsets.moved(from.onset.units, move.onset)),
+  }
+}
+
+fn Search.are_alike(self, a: Fit, b: Fit) -> Bool {
+  @sizes.are_alike(a.size.units, b.size.units) and @onsets.are_alike(a.onset.units, b.onset.units)
+}
+
+fn Search.starts(self, lead: Fit) -> List<Fit> {
+  corner = Fit { size: Amount.units(@sizes.low), onset: Time.units(@onsets.low) }
+  shares = List.filled_by(starts_to_a_side, i => (F64(i) + 0.5) / F64(starts_to_a_side))
+  var places: List<Fit> = [Fit { ..lead, onset: min(lead.onset, Time.units(@onsets.high)) }]
+  for size in shares {
+    for onset in shares { places.push_unique(@moved(corner, Move { size, onset })) }
+  }
+
+  places
+}
+
+// Moves each place until it has little more to gain. Returns those that then meet all the clues,
+// with the best first.
+fn Search.descend(self, places: [Fit]) -> List<Fit> {
+  var guesses = @measure(places), moving = List.filled_by(places.size, i => i)
+  for _ in 0..max_moves {
+    moves = moving.filter_map(i => (i, try @useful_move(guesses[i])))
+    moving = moves.map(((i, _)) => i)
+    for at, trial in @measure(moves.map(((i, move)) => @moved(guesses[i].at, move))) {
+      (i, move) = moves[at]
+
+      // The good places lie along a narrow curve, which a long move overshoots. The next move comes
+      // back to it, so going on is far quicker than starting again with a shorter one.
+      reach = if trial.worst() < guesses[i].worst() {
+        guesses[i].reach
+      } else {
+        0.7 * move.length()
+      }
+
+      guesses[i] = Guess { ..trial, reach }
+    }
+  }
+
+  var kept = List<Fit>()
+  for guess in guesses.filter(each => each.worst() <= 1.0).sorted_by(each => each.worst()) {
+    if not kept.any(place => @are_alike(place, guess.at)) { kept.push(guess.at) }
+  }
+
+  kept
+}
+
+fn Move.length(self) -> F64 { max(@size.abs(), @onset.abs()) }
+
+fn Guess.worst(self) -> F64 { @worst_after(Move { size: 0.0, onset: 0.0 }) }
+
+// The largest miss that the move would leave, if the misses were linear.
+fn Guess.worst_after(self, move: Move) -> F64 {
+  var worst = 0.0
+  for miss in @misses {
+    worst = max(worst, (miss.by + miss.per_size * move.size + miss.per_onset * move.onset).abs())
+  }
+
+  worst
+}
+
+// Returns the best move, unless it gains little beside how far the guess is from just fitting.
+fn Search.useful_move(self, guess: Guess) -> Move? {
+  sizes = @sizes.room(guess.at.size.units, guess.reach)
+  onsets = @onsets.room(guess.at.onset.units, guess.reach)
+  size = lowest_point(sizes, each => guess.cost(guess.best_move_with(each, onsets)))
+  move = guess.best_move_with(size, onsets)
+  gain = guess.worst() - guess.worst_after(move)
+  if gain > 0.0001 + 0.03 * (guess.worst() - 1.0).abs() { move } else { none }
+}
+
+fn Guess.best_move_with(self, size: F64, onsets: (F64, F64)) -> Move {
+  Move { size, onset: lowest_point(onsets, onset => @cost(Move { size, onset })) }
+}
+
+// Where the clues leave a choice, the shorter move is the safer one.
+fn Guess.cost(self, move: Move) -> F64 { @worst_after(move) + 0.01 * move.length() }
+
+// Finds where a convex function is least, to a ten-millionth of the span, by golden sections.
+fn lowest_point(span: (F64, F64), f: fn(F64) -> F64) -> F64 {
+  share = (3.0 - 5.0.sqrt()) / 2.0
+  var near = span.0, far = span.1
+  var best = near + share * (far - near)
+  var least = f(best)
+  for _ in 0..34 {
+    next = best + share * (far - best)
+    value = f(next)
+    if value < least {
+      (near, best, least) = (best, next, value)
+    } else {
+      (near, far) = (next, near)
+    }
+  }
+
+  best
+}
+
+fn Search.measure(self, places: [Fit]) -> List<Guess> {
+  var queries = List<Query>()
+  for place in places {
+    (size, onset) = (@sizes.beside(place.size.units), @onsets.beside(place.onset.units))
+    for clue in @clues {
+      queries.extend([
+        @query(place, clue),
+        @query(Fit { ..place, size: Amount.units(size) }, clue),
+        @query(Fit { ..place, onset: Time.units(onset) }, clue),
+      ])
+    }
+  }
+
+  batches =
+    parallel.map(queries.chunks(queries_per_batch).list(), batch => pinpoint.rates(@plan, batch))
+  rates = batches.flat_map(batch => batch.map(rate => rate.scaled(degrees_per_radian)))
+  each = 3 * @clues.size
+  List.filled_by(places.size, i => @guess(places[i], rates[i * each..(i + 1) * each]))
+}
+
+// To a clue that's before the onset, the fault may as well have only just begun.
+fn Search.query(self, place: Fit, clue: Sample) -> Query {
+  Query {
+    case: @plan.model.case(place.size, min(place.onset, clue.time - 0.000001)),
+    time: clue.time,
+  }
+}
+
+// For each clue, `rates` has the place's own, and those beside it in size and in onset.
+fn Search.guess(self, place: Fit, rates: [Vector]) -> Guess {
+  var misses = List<Miss>()
+  for i, clue in @clues {
+    for axis in Axis.all {
+      measured = clue.reading(axis) else continue
+      (rate, tolerance) = (rates[3 * i].along(axis), @plan.record.tolerance.along(axis))
+      misses.push(Miss {
+        by: (rate - measured) / tolerance,
+        per_size: @sizes.slope(place.size.units, (rates[3 * i + 1].along(axis) - rate) / tolerance),
+        per_onset: @onsets.slope(
+          place.onset.units,
+          (rates[3 * i + 2].along(axis) - rate) / tolerance,
+        ),
+      })
+    }
+  }
+
+  Guess { at: place, misses }
+}
