@@ -8,7 +8,7 @@ import ./findings { Study }
 import ./inquiry { Amount }
 import ./outcomes { Outcomes, fits_key, undecided_key }
 import ./record { Record }
-import ./refine { Lead }
+import ./refine { Fit, Lead }
 import ./seconds { Time }
 import ./vector { Axis }
 
@@ -199,6 +199,17 @@ fn add_case(edit text: Text, size: Amount, onset: Time) {
 }
 
 fn row_between(study: Study, progress: Progress) -> Text? {
+  // The row has the very size and onset of a real fit.
+  claim if result is some(row) {
+    any fit: Fit {
+      fit.is_real(study.plan(), study.candidate.grid)
+        and row
+          == quoted(study.candidate.name).bytes
+            + size_and_onset(fit.size, fit.onset)
+            + "survives between cases,,,,,\n".bytes
+    }
+  }
+
   if progress.has_fit { return none }
 
   fit = try study.fit_between(progress.lead)

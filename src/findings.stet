@@ -31,6 +31,7 @@ pub type Finding {
   claim @undecided == @outcomes.keys.count(key => key == undecided_key)
   claim groups.account_for(@groups, @outcomes.keys, @candidate.grid.sizes.size, not @is_brief)
   claim groups.are_in_order(@groups)
+  claim if @fit_between is some(fit) { fit.is_real(@study.plan(), @candidate.grid) }
 
 pub spec fn Finding.is_of(self, study: Study, is_brief: Bool) -> Bool {
   identical(@study, study) and @is_brief == is_brief
@@ -136,6 +137,8 @@ pub fn Study.outcomes(self, first: Size, count: Size) -> Outcomes {
 }
 
 pub fn Study.fit_between(self, lead: Lead?) -> Fit? {
+  claim if result is some(fit) { fit.is_real(@plan(), @candidate.grid) }
+
   refine.fit_between(@plan(), @candidate.grid, try lead)
 }
 

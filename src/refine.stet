@@ -6,6 +6,7 @@ import ./descent
 import ./grid { Grid, known_case }
 import ./inquiry { Amount }
 import ./outcomes { Outcomes, fits_key }
+import ./replay
 import ./rules
 import ./seconds { Time }
 
@@ -20,9 +21,29 @@ pub data Fit { size: Amount, onset: Time }
 // The case that lasted longest, of those that were ruled out.
 pub data Lead { number: Size, key: Int, miss: F64 }
 
-// The fit is always within the grid's ranges.
+// The fit is between the grid's first case and its last, and survives a plain replay.
+pub spec fn Fit.is_real(self, plan: Plan, grid: Grid) -> Bool {
+  (grid.sizes.any(size => size <= @size) and grid.sizes.any(size => size >= @size))
+    and (grid.onsets.any(onset => onset <= @onset) and grid.onsets.any(onset => onset >= @onset))
+    and known_case(plan.model, @size, @onset) is some(case)
+    and rules.is_due(:fits, plan.model, case, plan.record)
+}
+
 pub fn fit_between(plan: Plan, grid: Grid, start: Lead) -> Fit? {
-  zoom(plan, grid, start) else descent.search(plan, grid, case_of(grid, start.number))
+  claim if result is some(fit) { fit.is_real(plan, grid) }
+
+  if zoom(plan, grid, start) is some(fit) and fit.is_confirmed(plan, grid) { return fit }
+  fit = try descent.search(plan, grid, case_of(grid, start.number))
+  if fit.is_confirmed(plan, grid) { fit } else { none }
+}
+
+// The searches only propose a fit. This takes nothing on trust from them, or from the scout.
+fn Fit.is_confirmed(self, plan: Plan, grid: Grid) -> Bool {
+  claim if result { @is_real(plan, grid) }
+
+  grid.sizes[0] <= @size <= grid.sizes[grid.sizes.size - 1]
+    and grid.onsets[0] <= @onset <= grid.onsets[grid.onsets.size - 1]
+    and replay.replay(plan.model, plan.model.case(@size, @onset), plan.record) is :fits
 }
 
 fn zoom(plan: Plan, grid: Grid, start: Lead) -> Fit? {
