@@ -27,6 +27,12 @@ inline fn Majorant.change(self, time: F64, y: F64) -> F64 {
   @torque + faded + (@wheel_rate + @wheel_change * time + @asymmetry * y) * y
 }
 
+// For cases whose momentum changes no faster than `speed` at first. A series depends on the start
+// only through that change and its derivatives, so taking torque away leaves every term a limit.
+pub fn Majorant.slowed_to(self, speed: F64) -> Majorant {
+  Majorant { ..self, torque: @torque - max(@change(0.0, @momentum) - speed, 0.0) }
+}
+
 // Roughly, the share by which the motion changes in a second. Only speed depends on this.
 pub fn Majorant.pace(self) -> F64 {
   steady = @asymmetry * @momentum + 0.5 * (@wheel_rate + @fade_rate)

@@ -40,7 +40,7 @@ test "a stride's error and its doubt are within the bounds" (seed: u64) {
   (momentum, torque) = (any_vector(edit rng, 0.3), any_vector(edit rng, 0.1))
   (wheels, wheel_torque) = (any_vector(edit rng, 0.1), any_vector(edit rng, 0.1))
   fade_rate = if rng.chance(0.5) { 0.0 } else { 0.2 }
-  bound = Majorant {
+  majorant = Majorant {
     momentum: momentum.length(),
     torque: torque.plus(body.torque_per_level).length(),
     fading_torque: body.torque_per_level.length(),
@@ -48,8 +48,9 @@ test "a stride's error and its doubt are within the bounds" (seed: u64) {
     wheel_rate: moments.times(wheels).length(),
     wheel_change: moments.times(wheel_torque).length(),
     asymmetry: 0.5 * (moments.largest() - moments.smallest()),
-  }.stride_error(0.5) else return
+  }
 
+  bound = majorant.stride_error(0.5) else return
   rate = moments.times(momentum.minus(wheels))
   var ends = List<Motion>()
   for count in [1, 32] {
@@ -73,4 +74,10 @@ test "a stride's error and its doubt are within the bounds" (seed: u64) {
   rounding = 1e-14
   expect ends[0].momentum.minus(ends[1].momentum).length() <= bound.momentum + rounding
   expect ends[0].doubt <= 3.0.sqrt() * bound.slopes * 0.5 / 6.0 * moments.largest() + rounding
+  expect ends[0].drift.length() <= 2.0 * bound.momentum + rounding
+
+  speed = torque.plus(body.torque_per_level).plus_cross(momentum, rate).length()
+  expect majorant.slowed_to(speed).stride_error(0.5) is some(slowed)
+    and slowed.slopes <= bound.slopes + rounding
+    and ends[0].doubt <= 3.0.sqrt() * slowed.slopes * 0.5 / 6.0 * moments.largest() + rounding
 }

@@ -63,6 +63,19 @@ inline fn longest(base: Vector, direction: Vector, low: F64, high: F64) -> F64 {
   max(base.plus_scaled(direction, low).norm(), base.plus_scaled(direction, high).norm())
 }
 
+// A limit on how fast any lane's momentum is changing, from how fast it would at their middle.
+fn fastest_change(field: Field, extent: Extent, majorant: Majorant) -> F64 {
+  (low, high, frame) = (extent.low, extent.high, field.frame)
+  (middle, level) = (low.momentum.plus(high.momentum).scaled(0.5), 0.5 * (low.level + high.level))
+  rate = frame.rate_of(middle.minus(field.wheels.plus_scaled(field.momentum_per_level, level)))
+  per_momentum = majorant.wheel_rate + majorant.asymmetry * (majorant.momentum + middle.norm())
+  per_level = field.torque_per_level.norm()
+    + majorant.momentum * frame.rate_of(field.momentum_per_level).norm()
+  field.torque.plus_scaled(field.torque_per_level, level).plus_cross(middle, rate).norm()
+    + per_momentum * high.momentum.minus(middle).norm()
+    + per_level * (high.level - level)
+}
+
 // What's known about a leap before it's taken.
 pub type Leap {
   pub readonly seconds: F64,
@@ -86,6 +99,7 @@ pub type Leap {
 pub fn Margin.begin(
   edit self,
   field: Field,
+  extent: Extent,
   majorant: Majorant,
   seconds: F64,
   goal: F64,
@@ -132,12 +146,20 @@ pub fn Margin.begin(
   if not (added <= 0.005 * momentum) { return none }
 
   steepness = wide.wheel_rate + 2.2 * wide.asymmetry * momentum
-  slopes = stride.slopes + 2.0 * (torque_error + steepness * rounding * momentum)
-  @doubt += strides * 3.0.sqrt() * slopes * @step / 6.0 * inverse_moment
 
   // The part of the Jacobian that isn't a rotation is at most the asymmetry times the momentum.
   growth = (1.1 * wide.asymmetry * momentum * seconds).exp()
   radius = growth * (@region.radius + added)
+
+  // The doubt comes from the momentum's change, which is often far slower than its length allows.
+  pushed = period * (wide.wheel_change * momentum + wide.fade_rate * wide.fading_torque)
+  speed = (steepness * period).exp() * (fastest_change(field, extent, majorant) + pushed)
+    + steepness * radius
+    + torque_error
+  slopes = (try wide.slowed_to(speed).stride_error(@step)).slopes
+    + 2.0 * (torque_error + steepness * rounding * momentum)
+  @doubt += strides * 3.0.sqrt() * slopes * @step / 6.0 * inverse_moment
+
   Leap {
     seconds,
     order: expansion.order,

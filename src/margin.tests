@@ -44,7 +44,8 @@ fn expect_nudges_within_margin(seed: u64) -> F64 {
   for _ in 0..8 {
     before = lanes.extent()
     majorant = majorant_of(field, before)
-    leap = margin.begin(field, majorant, 0.2 / majorant.pace(), 0.0, may_stop: false) else break
+    leap =
+      margin.begin(field, before, majorant, 0.2 / majorant.pace(), 0.0, may_stop: false) else break
     lanes.leap(field, leap.seconds, series.max_order, keeps_terms: false)
     margin.finish(field, leap, before, lanes.extent(), InputError {})
     for lane in 0..lanes.size {

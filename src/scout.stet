@@ -200,8 +200,8 @@ fn Scout.fly(edit self) -> Progress {
   has_samples = samples[@next_sample].time <= to
   may_stop = not has_samples and before.low.slope != before.high.slope
   goal = goal_share * tightest / @frame.inverse_moments.largest()
-  leap =
-    @margin.begin(field, majorant, seconds.between(@now, to), goal, may_stop) else return :gave_up
+  leap = @margin.begin(field, before, majorant, seconds.between(@now, to), goal, may_stop)
+    else return :gave_up
   @credit += 0.5 * F64((to - @now).units) / F64(model.step.units) - 1.0
   if not (leap.rate_error <= useless_share * tightest and @credit >= 0.0) { return :gave_up }
 
