@@ -16,7 +16,7 @@ import tempfile
 from decimal import Decimal
 
 sys.dont_write_bytecode = True
-from exact import ZERO, add, dot, true_rates
+from exact import PI, ZERO, add, dot, true_rates
 
 FOLDER = os.getcwd()
 TOLERANCE = 0.05
@@ -59,8 +59,15 @@ def draw(rng):
     fault = rng.choice([{"stuck_thruster": "T"}, {"leak": {"axis": axes[1], "decay": 10}}, {"seized_wheel": "W"}])
     size, onset = hundredths(rng, 1, 30), hundredths(rng, 0, rng.choice([500, 30_000]))
     theory = {"name": "true", "fault": fault, "size": {"from": size, "to": size}, "onset": {"from": onset, "to": onset}}
-    return {"inertia": inertia, "start": 0, "initial_rate": rate, "noise": [TOLERANCE / 5] * 3,
-            "step": rng.choice([1, 0.3, 0.1, 0.1, 0.02, 0.005]),
+    step = rng.choice([1, 0.3, 0.1, 0.1, 0.02, 0.005])
+
+    # A wheel across the spin moves the unstable axis. Then the steps' errors are magnified as well.
+    if rng.random() < 0.25:
+        wheels.append({"name": "across", "axis": axes[0], "momentum": hundredths(rng, 10, 300)})
+        stiffness = (moments[1] - moments[0]) * PI / 180 + wheels[0]["momentum"] / dot(rate, axes[1])
+        rate = add(rate, axes[0], round(wheels[-1]["momentum"] / stiffness, 9))
+
+    return {"inertia": inertia, "start": 0, "initial_rate": rate, "noise": [TOLERANCE / 5] * 3, "step": step,
             "thrusters": thrusters, "wheels": wheels, "theories": [theory]}
 
 
