@@ -33,7 +33,7 @@ data Range { low: Int, high: Int, step: Int } where low <= high
 // A change of the size and the onset, as shares of their ranges.
 data Move { size: F64, onset: F64 }
 
-// How far a prediction is above a reading, in tolerances, and that's slopes along the two ranges.
+// How far a prediction is above a reading, in tolerances, and how that changes across each range.
 data Miss { by: F64, per_size: F64, per_onset: F64 }
 
 // `reach` is the longest move over which the slopes are trusted.

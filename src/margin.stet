@@ -37,7 +37,7 @@ pub fn Margin.new(model: Model) -> Margin {
 // A case joins with the plain replay's own motion, so it adds nothing to the difference.
 pub fn Margin.admit(edit self, level: F64) { @largest_level = max(@largest_level, level.abs()) }
 
-// It does bring the doubt and the drift that the healthy flight has by then.
+// The cases that join at one onset bring the doubt and the drift that the healthy flight has then.
 pub fn Margin.inherit(edit self, motion: Motion) {
   @doubt = max(@doubt, motion.doubt)
   @drift = @drift.widened_to(motion.drift.length())
