@@ -11,6 +11,7 @@ None.
 5. The report accounts for every case, exactly once.
 6. `fit` prints the same bytes with and without `--plain`, on any processor and any number of cores.
 7. Input that makes no sense is refused with its place, and never guessed at.
+8. A fit that's named between cases lies within its theory's ranges, and survives `replay` with the size and onset as they're printed.
 
 ## Other rules
 - "no fault" is always tried as well, and no theory may take that name.
