@@ -12,10 +12,13 @@ None.
 6. `fit` prints the same bytes with and without `--plain`, on any processor and any number of cores.
 7. Input that makes no sense is refused with its place, and never guessed at.
 8. A fit that's named between cases lies within its theory's ranges, and survives `replay` with the size and onset as they're printed.
+9. Uncertainty only ever excuses. A case that survives without it survives with it, and a case that's ruled out either way is never cited at an earlier sample with it.
+
+All of these hold with an allowance too. A reading then contradicts a case only if it misses by more than its tolerance plus the allowance, and the integrator's error includes that in the variants.
 
 ## Other rules
 - "no fault" is always tried as well, and no theory may take that name.
-- One reading beyond the tolerance rules a case out. So one wild reading can rule out the true fault, and the board has to blank the readings that it doesn't trust.
+- One reading beyond the tolerance and the allowance rules a case out. So one wild reading can rule out the true fault, and the board has to blank the readings that it doesn't trust.
 - The record may be in any order. "First" means earliest, and at the same time, first in the file. If a sample surely misses on several axes, the first of x, y and z is cited.
 - The record's other columns are ignored, even if they share a name or aren't UTF-8, and so is a row with no readings. UTF-16 is refused. A reading or an onset from before `start` is refused. Of a command, only the part after `start` counts.
 - Of the readings that are too many steps after `start`, the refusal names the first in the file, which needn't be the earliest. A row with no readings doesn't count, whatever its time.
@@ -24,11 +27,14 @@ None.
 - A range includes `to` only if a step lands on it. One with a single value needs no step.
 - A fault that begins after the last reading survives if "no fault" does, since nothing speaks against it.
 - A miss rules a case out if 1,000 times the estimated error is at most a tenth of the tolerance, or is too small to explain the miss. Otherwise the case is undecided. A case that never misses is undecided if the estimate itself ends above a tenth of the smallest tolerance. The estimate never falls, so a case that has once been too sensitive to predict isn't decided by a later reading that merely looks calm.
+- A distance from a variant has the estimated errors of both flights, and the allowance has that of each share, with the same margin of 1,000. They only count at a reading that's beyond its tolerance. It's then excused, or rules the case out, if all the errors together are at most a tenth of the tolerance, or couldn't change which it does. So one value's share can excuse a reading even though another's variants can't be predicted. Otherwise the case is undecided there, and no later reading is cited in that one's place.
 - Undecided cases all get the same advice, which doesn't promise that a shorter step will help. A step that's too long can hide that the motion is too sensitive as well.
 - A spin that's exactly about the middle axis is decided as usual if the other axes have only zeros, since then there's no rounding to magnify. If the inertia is tilted, or parts only cancel one another, it's undecided once rounding could have grown.
 - An inertia has to be symmetric and positive definite, and no principal moment may exceed the other two together by more than 1%.
+- A variant's inertia that's singular to within rounding isn't taken as positive definite. An unknown name in `uncertainty` is refused even if its number is 0. A value that can't affect a case, such as the thrust of a thruster that never fires, still counts as an uncertain value.
+- A record with no readings gets no line on tolerances in the report, and so none on the allowance.
 - Commands to one part may not overlap, and unknown fields are refused. Wheels do as they're commanded, with no limit on speed.
 - A leak's size may be negative, for the opposite direction. Its decay has to last at least 10 steps, and it's empty after 50 decays.
-- A fit that's found between a theory's cases is named at the top of the report, and gets an extra row in the CSV. It isn't counted among the cases. The search stays between the first case and the last, so it doesn't reach a `to` that no step lands on.
+- A fit that's found between a theory's cases is named at the top of the report, and gets an extra row in the CSV. It isn't counted among the cases. The search stays between the first case and the last, so it doesn't reach a `to` that no step lands on. A theory that has such a fit without uncertainty is still named with it, though perhaps for another fit.
 - In the CSV, a theory's name that a spreadsheet could run as a formula, such as `-Y leak`, gets a `'` before it.
 - Only memory limits the number of cases in a report. If that runs out, the exit code is 102. `--csv` prints its rows as it finds them, so its memory grows with the number of sizes and of onsets, and not with that of their pairs.
