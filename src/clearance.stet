@@ -132,6 +132,6 @@ fn Clearance.is_clear(self, sample: Sample, rate: Vector, axis: Axis) -> Bool {
 
 fn Clearance.is_beyond(self, sample: Sample, rate: Vector, axis: Axis) -> Bool {
   measured = sample.reading(axis) else return false
-  needed = @tolerance.along(axis) + replay.allowance(@doubt, @tolerance.along(axis))
+  needed = @tolerance.along(axis) + replay.leeway(@doubt, @tolerance.along(axis))
   (rate.along(axis) - measured).abs() > needed * (1.0 + rounding) + @error
 }

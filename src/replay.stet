@@ -151,7 +151,7 @@ pub fn judge(record: Record, index: Size, motion: Motion) -> Verdict? {
     if not sample.misses(axis, motion.rate, tolerance.along(axis)) { continue }
 
     has_missed = true
-    limit = tolerance.along(axis) + allowance(motion.doubt, tolerance.along(axis))
+    limit = tolerance.along(axis) + leeway(motion.doubt, tolerance.along(axis))
     if sample.misses(axis, motion.rate, limit) {
       predicted = motion.rate.along(axis) * degrees_per_radian
       return :ruled_out(Citation { sample: index, axis, predicted })
@@ -164,7 +164,7 @@ pub fn judge(record: Record, index: Size, motion: Motion) -> Verdict? {
 }
 
 // How far beyond the tolerance a miss has to be, to be the case's own and not the integrator's.
-pub fn allowance(doubt: F64, tolerance: F64) -> F64 {
+pub fn leeway(doubt: F64, tolerance: F64) -> F64 {
   error = doubt_margin * doubt * degrees_per_radian
   if error <= negligible_share * tolerance { 0.0 } else { error }
 }

@@ -73,19 +73,18 @@ proof fn misses_axis(
   claim is_sure_miss(sample, axis, motion, clearance.tolerance)
 
   (measured, tolerance) = (sample.readings.along(axis), clearance.tolerance.along(axis))
-  needed = tolerance + replay.allowance(clearance.doubt, tolerance)
+  needed = tolerance + replay.leeway(clearance.doubt, tolerance)
   allows_for(motion.doubt, clearance.doubt, tolerance)
   stays_beyond(in_degrees(motion, axis), rate.along(axis), measured, needed, clearance.error)
 }
 
-// The allowance for a greater doubt is enough for a lesser one.
+// The leeway for a greater doubt is enough for a lesser one.
 proof fn allows_for(doubt: F64, most: F64, tolerance: F64) {
   require 0.0 <= doubt <= most <= 1e8, 1e-12 <= tolerance <= 1e8
 
-  claim tolerance <= tolerance + replay.allowance(most, tolerance) <= 1e14
+  claim tolerance <= tolerance + replay.leeway(most, tolerance) <= 1e14
   claim 1000.0 * doubt * degrees_per_radian <= 0.1 * tolerance
-    or tolerance + 1000.0 * doubt * degrees_per_radian
-      <= tolerance + replay.allowance(most, tolerance)
+    or tolerance + 1000.0 * doubt * degrees_per_radian <= tolerance + replay.leeway(most, tolerance)
 }
 
 proof fn stays_within(predicted: F64, rate: F64, measured: F64, tolerance: F64, error: F64) {
