@@ -34,3 +34,8 @@ pub fn edited(before: Str, after: Str) -> Text {
   if inquiry_text.count(before) != 1 { panic("the piece should appear once") }
   inquiry_text.replace(before, after)
 }
+
+// Returns the inquiry with an uncertainty that has these fields.
+pub fn with_uncertainty(fields: Str, text: Str = inquiry_text) -> Text {
+  text.replace(`"theories"`, "\"uncertainty\": \{{fields}}, \"theories\"")
+}

@@ -1,6 +1,7 @@
 // What the board enters: the spacecraft, the commands that it was sent, and the theories to try.
 import json { Json }
 import ./seconds { Interval, Time }
+import ./uncertainty { Uncertainty }
 import ./vector { Matrix, Vector }
 
 pub data Inquiry {
@@ -12,6 +13,7 @@ pub data Inquiry {
   step: Interval = 0.1,
   thrusters: List<Thruster> = [],
   wheels: List<Wheel> = [],
+  uncertainty: Uncertainty = Uncertainty {},
   theories: List<Theory>,
 }
   where are_distinct(thrusters.map(each => each.name)), "two thrusters have the same name",
@@ -61,7 +63,11 @@ pub data Leak { axis: Direction, decay: Interval? }
 // A fault's size. It's exact, so that a size in the report is the very one that was replayed.
 pub type Amount = Decimal(9) where -1_000_000_000 <= it <= 1_000_000_000
 
-pub fn read(text: [u8]) -> Inquiry { json.decode_strict<Inquiry>(text, accepts_non_finite: false) }
+pub fn read(text: [u8]) -> Inquiry {
+  inquiry = json.decode_strict<Inquiry>(text, accepts_non_finite: false)
+  uncertainty.check(inquiry)
+  inquiry
+}
 
 pub fn Inquiry.tolerance(self) -> Vector { Vector(@noise[0], @noise[1], @noise[2]).scaled(@sigmas) }
 

@@ -1,7 +1,6 @@
 // The command line. This is the only module that reads files.
 import cli
 import io
-import json
 import system
 import ./audit
 import ./case_list
@@ -96,7 +95,7 @@ fn warn_of_cut(file: cli.File, line: Size) {
 }
 
 fn load(inquiry_file: cli.File, record_file: cli.File) -> Evidence {
-  entered = inquiry.read(read_file(inquiry_file)) catch json.Error(e) {
+  entered = inquiry.read(read_file(inquiry_file)) catch e {
     fail Failure.bad_input("{inquiry_file.text()}: {e}")
   }
 

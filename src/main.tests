@@ -343,6 +343,13 @@ test "bad input is refused with its place" with scenarios {
   })
 }
 
+test "so is a bad uncertainty" with scenarios {
+  with_tool(() => {
+    expect fit_edited(`"theories"`, `"uncertainty": {"thrust": {"A 1": 0.1}}, "theories"`)
+      == refusal(`bad.json: "uncertainty.thrust.A 1": no thruster has that name`)
+  })
+}
+
 fn too_late(line: Int) -> CommandResult {
   late = "the reading is more than 100,000,000 steps after the start"
   refusal("late.csv: line {line}: {late}: check its time, and the inquiry's start and step")
