@@ -1,13 +1,22 @@
 // Where the plain replay's steps take a case, in the terms that claims use. None of this is run.
 // A course never depends on the record, so a gap can't change a prediction.
+import ./grid { known_case }
 import ./model { Case, Model, Step, healthy }
 import ./motion { Motion }
 import ./replay { Flight }
-import ./seconds { Seconds, end_of_time }
+import ./seconds { Seconds, Time, end_of_time }
 
 pub spec fn prediction(model: Model, case: Case, time: Seconds) -> Motion {
   flight = flight_at(model, case, time)
   carried(model, case, flight.step, flight.motion, flight.step.from, time)
+}
+
+// A variant's case with the same size and onset. The healthy case is the same in any model.
+pub spec fn case_in(variant: Model, case: Case) -> Case {
+  claim result.onset == case.onset
+
+  onset = Time.of(case.onset) else return case
+  Case { ..(known_case(variant, case.size, onset) else case), onset }
 }
 
 // The flight at the beginning of the step that `time` falls in.

@@ -1,11 +1,12 @@
 // The spacecraft under one theory: how its fault acts, and how a case moves from step to step.
 import ./course { carried }
 import ./input_error { InputError, LevelError }
-import ./inquiry { Amount, Fault, Inquiry, to_matrix, to_unit_vector, to_vector }
+import ./inquiry { Amount, Fault, Inquiry, Triple, to_matrix, to_unit_vector, to_vector }
 import ./motion { Body, Motion, Stride }
 import ./record { degrees_per_radian }
 import ./schedule { Span }
 import ./seconds { Interval, Seconds, Time, end_of_time }
+import ./uncertainty
 import ./vector { zero }
 
 // A leak that fades faster than this would be integrated badly, in a way that the doubt can't see.
@@ -26,14 +27,16 @@ pub type Model {
   pub readonly spans: List<Span>,
   pub readonly wheel_scale: F64,
   level_error: LevelError,
+  // Each uncertain value has two, side by side. They have no variants of their own.
+  pub readonly variants: List<Model>,
 }
   claim @first_step.from == @start
 
 // One size and onset of a fault. The suspect follows its commands until `onset`. Then it takes this
 // level and slope, and from `ends` on it's at rest.
-pub data Case { onset: Seconds, level: F64, slope: F64, ends: Seconds }
+pub data Case { size: Amount, onset: Seconds, level: F64, slope: F64, ends: Seconds }
 
-pub const healthy = Case { onset: end_of_time, level: 0.0, slope: 0.0, ends: end_of_time }
+pub const healthy = Case { size: 0, onset: end_of_time, level: 0.0, slope: 0.0, ends: end_of_time }
 
 // Steps end at multiples of the inquiry's step and at commands. They never depend on the record, so
 // a gap in it can't change a prediction.
@@ -43,9 +46,20 @@ pub data BadTheory { problem: Text }
 
 // With no fault, the only case is `healthy`.
 pub fn Model.new(inquiry: Inquiry, fault: Fault?) -> Model {
-  inertia = to_matrix(inquiry.inertia)
+  var model = exact(inquiry, inquiry.inertia, fault)
+  for variant in uncertainty.variants(inquiry) {
+    model.variants.push(exact(variant.inquiry, variant.inertia, fault))
+  }
+
+  model
+}
+
+pub fn Model.uncertain_count(self) -> Size { @variants.size / 2 }
+
+fn exact(inquiry: Inquiry, rows: [Triple; 3], fault: Fault?) -> Model {
+  inertia = to_matrix(rows)
   var body = Body {
-    inverse_inertia: inertia.inverse() else panic("an Inertia has an inverse"),
+    inverse_inertia: inertia.inverse() else panic("an inertia has an inverse"),
     torque_per_level: zero,
     momentum_per_level: zero,
   }
@@ -92,7 +106,19 @@ pub fn Model.new(inquiry: Inquiry, fault: Fault?) -> Model {
   (start, step, wheel_scale) = (inquiry.start, inquiry.step, schedule.wheel_scale(inquiry))
   first_step = Step { from: start, to: min(start + step, spans[0].to), span: 0 }
   level_error = LevelError(fault, step)
-  Model { body, initial, fault, decay, start, first_step, step, spans, wheel_scale, level_error }
+  Model {
+    body,
+    initial,
+    fault,
+    decay,
+    start,
+    first_step,
+    step,
+    spans,
+    wheel_scale,
+    level_error,
+    variants: [],
+  }
 }
 
 // Fails if a case with this size and onset would make no sense.
@@ -115,20 +141,30 @@ pub fn Model.case(self, size: Amount, onset: Time) -> Case {
 
   claim result.onset == onset and result.onset >= @first_step.from
 
-  level = F64(size.units) / 1e9
   if @fault is some(:seized_wheel(_)) {
     span = @spans[@spans.partition_point(span => span.to <= onset)]
-    return seizure(onset, span.level_at(onset), level)
+    return seizure(onset, span.level_at(onset), size)
   }
 
-  decay = @decay else return Case { onset, level, slope: 0.0, ends: end_of_time }
+  level = F64(size.units) / 1e9
+  decay = @decay else return Case { size, onset, level, slope: 0.0, ends: end_of_time }
   ends = later(onset, decays_until_empty * seconds.between(0, decay)) else end_of_time
-  Case { onset, level, slope: 0.0, ends }
+  Case { size, onset, level, slope: 0.0, ends }
+}
+
+// Returns this model's case with the same size and onset as another model's. Only a wheel's
+// differs, since it may have had another momentum.
+pub fn Model.adopt(self, case: Case) -> Case {
+  claim identical(result, course.case_in(self, case))
+
+  @case(case.size, Time.of(case.onset) else return case)
 }
 
 // Friction slows the wheel evenly until it stops.
-fn seizure(onset: Time, momentum: F64, friction: F64) -> Case {
+fn seizure(onset: Time, momentum: F64, size: Amount) -> Case {
+  friction = F64(size.units) / 1e9
   ends = later(onset, momentum.abs() / friction) else return Case {
+    size,
     onset,
     level: momentum,
     slope: -friction.copysign(momentum),
@@ -136,7 +172,7 @@ fn seizure(onset: Time, momentum: F64, friction: F64) -> Case {
   }
 
   // The stop was rounded to a microsecond, and this slope reaches zero just then.
-  Case { onset, level: momentum, slope: -momentum / seconds.between(onset, ends), ends }
+  Case { size, onset, level: momentum, slope: -momentum / seconds.between(onset, ends), ends }
 }
 
 // Returns a time that's at least a microsecond after `time`, or none if it's too far off to matter.

@@ -18,14 +18,14 @@ test "a wheel seizes with the momentum that its commands had given it" {
   case = model_of(:seized_wheel("X")).case(0.25, 6)
   expect case.level.is_near(1.75, 1e-12) and case.slope.is_near(-0.25, 1e-12) and case.ends == 13
   expect model_of(:seized_wheel("S")).case(4, 6)
-    == Case { onset: 6, level: -2.0, slope: 4.0, ends: 6.5 }
+    == Case { size: 4, onset: 6, level: -2.0, slope: 4.0, ends: 6.5 }
 }
 
 test "a wheel with no friction coasts, and one with a great deal stops at once" {
   model = model_of(:seized_wheel("S"))
-  expect model.case(0, 6) == Case { onset: 6, level: -2.0, slope: 0.0, ends: end_of_time }
+  expect model.case(0, 6) == Case { size: 0, onset: 6, level: -2.0, slope: 0.0, ends: end_of_time }
   expect model.case(1_000_000_000, 6).ends == 6.000001
-  expect seizure(6, 0.0, each(0.0, 1.0)).slope == 0.0
+  expect seizure(6, 0.0, each(0, 1)).slope == 0.0
 }
 
 test "a theory that makes no sense is refused" {

@@ -14,7 +14,7 @@ const negligible_share = 0.1
 
 // The doubt is an estimate and not a bound, so ruling a case out allows for an error that's this
 // many times larger.
-const doubt_margin = 1000.0
+pub const doubt_margin = 1000.0
 
 pub type Verdict =
   | fits

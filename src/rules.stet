@@ -1,10 +1,12 @@
 // What a verdict means, in the terms that claims use. None of this is run, and it shares no test
 // with the code that judges a case. Every road to a verdict is proved against it.
+import ./allowance { Allowance, no_allowance }
 import ./course { prediction }
 import ./model { Case, Model }
 import ./motion { Motion }
 import ./record { Record, Sample, degrees_per_radian }
 import ./replay { Citation, Verdict }
+import ./seconds { Seconds }
 import ./vector { Axis, Vector }
 
 // The verdict is the one that the record gives the case, with the very prediction that missed.
@@ -107,6 +109,44 @@ pub spec fn has_small_error(motion: Motion, tolerance: Vector) -> Bool {
 
 pub spec fn in_degrees(motion: Motion, axis: Axis) -> F64 {
   motion.rate.along(axis) * degrees_per_radian
+}
+
+// The sum of the first `count` uncertain values' shares, for a case whose prediction is `own`.
+pub spec fn shares(model: Model, case: Case, time: Seconds, own: Motion, count: Int) -> Allowance {
+  if count <= 0 { return no_allowance }
+  with_share(
+    shares(model, case, time, own, count - 1),
+    own,
+    in_variant(model, 2 * count - 2, case, time),
+    in_variant(model, 2 * count - 1, case, time),
+  )
+}
+
+pub spec fn in_variant(model: Model, index: Int, case: Case, time: Seconds) -> Motion {
+  variant = model.variants.get(index) else return model.initial
+  prediction(variant, course.case_in(variant, case), time)
+}
+
+// A share is the larger of two distances.
+pub spec fn with_share(sum: Allowance, own: Motion, raised: Motion, lowered: Motion) -> Allowance {
+  Allowance {
+    size: sum.size + max(distance(own, raised), distance(own, lowered)),
+    error: sum.error + max(distance_error(own, raised), distance_error(own, lowered)),
+    least: sum.least + max(least_distance(own, raised), least_distance(own, lowered)),
+  }
+}
+
+spec fn distance(own: Motion, other: Motion) -> F64 {
+  other.rate.minus(own.rate).norm() * degrees_per_radian
+}
+
+spec fn distance_error(own: Motion, other: Motion) -> F64 {
+  1000.0 * (own.doubt + other.doubt) * degrees_per_radian
+}
+
+spec fn least_distance(own: Motion, other: Motion) -> F64 {
+  left = distance(own, other) - distance_error(own, other)
+  if left > 0.0 { left } else { 0.0 }
 }
 
 // The rules leave no choice, so any code that follows them gives the plain replay's verdicts.
