@@ -50,6 +50,17 @@ pub fn Lanes.push(edit self, motion: Motion) {
   @size += 1
 }
 
+pub fn Lanes.set(edit self, index: Size, motion: Motion) {
+  require index < @size
+
+  claim @size == old @size
+  claim every i in 0..@size {
+    identical(@at(i), if i == index { motion } else { (old self).at(i) })
+  }
+
+  @blocks[index / width].set(index % width, motion)
+}
+
 // Moves the last motion into the gap.
 pub fn Lanes.swap_remove(edit self, index: Size) {
   require index < @size

@@ -9,6 +9,7 @@ import ./model { Case, Model }
 import ./record { Record, Sample, degrees_per_radian }
 import ./replay { Flight }
 import ./seconds { Seconds, Time }
+import ./uncertainty { Uncertainty }
 import ./vector { Axis, Matrix, Vector }
 
 // A theory, and a noisy, patchy record of one of its cases.
@@ -31,7 +32,29 @@ pub fn any_gap(edit rng: Rng) -> Seconds {
   gaps[rng.below(gaps.size)]
 }
 
-pub fn any_trial(seed: u64) -> Trial {
+// A few values of the fixture's spacecraft, which are known well or badly beside the noise.
+fn any_uncertainty(edit rng: Rng) -> Uncertainty {
+  var uncertainty = Uncertainty {}
+  for _ in 0..rng.between(1, 3) {
+    (spread, i, j) = ((1.0 - rng.float()) * 0.1.powi(rng.below(3)), rng.below(3), rng.below(3))
+    match rng.below(4) {
+      0 => (uncertainty.inertia[i][j], uncertainty.inertia[j][i]) = (30.0 * spread, 30.0 * spread)
+      1 => uncertainty.initial_rate[i] = spread
+      2 => uncertainty.thrust[if i == 0 { "A" } else { "B" }] = spread
+      else => uncertainty.momentum[if i == 0 { "S" } else { "X" }] = 3.0 * spread
+    }
+  }
+
+  uncertainty
+}
+
+// The same trial as `any_trial`, but for its uncertainty.
+pub fn uncertain_trial(seed: u64) -> Trial {
+  var rng = random.stream(seed, 3)
+  any_trial(seed, any_uncertainty(edit rng))
+}
+
+pub fn any_trial(seed: u64, uncertainty: Uncertainty = Uncertainty {}) -> Trial {
   var rng = random.new(seed)
   fault = any_fault(edit rng)
   steps: List<Time> = [0.05, 0.25, 0.33, 1]
@@ -42,7 +65,7 @@ pub fn any_trial(seed: u64) -> Trial {
   }
 
   initial_rate = if rng.chance(0.2) { [20.0, -30.0, 60.0] } else { [0.5, -0.3, 2.0] }
-  model = Model(Inquiry { ..inquiry.read(inquiry_text), step, initial_rate }, fault)
+  model = Model(Inquiry { ..inquiry.read(inquiry_text), step, initial_rate, uncertainty }, fault)
 
   largest = if fault is :seized_wheel(_) and rng.chance(0.5) {
     8_000_000_000

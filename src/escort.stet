@@ -1,0 +1,60 @@
+// Finds the allowances of many cases at once, with a convoy of them in each variant. The convoys
+// only fly as far as an allowance is asked for.
+import ./allowance { Allowance, no_allowance }
+import ./convoy { Convoy }
+import ./course
+import ./model { Case, Model }
+import ./motion { Motion }
+import ./rules
+import ./seconds { Seconds }
+
+// A case's slot is its position in `cases`. It has the same lane in each convoy.
+pub type Escort {
+  pub readonly model: read Model,
+  pub readonly cases: [Case],
+  convoys: List<Convoy>,
+  slot_in: List<Size>,   // For each lane.
+  lane_of: List<Size?>,  // For each slot, until it's dismissed.
+}
+
+// No case's fault may begin before `time`, and no allowance may be asked for before it.
+pub fn Escort.new(model: Model, cases: [Case], time: Seconds) -> Escort {
+  claim identical(result.model, model) and identical(result.cases, cases)
+
+  var convoys = List<Convoy>()
+  for variant in model.variants {
+    convoys.push(Convoy(variant, cases.map(case => variant.adopt(case)), time))
+  }
+
+  slot_in = List<Size>.filled_by(cases.size, lane => lane)
+  lane_of = List<Size?>.filled_by(cases.size, slot => slot)
+  Escort { model, cases, convoys, slot_in, lane_of }
+}
+
+// Times have to be asked for in order. `own` is the case's prediction.
+pub fn Escort.allowance(edit self, slot: Size, time: Seconds, own: Motion) -> Allowance {
+  claim identical(result, rules.shares(@model, @cases[slot], time, own, @model.uncertain_count()))
+
+  lane = @lane(slot)
+  var total = no_allowance
+  for value in 0..@model.uncertain_count() {
+    invariant identical(total, rules.shares(@model, @cases[slot], time, own, value))
+
+    raised = @convoys[2 * value].predict(lane, time)
+    lowered = @convoys[2 * value + 1].predict(lane, time)
+    total = total.plus_share(own, raised, lowered)
+  }
+
+  total
+}
+
+// Frees the lanes of a case that needs no more allowances.
+pub fn Escort.dismiss(edit self, slot: Size) {
+  lane = @lane(slot)
+  @lane_of[@slot_in[@slot_in.size - 1]] = lane
+  @lane_of[slot] = none
+  _ = @slot_in.swap_remove(lane)
+  for edit convoy in @convoys { convoy.swap_remove(lane) }
+}
+
+fn Escort.lane(self, slot: Size) -> Size { @lane_of[slot] else panic("the case was dismissed") }
