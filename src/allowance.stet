@@ -3,7 +3,7 @@ import ./course { is_on_way }
 import ./model { Case, Model }
 import ./motion { Motion }
 import ./record { degrees_per_radian }
-import ./replay { Flight, doubt_margin }
+import ./replay { Flight, possible_error }
 import ./seconds { Seconds }
 import ./vector
 import ./rules
@@ -38,7 +38,7 @@ pub inline fn Allowance.plus_share(
 
 inline fn distance(own: Motion, other: Motion) -> Allowance {
   size = other.rate.minus(own.rate).norm() * degrees_per_radian
-  error = doubt_margin * (own.doubt + other.doubt) * degrees_per_radian
+  error = possible_error(own.doubt + other.doubt)
   Allowance { size, error, least: vector.greater(size - error, 0.0) }
 }
 

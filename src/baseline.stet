@@ -1,5 +1,6 @@
 // The healthy spacecraft's flight under one theory. Until its onset, every case of the theory flies
 // just that way, so this part is worked out once.
+import ./allowance { VariantFlights }
 import ./course { flight_at, is_on_course, is_on_way }
 import ./grid { Cell, Grid }
 import ./model { Case, Model, healthy }
@@ -26,9 +27,10 @@ pub fn Baseline.new(model: Model, record: Record, onsets: [Time]) -> Baseline {
   claim result.is_for(model, record)
 
   var flight = Flight(model), checkpoints: List<Flight> = [Flight(model)], passed = 0
+  var others = VariantFlights(model)
   for index, sample in record.samples {
     invariant if record.samples.get(index) is some(next) {
-      is_on_way(model, healthy, flight, next.time)
+      is_on_way(model, healthy, flight, next.time) and others.are_on_way(model, healthy, next.time)
     }
 
     invariant every each in checkpoints { is_on_course(model, healthy, each) }
@@ -43,7 +45,8 @@ pub fn Baseline.new(model: Model, record: Record, onsets: [Time]) -> Baseline {
     }
 
     motion = flight.predict(model, healthy, sample.time)
-    if replay.judge(record, index, motion) is some(verdict) {
+    allowance = others.allowance(model, healthy, sample.time, motion)
+    if replay.judge(record, index, motion, allowance) is some(verdict) {
       return Baseline { verdict, decided_at: sample.time, checkpoints }
     }
   }

@@ -1,6 +1,7 @@
 // What the scout can tell of a sample and the plain replay's prediction, from a rate that's only
 // near to that prediction. Each answer is proved, rounding included, given that it's as near as the
 // margin says.
+import ./allowance { no_allowance }
 import ./margin { rounding }
 import ./motion { Motion }
 import ./record { Record, Sample, degrees_per_radian }
@@ -86,15 +87,15 @@ pub proof fn Clearance.clears_envelope(
   envelope_clears_axis(self, sample, low, high, cubic, motion, :z)
 }
 
-// Returns the axis that `replay.judge` would cite, if that's the same for any prediction within the
-// error of this rate, and any doubt up to the margin's.
+// Returns the axis that `replay.judge` would cite with no allowance, if that's the same for any
+// prediction within the error of this rate, and any doubt up to the margin's.
 pub fn Clearance.sure_miss(self, sample: Sample, rate: Vector) -> Axis? {
   // A gap is never cited, whatever the margin.
   claim if result is some(axis) { sample.reading(axis) is not none }
 
   claim every motion: Motion {
     if result is some(axis) and @is_ordinary(sample) and @is_near(rate, motion) {
-      is_sure_miss(sample, axis, motion, @tolerance) and every earlier: Axis {
+      is_sure_miss(sample, axis, motion, no_allowance, @tolerance) and every earlier: Axis {
         Int(earlier) >= Int(axis) or not is_miss(sample, earlier, motion, @tolerance.along(earlier))
       }
     }
@@ -111,7 +112,8 @@ pub fn Clearance.sure_miss(self, sample: Sample, rate: Vector) -> Axis? {
       if @is_ordinary(sample) and @is_near(rate, motion) {
         (not @is_clear(sample, rate, axis)
             or not is_miss(sample, axis, motion, @tolerance.along(axis)))
-          and (not @is_beyond(sample, rate, axis) or is_sure_miss(sample, axis, motion, @tolerance))
+          and (not @is_beyond(sample, rate, axis)
+            or is_sure_miss(sample, axis, motion, no_allowance, @tolerance))
       }
     } by {
       if @is_clear(sample, rate, axis) { clears_axis(self, sample, rate, motion, axis) }
@@ -132,6 +134,12 @@ fn Clearance.is_clear(self, sample: Sample, rate: Vector, axis: Axis) -> Bool {
 
 fn Clearance.is_beyond(self, sample: Sample, rate: Vector, axis: Axis) -> Bool {
   measured = sample.reading(axis) else return false
-  needed = @tolerance.along(axis) + replay.leeway(@doubt, @tolerance.along(axis))
+  needed = @tolerance.along(axis) + leeway(@doubt, @tolerance.along(axis))
   (rate.along(axis) - measured).abs() > needed * (1.0 + rounding) + @error
+}
+
+// How far beyond the tolerance a miss has to be, to be the case's own and not the integrator's.
+fn leeway(doubt: F64, tolerance: F64) -> F64 {
+  error = replay.possible_error(doubt)
+  if replay.is_negligible(error, tolerance) { 0.0 } else { error }
 }

@@ -5,6 +5,8 @@ import ./convoy { Convoy }
 import ./course
 import ./model { Case, Model }
 import ./motion { Motion }
+import ./record { Record }
+import ./replay { Verdict }
 import ./rules
 import ./seconds { Seconds }
 
@@ -48,8 +50,16 @@ pub fn Escort.allowance(edit self, slot: Size, time: Seconds, own: Motion) -> Al
   total
 }
 
+// As `replay.judge`, with the case's allowance. A case that gets a verdict is dismissed.
+pub fn Escort.judge(edit self, record: Record, index: Size, slot: Size, own: Motion) -> Verdict? {
+  allowance = @allowance(slot, record.samples[index].time, own)
+  verdict = try replay.judge(record, index, own, allowance)
+  @dismiss(slot)
+  verdict
+}
+
 // Frees the lanes of a case that needs no more allowances.
-pub fn Escort.dismiss(edit self, slot: Size) {
+fn Escort.dismiss(edit self, slot: Size) {
   lane = @lane(slot)
   @lane_of[@slot_in[@slot_in.size - 1]] = lane
   @lane_of[slot] = none

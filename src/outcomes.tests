@@ -3,7 +3,7 @@ import ./figures
 import ./groups { Group }
 import ./inquiry { Amount }
 import ./refine
-import ./trials { Trial, any_trial, long_trial, odd_trial, poised_trial }
+import ./trials { Trial, any_trial, long_trial, odd_trial, poised_trial, uncertain_trial }
 
 fn expect_plain_outcomes(trial: Trial, skipped: Size) {
   (plan, grid) = (trial.plan(), trial.grid)
@@ -23,6 +23,10 @@ fn expect_plain_outcomes(trial: Trial, skipped: Size) {
 
 test "the outcomes are the plain replay's, and sharpen to its last bit" (seed: u64, skipped: u8) {
   expect_plain_outcomes(any_trial(seed), skipped)
+}
+
+test "they are with an allowance" (seed: u64, skipped: u8) {
+  expect_plain_outcomes(uncertain_trial(seed), skipped)
 }
 
 test "they are after a long tumble" (seed: u64) { expect_plain_outcomes(long_trial(seed), 0) }

@@ -1,10 +1,11 @@
 // The plain replay: one case, from the start, against each sample in turn. It defines the verdicts.
+import ./allowance { Allowance, VariantFlights }
 import ./course { flight_at, flown, is_on_course, is_on_way, prediction }
 import ./model { Case, Model, Step }
 import ./motion { Motion }
-import ./record { Record, degrees_per_radian }
+import ./record { Record, Sample, degrees_per_radian }
 import ./rules {
-  agrees_before, contradicts, in_degrees, is_ended_by, is_met, is_verdict, motion_at,
+  agrees_before, contradicts, in_degrees, is_allowed, is_ended_by, is_verdict, motion_at,
 }
 import ./seconds { Seconds }
 import ./vector { Axis, Vector }
@@ -14,7 +15,7 @@ const negligible_share = 0.1
 
 // The doubt is an estimate and not a bound, so ruling a case out allows for an error that's this
 // many times larger.
-pub const doubt_margin = 1000.0
+const doubt_margin = 1000.0
 
 pub type Verdict =
   | fits
@@ -26,8 +27,8 @@ pub type Verdict =
 pub const advice_if_undecided =
   "A shorter step may or may not help: some motions are too sensitive to predict."
 
-// `sample` is a position in the record's samples, and `predicted` is in degrees a second.
-pub data Citation { sample: Size, axis: Axis, predicted: F64 }
+// `sample` is a position in the record's samples, and the last two are in degrees a second.
+pub data Citation { sample: Size, axis: Axis, predicted: F64, allowance: F64 = 0.0 }
 
 // Returns how many samples it took to reach the verdict.
 pub fn Verdict.samples_used(self, record: Record) -> Size {
@@ -95,8 +96,8 @@ pub fn replay(model: Model, case: Case, record: Record) -> Verdict {
 
   claim if result is :fits { agrees_before(record, record.samples.size, model, case) }
 
-  // A case that's within the noise at every reading is never ruled out. It survives, unless the
-  // integrator's error has grown large.
+  // A case that's within the noise and its allowance at every reading is never ruled out. It
+  // survives, unless the integrator's error has grown large.
   claim if agrees_before(record, record.samples.size, model, case) {
     last = motion_at(record, record.samples.size - 1, model, case)
     result is not :ruled_out(_)
@@ -107,24 +108,26 @@ pub fn replay(model: Model, case: Case, record: Record) -> Verdict {
   claim every index, sample in record.samples {
     every axis: Axis {
       motion = motion_at(record, index, model, case)
+      allowance = rules.allowance_at(record, index, model, case)
       if agrees_before(record, index, model, case)
-          and rules.is_sure_miss(sample, axis, motion, record.tolerance) {
+          and rules.is_sure_miss(sample, axis, motion, allowance, record.tolerance) {
         result is :ruled_out(cited) and cited.sample == index
       }
     }
   }
 
-  var flight = Flight(model)
+  var flight = Flight(model), others = VariantFlights(model)
   for index, sample in record.samples {
     invariant index == 0 or index < record.samples.size
     invariant if record.samples.get(index) is some(next) {
-      is_on_way(model, case, flight, next.time)
+      is_on_way(model, case, flight, next.time) and others.are_on_way(model, case, next.time)
     }
 
     invariant agrees_before(record, index, model, case)
 
     motion = flight.predict(model, case, sample.time)
-    if judge(record, index, motion) is some(verdict) { return verdict }
+    allowance = others.allowance(model, case, sample.time, motion)
+    if judge(record, index, motion, allowance) is some(verdict) { return verdict }
   }
 
   :fits  // The record is empty.
@@ -132,41 +135,73 @@ pub fn replay(model: Model, case: Case, record: Record) -> Verdict {
 
 // Returns the verdict on a case that has got as far as this sample, or none if it goes on. The
 // first miss always ends a case, so a later sample is never cited in its place.
-pub fn judge(record: Record, index: Size, motion: Motion) -> Verdict? {
+pub fn judge(record: Record, index: Size, motion: Motion, allowance: Allowance) -> Verdict? {
   require index < record.samples.size
 
   claim match result {
-    some(verdict) => is_ended_by(record, index, motion, verdict)
-    none =>
-      index + 1 < record.samples.size and is_met(record.samples[index], motion, record.tolerance)
+    some(verdict) => is_ended_by(record, index, motion, allowance, verdict)
+    none => index + 1 < record.samples.size
+      and is_allowed(record.samples[index], motion, allowance, record.tolerance)
   }
 
   claim if result is some(:ruled_out(cited)) {
     identical(cited.predicted, in_degrees(motion, cited.axis))
+      and identical(cited.allowance, allowance.size)
   }
 
   (sample, tolerance) = (record.samples[index], record.tolerance)
-  var has_missed = false
+  var is_unclear = false
   for axis in Axis.all {
-    if not sample.misses(axis, motion.rate, tolerance.along(axis)) { continue }
-
-    has_missed = true
-    limit = tolerance.along(axis) + leeway(motion.doubt, tolerance.along(axis))
-    if sample.misses(axis, motion.rate, limit) {
-      predicted = motion.rate.along(axis) * degrees_per_radian
-      return :ruled_out(Citation { sample: index, axis, predicted })
+    match weigh(sample, axis, motion, allowance, tolerance) {
+      :excused => {}
+      :unclear => is_unclear = true
+      :contradicts => {
+        predicted = motion.rate.along(axis) * degrees_per_radian
+        return :ruled_out(Citation { sample: index, axis, predicted, allowance: allowance.size })
+      }
     }
   }
 
-  if has_missed { return :undecided(index) }
+  if is_unclear { return :undecided(index) }
   if index + 1 < record.samples.size { return none }
   if is_trustworthy(motion.doubt, tolerance) { :fits } else { :undecided(index) }
 }
 
-// How far beyond the tolerance a miss has to be, to be the case's own and not the integrator's.
-pub fn leeway(doubt: F64, tolerance: F64) -> F64 {
-  error = doubt_margin * doubt * degrees_per_radian
-  if error <= negligible_share * tolerance { 0.0 } else { error }
+// What one reading says of a case. It's unclear if the integrator's error could change that.
+type Weight = excused | unclear | contradicts
+
+fn weigh(
+  sample: Sample,
+  axis: Axis,
+  motion: Motion,
+  allowance: Allowance,
+  tolerance: Vector,
+) -> Weight {
+  claim (result is :excused)
+    == rules.is_excused(sample, axis, motion, allowance, tolerance.along(axis))
+  claim (result is :contradicts) == rules.is_sure_miss(sample, axis, motion, allowance, tolerance)
+
+  (rate, limit) = (motion.rate, tolerance.along(axis))
+  if not sample.misses(axis, rate, limit) { return :excused }
+
+  own_error = possible_error(motion.doubt)
+  (widest, error) = (limit + allowance.size, own_error + allowance.error)
+  if sample.misses(axis, rate, widest) {
+    is_sure = is_negligible(error, limit) or sample.misses(axis, rate, widest + error)
+    return if is_sure { :contradicts } else { :unclear }
+  }
+
+  // A variant that strays tends to widen the allowance, so an excuse needs the margin as well.
+  miss = (rate.along(axis) * degrees_per_radian - sample.readings.along(axis)).abs()
+  is_sure = is_negligible(error, limit) or miss + own_error <= limit + allowance.least
+  if is_sure { :excused } else { :unclear }
+}
+
+// In degrees a second, with the margin.
+pub inline fn possible_error(doubt: F64) -> F64 { doubt_margin * doubt * degrees_per_radian }
+
+pub inline fn is_negligible(error: F64, tolerance: F64) -> Bool {
+  error <= negligible_share * tolerance
 }
 
 // This needs no margin, since a stray prediction wouldn't have met the readings.

@@ -1,10 +1,12 @@
 import random
+import ./allowance { no_allowance }
 import ./fixtures { edited, inquiry_text }
 import ./inquiry { Amount, Fault, Leak }
 import ./model { healthy }
 import ./record { Sample }
 import ./reference
 import ./seconds { Time }
+import ./trials { any_trial, uncertain_trial }
 import ./vector { zero }
 
 const tolerance = Vector(0.05, 0.05, 0.1)
@@ -40,19 +42,29 @@ test "a seized wheel follows the reference, even if it stops within one step" {
 }
 
 // Judges a spacecraft at rest by its only sample. The doubt is in degrees a second.
-fn verdict_at_rest(x: F64?, y: F64?, z: F64?, doubt: F64) -> Verdict? {
+fn verdict_at_rest(
+  x: F64?,
+  y: F64?,
+  z: F64?,
+  doubt: F64,
+  allowance: Allowance = no_allowance,
+) -> Verdict? {
   record = Record { samples: [Sample(2, 0, x, y, z)], tolerance: Vector(1.0, 2.0, 3.0) }
 
-  judge(record, 0, Motion {
+  motion = Motion {
     momentum: zero,
     rate: zero,
     level: 0.0,
     slope: 0.0,
     doubt: doubt / degrees_per_radian,
-  })
+  }
+
+  judge(record, 0, motion, allowance)
 }
 
-fn cites(axis: Axis) -> Verdict { :ruled_out(Citation { sample: 0, axis, predicted: 0.0 }) }
+fn cites(axis: Axis, allowance: F64 = 0.0) -> Verdict {
+  :ruled_out(Citation { sample: 0, axis, predicted: 0.0, allowance })
+}
 
 test "a reading contradicts only beyond its own axis's tolerance" {
   expect verdict_at_rest(1.0, -2.0, 3.0, 0.0) == :fits
@@ -72,6 +84,44 @@ test "a miss that could be the integrator's leaves the case undecided" {
 test "a case fits only if the integrator's error is small" {
   expect verdict_at_rest(0.0, none, none, 0.09) == :fits
   expect verdict_at_rest(0.0, none, none, each(0.11, F64.nan())) == :undecided(0)
+}
+
+// An allowance of 4 deg/s, which could be out by this much.
+fn four(error: F64) -> Allowance { Allowance { size: 4.0, error, least: 4.0 - error } }
+
+test "the allowance is added to each axis's tolerance" {
+  expect verdict_at_rest(5.0, -6.0, 7.0, 0.0, four(0.0)) == :fits
+  expect verdict_at_rest(5.0, -6.001, 9.0, 0.0, four(0.0)) == cites(:y, 4.0)
+}
+
+test "a reading that a variant's error could excuse, or fail to, leaves the case undecided" {
+  expect verdict_at_rest(5.001, none, none, 0.0, four(0.09)) == cites(:x, 4.0)
+  expect verdict_at_rest(4.999, none, none, 0.0, four(0.09)) == :fits
+  expect verdict_at_rest(each(4.6, 5.4), none, none, 0.0, four(0.5)) == :undecided(0)
+  expect verdict_at_rest(4.4, none, none, 0.0, four(0.5)) == :fits
+  expect verdict_at_rest(5.6, none, none, 0.0, four(0.5)) == cites(:x, 4.0)
+}
+
+test "the case's own error counts together with the variants'" {
+  expect verdict_at_rest(each(4.999, 5.001), none, none, 0.00006, four(0.06)) == :undecided(0)
+  expect verdict_at_rest(each(4.4, 5.6), none, none, 0.0002, four(0.5)) == :undecided(0)
+}
+
+test "a variant that blows up only matters to a reading that needs its share" {
+  wild = Allowance { size: F64.nan(), error: F64.nan(), least: 0.5 }
+  expect verdict_at_rest(each(1.0, 1.5), none, none, 0.0, wild) == :fits
+  expect verdict_at_rest(each(1.6, 1e9), none, none, 0.0, wild) == :undecided(0)
+}
+
+test "uncertainty only ever excuses" (seed: u64) {
+  (exact, uncertain) = (any_trial(seed), uncertain_trial(seed))
+  case = exact.grid.case(exact.model, each(exact.truth, 0, exact.grid.case_count() - 1))
+  with_it = replay(uncertain.model, case, exact.record)
+  match replay(exact.model, case, exact.record) {
+    :fits => expect with_it == :fits
+    :undecided(sample) => expect with_it.samples_used(exact.record) > sample
+    :ruled_out(cited) => expect with_it.samples_used(exact.record) > cited.sample
+  }
 }
 
 // Thruster B stuck at half thrust from 6 s on.

@@ -9,25 +9,28 @@ import ./replay { Citation, Verdict }
 import ./seconds { Seconds }
 import ./vector { Axis, Vector }
 
-// The verdict is the one that the record gives the case, with the very prediction that missed.
+// The verdict is the one that the record gives the case, with the very prediction that missed,
+// and its very allowance.
 pub spec fn is_verdict(verdict: Verdict, model: Model, case: Case, record: Record) -> Bool {
   is_due(verdict, model, case, record)
     and if verdict is :ruled_out(cited) {
       identical(
         cited.predicted,
         in_degrees(motion_at(record, cited.sample, model, case), cited.axis),
-      )
+      ) and identical(cited.allowance, allowance_at(record, cited.sample, model, case).size)
     } else {
       true
     }
 }
 
-// The same, whatever a citation says was predicted.
+// The same, whatever a citation says was predicted and allowed.
 pub spec fn is_due(verdict: Verdict, model: Model, case: Case, record: Record) -> Bool {
   index = last_used(verdict, record)
   if record.samples.is_empty() { return verdict is :fits }
+  (motion, allowance) =
+    (motion_at(record, index, model, case), allowance_at(record, index, model, case))
   agrees_before(record, index, model, case)
-    and is_ended_by(record, index, motion_at(record, index, model, case), verdict)
+    and is_ended_by(record, index, motion, allowance, verdict)
 }
 
 pub spec fn last_used(verdict: Verdict, record: Record) -> Int {
@@ -38,21 +41,27 @@ pub spec fn last_used(verdict: Verdict, record: Record) -> Int {
   }
 }
 
-// This sample gives that verdict to a case that has got so far, and has this motion.
-pub spec fn is_ended_by(record: Record, index: Int, motion: Motion, verdict: Verdict) -> Bool {
+// This sample gives that verdict to a case that has got so far, and has this motion and allowance.
+pub spec fn is_ended_by(
+  record: Record,
+  index: Int,
+  motion: Motion,
+  allowance: Allowance,
+  verdict: Verdict,
+) -> Bool {
   sample = record.samples.get(index) else return false
   tolerance = record.tolerance
   (on_x, on_y, on_z) = (
-    is_sure_miss(sample, :x, motion, tolerance),
-    is_sure_miss(sample, :y, motion, tolerance),
-    is_sure_miss(sample, :z, motion, tolerance),
+    is_sure_miss(sample, :x, motion, allowance, tolerance),
+    is_sure_miss(sample, :y, motion, allowance, tolerance),
+    is_sure_miss(sample, :z, motion, allowance, tolerance),
   )
 
   is_last = index == record.samples.size - 1
   last_used(verdict, record) == index and match verdict {
-    :fits => is_met(sample, motion, tolerance) and has_small_error(motion, tolerance)
+    :fits => is_allowed(sample, motion, allowance, tolerance) and has_small_error(motion, tolerance)
     :undecided(_) => not (on_x or on_y or on_z)
-      and (not is_met(sample, motion, tolerance)
+      and (not is_allowed(sample, motion, allowance, tolerance)
         or (is_last and not has_small_error(motion, tolerance)))
     :ruled_out(cited) => match cited.axis {
       :x => on_x
@@ -69,12 +78,14 @@ pub spec fn agrees_before(record: Record, end: Int, model: Model, case: Case) ->
 
 pub spec fn agrees(record: Record, index: Int, model: Model, case: Case) -> Bool {
   sample = record.samples.get(index) else return true
-  is_met(sample, prediction(model, case, sample.time), record.tolerance)
+  motion = prediction(model, case, sample.time)
+  is_allowed(sample, motion, allowance_at(record, index, model, case), record.tolerance)
 }
 
 pub spec fn contradicts(record: Record, index: Int, axis: Axis, model: Model, case: Case) -> Bool {
   sample = record.samples.get(index) else return false
-  is_miss(sample, axis, prediction(model, case, sample.time), record.tolerance.along(axis))
+  limit = record.tolerance.along(axis) + allowance_at(record, index, model, case).size
+  is_miss(sample, axis, prediction(model, case, sample.time), limit)
 }
 
 pub spec fn motion_at(record: Record, index: Int, model: Model, case: Case) -> Motion {
@@ -82,6 +93,39 @@ pub spec fn motion_at(record: Record, index: Int, model: Model, case: Case) -> M
   prediction(model, case, sample.time)
 }
 
+pub spec fn allowance_at(record: Record, index: Int, model: Model, case: Case) -> Allowance {
+  sample = record.samples.get(index) else return no_allowance
+  shares(model, case, sample.time, prediction(model, case, sample.time), model.variants.size / 2)
+}
+
+// Each reading needs no allowance, or is surely within it.
+pub spec fn is_allowed(
+  sample: Sample,
+  motion: Motion,
+  allowance: Allowance,
+  tolerance: Vector,
+) -> Bool {
+  is_excused(sample, :x, motion, allowance, tolerance.x)
+    and is_excused(sample, :y, motion, allowance, tolerance.y)
+    and is_excused(sample, :z, motion, allowance, tolerance.z)
+}
+
+// The errors are at most a tenth of the tolerance, or can't take away as much as the reading needs.
+pub spec fn is_excused(
+  sample: Sample,
+  axis: Axis,
+  motion: Motion,
+  allowance: Allowance,
+  limit: F64,
+) -> Bool {
+  if not is_miss(sample, axis, motion, limit) { return true }
+  miss = (in_degrees(motion, axis) - sample.readings.along(axis)).abs()
+  error = 1000.0 * motion.doubt * degrees_per_radian
+  not is_miss(sample, axis, motion, limit + allowance.size)
+    and (error + allowance.error <= 0.1 * limit or miss + error <= limit + allowance.least)
+}
+
+// No reading needs an allowance.
 pub spec fn is_met(sample: Sample, motion: Motion, tolerance: Vector) -> Bool {
   not is_miss(sample, :x, motion, tolerance.x)
     and not is_miss(sample, :y, motion, tolerance.y)
@@ -94,12 +138,20 @@ pub spec fn is_miss(sample: Sample, axis: Axis, motion: Motion, limit: F64) -> B
   not measured.is_nan() and (in_degrees(motion, axis) - measured).abs() > limit
 }
 
-// A thousand times the estimated error is at most a tenth of the tolerance, or is too small to
-// explain the miss.
-pub spec fn is_sure_miss(sample: Sample, axis: Axis, motion: Motion, tolerance: Vector) -> Bool {
-  (limit, error) = (tolerance.along(axis), 1000.0 * motion.doubt * degrees_per_radian)
+// The reading is beyond the tolerance, and the allowance too. A thousand times the estimated errors
+// is at most a tenth of the tolerance, or is too small to explain the miss.
+pub spec fn is_sure_miss(
+  sample: Sample,
+  axis: Axis,
+  motion: Motion,
+  allowance: Allowance,
+  tolerance: Vector,
+) -> Bool {
+  limit = tolerance.along(axis)
+  error = 1000.0 * motion.doubt * degrees_per_radian + allowance.error
   is_miss(sample, axis, motion, limit)
-    and (error <= 0.1 * limit or is_miss(sample, axis, motion, limit + error))
+    and is_miss(sample, axis, motion, limit + allowance.size)
+    and (error <= 0.1 * limit or is_miss(sample, axis, motion, limit + allowance.size + error))
 }
 
 // The estimated error is at most a tenth of the smallest tolerance.

@@ -1,6 +1,7 @@
 // Finds nearly every case's verdict for a twentieth of the work, by leaps of Taylor series in place
 // of the plain replay's steps. The verdicts are the plain replay's: a margin says how far apart the
-// two can be, and a case that comes that close to the tolerance is left for the sweep.
+// two can be, and a case that comes that close to the tolerance is left for the sweep. So is one
+// that may need an allowance.
 import ./baseline { Plan }
 import ./clearance { Clearance }
 import ./course { prediction }
@@ -398,6 +399,8 @@ fn Scout.judge_strays(edit self, view: View) {
     invariant @has_right_estimates()
 
     @leaving.push(lane)
+    if not @plan.model.variants.is_empty() { continue }
+
     axis = clearance.sure_miss(sample, rate) else continue
     member = @members[lane]
     cited = Citation { sample: @next_sample, axis, predicted: rate.along(axis) }

@@ -2,9 +2,11 @@
 // sample. It's for the cases that the scout can't decide.
 // - After their onsets, cases run side by side in SIMD lanes, and each gives up its lane when it's
 //   ruled out.
+// - A case that misses a reading asks the escort for its allowance.
 // - Batches of cases run on all cores.
 import ./baseline { Baseline, Plan }
 import ./course { is_on_course, is_on_way, is_steady, prediction }
+import ./escort { Escort }
 import ./grid { Grid }
 import ./lanes { Lanes }
 import ./model { Case, Model, Step, healthy }
@@ -57,7 +59,8 @@ type Batch {
   next_end: Seconds = end_of_time,  // No member's fault ends before this, from this step on.
   // A case whose fault begins or ends in this step needs the step split, and takes it by itself.
   singles: List<(Member, Motion)> = [],
-  side_trip: Lanes = Lanes(),  // These two are scratch space.
+  side_trip: Lanes = Lanes(),  // These three are scratch space.
+  suspects: List<Size> = [],
   leaving: List<Size> = [],
 }
 
@@ -131,6 +134,7 @@ fn run_batch(plan: Plan, cases: [Case], edit verdicts: [Verdict]) {
   var departure = Flight(plan.model)
   plan.seek(edit departure, cases[0].onset)
   var batch = Batch { step: departure.step, cases, departure }
+  var escort = Escort(plan.model, cases, batch.step.from)
   samples = plan.record.samples
   first = samples.partition_point(sample => sample.time < batch.step.from)
   proof plan.record.is_in_order()
@@ -147,8 +151,8 @@ fn run_batch(plan: Plan, cases: [Case], edit verdicts: [Verdict]) {
       batch.begin_step(plan, proof_only(index))
     }
 
-    batch.judge_singles(plan, index, edit verdicts)
-    batch.judge_lanes(plan, index, edit verdicts)
+    batch.judge_singles(plan, index, edit escort, edit verdicts)
+    batch.judge_lanes(plan, index, edit escort, edit verdicts)
     if batch.joined == cases.size and batch.members.is_empty() and batch.singles.is_empty() {
       return
     }
@@ -252,7 +256,13 @@ fn Batch.finish_step(edit self, plan: Plan, met: ProofOnly<Size>) {
   @step = next
 }
 
-fn Batch.judge_singles(edit self, plan: Plan, index: Size, edit verdicts: [Verdict]) {
+fn Batch.judge_singles(
+  edit self,
+  plan: Plan,
+  index: Size,
+  edit escort: Escort,
+  edit verdicts: [Verdict],
+) {
   proved require index < plan.record.samples.size,
     @step.from <= plan.record.samples[index].time < @step.to
   proved require @singles_have_met(plan, index), @accounts_for(plan, verdicts)
@@ -269,12 +279,18 @@ fn Batch.judge_singles(edit self, plan: Plan, index: Size, edit verdicts: [Verdi
       plan.record.samples[index].time,
     )
     predicted = plan.model.carry(member.case, @step, motion, plan.record.samples[index].time)
-    verdicts[member.slot] = replay.judge(plan.record, index, predicted) else continue
+    verdicts[member.slot] = escort.judge(plan.record, index, member.slot, predicted) else continue
     _ = @singles.swap_remove(at)
   }
 }
 
-fn Batch.judge_lanes(edit self, plan: Plan, index: Size, edit verdicts: [Verdict]) {
+fn Batch.judge_lanes(
+  edit self,
+  plan: Plan,
+  index: Size,
+  edit escort: Escort,
+  edit verdicts: [Verdict],
+) {
   proved require index < plan.record.samples.size,
     @step.from <= plan.record.samples[index].time < @step.to
   proved require @lanes_have_met(plan, index), @accounts_for(plan, verdicts)
@@ -305,30 +321,36 @@ fn Batch.judge_lanes(edit self, plan: Plan, index: Size, edit verdicts: [Verdict
     }
   }
 
-  @leaving.clear()
+  @suspects.clear()
   if index + 1 == plan.record.samples.size {
     for lane in 0..predictions.size {
-      invariant @leaving.size == lane and every i, each in @leaving { each == i }
+      invariant @suspects.size == lane and every i, each in @suspects { each == i }
 
-      @leaving.push(lane)
+      @suspects.push(lane)
     }
   } else {
-    predictions.find_contradicted(sample, plan.record.tolerance, edit @leaving)
+    predictions.find_contradicted(sample, plan.record.tolerance, edit @suspects)
   }
 
-  prove every lane, member in @members {
-    @leaving.has(lane) or rules.agrees(plan.record, index, plan.model, member.case)
-  }
-
-  for at, lane in @leaving {
+  @leaving.clear()
+  for at, lane in @suspects {
     invariant @accounts_for(plan, verdicts)
-    invariant every i in 0..at {
-      member = @members[@leaving[i]]
-      is_verdict(verdicts[member.slot], plan.model, member.case, plan.record)
+    invariant every j, each in @leaving {
+      each < @members.size
+        and is_verdict(verdicts[@members[each].slot], plan.model, @members[each].case, plan.record)
+        and (every i in 0..j { @leaving[i] < each })
+        and every i in at..@suspects.size { each < @suspects[i] }
     }
 
-    verdicts[@members[lane].slot] = replay.judge(plan.record, index, predictions.get(lane))
-      else panic("a lane leaves only if it's contradicted, or at the last sample")
+    invariant every i, member in @members {
+      @suspects[at..].has(i)
+        or @leaving.has(i)
+        or rules.agrees(plan.record, index, plan.model, member.case)
+    }
+
+    slot = @members[lane].slot
+    verdicts[slot] = escort.judge(plan.record, index, slot, predictions.get(lane)) else continue
+    @leaving.push(lane)
   }
 
   for at, lane in reverse @leaving {

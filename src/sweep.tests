@@ -1,6 +1,6 @@
 import random
 import ./plain { plain_verdicts }
-import ./trials { Trial, any_trial }
+import ./trials { Trial, any_trial, uncertain_trial }
 import ./vector { Axis }
 
 fn sweep_grid(plan: Plan, grid: Grid, batch_size: Size = cases_per_batch) -> List<Verdict> {
@@ -37,13 +37,24 @@ test "it does so for every kind of verdict" {
   }
 }
 
+test "it does so with an allowance" (seed: u64, batch_size: u8) {
+  _ = expect_plain_verdicts(uncertain_trial(seed), 1 + batch_size % 60)
+}
+
 test "the case that made the record is never ruled out" (seed: u64) {
   trial = any_trial(seed)
   expect verdicts_of(trial)[trial.truth] is not :ruled_out(_)
 }
 
 test "losing readings rules nothing out, and moves only the citations that were lost" (seed: u64) {
-  trial = any_trial(seed)
+  expect_gaps_to_be_no_evidence(any_trial(seed), seed)
+}
+
+test "that holds with an allowance" (seed: u64) {
+  expect_gaps_to_be_no_evidence(uncertain_trial(seed), seed)
+}
+
+fn expect_gaps_to_be_no_evidence(trial: Trial, seed: u64) {
   var rng = random.stream(seed, 1), patchy = copy trial
   for edit sample in patchy.record.samples {
     if rng.chance(0.4) { sample.readings.x = F64.nan() }
@@ -68,6 +79,7 @@ test "losing readings rules nothing out, and moves only the citations that were 
         and patchy.record.samples[now.sample].line == line
         and now.axis == before.axis
         and now.predicted == before.predicted
+        and now.allowance == before.allowance
     } else if after[number] is :ruled_out(now) {
       expect patchy.record.samples[now.sample].line >= line
       expect patchy.record.samples[now.sample].reading(now.axis) is not none

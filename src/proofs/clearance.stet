@@ -70,10 +70,10 @@ proof fn misses_axis(
     clearance.is_near(rate, motion),
     clearance.is_beyond(sample, rate, axis)
 
-  claim is_sure_miss(sample, axis, motion, clearance.tolerance)
+  claim is_sure_miss(sample, axis, motion, no_allowance, clearance.tolerance)
 
   (measured, tolerance) = (sample.readings.along(axis), clearance.tolerance.along(axis))
-  needed = tolerance + replay.leeway(clearance.doubt, tolerance)
+  needed = tolerance + leeway(clearance.doubt, tolerance)
   allows_for(motion.doubt, clearance.doubt, tolerance)
   stays_beyond(in_degrees(motion, axis), rate.along(axis), measured, needed, clearance.error)
 }
@@ -82,9 +82,9 @@ proof fn misses_axis(
 proof fn allows_for(doubt: F64, most: F64, tolerance: F64) {
   require 0.0 <= doubt <= most <= 1e8, 1e-12 <= tolerance <= 1e8
 
-  claim tolerance <= tolerance + replay.leeway(most, tolerance) <= 1e14
+  claim tolerance <= tolerance + leeway(most, tolerance) <= 1e14
   claim 1000.0 * doubt * degrees_per_radian <= 0.1 * tolerance
-    or tolerance + 1000.0 * doubt * degrees_per_radian <= tolerance + replay.leeway(most, tolerance)
+    or tolerance + 1000.0 * doubt * degrees_per_radian <= tolerance + leeway(most, tolerance)
 }
 
 proof fn stays_within(predicted: F64, rate: F64, measured: F64, tolerance: F64, error: F64) {
