@@ -1,5 +1,6 @@
 // Shows a plain replay of one case, sample by sample, so that anyone can check a verdict.
 import unicode
+import ./allowance { VariantFlights }
 import ./figures
 import ./model { Case, Model }
 import ./record { Record, degrees_per_radian }
@@ -12,15 +13,22 @@ pub fn text(model: Model, case: Case, record: Record) -> Text {
 
   var rows: List<List<Text>> = [["line", "time (s)"]]
   for axis in Axis.all { rows[0].extend(["{axis.name} measured", "predicted"]) }
+  if model.is_uncertain() { rows[0].push("allowance") }
 
-  var flight = Flight(model)
+  var flight = Flight(model), others = VariantFlights(model)
   for sample in record.samples[..verdict.samples_used(record)] {
-    predicted = flight.predict(model, case, sample.time).rate.scaled(degrees_per_radian)
+    motion = flight.predict(model, case, sample.time)
+    predicted = motion.rate.scaled(degrees_per_radian)
     var row: List<Text> = ["{sample.line}", seconds.show(sample.time)]
     for axis in Axis.all {
       tolerance = record.tolerance.along(axis)
       row.push(sample.reading(axis).map(rate => figures.rate(rate, tolerance)) else "-")
       row.push(figures.rate(predicted.along(axis), tolerance))
+    }
+
+    if model.is_uncertain() {
+      allowance = others.allowance(model, case, sample.time, motion)
+      row.push(figures.allowance(allowance.size, record.tolerance))
     }
 
     rows.push(row)

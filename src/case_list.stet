@@ -30,7 +30,7 @@ data Rows {
   text: Text,
   progress: Progress,
   outcomes: ProofOnly<Outcomes>,
-  predictions: ProofOnly<List<F64>>,
+  sharpened: ProofOnly<Outcomes>,
 }
 
 pub fn write(studies: [Study]) {
@@ -41,7 +41,8 @@ pub fn write(studies: [Study]) {
 }
 
 fn write_pieces(studies: [Study], piece_size: Size) {
-  io.write_stdout("theory,size,onset,verdict,line,time,axis,measured,predicted\n")
+  last_heading = if studies[0].candidate.model.is_uncertain() { ",allowance" } else { "" }
+  io.write_stdout("theory,size,onset,verdict,line,time,axis,measured,predicted{last_heading}\n")
   _ = cores.fold_stream(
     Piece { study: 0, first: 0, count: 0 },
     (edit last) => {
@@ -99,7 +100,7 @@ fn rows_of(study: Study, piece: Piece) -> Rows {
     quoted(study.candidate.name),
     study,
     result.outcomes.keys,
-    result.predictions,
+    result.sharpened,
     piece.first,
   )
 
@@ -117,20 +118,27 @@ fn rows_of(study: Study, piece: Piece) -> Rows {
     text: text_of(study, found),
     progress,
     outcomes: proof_only(original),
-    predictions: proof_only(found.predictions),
+    sharpened: proof_only(found),
   }
 }
 
-spec fn rows_text(name: [u8], study: Study, keys: [Int], predictions: [F64], first: Int) -> [u8] {
+spec fn rows_text(name: [u8], study: Study, keys: [Int], found: Outcomes, first: Int) -> [u8] {
   key = keys.last() else return []
   i = keys.size - 1
-  predicted = predictions.get(i) else 0.0
-  rows_text(name, study, keys[..i], predictions, first)
+  predicted = found.predictions.get(i) else 0.0
+  rows_text(name, study, keys[..i], found, first)
     + name
     + case_text(study, first + i)
     + verdict_text(key, study.record)
     + (if key >= 0 { figures.exact(predicted).bytes } else { [] })
+    + allowance_text(study, key, found.allowances.get(i) else 0.0)
     + "\n".bytes
+}
+
+spec fn allowance_text(study: Study, key: Int, allowance: F64) -> [u8] {
+  if study.candidate.model.variants.is_empty() { return [] }
+  if key < 0 { return ",".bytes }
+  ",".bytes + figures.allowance(allowance, study.record.tolerance).bytes
 }
 
 spec fn case_text(study: Study, number: Int) -> [u8] {
@@ -160,14 +168,13 @@ spec fn verdict_text(key: Int, record: Record) -> [u8] {
 
 fn text_of(study: Study, found: Outcomes) -> Text {
   proved require every key in found.keys { key >= undecided_key }
-  claim result
-    == rows_text(quoted(study.candidate.name), study, found.keys, found.predictions, found.first)
+  claim result == rows_text(quoted(study.candidate.name), study, found.keys, found, found.first)
 
   (name, grid) = (quoted(study.candidate.name), study.candidate.grid)
   var text = "", verdict = "", last_key: Int? = none
   text.reserve(found.keys.size * (name.size + 72))
   for i, key in found.keys {
-    invariant text == rows_text(name, study, found.keys[..i], found.predictions, found.first)
+    invariant text == rows_text(name, study, found.keys[..i], found, found.first)
     invariant if last_key is some(last) { verdict == verdict_text(last, study.record) }
 
     spec start = text
@@ -182,6 +189,13 @@ fn text_of(study: Study, found: Outcomes) -> Text {
     if replace(edit last_key, key) != key { verdict = verdict_cells(key, study.record) }
     text.add(verdict)
     if key >= 0 { text.add_f64(found.predictions[i]) }
+    if study.candidate.model.is_uncertain() {
+      text.push(',')
+      if key >= 0 {
+        text.add(figures.allowance(found.allowance(i), study.record.tolerance))
+      }
+    }
+
     text.push('\n')
   }
 
@@ -206,7 +220,9 @@ fn row_between(study: Study, progress: Progress) -> Text? {
         and row
           == quoted(study.candidate.name).bytes
             + size_and_onset(fit.size, fit.onset)
-            + "survives between cases,,,,,\n".bytes
+            + "survives between cases,,,,,".bytes
+            + allowance_text(study, fits_key, 0.0)
+            + "\n".bytes
     }
   }
 
@@ -215,7 +231,9 @@ fn row_between(study: Study, progress: Progress) -> Text? {
   fit = try study.fit_between(progress.lead)
   var row = quoted(study.candidate.name)
   add_case(edit row, fit.size, fit.onset)
-  row + "survives between cases,,,,,\n"
+  row.add("survives between cases,,,,,")
+  if study.candidate.model.is_uncertain() { row.push(',') }
+  row + "\n"
 }
 
 // A name is the only cell that could need quotes, or run as a formula in a spreadsheet.
@@ -225,7 +243,7 @@ fn quoted(name: Str) -> Text {
   writer.take_text().trim_suffix("\n")
 }
 
-// Leaves out the prediction, which comes last.
+// Leaves out the prediction and the allowance, which come last.
 fn verdict_cells(key: Int, record: Record) -> Text {
   claim if key >= undecided_key { result == verdict_text(key, record) }
 

@@ -4,8 +4,8 @@ import ./trials { any_board }
 
 with Stdout = FakeStdout.new()
 
-fn expect_plain_rows(seed: u64, piece_size: Size) -> Text {
-  (candidates, record) = any_board(seed)
+fn expect_plain_rows(seed: u64, piece_size: Size, is_uncertain: Bool = false) -> Text {
+  (candidates, record) = any_board(seed, is_uncertain)
   write_pieces(findings.studies(candidates, record, is_plain: false), piece_size)
   expected = plain.case_list(candidates.map(each => plain.finding(each, record)), record)
   expect Stdout.out.utf8_lossy() == expected
@@ -14,6 +14,10 @@ fn expect_plain_rows(seed: u64, piece_size: Size) -> Text {
 
 test "the rows are the plain ones, whatever the size of a piece" (seed: u64, size: u8) {
   _ = expect_plain_rows(seed, 1 + size % 20)
+}
+
+test "they are with an allowance" (seed: u64, size: u8) {
+  _ = expect_plain_rows(seed, 1 + size % 20, is_uncertain: true)
 }
 
 test "they are when a fit is found between cases" {

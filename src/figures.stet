@@ -49,6 +49,9 @@ pub fn exact(value: F64) -> Text {
 // Writes a rate in degrees a second, to a thousandth of its tolerance or better.
 pub fn rate(value: F64, tolerance: F64) -> Text { fixed(value, places_for(tolerance)) }
 
+// An allowance is for all three axes, so it's written as the finest of them is.
+pub fn allowance(value: F64, tolerance: Vector) -> Text { rate(value, tolerance.smallest()) }
+
 fn places_for(tolerance: F64) -> Int { (3.0 - tolerance.log10()).ceil().to_int_clamped(0, 20) }
 
 fn fixed(value: F64, places: Int) -> Text {

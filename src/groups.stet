@@ -1,4 +1,4 @@
-// The cases that a report lists together, with the range of their predictions.
+// The cases that a report lists together, with the ranges of their predictions and allowances.
 import ./baseline { Plan }
 import ./figures { Precision }
 import ./grid { Grid }
@@ -7,7 +7,13 @@ import ./patches { Patch }
 import ./vector
 
 // If the patch's cases are ruled out, the two ends are written just as a plain replay's would be.
-pub data Group { patch: Patch, lowest: F64 = 0.0, highest: F64 = 0.0 }
+pub data Group {
+  patch: Patch,
+  lowest: F64 = 0.0,
+  highest: F64 = 0.0,
+  least_allowance: F64 = 0.0,
+  most_allowance: F64 = 0.0,
+}
 
 // `keys` has a grid's cases, row by row. Each is in exactly one group, which has its key. Without
 // `with_ruled_out`, those that are ruled out are in none.
@@ -95,15 +101,18 @@ fn measure(patch: Patch, found: Outcomes, width: Size) -> (Group, F64) {
   claim result.0.patch == patch
 
   var lowest = F64.infinity(), highest = -F64.infinity(), error = 0.0
+  var least_allowance = F64.infinity(), most_allowance = 0.0
   for row in patch.first_row..=patch.last_row {
     for i in row * width + patch.first_column..=row * width + patch.last_column {
       lowest = vector.lesser(found.predictions[i], lowest)
       highest = vector.greater(found.predictions[i], highest)
       error = vector.greater(found.error(i), error)
+      least_allowance = vector.lesser(found.allowance(i), least_allowance)
+      most_allowance = vector.greater(found.allowance(i), most_allowance)
     }
   }
 
-  (Group { patch, lowest, highest }, error)
+  (Group { patch, lowest, highest, least_allowance, most_allowance }, error)
 }
 
 fn add_near(

@@ -54,6 +54,8 @@ pub fn Model.new(inquiry: Inquiry, fault: Fault?) -> Model {
   model
 }
 
+pub fn Model.is_uncertain(self) -> Bool { not @variants.is_empty() }
+
 pub fn Model.uncertain_count(self) -> Size { @variants.size / 2 }
 
 fn exact(inquiry: Inquiry, rows: [Triple; 3], fault: Fault?) -> Model {

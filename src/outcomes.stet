@@ -44,6 +44,7 @@ pub type Outcomes {
   pub readonly keys: List<Int>,
   pub readonly predictions: List<F64>,  // In degrees a second, for the cases that are ruled out.
   errors: List<F32>,
+  pub readonly allowances: List<F64>,  // This is empty if nothing is uncertain, to save the memory.
   // This is only ever false for a case that the scout decided, if its margin was too narrow.
   pub readonly margin_held: List<ProofOnly<Bool>>,
 }
@@ -121,12 +122,13 @@ spec fn Outcomes.is_same_at(self, other: Outcomes, i: Int) -> Bool {
     and @margin_held[i] == other.margin_held[i]
 }
 
-fn unknown(first: Size, count: Size) -> Outcomes {
+fn unknown(plan: Plan, first: Size, count: Size) -> Outcomes {
   Outcomes {
     first,
     keys: List.filled(count, unknown_key),
     predictions: List.filled(count, 0.0),
     errors: List.filled(count, F32(0)),
+    allowances: List.filled(if plan.model.is_uncertain() { count } else { 0 }, 0.0),
     margin_held: List.filled(count, proof_only(true)),
   }
 }
@@ -164,6 +166,9 @@ fn Outcomes.set(edit self, index: Size, verdict: Verdict) {
 
   (@keys[index], @predictions[index], @errors[index]) = entry(verdict)
   @margin_held[index] = proof_only(true)
+  if verdict is :ruled_out(cited) and not @allowances.is_empty() {
+    @allowances[index] = cited.allowance
+  }
 }
 
 // Replays each case by itself.
@@ -171,7 +176,7 @@ pub fn plain(plan: Plan, grid: Grid, first: Size, count: Size) -> Outcomes {
   claim result.first == first and result.keys.size == count
   claim every i in 0..count { result.has_entry(plan, grid, i) and result.margin_held[i] }
 
-  var outcomes = unknown(first, count)
+  var outcomes = unknown(plan, first, count)
   verdicts = parallel.filled_by(count, i => {
     replay.replay(plan.model, grid.case(plan.model, first + i), plan.record)
   })
@@ -189,7 +194,7 @@ pub fn fast(plan: Plan, grid: Grid, first: Size, count: Size) -> Outcomes {
   claim result.first == first and result.keys.size == count
   claim every i in 0..count { result.has_entry(plan, grid, i) }
 
-  var outcomes = unknown(first, count)
+  var outcomes = unknown(plan, first, count)
   open = (plan.open_count(grid) - first).clamp(0, count)
   for i in open..count {
     invariant every j in open..i { outcomes.has_entry(plan, grid, j) }
@@ -319,6 +324,11 @@ spec fn are_entries(
 
 // The plain replay's prediction is at most this far from the one in `predictions`.
 pub inline fn Outcomes.error(self, index: Size) -> F64 { F64(@errors[index]) }
+
+// That of a case that's ruled out, at the sample that it cites. It's always the plain replay's.
+pub inline fn Outcomes.allowance(self, index: Size) -> F64 {
+  if @allowances.is_empty() { 0.0 } else { @allowances[index] }
+}
 
 // Gives these cases the plain replay's predictions, to the last bit.
 pub fn Outcomes.sharpen(

@@ -11,7 +11,7 @@ fn expect_plain_outcomes(trial: Trial, skipped: Size) {
   count = grid.case_count() - first
   expected = plain(plan, grid, first, count)
   var found = fast(plan, grid, first, count)
-  expect found.keys == expected.keys
+  expect found.keys == expected.keys and found.allowances == expected.allowances
   for i in 0..count {
     expect (found.predictions[i] - expected.predictions[i]).abs() <= found.error(i)
   }

@@ -86,7 +86,9 @@ fn window(range: [Int], center: Int, round: Int) -> List<Int> {
 }
 
 pub fn case_list(findings: [Finding], record: Record) -> Text {
-  var text = "theory,size,onset,verdict,line,time,axis,measured,predicted\n"
+  is_uncertain = findings[0].candidate.model.variants.size > 0
+  var text = "theory,size,onset,verdict,line,time,axis,measured,predicted"
+  text += if is_uncertain { ",allowance\n" } else { "\n" }
   for Finding { candidate, verdicts, fit_between } in findings {
     var writer = csv.Writer.for_people(',', line_ending: :lf)
     writer.write_cell(candidate.name)
@@ -100,15 +102,29 @@ pub fn case_list(findings: [Finding], record: Record) -> Text {
         "{figures.size(size)},{seconds.show(onset)}"
       }
 
-      text += "{name},{case},{verdict_cells(verdict, record)}\n"
+      text += "{name},{case},{verdict_cells(verdict, record)}"
+      if is_uncertain {
+        text += if verdict is :ruled_out(cited) {
+          ",{allowance_cell(cited.allowance, record)}"
+        } else {
+          ","
+        }
+      }
+
+      text += "\n"
     }
 
     if fit_between is some(fit) {
-      text += "{name},{figures.size(fit.size)},{seconds.show(fit.onset)},survives between cases,,,,,\n"
+      text += "{name},{figures.size(fit.size)},{seconds.show(fit.onset)},survives between cases,,,,,"
+      text += if is_uncertain { ",\n" } else { "\n" }
     }
   }
 
   text
+}
+
+fn allowance_cell(allowance: F64, record: Record) -> Text {
+  figures.rate(allowance, min(record.tolerance.x, min(record.tolerance.y, record.tolerance.z)))
 }
 
 fn verdict_cells(verdict: Verdict, record: Record) -> Text {
@@ -173,6 +189,7 @@ fn citation_table(finding: Finding, record: Record, patches: [Patch]) -> Text {
   if patches.is_empty() { return "" }
 
   var rows: List<List<Text>> = [["line", "time (s)", "axis", "measured", "predicted"]]
+  if finding.candidate.model.variants.size > 0 { rows[0].push("allowance") }
   rows[0].append(case_headings(finding))
   for patch in patches.sorted_by(each => each.key) {
     rows.push(citation_cells(finding, record, patch) + case_cells(finding, patch))
@@ -215,22 +232,30 @@ fn case_cells(finding: Finding, patch: Patch) -> List<Text> {
 fn citation_cells(finding: Finding, record: Record, patch: Patch) -> List<Text> {
   cited = citation_at(finding, patch.first_row, patch.first_column)
   var lowest = cited.predicted, highest = cited.predicted
+  var least = cited.allowance, most = cited.allowance
   for row in patch.first_row..=patch.last_row {
     for column in patch.first_column..=patch.last_column {
-      predicted = citation_at(finding, row, column).predicted
+      Citation { predicted, allowance, .. } = citation_at(finding, row, column)
+      (least, most) = (min(least, allowance), max(most, allowance))
       (lowest, highest) = (min(lowest, predicted), max(highest, predicted))
     }
   }
 
   sample = record.samples[cited.sample]
   tolerance = record.tolerance.along(cited.axis)
-  [
+  var cells: List<Text> = [
     "{sample.line}",
     seconds.show(sample.time),
     cited.axis.name,
     figures.rate(cited.measured(record), tolerance),
     range(figures.rate(lowest, tolerance), figures.rate(highest, tolerance)),
   ]
+
+  if finding.candidate.model.variants.size > 0 {
+    cells.push(range(allowance_cell(least, record), allowance_cell(most, record)))
+  }
+
+  cells
 }
 
 fn citation_at(finding: Finding, row: Size, column: Size) -> Citation {

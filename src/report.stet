@@ -72,7 +72,8 @@ pub fn write(findings: [Finding], record: Record, sigmas: F64) {
 }
 
 fn opening(findings: [Finding], record: Record, sigmas: F64) -> Text {
-  "{conclusion(findings)}\n{tally_table(findings)}\n{about_record(record, sigmas)}"
+  about = about_record(record, sigmas, findings[0].candidate.model.uncertain_count())
+  "{conclusion(findings)}\n{tally_table(findings)}\n{about}"
 }
 
 fn conclusion(findings: [Finding]) -> Text {
@@ -133,7 +134,7 @@ fn tally_table(findings: [Finding]) -> Text {
   unicode.format_table(rows, [:left, :right, :right, :right, :right])
 }
 
-fn about_record(record: Record, sigmas: F64) -> Text {
+fn about_record(record: Record, sigmas: F64, uncertain_count: Size) -> Text {
   [first, ..] = record.samples else return "The record has no readings, so it rules nothing out.\n"
   last = record.samples[record.samples.size - 1]
   readings = record.samples.sum(sample => sample.reading_count())
@@ -142,11 +143,20 @@ fn about_record(record: Record, sigmas: F64) -> Text {
   """
     The record has {readings.with_noun("reading", "readings")}, {period}.
     A reading rules a case out if it misses by more than {limits} on x, y or z.
-    {false_alarm_risk(readings, sigmas)}
+    {about_allowance(uncertain_count)}{false_alarm_risk(readings, sigmas)}
     A verdict is about one size and onset. A fault between those that were tried may still fit.
 
     """
 }
+
+// Returns a whole line, or nothing.
+fn about_allowance(uncertain_count: Size) -> Text {
+  if uncertain_count == 0 { return "" }
+  values = uncertain_count.with_noun("uncertain value", "uncertain values")
+  "Each case also gets an allowance for {values}.\n"
+}
+
+expect about_allowance(1) == "Each case also gets an allowance for 1 uncertain value.\n"
 
 // The tolerance doesn't adapt to the number of readings, or a gap would tighten it. So a long
 // record can need more sigmas, and the board should know.
@@ -181,6 +191,9 @@ fn list(finding: Finding, record: Record, section: Section) -> List<u8> {
     []
   }
 
+  has_allowance = is_cited and finding.candidate.model.is_uncertain()
+  if has_allowance { headings.push("allowance") }
+
   size = size_heading(finding)
   if size is some(heading) { headings.extend(["onset (s)", heading, "cases"]) }
   if headings.is_empty() { return text }
@@ -189,6 +202,7 @@ fn list(finding: Finding, record: Record, section: Section) -> List<u8> {
   var columns = Columns(headings)
   for group in groups {
     if is_cited { add_citation(edit columns, group, record, precisions) }
+    if has_allowance { add_allowances(edit columns, group, record) }
     if size is not none { add_cases(edit columns, group.patch, finding.candidate.grid) }
   }
 
@@ -221,6 +235,15 @@ fn add_citation(edit columns: Columns, group: Group, record: Record, precisions:
     group.lowest,
     group.highest,
     (edit text, rate) => precision.add_rate(edit text, rate),
+  )
+}
+
+fn add_allowances(edit columns: Columns, group: Group, record: Record) {
+  add_range(
+    edit columns,
+    group.least_allowance,
+    group.most_allowance,
+    (edit text, size) => text.add(figures.allowance(size, record.tolerance)),
   )
 }
 

@@ -4,8 +4,8 @@ import ./trials { any_board }
 
 with Stdout = FakeStdout.new()
 
-fn expect_plain_report(seed: u64, is_brief: Bool) {
-  (candidates, record) = any_board(seed)
+fn expect_plain_report(seed: u64, is_brief: Bool, is_uncertain: Bool = false) {
+  (candidates, record) = any_board(seed, is_uncertain)
   found = findings.investigate(findings.studies(candidates, record, is_plain: false), is_brief)
   expected = candidates.map(each => plain.finding(each, record))
   for i, finding in found {
@@ -21,6 +21,10 @@ fn expect_plain_report(seed: u64, is_brief: Bool) {
 
 test "the report's counts and lists are the plain ones" (seed: u64, is_brief: Bool) {
   expect_plain_report(seed, is_brief)
+}
+
+test "they are with an allowance" (seed: u64) {
+  expect_plain_report(seed, false, is_uncertain: true)
 }
 
 test "they are when a fit is found between cases" { expect_plain_report(13, false) }

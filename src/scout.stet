@@ -399,7 +399,7 @@ fn Scout.judge_strays(edit self, view: View) {
     invariant @has_right_estimates()
 
     @leaving.push(lane)
-    if not @plan.model.variants.is_empty() { continue }
+    if @plan.model.is_uncertain() { continue }
 
     axis = clearance.sure_miss(sample, rate) else continue
     member = @members[lane]

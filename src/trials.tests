@@ -213,7 +213,7 @@ fn any_inertia(edit rng: Rng, scale: F64) -> Inertia {
 
 // The fixture's theories with a few cases each, and a short record of a fault that's one of those,
 // or is between them.
-pub fn any_board(seed: u64) -> (List<Candidate>, Record) {
+pub fn any_board(seed: u64, is_uncertain: Bool = false) -> (List<Candidate>, Record) {
   var rng = random.new(seed), spacecraft = inquiry.read(inquiry_text)
   spacecraft.step = if rng.chance(0.2) { 2 } else { 0.5 }
   if rng.chance(0.2) { spacecraft.initial_rate = [2.0, -3.0, 9.0] }
@@ -224,6 +224,8 @@ pub fn any_board(seed: u64) -> (List<Candidate>, Record) {
 
     if rng.chance(0.7) { theory.onset = Onsets { from: 6, to: 6, step: none } }
   }
+
+  if is_uncertain { spacecraft.uncertainty = any_uncertainty(edit rng) }
 
   candidates = findings.candidates(spacecraft) catch _ { panic("the theories make sense") }
   Candidate { model, grid, .. } = candidates[rng.between(1, 3)]
