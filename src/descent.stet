@@ -6,6 +6,8 @@
 // onset, however wild the tumble becomes later. And a false theory is given up after a few clues.
 import parallel
 import ./baseline { Plan }
+import ./convoy { Convoy }
+import ./escort { Escort }
 import ./grid { Grid }
 import ./inquiry { Amount }
 import ./outcomes { fits_key, undecided_key }
@@ -33,7 +35,8 @@ data Range { low: Int, high: Int, step: Int } where low <= high
 // A change of the size and the onset, as shares of their ranges.
 data Move { size: F64, onset: F64 }
 
-// How far a prediction is above a reading, in tolerances, and how that changes across each range.
+// How far a prediction is above a reading, as a share of the tolerance and the allowance together,
+// and how that changes across each range.
 data Miss { by: F64, per_size: F64, per_onset: F64 }
 
 // `reach` is the longest move over which the slopes are trusted.
@@ -208,23 +211,52 @@ fn lowest_point(span: (F64, F64), f: fn(F64) -> F64) -> F64 {
 }
 
 fn Search.measure(self, places: [Fit]) -> List<Guess> {
+  trios = places.map(place => @trio(place))
   var queries = List<Query>()
-  for place in places {
-    (size, onset) = (@sizes.beside(place.size.units), @onsets.beside(place.onset.units))
+  for trio in trios {
     for clue in @clues {
-      queries.extend([
-        @query(place, clue),
-        @query(Fit { ..place, size: Amount.units(size) }, clue),
-        @query(Fit { ..place, onset: Time.units(onset) }, clue),
-      ])
+      for place in trio { queries.push(@query(place, clue)) }
     }
   }
 
   batches =
     parallel.map(queries.chunks(queries_per_batch).list(), batch => pinpoint.rates(@plan, batch))
   rates = batches.flat_map(batch => batch.map(rate => rate.scaled(degrees_per_radian)))
+  allowances = @allowances(trios)
   each = 3 * @clues.size
-  List.filled_by(places.size, i => @guess(places[i], rates[i * each..(i + 1) * each]))
+  List.filled_by(places.size, i => {
+    @guess(places[i], rates[i * each..(i + 1) * each], allowances[i * each..(i + 1) * each])
+  })
+}
+
+// The place itself, and those beside it in size and in onset.
+fn Search.trio(self, place: Fit) -> [Fit; 3] {
+  [
+    place,
+    Fit { ..place, size: Amount.units(@sizes.beside(place.size.units)) },
+    Fit { ..place, onset: Time.units(@onsets.beside(place.onset.units)) },
+  ]
+}
+
+// They're in order of trio, then of clue, and then of place in the trio.
+fn Search.allowances(self, trios: [[Fit; 3]]) -> List<F64> {
+  model = @plan.model
+  var all = List.filled(3 * trios.size * @clues.size, 0.0)
+  if not model.is_uncertain() { return all }
+
+  cases = trios.flat_map(trio => trio[..].map(place => model.case(place.size, place.onset)))
+  in_order = List.filled_by(@clues.size, i => i).sorted_by(i => @clues[i].time)
+  start = min(cases.map(case => case.onset).min() else return all, @clues[in_order[0]].time)
+  var convoy = Convoy(model, cases, start), escort = Escort(model, cases, start)
+  for clue in in_order {
+    time = @clues[clue].time
+    for slot in 0..cases.size {
+      allowance = escort.allowance(slot, time, convoy.predict(slot, time))
+      all[3 * (slot / 3 * @clues.size + clue) + slot % 3] = allowance.size
+    }
+  }
+
+  all
 }
 
 // To a clue that's before the onset, the fault may as well have only just begun.
@@ -235,20 +267,23 @@ fn Search.query(self, place: Fit, clue: Sample) -> Query {
   }
 }
 
-// For each clue, `rates` has the place's own, and those beside it in size and in onset.
-fn Search.guess(self, place: Fit, rates: [Vector]) -> Guess {
+// For each clue, `rates` and `allowances` have those of the place's trio.
+fn Search.guess(self, place: Fit, rates: [Vector], allowances: [F64]) -> Guess {
   var misses = List<Miss>()
   for i, clue in @clues {
     for axis in Axis.all {
       measured = clue.reading(axis) else continue
       (rate, tolerance) = (rates[3 * i].along(axis), @plan.record.tolerance.along(axis))
+      share = (rate - measured) / (tolerance + allowances[3 * i])
+      changes = [3 * i + 1, 3 * i + 2][..].map(beside => {
+        widening = allowances[beside] - allowances[3 * i]
+        (rates[beside].along(axis) - rate - share * widening) / (tolerance + allowances[beside])
+      })
+
       misses.push(Miss {
-        by: (rate - measured) / tolerance,
-        per_size: @sizes.slope(place.size.units, (rates[3 * i + 1].along(axis) - rate) / tolerance),
-        per_onset: @onsets.slope(
-          place.onset.units,
-          (rates[3 * i + 2].along(axis) - rate) / tolerance,
-        ),
+        by: share,
+        per_size: @sizes.slope(place.size.units, changes[0]),
+        per_onset: @onsets.slope(place.onset.units, changes[1]),
       })
     }
   }

@@ -3,11 +3,16 @@ import ./fixtures
 import ./model { Model }
 import ./record { Record }
 import ./replay { Flight }
-import ./trials { any_trial, long_trial, odd_trial, poised_trial }
+import ./trials { any_trial, long_trial, odd_trial, poised_trial, uncertain_trial }
 
 // The record is of a leak of -0.37 N m from 5.3 s on, with its readings off by `offset` each way.
-fn search_for_leak(sizes: List<Amount>, onsets: List<Time>, offset: F64 = 0.0) -> Fit? {
-  spacecraft = inquiry.read(fixtures.inquiry_text)
+fn search_for_leak(
+  sizes: List<Amount>,
+  onsets: List<Time>,
+  offset: F64 = 0.0,
+  uncertainty: Str = "",
+) -> Fit? {
+  spacecraft = inquiry.read(fixtures.with_uncertainty(uncertainty))
   model = Model(spacecraft, spacecraft.theories[1].fault)
   var flight = Flight(model), samples = List<Sample>()
   for second in 8..30 {
@@ -44,6 +49,13 @@ test "a fit is found even if it only just meets the readings" {
   expect search_for_leak([-2, 2], [0, 40], offset: 0.0505) is none
 }
 
+// The starting rate's share stays near 0.1 deg/s, which triples what a reading may miss by.
+test "a fit is found even if it needs most of its allowance" {
+  uncertainty = `"initial_rate": [0, 0.1, 0]`
+  expect search_for_leak([-2, 2], [0, 40], 0.13, uncertainty) is not none
+  expect search_for_leak([-2, 2], [0, 40], 0.17, uncertainty) is none
+}
+
 test "a truth that's outside the ranges isn't named" {
   expect search_for_leak([-0.3, 2], [0, 40]) is none
   expect search_for_leak([-2, 2], each([6, 40], [0, 4], [20, 40])) is none
@@ -54,10 +66,11 @@ test "the widest ranges don't overflow" {
 }
 
 test "for any spacecraft, what's found is within the ranges and survives" (seed: u64, kind: u8) {
-  trial = match kind % 4 {
+  trial = match kind % 5 {
     0 => any_trial(seed)
     1 => long_trial(seed)
     2 => odd_trial(seed)
+    3 => uncertain_trial(seed)
     else => poised_trial(seed)
   }
 

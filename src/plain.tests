@@ -67,7 +67,8 @@ fn case_of(grid: Grid, number: Size) -> Fit {
 pub fn longest_lasting(verdicts: [Verdict], record: Record) -> Size? {
   best = try verdicts.find_max_by(verdict => {
     :ruled_out(cited) = verdict else return (-1, 0, 0.0)
-    (Int(cited.sample), Int(cited.axis), -(cited.predicted - cited.measured(record)).abs())
+    miss = (cited.predicted - cited.measured(record)).abs()
+    (Int(cited.sample), Int(cited.axis), cited.allowance - miss)
   })
 
   if verdicts[best] is :ruled_out(_) { best } else { none }

@@ -18,7 +18,7 @@ const points_to_each_side = 8
 
 pub data Fit { size: Amount, onset: Time }
 
-// The case that lasted longest, of those that were ruled out.
+// The case that lasted longest, of those that were ruled out. Its miss is less its allowance.
 pub data Lead { number: Size, key: Int, miss: F64 }
 
 // The fit is between the grid's first case and its last, and survives a plain replay.
@@ -97,22 +97,19 @@ pub fn lead(plan: Plan, grid: Grid, edit found: Outcomes) -> Lead? {
   for i, each_key in found.keys {
     if each_key != key { continue }
 
-    miss = (found.predictions[i] - measured).abs()
+    miss = miss_of(found, i, measured)
     nearest = min(nearest, miss + found.error(i))
     if could_be_within(miss, found.error(i), nearest) { rivals.push(i) }
   }
 
-  rivals.retain(
-    i => could_be_within((found.predictions[i] - measured).abs(), found.error(i), nearest)
-  )
+  rivals.retain(i => could_be_within(miss_of(found, i, measured), found.error(i), nearest))
   if rivals.size > 1 { found.sharpen(plan, grid, rivals) }
-  leads = rivals.map(i => Lead {
-    number: found.first + i,
-    key,
-    miss: (found.predictions[i] - measured).abs(),
-  })
-
+  leads = rivals.map(i => Lead { number: found.first + i, key, miss: miss_of(found, i, measured) })
   leads.min_by(each => each.miss)
+}
+
+inline fn miss_of(found: Outcomes, index: Size, measured: F64) -> F64 {
+  (found.predictions[index] - measured).abs() - found.allowance(index)
 }
 
 // Two misses can round to the same number, so a near thing counts.

@@ -1,8 +1,12 @@
 import ./plain
-import ./trials { any_trial }
+import ./trials { any_trial, uncertain_trial }
 
-test "the lead is the case that lasts longest in a plain replay" (seed: u64, has_twins: Bool) {
-  var trial = any_trial(seed)
+test "the lead is the case that lasts longest in a plain replay" (
+  seed: u64,
+  has_twins: Bool,
+  is_uncertain: Bool,
+) {
+  var trial = if is_uncertain { uncertain_trial(seed) } else { any_trial(seed) }
   if has_twins { trial.grid.sizes = [0, 0, 0.000000001] }
 
   var found = outcomes.fast(trial.plan(), trial.grid, 0, trial.grid.case_count())
