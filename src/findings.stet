@@ -139,7 +139,7 @@ pub fn Study.outcomes(self, first: Size, count: Size) -> Outcomes {
 pub fn Study.fit_between(self, lead: Lead?) -> Fit? {
   claim if result is some(fit) { fit.is_real(@plan(), @candidate.grid) }
 
-  refine.fit_between(@plan(), @candidate.grid, try lead)
+  refine.fit_between(@plan(), @candidate.grid, lead)
 }
 
 // A theory uses all the cores that are free, and holds all of its outcomes meanwhile. A second one
@@ -165,7 +165,10 @@ pub fn investigate(studies: [Study], is_brief: Bool) -> List<Finding> {
   }
 
   // A search mostly keeps to one core and takes little memory, so they all run together.
-  fits = parallel.filled_by(all.size, i => studies[i].fit_between(all[i].lead))
+  fits = parallel.filled_by(all.size, i => {
+    if all[i].surviving > 0 { none } else { studies[i].fit_between(all[i].lead) }
+  })
+
   for i, edit finding in all { finding.fit_between = fits[i] }
 
   all

@@ -819,3 +819,25 @@ test "a variant's error leaves a case undecided only where it could decide it" w
       == "no fault,,,ruled out,2,10,y,20.16,20,0.10001"
   })
 }
+
+// The thruster speeds up a spin that's exactly about the middle axis. Both cases miss, and since
+// the variants are too sensitive to predict, the search has no case that's ruled out to start from.
+test "a theory that fits between its cases isn't lost for an uncertainty" with scenarios {
+  text = """
+    \{"inertia": [[300, 0, 0], [0, 200, 0], [0, 0, 110]], "start": 0, "initial_rate": [0, 20, 0],
+      "noise": [0.01, 0.01, 0.01], "uncertainty": \{"initial_rate": [1e-6, 0, 0]},
+      "thrusters": [\{"name": "B", "torque": [0, 0.05, 0]}],
+      "theories": [\{"name": "stuck", "fault": \{"stuck_thruster": "B"},
+        "size": \{"from": 0, "to": 1, "step": 1}, "onset": \{"from": 10, "to": 10}}]}
+    """
+  with_tool(() => {
+    expect run_on(text, "270,0,21.86,0\n", "fit", "--csv").stdout.lines()[2..] == [
+      "stuck,0,10,undecided,,,,,,",
+      "stuck,1,10,undecided,,,,,,",
+      "stuck,0.5,10,survives between cases,,,,,,",
+    ]
+    expect run_command("fit q.json r.csv").stdout.starts_with(
+      "One explanation survives:\n  stuck, but only between its cases, as with size 0.5"
+    )
+  })
+}

@@ -58,6 +58,8 @@ pub fn Model.is_uncertain(self) -> Bool { not @variants.is_empty() }
 
 pub fn Model.uncertain_count(self) -> Size { @variants.size / 2 }
 
+pub fn Model.taken_as_exact(self) -> Model { Model { ..self, variants: [] } }
+
 fn exact(inquiry: Inquiry, rows: [Triple; 3], fault: Fault?) -> Model {
   inertia = to_matrix(rows)
   var body = Body {

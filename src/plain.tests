@@ -29,6 +29,11 @@ pub fn finding(candidate: Candidate, record: Record) -> Finding {
   verdicts = plain_verdicts(candidate.model, candidate.grid, record)
   if verdicts.has(:fits) { return Finding { candidate, verdicts, fit_between: none } }
   fit_between: Fit? = zoom(candidate, verdicts, record) else descend(candidate, verdicts, record)
+  if fit_between is none and candidate.model.variants.size > 0 {
+    exact = finding(Candidate { ..candidate, model: candidate.model.taken_as_exact() }, record)
+    return Finding { candidate, verdicts, fit_between: exact.fit_between }
+  }
+
   Finding { candidate, verdicts, fit_between }
 }
 

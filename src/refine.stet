@@ -1,7 +1,7 @@
 // A theory can be true and still lose all of its cases, if the real size or onset lies between
 // them. This looks there, by zooming in on the case that lasted longest, and if that fails, by
 // the descent. It can miss a fit, but one that it finds is real.
-import ./baseline { Plan }
+import ./baseline { Baseline, Plan }
 import ./descent
 import ./grid { Grid, known_case }
 import ./inquiry { Amount }
@@ -16,6 +16,9 @@ const rounds = 12
 const first_reach_in_cases = 4
 const points_to_each_side = 8
 
+// `--csv` mustn't hold all of a theory's outcomes at once.
+const cases_per_piece = 16_384
+
 pub data Fit { size: Amount, onset: Time }
 
 // The case that lasted longest, of those that were ruled out. Its miss is less its allowance.
@@ -29,7 +32,35 @@ pub spec fn Fit.is_real(self, plan: Plan, grid: Grid) -> Bool {
     and rules.is_due(:fits, plan.model, case, plan.record)
 }
 
-pub fn fit_between(plan: Plan, grid: Grid, start: Lead) -> Fit? {
+// It's for a grid with no case that fits. `start` is its lead, if it has one.
+pub fn fit_between(plan: Plan, grid: Grid, start: Lead?) -> Fit? {
+  claim if result is some(fit) { fit.is_real(plan, grid) }
+
+  if start is some(case) and search(plan, grid, case) is some(fit) { return fit }
+  if not plan.model.is_uncertain() { return none }
+
+  // An allowance changes where the search goes, and mustn't lose a theory that's kept without one.
+  fit = try search_as_exact(plan, grid)
+  if fit.is_confirmed(plan, grid) { fit } else { none }
+}
+
+// Finds just what would be found if the inquiry had no uncertainty.
+fn search_as_exact(uncertain: Plan, grid: Grid) -> Fit? {
+  model = uncertain.model.taken_as_exact()
+  baseline = Baseline(model, uncertain.record, grid.onsets)
+  plan = Plan(model, uncertain.record, baseline)
+  var best: Lead? = none
+  for first in 0..grid.case_count() by cases_per_piece {
+    count = min(cases_per_piece, grid.case_count() - first)
+    var found = outcomes.fast(plan, grid, first, count)
+    found.sharpen(plan, grid, List.filled_by(count, i => i))
+    best = better(best, lead(plan, grid, edit found))
+  }
+
+  search(plan, grid, try best)
+}
+
+fn search(plan: Plan, grid: Grid, start: Lead) -> Fit? {
   claim if result is some(fit) { fit.is_real(plan, grid) }
 
   if zoom(plan, grid, start) is some(fit) and fit.is_confirmed(plan, grid) { return fit }
