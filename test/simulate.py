@@ -62,9 +62,9 @@ def true_rates(inquiry, stuck, throttle, onset, duration):
         stored = add(stored, drive, dt)
 
 
-def record(inquiry, rates, ticks_per_sample, blackout):
+def record(inquiry, rates, ticks_per_sample, blackout, seed=1):
     """Returns CSV that has no rows during the blackout, and loses a tenth of the other readings."""
-    rng = random.Random(1)
+    rng = random.Random(seed)
     rows = ["time,x,y,z"]
     for tick, rate in enumerate(rates):
         time = tick / TICKS_PER_SECOND
