@@ -166,4 +166,16 @@ pub proof fn settles(plan: Plan, case: Case) {
   } by {
     course.is_healthy_until_onset(model, case, sample.time)
   }
+
+  prove every i, sample in record.samples {
+    if sample.time <= case.onset {
+      identical(
+        rules.allowance_at(record, i, model, case),
+        rules.allowance_at(record, i, model, healthy),
+      )
+    }
+  } by {
+    own = course.prediction(model, case, sample.time)
+    rules.has_healthy_shares(model, case, sample.time, own, model.variants.size / 2)
+  }
 }

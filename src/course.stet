@@ -1,7 +1,6 @@
 // Where the plain replay's steps take a case, in the terms that claims use. None of this is run.
 // A course never depends on the record, so a gap can't change a prediction.
-import ./grid { known_case }
-import ./model { Case, Model, Step, healthy }
+import ./model { Case, Model, Step, healthy, seizure }
 import ./motion { Motion }
 import ./replay { Flight }
 import ./seconds { Seconds, Time, end_of_time }
@@ -11,12 +10,14 @@ pub spec fn prediction(model: Model, case: Case, time: Seconds) -> Motion {
   carried(model, case, flight.step, flight.motion, flight.step.from, time)
 }
 
-// A variant's case with the same size and onset. The healthy case is the same in any model.
+// A variant's case with the same size and onset. Only a seized wheel's differs, since it slows from
+// the momentum that it has in that variant.
 pub spec fn case_in(variant: Model, case: Case) -> Case {
-  claim result.onset == case.onset
-
+  if variant.fault is not some(:seized_wheel(_)) { return case }
   onset = Time.of(case.onset) else return case
-  Case { ..(known_case(variant, case.size, onset) else case), onset }
+  span = variant.spans.get(variant.spans.partition_point(each => each.to <= onset)) else return case
+  if not fits(onset.units - span.from.units) { return case }
+  seizure(onset, span.level_at(onset), case.size)
 }
 
 // The flight at the beginning of the step that `time` falls in.
@@ -154,6 +155,25 @@ proof fn flies_as_healthy(model: Model, case: Case, flight: Flight, time: Second
   claim identical(flown(model, case, flight, time), flown(model, healthy, flight, time))
 }
 
+// So a step that ends by the onset takes both to the same motion.
+pub proof fn is_carried_as_healthy(
+  model: Model,
+  case: Case,
+  flight: Flight,
+  unharmed: Flight,
+  to: Seconds,
+) {
+  require is_on_course(model, case, flight), is_on_course(model, healthy, unharmed)
+  require flight.step == unharmed.step, flight.step.from < to <= min(case.onset, end_of_time)
+
+  claim identical(
+    carried(model, case, flight.step, flight.motion, flight.step.from, to),
+    carried(model, healthy, flight.step, unharmed.motion, flight.step.from, to),
+  )
+
+  is_healthy_until_onset(model, case, flight.step.from)
+}
+
 // A flight that's on course gives the prediction for any time in its step.
 pub proof fn predicts(model: Model, case: Case, flight: Flight, time: Seconds) {
   require is_on_course(model, case, flight), flight.step.from <= time < flight.step.to
@@ -189,5 +209,43 @@ pub proof fn takes_one_stride(model: Model, case: Case, step: Step, motion: Moti
   claim identical(
     carried(model, case, step, motion, step.from, to),
     model.body.advance(model.stride(step, step.from, to), motion),
+  )
+}
+
+// Uncertainty changes no prediction.
+pub proof fn ignores_variants(model: Model, case: Case, time: Seconds) {
+  claim identical(prediction(model.taken_as_exact(), case, time), prediction(model, case, time))
+
+  flies_as_exact(model, case, Flight(model), time)
+  flight = flight_at(model, case, time)
+  is_carried_as_exact(model, case, flight.step, flight.motion, flight.step.from, time)
+}
+
+proof fn flies_as_exact(model: Model, case: Case, flight: Flight, time: Seconds) {
+  decreases max(time.units - flight.step.to.units + 1, 0)
+  claim identical(
+    flown(model.taken_as_exact(), case, flight, time),
+    flown(model, case, flight, time),
+  )
+
+  step = flight.step
+  if step.to <= time and step_after(model, step) is some(next) {
+    is_carried_as_exact(model, case, step, flight.motion, step.from, step.to)
+    motion = carried(model, case, step, flight.motion, step.from, step.to)
+    flies_as_exact(model, case, Flight { step: next, motion }, time)
+  }
+}
+
+proof fn is_carried_as_exact(
+  model: Model,
+  case: Case,
+  step: Step,
+  motion: Motion,
+  now: Seconds,
+  to: Seconds,
+) {
+  claim identical(
+    carried(model.taken_as_exact(), case, step, motion, now, to),
+    carried(model, case, step, motion, now, to),
   )
 }

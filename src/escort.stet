@@ -18,23 +18,46 @@ pub type Escort {
   slot_in: List<Size>,   // For each lane.
   lane_of: List<Size?>,  // For each slot, until it's dismissed.
 }
+  claim @convoys.size == @model.variants.size
+    and every i, convoy in @convoys { is_convoy_of(convoy, @model.variants[i], @cases, @slot_in) }
+
+  claim every slot, entry in @lane_of {
+    if entry is some(lane) { @slot_in.get(lane) == slot }
+  }
+
+spec fn is_convoy_of(convoy: Convoy, variant: Model, cases: [Case], slot_in: [Size]) -> Bool {
+  identical(convoy.model, variant)
+    and convoy.cases.size == slot_in.size
+    and every lane, slot in slot_in {
+      cases.get(slot) is some(case) and identical(convoy.cases[lane], course.case_in(variant, case))
+    }
+}
+
+pub spec fn Escort.is_for(self, model: Model, cases: [Case]) -> Bool {
+  identical(@model, model) and identical(@cases, cases)
+}
 
 // No case's fault may begin before `time`, and no allowance may be asked for before it.
 pub fn Escort.new(model: Model, cases: [Case], time: Seconds) -> Escort {
-  claim identical(result.model, model) and identical(result.cases, cases)
+  claim result.is_for(model, cases)
 
+  slot_in = List<Size>.filled_by(cases.size, lane => lane)
   var convoys = List<Convoy>()
-  for variant in model.variants {
+  for count, variant in model.variants {
+    invariant convoys.size == count
+      and every i, convoy in convoys { is_convoy_of(convoy, model.variants[i], cases, slot_in) }
+
     convoys.push(Convoy(variant, cases.map(case => variant.adopt(case)), time))
   }
 
-  slot_in = List<Size>.filled_by(cases.size, lane => lane)
   lane_of = List<Size?>.filled_by(cases.size, slot => slot)
   Escort { model, cases, convoys, slot_in, lane_of }
 }
 
 // Times have to be asked for in order. `own` is the case's prediction.
 pub fn Escort.allowance(edit self, slot: Size, time: Seconds, own: Motion) -> Allowance {
+  require slot < @cases.size
+
   claim identical(result, rules.shares(@model, @cases[slot], time, own, @model.uncertain_count()))
 
   lane = @lane(slot)
@@ -52,6 +75,16 @@ pub fn Escort.allowance(edit self, slot: Size, time: Seconds, own: Motion) -> Al
 
 // As `replay.judge`, with the case's allowance. A case that gets a verdict is dismissed.
 pub fn Escort.judge(edit self, record: Record, index: Size, slot: Size, own: Motion) -> Verdict? {
+  require index < record.samples.size
+
+  proved require slot < @cases.size,
+    rules.agrees_before(record, index, @model, @cases[slot]),
+    identical(own, rules.motion_at(record, index, @model, @cases[slot]))
+  claim match result {
+    some(verdict) => rules.is_verdict(verdict, @model, @cases[slot], record)
+    none => index + 1 < record.samples.size and rules.agrees(record, index, @model, @cases[slot])
+  }
+
   allowance = @allowance(slot, record.samples[index].time, own)
   verdict = try replay.judge(record, index, own, allowance)
   @dismiss(slot)

@@ -19,7 +19,7 @@ const decays_until_empty = 50.0
 pub type Model {
   pub readonly body: Body,
   pub readonly initial: Motion,
-  fault: Fault?,
+  pub readonly fault: Fault?,
   pub readonly decay: Interval?,
   start: Time,
   pub readonly first_step: Step,
@@ -145,10 +145,7 @@ pub fn Model.case(self, size: Amount, onset: Time) -> Case {
 
   claim result.onset == onset and result.onset >= @first_step.from
 
-  if @fault is some(:seized_wheel(_)) {
-    span = @spans[@spans.partition_point(span => span.to <= onset)]
-    return seizure(onset, span.level_at(onset), size)
-  }
+  if @fault is some(:seized_wheel(_)) { return @seized(size, onset) }
 
   level = F64(size.units) / 1e9
   decay = @decay else return Case { size, onset, level, slope: 0.0, ends: end_of_time }
@@ -161,11 +158,17 @@ pub fn Model.case(self, size: Amount, onset: Time) -> Case {
 pub fn Model.adopt(self, case: Case) -> Case {
   claim identical(result, course.case_in(self, case))
 
-  @case(case.size, Time.of(case.onset) else return case)
+  if @fault is not some(:seized_wheel(_)) { return case }
+  @seized(case.size, Time.of(case.onset) else return case)  // The healthy case has no such onset.
+}
+
+fn Model.seized(self, size: Amount, onset: Time) -> Case {
+  span = @spans[@spans.partition_point(span => span.to <= onset)]
+  seizure(onset, span.level_at(onset), size)
 }
 
 // Friction slows the wheel evenly until it stops.
-fn seizure(onset: Time, momentum: F64, size: Amount) -> Case {
+pub fn seizure(onset: Time, momentum: F64, size: Amount) -> Case {
   friction = F64(size.units) / 1e9
   ends = later(onset, momentum.abs() / friction) else return Case {
     size,

@@ -2,7 +2,7 @@
 // with the code that judges a case. Every road to a verdict is proved against it.
 import ./allowance { Allowance, no_allowance }
 import ./course { prediction }
-import ./model { Case, Model }
+import ./model { Case, Model, healthy }
 import ./motion { Motion }
 import ./record { Record, Sample, degrees_per_radian }
 import ./replay { Citation, Verdict }
@@ -226,4 +226,71 @@ pub proof fn gaps_rule_nothing_out(model: Model, case: Case, full: Record, patch
   require is_due(:fits, model, case, full)
 
   claim every cited: Citation { not is_due(:ruled_out(cited), model, case, patchy) }
+}
+
+// Uncertainty only ever excuses. The verdicts are one case's, without it and with it.
+pub proof fn only_excuses(
+  model: Model,
+  case: Case,
+  record: Record,
+  without: Verdict,
+  with_it: Verdict,
+) {
+  require is_due(without, model.taken_as_exact(), case, record),
+    is_due(with_it, model, case, record)
+
+  claim if without is :fits { with_it is :fits }
+  claim if without is :ruled_out(before) and with_it is :ruled_out(after) {
+    before.sample <= after.sample
+  }
+
+  prove every sample in record.samples {
+    identical(
+      prediction(model.taken_as_exact(), case, sample.time),
+      prediction(model, case, sample.time),
+    )
+  } by {
+    course.ignores_variants(model, case, sample.time)
+  }
+
+  exact = model.taken_as_exact()
+  prove every i in 0..record.samples.size {
+    identical(motion_at(record, i, exact, case), motion_at(record, i, model, case))
+      and identical(allowance_at(record, i, exact, case), no_allowance)
+  }
+
+  prove every i, sample in record.samples {
+    if agrees(record, i, exact, case) {
+      is_met(sample, motion_at(record, i, model, case), record.tolerance)
+    }
+  } by {
+    needs_no_allowance(sample, motion_at(record, i, model, case), record.tolerance)
+  }
+}
+
+proof fn needs_no_allowance(sample: Sample, motion: Motion, tolerance: Vector) {
+  claim is_allowed(sample, motion, no_allowance, tolerance) == is_met(sample, motion, tolerance)
+}
+
+// Up to its onset, a case has the healthy spacecraft's shares.
+pub proof fn has_healthy_shares(model: Model, case: Case, time: Seconds, own: Motion, count: Int) {
+  require time <= case.onset, time <= seconds.end_of_time
+
+  claim identical(shares(model, case, time, own, count), shares(model, healthy, time, own, count))
+
+  if count > 0 {
+    has_healthy_shares(model, case, time, own, count - 1)
+    is_healthy_in_variant(model, 2 * count - 2, case, time)
+    is_healthy_in_variant(model, 2 * count - 1, case, time)
+  }
+}
+
+proof fn is_healthy_in_variant(model: Model, index: Int, case: Case, time: Seconds) {
+  require time <= case.onset, time <= seconds.end_of_time
+
+  claim identical(in_variant(model, index, case, time), in_variant(model, index, healthy, time))
+
+  if model.variants.get(index) is some(variant) {
+    course.is_healthy_until_onset(variant, course.case_in(variant, case), time)
+  }
 }

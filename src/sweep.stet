@@ -265,6 +265,7 @@ fn Batch.judge_singles(
 ) {
   proved require index < plan.record.samples.size,
     @step.from <= plan.record.samples[index].time < @step.to
+  proved require escort.is_for(plan.model, @cases)
   proved require @singles_have_met(plan, index), @accounts_for(plan, verdicts)
   claim @singles_have_met(plan, index + 1) and @accounts_for(plan, verdicts)
 
@@ -293,6 +294,7 @@ fn Batch.judge_lanes(
 ) {
   proved require index < plan.record.samples.size,
     @step.from <= plan.record.samples[index].time < @step.to
+  proved require escort.is_for(plan.model, @cases)
   proved require @lanes_have_met(plan, index), @accounts_for(plan, verdicts)
   proved require @has_no_end_before(@next_end), @has_no_end_before(@step.to)
   claim @lanes_have_met(plan, index + 1) and @accounts_for(plan, verdicts)
