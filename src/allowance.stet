@@ -71,7 +71,6 @@ pub fn VariantFlights.allowance(
 
   var total = no_allowance
   for value in 0..model.uncertain_count() {
-    invariant @are_on_way(model, case, time)
     invariant identical(total, rules.shares(model, case, time, own, value))
 
     raised = @predict(model, 2 * value, case, time)

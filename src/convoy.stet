@@ -53,7 +53,6 @@ pub fn Convoy.new(model: Model, take cases: List<Case>, time: Seconds) -> Convoy
     is_on_course(model, case, departure) and identical(prediction(model, case, time), motion)
   } by {
     course.is_healthy_until_onset(model, case, time)
-    course.resumes(model, case, Flight(model), time)
   }
 
   Convoy { model, cases, departure, lanes, time, predictions }
@@ -81,8 +80,6 @@ fn Convoy.fly_to(edit self, time: Seconds) {
 
   // The old predictions are of no more use, so they lend their memory to each step.
   while @departure.step.to <= time {
-    invariant are_on_course(@model, @cases, @departure, @lanes) and @departure.step.from <= time
-
     (step, next) = (@departure.step, @model.step_after(@departure.step))
     motion = carry(@model, @cases, @departure, @lanes, step.to, edit @predictions)
     prove every lane, case in @cases {

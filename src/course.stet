@@ -211,41 +211,3 @@ pub proof fn takes_one_stride(model: Model, case: Case, step: Step, motion: Moti
     model.body.advance(model.stride(step, step.from, to), motion),
   )
 }
-
-// Uncertainty changes no prediction.
-pub proof fn ignores_variants(model: Model, case: Case, time: Seconds) {
-  claim identical(prediction(model.taken_as_exact(), case, time), prediction(model, case, time))
-
-  flies_as_exact(model, case, Flight(model), time)
-  flight = flight_at(model, case, time)
-  is_carried_as_exact(model, case, flight.step, flight.motion, flight.step.from, time)
-}
-
-proof fn flies_as_exact(model: Model, case: Case, flight: Flight, time: Seconds) {
-  decreases max(time.units - flight.step.to.units + 1, 0)
-  claim identical(
-    flown(model.taken_as_exact(), case, flight, time),
-    flown(model, case, flight, time),
-  )
-
-  step = flight.step
-  if step.to <= time and step_after(model, step) is some(next) {
-    is_carried_as_exact(model, case, step, flight.motion, step.from, step.to)
-    motion = carried(model, case, step, flight.motion, step.from, step.to)
-    flies_as_exact(model, case, Flight { step: next, motion }, time)
-  }
-}
-
-proof fn is_carried_as_exact(
-  model: Model,
-  case: Case,
-  step: Step,
-  motion: Motion,
-  now: Seconds,
-  to: Seconds,
-) {
-  claim identical(
-    carried(model.taken_as_exact(), case, step, motion, now, to),
-    carried(model, case, step, motion, now, to),
-  )
-}

@@ -244,21 +244,8 @@ pub proof fn only_excuses(
     before.sample <= after.sample
   }
 
-  prove every sample in record.samples {
-    identical(
-      prediction(model.taken_as_exact(), case, sample.time),
-      prediction(model, case, sample.time),
-    )
-  } by {
-    course.ignores_variants(model, case, sample.time)
-  }
-
+  // With no uncertain value, a sample only agrees if it needs no allowance.
   exact = model.taken_as_exact()
-  prove every i in 0..record.samples.size {
-    identical(motion_at(record, i, exact, case), motion_at(record, i, model, case))
-      and identical(allowance_at(record, i, exact, case), no_allowance)
-  }
-
   prove every i, sample in record.samples {
     if agrees(record, i, exact, case) {
       is_met(sample, motion_at(record, i, model, case), record.tolerance)
