@@ -4,8 +4,10 @@
 To try more, give it a first seed and how many to draw.
 """
 import collections
+import copy
 import csv
 import json
+import math
 import multiprocessing
 import os
 import pathlib
@@ -102,12 +104,61 @@ def check(seed):
     return verdicts, faults
 
 
-if __name__ == "__main__":
-    first, count = map(int, sys.argv[1:] or (0, 40))
+def draw_variants(rng, inquiry):
+    """Gives the inquiry one uncertain value, and returns its two variants."""
+    variants = [copy.deepcopy(inquiry) for _ in range(2)]
+    spread, i, j = Decimal(10) ** -rng.randint(1, 9), rng.randrange(3), rng.randrange(3)
+    field = rng.choice(["inertia", "initial_rate", "initial_rate", "thrust", "momentum"])
+    inquiry["uncertainty"] = {field: {
+        "inertia": [[spread * ({i, j} == {row, column}) for column in range(3)] for row in range(3)],
+        "initial_rate": [spread * (axis == i) for axis in range(3)],
+        "thrust": {inquiry["thrusters"][-1]["name"]: spread},
+        "momentum": {inquiry["wheels"][-1]["name"]: spread},
+    }[field]}
+    for variant, change in zip(variants, (spread, -spread)):
+        if field == "inertia":
+            variant["inertia"][i][j] = variant["inertia"][j][i] = variant["inertia"][i][j] + change
+        elif field == "initial_rate":
+            variant["initial_rate"][i] += change
+        elif field == "thrust":
+            variant["thrusters"][-1]["torque"] = add(ZERO, variant["thrusters"][-1]["torque"], 1 + change)
+        else:
+            variant["wheels"][-1]["momentum"] += change
+    return variants
+
+
+def check_allowance(seed):
+    """The same, for readings that are just within the exact allowance, and just beyond it."""
+    os.chdir(tempfile.mkdtemp(dir=FOLDER))
+    rng = random.Random(seed)
+    inquiry = draw(rng)
+    variants = draw_variants(rng, inquiry)
+    pathlib.Path("inquiry.json").write_text(json.dumps(inquiry, default=float))
+    [theory] = inquiry["theories"]
+    case = theory["fault"], theory["size"]["from"], theory["onset"]["from"]
+    verdicts, faults = [], []
+    for time, rates, *others in zip(TIMES, *(true_rates(each, *case, TIMES) for each in [inquiry, *variants])):
+        allowance = max(math.dist(rates, other) for other in others)
+        within, beyond = (
+            row_for(time, add(rates, [0, 0, allowance + share * TOLERANCE]))["verdict"] for share in (0.8, 1.2)
+        )
+        verdicts.append(within)
+        if within == "ruled out" or beyond == "survives":
+            faults.append(f"seed {seed}: at {time} s, it's {within} within the allowance, and {beyond} beyond")
+    return verdicts, faults
+
+
+def expect_no_faults(check_one, seeds):
     with multiprocessing.Pool() as pool:
-        results = pool.map(check, range(first, first + count), chunksize=1)
+        results = pool.map(check_one, seeds, chunksize=1)
     tally = collections.Counter(verdict for verdicts, _ in results for verdict in verdicts)
     failed = [faults[0] for _, faults in results if faults]
-    print(*failed, f"{len(failed)} of {count} motions failed: {dict(tally)}", sep="\n")
+    print(*failed, f"{len(failed)} of {len(seeds)} motions failed: {dict(tally)}", sep="\n")
     assert not failed
     assert tally["survives"] > tally["undecided"]
+
+
+if __name__ == "__main__":
+    first, count = map(int, sys.argv[1:] or (0, 40))
+    expect_no_faults(check, range(first, first + count))
+    expect_no_faults(check_allowance, range(first, first + count // 2))
