@@ -1,5 +1,5 @@
-// Flies several cases of one model side by side, by the plain replay's very steps. It's for a
-// variant, which is only asked for predictions, so it knows nothing of the record.
+// Flies several cases of one model side by side, by the plain replay's very steps. Unlike the
+// sweep, it knows nothing of the record, and only gives predictions.
 import ./course { is_on_course, prediction }
 import ./lanes { Lanes }
 import ./model { Case, Model, Step, healthy }
