@@ -1,7 +1,7 @@
 # Notes
 
 ## Open questions
-None.
+**Should a reading with no neighbours count as evidence when there's a `glitch`?** It does, since a glitch is defined as having neighbours. But that bends rule 2, if it's read as a rule about the file. Take x readings of 0, 9 and 0 at 1, 2 and 3 s. The 9 is set aside, and "no fault" survives. Blank both zeros, and the 9 is no longer a glitch, so it rules "no fault" out, as it does without `glitch`. The only way to prevent that is to set aside every reading that has no neighbours. That would hide good ones, such as all of a sparse record, and so break rule 1 for readings that aren't glitches. So rule 2 is kept for the readings that are in use, and not for the choice of glitches.
 
 ## Rules that must always hold
 1. A case that's ruled out cites the first sample that contradicts it, and that's the sample that a plain replay of the case finds.
@@ -13,12 +13,19 @@ None.
 7. Input that makes no sense is refused with its place, and never guessed at.
 8. A fit that's named between cases lies within its theory's ranges, and survives `replay` with the size and onset as they're printed.
 9. Uncertainty only ever excuses. A case that survives without it survives with it, and a case that's ruled out either way is never cited at an earlier sample with it.
+10. A reading that's within `jump` of a neighbour is never set aside.
+11. Every reading that's set aside is named, and none of them is ever cited.
+12. Setting glitches aside never rules out a case that survives without `glitch`, and never gets a refused record accepted.
+
+A glitch's cell counts as blank, so rules 1 to 9 are about the record that's left once the glitches are set aside.
 
 All of these hold with an allowance too. A reading then contradicts a case only if it misses by more than its tolerance plus the allowance, and the integrator's error includes that in the variants.
 
 ## Other rules
 - "no fault" is always tried as well, and no theory may take that name.
-- One reading beyond the tolerance and the allowance rules a case out. So one wild reading can rule out the true fault, and the board has to blank the readings that it doesn't trust.
+- One reading beyond the tolerance and the allowance rules a case out. So one wild reading can rule out the true fault, unless it's set aside as a glitch or the board blanks it.
+- Readings that are exactly `jump` apart as they're written, such as 0.6 and 1.1 for 0.5, are within it, however they round in binary. To be sure of that, `jump` is stretched by about 4e-16 of itself and of the reading.
+- `"glitch": null` is refused. A row whose readings are all set aside is like one with none, so it doesn't count toward the record's period, and `replay` doesn't show it. `replay` names every glitch, even those after the sample that ends it. If the names can't be written to standard error, that's lost output.
 - The record may be in any order. "First" means earliest, and at the same time, first in the file. If a sample surely misses on several axes, the first of x, y and z is cited.
 - The record's other columns are ignored, even if they share a name or aren't UTF-8, and so is a row with no readings. UTF-16 is refused. A reading or an onset from before `start` is refused. Of a command, only the part after `start` counts.
 - Of the readings that are too many steps after `start`, the refusal names the first in the file, which needn't be the earliest. A row with no readings doesn't count, whatever its time.
