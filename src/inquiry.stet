@@ -14,13 +14,14 @@ pub data Inquiry {
   thrusters: List<Thruster> = [],
   wheels: List<Wheel> = [],
   uncertainty: Uncertainty = Uncertainty {},
+  glitch: GlitchRule? = none,
   theories: List<Theory>,
 }
   where are_distinct(thrusters.map(each => each.name)), "two thrusters have the same name",
     are_distinct(wheels.map(each => each.name)), "two wheels have the same name",
     are_distinct(theories.map(each => each.name)), "two theories have the same name"
 
-Inquiry is Json
+Inquiry is Json { null_is_none = false }
 
 pub type Triple = [F64; 3]
 pub type Positive = F64 where it > 0.0, "must be above 0"
@@ -42,6 +43,10 @@ pub data Wheel { name: Name, axis: Direction, momentum: F64, commands: List<Driv
 
 // The motor's torque on the wheel, in N m. The body gets the opposite.
 pub data Drive { from: Time, to: Time, torque: F64 } where from < to, "must end after it begins"
+
+// A reading is a glitch if it's more than `jump` deg/s from all the others on its axis that are at
+// most `within` seconds away. There have to be some, and those at its own time don't count.
+pub data GlitchRule { jump: Positive, within: Interval }
 
 // Each pair of a size and an onset is one case.
 pub data Theory { name: Name, fault: Fault, size: Sizes, onset: Onsets }

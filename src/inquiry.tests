@@ -79,3 +79,26 @@ test "other mistakes are refused with their place" {
   expect refusal(`"decay"`, `"decoy"`).contains("decoy")
   expect refusal("-2}", "1e999}").starts_with(`"wheels[1].momentum"`)
 }
+
+fn glitch_refusal(value: Str) -> Text { refusal(`"theories"`, "\"glitch\": {value}, \"theories\"") }
+
+test "a glitch needs a jump and a time, both above 0, and nothing else" {
+  expect read(inquiry_text).glitch is none
+  expect glitch_refusal(`{"jump": 1e-12, "within": 0.000001}`) == "accepted"
+  expect glitch_refusal(`{"jump": 0.5}`) == `"glitch.within": is needed`
+  expect glitch_refusal(`{"within": 3}`) == `"glitch.jump": is needed`
+  expect glitch_refusal(`{"jump": 0, "within": 3}`) == `"glitch.jump": must be above 0`
+  expect glitch_refusal(`{"jump": -1, "within": 3}`) == `"glitch.jump": must be above 0`
+  expect glitch_refusal(`{"jump": 1e999, "within": 3}`) == `"glitch.jump": is out of range`
+  expect glitch_refusal(`{"jump": 1, "within": 0}`) == `"glitch.within": must be more than 0`
+  expect glitch_refusal(`{"jump": 1, "within": 1.0000001}`)
+    == `"glitch.within": must have at most 6 digits after the point`
+  expect glitch_refusal(`{"jump": 1, "within": 3, "axis": "x"}`).starts_with(`"glitch": line 18`)
+  expect glitch_refusal("[0.5, 3]") == `"glitch": must be an object`
+}
+
+test "a null glitch is refused, though a null decay or step means that there's none" {
+  expect glitch_refusal("null") == `"glitch": is null`
+  expect refusal(`"decay": 30`, `"decay": null`) == "accepted"
+  expect refusal(`"to": 6}`, `"to": 6, "step": null}`) == "accepted"
+}
