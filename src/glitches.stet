@@ -1,0 +1,66 @@
+// Finds the readings that are plainly glitches, and takes them out of the record.
+import ./inquiry { GlitchRule }
+import ./record { Sample }
+import ./seconds { Time }
+import ./vector { Axis }
+
+// Where a reading was, before it was set aside.
+pub data Glitch { line: Size, time: Time, axis: Axis }
+
+pub data Screened { samples: List<Sample>, glitches: List<Glitch> }
+
+// The samples have to be in order of time. Each glitch becomes a gap, and a sample that has no
+// other reading is left out. The glitches come in the samples' order, and then x, y, z.
+pub fn set_aside(samples: [Sample], rule: GlitchRule) -> Screened {
+  // These keep their glitches, which are still neighbours to others.
+  tracks = [Track(samples, :x), Track(samples, :y), Track(samples, :z)]
+  var kept = List<Sample>(), glitches = List<Glitch>()
+  for sample in samples {
+    var rates: [F64?; 3] = [none; 3]
+    for axis in Axis.all {
+      rate = sample.reading(axis) else continue
+      if tracks[Int(axis)].is_glitch(sample.time, rate, rule) {
+        glitches.push(Glitch { line: sample.line, time: sample.time, axis })
+      } else {
+        rates[Int(axis)] = rate
+      }
+    }
+
+    left = Sample(sample.line, sample.time, rates[0], rates[1], rates[2])
+    if left.reading_count() > 0 { kept.push(left) }
+  }
+
+  Screened { samples: kept, glitches }
+}
+
+// The readings on one axis, in order of time.
+type Track { times: List<Time>, rates: List<F64> }
+
+fn Track.new(samples: [Sample], axis: Axis) -> Track {
+  read = samples.filter(sample => sample.reading(axis) is not none)
+  Track {
+    times: read.map(sample => sample.time),
+    rates: read.map(sample => sample.readings.along(axis)),
+  }
+}
+
+fn Track.is_glitch(self, time: Time, rate: F64, rule: GlitchRule) -> Bool {
+  // The neighbours are those from `first` to `end`, except for those from `now` to `later`.
+  first = @times.partition_point(other => other < time - rule.within)
+  now = @times.partition_point(other => other < time)
+  later = @times.partition_point(other => other <= time)
+  end = @times.partition_point(other => other <= time + rule.within)
+  if first == now and later == end { return false }
+
+  reach = reach_of(rate, rule.jump)
+  (low, high) = (rate - reach, rate + reach)
+  not @rates[later..end].any(other => low <= other <= high)
+    and not @rates[first..now].any(other => low <= other <= high)
+}
+
+// In binary, 1.1 is more than 0.5 above 0.6. So this adds to `jump` all that reading it and the two
+// rates could have rounded away.
+fn reach_of(rate: F64, jump: F64) -> F64 {
+  share = 2.0 * F64.epsilon()
+  jump + (share * jump + share * rate.abs())
+}
