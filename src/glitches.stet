@@ -33,6 +33,16 @@ pub fn set_aside(samples: [Sample], rule: GlitchRule) -> Screened {
   Screened { samples: kept, glitches }
 }
 
+// Returns a whole line for each.
+pub fn names(glitches: [Glitch]) -> Text {
+  var text = ""
+  for Glitch { line, time, axis } in glitches {
+    text += "Set aside: {axis.name} on line {line}, at {seconds.show(time)} s.\n"
+  }
+
+  text
+}
+
 // The readings on one axis, in order of time.
 type Track { times: List<Time>, rates: List<F64> }
 

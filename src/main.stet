@@ -2,9 +2,11 @@
 import cli
 import io
 import system
+import unix { Stderr }
 import ./audit
 import ./case_list
 import ./findings { Candidate }
+import ./glitches { Glitch, Screened }
 import ./inquiry { Amount }
 import ./model { Case }
 import ./quick_rows { QuickRows }
@@ -39,7 +41,7 @@ Replay is cli.Cli {
 // A Text is the message for the user.
 type Failure = bad_input(Text) | write_failed(Text) | reader_left
 
-data Evidence { candidates: List<Candidate>, record: Record, sigmas: F64 }
+data Evidence { candidates: List<Candidate>, record: Record, sigmas: F64, set_aside: List<Glitch> }
 
 fn read_file(file: cli.File) -> List<u8> {
   io.read(file.path()) catch e { fail Failure.bad_input("{e.unquoted()}") }
@@ -103,29 +105,46 @@ fn load(inquiry_file: cli.File, record_file: cli.File) -> Evidence {
     fail Failure.bad_input("{inquiry_file.text()}: theory \"{e.name}\": {e.problem}")
   }
 
-  samples = read_samples(record_file, entered.start, entered.step)
+  // The whole record is checked first, so that one isn't accepted for losing a glitch.
+  all = read_samples(record_file, entered.start, entered.step)
+  Screened { samples, glitches: set_aside } = match entered.glitch {
+    some(rule) => glitches.set_aside(all, rule)
+    none => Screened { samples: all, glitches: [] }
+  }
+
   Evidence {
     candidates,
     record: Record { samples, tolerance: entered.tolerance() },
     sigmas: entered.sigmas,
+    set_aside,
+  }
+}
+
+// For output that has no place for the names. Unlike a warning, they mustn't be lost unnoticed.
+fn name_on_stderr(set_aside: [Glitch]) {
+  if set_aside.is_empty() { return }
+  if Stderr.write(glitches.names(set_aside)) is :failed(reason) {
+    fail io.error("standard error", reason)
   }
 }
 
 fn fit(inquiry_file: cli.File, record_file: cli.File, options: Fit) {
-  Evidence { candidates, record, sigmas } = load(inquiry_file, record_file)
+  Evidence { candidates, record, sigmas, set_aside } = load(inquiry_file, record_file)
   studies = findings.studies(candidates, record, options.plain)
   if options.csv {
+    name_on_stderr(set_aside)
     case_list.write(studies)
   } else {
-    report.write(findings.investigate(studies, options.brief), record, sigmas)
+    report.write(findings.investigate(studies, options.brief), record, sigmas, set_aside)
   }
 }
 
 fn replay(inquiry_file: cli.File, record_file: cli.File, options: Replay) {
-  Evidence { candidates, record, .. } = load(inquiry_file, record_file)
+  Evidence { candidates, record, set_aside, .. } = load(inquiry_file, record_file)
   candidate = candidates.first_where(each => each.name == options.theory)
     else fail Failure.bad_input("{inquiry_file.text()}: no theory is named {options.theory}")
   case = chosen_case(candidate, options)
+  name_on_stderr(set_aside)
   io.with_stdout(add => add(audit.text(candidate.model, case, record)))
 }
 

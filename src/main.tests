@@ -841,3 +841,192 @@ test "a theory that fits between its cases isn't lost for an uncertainty" with s
     )
   })
 }
+
+fn with_glitch_rule(fields: Str = `"theories": []`) -> Text {
+  """
+    \{"inertia": [[100, 0, 0], [0, 120, 0], [0, 0, 150]], "start": 0, "initial_rate": [0, 0, 0],
+      "noise": [0.01, 0.01, 0.01], "glitch": \{"jump": 0.5, "within": 2}, {fields}}
+    """
+}
+
+const a1_stuck = """
+  "thrusters": [\{"name": "A1", "torque": [1, 0, 0], "commands": []}],
+  "theories": [\{"name": "A1 stuck", "fault": \{"stuck_thruster": "A1"},
+    "size": \{"from": 0.1, "to": 0.3, "step": 0.1}, "onset": \{"from": 1, "to": 1}}]
+  """
+
+test "a glitch doesn't rule out the true fault, and the report names it" with scenarios {
+  readings = "0,0,0,0\n1,0,0,0\n2,0.115,0,0\n3,7.5,0,0\n4,0.344,0,0\n5,0.458,0,0\n6,0.573,0,0\n"
+  expected = """
+    One explanation survives:
+      A1 stuck
+
+    theory    cases  surviving  undecided  ruled out
+    no fault      1          0          0          1
+    A1 stuck      3          1          0          2
+
+    The record has 20 readings, from 0 s to 6 s.
+    Set aside: x on line 5, at 3 s.
+    A reading rules a case out if it misses by more than 0.05, 0.05 or 0.05 deg/s on x, y or z.
+    The chance that normal noise alone rules out the true case is at most 0.01%.
+    A verdict is about one size and onset. A fault between those that were tried may still fit.
+
+    SURVIVING
+
+    A1 stuck
+      onset (s)  throttle  cases
+      1          0.2       1
+
+    RULED OUT
+
+    no fault
+      line  time (s)  axis  measured  predicted
+      4     2         x     0.11500   0.00000
+
+    A1 stuck
+      line  time (s)  axis  measured  predicted  onset (s)  throttle  cases
+      4     2         x     0.11500   0.05730    1          0.1       1
+      4     2         x     0.11500   0.17189    1          0.3       1
+
+    """
+  with_tool(() => {
+    expect run_on(with_glitch_rule(a1_stuck), readings, "fit") == CommandResult { stdout: expected }
+  })
+}
+
+test "a replay shows a glitch as a gap, and names it on standard error" with scenarios {
+  text = with_glitch_rule(a1_stuck + `, "uncertainty": {"thrust": {"A1": 0.1}}`)
+  readings = "0,0,0,0\n1,0,0,0\n2,0.115,0,0\n2.5,-3,4,9\n3,7.5,0,0\n4,0.344,0,0\n5,0.52,0,0\n"
+  stdout = """
+    line  time (s)  x measured  predicted  y measured  predicted  z measured  predicted  allowance
+       2         0     0.00000    0.00000     0.00000    0.00000     0.00000    0.00000    0.00000
+       3         1     0.00000    0.00000     0.00000    0.00000     0.00000    0.00000    0.00000
+       4         2     0.11500    0.11459     0.00000    0.00000     0.00000    0.00000    0.01146
+       6         3           -    0.22918     0.00000    0.00000     0.00000    0.00000    0.02292
+       7         4     0.34400    0.34377     0.00000    0.00000     0.00000    0.00000    0.03438
+       8         5     0.52000    0.45837     0.00000    0.00000     0.00000    0.00000    0.04584
+
+    It survives: no reading contradicts it.
+
+    """
+  stderr = """
+    Set aside: x on line 5, at 2.5 s.
+    Set aside: y on line 5, at 2.5 s.
+    Set aside: z on line 5, at 2.5 s.
+    Set aside: x on line 6, at 3 s.
+
+    """
+  with_tool(() => {
+    expect run_on(text, readings, "replay", "--theory 'A1 stuck' --size 0.2 --onset 1")
+      == CommandResult { stdout, stderr }
+  })
+}
+
+fn only_row(row: Str, stderr: Str = "") -> CommandResult {
+  CommandResult {
+    stdout: "theory,size,onset,verdict,line,time,axis,measured,predicted\n{row}\n",
+    stderr,
+  }
+}
+
+fn csv_with_glitch_rule(readings: Str) -> CommandResult {
+  run_on(with_glitch_rule(), readings, "fit", "--csv")
+}
+
+test "the rest of a glitch's row is still evidence" with scenarios {
+  with_tool(() => {
+    expect csv_with_glitch_rule("0,0,0,0\n1,0,0,0\n2,9,0,0.25\n3,0,0,0\n4,0,0,0\n")
+      == only_row("no fault,,,ruled out,4,2,z,0.25,0", "Set aside: x on line 4, at 2 s.\n")
+  })
+}
+
+// The brief report on a record that "no fault" survives, with these lines about that record.
+fn no_fault_survives(about_record: Str) -> CommandResult {
+  stdout = """
+    One explanation survives:
+      no fault
+
+    theory    cases  surviving  undecided  ruled out
+    no fault      1          1          0          0
+
+    {about_record}
+
+    SURVIVING
+
+    no fault
+
+    """
+  CommandResult { stdout }
+}
+
+const about_tolerance = """
+  A reading rules a case out if it misses by more than 0.05, 0.05 or 0.05 deg/s on x, y or z.
+  The chance that normal noise alone rules out the true case is at most 0.01%.
+  A verdict is about one size and onset. A fault between those that were tried may still fit.
+  """
+
+test "a neighbour may be just `jump` and `within` away, but not a microsecond more" with scenarios {
+  readings = "0,0,,\n1,0,,\n2,1,,\n3,0,,\n4,1.5,,\n5,0,,\n6,0,,\n"
+  about = """
+    The record has 5 readings, from 0 s to 6 s.
+    Set aside: x on line 4, at 2 s.
+    Set aside: x on line 6, at 4.000001 s.
+    {about_tolerance}
+    """
+  with_tool(() => {
+    expect csv_with_glitch_rule(readings) == only_row("no fault,,,ruled out,4,2,x,1,0")
+    expect run_on(with_glitch_rule(), readings.replace("4,", "4.000001,"), "fit", "--brief")
+      == no_fault_survives(about)
+  })
+}
+
+test "glitches are named by time, line and axis, even in a row that was sent twice" with scenarios {
+  readings = "4,0,0,-2\n2,0,3,0\n0,5,0,5\n1,0,0,0\n3,0,0,0\n2,0,3,0\n1.5,0,0,0\n"
+  about = """
+    The record has 16 readings, from 0 s to 4 s.
+    Set aside: x on line 4, at 0 s.
+    Set aside: z on line 4, at 0 s.
+    Set aside: y on line 3, at 2 s.
+    Set aside: y on line 7, at 2 s.
+    Set aside: z on line 2, at 4 s.
+    {about_tolerance}
+    """
+  with_tool(() => {
+    expect run_on(with_glitch_rule(), readings, "fit", each("--brief", "--brief --plain"))
+      == no_fault_survives(about)
+  })
+}
+
+test "glitches are named even if no reading is left" with scenarios {
+  about = """
+    The record has no readings, so it rules nothing out.
+    Set aside: x on line 2, at 1 s.
+    Set aside: x on line 3, at 2 s.
+    """
+  with_tool(() => {
+    expect run_on(with_glitch_rule(), "1,0,,\n2,1,,\n", "fit", "--brief")
+      == no_fault_survives(about)
+  })
+}
+
+// This is the open question in NOTES.md.
+test "a wild reading with no neighbours is still evidence" with scenarios {
+  with_tool(() => {
+    expect csv_with_glitch_rule("1,0,,\n2,9,,\n3,0,,\n")
+      == only_row("no fault,,,survives,,,,,", "Set aside: x on line 3, at 2 s.\n")
+    expect csv_with_glitch_rule("1,,,\n2,9,,\n3,,,\n") == only_row("no fault,,,ruled out,3,2,x,9,0")
+  })
+}
+
+test "a bad rule is refused, and so is a record whose only mistake is a glitch's" with scenarios {
+  with_tool(() => {
+    expect run_on(with_glitch_rule().replace("0.5", "0"), "1,0,0,0\n2,0,0,0\n", "fit")
+      == refusal(`q.json: "glitch.jump": must be above 0`)
+    expect run_on(with_glitch_rule(), "-1,9,,\n0,0,,\n1,0,,\n", "fit")
+      == refusal("r.csv: line 2: the sample is from before the start, at 0 s")
+
+    write_file("late.csv", "time,x,y,z\n9999999,0,,\n10000000,0,,\n10000001,9,,\n")
+    expect run_command(each("fit q.json late.csv", "replay q.json late.csv --theory 'no fault'"))
+      == too_late(4)
+  })
+}

@@ -5,6 +5,7 @@ import unicode
 import ./columns { Columns }
 import ./figures { Precision }
 import ./findings { Finding }
+import ./glitches { Glitch }
 import ./grid { Grid }
 import ./groups { Group }
 import ./outcomes { fits_key, undecided_key }
@@ -55,8 +56,8 @@ proof fn only_between(section: Section, all: [Group], from: Int, to: Int) {
   prove all[to..].filter(group => section.lists(group.patch.key)).is_empty()
 }
 
-pub fn write(findings: [Finding], record: Record, sigmas: F64) {
-  io.write_stdout(opening(findings, record, sigmas))
+pub fn write(findings: [Finding], record: Record, sigmas: F64, set_aside: [Glitch]) {
+  io.write_stdout(opening(findings, record, sigmas, set_aside))
   for section in Section.all {
     if findings.all(finding => section.groups_of(finding).is_empty()) { continue }
 
@@ -71,8 +72,8 @@ pub fn write(findings: [Finding], record: Record, sigmas: F64) {
   }
 }
 
-fn opening(findings: [Finding], record: Record, sigmas: F64) -> Text {
-  about = about_record(record, sigmas, findings[0].candidate.model.uncertain_count())
+fn opening(findings: [Finding], record: Record, sigmas: F64, set_aside: [Glitch]) -> Text {
+  about = about_record(record, sigmas, findings[0].candidate.model.uncertain_count(), set_aside)
   "{conclusion(findings)}\n{tally_table(findings)}\n{about}"
 }
 
@@ -134,15 +135,17 @@ fn tally_table(findings: [Finding]) -> Text {
   unicode.format_table(rows, [:left, :right, :right, :right, :right])
 }
 
-fn about_record(record: Record, sigmas: F64, uncertain_count: Size) -> Text {
-  [first, ..] = record.samples else return "The record has no readings, so it rules nothing out.\n"
+fn about_record(record: Record, sigmas: F64, uncertain_count: Size, set_aside: [Glitch]) -> Text {
+  names = glitches.names(set_aside)
+  [first, ..] =
+    record.samples else return "The record has no readings, so it rules nothing out.\n{names}"
   last = record.samples[record.samples.size - 1]
   readings = record.samples.sum(sample => sample.reading_count())
   period = "from {seconds.show(first.time)} s to {seconds.show(last.time)} s"
   limits = "{limit(record, :x)}, {limit(record, :y)} or {limit(record, :z)} deg/s"
   """
     The record has {readings.with_noun("reading", "readings")}, {period}.
-    A reading rules a case out if it misses by more than {limits} on x, y or z.
+    {names}A reading rules a case out if it misses by more than {limits} on x, y or z.
     {about_allowance(uncertain_count)}{false_alarm_risk(readings, sigmas)}
     A verdict is about one size and onset. A fault between those that were tried may still fit.
 

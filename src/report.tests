@@ -14,9 +14,9 @@ fn expect_plain_report(seed: u64, is_brief: Bool, is_uncertain: Bool = false) {
     expect finding.undecided == expected[i].verdicts.count(verdict => verdict is :undecided(_))
   }
 
-  write(found, record, 5.0)
+  write(found, record, 5.0, set_aside: [])
   expect Stdout.out.utf8_lossy()
-    == opening(found, record, 5.0) + plain.lists(expected, record, is_brief)
+    == opening(found, record, 5.0, set_aside: []) + plain.lists(expected, record, is_brief)
 }
 
 test "the report's counts and lists are the plain ones" (seed: u64, is_brief: Bool) {

@@ -44,3 +44,13 @@ expect_text out 'no fault,,,ruled out,2,2,y,3,0'
 printf 'time,x,y,z\n1,0,0,0\n2,0,3,0' | expect_exit 0 "$PROGRAM" fit ball.json /dev/stdin --csv
 expect_text out 'no fault,,,ruled out,3,2,y,3,0'
 expect_text err 'line 3 has no line ending, so it may be cut short'
+
+# The names of glitches are part of the output, even on standard error.
+sed 's/"theories"/"glitch": {"jump": 0.5, "within": 3}, &/' ball.json > glitch.json
+printf 'time,x,y,z\n1,0,0,0\n2,0,3,0\n3,0,0,0\n' > wild.csv
+expect_exit 0 "$PROGRAM" fit glitch.json wild.csv --csv
+expect_text out 'no fault,,,survives,'
+expect_text err 'Set aside: y on line 3, at 2 s.'
+if [ -c /dev/full ]; then
+  expect_exit 3 sh -c '"$PROGRAM" fit glitch.json wild.csv --csv 2> /dev/full'
+fi
