@@ -1,5 +1,6 @@
 // Finds the readings that are plainly glitches, and takes them out of the record.
 import ./inquiry { GlitchRule }
+import ./rate_list { RateList }
 import ./record { Sample }
 import ./seconds { Time }
 import ./vector { Axis }
@@ -13,7 +14,7 @@ pub data Screened { samples: List<Sample>, glitches: List<Glitch> }
 // other reading is left out. The glitches come in the samples' order, and then x, y, z.
 pub fn set_aside(samples: [Sample], rule: GlitchRule) -> Screened {
   // These keep their glitches, which are still neighbours to others.
-  tracks = [Track(samples, :x), Track(samples, :y), Track(samples, :z)]
+  var tracks = [Track(samples, :x), Track(samples, :y), Track(samples, :z)]
   var kept = List<Sample>(), glitches = List<Glitch>()
   for sample in samples {
     var rates: [F64?; 3] = [none; 3]
@@ -44,17 +45,17 @@ pub fn names(glitches: [Glitch]) -> Text {
 }
 
 // The readings on one axis, in order of time.
-type Track { times: List<Time>, rates: List<F64> }
+type Track { times: List<Time>, rates: RateList }
 
 fn Track.new(samples: [Sample], axis: Axis) -> Track {
   read = samples.filter(sample => sample.reading(axis) is not none)
   Track {
     times: read.map(sample => sample.time),
-    rates: read.map(sample => sample.readings.along(axis)),
+    rates: RateList(read.map(sample => sample.readings.along(axis))),
   }
 }
 
-fn Track.is_glitch(self, time: Time, rate: F64, rule: GlitchRule) -> Bool {
+fn Track.is_glitch(edit self, time: Time, rate: F64, rule: GlitchRule) -> Bool {
   // The neighbours are those from `first` to `end`, except for those from `now` to `later`.
   first = @times.partition_point(other => other < time - rule.within)
   now = @times.partition_point(other => other < time)
@@ -64,8 +65,7 @@ fn Track.is_glitch(self, time: Time, rate: F64, rule: GlitchRule) -> Bool {
 
   reach = reach_of(rate, rule.jump)
   (low, high) = (rate - reach, rate + reach)
-  not @rates[later..end].any(other => low <= other <= high)
-    and not @rates[first..now].any(other => low <= other <= high)
+  not @rates.has_between(later, end, low, high) and not @rates.has_between(first, now, low, high)
 }
 
 // In binary, 1.1 is more than 0.5 above 0.6. So this adds to `jump` all that reading it and the two
