@@ -209,7 +209,7 @@ pub proof fn only_one_verdict(a: Verdict, b: Verdict, model: Model, case: Case, 
 }
 
 // Each of the sample's readings is also one of the other's, at the same time.
-spec fn is_part_of(sample: Sample, whole: Sample) -> Bool {
+pub spec fn is_part_of(sample: Sample, whole: Sample) -> Bool {
   sample.time == whole.time and every axis: Axis {
     measured = sample.readings.along(axis)
     measured.is_nan() or identical(measured, whole.readings.along(axis))
