@@ -27,6 +27,7 @@ pub fn set_aside(samples: [Sample], rule: GlitchRule) -> Screened {
   on_z = find(samples, :z, rule)
   var kept = List<Sample>(), glitches = List<Glitch>()
   for i, sample in samples {
+    // Both lists are complete for the samples so far.
     invariant identical(kept, samples[..i].filter_map(each => what_is_left(samples, each, rule)))
     invariant glitches == samples[..i].flat_map(each => glitches_of(samples, each, rule))
 

@@ -34,9 +34,6 @@ pub fn RateList.has_between(edit self, from: Size, to: Size, low: F64, high: F64
 
   var at = from
   while at < to {
-    invariant identical(@rates, old @rates) and from <= at <= to
-    invariant every i in from..at { not (low <= @rates[i] <= high) }
-
     end = at + run_size(at, to - at)
     if @run_has_between(at, end, low, high) { return true }
     at = end

@@ -77,16 +77,7 @@ pub proof fn rules_nothing_out(
 
   claim every cited: Citation { not is_due(:ruled_out(cited), model, case, left) }
 
-  only_takes_away(full.samples, rule)
   rules.gaps_rule_nothing_out(model, case, full, left)
-}
-
-proof fn only_takes_away(samples: [Sample], rule: GlitchRule) {
-  require is_in_order(samples)
-
-  claim every left in set_aside(samples, rule).samples {
-    any whole in samples { rules.is_part_of(left, whole) }
-  }
 }
 
 spec fn is_in_order(samples: [Sample]) -> Bool {
