@@ -25,7 +25,7 @@ All of these hold with an allowance too. A reading then contradicts a case only 
 - "no fault" is always tried as well, and no theory may take that name.
 - One reading beyond the tolerance and the allowance rules a case out. So one wild reading can rule out the true fault, unless it's set aside as a glitch or the board blanks it.
 - Readings that are exactly `jump` apart as they're written, such as 0.6 and 1.1 for 0.5, are within it, however they round in binary. To be sure of that, `jump` is stretched by about 4e-16 of itself and of the reading.
-- `"glitch": null` is refused. A row whose readings are all set aside is like one with none, so it doesn't count toward the record's period, and `replay` doesn't show it. `replay` names every glitch, even those after the sample that ends it. If the names can't be written to standard error, that's lost output.
+- `"glitch": null` is refused. `within` is read like the inquiry's other times, so it may be in quotes. A row whose readings are all set aside is like one with none, so it doesn't count toward the record's period, and `replay` doesn't show it. `replay` names every glitch, even those after the sample that ends it. If the names can't be written to standard error, that's lost output.
 - The record may be in any order. "First" means earliest, and at the same time, first in the file. If a sample surely misses on several axes, the first of x, y and z is cited.
 - The record's other columns are ignored, even if they share a name or aren't UTF-8, and so is a row with no readings. UTF-16 is refused. A reading or an onset from before `start` is refused. Of a command, only the part after `start` counts.
 - Of the readings that are too many steps after `start`, the refusal names the first in the file, which needn't be the earliest. A row with no readings doesn't count, whatever its time.
