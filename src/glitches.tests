@@ -1,4 +1,3 @@
-import arrays
 import random
 import ./seconds { Seconds }
 
@@ -44,12 +43,12 @@ expect lines_set_aside("1,0.6,,\n2,1.1,,\n") == []
 expect lines_set_aside("1,0.6,,\n2,1.10000000000001,,\n") == [2, 3]
 
 // A time and three rates, all in tenths, so that the model's arithmetic is exact.
-data Row { time: Int, rates: [Int?; 3] }
+data Row { time: Int, rates: List<Int?> }
 
 fn any_rows(edit rng: random.Rng, count: Int, times: Int, rates: Int) -> List<Row> {
   List.filled_by(count, _ => Row {
     time: rng.below(times),
-    rates: arrays.map([0; 3], _ => if rng.below(4) == 0 { none } else { rng.below(rates) - 9 }),
+    rates: List.filled_by(3, _ => if rng.below(4) == 0 { none } else { rng.below(rates) - 9 }),
   })
 }
 
