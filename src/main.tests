@@ -1009,12 +1009,40 @@ test "glitches are named even if no reading is left" with scenarios {
   })
 }
 
-// This is the open question in NOTES.md.
-test "a wild reading with no neighbours is still evidence" with scenarios {
+test "blanking a glitch's neighbours doesn't put it back in use" with scenarios {
+  survives = "no fault,,,survives,,,,,"
   with_tool(() => {
     expect csv_with_glitch_rule("1,0,,\n2,9,,\n3,0,,\n")
-      == only_row("no fault,,,survives,,,,,", "Set aside: x on line 3, at 2 s.\n")
-    expect csv_with_glitch_rule("1,,,\n2,9,,\n3,,,\n") == only_row("no fault,,,ruled out,3,2,x,9,0")
+      == only_row(survives, "Set aside: x on line 3, at 2 s.\n")
+    expect csv_with_glitch_rule("1,,,\n2,9,,\n3,,,\n")
+      == only_row(survives, "Set aside: x on line 3, at 2 s, which has no neighbours.\n")
+  })
+}
+
+test "a reading with no neighbours is named in order among the glitches" with scenarios {
+  text = with_glitch_rule().replace(`"within": 2`, `"within": 3`)
+  about = """
+    The record has 6 readings, from 1 s to 6 s.
+    Set aside: x on line 3, at 2 s, which has no neighbours.
+    Set aside: y on line 3, at 2 s.
+    Set aside: z on line 6, at 9.000001 s, which has no neighbours.
+    {about_tolerance}
+    """
+  with_tool(() => {
+    expect run_on(text, "1,,0,0\n2,9,9,0\n3,,0,0\n6,,,0\n9.000001,,,0\n", "fit", "--brief")
+      == no_fault_survives(about)
+  })
+}
+
+test "a row that was sent twice is no neighbour of its own" with scenarios {
+  stderr = """
+    Set aside: x on line 2, at 2 s, which has no neighbours.
+    Set aside: x on line 3, at 2 s, which has no neighbours.
+
+    """
+  with_tool(() => {
+    expect csv_with_glitch_rule("2,9,,\n2,9,,\n10,0.25,,\n11,0.5,,\n")
+      == only_row("no fault,,,ruled out,4,10,x,0.25,0", stderr)
   })
 }
 
