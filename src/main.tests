@@ -1,4 +1,5 @@
 // These tests run the real main on a simulated machine.
+import random
 import server/scenarios { CommandResult, run_command, start_command, write_file }
 
 // A ball of 180/pi kg m² at rest, so that a torque of 1 N m adds 1 deg/s each second. That makes
@@ -1043,6 +1044,24 @@ test "a row that was sent twice is no neighbour of its own" with scenarios {
   with_tool(() => {
     expect csv_with_glitch_rule("2,9,,\n2,9,,\n10,0.25,,\n11,0.5,,\n")
       == only_row("no fault,,,ruled out,4,10,x,0.25,0", stderr)
+  })
+}
+
+// The prediction is 0, so most of these readings are right, and the rest are wrong or wild.
+test "taking readings out of the file never rules out a survivor" (seed: u64) with scenarios {
+  without_rule = with_glitch_rule().replace(`"glitch": {"jump": 0.5, "within": 2},`, "")
+  text = each(with_glitch_rule(), without_rule)
+  var rng = random.new(seed), full = "", patchy = ""
+  for _ in 0..6 {
+    row = "{rng.below(8)},{["0", "0", "0", "0", "0.4", "9"][rng.below(6)]},,\n"
+    full += row
+    if rng.chance(0.4) { patchy += row }
+  }
+
+  with_tool(() => {
+    if run_on(text, full, "fit", "--csv").stdout.contains(",survives,") {
+      expect run_on(text, patchy, "fit", "--csv").stdout.contains(",survives,")
+    }
   })
 }
 

@@ -80,6 +80,32 @@ pub proof fn rules_nothing_out(
   rules.gaps_rule_nothing_out(model, case, full, left)
 }
 
+// Taking readings out of the file never rules out a case that had survived. `full` and `patchy` are
+// the two files' samples, and the records are what's left in use of each.
+pub proof fn gaps_in_the_file_rule_nothing_out(
+  model: Model,
+  case: Case,
+  rule: GlitchRule,
+  full: [Sample],
+  patchy: [Sample],
+  before: Record,
+  after: Record,
+) {
+  require is_in_order(full), is_in_order(patchy)
+  require every sample in patchy {
+    any whole in full { rules.is_part_of(sample, whole) }
+  }
+
+  require identical(before.samples, set_aside(full, rule).samples)
+  require identical(after.samples, set_aside(patchy, rule).samples)
+  require identical(after.tolerance, before.tolerance)
+  require is_due(:fits, model, case, before)
+
+  claim every cited: Citation { not is_due(:ruled_out(cited), model, case, after) }
+
+  rules.gaps_rule_nothing_out(model, case, before, after)
+}
+
 spec fn is_in_order(samples: [Sample]) -> Bool {
   every i in 1..samples.size { samples[i - 1].time <= samples[i].time }
 }
