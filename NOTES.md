@@ -1,11 +1,11 @@
 # Notes
 
 ## Open questions
-**Should a reading with no neighbours count as evidence when there's a `glitch`?** It does, since a glitch is defined as having neighbours. But that bends rule 2, if it's read as a rule about the file. Take x readings of 0, 9 and 0 at 1, 2 and 3 s. The 9 is set aside, and "no fault" survives. Blank both zeros, and the 9 is no longer a glitch, so it rules "no fault" out, as it does without `glitch`. The only way to prevent that is to set aside every reading that has no neighbours. That would hide good ones, such as all of a sparse record, and so break rule 1 for readings that aren't glitches. So rule 2 is kept for the readings that are in use, and not for the choice of glitches.
+None.
 
 ## Rules that must always hold
 1. A case that's ruled out cites the first sample that contradicts it, and that's the sample that a plain replay of the case finds.
-2. A gap is never evidence. A missing reading is never cited, and taking readings away never rules out a case that had survived.
+2. A gap is never evidence. A missing reading is never cited, and taking readings out of the file never rules out a case that had survived, with or without `glitch`.
 3. Every case that fits within the noise is listed, whichever theory it belongs to. None is dropped because another fits better.
 4. A case is ruled out by a measurement, and never by the integrator's own error. Where the motion magnifies that error, rounding included, enough to decide a verdict, the case is undecided.
 5. The report accounts for every case, exactly once.
@@ -17,7 +17,7 @@
 11. Every reading that's set aside is named, and none of them is ever cited.
 12. Setting glitches aside never rules out a case that survives without `glitch`, and never gets a refused record accepted.
 
-A glitch's cell counts as blank, so rules 1 to 9 are about the record that's left once the glitches are set aside.
+A cell that's set aside counts as blank, so the other rules up to 9 are about the record that's left. Rule 2 is about the file itself.
 
 All of these hold with an allowance too. A reading then contradicts a case only if it misses by more than its tolerance plus the allowance, and the integrator's error includes that in the variants.
 

@@ -1,4 +1,5 @@
-// Finds the readings that are plainly glitches, and takes them out of the record.
+// Finds the readings that no neighbour vouches for, and takes them out of the record. One that has
+// no neighbours counts as a glitch too, or else a gap could put a glitch back in use.
 import ./inquiry { GlitchRule }
 import ./model { Case, Model }
 import ./rate_list { RateList }
@@ -11,7 +12,10 @@ import ./vector { Axis }
 part proofs/glitches
 
 // Where a reading was, before it was set aside.
-pub data Glitch { line: Size, time: Time, axis: Axis }
+pub data Glitch { line: Size, time: Time, axis: Axis, has_neighbours: Bool }
+
+// What becomes of one cell. A gap is kept as it is.
+type Fate = kept | set_aside(has_neighbours: Bool)
 
 pub data Screened { samples: List<Sample>, glitches: List<Glitch> }
 
@@ -43,51 +47,52 @@ pub fn set_aside(samples: [Sample], rule: GlitchRule) -> Screened {
 }
 
 // Returns the reading, or else names it.
-fn screen(sample: Sample, axis: Axis, is_glitch: Bool, edit glitches: List<Glitch>) -> F64? {
-  if not is_glitch { return sample.reading(axis) }
-  glitches.push(Glitch { line: sample.line, time: sample.time, axis })
+fn screen(sample: Sample, axis: Axis, fate: Fate, edit glitches: List<Glitch>) -> F64? {
+  :set_aside(has_neighbours) = fate else return sample.reading(axis)
+  glitches.push(Glitch { line: sample.line, time: sample.time, axis, has_neighbours })
   none
 }
 
 // Returns a whole line for each.
 pub fn names(glitches: [Glitch]) -> Text {
   var text = ""
-  for Glitch { line, time, axis } in glitches {
-    text += "Set aside: {axis.name} on line {line}, at {seconds.show(time)} s.\n"
+  for Glitch { line, time, axis, has_neighbours } in glitches {
+    why = if has_neighbours { "" } else { ", which has no neighbours" }
+    text += "Set aside: {axis.name} on line {line}, at {seconds.show(time)} s{why}.\n"
   }
 
   text
 }
 
-// Says for each sample whether its reading on this axis is a glitch.
-fn find(samples: [Sample], axis: Axis, rule: GlitchRule) -> List<Bool> {
+// Says for each sample what becomes of its cell on this axis.
+fn find(samples: [Sample], axis: Axis, rule: GlitchRule) -> List<Fate> {
   require every i in 1..samples.size { samples[i - 1].time <= samples[i].time }
 
   claim result.size == samples.size
-    and every i, sample in samples { result[i] == is_glitch(samples, sample, axis, rule) }
+    and every i, sample in samples { result[i] == fate_of(samples, sample, axis, rule) }
 
   track = samples.filter(sample => sample.reading(axis) is not none)
   var rates = RateList(track.map(sample => sample.readings.along(axis)))
-  var found = List<Bool>()
+  var found = List<Fate>()
   for i, sample in samples {
     invariant identical(rates.rates, track.map(each => each.readings.along(axis)))
     invariant found.size == i
-      and every j in 0..i { found[j] == is_glitch(samples, samples[j], axis, rule) }
+      and every j in 0..i { found[j] == fate_of(samples, samples[j], axis, rule) }
 
-    found.push(stands_out(track, edit rates, sample, axis, rule))
+    found.push(compare_with_neighbours(track, edit rates, sample, axis, rule))
   }
 
   found
 }
 
 // `track` has the samples with a reading on this axis, and `rates` has those readings.
-fn stands_out(
+fn compare_with_neighbours(
   track: [Sample],
   edit rates: RateList,
   sample: Sample,
   axis: Axis,
   rule: GlitchRule,
-) -> Bool {
+) -> Fate {
   proved require every j in 0..track.size {
     every i in 0..j { track[i].time <= track[j].time }
   }
@@ -95,34 +100,41 @@ fn stands_out(
   proved require rates.rates.size == track.size
     and every i, each in track { identical(rates.rates[i], each.readings.along(axis)) }
 
-  claim result == is_glitch(track, sample, axis, rule)
+  claim result == fate_of(track, sample, axis, rule)
   claim identical(rates.rates, old rates.rates)
 
-  rate = sample.reading(axis) else return false
+  rate = sample.reading(axis) else return :kept
 
   // The neighbours are those from `first` to `end`, except for those from `now` to `later`.
   first = track.partition_point(other => other.time < sample.time - rule.within)
   now = track.partition_point(other => other.time < sample.time)
   later = track.partition_point(other => other.time <= sample.time)
   end = track.partition_point(other => other.time <= sample.time + rule.within)
-  if first == now and later == end { return false }
+  if first == now and later == end { return :set_aside(has_neighbours: false) }
 
   // In binary, 1.1 is more than 0.5 above 0.6. So `jump` is stretched by all that reading it and
   // the two rates could have rounded away.
   share = 2.0 * F64.epsilon()
   reach = rule.jump + (share * rule.jump + share * rate.abs())
   (low, high) = (rate - reach, rate + reach)
-  not rates.has_between(later, end, low, high) and not rates.has_between(first, now, low, high)
+  is_vouched_for =
+    rates.has_between(later, end, low, high) or rates.has_between(first, now, low, high)
+  if is_vouched_for { :kept } else { :set_aside(has_neighbours: true) }
 }
 
 // The rule, for claims. A glitch is still a neighbour to others.
 spec fn is_glitch(samples: [Sample], sample: Sample, axis: Axis, rule: GlitchRule) -> Bool {
   rate = sample.reading(axis) else return false
-  (any other in samples { is_neighbour(other, sample, axis, rule) }) and every other in samples {
+  every other in samples {
     if is_neighbour(other, sample, axis, rule) {
       not is_near(other.readings.along(axis), rate, rule.jump)
     }
   }
+}
+
+spec fn fate_of(samples: [Sample], sample: Sample, axis: Axis, rule: GlitchRule) -> Fate {
+  if not is_glitch(samples, sample, axis, rule) { return :kept }
+  :set_aside(any other in samples { is_neighbour(other, sample, axis, rule) })
 }
 
 spec fn is_neighbour(other: Sample, sample: Sample, axis: Axis, rule: GlitchRule) -> Bool {
@@ -150,6 +162,6 @@ spec fn glitches_of(samples: [Sample], sample: Sample, rule: GlitchRule) -> [Gli
 }
 
 spec fn glitch_on(samples: [Sample], sample: Sample, axis: Axis, rule: GlitchRule) -> [Glitch] {
-  if not is_glitch(samples, sample, axis, rule) { return [] }
-  [Glitch { line: sample.line, time: sample.time, axis }]
+  :set_aside(has_neighbours) = fate_of(samples, sample, axis, rule) else return []
+  [Glitch { line: sample.line, time: sample.time, axis, has_neighbours }]
 }

@@ -7,10 +7,10 @@ fn lines_set_aside(rows: Str, rule: GlitchRule = GlitchRule { jump: 0.5, within:
   set_aside(samples_in(rows), rule).glitches.map(glitch => Int(glitch.line))
 }
 
-test "a reading needs a neighbour on its own axis, at another time, to be a glitch" {
+test "a reading needs a neighbour on its own axis, at another time, to be kept" {
   expect lines_set_aside("") == []
-  expect lines_set_aside("1,9,,\n") == []
-  expect lines_set_aside("1,9,,\n1,0,,\n2,,0,0\n3.000001,0,,\n") == []
+  expect lines_set_aside("1,9,,\n") == [2]
+  expect lines_set_aside("1,0,,\n1,0,,\n2,,0,0\n3.000001,0,,\n") == [2, 3, 4, 4, 5]
   expect lines_set_aside("1,9,,\n3,0,,\n4,0,,\n") == [2]
 }
 
@@ -61,13 +61,11 @@ fn as_csv(rows: [Row]) -> Text {
     .join("")
 }
 
-// The rule in the ticket's words, which compares every pair of rows.
-fn is_plainly_glitch(rows: [Row], row: Row, axis: Axis, jump: Int, within: Int) -> Bool {
-  rate = row.rates[Int(axis)] else return false
-  neighbours = rows
+// This compares every pair of rows.
+fn neighbours_of(rows: [Row], row: Row, axis: Axis, within: Int) -> List<Int> {
+  rows
     .filter(other => other.time != row.time and (other.time - row.time).abs() <= within)
     .filter_map(other => other.rates[Int(axis)])
-  not neighbours.is_empty() and neighbours.all(other => (other - rate).abs() > jump)
 }
 
 // Samples can't be compared, since a gap is a NaN.
@@ -79,9 +77,14 @@ fn expect_plain_screening(rows: [Row], jump: Int, within: Int) {
   var blanked = copy rows, glitches = List<Glitch>()
   for i, row in rows {
     for axis in Axis.all {
-      if not is_plainly_glitch(rows, row, axis, jump, within) { continue }
+      // In the ticket's words, a reading counts only if a neighbour is within `jump` of it.
+      rate = row.rates[Int(axis)] else continue
+      neighbours = neighbours_of(rows, row, axis, within)
+      if neighbours.any(other => (other - rate).abs() <= jump) { continue }
+
       blanked[i].rates[Int(axis)] = none
-      glitches.push(Glitch { line: i + 2, time: Seconds.units(row.time * 100_000), axis })
+      time = Seconds.units(row.time * 100_000)
+      glitches.push(Glitch { line: i + 2, time, axis, has_neighbours: not neighbours.is_empty() })
     }
   }
 

@@ -44,8 +44,8 @@ pub data Wheel { name: Name, axis: Direction, momentum: F64, commands: List<Driv
 // The motor's torque on the wheel, in N m. The body gets the opposite.
 pub data Drive { from: Time, to: Time, torque: F64 } where from < to, "must end after it begins"
 
-// A reading is a glitch if it's more than `jump` deg/s from all the others on its axis that are at
-// most `within` seconds away. There have to be some, and those at its own time don't count.
+// A reading only counts if it's within `jump` deg/s of another on its axis that's at most `within`
+// seconds away. Those at its own time don't count.
 pub data GlitchRule { jump: Positive, within: Interval }
 
 // Each pair of a size and an onset is one case.

@@ -29,14 +29,14 @@ def fit(inquiry, rows, *options):
 
 
 def glitches(rows):
-    """Yields the row and column of each, by the ticket's words and in exact decimals."""
+    """Yields the row and column of each, and whether it has neighbours, by the ticket's words and in exact decimals."""
     times = {i: int(row[0]) for i, row in enumerate(rows) if i > 0}
     for i, now in times.items():
         near = [rows[j] for j, then in times.items() if 0 < abs(then - now) <= GLITCH["within"]]
         for column in (1, 2, 3):
             others = [Decimal(row[column]) for row in near if row[column]]
-            if rows[i][column] and others and min(abs(v - Decimal(rows[i][column])) for v in others) > GLITCH["jump"]:
-                yield i, column
+            if rows[i][column] and not any(abs(v - Decimal(rows[i][column])) <= GLITCH["jump"] for v in others):
+                yield (i, column), bool(others)
 
 
 def check(inquiry, rates, seed):
@@ -49,12 +49,13 @@ def check(inquiry, rates, seed):
     reports = {"without": fit(inquiry, rows), "with": fit({**inquiry, "glitch": GLITCH}, rows)}
 
     # Apart from the names, the report is the one that blanking those cells by hand gives.
-    found = list(glitches(rows))
+    found = dict(glitches(rows))
     for i, j in found:
         rows[i][j] = ""
     expected = fit(inquiry, rows).splitlines()
     at = 1 + [line.startswith("The record has") for line in expected].index(True)
-    expected[at:at] = [f"Set aside: {rows[0][j]} on line {i + 1}, at {rows[i][0]} s." for i, j in found]
+    ends = {True: ".", False: ", which has no neighbours."}
+    expected[at:at] = [f"Set aside: {rows[0][j]} on line {i + 1}, at {rows[i][0]} s{ends[found[i, j]]}" for i, j in found]
     assert reports["with"].splitlines() == expected, seed
 
     labels = [f"kept {way} glitch" for way, report in reports.items() if TRUE_THEORY in report.split("\n\n")[0]]

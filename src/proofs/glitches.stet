@@ -15,8 +15,12 @@ pub proof fn is_kept_or_named(samples: [Sample], rule: GlitchRule, index: Size, 
   require is_in_order(samples), index < samples.size, samples[index].reading(axis) is not none
 
   claim set_aside(samples, rule).keeps(samples[index], axis)
-    or set_aside(samples, rule).glitches
-      .has(Glitch { line: samples[index].line, time: samples[index].time, axis })
+    or set_aside(samples, rule).glitches.has(Glitch {
+      line: samples[index].line,
+      time: samples[index].time,
+      axis,
+      has_neighbours: any other in samples { is_neighbour(other, samples[index], axis, rule) },
+    })
 }
 
 // A reading that's within `jump` of a neighbour is never set aside.
