@@ -1049,8 +1049,7 @@ test "a row that was sent twice is no neighbour of its own" with scenarios {
 
 // The prediction is 0, so most of these readings are right, and the rest are wrong or wild.
 test "taking readings out of the file never rules out a survivor" (seed: u64) with scenarios {
-  without_rule = with_glitch_rule().replace(`"glitch": {"jump": 0.5, "within": 2},`, "")
-  text = each(with_glitch_rule(), without_rule)
+  text = each(with_glitch_rule(), small_inquiry())
   var rng = random.new(seed), full = "", patchy = ""
   for _ in 0..6 {
     row = "{rng.below(8)},{["0", "0", "0", "0", "0.4", "9"][rng.below(6)]},,\n"
@@ -1075,5 +1074,17 @@ test "a bad rule is refused, and so is a record whose only mistake is a glitch's
     write_file("late.csv", "time,x,y,z\n9999999,0,,\n10000000,0,,\n10000001,9,,\n")
     expect run_command(each("fit q.json late.csv", "replay q.json late.csv --theory 'no fault'"))
       == too_late(4)
+  })
+}
+
+// The same spacecraft, with no rule for glitches.
+fn small_inquiry(fields: Str = `"theories": []`) -> Text {
+  with_glitch_rule(fields).replace(`"glitch": {"jump": 0.5, "within": 2},`, "")
+}
+
+test "a record whose gaps are NaNs with signs is read" with scenarios {
+  with_tool(() => {
+    expect run_on(small_inquiry(), "1,-nan,0,0\n2,0,+NaN,-NAN\n", "fit", "--brief")
+      == no_fault_survives("The record has 3 readings, from 1 s to 2 s.\n{about_tolerance}")
   })
 }

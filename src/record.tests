@@ -16,6 +16,16 @@ test "a blank or NaN cell is a gap, and a row of gaps is no sample" {
     == cells([Sample(2, 1, 0.5, none, -2.0), Sample(5, 3, none, 0.0, none)])
 }
 
+test "a NaN with either sign is a gap, in any case" {
+  cell = each("", "-", "+") + each("nan", "NaN", "NAN")
+  expect cells(rows("1,{cell},0,0\n")) == cells([Sample(2, 1, none, 0.0, 0.0)])
+}
+
+test "nothing else that's like it is" {
+  cell = each("-", "--nan", "- nan", "nan-", "-nan0", "-inf", "+infinity")
+  expect rows("1,{cell},0,0\n") fails BadRecord { line: 2, .. }
+}
+
 test "columns are found by name, and others are ignored" {
   expect read_samples("Z, note ,y,x, Time\r\n3,ok,2,1,7.5\r\n", 0)
     == [Sample(2, 7.5, 1.0, 2.0, 3.0)]
