@@ -155,7 +155,7 @@ fn read_time(text: Str) -> Time? {
 
 fn read_rate(row: csv.Reader, column: Size, axis: Axis) -> F64? {
   text = cell(row, column)
-  if text.is_empty() or text.equals_no_case_ascii("nan") { return none }
+  if text.is_empty() or (text.to_inf_or_nan() is some(odd) and odd.is_nan()) { return none }
   if text.to_float() is some(rate) and rate.is_finite() { return rate }
   fail BadRecord { line: row.line, problem: "{axis.name} must be a number, or blank for a gap" }
 }
