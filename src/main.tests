@@ -1088,3 +1088,43 @@ test "a record whose gaps are NaNs with signs is read" with scenarios {
       == no_fault_survives("The record has 3 readings, from 1 s to 2 s.\n{about_tolerance}")
   })
 }
+
+const uneven_ranges = """
+  "thrusters": [\{"name": "A", "torque": [1, 0, 0]}],
+  "theories": [\{"name": "A stuck", "fault": \{"stuck_thruster": "A"},
+    "size": \{"from": 0, "to": 1, "step": 0.3}, "onset": \{"from": 0.5, "to": 1, "step": 0.4}}]
+  """
+
+test "the end of a range is tried, even if no step lands on it" with scenarios {
+  readings = "0,0,0,0\n1,0,0,0\n2,0.573,0,0\n3,1.146,0,0\n4,1.719,0,0\n"
+  expected = """
+    One explanation survives:
+      A stuck
+
+    theory    cases  surviving  undecided  ruled out
+    no fault      1          0          0          1
+    A stuck      15          1          0         14
+
+    The record has 15 readings, from 0 s to 4 s.
+    {about_tolerance}
+
+    SURVIVING
+
+    A stuck
+      onset (s)  throttle  cases
+      1          1         1
+
+    """
+  with_tool(() => {
+    expect run_on(small_inquiry(uneven_ranges), readings, "fit", "--brief")
+      == CommandResult { stdout: expected }
+  })
+}
+
+// The truth is 0.96 from 0.95 s on.
+test "the search between cases reaches past the last whole step" with scenarios {
+  with_tool(() => {
+    expect run_on(small_inquiry(uneven_ranges), "2,0.578,0,0\n100,54.482,0,0\n", "fit").stdout
+      .starts_with("One explanation survives:\n  A stuck, but only between its cases")
+  })
+}
