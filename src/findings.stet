@@ -54,6 +54,15 @@ pub fn candidates(inquiry: Inquiry) -> List<Candidate> {
       }
   }
 
+  // Whatever the steps, both ends of every range are among them.
+  claim if succeeds {
+    every i, theory in inquiry.theories {
+      Grid { sizes, onsets } = result[i + 1].grid
+      (sizes.first() == theory.size.from and sizes.last() == theory.size.to)
+        and (onsets.first() == theory.onset.from and onsets.last() == theory.onset.to)
+    }
+  }
+
   var all: List<Candidate> = [
     Candidate {
       name: "no fault",
