@@ -16,6 +16,7 @@ None.
 10. A reading that's within `jump` of a neighbour is never set aside.
 11. Every reading that's set aside is named, and none of them is ever cited.
 12. Setting glitches aside never rules out a case that survives without `glitch`, and never gets a refused record accepted.
+13. Both ends of every range are tried.
 
 A cell that's set aside counts as blank, so the other rules up to 9 are about the record that's left. Rule 2 is about the file itself.
 
@@ -31,7 +32,7 @@ All of these hold with an allowance too. A reading then contradicts a case only 
 - Of the readings that are too many steps after `start`, the refusal names the first in the file, which needn't be the earliest. A row with no readings doesn't count, whatever its time.
 - Any last line with no line ending gets the warning that it may be cut short, even if it's the header or has no readings, or the record is then refused.
 - The record's times are rounded to the microsecond. In the inquiry, a time with more than 6 places or a size with more than 9 is refused. Times are within ±1e12 s and sizes within ±1e9, so that their arithmetic is exact.
-- A range includes `to` only if a step lands on it. One with a single value needs no step.
+- A range with a single value needs no step.
 - A fault that begins after the last reading survives if "no fault" does, since nothing speaks against it.
 - A miss rules a case out if 1,000 times the estimated error is at most a tenth of the tolerance, or is too small to explain the miss. Otherwise the case is undecided. A case that never misses is undecided if the estimate itself ends above a tenth of the smallest tolerance. The estimate never falls, so a case that has once been too sensitive to predict isn't decided by a later reading that merely looks calm.
 - A distance from a variant has the estimated errors of both flights, and the allowance has that of each share, with the same margin of 1,000. They only count at a reading that's beyond its tolerance. It's then excused, or rules the case out, if all the errors together are at most a tenth of the tolerance, or couldn't change which it does. So one value's share can excuse a reading even though another's variants can't be predicted. Otherwise the case is undecided there, and no later reading is cited in that one's place.
@@ -42,6 +43,6 @@ All of these hold with an allowance too. A reading then contradicts a case only 
 - A record with no readings gets no line on tolerances in the report, and so none on the allowance.
 - Commands to one part may not overlap, and unknown fields are refused. Wheels do as they're commanded, with no limit on speed.
 - A leak's size may be negative, for the opposite direction. Its decay has to last at least 10 steps, and it's empty after 50 decays.
-- A fit that's found between a theory's cases is named at the top of the report, and gets an extra row in the CSV. It isn't counted among the cases. The search stays between the first case and the last, so it doesn't reach a `to` that no step lands on. A theory that has such a fit without uncertainty is still named with it, though perhaps for another fit.
+- A fit that's found between a theory's cases is named at the top of the report, and gets an extra row in the CSV. It isn't counted among the cases. A theory that has such a fit without uncertainty is still named with it, though perhaps for another fit.
 - In the CSV, a theory's name that a spreadsheet could run as a formula, such as `-Y leak`, gets a `'` before it.
 - Only memory limits the number of cases in a report. If that runs out, the exit code is 102. `--csv` prints its rows as it finds them, so its memory grows with the number of sizes and of onsets, and not with that of their pairs.

@@ -75,7 +75,7 @@ pub fn search(plan: Plan, grid: Grid, lead: Fit) -> Fit? {
   none
 }
 
-// The values are evenly spaced. This is none if they're all above the limit.
+// The values are evenly spaced, but for the last. This is none if they're all above the limit.
 fn range_of(values: [Int], limit: Int) -> Range? {
   (low, high) = (values[0], min(values[values.size - 1], limit))
   if low > high { return none }

@@ -51,7 +51,8 @@ pub data GlitchRule { jump: Positive, within: Interval }
 // Each pair of a size and an onset is one case.
 pub data Theory { name: Name, fault: Fault, size: Sizes, onset: Onsets }
 
-// A range includes `to` if a step lands on it. One with a single value needs no step.
+// A range always includes `to`, so its last step may be shorter. One with a single value needs no
+// step.
 pub data Sizes { from: Amount, to: Amount, step: Amount? }
   where from <= to, "must not end before it begins",
     (step else 0) > 0 or (step is none and from == to), "needs a step above 0"
@@ -76,28 +77,32 @@ pub fn read(text: [u8]) -> Inquiry {
 
 pub fn Inquiry.tolerance(self) -> Vector { Vector(@noise[0], @noise[1], @noise[2]).scaled(@sigmas) }
 
-pub fn Sizes.count(self) -> Int { (@to - @from).units / (@step else return 1).units + 1 }
+pub fn Sizes.count(self) -> Int {
+  (@to - @from).units.ceil_div((@step else return 1).units) + 1
+}
 
-pub fn Onsets.count(self) -> Int { (@to - @from).units / (@step else return 1).units + 1 }
+pub fn Onsets.count(self) -> Int {
+  (@to - @from).units.ceil_div((@step else return 1).units) + 1
+}
 
 pub fn Sizes.values(self) -> List<Amount> {
   claim is_range(result.map(each => each.units), @from.units, @to.units, @step?.units else 1)
 
   step = @step else return [@from]
-  List.filled_by(@count(), i => @from + step * i)
+  List.filled_by(@count(), i => min(@from + step * i, @to))
 }
 
 pub fn Onsets.values(self) -> List<Time> {
   claim is_range(result.map(each => each.units), @from.units, @to.units, @step?.units else 1)
 
   step = @step else return [@from]
-  List.filled_by(@count(), i => @from + step * i)
+  List.filled_by(@count(), i => min(@from + step * i, @to))
 }
 
-// The values go from `from` by `step`, and stop only where the next would pass `to`.
+// The values go from `from` by `step`, and `to` takes the place of the first to reach or pass it.
 spec fn is_range(values: [Int], from: Int, to: Int, step: Int) -> Bool {
-  (every i, value in values { value == from + step * i })
-    and from + step * (values.size - 1) <= to < from + step * values.size
+  (every i, value in values { value == min(from + step * i, to) })
+    and from + step * (values.size - 2) < to <= from + step * (values.size - 1)
 }
 
 pub fn to_vector(triple: Triple) -> Vector { Vector(triple[0], triple[1], triple[2]) }

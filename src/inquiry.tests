@@ -12,11 +12,19 @@ test "what's left out has a default" {
   expect inquiry.thrusters[0].commands[0].throttle == 1.0
 }
 
-test "a range includes its end only if a step lands on it" {
+test "a range includes its end just once, whether or not a step lands on it" {
   theories = read(inquiry_text).theories
   expect theories[1].size.values() == [-0.3, 0, 0.3, 0.6]
-  expect theories[1].onset.values() == [5, 5.75, 6.5]
+  expect theories[1].onset.values() == [5, 5.75, 6.5, 7]
   expect theories[2].size.values() == [0.5] and theories[2].onset.values() == [6]
+}
+
+test "a step may pass the end by as much as it can" {
+  expect Sizes { from: 0, to: 1, step: 5 }.values() == [0, 1]
+  expect Sizes { from: 999_999_999, to: 1_000_000_000, step: 1_000_000_000 }.values()
+    == [999_999_999, 1_000_000_000]
+  expect Onsets { from: -999_999_999_999, to: 1_000_000_000_000, step: 1_000_000_000_000 }.values()
+    == [-999_999_999_999, 1, 1_000_000_000_000]
 }
 
 test "an impossible inertia is refused" {

@@ -155,7 +155,7 @@ pub fn better(earlier: Lead?, later: Lead?) -> Lead? {
 }
 
 // Returns evenly spaced values around `center`, within the span of `range`, which is evenly spaced
-// too.
+// too, but for its last step.
 fn window(range: [Int], center: Int, round: Int) -> List<Int> {
   [first, second, ..] = range else return [center]
   reach = (i128(second - first) * first_reach_in_cases) >> round
