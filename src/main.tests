@@ -1128,3 +1128,18 @@ test "the search between cases reaches past the last whole step" with scenarios 
       .starts_with("One explanation survives:\n  A stuck, but only between its cases")
   })
 }
+
+// In 0.003 s, 3,000 N m gives the body 9 N m s, which is 5.156620 deg/s.
+test "a true seized wheel survives a reading that's taken while it stops" with scenarios {
+  seized = """
+    "wheels": [\{"name": "W", "axis": [1, 0, 0], "momentum": 10}],
+    "theories": [\{"name": "W seized", "fault": \{"seized_wheel": "W"},
+      "size": \{"from": 3000, "to": 3000}, "onset": \{"from": 1, "to": 1}}]
+    """
+  text = small_inquiry(seized).replace("0.01", "1e-05")
+  readings = "1,0,0,0\n1.003,5.156620,0,0\n1.01,5.729578,0,0\n"
+  with_tool(() => {
+    expect run_on(text, readings, "fit", each("--csv", "--csv --plain"))
+      == only_row("no fault,,,ruled out,3,1.003,x,5.15662,0\nW seized,3000,1,survives,,,,,")
+  })
+}
