@@ -69,7 +69,7 @@ pub spec fn carried(
   } else if now == case.onset {
     Motion { ..motion, level: case.level, slope: case.slope }
   } else if now == case.ends {
-    Motion { ..motion, level: 0.0, slope: 0.0 }
+    model.body.end_fault(motion)
   } else {
     motion
   }

@@ -4,8 +4,9 @@ import ./inquiry { Fault }
 import ./seconds { Interval, Seconds }
 import ./vector { Vector, zero }
 
-// A seized wheel stops on a whole microsecond, so its level is out by its slope times up to half of
-// one. Since that's a limit and not an estimate, it needs only a part of the rules' margin.
+// A seized wheel stops on a whole microsecond, so its level is out in that one. That does no more
+// than an error of its slope times half a microsecond would, all through its slowing. Since that's
+// a limit and not an estimate, it needs only a part of the rules' margin.
 const stop_error_in_seconds = 1e-8
 
 pub data InputError {

@@ -139,7 +139,11 @@ pub fn Margin.begin(
     + 2.0 * momentum * inverse_moment * wheel_error
 
   stride_rounding = F64.epsilon() * momentum + @step * torque_error
+
+  // A lane's wheel stops just when it should, and a plain replay's up to a microsecond sooner.
+  from_stop = if may_stop { momentum * majorant.wheel_change * 1e-12 } else { 0.0 }
   added = expansion.defect
+    + from_stop
     + strides * (stride.momentum + stride_rounding)
     + rounding * (momentum + expansion.speed)
     + least_error

@@ -149,7 +149,8 @@ pub fn Model.case(self, size: Amount, onset: Time) -> Case {
 
   level = F64(size.units) / 1e9
   decay = @decay else return Case { size, onset, level, slope: 0.0, ends: end_of_time }
-  ends = later(onset, decays_until_empty * seconds.between(0, decay)) else end_of_time
+  ends =
+    later(onset, (decays_until_empty * seconds.between(0, decay) * 1e6).round()) else end_of_time
   Case { size, onset, level, slope: 0.0, ends }
 }
 
@@ -167,25 +168,18 @@ fn Model.seized(self, size: Amount, onset: Time) -> Case {
   seizure(onset, span.level_at(onset), size)
 }
 
-// Friction slows the wheel evenly until it stops.
+// Friction slows the wheel evenly until it stops. The fault ends on the last whole microsecond
+// before that, and what's left goes at once. So the level is the true one at every time that a
+// sample can have. A wheel that would stop within the first microsecond takes all of that one.
 pub fn seizure(onset: Time, momentum: F64, size: Amount) -> Case {
-  friction = F64(size.units) / 1e9
-  ends = later(onset, momentum.abs() / friction) else return Case {
-    size,
-    onset,
-    level: momentum,
-    slope: -friction.copysign(momentum),
-    ends: end_of_time,
-  }
-
-  // The stop was rounded to a microsecond, and this slope reaches zero just then.
-  Case { size, onset, level: momentum, slope: -momentum / seconds.between(onset, ends), ends }
+  friction = min(F64(size.units) / 1e9, momentum.abs() * 1e6)
+  ends = later(onset, (momentum.abs() / friction * 1e6).floor()) else end_of_time
+  Case { size, onset, level: momentum, slope: -friction.copysign(momentum), ends }
 }
 
 // Returns a time that's at least a microsecond after `time`, or none if it's too far off to matter.
-fn later(time: Time, wait: F64) -> Seconds? {
-  microseconds = try (wait * 1e6).round().to_int(0, end_of_time.units)
-  time + Seconds.units(max(microseconds, 1))
+fn later(time: Time, microseconds: F64) -> Seconds? {
+  time + Seconds.units(max(try microseconds.to_int(0, end_of_time.units), 1))
 }
 
 pub fn Model.step_after(self, step: Step) -> Step {
@@ -246,7 +240,7 @@ pub fn Model.carry(self, case: Case, step: Step, start: Motion, to: Seconds) -> 
     } else if now == case.onset {
       motion = Motion { ..motion, level: case.level, slope: case.slope }
     } else if now == case.ends {
-      motion = Motion { ..motion, level: 0.0, slope: 0.0 }
+      motion = @body.end_fault(motion)
     }
 
     change = if now < case.onset { case.onset } else if now < case.ends { case.ends } else { to }

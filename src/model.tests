@@ -26,6 +26,8 @@ test "a wheel with no friction coasts, and one with a great deal stops at once" 
   expect model.case(0, 6) == Case { size: 0, onset: 6, level: -2.0, slope: 0.0, ends: end_of_time }
   expect model.case(1_000_000_000, 6).ends == 6.000001
   expect seizure(6, 0.0, each(0, 1)).slope == 0.0
+  expect seizure(1, 10.0, 3000)
+    == Case { size: 3000, onset: 1, level: 10.0, slope: -3000.0, ends: 1.003333 }
 }
 
 test "a theory that makes no sense is refused" {

@@ -53,6 +53,12 @@ pub inline fn Body.advance(self, stride: Stride, motion: Motion) -> Motion {
   Motion { ..end, doubt, drift }
 }
 
+// Brings the suspect to rest at once. The body gets any momentum that it still had.
+pub fn Body.end_fault(self, motion: Motion) -> Motion {
+  rate = motion.rate.plus_scaled(@inverse_inertia.times(@momentum_per_level), motion.level)
+  Motion { ..motion, rate, level: 0.0, slope: 0.0 }
+}
+
 // Takes the stride, and adds its error to the doubt, but leaves the drift as it was.
 inline fn Body.move(self, stride: Stride, motion: Motion) -> Motion {
   half = stride.seconds * 0.5

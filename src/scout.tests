@@ -173,6 +173,13 @@ test "it is when rounding is the only error" (seed: u64) {
   _ = expect_margin_to_hold(ball_trial(seed), seed)
 }
 
+test "it is when a wheel stops suddenly, between two microseconds" (seed: u64) {
+  var trial = any_trial(seed)
+  trial.model = model.Model(inquiry.read(fixtures.inquiry_text), :seized_wheel("X"))
+  trial.grid.sizes = trial.grid.sizes.map(size => size * 7 * 10.pow(Int(seed % 6)))
+  _ = expect_margin_to_hold(trial, seed)
+}
+
 test "it is in a trial where a seized wheel's level drifts by rounding" {
   expect expect_margin_to_hold(ball_trial(325), 325) > 0.0
 }
