@@ -1143,3 +1143,29 @@ test "a true seized wheel survives a reading that's taken while it stops" with s
       == only_row("no fault,,,ruled out,3,1.003,x,5.15662,0\nW seized,3000,1,survives,,,,,")
   })
 }
+
+test "a reading that's exactly at the tolerance is within it, on either side" with scenarios {
+  text = small_inquiry().replace(`"initial_rate": [0, 0, 0]`, `"initial_rate": [0, 0, 2]`)
+  readings = "1,0,0,1.95\n2,0,0,2.05\n3,0.05,-0.05,2\n4,0,0,1.9499\n"
+  expected = """
+    line  time (s)  x measured  predicted  y measured  predicted  z measured  predicted
+       2         1     0.00000    0.00000     0.00000    0.00000     1.95000    2.00000
+       3         2     0.00000    0.00000     0.00000    0.00000     2.05000    2.00000
+       4         3     0.05000    0.00000    -0.05000    0.00000     2.00000    2.00000
+       5         4     0.00000    0.00000     0.00000    0.00000     1.94990    2.00000
+
+    It's ruled out by line 5, at 4 s, where it misses z by 0.05010 deg/s.
+
+    """
+  with_tool(() => {
+    expect run_on(text, readings, "replay", "--theory 'no fault'")
+      == CommandResult { stdout: expected }
+  })
+}
+
+test "so it is at rest, where the tolerance itself is rounded down" with scenarios {
+  text = small_inquiry(`"sigmas": 3, "theories": []`).replace("0.01", "0.15")
+  with_tool(() => {
+    expect run_on(text, "1,0.45,-0.45,0\n", "fit", "--csv") == only_row("no fault,,,survives,,,,,")
+  })
+}
