@@ -7,7 +7,7 @@ None.
 1. A case that's ruled out cites the first sample that contradicts it, and that's the sample that a plain replay of the case finds.
 2. A gap is never evidence. A missing reading is never cited, and taking readings out of the file never rules out a case that had survived, with or without `glitch`.
 3. Every case that fits within the noise is listed, whichever theory it belongs to. None is dropped because another fits better.
-4. A case is ruled out by a measurement, and never by the integrator's own error. Where the motion magnifies that error, rounding included, enough to decide a verdict, the case is undecided.
+4. A case is ruled out by a measurement, and never by the integrator's own error or the program's own rounding. Where the motion magnifies that error, rounding included, enough to decide a verdict, the case is undecided.
 5. The report accounts for every case, exactly once.
 6. `fit` prints the same bytes with and without `--plain`, on any processor and any number of cores.
 7. Input that makes no sense is refused with its place, and never guessed at.
@@ -25,6 +25,7 @@ All of these hold with an allowance too. A reading then contradicts a case only 
 ## Other rules
 - "no fault" is always tried as well, and no theory may take that name.
 - One reading beyond the tolerance and the allowance rules a case out. So one wild reading can rule out the true fault, unless it's set aside as a glitch or the board blanks it.
+- At rest or in a steady spin, a reading that's exactly at the tolerance as it's written, such as 1.95 against 2 for 0.05, is within it. To be sure of that, each tolerance is stretched by 1e-11 of itself and about 1e-15 of the initial rate. While the spin is about the momentum, the estimated error is added too, with its margin of 1,000, up to 0.0001 of the tolerance.
 - Readings that are exactly `jump` apart as they're written, such as 0.6 and 1.1 for 0.5, are within it, however they round in binary. To be sure of that, `jump` is stretched by about 4e-16 of itself and of the reading.
 - `"glitch": null` is refused. `within` is read like the inquiry's other times, so it may be in quotes. A row whose readings are all set aside is like one with none, so it doesn't count toward the record's period, and `replay` doesn't show it. `replay` names every glitch, even those after the sample that ends it. If the names can't be written to standard error, that's lost output.
 - The record may be in any order. "First" means earliest, and at the same time, first in the file. If a sample surely misses on several axes, the first of x, y and z is cited.

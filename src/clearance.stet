@@ -141,5 +141,9 @@ fn Clearance.is_beyond(self, sample: Sample, rate: Vector, axis: Axis) -> Bool {
 // How far beyond the tolerance a miss has to be, to be the case's own and not the integrator's.
 fn leeway(doubt: F64, tolerance: F64) -> F64 {
   error = replay.possible_error(doubt)
-  if replay.is_negligible(error, tolerance) { 0.0 } else { error }
+  if replay.is_negligible(error, tolerance) {
+    replay.excusable_rounding(error, tolerance)
+  } else {
+    error
+  }
 }

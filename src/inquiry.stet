@@ -75,7 +75,14 @@ pub fn read(text: [u8]) -> Inquiry {
   inquiry
 }
 
-pub fn Inquiry.tolerance(self) -> Vector { Vector(@noise[0], @noise[1], @noise[2]).scaled(@sigmas) }
+// In binary, 1.95 is more than 0.05 below 2, and 3 times 0.15 is less than 0.45. So this is
+// stretched by more than reading the numbers, and turning the rates to radians and back, could
+// round away.
+pub fn Inquiry.tolerance(self) -> Vector {
+  Vector(@noise[0], @noise[1], @noise[2])
+    .scaled(@sigmas * (1.0 + 1e-11))
+    .plus_scaled(to_vector(@initial_rate).magnitudes(), 4.0 * F64.epsilon())
+}
 
 pub fn Sizes.count(self) -> Int {
   (@to - @from).units.ceil_div((@step else return 1).units) + 1

@@ -8,8 +8,13 @@ fn refusal(before: Str, after: Str) -> Text {
 test "what's left out has a default" {
   inquiry = read(inquiry_text)
   expect inquiry.step == 0.1
-  expect inquiry.tolerance() == Vector(0.05, 0.05, 0.1)
+  expect inquiry.sigmas == 5.0
   expect inquiry.thrusters[0].commands[0].throttle == 1.0
+}
+
+test "the tolerance is that many sigmas, and a hair" {
+  hair = read(inquiry_text).tolerance().minus(Vector(0.05, 0.05, 0.1))
+  expect 0.0 < hair.smallest() and hair.largest() < 2e-12
 }
 
 test "a range includes its end just once, whether or not a step lands on it" {

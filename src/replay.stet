@@ -17,6 +17,9 @@ const negligible_share = 0.1
 // many times larger.
 const doubt_margin = 1000.0
 
+// In a steady spin the error is only rounding, and it excuses up to this share of the tolerance.
+const rounding_share = 0.0001
+
 pub type Verdict =
   | fits
   | undecided(sample: Size)  // At this sample, the integrator's error was too large to tell.
@@ -184,7 +187,14 @@ fn weigh(
   (rate, limit) = (motion.rate, tolerance.along(axis))
   if not sample.misses(axis, rate, limit) { return :excused }
 
+  // A steady rate is a number that was entered, so a reading can be exactly at the tolerance.
   own_error = possible_error(motion.doubt)
+  if is_negligible(own_error, limit)
+      and is_steady(motion)
+      and not sample.misses(axis, rate, limit + excusable_rounding(own_error, limit)) {
+    return :excused
+  }
+
   (widest, error) = (limit + allowance.size, own_error + allowance.error)
   if sample.misses(axis, rate, widest) {
     is_sure = is_negligible(error, limit) or sample.misses(axis, rate, widest + error)
@@ -199,6 +209,16 @@ fn weigh(
 
 // In degrees a second, with the margin.
 pub inline fn possible_error(doubt: F64) -> F64 { doubt_margin * doubt * degrees_per_radian }
+
+pub inline fn excusable_rounding(error: F64, tolerance: F64) -> F64 {
+  min(error, rounding_share * tolerance)
+}
+
+// Any spin is about the momentum, to within the error, so nothing turns it.
+fn is_steady(motion: Motion) -> Bool {
+  turning = vector.zero.plus_cross(motion.momentum, motion.rate)
+  turning.norm() <= doubt_margin * motion.doubt * motion.momentum.norm()
+}
 
 pub inline fn is_negligible(error: F64, tolerance: F64) -> Bool {
   error <= negligible_share * tolerance

@@ -118,14 +118,14 @@ pub spec fn is_excused(
   allowance: Allowance,
   limit: F64,
 ) -> Bool {
-  if not is_miss(sample, axis, motion, limit) { return true }
+  if not is_beyond(sample, axis, motion, limit) { return true }
   miss = (in_degrees(motion, axis) - sample.readings.along(axis)).abs()
   error = 1000.0 * motion.doubt * degrees_per_radian
   not is_miss(sample, axis, motion, limit + allowance.size)
     and (error + allowance.error <= 0.1 * limit or miss + error <= limit + allowance.least)
 }
 
-// No reading needs an allowance.
+// Each reading is within the tolerance itself.
 pub spec fn is_met(sample: Sample, motion: Motion, tolerance: Vector) -> Bool {
   not is_miss(sample, :x, motion, tolerance.x)
     and not is_miss(sample, :y, motion, tolerance.y)
@@ -136,6 +136,17 @@ pub spec fn is_met(sample: Sample, motion: Motion, tolerance: Vector) -> Bool {
 pub spec fn is_miss(sample: Sample, axis: Axis, motion: Motion, limit: F64) -> Bool {
   measured = sample.readings.along(axis)
   not measured.is_nan() and (in_degrees(motion, axis) - measured).abs() > limit
+}
+
+// The reading is further off than the tolerance. At rest or in a steady spin, where the error is
+// all rounding, a negligible one is added to that, up to a ten-thousandth of it.
+pub spec fn is_beyond(sample: Sample, axis: Axis, motion: Motion, limit: F64) -> Bool {
+  error = 1000.0 * motion.doubt * degrees_per_radian
+  is_steady = vector.zero.plus_cross(motion.momentum, motion.rate).norm()
+    <= 1000.0 * motion.doubt * motion.momentum.norm()
+  is_miss(sample, axis, motion, limit)
+    and (not (is_steady and error <= 0.1 * limit)
+      or is_miss(sample, axis, motion, limit + min(error, 0.0001 * limit)))
 }
 
 // The reading is beyond the tolerance, and the allowance too. A thousand times the estimated errors
@@ -149,7 +160,7 @@ pub spec fn is_sure_miss(
 ) -> Bool {
   limit = tolerance.along(axis)
   error = 1000.0 * motion.doubt * degrees_per_radian + allowance.error
-  is_miss(sample, axis, motion, limit)
+  is_beyond(sample, axis, motion, limit)
     and is_miss(sample, axis, motion, limit + allowance.size)
     and (error <= 0.1 * limit or is_miss(sample, axis, motion, limit + allowance.size + error))
 }
@@ -226,6 +237,33 @@ pub proof fn gaps_rule_nothing_out(model: Model, case: Case, full: Record, patch
   require is_due(:fits, model, case, full)
 
   claim every cited: Citation { not is_due(:ruled_out(cited), model, case, patchy) }
+
+  prove every i, sample in patchy.samples {
+    every j, whole in full.samples {
+      if is_part_of(sample, whole) { agrees(patchy, i, model, case) }
+    }
+  } by {
+    prove agrees(full, j, model, case)
+    part_is_allowed(
+      sample,
+      whole,
+      motion_at(full, j, model, case),
+      allowance_at(full, j, model, case),
+      full.tolerance,
+    )
+  }
+}
+
+proof fn part_is_allowed(
+  sample: Sample,
+  whole: Sample,
+  motion: Motion,
+  allowance: Allowance,
+  tolerance: Vector,
+) {
+  claim if is_part_of(sample, whole) and is_allowed(whole, motion, allowance, tolerance) {
+    is_allowed(sample, motion, allowance, tolerance)
+  }
 }
 
 // Uncertainty only ever excuses. The verdicts are one case's, without it and with it.
@@ -248,7 +286,7 @@ pub proof fn only_excuses(
   exact = model.taken_as_exact()
   prove every i, sample in record.samples {
     if agrees(record, i, exact, case) {
-      is_met(sample, motion_at(record, i, model, case), record.tolerance)
+      is_within(sample, motion_at(record, i, model, case), record.tolerance)
     }
   } by {
     needs_no_allowance(sample, motion_at(record, i, model, case), record.tolerance)
@@ -256,7 +294,13 @@ pub proof fn only_excuses(
 }
 
 proof fn needs_no_allowance(sample: Sample, motion: Motion, tolerance: Vector) {
-  claim is_allowed(sample, motion, no_allowance, tolerance) == is_met(sample, motion, tolerance)
+  claim is_allowed(sample, motion, no_allowance, tolerance) == is_within(sample, motion, tolerance)
+}
+
+spec fn is_within(sample: Sample, motion: Motion, tolerance: Vector) -> Bool {
+  not is_beyond(sample, :x, motion, tolerance.x)
+    and not is_beyond(sample, :y, motion, tolerance.y)
+    and not is_beyond(sample, :z, motion, tolerance.z)
 }
 
 // Up to its onset, a case has the healthy spacecraft's shares.

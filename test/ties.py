@@ -79,6 +79,9 @@ def check(seed):
 
 
 first, count = map(int, sys.argv[1:] or (0, 300))
-failed = {seed: fault for seed in range(first, first + count) if (fault := check(seed))}
-print(f"{len(failed)} of {count} spacecraft failed: {failed}")
+
+# In these two balls, rounding piles up to over a hundred times its estimate.
+seeds = {*range(first, first + count), 708, 1372}
+failed = {seed: fault for seed in seeds if (fault := check(seed))}
+print(f"{len(failed)} of {len(seeds)} spacecraft failed: {failed}")
 assert not failed

@@ -83,6 +83,8 @@ proof fn allows_for(doubt: F64, most: F64, tolerance: F64) {
   require 0.0 <= doubt <= most <= 1e8, 1e-12 <= tolerance <= 1e8
 
   claim tolerance <= tolerance + leeway(most, tolerance) <= 1e14
+  claim tolerance + min(1000.0 * doubt * degrees_per_radian, 0.0001 * tolerance)
+    <= tolerance + leeway(most, tolerance)
   claim 1000.0 * doubt * degrees_per_radian <= 0.1 * tolerance
     or tolerance + 1000.0 * doubt * degrees_per_radian <= tolerance + leeway(most, tolerance)
 }
