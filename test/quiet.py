@@ -53,3 +53,16 @@ A stuck
   134        0.118 to 0.1335   32
   136        0.134 to 0.1375   8
 """)
+
+# Each way of trying cases gets a turn: a large grid, and a search that finds a fit or finds none.
+FAULTS = [{"stuck_thruster": "A"}, {"leak": {"axis": [1, 0, 0], "decay": 3000}}, {"seized_wheel": "W"}]
+UNCERTAINTIES = [{"thrust": {"A": 0.02}}, STUCK["uncertainty"], {"momentum": {"W": 0.2}}]
+WAYS = [("survives,", 0, 0.002), ("survives between cases,", 0, 0.5), (None, 0.5, 0.25)]
+for fault, uncertainty in zip(FAULTS, UNCERTAINTIES):
+    for verdict, least, step in WAYS:
+        theory = {**STUCK["theories"][0], "fault": fault, "size": {"from": least, "to": 1, "step": step}}
+        wheel = {"name": "W", "axis": [1, 0, 0], "momentum": 30}
+        inquiry = {**STUCK, "wheels": [wheel], "uncertainty": uncertainty, "theories": [theory]}
+        check(f"{fault} by {step}", inquiry, 3)
+        rows = check("its CSV", inquiry, 3, "--csv")
+        assert verdict in rows if verdict else "survives" not in rows
