@@ -1,6 +1,6 @@
 // How much further a reading may be from a prediction, because the spacecraft isn't known exactly.
 import ./course { is_on_way }
-import ./model { Case, Model }
+import ./model { Case, Model, healthy }
 import ./motion { Motion }
 import ./record { degrees_per_radian }
 import ./replay { Flight, possible_error }
@@ -43,7 +43,7 @@ inline fn distance(own: Motion, other: Motion) -> Allowance {
 }
 
 // One case's flights in the variants of its model, by the plain replay's steps.
-pub type VariantFlights { flights: List<Flight> }
+pub type VariantFlights { pub readonly flights: List<Flight> }
 
 pub spec fn VariantFlights.are_on_way(self, model: Model, case: Case, time: Seconds) -> Bool {
   @flights.size == model.variants.size and every i, variant in model.variants {
@@ -55,6 +55,17 @@ pub fn VariantFlights.new(model: Model) -> VariantFlights {
   claim every case: Case, time: Seconds { result.are_on_way(model, case, time) }
 
   VariantFlights { flights: model.variants.map(variant => Flight(variant)) }
+}
+
+// Takes the healthy flights up to the step that `time` falls in.
+pub fn VariantFlights.fly_to(edit self, model: Model, time: Seconds) {
+  claim every later: Seconds {
+    if time <= later and (old self).are_on_way(model, healthy, later) {
+      @are_on_way(model, healthy, later)
+    }
+  }
+
+  for i, edit flight in @flights { flight.fly_to(model.variants[i], healthy, time) }
 }
 
 // Times have to be asked for in order. `own` is the case's prediction.

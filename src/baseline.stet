@@ -13,13 +13,20 @@ pub type Baseline {
   pub readonly verdict: Verdict,
   decided_at: Seconds,        // No sample before this contradicts the healthy spacecraft.
   checkpoints: List<Flight>,  // These are in order, and the first is the start.
+  in_variants: List<Flight>,  // One for each, at the first onset, or else at the start.
 }
 
 pub spec fn Baseline.is_for(self, model: Model, record: Record) -> Bool {
   is_verdict(@verdict, model, healthy, record)
     and @decided_at
       == (record.samples.get(rules.last_used(@verdict, record))?.time else -end_of_time)
-    and every flight in @checkpoints { is_on_course(model, healthy, flight) }
+    and (every flight in @checkpoints { is_on_course(model, healthy, flight) })
+    and are_on_course(model, @in_variants)
+}
+
+spec fn are_on_course(model: Model, flights: [Flight]) -> Bool {
+  flights.size == model.variants.size
+    and every i, variant in model.variants { is_on_course(variant, healthy, flights[i]) }
 }
 
 // `onsets` are in order, and say where flights will be wanted most.
@@ -27,14 +34,20 @@ pub fn Baseline.new(model: Model, record: Record, onsets: [Time]) -> Baseline {
   claim result.is_for(model, record)
 
   var flight = Flight(model), checkpoints: List<Flight> = [Flight(model)], passed = 0
-  var others = VariantFlights(model)
+  var others = VariantFlights(model), in_variants = others.flights
   for index, sample in record.samples {
     invariant if record.samples.get(index) is some(next) {
       is_on_way(model, healthy, flight, next.time) and others.are_on_way(model, healthy, next.time)
     }
 
     invariant every each in checkpoints { is_on_course(model, healthy, each) }
+    invariant are_on_course(model, in_variants)
     invariant agrees_before(record, index, model, healthy)
+
+    if passed == 0 and onsets.first() is some(onset) and onset < sample.time {
+      others.fly_to(model, onset)
+      in_variants = others.flights
+    }
 
     while onsets.get(passed) is some(onset) and onset < sample.time {
       invariant is_on_way(model, healthy, flight, sample.time)
@@ -47,11 +60,12 @@ pub fn Baseline.new(model: Model, record: Record, onsets: [Time]) -> Baseline {
     motion = flight.predict(model, healthy, sample.time)
     allowance = others.allowance(model, healthy, sample.time, motion)
     if replay.judge(record, index, motion, allowance) is some(verdict) {
-      return Baseline { verdict, decided_at: sample.time, checkpoints }
+      return Baseline { verdict, decided_at: sample.time, checkpoints, in_variants }
     }
   }
 
-  Baseline { verdict: :fits, decided_at: -end_of_time, checkpoints }  // The record is empty.
+  // The record is empty.
+  Baseline { verdict: :fits, decided_at: -end_of_time, checkpoints, in_variants }
 }
 
 // A fault that begins after the healthy spacecraft's verdict is in can't change that verdict.
@@ -136,6 +150,14 @@ pub fn Plan.seek(self, edit flight: Flight, time: Seconds) {
   nearest = checkpoints[checkpoints.partition_point(each => each.step.from <= time) - 1]
   if nearest.step.from > flight.step.from { flight = nearest }
   flight.fly_to(@model, healthy, time)
+}
+
+// Returns a healthy flight in this variant that hasn't passed `time`.
+pub fn Plan.departure_in(self, variant: Size, time: Seconds) -> Flight {
+  claim is_on_way(@model.variants[variant], healthy, result, time)
+
+  flight = @baseline.in_variants[variant]
+  if flight.step.from <= time { flight } else { Flight(@model.variants[variant]) }
 }
 
 // A case that the baseline decides has the baseline's verdict. Any other is still standing at its

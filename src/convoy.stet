@@ -1,6 +1,6 @@
 // Flies several cases of one model side by side, by the plain replay's very steps. Unlike the
 // sweep, it knows nothing of the record, and only gives predictions.
-import ./course { is_on_course, prediction }
+import ./course { is_on_course, is_on_way, prediction }
 import ./lanes { Lanes }
 import ./model { Case, Model, Step, healthy }
 import ./motion { Motion }
@@ -31,13 +31,14 @@ spec fn are_predictions(model: Model, cases: [Case], time: Seconds, lanes: Lanes
     and every lane, case in cases { identical(lanes.at(lane), prediction(model, case, time)) }
 }
 
-// No case's fault may begin before `time`.
-pub fn Convoy.new(model: Model, take cases: List<Case>, time: Seconds) -> Convoy {
+// No case's fault may begin before `time`. `from` is a healthy flight that's nearly there.
+pub fn Convoy.new(model: Model, take cases: List<Case>, from: Flight, time: Seconds) -> Convoy {
   require time <= seconds.end_of_time, every case in cases { time <= case.onset }
 
+  proved require is_on_way(model, healthy, from, time)
   claim identical(result.model, model) and identical(result.cases, cases)
 
-  var departure = Flight(model), lanes = Lanes(), predictions = Lanes()
+  var departure = from, lanes = Lanes(), predictions = Lanes()
   motion = departure.predict(model, healthy, time)
   for count in 0..cases.size {
     invariant lanes.size == count and predictions.size == count

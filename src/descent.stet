@@ -14,6 +14,7 @@ import ./outcomes { fits_key, undecided_key }
 import ./pinpoint { Query }
 import ./record { Sample, degrees_per_radian }
 import ./refine { Fit }
+import ./replay { Flight }
 import ./seconds { Time }
 import ./vector { Axis, Vector }
 
@@ -247,7 +248,9 @@ fn Search.allowances(self, trios: [[Fit; 3]]) -> List<F64> {
   cases = trios.flat_map(trio => trio[..].map(place => model.case(place.size, place.onset)))
   in_order = List.filled_by(@clues.size, i => i).sorted_by(i => @clues[i].time)
   start = min(cases.map(case => case.onset).min() else return all, @clues[in_order[0]].time)
-  var convoy = Convoy(model, cases, start), escort = Escort(model, cases, start)
+  var departure = Flight(model)
+  @plan.seek(edit departure, start)
+  var convoy = Convoy(model, cases, departure, start), escort = Escort(@plan, cases, start)
   for clue in in_order {
     time = @clues[clue].time
     for slot in 0..cases.size {

@@ -2,7 +2,6 @@ import ./baseline { Baseline }
 import ./fixtures
 import ./model { Model }
 import ./record { Record }
-import ./replay { Flight }
 import ./trials { any_trial, long_trial, odd_trial, poised_trial, uncertain_trial }
 
 // The record is of a leak of -0.37 N m from 5.3 s on, with its readings off by `offset` each way.

@@ -1,6 +1,7 @@
 // Finds the allowances of many cases at once, with a convoy of them in each variant. The convoys
 // only fly as far as an allowance is asked for.
 import ./allowance { Allowance, no_allowance }
+import ./baseline { Plan }
 import ./convoy { Convoy }
 import ./course
 import ./model { Case, Model }
@@ -38,16 +39,18 @@ pub spec fn Escort.is_for(self, model: Model, cases: [Case]) -> Bool {
 }
 
 // No case's fault may begin before `time`, and no allowance may be asked for before it.
-pub fn Escort.new(model: Model, cases: [Case], time: Seconds) -> Escort {
-  claim result.is_for(model, cases)
+pub fn Escort.new(plan: Plan, cases: [Case], time: Seconds) -> Escort {
+  claim result.is_for(plan.model, cases)
 
+  model = plan.model
   slot_in = List<Size>.filled_by(cases.size, lane => lane)
   var convoys = List<Convoy>()
   for count, variant in model.variants {
     invariant convoys.size == count
       and every i, convoy in convoys { is_convoy_of(convoy, model.variants[i], cases, slot_in) }
 
-    convoys.push(Convoy(variant, cases.map(case => variant.adopt(case)), time))
+    adopted = cases.map(case => variant.adopt(case))
+    convoys.push(Convoy(variant, adopted, plan.departure_in(count, time), time))
   }
 
   lane_of = List<Size?>.filled_by(cases.size, slot => slot)

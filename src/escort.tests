@@ -19,7 +19,7 @@ fn expect_plain_allowances(seed: u64) {
   })
 
   var time: Seconds = min(trial.grid.onsets[0], any_gap(edit rng))
-  var escort = Escort(model, cases, time), slots = List.filled_by(cases.size, slot => slot)
+  var escort = Escort(trial.plan(), cases, time), slots = List.filled_by(cases.size, slot => slot)
   var plain = List.filled(cases.size, (Flight(model), VariantFlights(model)))
   for _ in 0..12 {
     for slot in slots.filter(_ => rng.chance(0.5)) {

@@ -134,7 +134,7 @@ fn run_batch(plan: Plan, cases: [Case], edit verdicts: [Verdict]) {
   var departure = Flight(plan.model)
   plan.seek(edit departure, cases[0].onset)
   var batch = Batch { step: departure.step, cases, departure }
-  var escort = Escort(plan.model, cases, batch.step.from)
+  var escort = Escort(plan, cases, batch.step.from)
   samples = plan.record.samples
   first = samples.partition_point(sample => sample.time < batch.step.from)
   proof plan.record.is_in_order()
