@@ -1,15 +1,26 @@
 #!/usr/bin/env python3
-"""Checks that the integrator's error never loses a true theory in silence."""
+"""Checks that the integrator's error never loses a true theory in silence. It draws records
+of B1 sticking that are long, or fine, or have a step that's too long, and counts what the report says.
+
+To try more, give it a kind of record, a first seed and how many to draw.
+"""
+import collections
 import json
+import multiprocessing
 import os
 import pathlib
+import random
 import subprocess
 import sys
+import tempfile
 
 sys.dont_write_bytecode = True
 import simulate
 
+FOLDER = os.getcwd()
 TRUE_THEORY = "Thruster B1 stuck"
+WARNING = "The integrator's own error could be why no fit was found between the cases of {}."
+ADVICE = "A shorter step may or may not help: some motions are too sensitive to predict."
 
 
 def run(command, inquiry, record, *options):
@@ -37,4 +48,48 @@ def check_hour():
     assert len(top) == 2 and top[1].startswith(f"  {TRUE_THEORY}, but only between its cases"), top
 
 
-check_hour()
+def draw(kind, seed):
+    """Returns an inquiry with the example's theories, a record with a reading each second, and the truth."""
+    rng, inquiry = random.Random(seed), simulate.example_inquiry()
+    size, onset, blackout = round(rng.uniform(0.06, 0.24), 4), rng.randint(2400, 2960) / 20, (118, 150)
+    if kind == "fine":
+        size, onset, blackout = round(rng.uniform(0.05, 0.95), 4), rng.randint(2040, 3160) / 20, (0, 0)
+        inquiry["noise"] = [0.0001] * 3
+        for theory in inquiry["theories"]:
+            theory["size"], theory["onset"]["step"] = {"from": 0, "to": 1, "step": 0.05}, 5
+    if kind == "coarse":
+        inquiry["step"] = rng.choice([1, 2, 4])
+    duration = {"hour": 3600, "two-hours": 7200, "fine": 300, "coarse": 600}[kind]
+    rates = simulate.true_rates(inquiry, "B1", size, onset, duration)
+    return inquiry, simulate.record(inquiry, rates, 20, blackout, seed), size, onset
+
+
+def check(job):
+    """Returns whether the truth survives a replay, and what the report says of its theory and of A1's."""
+    os.chdir(tempfile.mkdtemp(dir=FOLDER))
+    inquiry, record, size, onset = draw(*job)
+    top = top_of_report(inquiry, record)
+
+    def said(name):
+        is_named, has_warning = any(line.startswith(f"  {name}") for line in top), WARNING.format(name) in top
+        assert not has_warning or (not is_named and top[-1] == ADVICE), top
+        return "named" if is_named else "warned of" if has_warning else "dismissed"
+
+    return survives(inquiry, record, size, onset), said(TRUE_THEORY), said("Thruster A1 stuck")
+
+
+def check_draws(kind, first, count):
+    with multiprocessing.Pool() as pool:
+        tally = collections.Counter(pool.map(check, [(kind, seed) for seed in range(first, first + count)], 1))
+    print(f"{kind}: {dict(tally)}")
+
+    # A1 pushes about another axis, so it's plainly false.
+    return set(tally) <= {(True, "named", "dismissed"), (False, "named", "dismissed"), (False, "warned of", "dismissed")}
+
+
+if __name__ == "__main__":
+    draws = [("hour", 0, 8), ("two-hours", 0, 3), ("fine", 0, 40), ("coarse", 0, 16)]
+    if sys.argv[1:]:
+        draws = [(sys.argv[1], *map(int, sys.argv[2:]))]
+    assert all([check_draws(*each) for each in draws])
+    check_hour()
