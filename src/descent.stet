@@ -1,7 +1,7 @@
 // Looks for a fit between a theory's cases, by moving several guesses so that their worst misses
 // shrink.
 //
-// The guesses only have to meet the *clues*, which are the samples that have ruled one out so far.
+// The guesses only have to meet the *clues*, which are the samples that one has missed so far.
 // Each is where a guess had only just strayed, so the misses stay nearly linear in the size and the
 // onset, however wild the tumble becomes later. And a false theory is given up after a few clues.
 import parallel
@@ -10,12 +10,13 @@ import ./convoy { Convoy }
 import ./escort { Escort }
 import ./grid { Grid }
 import ./inquiry { Amount }
+import ./model { Case }
 import ./outcomes { fits_key, undecided_key }
 import ./pinpoint { Query }
 import ./record { Sample, degrees_per_radian }
 import ./refine { Fit }
 import ./replay { Flight }
-import ./seconds { Time }
+import ./seconds { Seconds, Time }
 import ./vector { Axis, Vector }
 
 // A batch is one block of lanes. With the lead there are ten guesses, which at first just fill it.
@@ -63,14 +64,37 @@ pub fn search(plan: Plan, grid: Grid, lead: Fit) -> Fit? {
   for _ in 0..max_rounds {
     places = search.descend(places)
     best = try places.first()
-    key = outcomes.fast(plan, Grid { sizes: [best.size], onsets: [best.onset] }, 0, 1).keys[0]
-    if key == fits_key { return best }
-
-    if key == undecided_key {
+    clue = search.clue_against(best) else return best
+    if search.clues.any(known => known.line == clue.line) {
       _ = places.remove(0)
     } else {
-      search.clues.push(samples[outcomes.sample_of(key)])
+      search.clues.push(clue)
     }
+  }
+
+  none
+}
+
+// Returns the sample that ends the place's replay, or none if it fits. Near a fit the misses are
+// small, so the integrator's error often leaves them undecided, but they still show the way.
+fn Search.clue_against(self, place: Fit) -> Sample? {
+  key = outcomes.fast(@plan, Grid { sizes: [place.size], onsets: [place.onset] }, 0, 1).keys[0]
+  if key == fits_key { return none }
+  if key != undecided_key { return @plan.record.samples[outcomes.sample_of(key)] }
+  @first_against(@plan.model.case(place.size, place.onset), place.onset)
+}
+
+// Flies the case by the plain steps, and judges it by each sample from a time that isn't after its
+// onset.
+fn Search.first_against(self, case: Case, from: Seconds) -> Sample? {
+  (model, record, cases) = (@plan.model, @plan.record, [case])
+  var flight = Flight(model), escort = Escort(@plan, cases, from)
+  @plan.seek(edit flight, from)
+  for index in record.samples.partition_point(each => each.time < from)..record.samples.size {
+    sample = record.samples[index]
+    motion = flight.predict(model, case, sample.time)
+    verdict = replay.judge(record, index, motion, escort.allowance(0, sample.time, motion))
+    if verdict is some(:ruled_out(_) | :undecided(_)) { return sample }
   }
 
   none
