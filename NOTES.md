@@ -17,6 +17,7 @@ None.
 11. Every reading that's set aside is named, and none of them is ever cited.
 12. Setting glitches aside never rules out a case that survives without `glitch`, and never gets a refused record accepted.
 13. Both ends of every range are tried.
+14. Where the integrator's error may be why a search between cases found no fit, the top of the report says so, and names the theory. That doesn't make it a survivor.
 
 A cell that's set aside counts as blank, so the other rules up to 9 are about the record that's left. Rule 2 is about the file itself.
 
@@ -45,5 +46,6 @@ All of these hold with an allowance too. A reading then contradicts a case only 
 - Commands to one part may not overlap, and unknown fields are refused. Wheels do as they're commanded, with no limit on speed.
 - A leak's size may be negative, for the opposite direction. Its decay has to last at least 10 steps, and it's empty after 50 decays.
 - A fit that's found between a theory's cases is named at the top of the report, and gets an extra row in the CSV. It isn't counted among the cases. A theory that has such a fit without uncertainty is still named with it, though perhaps for another fit.
+- The line that the integrator's error could be why no fit was found is only in the report, after the line that counts undecided cases, and the two share one line of advice. A theory with a single case has no search, so it never gets one. Any other with no fit gets one if all of its cases are undecided. Or else the search has to meet an undecided case, and then find a size and onset that no reading *plainly* contradicts, by more than the tolerance, the allowance, the estimated errors with their margin, and the smallest tolerance again.
 - In the CSV, a theory's name that a spreadsheet could run as a formula, such as `-Y leak`, gets a `'` before it.
 - Only memory limits the number of cases in a report. If that runs out, the exit code is 102. `--csv` prints its rows as it finds them, so its memory grows with the number of sizes and of onsets, and not with that of their pairs.

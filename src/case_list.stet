@@ -228,7 +228,7 @@ fn row_between(study: Study, progress: Progress) -> Text? {
 
   if progress.has_fit { return none }
 
-  fit = try study.fit_between(progress.lead)
+  :fit(fit) = study.fit_between(progress.lead) else return none
   var row = quoted(study.candidate.name)
   add_case(edit row, fit.size, fit.onset)
   row.add("survives between cases,,,,,")

@@ -4,17 +4,23 @@
 // The guesses only have to meet the *clues*, which are the samples that one has missed so far.
 // Each is where a guess had only just strayed, so the misses stay nearly linear in the size and the
 // onset, however wild the tumble becomes later. And a false theory is given up after a few clues.
+//
+// If that finds no fit, but meets undecided cases, the integrator's error could be why. But a false
+// theory has those too, wherever its misses pass through the tolerance. So a second, *lenient*
+// search then looks for a place that no reading plainly contradicts.
 import parallel
+import ./allowance { Allowance }
 import ./baseline { Plan }
 import ./convoy { Convoy }
 import ./escort { Escort }
 import ./grid { Grid }
 import ./inquiry { Amount }
 import ./model { Case }
+import ./motion { Motion }
 import ./outcomes { fits_key, undecided_key }
 import ./pinpoint { Query }
 import ./record { Sample, degrees_per_radian }
-import ./refine { Fit }
+import ./refine { Fit, Found }
 import ./replay { Flight }
 import ./seconds { Seconds, Time }
 import ./vector { Axis, Vector }
@@ -44,60 +50,115 @@ data Miss { by: F64, per_size: F64, per_onset: F64 }
 // `reach` is the longest move over which the slopes are trusted.
 data Guess { at: Fit, misses: List<Miss>, reach: F64 = 0.5 }
 
-type Search { plan: Plan, sizes: Range, onsets: Range, clues: List<Sample> }
+type Search {
+  plan: Plan,
+  sizes: Range,
+  onsets: Range,
+  clues: List<Sample>,
+  is_lenient: Bool,
+  unsettled: List<Fit> = [],  // The places that it gave up, or found undecided.
+}
 
-// `lead` is the case that lasted longest.
-pub fn search(plan: Plan, grid: Grid, lead: Fit) -> Fit? {
-  if grid.case_count() == 1 { return none }
+// `lead` is the case that lasted longest, and `undecided` has some that an earlier search met.
+pub fn search(plan: Plan, grid: Grid, lead: Fit, undecided: [Fit] = []) -> Found {
+  if grid.case_count() == 1 { return :nothing }
 
-  // A fault that begins once the healthy spacecraft has its verdict can only share that.
   samples = plan.record.samples
   deciding = samples[plan.baseline.verdict.samples_used(plan.record) - 1]
-  var search = Search {
+  var strict = Search(plan, grid, deciding, is_lenient: false) else return :nothing
+  if strict.run([lead]) is some(fit) { return :fit(fit) }
+
+  others = strict.unsettled + corners_of(grid)
+  leads = undecided + others.filter(place => key_of(plan, place) == undecided_key)
+  if leads.is_empty() { return :nothing }
+
+  plainly_deciding = first_against(plan, model.healthy, deciding.time, is_lenient: true)
+    else samples[samples.size - 1]
+  var lenient = Search(plan, grid, plainly_deciding, is_lenient: true) else return :nothing
+  place = lenient.run(leads + [lead]) else return :nothing
+  if key_of(plan, place) == fits_key { :fit(place) } else { :unclear }
+}
+
+// These have the wildest motions and the latest onsets, which the guesses may never come near.
+fn corners_of(grid: Grid) -> List<Fit> {
+  (width, count) = (grid.sizes.size, grid.case_count())
+  [0, width - 1, count - width, count - 1][..].map(number => refine.case_of(grid, number))
+}
+
+// `deciding` is the sample that settles the healthy spacecraft, and with it any later onset.
+fn Search.new(plan: Plan, grid: Grid, deciding: Sample, is_lenient: Bool) -> Search? {
+  Search {
     plan,
     sizes: try range_of(grid.sizes.map(size => size.units), Int.max_value()),
     onsets: try range_of(grid.onsets.map(onset => onset.units), deciding.time.units - 1),
     clues: [deciding],
+    is_lenient,
   }
+}
 
-  var places = search.starts(lead)
+// Returns a place that no sample speaks against.
+fn Search.run(edit self, leads: [Fit]) -> Fit? {
+  var places = @starts(leads)
   for _ in 0..max_rounds {
-    places = search.descend(places)
+    places = @descend(places)
     best = try places.first()
-    clue = search.clue_against(best) else return best
-    if search.clues.any(known => known.line == clue.line) {
+    clue = @clue_against(best) else return best
+    if @clues.any(known => known.line == clue.line) {
       _ = places.remove(0)
     } else {
-      search.clues.push(clue)
+      @clues.push(clue)
     }
   }
 
   none
 }
 
-// Returns the sample that ends the place's replay, or none if it fits. Near a fit the misses are
-// small, so the integrator's error often leaves them undecided, but they still show the way.
-fn Search.clue_against(self, place: Fit) -> Sample? {
-  key = outcomes.fast(@plan, Grid { sizes: [place.size], onsets: [place.onset] }, 0, 1).keys[0]
-  if key == fits_key { return none }
-  if key != undecided_key { return @plan.record.samples[outcomes.sample_of(key)] }
-  @first_against(@plan.model.case(place.size, place.onset), place.onset)
+fn key_of(plan: Plan, place: Fit) -> Int {
+  outcomes.fast(plan, Grid { sizes: [place.size], onsets: [place.onset] }, 0, 1).keys[0]
 }
 
-// Flies the case by the plain steps, and judges it by each sample from a time that isn't after its
-// onset.
-fn Search.first_against(self, case: Case, from: Seconds) -> Sample? {
-  (model, record, cases) = (@plan.model, @plan.record, [case])
-  var flight = Flight(model), escort = Escort(@plan, cases, from)
-  @plan.seek(edit flight, from)
+fn Search.clue_against(edit self, place: Fit) -> Sample? {
+  if not @is_lenient {
+    key = key_of(@plan, place)
+    if key == fits_key { return none }
+    if key != undecided_key { return @plan.record.samples[outcomes.sample_of(key)] }
+    @unsettled.push(place)
+  }
+
+  first_against(@plan, @plan.model.case(place.size, place.onset), place.onset, @is_lenient)
+}
+
+// Returns the first sample that speaks against the case, from a time that isn't after its onset.
+// Near a fit the misses are small, so they're often undecided, but they still show the way.
+fn first_against(plan: Plan, case: Case, from: Seconds, is_lenient: Bool) -> Sample? {
+  (model, record, cases) = (plan.model, plan.record, [case])
+  var flight = Flight(model), escort = Escort(plan, cases, from)
+  plan.seek(edit flight, from)
   for index in record.samples.partition_point(each => each.time < from)..record.samples.size {
     sample = record.samples[index]
     motion = flight.predict(model, case, sample.time)
-    verdict = replay.judge(record, index, motion, escort.allowance(0, sample.time, motion))
-    if verdict is some(:ruled_out(_) | :undecided(_)) { return sample }
+    allowance = escort.allowance(0, sample.time, motion)
+    if is_lenient {
+      extra = leniency(plan, motion, allowance)
+      if Axis.all.any(
+        axis => sample.misses(axis, motion.rate, record.tolerance.along(axis) + extra)
+      ) {
+        return sample
+      }
+    } else if replay.judge(record, index, motion, allowance) is some(verdict)
+        and verdict is not :fits {
+      return sample
+    }
   }
 
   none
+}
+
+// How far beyond its tolerance a reading has to be, to contradict a prediction plainly. That's more
+// than the errors could explain, since a search that they've misled may not get any nearer.
+fn leniency(plan: Plan, own: Motion, allowance: Allowance) -> F64 {
+  errors = replay.possible_error(own.doubt) + allowance.error
+  allowance.size + errors + plan.record.tolerance.smallest()
 }
 
 // The values are evenly spaced, but for the last. This is none if they're all above the limit.
@@ -144,10 +205,10 @@ fn Search.are_alike(self, a: Fit, b: Fit) -> Bool {
   @sizes.are_alike(a.size.units, b.size.units) and @onsets.are_alike(a.onset.units, b.onset.units)
 }
 
-fn Search.starts(self, lead: Fit) -> List<Fit> {
+fn Search.starts(self, leads: [Fit]) -> List<Fit> {
   corner = Fit { size: Amount.units(@sizes.low), onset: Time.units(@onsets.low) }
   shares = List.filled_by(starts_to_a_side, i => (F64(i) + 0.5) / F64(starts_to_a_side))
-  var places: List<Fit> = [Fit { ..lead, onset: min(lead.onset, Time.units(@onsets.high)) }]
+  var places = leads.map(lead => Fit { ..lead, onset: min(lead.onset, Time.units(@onsets.high)) })
   for size in shares {
     for onset in shares { places.push_unique(@moved(corner, Move { size, onset })) }
   }
@@ -157,7 +218,7 @@ fn Search.starts(self, lead: Fit) -> List<Fit> {
 
 // Moves each place until it has little more to gain. Returns those that then meet all the clues,
 // with the best first.
-fn Search.descend(self, places: [Fit]) -> List<Fit> {
+fn Search.descend(edit self, places: [Fit]) -> List<Fit> {
   var guesses = @measure(places), moving = List.filled_by(places.size, i => i)
   for _ in 0..max_moves {
     moves = moving.filter_map(i => (i, try @useful_move(guesses[i])))
@@ -177,6 +238,7 @@ fn Search.descend(self, places: [Fit]) -> List<Fit> {
     }
   }
 
+  @unsettled += guesses.filter(each => not (each.worst() <= 1.0)).map(each => each.at)
   var kept = List<Fit>()
   for guess in guesses.filter(each => each.worst() <= 1.0).sorted_by(each => each.worst()) {
     if not kept.any(place => @are_alike(place, guess.at)) { kept.push(guess.at) }
@@ -267,7 +329,7 @@ fn Search.trio(self, place: Fit) -> [Fit; 3] {
 fn Search.allowances(self, trios: [[Fit; 3]]) -> List<F64> {
   model = @plan.model
   var all = List.filled(3 * trios.size * @clues.size, 0.0)
-  if not model.is_uncertain() { return all }
+  if not (model.is_uncertain() or @is_lenient) { return all }
 
   cases = trios.flat_map(trio => trio[..].map(place => model.case(place.size, place.onset)))
   in_order = List.filled_by(@clues.size, i => i).sorted_by(i => @clues[i].time)
@@ -278,8 +340,13 @@ fn Search.allowances(self, trios: [[Fit; 3]]) -> List<F64> {
   for clue in in_order {
     time = @clues[clue].time
     for slot in 0..cases.size {
-      allowance = escort.allowance(slot, time, convoy.predict(slot, time))
-      all[3 * (slot / 3 * @clues.size + clue) + slot % 3] = allowance.size
+      own = convoy.predict(slot, time)
+      allowance = escort.allowance(slot, time, own)
+      all[3 * (slot / 3 * @clues.size + clue) + slot % 3] = if @is_lenient {
+        leniency(@plan, own, allowance)
+      } else {
+        allowance.size
+      }
     }
   }
 
@@ -306,6 +373,9 @@ fn Search.guess(self, place: Fit, rates: [Vector], allowances: [F64]) -> Guess {
         widening = allowances[beside] - allowances[3 * i]
         (rates[beside].along(axis) - rate - share * widening) / (tolerance + allowances[beside])
       })
+
+      // An integration that has blown up could be out by anything.
+      if @is_lenient and not (share + changes.sum()).is_finite() { continue }
 
       misses.push(Miss {
         by: share,

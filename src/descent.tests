@@ -24,11 +24,11 @@ fn search_for_leak(
 
   record = Record { samples, tolerance: spacecraft.tolerance() }
   baseline = Baseline(model, record, onsets)
-  fit = try search(
+  :fit(fit) = search(
     Plan(model, record, baseline),
     Grid { sizes, onsets },
     Fit { size: sizes[0], onset: onsets[0] },
-  )
+  ) else return none
   expect replay.replay(model, model.case(fit.size, fit.onset), record) == :fits
   fit
 }
@@ -76,7 +76,8 @@ test "for any spacecraft, what's found is within the ranges and survives" (seed:
   if trial.record.samples.is_empty() { return }
 
   grid = Grid { sizes: trial.grid.sizes.sorted(), onsets: trial.grid.onsets }
-  fit = search(trial.plan(), grid, Fit { size: grid.sizes[0], onset: grid.onsets[0] }) else return
+  :fit(fit) =
+    search(trial.plan(), grid, Fit { size: grid.sizes[0], onset: grid.onsets[0] }) else return
   expect grid.sizes[0] <= fit.size <= grid.sizes[grid.sizes.size - 1]
   expect grid.onsets[0] <= fit.onset <= grid.onsets[grid.onsets.size - 1]
   expect replay.replay(trial.model, trial.model.case(fit.size, fit.onset), trial.record) == :fits

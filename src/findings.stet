@@ -7,7 +7,7 @@ import ./inquiry { Fault, Inquiry, Theory }
 import ./model { BadTheory, Model }
 import ./outcomes { Outcomes, fits_key, undecided_key }
 import ./record { Record }
-import ./refine { Fit, Lead }
+import ./refine { Found, Lead }
 
 // A theory that makes sense for this spacecraft, with all of its cases.
 pub data Candidate { name: Text, fault: Fault?, model: Model, grid: Grid }
@@ -17,9 +17,9 @@ pub type Finding {
   pub readonly surviving: Int,  // These two count cases.
   pub readonly undecided: Int,
   pub readonly groups: List<Group>,
-  pub readonly fit_between: Fit?,  // This is only looked for if no case fits.
-  lead: Lead?,                     // Where that begins.
-  study: ProofOnly<Study>,         // These three are what the rest was made from.
+  pub readonly between: Found,  // The search between cases only runs if none of them fits.
+  lead: Lead?,                  // Where that begins.
+  study: ProofOnly<Study>,      // These three are what the rest was made from.
   outcomes: ProofOnly<Outcomes>,
   is_brief: ProofOnly<Bool>,
 }
@@ -31,7 +31,7 @@ pub type Finding {
   claim @undecided == @outcomes.keys.count(key => key == undecided_key)
   claim groups.account_for(@groups, @outcomes.keys, @candidate.grid.sizes.size, not @is_brief)
   claim groups.are_in_order(@groups)
-  claim if @fit_between is some(fit) { fit.is_real(@study.plan(), @candidate.grid) }
+  claim if @between is :fit(fit) { fit.is_real(@study.plan(), @candidate.grid) }
 
 pub spec fn Finding.is_of(self, study: Study, is_brief: Bool) -> Bool {
   identical(@study, study) and @is_brief == is_brief
@@ -145,8 +145,8 @@ pub fn Study.outcomes(self, first: Size, count: Size) -> Outcomes {
   outcomes.fast(@plan(), @candidate.grid, first, count)
 }
 
-pub fn Study.fit_between(self, lead: Lead?) -> Fit? {
-  claim if result is some(fit) { fit.is_real(@plan(), @candidate.grid) }
+pub fn Study.fit_between(self, lead: Lead?) -> Found {
+  claim if result is :fit(fit) { fit.is_real(@plan(), @candidate.grid) }
 
   refine.fit_between(@plan(), @candidate.grid, lead)
 }
@@ -174,11 +174,11 @@ pub fn investigate(studies: [Study], is_brief: Bool) -> List<Finding> {
   }
 
   // A search mostly keeps to one core and takes little memory, so they all run together.
-  fits = parallel.filled_by(all.size, i => {
-    if all[i].surviving > 0 { none } else { studies[i].fit_between(all[i].lead) }
+  searches = parallel.filled_by(all.size, i => {
+    if all[i].surviving > 0 { Found.nothing } else { studies[i].fit_between(all[i].lead) }
   })
 
-  for i, edit finding in all { finding.fit_between = fits[i] }
+  for i, edit finding in all { finding.between = searches[i] }
 
   all
 }
@@ -227,7 +227,7 @@ fn Study.finding(self, is_brief: Bool) -> Finding {
     surviving,
     undecided,
     groups: all,
-    fit_between: none,
+    between: :nothing,
     lead,
     study: proof_only(self),
     outcomes: proof_only(original),

@@ -36,7 +36,7 @@ fn is_dismissed(fault: Fault, size_step: Amount, onset_step: Interval, seed: u64
   onset = Time.units(rng.between(102_000_000, 158_000_000))
   record = noisy_record(tried.model, size, onset, edit rng)
   finding = investigate(studies([tried], record, is_plain: false), is_brief: true)[0]
-  fit = finding.fit_between else return finding.surviving == 0
+  :fit(fit) = finding.between else return finding.surviving == 0
 
   expect 0 <= fit.size <= 1 and 100 <= fit.onset <= 160
   expect replay.replay(tried.model, tried.model.case(fit.size, fit.onset), record) == :fits

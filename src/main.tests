@@ -843,6 +843,32 @@ test "a theory that fits between its cases isn't lost for an uncertainty" with s
   })
 }
 
+// The thruster's cases are all too sensitive to predict, and the leak's all miss long before that.
+test "a theory that the integrator's error may have lost is named, but not as a survivor"
+    with scenarios {
+  text = """
+    \{"inertia": [[300, 0, 0], [0, 200, 0], [0, 0, 110]], "start": 0,
+      "initial_rate": [{poised}], "noise": [0.01, 0.01, 0.01],
+      "thrusters": [\{"name": "B", "torque": [0, 0.001, 0]}],
+      "theories": [
+        \{"name": "B stuck", "fault": \{"stuck_thruster": "B"},
+          "size": \{"from": 0, "to": 1, "step": 1}, "onset": \{"from": 1, "to": 1}},
+        \{"name": "Leak", "fault": \{"leak": \{"axis": [1, 0, 0]}},
+          "size": \{"from": 1, "to": 2, "step": 1}, "onset": \{"from": 1, "to": 1}}]}
+    """
+  expected = [
+    "None of the cases that were tried is known to fit the record.",
+    "The integrator's own error could be what decides 3 cases.",
+    "The integrator's own error could be why no fit was found between the cases of B stuck.",
+    "A shorter step may or may not help: some motions are too sensitive to predict.",
+    "",
+  ]
+  with_tool(() => {
+    expect run_on(text, "10,0,20,0\n{poised_reading}", "fit").stdout.lines()[..5] == expected
+    expect not run_command("fit q.json r.csv --csv").stdout.contains("between")
+  })
+}
+
 fn with_glitch_rule(fields: Str = `"theories": []`) -> Text {
   """
     \{"inertia": [[100, 0, 0], [0, 120, 0], [0, 0, 150]], "start": 0, "initial_rate": [0, 0, 0],

@@ -11,12 +11,12 @@ import ./inquiry { Amount }
 import ./model { Model }
 import ./patches { Patch }
 import ./record { Record }
-import ./refine { Fit }
+import ./refine { Fit, Found }
 import ./replay { Citation, Verdict }
 import ./seconds { Time }
 import ./vector { Axis }
 
-pub data Finding { candidate: Candidate, verdicts: List<Verdict>, fit_between: Fit? }
+pub data Finding { candidate: Candidate, verdicts: List<Verdict>, between: Found }
 
 pub fn plain_verdicts(model: Model, grid: Grid, record: Record) -> List<Verdict> {
   List.filled_by(
@@ -27,26 +27,35 @@ pub fn plain_verdicts(model: Model, grid: Grid, record: Record) -> List<Verdict>
 
 pub fn finding(candidate: Candidate, record: Record) -> Finding {
   verdicts = plain_verdicts(candidate.model, candidate.grid, record)
-  if verdicts.has(:fits) { return Finding { candidate, verdicts, fit_between: none } }
-  fit_between: Fit? = zoom(candidate, verdicts, record) else descend(candidate, verdicts, record)
-  if fit_between is none and candidate.model.variants.size > 0 {
+  if verdicts.has(:fits) { return Finding { candidate, verdicts, between: :nothing } }
+  var undecided = List<Fit>()
+  var between = zoom(candidate, verdicts, record, edit undecided).map(fit => Found.fit(fit))
+    else descend(candidate, verdicts, record, undecided)
+  if between is not :fit(_) and candidate.model.variants.size > 0 {
     exact = finding(Candidate { ..candidate, model: candidate.model.taken_as_exact() }, record)
-    return Finding { candidate, verdicts, fit_between: exact.fit_between }
+    if exact.between is not :nothing { between = exact.between }
   }
 
-  Finding { candidate, verdicts, fit_between }
+  Finding { candidate, verdicts, between }
 }
 
 // Any fit will do, so the descent has no plain version. This only says when it runs, and from which
 // case. What it finds is tested in findings.tests and descent.tests.
-fn descend(candidate: Candidate, verdicts: [Verdict], record: Record) -> Fit? {
+fn descend(candidate: Candidate, verdicts: [Verdict], record: Record, undecided: [Fit]) -> Found {
   Candidate { model, grid, .. } = candidate
-  lead = case_of(grid, try longest_lasting(verdicts, record))
+  if verdicts.size == 1 { return :nothing }
+
+  lead = case_of(grid, longest_lasting(verdicts, record) else return :unclear)
   baseline = Baseline(model, record, grid.onsets)
-  descent.search(Plan(model, record, baseline), grid, lead)
+  descent.search(Plan(model, record, baseline), grid, lead, undecided)
 }
 
-fn zoom(candidate: Candidate, verdicts: [Verdict], record: Record) -> Fit? {
+fn zoom(
+  candidate: Candidate,
+  verdicts: [Verdict],
+  record: Record,
+  edit undecided: List<Fit>,
+) -> Fit? {
   grid = candidate.grid
   sizes = grid.sizes.map(size => size.units)
   onsets = grid.onsets.map(onset => onset.units)
@@ -59,6 +68,10 @@ fn zoom(candidate: Candidate, verdicts: [Verdict], record: Record) -> Fit? {
 
     results = plain_verdicts(candidate.model, finer, record)
     if results.find(:fits) is some(number) { return case_of(finer, number) }
+    if results.find_where(verdict => verdict is :undecided(_)) is some(number) {
+      undecided.push_unique(case_of(finer, number))
+    }
+
     best = case_of(finer, try longest_lasting(results, record))
   }
 
@@ -95,7 +108,7 @@ pub fn case_list(findings: [Finding], record: Record) -> Text {
   is_uncertain = findings[0].candidate.model.variants.size > 0
   var text = "theory,size,onset,verdict,line,time,axis,measured,predicted"
   text += if is_uncertain { ",allowance\n" } else { "\n" }
-  for Finding { candidate, verdicts, fit_between } in findings {
+  for Finding { candidate, verdicts, between } in findings {
     var writer = csv.Writer.for_people(',', line_ending: :lf)
     writer.write_cell(candidate.name)
     cell = writer.take_text()
@@ -120,7 +133,7 @@ pub fn case_list(findings: [Finding], record: Record) -> Text {
       text += "\n"
     }
 
-    if fit_between is some(fit) {
+    if between is :fit(fit) {
       text += "{name},{figures.size(fit.size)},{seconds.show(fit.onset)},survives between cases,,,,,"
       text += if is_uncertain { ",\n" } else { "\n" }
     }

@@ -5,7 +5,7 @@ import ./baseline { Baseline, Plan }
 import ./descent
 import ./grid { Grid, known_case }
 import ./inquiry { Amount }
-import ./outcomes { Outcomes, fits_key }
+import ./outcomes { Outcomes, fits_key, undecided_key }
 import ./replay
 import ./rules
 import ./seconds { Time }
@@ -21,6 +21,9 @@ const cases_per_piece = 16_384
 
 pub data Fit { size: Amount, onset: Time }
 
+// What a search found. It's unclear if it found no fit, and the integrator's error could be why.
+pub type Found = fit(Fit) | unclear | nothing
+
 // The case that lasted longest, of those that were ruled out. Its miss is less its allowance.
 pub data Lead { number: Size, key: Int, miss: F64 }
 
@@ -33,19 +36,22 @@ pub spec fn Fit.is_real(self, plan: Plan, grid: Grid) -> Bool {
 }
 
 // It's for a grid with no case that fits. `start` is its lead, if it has one.
-pub fn fit_between(plan: Plan, grid: Grid, start: Lead?) -> Fit? {
-  claim if result is some(fit) { fit.is_real(plan, grid) }
+pub fn fit_between(plan: Plan, grid: Grid, start: Lead?) -> Found {
+  claim if result is :fit(fit) { fit.is_real(plan, grid) }
 
-  if start is some(case) and search(plan, grid, case) is some(fit) { return fit }
-  if not plan.model.is_uncertain() { return none }
+  found = search(plan, grid, start)
+  if found is :fit(_) or not plan.model.is_uncertain() { return found }
 
   // An allowance changes where the search goes, and mustn't lose a theory that's kept without one.
-  fit = try search_as_exact(plan, grid)
-  if fit.is_confirmed(plan, grid) { fit } else { none }
+  match search_as_exact(plan, grid) {
+    :fit(fit) if fit.is_confirmed(plan, grid) => :fit(fit)
+    :unclear => :unclear
+    else => found
+  }
 }
 
 // Finds just what would be found if the inquiry had no uncertainty.
-fn search_as_exact(uncertain: Plan, grid: Grid) -> Fit? {
+fn search_as_exact(uncertain: Plan, grid: Grid) -> Found {
   model = uncertain.model.taken_as_exact()
   baseline = Baseline(model, uncertain.record, grid.onsets)
   plan = Plan(model, uncertain.record, baseline)
@@ -57,15 +63,21 @@ fn search_as_exact(uncertain: Plan, grid: Grid) -> Fit? {
     best = better(best, lead(plan, grid, edit found))
   }
 
-  search(plan, grid, try best)
+  search(plan, grid, best)
 }
 
-fn search(plan: Plan, grid: Grid, start: Lead) -> Fit? {
-  claim if result is some(fit) { fit.is_real(plan, grid) }
+fn search(plan: Plan, grid: Grid, start: Lead?) -> Found {
+  claim if result is :fit(fit) { fit.is_real(plan, grid) }
 
-  if zoom(plan, grid, start) is some(fit) and fit.is_confirmed(plan, grid) { return fit }
-  fit = try descent.search(plan, grid, case_of(grid, start.number))
-  if fit.is_confirmed(plan, grid) { fit } else { none }
+  // With no case that's ruled out to start from, they're all undecided.
+  case = start else return if grid.case_count() > 1 { :unclear } else { :nothing }
+  var undecided = List<Fit>()
+  if zoom(plan, grid, case, edit undecided) is some(fit) and fit.is_confirmed(plan, grid) {
+    return :fit(fit)
+  }
+
+  found = descent.search(plan, grid, case_of(grid, case.number), undecided)
+  if found is :fit(fit) and not fit.is_confirmed(plan, grid) { :nothing } else { found }
 }
 
 // The searches only propose a fit. This takes nothing on trust from them, or from the scout.
@@ -77,7 +89,8 @@ fn Fit.is_confirmed(self, plan: Plan, grid: Grid) -> Bool {
     and replay.replay(plan.model, plan.model.case(@size, @onset), plan.record) is :fits
 }
 
-fn zoom(plan: Plan, grid: Grid, start: Lead) -> Fit? {
+// Each round that has undecided cases adds one of them to `undecided`.
+fn zoom(plan: Plan, grid: Grid, start: Lead, edit undecided: List<Fit>) -> Fit? {
   sizes = grid.sizes.map(size => size.units)
   onsets = grid.onsets.map(onset => onset.units)
   var best = case_of(grid, start.number), last: Grid? = none
@@ -91,6 +104,10 @@ fn zoom(plan: Plan, grid: Grid, start: Lead) -> Fit? {
 
     var found = outcomes.fast(plan, finer, 0, finer.case_count())
     if first_fit(plan, finer, found) is some(fit) { return fit }
+    if found.keys.find(undecided_key) is some(number) {
+      undecided.push_unique(case_of(finer, number))
+    }
+
     best = case_of(finer, (try lead(plan, finer, edit found)).number)
     last = finer
   }
@@ -113,7 +130,7 @@ fn first_fit(plan: Plan, finer: Grid, found: Outcomes) -> Fit? {
   case_of(finer, try found.keys.find(fits_key))
 }
 
-fn case_of(grid: Grid, number: Size) -> Fit {
+pub fn case_of(grid: Grid, number: Size) -> Fit {
   Fit { size: grid.size_of(number), onset: grid.onset_of(number) }
 }
 

@@ -87,10 +87,24 @@ fn conclusion(findings: [Finding]) -> Text {
 
   for name in names { text += "  {name}\n" }
 
+  warnings = about_errors(findings)
+  if warnings.is_empty() { text } else { "{text}{warnings}{advice_if_undecided}\n" }
+}
+
+// Returns a whole line for each thing that the integrator's error leaves open.
+fn about_errors(findings: [Finding]) -> Text {
+  var text = ""
   undecided = findings.sum(each => each.undecided)
   if undecided > 0 {
     cases = undecided.with_noun("case", "cases")
-    text += "The integrator's own error could be what decides {cases}.\n{advice_if_undecided}\n"
+    text += "The integrator's own error could be what decides {cases}.\n"
+  }
+
+  for finding in findings {
+    if finding.between is :unclear {
+      place = "between the cases of {finding.candidate.name}"
+      text += "The integrator's own error could be why no fit was found {place}.\n"
+    }
   }
 
   text
@@ -106,9 +120,7 @@ fn survivors(findings: [Finding]) -> List<Text> {
   findings.filter_map(as_survivor)
 }
 
-spec fn has_fit(finding: Finding) -> Bool {
-  finding.surviving > 0 or finding.fit_between is not none
-}
+spec fn has_fit(finding: Finding) -> Bool { finding.surviving > 0 or finding.between is :fit(_) }
 
 // Returns the theory's line in the list of those that survive.
 fn as_survivor(finding: Finding) -> Text? {
@@ -118,7 +130,7 @@ fn as_survivor(finding: Finding) -> Text? {
   name = finding.candidate.name
   if finding.surviving > 0 { return name }
 
-  fit = try finding.fit_between
+  :fit(fit) = finding.between else return none
   case = "size {figures.size(fit.size)} from {seconds.show(fit.onset)} s"
   "{name}, but only between its cases, as with {case}. Try finer ranges."
 }

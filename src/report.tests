@@ -9,7 +9,7 @@ fn expect_plain_report(seed: u64, is_brief: Bool, is_uncertain: Bool = false) {
   found = findings.investigate(findings.studies(candidates, record, is_plain: false), is_brief)
   expected = candidates.map(each => plain.finding(each, record))
   for i, finding in found {
-    expect finding.fit_between == expected[i].fit_between
+    expect finding.between == expected[i].between
     expect finding.surviving == expected[i].verdicts.count(verdict => verdict is :fits)
     expect finding.undecided == expected[i].verdicts.count(verdict => verdict is :undecided(_))
   }

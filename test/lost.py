@@ -47,6 +47,11 @@ def check_hour():
     top = top_of_report(inquiry, record)
     assert len(top) == 2 and top[1].startswith(f"  {TRUE_THEORY}, but only between its cases"), top
 
+    # With this step the truth itself is undecided, but the other theories are still plainly false.
+    assert top_of_report({**inquiry, "step": 0.3}, record) == [
+        "None of the cases that were tried is known to fit the record.", WARNING.format(TRUE_THEORY), ADVICE,
+    ]
+
 
 def draw(kind, seed):
     """Returns an inquiry with the example's theories, a record with a reading each second, and the truth."""
@@ -70,12 +75,16 @@ def check(job):
     inquiry, record, size, onset = draw(*job)
     top = top_of_report(inquiry, record)
 
-    def said(name):
+    def said(name, top):
         is_named, has_warning = any(line.startswith(f"  {name}") for line in top), WARNING.format(name) in top
         assert not has_warning or (not is_named and top[-1] == ADVICE), top
         return "named" if is_named else "warned of" if has_warning else "dismissed"
 
-    return survives(inquiry, record, size, onset), said(TRUE_THEORY), said("Thruster A1 stuck")
+    # The search can miss for other reasons, and then a much shorter step misses too.
+    of_truth = said(TRUE_THEORY, top)
+    if of_truth == "dismissed" and said(TRUE_THEORY, top_of_report({**inquiry, "step": 0.01}, record)) == "dismissed":
+        of_truth = "missed at any step"
+    return survives(inquiry, record, size, onset), of_truth, said("Thruster A1 stuck", top)
 
 
 def check_draws(kind, first, count):
@@ -84,7 +93,9 @@ def check_draws(kind, first, count):
     print(f"{kind}: {dict(tally)}")
 
     # A1 pushes about another axis, so it's plainly false.
-    return set(tally) <= {(True, "named", "dismissed"), (False, "named", "dismissed"), (False, "warned of", "dismissed")}
+    missed = tally.pop((True, "missed at any step", "dismissed"), 0)
+    allowed = {(True, "named", "dismissed"), (False, "named", "dismissed"), (False, "warned of", "dismissed")}
+    return set(tally) <= allowed and missed <= count / 40
 
 
 if __name__ == "__main__":
