@@ -1,7 +1,9 @@
 # Notes
 
 ## Open questions
-None.
+**How far does "never by the program's own rounding" reach?** Two roundings can still decide a verdict at a hair's breadth. Both were rules before, and changing either would change other verdicts, so they stay:
+- A record's times are rounded to the microsecond. With times that are finer than that, a very fine gyro and a very sudden stop, the true case could be ruled out.
+- Outside rest and a steady spin, an estimated error of under 0.0001 of the tolerance is ignored. So a reading that's within that error of the tolerance can fall on either side.
 
 ## Rules that must always hold
 1. A case that's ruled out cites the first sample that contradicts it, and that's the sample that a plain replay of the case finds.
