@@ -46,9 +46,6 @@ pub fn Escort.new(plan: Plan, cases: [Case], time: Seconds) -> Escort {
   slot_in = List<Size>.filled_by(cases.size, lane => lane)
   var convoys = List<Convoy>()
   for count, variant in model.variants {
-    invariant convoys.size == count
-      and every i, convoy in convoys { is_convoy_of(convoy, model.variants[i], cases, slot_in) }
-
     adopted = cases.map(case => variant.adopt(case))
     convoys.push(Convoy(variant, adopted, plan.departure_in(count, time), time))
   }

@@ -31,8 +31,10 @@ pub fn set_aside(samples: [Sample], rule: GlitchRule) -> Screened {
   on_z = find(samples, :z, rule)
   var kept = List<Sample>(), glitches = List<Glitch>()
   for i, sample in samples {
-    // Both lists are complete for the samples so far.
+    // What's left is complete for the samples so far.
     invariant identical(kept, samples[..i].filter_map(each => what_is_left(samples, each, rule)))
+
+    // So is the list of glitches.
     invariant glitches == samples[..i].flat_map(each => glitches_of(samples, each, rule))
 
     x = screen(sample, :x, on_x[i], edit glitches)
@@ -75,7 +77,6 @@ fn find(samples: [Sample], axis: Axis, rule: GlitchRule) -> List<Fate> {
   var rates = RateList(track.map(sample => sample.readings.along(axis)))
   var found = List<Fate>()
   for i, sample in samples {
-    invariant identical(rates.rates, track.map(each => each.readings.along(axis)))
     invariant found.size == i
       and every j in 0..i { found[j] == fate_of(samples, samples[j], axis, rule) }
 

@@ -243,7 +243,6 @@ pub proof fn gaps_rule_nothing_out(model: Model, case: Case, full: Record, patch
       if is_part_of(sample, whole) { agrees(patchy, i, model, case) }
     }
   } by {
-    prove agrees(full, j, model, case)
     part_is_allowed(
       sample,
       whole,

@@ -137,13 +137,14 @@ fn run_batch(plan: Plan, cases: [Case], edit verdicts: [Verdict]) {
   var escort = Escort(plan, cases, batch.step.from)
   samples = plan.record.samples
   first = samples.partition_point(sample => sample.time < batch.step.from)
-  proof plan.record.is_in_order()
   batch.begin_step(plan, proof_only(first))
   for index in first..samples.size {
     invariant batch.is_ready(plan, index) and batch.accounts_for(plan, verdicts)
 
-    // The batch's step is never behind a sample that's been judged, or past one that hasn't.
+    // The batch's step is never behind a sample that's been judged.
     invariant every i in 0..index { samples[i].time < batch.step.to }
+
+    // Nor is it past one that hasn't.
     invariant every i in index..samples.size { batch.step.from <= samples[i].time }
 
     while batch.step.to <= samples[index].time {
@@ -308,7 +309,6 @@ fn Batch.judge_lanes(
   }
 
   predictions = if is_between_steps { @side_trip } else { @lanes }
-  prove predictions.size == @members.size
   prove every lane, member in @members {
     identical(predictions.at(lane), prediction(plan.model, member.case, sample.time))
   } by {
@@ -357,7 +357,6 @@ fn Batch.judge_lanes(
 
   for at, lane in reverse @leaving {
     invariant @lanes_have_met(plan, index) and @accounts_for(plan, verdicts)
-    invariant @has_no_end_before(@next_end) and @has_no_end_before(@step.to)
     invariant every i in 0..at {
       @leaving[i] < @members.size and identical(@members[@leaving[i]], (old @members)[@leaving[i]])
     }
