@@ -828,17 +828,21 @@ test "a theory that fits between its cases isn't lost for an uncertainty" with s
     \{"inertia": [[300, 0, 0], [0, 200, 0], [0, 0, 110]], "start": 0, "initial_rate": [0, 20, 0],
       "noise": [0.01, 0.01, 0.01], "uncertainty": \{"initial_rate": [1e-6, 0, 0]},
       "thrusters": [\{"name": "B", "torque": [0, 0.05, 0]}],
-      "theories": [\{"name": "stuck", "fault": \{"stuck_thruster": "B"},
+      "theories": [\{"name": "B stuck", "fault": \{"stuck_thruster": "B"},
         "size": \{"from": 0, "to": 1, "step": 1}, "onset": \{"from": 10, "to": 10}}]}
     """
+  expected = """
+    theory,size,onset,verdict,line,time,axis,measured,predicted,allowance
+    no fault,,,undecided,,,,,,
+    B stuck,0,10,undecided,,,,,,
+    B stuck,1,10,undecided,,,,,,
+    B stuck,0.5,10,survives between cases,,,,,,
+
+    """
   with_tool(() => {
-    expect run_on(text, "270,0,21.86,0\n", "fit", "--csv").stdout.lines()[2..] == [
-      "stuck,0,10,undecided,,,,,,",
-      "stuck,1,10,undecided,,,,,,",
-      "stuck,0.5,10,survives between cases,,,,,,",
-    ]
+    expect run_on(text, "270,0,21.86,0\n", "fit", "--csv") == CommandResult { stdout: expected }
     expect run_command("fit q.json r.csv").stdout.starts_with(
-      "One explanation survives:\n  stuck, but only between its cases, as with size 0.5"
+      "One explanation survives:\n  B stuck, but only between its cases, as with size 0.5"
     )
   })
 }
@@ -856,16 +860,42 @@ test "a theory that the integrator's error may have lost is named, but not as a 
         \{"name": "Leak", "fault": \{"leak": \{"axis": [1, 0, 0]}},
           "size": \{"from": 1, "to": 2, "step": 1}, "onset": \{"from": 1, "to": 1}}]}
     """
-  expected = [
-    "None of the cases that were tried is known to fit the record.",
-    "The integrator's own error could be what decides 3 cases.",
-    "The integrator's own error could be why no fit was found between the cases of B stuck.",
-    "A shorter step may or may not help: some motions are too sensitive to predict.",
-    "",
-  ]
+  expected = """
+    None of the cases that were tried is known to fit the record.
+    The integrator's own error could be what decides 3 cases.
+    The integrator's own error could be why no fit was found between the cases of B stuck.
+    A shorter step may or may not help: some motions are too sensitive to predict.
+
+    theory    cases  surviving  undecided  ruled out
+    no fault      1          0          1          0
+    B stuck       2          0          2          0
+    Leak          2          0          0          2
+
+    The record has 6 readings, from 10 s to 270 s.
+    A reading rules a case out if it misses by more than 0.05, 0.05 or 0.05 deg/s on x, y or z.
+    The chance that normal noise alone rules out the true case is at most 0.01%.
+    A verdict is about one size and onset. A fault between those that were tried may still fit.
+
+    UNDECIDED
+
+    no fault
+
+    B stuck
+      onset (s)  throttle  cases
+      1          0 to 1    2
+
+    RULED OUT
+
+    Leak
+      line  time (s)  axis  measured  predicted           onset (s)  torque (N m)  cases
+      2     10        x     0.00000   2.59468 to 5.15394  1          1 to 2        2
+
+    """
   with_tool(() => {
-    expect run_on(text, "10,0,20,0\n{poised_reading}", "fit").stdout.lines()[..5] == expected
+    expect run_on(text, "10,0,20,0\n{poised_reading}", "fit") == CommandResult { stdout: expected }
     expect not run_command("fit q.json r.csv --csv").stdout.contains("between")
+    expect run_command("replay q.json r.csv --theory Leak --size 1")
+      == refusal("a fault needs a --size and an --onset")
   })
 }
 
@@ -1193,5 +1223,124 @@ test "so it is at rest, where the tolerance itself is rounded down" with scenari
   text = small_inquiry(`"sigmas": 3, "theories": []`).replace("0.01", "0.15")
   with_tool(() => {
     expect run_on(text, "1,0.45,-0.45,0\n", "fit", "--csv") == only_row("no fault,,,survives,,,,,")
+  })
+}
+
+test "a wheel that spins backward, and a leak of negative size, are reported" with scenarios {
+  fields = """
+    "wheels": [\{"name": "W", "axis": [0, 0, 1], "momentum": -3}],
+    "theories": [
+      \{"name": "W seized", "fault": \{"seized_wheel": "W"},
+        "size": \{"from": 0.25, "to": 0.75, "step": 0.25}, "onset": \{"from": 1, "to": 2, "step": 1}},
+      \{"name": "Fading leak", "fault": \{"leak": \{"axis": [0, 0, 2], "decay": 100}},
+        "size": \{"from": -1, "to": 0.5, "step": 0.5}, "onset": \{"from": 2, "to": 2}}]
+    """
+  expected = """
+    2 explanations survive, and this record can't tell them apart:
+      W seized
+      Fading leak
+
+    theory       cases  surviving  undecided  ruled out
+    no fault         1          0          0          1
+    W seized         6          1          0          5
+    Fading leak      4          1          0          3
+
+    The record has 7 readings, from 1 s to 5 s.
+    A reading rules a case out if it misses by more than 0.05, 0.05 or 0.05 deg/s on x, y or z.
+    The chance that normal noise alone rules out the true case is at most 0.01%.
+    A verdict is about one size and onset. A fault between those that were tried may still fit.
+
+    SURVIVING
+
+    W seized
+      onset (s)  friction (N m)  cases
+      2          0.5             1
+
+    Fading leak
+      onset (s)  torque (N m)  cases
+      2          -0.5          1
+
+    RULED OUT
+
+    no fault
+      line  time (s)  axis  measured  predicted
+      3     3         z     -0.19000  0.00000
+
+    W seized
+      line  time (s)  axis  measured  predicted             onset (s)  friction (N m)  cases
+      3     3         z     -0.19000  -0.57296 to -0.38197  1          0.5 to 0.75     2
+      3     3         z     -0.19000  -0.09549              2          0.25            1
+      3     3         z     -0.19000  -0.28648              2          0.75            1
+      4     5         z     -0.57000  -0.38197              1          0.25            1
+
+    Fading leak
+      line  time (s)  axis  measured  predicted           onset (s)  torque (N m)  cases
+      3     3         z     -0.19000  -0.38007            2          -1            1
+      3     3         z     -0.19000  0.00000 to 0.19003  2          0 to 0.5      2
+
+    """
+  with_tool(() => {
+    expect run_on(small_inquiry(fields), "1,0,0,0\n3,0,,-0.19\n5,,0,-0.57\n", "fit")
+      == CommandResult { stdout: expected }
+  })
+}
+
+test "the CSV quotes awkward names, and cites an untidy record by its own lines" with scenarios {
+  theories = """
+    "theories": [
+      \{"name": "-Y leak", "fault": \{"leak": \{"axis": [0, -1, 0]}},
+        "size": \{"from": 0, "to": 0.5, "step": 0.5}, "onset": \{"from": 2, "to": 6, "step": 4}},
+      \{"name": "Leak, \\"aft\\"", "fault": \{"leak": \{"axis": [1, 0, 0]}},
+        "size": \{"from": 1, "to": 1}, "onset": \{"from": 6, "to": 6}}]
+    """
+  untidy = """
+    z,note,y,x,time
+    0,"late, and sure",-7.2e-1,0,5
+    ,lost,,,4
+    0,,-2.4e-1,,3.0000000000000004
+    0,ok,0,0,1
+
+    """
+  expected = """
+    theory,size,onset,verdict,line,time,axis,measured,predicted
+    no fault,,,ruled out,4,3,y,-0.24,0
+    "'-Y leak",0,2,ruled out,4,3,y,-0.24,0
+    "'-Y leak",0.5,2,survives,,,,,
+    "'-Y leak",0,6,ruled out,4,3,y,-0.24,0
+    "'-Y leak",0.5,6,ruled out,4,3,y,-0.24,0
+    "Leak, ""aft\"\"\",1,6,ruled out,4,3,y,-0.24,0
+
+    """
+  with_tool(() => {
+    write_file("q.json", small_inquiry(theories))
+    write_file("r.csv", untidy.replace("\n", "\r\n"))
+    expect run_command("fit q.json r.csv --csv") == CommandResult { stdout: expected }
+  })
+}
+
+test "each axis has its own tolerance, and the report warns of too few sigmas" with scenarios {
+  text =
+    small_inquiry(`"sigmas": 1, "theories": []`).replace("0.01, 0.01, 0.01", "0.01, 0.02, 0.04")
+  expected = """
+    None of the cases that were tried is known to fit the record.
+
+    theory    cases  surviving  undecided  ruled out
+    no fault      1          0          0          1
+
+    The record has 6 readings, from 1 s to 2 s.
+    A reading rules a case out if it misses by more than 0.01, 0.02 or 0.04 deg/s on x, y or z.
+    Noise alone is likely to rule out the true case. Allow more sigmas.
+    A verdict is about one size and onset. A fault between those that were tried may still fit.
+
+    RULED OUT
+
+    no fault
+      line  time (s)  axis  measured  predicted
+      3     2         y     0.02100   0.00000
+
+    """
+  with_tool(() => {
+    expect run_on(text, "1,0.01,0.02,-0.04\n2,0,0.021,0.05\n", "fit")
+      == CommandResult { stdout: expected }
   })
 }

@@ -21,6 +21,17 @@ FOLDER = os.getcwd()
 TRUE_THEORY = "Thruster B1 stuck"
 WARNING = "The integrator's own error could be why no fit was found between the cases of {}."
 ADVICE = "A shorter step may or may not help: some motions are too sensitive to predict."
+REST_OF_HOURS_REPORT = """
+theory              cases  surviving  undecided  ruled out
+no fault                1          0          0          1
+Thruster A1 stuck   3,111          0          0      3,111
+Thruster B1 stuck  24,321          0          0     24,321
+
+The record has 482 readings, from 0 s to 3600 s.
+A reading rules a case out if it misses by more than 0.05, 0.05 or 0.05 deg/s on x, y or z.
+The chance that normal noise alone rules out the true case is at most 0.03%.
+A verdict is about one size and onset. A fault between those that were tried may still fit.
+"""
 
 
 def run(command, inquiry, record, *options):
@@ -51,6 +62,17 @@ def check_hour():
     assert top_of_report({**inquiry, "step": 0.3}, record) == [
         "None of the cases that were tried is known to fit the record.", WARNING.format(TRUE_THEORY), ADVICE,
     ]
+
+    # These two reports are whole. The fit's digits show any change in the way that the search goes.
+    thrusters = {**inquiry, "theories": inquiry["theories"][:2]}
+    assert run("fit", thrusters, record, "--brief") == (
+        f"One explanation survives:\n  {TRUE_THEORY}, but only between its cases, "
+        f"as with size 0.123393075 from 130.918037 s. Try finer ranges.\n{REST_OF_HOURS_REPORT}"
+    )
+    assert run("fit", {**thrusters, "step": 0.3}, record, "--brief") == (
+        "None of the cases that were tried is known to fit the record.\n"
+        f"{WARNING.format(TRUE_THEORY)}\n{ADVICE}\n{REST_OF_HOURS_REPORT}"
+    )
 
 
 def draw(kind, seed):
