@@ -5,7 +5,7 @@
 // - A case that misses a reading asks the escort for its allowance.
 // - Batches of cases run on all cores.
 import ./baseline { Baseline, Plan }
-import ./course { is_on_course, is_on_way, is_steady, prediction }
+import ./course { is_on_course, is_on_way, prediction }
 import ./escort { Escort }
 import ./grid { Grid }
 import ./lanes { Lanes }
