@@ -5,10 +5,11 @@ import csv
 import io
 import ./figures { decimal_text }
 import ./findings { Study }
+import ./grid { Point }
 import ./inquiry { Amount }
 import ./outcomes { Outcomes, fits_key, undecided_key }
 import ./record { Record }
-import ./refine { Fit, Lead }
+import ./refine { Lead }
 import ./seconds { Time }
 import ./vector { Axis }
 
@@ -215,8 +216,8 @@ fn add_case(edit text: Text, size: Amount, onset: Time) {
 fn row_between(study: Study, progress: Progress) -> Text? {
   // The row has the very size and onset of a real fit.
   claim if result is some(row) {
-    any fit: Fit {
-      fit.is_real(study.plan(), study.candidate.grid)
+    any fit: Point {
+      refine.is_fit(fit, study.plan(), study.candidate.grid)
         and row
           == quoted(study.candidate.name).bytes
             + size_and_onset(fit.size, fit.onset)

@@ -7,20 +7,20 @@
 //
 // If that finds no fit, but meets undecided cases, the integrator's error could be why. But a false
 // theory has those too, wherever its misses pass through the tolerance. So a second, *lenient*
-// search then looks for a place that no reading plainly contradicts.
+// search then looks for a point that no reading plainly contradicts.
 import parallel
 import ./allowance { Allowance }
 import ./baseline { Plan }
 import ./convoy { Convoy }
 import ./escort { Escort }
-import ./grid { Grid }
+import ./grid { Grid, Point }
 import ./inquiry { Amount }
 import ./model { Case }
 import ./motion { Motion }
 import ./outcomes { fits_key, undecided_key }
 import ./pinpoint { Query }
 import ./record { Sample, degrees_per_radian }
-import ./refine { Fit, Found }
+import ./refine { Found }
 import ./replay { Flight }
 import ./seconds { Seconds, Time }
 import ./vector { Axis, Vector }
@@ -48,7 +48,7 @@ data Move { size: F64, onset: F64 }
 data Miss { by: F64, per_size: F64, per_onset: F64 }
 
 // `reach` is the longest move over which the slopes are trusted.
-data Guess { at: Fit, misses: List<Miss>, reach: F64 = 0.5 }
+data Guess { at: Point, misses: List<Miss>, reach: F64 = 0.5 }
 
 type Search {
   plan: Plan,
@@ -56,11 +56,11 @@ type Search {
   onsets: Range,
   clues: List<Sample>,
   is_lenient: Bool,
-  unsettled: List<Fit> = [],  // The places that it gave up, or found undecided.
+  unsettled: List<Point> = [],  // The points that it gave up, or found undecided.
 }
 
 // `lead` is the case that lasted longest, and `undecided` has some that an earlier search met.
-pub fn search(plan: Plan, grid: Grid, lead: Fit, undecided: [Fit] = []) -> Found {
+pub fn search(plan: Plan, grid: Grid, lead: Point, undecided: [Point] = []) -> Found {
   if grid.case_count() == 1 { return :nothing }
 
   samples = plan.record.samples
@@ -68,21 +68,16 @@ pub fn search(plan: Plan, grid: Grid, lead: Fit, undecided: [Fit] = []) -> Found
   var strict = Search(plan, grid, deciding, is_lenient: false) else return :nothing
   if strict.run([lead]) is some(fit) { return :fit(fit) }
 
-  others = strict.unsettled + corners_of(grid)
-  leads = undecided + others.filter(place => key_of(plan, place) == undecided_key)
+  // The corners have the wildest motions and the latest onsets, which no guess may have come near.
+  others = strict.unsettled + grid.corners()
+  leads = undecided + others.filter(point => key_of(plan, point) == undecided_key)
   if leads.is_empty() { return :nothing }
 
   plainly_deciding = first_against(plan, model.healthy, deciding.time, is_lenient: true)
     else samples[samples.size - 1]
   var lenient = Search(plan, grid, plainly_deciding, is_lenient: true) else return :nothing
-  place = lenient.run(leads + [lead]) else return :nothing
-  if key_of(plan, place) == fits_key { :fit(place) } else { :unclear }
-}
-
-// These have the wildest motions and the latest onsets, which the guesses may never come near.
-fn corners_of(grid: Grid) -> List<Fit> {
-  (width, count) = (grid.sizes.size, grid.case_count())
-  [0, width - 1, count - width, count - 1][..].map(number => refine.case_of(grid, number))
+  point = lenient.run(leads + [lead]) else return :nothing
+  if key_of(plan, point) == fits_key { :fit(point) } else { :unclear }
 }
 
 // `deciding` is the sample that settles the healthy spacecraft, and with it any later onset.
@@ -96,15 +91,15 @@ fn Search.new(plan: Plan, grid: Grid, deciding: Sample, is_lenient: Bool) -> Sea
   }
 }
 
-// Returns a place that no sample speaks against.
-fn Search.run(edit self, leads: [Fit]) -> Fit? {
-  var places = @starts(leads)
+// Returns a point that no sample speaks against.
+fn Search.run(edit self, leads: [Point]) -> Point? {
+  var points = @starts(leads)
   for _ in 0..max_rounds {
-    places = @descend(places)
-    best = try places.first()
+    points = @descend(points)
+    best = try points.first()
     clue = @clue_against(best) else return best
     if @clues.any(known => known.line == clue.line) {
-      _ = places.remove(0)
+      _ = points.remove(0)
     } else {
       @clues.push(clue)
     }
@@ -113,19 +108,19 @@ fn Search.run(edit self, leads: [Fit]) -> Fit? {
   none
 }
 
-fn key_of(plan: Plan, place: Fit) -> Int {
-  outcomes.fast(plan, Grid { sizes: [place.size], onsets: [place.onset] }, 0, 1).keys[0]
+fn key_of(plan: Plan, point: Point) -> Int {
+  outcomes.fast(plan, Grid { sizes: [point.size], onsets: [point.onset] }, 0, 1).keys[0]
 }
 
-fn Search.clue_against(edit self, place: Fit) -> Sample? {
+fn Search.clue_against(edit self, point: Point) -> Sample? {
   if not @is_lenient {
-    key = key_of(@plan, place)
+    key = key_of(@plan, point)
     if key == fits_key { return none }
     if key != undecided_key { return @plan.record.samples[outcomes.sample_of(key)] }
-    @unsettled.push(place)
+    @unsettled.push(point)
   }
 
-  first_against(@plan, @plan.model.case(place.size, place.onset), place.onset, @is_lenient)
+  first_against(@plan, @plan.model.case(point.size, point.onset), point.onset, @is_lenient)
 }
 
 // Returns the first sample that speaks against the case, from a time that isn't after its onset.
@@ -194,39 +189,39 @@ fn Range.slope(self, value: Int, change: F64) -> F64 {
 
 fn Range.are_alike(self, a: Int, b: Int) -> Bool { F64(a - b).abs() <= F64(@step) * alike_share }
 
-fn Search.moved(self, from: Fit, move: Move) -> Fit {
-  Fit {
+fn Search.moved(self, from: Point, move: Move) -> Point {
+  Point {
     size: Amount.units(@sizes.moved(from.size.units, move.size)),
     onset: Time.units(@onsets.moved(from.onset.units, move.onset)),
   }
 }
 
-fn Search.are_alike(self, a: Fit, b: Fit) -> Bool {
+fn Search.are_alike(self, a: Point, b: Point) -> Bool {
   @sizes.are_alike(a.size.units, b.size.units) and @onsets.are_alike(a.onset.units, b.onset.units)
 }
 
-fn Search.starts(self, leads: [Fit]) -> List<Fit> {
-  corner = Fit { size: Amount.units(@sizes.low), onset: Time.units(@onsets.low) }
+fn Search.starts(self, leads: [Point]) -> List<Point> {
+  corner = Point { size: Amount.units(@sizes.low), onset: Time.units(@onsets.low) }
   shares = List.filled_by(starts_to_a_side, i => (F64(i) + 0.5) / F64(starts_to_a_side))
-  var places = leads.map(lead => Fit { ..lead, onset: min(lead.onset, Time.units(@onsets.high)) })
+  var points = leads.map(lead => Point { ..lead, onset: min(lead.onset, Time.units(@onsets.high)) })
   for size in shares {
-    for onset in shares { places.push_unique(@moved(corner, Move { size, onset })) }
+    for onset in shares { points.push_unique(@moved(corner, Move { size, onset })) }
   }
 
-  places
+  points
 }
 
-// Moves each place until it has little more to gain. Returns those that then meet all the clues,
+// Moves each point until it has little more to gain. Returns those that then meet all the clues,
 // with the best first.
-fn Search.descend(edit self, places: [Fit]) -> List<Fit> {
-  var guesses = @measure(places), moving = List.filled_by(places.size, i => i)
+fn Search.descend(edit self, points: [Point]) -> List<Point> {
+  var guesses = @measure(points), moving = List.filled_by(points.size, i => i)
   for _ in 0..max_moves {
     moves = moving.filter_map(i => (i, try @useful_move(guesses[i])))
     moving = moves.map(((i, _)) => i)
     for at, trial in @measure(moves.map(((i, move)) => @moved(guesses[i].at, move))) {
       (i, move) = moves[at]
 
-      // The good places lie along a narrow curve, which a long move overshoots. The next move comes
+      // The good points lie along a narrow curve, which a long move overshoots. The next move comes
       // back to it, so going on is far quicker than starting again with a shorter one.
       reach = if trial.worst() < guesses[i].worst() {
         guesses[i].reach
@@ -239,9 +234,9 @@ fn Search.descend(edit self, places: [Fit]) -> List<Fit> {
   }
 
   @unsettled += guesses.filter(each => not (each.worst() <= 1.0)).map(each => each.at)
-  var kept = List<Fit>()
+  var kept = List<Point>()
   for guess in guesses.filter(each => each.worst() <= 1.0).sorted_by(each => each.worst()) {
-    if not kept.any(place => @are_alike(place, guess.at)) { kept.push(guess.at) }
+    if not kept.any(point => @are_alike(point, guess.at)) { kept.push(guess.at) }
   }
 
   kept
@@ -297,12 +292,12 @@ fn lowest_point(span: (F64, F64), f: fn(F64) -> F64) -> F64 {
   best
 }
 
-fn Search.measure(self, places: [Fit]) -> List<Guess> {
-  trios = places.map(place => @trio(place))
+fn Search.measure(self, points: [Point]) -> List<Guess> {
+  trios = points.map(point => @trio(point))
   var queries = List<Query>()
   for trio in trios {
     for clue in @clues {
-      for place in trio { queries.push(@query(place, clue)) }
+      for point in trio { queries.push(@query(point, clue)) }
     }
   }
 
@@ -311,27 +306,27 @@ fn Search.measure(self, places: [Fit]) -> List<Guess> {
   rates = batches.flat_map(batch => batch.map(rate => rate.scaled(degrees_per_radian)))
   allowances = @allowances(trios)
   each = 3 * @clues.size
-  List.filled_by(places.size, i => {
-    @guess(places[i], rates[i * each..(i + 1) * each], allowances[i * each..(i + 1) * each])
+  List.filled_by(points.size, i => {
+    @guess(points[i], rates[i * each..(i + 1) * each], allowances[i * each..(i + 1) * each])
   })
 }
 
-// The place itself, and those beside it in size and in onset.
-fn Search.trio(self, place: Fit) -> [Fit; 3] {
+// The point itself, and those beside it in size and in onset.
+fn Search.trio(self, point: Point) -> [Point; 3] {
   [
-    place,
-    Fit { ..place, size: Amount.units(@sizes.beside(place.size.units)) },
-    Fit { ..place, onset: Time.units(@onsets.beside(place.onset.units)) },
+    point,
+    Point { ..point, size: Amount.units(@sizes.beside(point.size.units)) },
+    Point { ..point, onset: Time.units(@onsets.beside(point.onset.units)) },
   ]
 }
 
-// They're in order of trio, then of clue, and then of place in the trio.
-fn Search.allowances(self, trios: [[Fit; 3]]) -> List<F64> {
+// They're in order of trio, then of clue, and then of point in the trio.
+fn Search.allowances(self, trios: [[Point; 3]]) -> List<F64> {
   model = @plan.model
   var all = List.filled(3 * trios.size * @clues.size, 0.0)
   if not (model.is_uncertain() or @is_lenient) { return all }
 
-  cases = trios.flat_map(trio => trio[..].map(place => model.case(place.size, place.onset)))
+  cases = trios.flat_map(trio => trio[..].map(point => model.case(point.size, point.onset)))
   in_order = List.filled_by(@clues.size, i => i).sorted_by(i => @clues[i].time)
   start = min(cases.map(case => case.onset).min() else return all, @clues[in_order[0]].time)
   var departure = Flight(model)
@@ -354,15 +349,15 @@ fn Search.allowances(self, trios: [[Fit; 3]]) -> List<F64> {
 }
 
 // To a clue that's before the onset, the fault may as well have only just begun.
-fn Search.query(self, place: Fit, clue: Sample) -> Query {
+fn Search.query(self, point: Point, clue: Sample) -> Query {
   Query {
-    case: @plan.model.case(place.size, min(place.onset, clue.time - 0.000001)),
+    case: @plan.model.case(point.size, min(point.onset, clue.time - 0.000001)),
     time: clue.time,
   }
 }
 
-// For each clue, `rates` and `allowances` have those of the place's trio.
-fn Search.guess(self, place: Fit, rates: [Vector], allowances: [F64]) -> Guess {
+// For each clue, `rates` and `allowances` have those of the point's trio.
+fn Search.guess(self, point: Point, rates: [Vector], allowances: [F64]) -> Guess {
   var misses = List<Miss>()
   for i, clue in @clues {
     for axis in Axis.all {
@@ -379,11 +374,11 @@ fn Search.guess(self, place: Fit, rates: [Vector], allowances: [F64]) -> Guess {
 
       misses.push(Miss {
         by: share,
-        per_size: @sizes.slope(place.size.units, changes[0]),
-        per_onset: @onsets.slope(place.onset.units, changes[1]),
+        per_size: @sizes.slope(point.size.units, changes[0]),
+        per_onset: @onsets.slope(point.onset.units, changes[1]),
       })
     }
   }
 
-  Guess { at: place, misses }
+  Guess { at: point, misses }
 }

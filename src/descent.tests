@@ -10,7 +10,7 @@ fn search_for_leak(
   onsets: List<Time>,
   offset: F64 = 0.0,
   uncertainty: Str = "",
-) -> Fit? {
+) -> Point? {
   spacecraft = inquiry.read(fixtures.with_uncertainty(uncertainty))
   model = Model(spacecraft, spacecraft.theories[1].fault)
   var flight = Flight(model), samples = List<Sample>()
@@ -27,7 +27,7 @@ fn search_for_leak(
   :fit(fit) = search(
     Plan(model, record, baseline),
     Grid { sizes, onsets },
-    Fit { size: sizes[0], onset: onsets[0] },
+    Point { size: sizes[0], onset: onsets[0] },
   ) else return none
   expect replay.replay(model, model.case(fit.size, fit.onset), record) == :fits
   fit
@@ -77,7 +77,7 @@ test "for any spacecraft, what's found is within the ranges and survives" (seed:
 
   grid = Grid { sizes: trial.grid.sizes.sorted(), onsets: trial.grid.onsets }
   :fit(fit) =
-    search(trial.plan(), grid, Fit { size: grid.sizes[0], onset: grid.onsets[0] }) else return
+    search(trial.plan(), grid, Point { size: grid.sizes[0], onset: grid.onsets[0] }) else return
   expect grid.sizes[0] <= fit.size <= grid.sizes[grid.sizes.size - 1]
   expect grid.onsets[0] <= fit.onset <= grid.onsets[grid.onsets.size - 1]
   expect replay.replay(trial.model, trial.model.case(fit.size, fit.onset), trial.record) == :fits

@@ -31,7 +31,7 @@ pub type Finding {
   claim @undecided == @outcomes.keys.count(key => key == undecided_key)
   claim groups.account_for(@groups, @outcomes.keys, @candidate.grid.sizes.size, not @is_brief)
   claim groups.are_in_order(@groups)
-  claim if @between is :fit(fit) { fit.is_real(@study.plan(), @candidate.grid) }
+  claim if @between is :fit(fit) { refine.is_fit(fit, @study.plan(), @candidate.grid) }
 
 pub spec fn Finding.is_of(self, study: Study, is_brief: Bool) -> Bool {
   identical(@study, study) and @is_brief == is_brief
@@ -146,7 +146,7 @@ pub fn Study.outcomes(self, first: Size, count: Size) -> Outcomes {
 }
 
 pub fn Study.fit_between(self, lead: Lead?) -> Found {
-  claim if result is :fit(fit) { fit.is_real(@plan(), @candidate.grid) }
+  claim if result is :fit(fit) { refine.is_fit(fit, @plan(), @candidate.grid) }
 
   refine.fit_between(@plan(), @candidate.grid, lead)
 }

@@ -13,6 +13,18 @@ pub fn Grid.size_of(self, number: Size) -> Amount { @sizes[number % @sizes.size]
 
 pub fn Grid.onset_of(self, number: Size) -> Time { @onsets[number / @sizes.size] }
 
+// Any size and onset, which needn't be one of a grid's cases.
+pub data Point { size: Amount, onset: Time }
+
+pub fn Grid.point(self, number: Size) -> Point {
+  Point { size: @size_of(number), onset: @onset_of(number) }
+}
+
+pub fn Grid.corners(self) -> List<Point> {
+  (width, count) = (@sizes.size, @case_count())
+  [0, width - 1, count - width, count - 1][..].map(number => @point(number))
+}
+
 pub fn Grid.case(self, model: Model, number: Size) -> Case {
   claim identical(result, @case_at(model, number))
   claim result.onset == @onset_of(number) and result.onset >= model.first_step.from

@@ -6,12 +6,12 @@ import ./baseline { Baseline, Plan }
 import ./descent
 import ./figures
 import ./findings { Candidate }
-import ./grid { Grid }
+import ./grid { Grid, Point }
 import ./inquiry { Amount }
 import ./model { Model }
 import ./patches { Patch }
 import ./record { Record }
-import ./refine { Fit, Found }
+import ./refine { Found }
 import ./replay { Citation, Verdict }
 import ./seconds { Time }
 import ./vector { Axis }
@@ -28,7 +28,7 @@ pub fn plain_verdicts(model: Model, grid: Grid, record: Record) -> List<Verdict>
 pub fn finding(candidate: Candidate, record: Record) -> Finding {
   verdicts = plain_verdicts(candidate.model, candidate.grid, record)
   if verdicts.has(:fits) { return Finding { candidate, verdicts, between: :nothing } }
-  var undecided = List<Fit>()
+  var undecided = List<Point>()
   var between = zoom(candidate, verdicts, record, edit undecided).map(fit => Found.fit(fit))
     else descend(candidate, verdicts, record, undecided)
   if between is not :fit(_) and candidate.model.variants.size > 0 {
@@ -41,7 +41,7 @@ pub fn finding(candidate: Candidate, record: Record) -> Finding {
 
 // Any fit will do, so the descent has no plain version. This only says when it runs, and from which
 // case. What it finds is tested in findings.tests and descent.tests.
-fn descend(candidate: Candidate, verdicts: [Verdict], record: Record, undecided: [Fit]) -> Found {
+fn descend(candidate: Candidate, verdicts: [Verdict], record: Record, undecided: [Point]) -> Found {
   Candidate { model, grid, .. } = candidate
   if verdicts.size == 1 { return :nothing }
 
@@ -54,8 +54,8 @@ fn zoom(
   candidate: Candidate,
   verdicts: [Verdict],
   record: Record,
-  edit undecided: List<Fit>,
-) -> Fit? {
+  edit undecided: List<Point>,
+) -> Point? {
   grid = candidate.grid
   sizes = grid.sizes.map(size => size.units)
   onsets = grid.onsets.map(onset => onset.units)
@@ -78,8 +78,8 @@ fn zoom(
   none
 }
 
-fn case_of(grid: Grid, number: Size) -> Fit {
-  Fit { size: grid.size_of(number), onset: grid.onset_of(number) }
+fn case_of(grid: Grid, number: Size) -> Point {
+  Point { size: grid.size_of(number), onset: grid.onset_of(number) }
 }
 
 pub fn longest_lasting(verdicts: [Verdict], record: Record) -> Size? {

@@ -3,7 +3,7 @@
 // the descent. It can miss a fit, but one that it finds is real.
 import ./baseline { Baseline, Plan }
 import ./descent
-import ./grid { Grid, known_case }
+import ./grid { Grid, Point, known_case }
 import ./inquiry { Amount }
 import ./outcomes { Outcomes, fits_key, undecided_key }
 import ./replay
@@ -19,32 +19,31 @@ const points_to_each_side = 8
 // `--csv` mustn't hold all of a theory's outcomes at once.
 const cases_per_piece = 16_384
 
-pub data Fit { size: Amount, onset: Time }
-
 // What a search found. It's unclear if it found no fit, and the integrator's error could be why.
-pub type Found = fit(Fit) | unclear | nothing
+pub type Found = fit(Point) | unclear | nothing
 
 // The case that lasted longest, of those that were ruled out. Its miss is less its allowance.
 pub data Lead { number: Size, key: Int, miss: F64 }
 
-// The fit is between the grid's first case and its last, and survives a plain replay.
-pub spec fn Fit.is_real(self, plan: Plan, grid: Grid) -> Bool {
-  (grid.sizes.any(size => size <= @size) and grid.sizes.any(size => size >= @size))
-    and (grid.onsets.any(onset => onset <= @onset) and grid.onsets.any(onset => onset >= @onset))
-    and known_case(plan.model, @size, @onset) is some(case)
+// A fit is a point between the grid's first case and its last that survives a plain replay.
+pub spec fn is_fit(point: Point, plan: Plan, grid: Grid) -> Bool {
+  Point { size, onset } = point
+  (grid.sizes.any(each => each <= size) and grid.sizes.any(each => each >= size))
+    and (grid.onsets.any(each => each <= onset) and grid.onsets.any(each => each >= onset))
+    and known_case(plan.model, size, onset) is some(case)
     and rules.is_due(:fits, plan.model, case, plan.record)
 }
 
 // It's for a grid with no case that fits. `start` is its lead, if it has one.
 pub fn fit_between(plan: Plan, grid: Grid, start: Lead?) -> Found {
-  claim if result is :fit(fit) { fit.is_real(plan, grid) }
+  claim if result is :fit(fit) { is_fit(fit, plan, grid) }
 
   found = search(plan, grid, start)
   if found is :fit(_) or not plan.model.is_uncertain() { return found }
 
   // An allowance changes where the search goes, and mustn't lose a theory that's kept without one.
   match search_as_exact(plan, grid) {
-    :fit(fit) if fit.is_confirmed(plan, grid) => :fit(fit)
+    :fit(fit) if is_confirmed(fit, plan, grid) => :fit(fit)
     :unclear => :unclear
     else => found
   }
@@ -67,33 +66,34 @@ fn search_as_exact(uncertain: Plan, grid: Grid) -> Found {
 }
 
 fn search(plan: Plan, grid: Grid, start: Lead?) -> Found {
-  claim if result is :fit(fit) { fit.is_real(plan, grid) }
+  claim if result is :fit(fit) { is_fit(fit, plan, grid) }
 
   // With no case that's ruled out to start from, they're all undecided.
   case = start else return if grid.case_count() > 1 { :unclear } else { :nothing }
-  var undecided = List<Fit>()
-  if zoom(plan, grid, case, edit undecided) is some(fit) and fit.is_confirmed(plan, grid) {
+  var undecided = List<Point>()
+  if zoom(plan, grid, case, edit undecided) is some(fit) and is_confirmed(fit, plan, grid) {
     return :fit(fit)
   }
 
-  found = descent.search(plan, grid, case_of(grid, case.number), undecided)
-  if found is :fit(fit) and not fit.is_confirmed(plan, grid) { :nothing } else { found }
+  found = descent.search(plan, grid, grid.point(case.number), undecided)
+  if found is :fit(fit) and not is_confirmed(fit, plan, grid) { :nothing } else { found }
 }
 
 // The searches only propose a fit. This takes nothing on trust from them, or from the scout.
-fn Fit.is_confirmed(self, plan: Plan, grid: Grid) -> Bool {
-  claim if result { @is_real(plan, grid) }
+fn is_confirmed(point: Point, plan: Plan, grid: Grid) -> Bool {
+  claim if result { is_fit(point, plan, grid) }
 
-  grid.sizes[0] <= @size <= grid.sizes[grid.sizes.size - 1]
-    and grid.onsets[0] <= @onset <= grid.onsets[grid.onsets.size - 1]
-    and replay.replay(plan.model, plan.model.case(@size, @onset), plan.record) is :fits
+  Point { size, onset } = point
+  grid.sizes[0] <= size <= grid.sizes[grid.sizes.size - 1]
+    and grid.onsets[0] <= onset <= grid.onsets[grid.onsets.size - 1]
+    and replay.replay(plan.model, plan.model.case(size, onset), plan.record) is :fits
 }
 
 // Each round that has undecided cases adds one of them to `undecided`.
-fn zoom(plan: Plan, grid: Grid, start: Lead, edit undecided: List<Fit>) -> Fit? {
+fn zoom(plan: Plan, grid: Grid, start: Lead, edit undecided: List<Point>) -> Point? {
   sizes = grid.sizes.map(size => size.units)
   onsets = grid.onsets.map(onset => onset.units)
-  var best = case_of(grid, start.number), last: Grid? = none
+  var best = grid.point(start.number), last: Grid? = none
   for round in 0..rounds {
     finer = Grid {
       sizes: window(sizes, best.size.units, round).map(units => Amount.units(units)),
@@ -104,18 +104,16 @@ fn zoom(plan: Plan, grid: Grid, start: Lead, edit undecided: List<Fit>) -> Fit? 
 
     var found = outcomes.fast(plan, finer, 0, finer.case_count())
     if first_fit(plan, finer, found) is some(fit) { return fit }
-    if found.keys.find(undecided_key) is some(number) {
-      undecided.push_unique(case_of(finer, number))
-    }
+    if found.keys.find(undecided_key) is some(number) { undecided.push_unique(finer.point(number)) }
 
-    best = case_of(finer, (try lead(plan, finer, edit found)).number)
+    best = finer.point((try lead(plan, finer, edit found)).number)
     last = finer
   }
 
   none
 }
 
-fn first_fit(plan: Plan, finer: Grid, found: Outcomes) -> Fit? {
+fn first_fit(plan: Plan, finer: Grid, found: Outcomes) -> Point? {
   proved require found.first == 0, every i in 0..found.keys.size { found.has_entry(plan, finer, i) }
 
   // If the scout's margin held, a plain replay of this size and onset survives.
@@ -127,11 +125,7 @@ fn first_fit(plan: Plan, finer: Grid, found: Outcomes) -> Fit? {
 
   claim (result is not none) == found.keys.has(fits_key)
 
-  case_of(finer, try found.keys.find(fits_key))
-}
-
-pub fn case_of(grid: Grid, number: Size) -> Fit {
-  Fit { size: grid.size_of(number), onset: grid.onset_of(number) }
+  finer.point(try found.keys.find(fits_key))
 }
 
 // Of the cases that the same sample ruled out, this prefers one that met it on more axes, then the
