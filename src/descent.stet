@@ -8,6 +8,7 @@
 // If that finds no fit, but meets undecided cases, the integrator's error could be why. But a false
 // theory has those too, wherever its misses pass through the tolerance. So a second, *lenient*
 // search then looks for a point that no reading plainly contradicts.
+import arrays
 import parallel
 import ./allowance { Allowance }
 import ./baseline { Plan }
@@ -37,18 +38,38 @@ const max_moves = 16  // In one round.
 const nudge_share = 1.0 / 4096.0
 const alike_share = 1.0 / 64.0
 
+// The longest move over which a guess's slopes are trusted: at first as a share of the ranges, and
+// after a move that made things worse, as a share of that move.
+const first_reach = 0.5
+const reach_after_overshoot = 0.7
+
+// A move has to gain this share of how far the guess is from just fitting, and a little more.
+const least_gain_share = 0.03
+const least_gain = 0.0001
+
+// What a move across a whole range costs, beside the worst miss that it leaves.
+const cost_of_length = 0.01
+
+// These narrow a span to a ten-millionth.
+const golden_sections = 34
+
+const microsecond: Seconds = 0.000001
+
 // The sizes or the onsets that may be tried, in their smallest units.
 data Range { low: Int, high: Int, step: Int } where low <= high
 
 // A change of the size and the onset, as shares of their ranges.
 data Move { size: F64, onset: F64 }
 
-// How far a prediction is above a reading, as a share of the tolerance and the allowance together,
-// and how that changes across each range.
+// How far a prediction is above a reading, as a share of the tolerance and the slack together, and
+// how that changes across each range.
 data Miss { by: F64, per_size: F64, per_onset: F64 }
 
-// `reach` is the longest move over which the slopes are trusted.
-data Guess { at: Point, misses: List<Miss>, reach: F64 = 0.5 }
+data Guess { at: Point, misses: List<Miss>, reach: F64 = first_reach }
+
+// A point's prediction for a clue, and how far beyond the tolerance that may be from a reading.
+// Both are in degrees a second.
+data Probe { rate: Vector, slack: F64 }
 
 type Search {
   plan: Plan,
@@ -226,7 +247,7 @@ fn Search.descend(edit self, points: [Point]) -> List<Point> {
       reach = if trial.worst() < guesses[i].worst() {
         guesses[i].reach
       } else {
-        0.7 * move.length()
+        reach_after_overshoot * move.length()
       }
 
       guesses[i] = Guess { ..trial, reach }
@@ -263,7 +284,7 @@ fn Search.useful_move(self, guess: Guess) -> Move? {
   size = lowest_point(sizes, each => guess.cost(guess.best_move_with(each, onsets)))
   move = guess.best_move_with(size, onsets)
   gain = guess.worst() - guess.worst_after(move)
-  if gain > 0.0001 + 0.03 * (guess.worst() - 1.0).abs() { move } else { none }
+  if gain > least_gain + least_gain_share * (guess.worst() - 1.0).abs() { move } else { none }
 }
 
 fn Guess.best_move_with(self, size: F64, onsets: (F64, F64)) -> Move {
@@ -271,15 +292,15 @@ fn Guess.best_move_with(self, size: F64, onsets: (F64, F64)) -> Move {
 }
 
 // Where the clues leave a choice, the shorter move is the safer one.
-fn Guess.cost(self, move: Move) -> F64 { @worst_after(move) + 0.01 * move.length() }
+fn Guess.cost(self, move: Move) -> F64 { @worst_after(move) + cost_of_length * move.length() }
 
-// Finds where a convex function is least, to a ten-millionth of the span, by golden sections.
+// Finds where a convex function is least.
 fn lowest_point(span: (F64, F64), f: fn(F64) -> F64) -> F64 {
   share = (3.0 - 5.0.sqrt()) / 2.0
   var near = span.0, far = span.1
   var best = near + share * (far - near)
   var least = f(best)
-  for _ in 0..34 {
+  for _ in 0..golden_sections {
     next = best + share * (far - best)
     value = f(next)
     if value < least {
@@ -293,26 +314,20 @@ fn lowest_point(span: (F64, F64), f: fn(F64) -> F64) -> F64 {
 }
 
 fn Search.measure(self, points: [Point]) -> List<Guess> {
-  trios = points.map(point => @trio(point))
-  var queries = List<Query>()
-  for trio in trios {
-    for clue in @clues {
-      for point in trio { queries.push(@query(point, clue)) }
+  if points.is_empty() { return [] }
+
+  var guesses = points.map(at => Guess { at, misses: [] })
+  for clue, probes in @probes(points.flat_map(point => @trio(point))) {
+    for i, trio in probes.chunks(3).list() {
+      guesses[i].misses += @misses(points[i], @clues[clue], trio)
     }
   }
 
-  batches =
-    parallel.map(queries.chunks(queries_per_batch).list(), batch => pinpoint.rates(@plan, batch))
-  rates = batches.flat_map(batch => batch.map(rate => rate.scaled(degrees_per_radian)))
-  allowances = @allowances(trios)
-  each = 3 * @clues.size
-  List.filled_by(points.size, i => {
-    @guess(points[i], rates[i * each..(i + 1) * each], allowances[i * each..(i + 1) * each])
-  })
+  guesses
 }
 
 // The point itself, and those beside it in size and in onset.
-fn Search.trio(self, point: Point) -> [Point; 3] {
+fn Search.trio(self, point: Point) -> List<Point> {
   [
     point,
     Point { ..point, size: Amount.units(@sizes.beside(point.size.units)) },
@@ -320,15 +335,27 @@ fn Search.trio(self, point: Point) -> [Point; 3] {
   ]
 }
 
-// They're in order of trio, then of clue, and then of point in the trio.
-fn Search.allowances(self, trios: [[Point; 3]]) -> List<F64> {
-  model = @plan.model
-  var all = List.filled(3 * trios.size * @clues.size, 0.0)
-  if not (model.is_uncertain() or @is_lenient) { return all }
+// Returns a row for each clue, with a probe for each point.
+fn Search.probes(self, points: [Point]) -> List<List<Probe>> {
+  queries = @clues.flat_map(clue => points.map(point => @query(point, clue)))
+  batches =
+    parallel.map(queries.chunks(queries_per_batch).list(), batch => pinpoint.rates(@plan, batch))
+  in_degrees = batches.flat_map(batch => batch.map(rate => rate.scaled(degrees_per_radian)))
+  (rates, slacks) = (in_degrees.chunks(points.size).list(), @slacks(points))
+  List.filled_by(@clues.size, clue => {
+    List.filled_by(points.size, i => Probe { rate: rates[clue][i], slack: slacks[clue][i] })
+  })
+}
 
-  cases = trios.flat_map(trio => trio[..].map(point => model.case(point.size, point.onset)))
+// Returns a row for each clue, with a slack for each point.
+fn Search.slacks(self, points: [Point]) -> List<List<F64>> {
+  model = @plan.model
+  var rows = List.filled(@clues.size, List.filled(points.size, 0.0))
+  if not (model.is_uncertain() or @is_lenient) { return rows }
+
+  cases = points.map(point => model.case(point.size, point.onset))
   in_order = List.filled_by(@clues.size, i => i).sorted_by(i => @clues[i].time)
-  start = min(cases.map(case => case.onset).min() else return all, @clues[in_order[0]].time)
+  start = min(cases.map(case => case.onset).min() else return rows, @clues[in_order[0]].time)
   var departure = Flight(model)
   @plan.seek(edit departure, start)
   var convoy = Convoy(model, cases, departure, start), escort = Escort(@plan, cases, start)
@@ -337,48 +364,43 @@ fn Search.allowances(self, trios: [[Point; 3]]) -> List<F64> {
     for slot in 0..cases.size {
       own = convoy.predict(slot, time)
       allowance = escort.allowance(slot, time, own)
-      all[3 * (slot / 3 * @clues.size + clue) + slot % 3] = if @is_lenient {
-        leniency(@plan, own, allowance)
-      } else {
-        allowance.size
-      }
+      rows[clue][slot] = if @is_lenient { leniency(@plan, own, allowance) } else { allowance.size }
     }
   }
 
-  all
+  rows
 }
 
 // To a clue that's before the onset, the fault may as well have only just begun.
 fn Search.query(self, point: Point, clue: Sample) -> Query {
   Query {
-    case: @plan.model.case(point.size, min(point.onset, clue.time - 0.000001)),
+    case: @plan.model.case(point.size, min(point.onset, clue.time - microsecond)),
     time: clue.time,
   }
 }
 
-// For each clue, `rates` and `allowances` have those of the point's trio.
-fn Search.guess(self, point: Point, rates: [Vector], allowances: [F64]) -> Guess {
+// Returns the point's miss of each of the clue's readings, from the probes of its trio.
+fn Search.misses(self, point: Point, clue: Sample, trio: [Probe]) -> List<Miss> {
+  [own, beside_in_size, beside_in_onset] = trio else panic("a trio has three points")
   var misses = List<Miss>()
-  for i, clue in @clues {
-    for axis in Axis.all {
-      measured = clue.reading(axis) else continue
-      (rate, tolerance) = (rates[3 * i].along(axis), @plan.record.tolerance.along(axis))
-      share = (rate - measured) / (tolerance + allowances[3 * i])
-      changes = [3 * i + 1, 3 * i + 2][..].map(beside => {
-        widening = allowances[beside] - allowances[3 * i]
-        (rates[beside].along(axis) - rate - share * widening) / (tolerance + allowances[beside])
-      })
+  for axis in Axis.all {
+    measured = clue.reading(axis) else continue
+    (rate, tolerance) = (own.rate.along(axis), @plan.record.tolerance.along(axis))
+    share = (rate - measured) / (tolerance + own.slack)
+    [with_size, with_onset] = arrays.map([beside_in_size, beside_in_onset], beside => {
+      widening = beside.slack - own.slack
+      (beside.rate.along(axis) - rate - share * widening) / (tolerance + beside.slack)
+    })
 
-      // An integration that has blown up could be out by anything.
-      if @is_lenient and not (share + changes.sum()).is_finite() { continue }
+    // An integration that has blown up could be out by anything.
+    if @is_lenient and not (share + (with_size + with_onset)).is_finite() { continue }
 
-      misses.push(Miss {
-        by: share,
-        per_size: @sizes.slope(point.size.units, changes[0]),
-        per_onset: @onsets.slope(point.onset.units, changes[1]),
-      })
-    }
+    misses.push(Miss {
+      by: share,
+      per_size: @sizes.slope(point.size.units, with_size),
+      per_onset: @onsets.slope(point.onset.units, with_onset),
+    })
   }
 
-  Guess { at: point, misses }
+  misses
 }
