@@ -1,28 +1,17 @@
-// Looks for a fit between a theory's cases, by moving several guesses so that their worst misses
-// shrink.
+// Looks between a theory's cases for a point that passes a criterion, by moving several guesses so
+// that their worst misses shrink.
 //
 // The guesses only have to meet the *clues*, which are the samples that one has missed so far.
 // Each is where a guess had only just strayed, so the misses stay nearly linear in the size and the
 // onset, however wild the tumble becomes later. And a false theory is given up after a few clues.
-//
-// If that finds no fit, but meets undecided cases, the integrator's error could be why. But a false
-// theory has those too, wherever its misses pass through the tolerance. So a second, *lenient*
-// search then looks for a point that no reading plainly contradicts.
 import arrays
 import parallel
-import ./allowance { Allowance }
 import ./baseline { Plan }
-import ./convoy { Convoy }
-import ./escort { Escort }
+import ./criteria { Criterion }
 import ./grid { Grid, Point }
 import ./inquiry { Amount }
-import ./model { Case }
-import ./motion { Motion }
-import ./outcomes { fits_key, undecided_key }
 import ./pinpoint { Query }
 import ./record { Sample, degrees_per_radian }
-import ./refine { Found }
-import ./replay { Flight }
 import ./seconds { Seconds, Time }
 import ./vector { Axis, Vector }
 
@@ -71,110 +60,54 @@ data Guess { at: Point, misses: List<Miss>, reach: F64 = first_reach }
 // Both are in degrees a second.
 data Probe { rate: Vector, slack: F64 }
 
-type Search {
+// A search that gives up returns the points that it couldn't settle: the guesses that ran out of
+// useful moves, and those that turned out to be undecided.
+pub type Ending = passed(Point) | gave_up(unsettled: List<Point>)
+
+type Search<C: Criterion> {
   plan: Plan,
+  criterion: C,
   sizes: Range,
   onsets: Range,
   clues: List<Sample>,
-  is_lenient: Bool,
-  unsettled: List<Point> = [],  // The points that it gave up, or found undecided.
 }
 
-// `lead` is the case that lasted longest, and `undecided` has some that an earlier search met.
-pub fn search(plan: Plan, grid: Grid, lead: Point, undecided: [Point] = []) -> Found {
-  if grid.case_count() == 1 { return :nothing }
-
-  samples = plan.record.samples
-  deciding = samples[plan.baseline.verdict.samples_used(plan.record) - 1]
-  var strict = Search(plan, grid, deciding, is_lenient: false) else return :nothing
-  if strict.run([lead]) is some(fit) { return :fit(fit) }
-
-  // The corners have the wildest motions and the latest onsets, which no guess may have come near.
-  others = strict.unsettled + grid.corners()
-  leads = undecided + others.filter(point => key_of(plan, point) == undecided_key)
-  if leads.is_empty() { return :nothing }
-
-  plainly_deciding = first_against(plan, model.healthy, deciding.time, is_lenient: true)
-    else samples[samples.size - 1]
-  var lenient = Search(plan, grid, plainly_deciding, is_lenient: true) else return :nothing
-  point = lenient.run(leads + [lead]) else return :nothing
-  if key_of(plan, point) == fits_key { :fit(point) } else { :unclear }
+// It starts from the `leads`, and from points that are spread over the grid's ranges.
+pub fn search<C: Criterion>(plan: Plan, grid: Grid, take criterion: C, leads: [Point]) -> Ending {
+  var begun = Search(plan, grid, criterion) else return :gave_up([])
+  begun.run(leads)
 }
 
-// `deciding` is the sample that settles the healthy spacecraft, and with it any later onset.
-fn Search.new(plan: Plan, grid: Grid, deciding: Sample, is_lenient: Bool) -> Search? {
+// This is none if the first clue settles every onset.
+fn Search.new(plan: Plan, grid: Grid, take criterion: C) -> Search<C>? {
+  clue = criterion.first_clue(plan)
   Search {
     plan,
+    criterion,
     sizes: try range_of(grid.sizes.map(size => size.units), Int.max_value()),
-    onsets: try range_of(grid.onsets.map(onset => onset.units), deciding.time.units - 1),
-    clues: [deciding],
-    is_lenient,
+    onsets: try range_of(grid.onsets.map(onset => onset.units), clue.time.units - 1),
+    clues: [clue],
   }
 }
 
-// Returns a point that no sample speaks against.
-fn Search.run(edit self, leads: [Point]) -> Point? {
-  var points = @starts(leads)
+fn Search.run(edit self, leads: [Point]) -> Ending {
+  var points = @starts(leads), unsettled = List<Point>()
   for _ in 0..max_rounds {
-    points = @descend(points)
-    best = try points.first()
-    clue = @clue_against(best) else return best
-    if @clues.any(known => known.line == clue.line) {
+    guesses = @descend(points)
+    unsettled += guesses.filter(each => not each.meets_clues()).map(each => each.at)
+    points = @best_first(guesses.filter(each => each.meets_clues()))
+
+    best = points.first() else break
+    objection = @criterion.objection(@plan, best) else return :passed(best)
+    if objection.is_undecided { unsettled.push(best) }
+    if @clues.any(known => known.line == objection.sample.line) {
       _ = points.remove(0)
     } else {
-      @clues.push(clue)
+      @clues.push(objection.sample)
     }
   }
 
-  none
-}
-
-fn key_of(plan: Plan, point: Point) -> Int {
-  outcomes.fast(plan, Grid { sizes: [point.size], onsets: [point.onset] }, 0, 1).keys[0]
-}
-
-fn Search.clue_against(edit self, point: Point) -> Sample? {
-  if not @is_lenient {
-    key = key_of(@plan, point)
-    if key == fits_key { return none }
-    if key != undecided_key { return @plan.record.samples[outcomes.sample_of(key)] }
-    @unsettled.push(point)
-  }
-
-  first_against(@plan, @plan.model.case(point.size, point.onset), point.onset, @is_lenient)
-}
-
-// Returns the first sample that speaks against the case, from a time that isn't after its onset.
-// Near a fit the misses are small, so they're often undecided, but they still show the way.
-fn first_against(plan: Plan, case: Case, from: Seconds, is_lenient: Bool) -> Sample? {
-  (model, record, cases) = (plan.model, plan.record, [case])
-  var flight = Flight(model), escort = Escort(plan, cases, from)
-  plan.seek(edit flight, from)
-  for index in record.samples.partition_point(each => each.time < from)..record.samples.size {
-    sample = record.samples[index]
-    motion = flight.predict(model, case, sample.time)
-    allowance = escort.allowance(0, sample.time, motion)
-    if is_lenient {
-      extra = leniency(plan, motion, allowance)
-      if Axis.all.any(
-        axis => sample.misses(axis, motion.rate, record.tolerance.along(axis) + extra)
-      ) {
-        return sample
-      }
-    } else if replay.judge(record, index, motion, allowance) is some(verdict)
-        and verdict is not :fits {
-      return sample
-    }
-  }
-
-  none
-}
-
-// How far beyond its tolerance a reading has to be, to contradict a prediction plainly. That's more
-// than the errors could explain, since a search that they've misled may not get any nearer.
-fn leniency(plan: Plan, own: Motion, allowance: Allowance) -> F64 {
-  errors = replay.possible_error(own.doubt) + allowance.error
-  allowance.size + errors + plan.record.tolerance.smallest()
+  :gave_up(unsettled)
 }
 
 // The values are evenly spaced, but for the last. This is none if they're all above the limit.
@@ -232,9 +165,8 @@ fn Search.starts(self, leads: [Point]) -> List<Point> {
   points
 }
 
-// Moves each point until it has little more to gain. Returns those that then meet all the clues,
-// with the best first.
-fn Search.descend(edit self, points: [Point]) -> List<Point> {
+// Moves each point until it has little more to gain.
+fn Search.descend(self, points: [Point]) -> List<Guess> {
   var guesses = @measure(points), moving = List.filled_by(points.size, i => i)
   for _ in 0..max_moves {
     moves = moving.filter_map(i => (i, try @useful_move(guesses[i])))
@@ -254,9 +186,13 @@ fn Search.descend(edit self, points: [Point]) -> List<Point> {
     }
   }
 
-  @unsettled += guesses.filter(each => not (each.worst() <= 1.0)).map(each => each.at)
+  guesses
+}
+
+// Of those that are alike, this keeps only the best.
+fn Search.best_first(self, guesses: [Guess]) -> List<Point> {
   var kept = List<Point>()
-  for guess in guesses.filter(each => each.worst() <= 1.0).sorted_by(each => each.worst()) {
+  for guess in guesses.sorted_by(each => each.worst()) {
     if not kept.any(point => @are_alike(point, guess.at)) { kept.push(guess.at) }
   }
 
@@ -264,6 +200,8 @@ fn Search.descend(edit self, points: [Point]) -> List<Point> {
 }
 
 fn Move.length(self) -> F64 { max(@size.abs(), @onset.abs()) }
+
+fn Guess.meets_clues(self) -> Bool { @worst() <= 1.0 }
 
 fn Guess.worst(self) -> F64 { @worst_after(Move { size: 0.0, onset: 0.0 }) }
 
@@ -341,34 +279,11 @@ fn Search.probes(self, points: [Point]) -> List<List<Probe>> {
   batches =
     parallel.map(queries.chunks(queries_per_batch).list(), batch => pinpoint.rates(@plan, batch))
   in_degrees = batches.flat_map(batch => batch.map(rate => rate.scaled(degrees_per_radian)))
-  (rates, slacks) = (in_degrees.chunks(points.size).list(), @slacks(points))
+  rates = in_degrees.chunks(points.size).list()
+  slacks = @criterion.slacks(@plan, points, @clues)
   List.filled_by(@clues.size, clue => {
     List.filled_by(points.size, i => Probe { rate: rates[clue][i], slack: slacks[clue][i] })
   })
-}
-
-// Returns a row for each clue, with a slack for each point.
-fn Search.slacks(self, points: [Point]) -> List<List<F64>> {
-  model = @plan.model
-  var rows = List.filled(@clues.size, List.filled(points.size, 0.0))
-  if not (model.is_uncertain() or @is_lenient) { return rows }
-
-  cases = points.map(point => model.case(point.size, point.onset))
-  in_order = List.filled_by(@clues.size, i => i).sorted_by(i => @clues[i].time)
-  start = min(cases.map(case => case.onset).min() else return rows, @clues[in_order[0]].time)
-  var departure = Flight(model)
-  @plan.seek(edit departure, start)
-  var convoy = Convoy(model, cases, departure, start), escort = Escort(@plan, cases, start)
-  for clue in in_order {
-    time = @clues[clue].time
-    for slot in 0..cases.size {
-      own = convoy.predict(slot, time)
-      allowance = escort.allowance(slot, time, own)
-      rows[clue][slot] = if @is_lenient { leniency(@plan, own, allowance) } else { allowance.size }
-    }
-  }
-
-  rows
 }
 
 // To a clue that's before the onset, the fault may as well have only just begun.
@@ -392,8 +307,7 @@ fn Search.misses(self, point: Point, clue: Sample, trio: [Probe]) -> List<Miss> 
       (beside.rate.along(axis) - rate - share * widening) / (tolerance + beside.slack)
     })
 
-    // An integration that has blown up could be out by anything.
-    if @is_lenient and not (share + (with_size + with_onset)).is_finite() { continue }
+    if not @criterion.counts(share + (with_size + with_onset)) { continue }
 
     misses.push(Miss {
       by: share,

@@ -2,6 +2,8 @@ import ./baseline { Baseline }
 import ./fixtures
 import ./model { Model }
 import ./record { Record }
+import ./refine
+import ./replay { Flight }
 import ./trials { any_trial, long_trial, odd_trial, poised_trial, uncertain_trial }
 
 // The record is of a leak of -0.37 N m from 5.3 s on, with its readings off by `offset` each way.
@@ -24,7 +26,7 @@ fn search_for_leak(
 
   record = Record { samples, tolerance: spacecraft.tolerance() }
   baseline = Baseline(model, record, onsets)
-  :fit(fit) = search(
+  :fit(fit) = refine.descend(
     Plan(model, record, baseline),
     Grid { sizes, onsets },
     Point { size: sizes[0], onset: onsets[0] },
@@ -76,8 +78,11 @@ test "for any spacecraft, what's found is within the ranges and survives" (seed:
   if trial.record.samples.is_empty() { return }
 
   grid = Grid { sizes: trial.grid.sizes.sorted(), onsets: trial.grid.onsets }
-  :fit(fit) =
-    search(trial.plan(), grid, Point { size: grid.sizes[0], onset: grid.onsets[0] }) else return
+  :fit(fit) = refine.descend(trial.plan(), grid, Point {
+    size: grid.sizes[0],
+    onset: grid.onsets[0],
+  }) else return
+
   expect grid.sizes[0] <= fit.size <= grid.sizes[grid.sizes.size - 1]
   expect grid.onsets[0] <= fit.onset <= grid.onsets[grid.onsets.size - 1]
   expect replay.replay(trial.model, trial.model.case(fit.size, fit.onset), trial.record) == :fits

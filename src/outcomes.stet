@@ -3,7 +3,7 @@
 // known to within an error, until something asks for it to be sharpened.
 import parallel
 import ./baseline { Plan }
-import ./grid { Grid }
+import ./grid { Grid, Point }
 import ./pinpoint { Query }
 import ./model { Case }
 import ./principal { Frame }
@@ -223,6 +223,10 @@ pub fn fast(plan: Plan, grid: Grid, first: Size, count: Size) -> Outcomes {
   }
 
   outcomes
+}
+
+pub fn key_at(plan: Plan, point: Point) -> Int {
+  fast(plan, Grid { sizes: [point.size], onsets: [point.onset] }, 0, 1).keys[0]
 }
 
 // Fills in what the scout can tell of the first `count` cases.

@@ -3,7 +3,6 @@
 import csv
 import unicode
 import ./baseline { Baseline, Plan }
-import ./descent
 import ./figures
 import ./findings { Candidate }
 import ./grid { Grid, Point }
@@ -47,7 +46,7 @@ fn descend(candidate: Candidate, verdicts: [Verdict], record: Record, undecided:
 
   lead = case_of(grid, longest_lasting(verdicts, record) else return :unclear)
   baseline = Baseline(model, record, grid.onsets)
-  descent.search(Plan(model, record, baseline), grid, lead, undecided)
+  refine.descend(Plan(model, record, baseline), grid, lead, undecided)
 }
 
 fn zoom(

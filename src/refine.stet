@@ -1,7 +1,8 @@
 // A theory can be true and still lose all of its cases, if the real size or onset lies between
 // them. This looks there, by zooming in on the case that lasted longest, and if that fails, by
-// the descent. It can miss a fit, but one that it finds is real.
+// a strict descent and then a lenient one. It can miss a fit, but one that it finds is real.
 import ./baseline { Baseline, Plan }
+import ./criteria { Lenient, Strict }
 import ./descent
 import ./grid { Grid, Point, known_case }
 import ./inquiry { Amount }
@@ -75,8 +76,26 @@ fn search(plan: Plan, grid: Grid, start: Lead?) -> Found {
     return :fit(fit)
   }
 
-  found = descent.search(plan, grid, grid.point(case.number), undecided)
+  found = descend(plan, grid, grid.point(case.number), undecided)
   if found is :fit(fit) and not is_confirmed(fit, plan, grid) { :nothing } else { found }
+}
+
+// `longest` is the case that lasted longest, and `undecided` has some points that the zoom met.
+pub fn descend(plan: Plan, grid: Grid, longest: Point, undecided: [Point] = []) -> Found {
+  if grid.case_count() == 1 { return :nothing }
+
+  unsettled = match descent.search(plan, grid, Strict {}, [longest]) {
+    :passed(point) => return :fit(point)
+    :gave_up(points) => points
+  }
+
+  // The corners have the wildest motions and the latest onsets, which no guess may have come near.
+  others = unsettled + grid.corners()
+  leads = undecided + others.filter(point => outcomes.key_at(plan, point) == undecided_key)
+  if leads.is_empty() { return :nothing }
+
+  :passed(point) = descent.search(plan, grid, Lenient {}, leads + [longest]) else return :nothing
+  if outcomes.key_at(plan, point) == fits_key { :fit(point) } else { :unclear }
 }
 
 // The searches only propose a fit. This takes nothing on trust from them, or from the scout.
