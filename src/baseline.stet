@@ -11,7 +11,7 @@ import ./seconds { Seconds, Time, end_of_time }
 
 pub type Baseline {
   pub readonly verdict: Verdict,
-  decided_at: Seconds,        // No sample before this contradicts the healthy spacecraft.
+  decided_at: Seconds,        // Each sample before this agrees with the healthy spacecraft.
   checkpoints: List<Flight>,  // These are in order, and the first is the start.
   in_variants: List<Flight>,  // One for each, at the first onset, or else at the start.
 }

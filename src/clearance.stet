@@ -6,7 +6,7 @@ import ./margin { rounding }
 import ./motion { Motion }
 import ./record { Record, Sample, degrees_per_radian }
 import ./replay { Citation }
-import ./rules { in_degrees, is_met, is_miss, is_sure_miss }
+import ./rules { in_degrees, misses_nothing, misses, surely_contradicts }
 import ./series { is_stray }
 import ./vector { Axis, Vector }
 
@@ -45,7 +45,7 @@ pub spec fn Clearance.is_ordinary(self, sample: Sample) -> Bool {
   }
 }
 
-// A lane that's at most this far from each reading meets the sample.
+// A lane that's at most this far from each reading misses none of them.
 pub inline fn Clearance.limit(self) -> Vector {
   @tolerance.scaled(1.0 - rounding).minus(Vector(@error, @error, @error))
 }
@@ -55,14 +55,14 @@ pub proof fn Clearance.clears_lane(self, sample: Sample, rate: Vector, motion: M
     @is_near(rate, motion),
     not is_stray(rate, sample.readings, @limit())
 
-  claim is_met(sample, motion, @tolerance)
+  claim misses_nothing(sample, motion, @tolerance)
 
   clears_axis(self, sample, rate, motion, :x)
   clears_axis(self, sample, rate, motion, :y)
   clears_axis(self, sample, rate, motion, :z)
 }
 
-// True means that every lane whose cubic is between `low` and `high` meets the sample.
+// True means that every lane whose cubic is between `low` and `high` misses nothing.
 pub inline fn Clearance.clears_all(self, sample: Sample, low: Vector, high: Vector) -> Bool {
   limit = @limit().minus(Vector(@slack, @slack, @slack))
   not high.minus(sample.readings).greater(sample.readings.minus(low)).exceeds(limit)
@@ -80,7 +80,7 @@ pub proof fn Clearance.clears_envelope(
   require @is_ordinary(sample), @holds(rate, cubic, motion), @clears_all(sample, low, high)
   require cubic.is_between(low, high), low.is_within(1e9), high.is_within(1e9)
 
-  claim is_met(sample, motion, @tolerance)
+  claim misses_nothing(sample, motion, @tolerance)
 
   envelope_clears_axis(self, sample, low, high, cubic, motion, :x)
   envelope_clears_axis(self, sample, low, high, cubic, motion, :y)
@@ -89,14 +89,14 @@ pub proof fn Clearance.clears_envelope(
 
 // Returns the axis that `replay.judge` would cite with no allowance, if that's the same for any
 // prediction within the error of this rate, and any doubt up to the margin's.
-pub fn Clearance.sure_miss(self, sample: Sample, rate: Vector) -> Axis? {
+pub fn Clearance.cited_axis(self, sample: Sample, rate: Vector) -> Axis? {
   // A gap is never cited, whatever the margin.
   claim if result is some(axis) { sample.reading(axis) is not none }
 
   claim every motion: Motion {
     if result is some(axis) and @is_ordinary(sample) and @is_near(rate, motion) {
-      is_sure_miss(sample, axis, motion, no_allowance, @tolerance) and every earlier: Axis {
-        Int(earlier) >= Int(axis) or not is_miss(sample, earlier, motion, @tolerance.along(earlier))
+      surely_contradicts(sample, axis, motion, no_allowance, @tolerance) and every earlier: Axis {
+        Int(earlier) >= Int(axis) or not misses(sample, earlier, motion, @tolerance.along(earlier))
       }
     }
   }
@@ -104,24 +104,26 @@ pub fn Clearance.sure_miss(self, sample: Sample, rate: Vector) -> Axis? {
   for at, axis in Axis.all {
     invariant every motion: Motion, earlier: Axis {
       if Int(earlier) < at and @is_ordinary(sample) and @is_near(rate, motion) {
-        not is_miss(sample, earlier, motion, @tolerance.along(earlier))
+        not misses(sample, earlier, motion, @tolerance.along(earlier))
       }
     }
 
     prove every motion: Motion {
       if @is_ordinary(sample) and @is_near(rate, motion) {
         (not @is_clear(sample, rate, axis)
-            or not is_miss(sample, axis, motion, @tolerance.along(axis)))
-          and (not @is_beyond(sample, rate, axis)
-            or is_sure_miss(sample, axis, motion, no_allowance, @tolerance))
+            or not misses(sample, axis, motion, @tolerance.along(axis)))
+          and (not @is_sure_to_contradict(sample, rate, axis)
+            or surely_contradicts(sample, axis, motion, no_allowance, @tolerance))
       }
     } by {
       if @is_clear(sample, rate, axis) { clears_axis(self, sample, rate, motion, axis) }
-      if @is_beyond(sample, rate, axis) { misses_axis(self, sample, rate, motion, axis) }
+      if @is_sure_to_contradict(sample, rate, axis) {
+        contradicts_on_axis(self, sample, rate, motion, axis)
+      }
     }
 
     if @is_clear(sample, rate, axis) { continue }
-    return if @is_beyond(sample, rate, axis) { axis } else { none }
+    return if @is_sure_to_contradict(sample, rate, axis) { axis } else { none }
   }
 
   none
@@ -132,7 +134,7 @@ fn Clearance.is_clear(self, sample: Sample, rate: Vector, axis: Axis) -> Bool {
   (rate.along(axis) - measured).abs() <= @limit().along(axis)
 }
 
-fn Clearance.is_beyond(self, sample: Sample, rate: Vector, axis: Axis) -> Bool {
+fn Clearance.is_sure_to_contradict(self, sample: Sample, rate: Vector, axis: Axis) -> Bool {
   measured = sample.reading(axis) else return false
   needed = @tolerance.along(axis) + leeway(@doubt, @tolerance.along(axis))
   (rate.along(axis) - measured).abs() > needed * (1.0 + rounding) + @error

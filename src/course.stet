@@ -198,13 +198,15 @@ pub proof fn moves_on(model: Model, case: Case, flight: Flight, next: Step) {
   resumes(model, case, flight, flight.step.to)
 }
 
-// The fault is under way, and doesn't end in the step. So the step is the same for all such cases.
-pub spec fn is_steady(case: Case, step: Step) -> Bool {
+// The fault began before the step, and doesn't end in it. So it's the same step for all such cases.
+pub spec fn is_unsplit_after_onset(case: Case, step: Step) -> Bool {
   case.onset < step.from and (case.ends < step.from or case.ends >= step.to)
 }
 
 pub proof fn takes_one_stride(model: Model, case: Case, step: Step, motion: Motion, to: Seconds) {
-  require is_steady(case, step), step.from < to <= step.to, can_stride(model, step, step.from, to)
+  require is_unsplit_after_onset(case, step),
+    step.from < to <= step.to,
+    can_stride(model, step, step.from, to)
 
   claim identical(
     carried(model, case, step, motion, step.from, to),

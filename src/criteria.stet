@@ -1,7 +1,7 @@
-// What a descent looks for. A strict one looks for a fit. If it finds none but meets undecided
-// points, the integrator's error could be why. A false theory has those too, though, wherever its
-// misses pass through the tolerance. So a lenient descent then looks for a point that would fit if
-// every error were forgiven, which a false theory seldom has.
+// What a descent looks for. A strict one looks for a fit. If it finds none but some points are
+// undecided, the integrator's error could be why. A false theory has those too, though, wherever
+// its misses pass through the tolerance. So a lenient descent then looks for a point that would fit
+// if every error were forgiven, which a false theory seldom has.
 import ./allowance { Allowance }
 import ./baseline { Plan }
 import ./convoy { Convoy }
@@ -22,7 +22,7 @@ pub trait Criterion {
   // The sample that settles the healthy spacecraft, and with it any later onset.
   first_clue(self, plan: Plan) -> Sample
 
-  // The first that the point meets, or none if it passes.
+  // The earliest one, or none if the point passes.
   objection(self, plan: Plan, point: Point) -> Objection?
 
   // How far beyond the tolerance a prediction may be, in degrees a second. There's a row for each

@@ -75,13 +75,17 @@ pub fn read(text: [u8]) -> Inquiry {
   inquiry
 }
 
-// In binary, 1.95 is more than 0.05 below 2, and 3 times 0.15 is less than 0.45. So this is
-// stretched by more than reading the numbers, and turning the rates to radians and back, could
-// round away.
+// In binary, 1.95 is more than 0.05 below 2, and 3 times 0.15 is less than 0.45. So the tolerance
+// gets a hair, of these shares of itself and of the initial rate. That's more than reading the
+// numbers, and turning the rates to radians and back, could round away. The rounding that builds up
+// in flight has a second hair, which `weigh` in replay.stet adds in a steady spin.
+const hair_of_tolerance = 1e-11
+const hair_of_rate = 4.0 * F64.epsilon()
+
 pub fn Inquiry.tolerance(self) -> Vector {
   Vector(@noise[0], @noise[1], @noise[2])
-    .scaled(@sigmas * (1.0 + 1e-11))
-    .plus_scaled(to_vector(@initial_rate).magnitudes(), 4.0 * F64.epsilon())
+    .scaled(@sigmas * (1.0 + hair_of_tolerance))
+    .plus_scaled(to_vector(@initial_rate).magnitudes(), hair_of_rate)
 }
 
 pub fn Sizes.count(self) -> Int {

@@ -3,7 +3,7 @@ import masks
 import ./motion { Body, Motion, Stride }
 import ./record { Sample, is_too_far }
 import ./rows { Rows }
-import ./rules { is_met }
+import ./rules { misses_nothing }
 import ./vector { Vector }
 
 // Two AVX-512 vectors or four of AVX2, so that one's latency is hidden behind the others' work.
@@ -93,7 +93,7 @@ pub fn Lanes.copy_from(edit self, other: Lanes) {
 }
 
 // `found` lists, in rising order, just those lanes before `end` that miss a reading.
-pub spec fn Lanes.are_contradicted(
+pub spec fn Lanes.lists_misses(
   self,
   found: [Size],
   sample: Sample,
@@ -104,31 +104,29 @@ pub spec fn Lanes.are_contradicted(
     every i in 0..j { found[i] < found[j] }
   })
     and (every lane in found {
-      lane < min(end, @size) and not is_met(sample, @at(lane), tolerance)
+      lane < min(end, @size) and not misses_nothing(sample, @at(lane), tolerance)
     })
-    and every lane in 0..min(end, @size) { is_met(sample, @at(lane), tolerance) or found.has(lane) }
+    and every lane in 0..min(end, @size) {
+      misses_nothing(sample, @at(lane), tolerance) or found.has(lane)
+    }
 }
 
-// Adds to `found`, in rising order, the position of each motion that the sample contradicts.
-pub simd fn Lanes.find_contradicted(
-  self,
-  sample: Sample,
-  tolerance: Vector,
-  edit found: List<Size>,
-) {
+// Adds to `found`, in rising order, the position of each motion that misses a reading. An allowance
+// may still excuse it.
+pub simd fn Lanes.find_misses(self, sample: Sample, tolerance: Vector, edit found: List<Size>) {
   proved require found.is_empty()
 
-  // A gap contradicts no lane.
-  claim @are_contradicted(found, sample, tolerance, @size)
+  // No lane misses a gap.
+  claim @lists_misses(found, sample, tolerance, @size)
 
   Vector { x, y, z } = sample.readings
   for at, block in @blocks {
-    invariant @are_contradicted(found, sample, tolerance, at * width)
+    invariant @lists_misses(found, sample, tolerance, at * width)
 
     var strays: u64 = 0
     for k in 0..width {
       invariant every j in 0..64 {
-        has_bit(strays, j) == (j < k and not is_met(sample, block.get(j), tolerance))
+        has_bit(strays, j) == (j < k and not misses_nothing(sample, block.get(j), tolerance))
       }
 
       has_strayed = is_too_far(x, block.rate.x[k], tolerance.x)
@@ -139,10 +137,10 @@ pub simd fn Lanes.find_contradicted(
 
     spec var done = 0
     while strays != 0 {
-      invariant 0 <= done <= width
-        and @are_contradicted(found, sample, tolerance, at * width + done)
+      invariant 0 <= done <= width and @lists_misses(found, sample, tolerance, at * width + done)
       invariant every j in 0..64 {
-        has_bit(strays, j) == (done <= j < width and not is_met(sample, block.get(j), tolerance))
+        has_bit(strays, j)
+          == (done <= j < width and not misses_nothing(sample, block.get(j), tolerance))
       }
 
       spec done = masks.first_set_bit(strays) + 1

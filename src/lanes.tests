@@ -50,7 +50,7 @@ test "lanes act as a plain list of motions does" (actions: List<Action>, start: 
         sample = Sample(2, 0, reading(x), reading(y), reading(z))
         tolerance = Vector(0.5, 1.0, 0.7)
         var found = List<Size>(), expected = List<Size>()
-        lanes.find_contradicted(sample, tolerance, edit found)
+        lanes.find_misses(sample, tolerance, edit found)
         for i, motion in plain {
           if Axis.all.any(axis => sample.misses(axis, motion.rate, tolerance.along(axis))) {
             expected.push(i)
@@ -71,6 +71,6 @@ test "an idle lane is never reported" {
   var lanes = Lanes(), found = List<Size>()
   lanes.push(Motion { ..some_motion(1), rate: zero })
   sample = Sample(2, 0, 9.0, none, none)
-  lanes.find_contradicted(sample, Vector(1.0, 1.0, 1.0), edit found)
+  lanes.find_misses(sample, Vector(1.0, 1.0, 1.0), edit found)
   expect found == [0]
 }

@@ -1,4 +1,4 @@
-// The measured spin rates, and what it takes for one of them to contradict a prediction.
+// The measured spin rates, and what it takes for a prediction to miss one of them.
 import csv
 import math { pi }
 import ./seconds { Interval, Seconds, Time }

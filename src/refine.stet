@@ -80,7 +80,7 @@ fn search(plan: Plan, grid: Grid, start: Lead?) -> Found {
   if found is :fit(fit) and not is_confirmed(fit, plan, grid) { :nothing } else { found }
 }
 
-// `longest` is the case that lasted longest, and `undecided` has some points that the zoom met.
+// `longest` is the case that lasted longest, and `undecided` has some points from the zoom.
 pub fn descend(plan: Plan, grid: Grid, longest: Point, undecided: [Point] = []) -> Found {
   if grid.case_count() == 1 { return :nothing }
 

@@ -17,8 +17,11 @@ const negligible_share = 0.1
 // many times larger.
 const doubt_margin = 1000.0
 
-// In a steady spin the error is only rounding, and it excuses up to this share of the tolerance.
-const rounding_share = 0.0001
+// Two hairs keep rounding from deciding a reading that's exactly at the tolerance. The one in
+// `Inquiry.tolerance` is for reading the numbers, and is always given. This one is for the rounding
+// that builds up in flight, which is the only error in a steady spin. It's at most this share of
+// the tolerance.
+const steady_spin_hair = 0.0001
 
 pub type Verdict =
   | fits
@@ -90,7 +93,7 @@ pub fn Flight.predict(edit self, model: Model, case: Case, time: Seconds) -> Mot
 pub fn replay(model: Model, case: Case, record: Record) -> Verdict {
   claim is_verdict(result, model, case, record)
 
-  // The cited reading exists and contradicts the case, and no earlier sample does.
+  // The cited reading exists and contradicts the case, and each earlier sample agrees with it.
   claim if result is :ruled_out(cited) {
     cited.is_a_reading(record)
       and contradicts(record, cited.sample, cited.axis, model, case)
@@ -107,13 +110,13 @@ pub fn replay(model: Model, case: Case, record: Record) -> Verdict {
       and (result is :fits or not rules.has_small_error(last, record.tolerance))
   }
 
-  // If a case's first miss is a sure one, that sample rules it out.
+  // If the first sample that doesn't agree surely contradicts the case, it rules the case out.
   claim every index, sample in record.samples {
     every axis: Axis {
       motion = motion_at(record, index, model, case)
       allowance = rules.allowance_at(record, index, model, case)
       if agrees_before(record, index, model, case)
-          and rules.is_sure_miss(sample, axis, motion, allowance, record.tolerance) {
+          and rules.surely_contradicts(sample, axis, motion, allowance, record.tolerance) {
         result is :ruled_out(cited) and cited.sample == index
       }
     }
@@ -137,7 +140,7 @@ pub fn replay(model: Model, case: Case, record: Record) -> Verdict {
 }
 
 // Returns the verdict on a case that has got as far as this sample, or none if it goes on. The
-// first miss always ends a case, so a later sample is never cited in its place.
+// first sample that doesn't agree always ends a case, so a later one is never cited in its place.
 pub fn judge(record: Record, index: Size, motion: Motion, allowance: Allowance) -> Verdict? {
   require index < record.samples.size
 
@@ -158,7 +161,7 @@ pub fn judge(record: Record, index: Size, motion: Motion, allowance: Allowance) 
     match weigh(sample, axis, motion, allowance, tolerance) {
       :excused => {}
       :unclear => is_unclear = true
-      :contradicts => {
+      :surely_contradicts => {
         predicted = motion.rate.along(axis) * degrees_per_radian
         return :ruled_out(Citation { sample: index, axis, predicted, allowance: allowance.size })
       }
@@ -171,7 +174,7 @@ pub fn judge(record: Record, index: Size, motion: Motion, allowance: Allowance) 
 }
 
 // What one reading says of a case. It's unclear if the integrator's error could change that.
-type Weight = excused | unclear | contradicts
+type Weight = excused | unclear | surely_contradicts
 
 fn weigh(
   sample: Sample,
@@ -182,15 +185,17 @@ fn weigh(
 ) -> Weight {
   claim (result is :excused)
     == rules.is_excused(sample, axis, motion, allowance, tolerance.along(axis))
-  claim (result is :contradicts) == rules.is_sure_miss(sample, axis, motion, allowance, tolerance)
+  claim (result is :surely_contradicts)
+    == rules.surely_contradicts(sample, axis, motion, allowance, tolerance)
 
   (rate, limit) = (motion.rate, tolerance.along(axis))
   if not sample.misses(axis, rate, limit) { return :excused }
 
   // A steady rate is a number that was entered, so a reading can be exactly at the tolerance.
+  // `limit` has the hair from `Inquiry.tolerance`, and this adds the one for a steady spin.
   own_error = possible_error(motion.doubt)
   if is_negligible(own_error, limit)
-      and is_steady(motion)
+      and is_steady_spin(motion)
       and not sample.misses(axis, rate, limit + excusable_rounding(own_error, limit)) {
     return :excused
   }
@@ -198,7 +203,7 @@ fn weigh(
   (widest, error) = (limit + allowance.size, own_error + allowance.error)
   if sample.misses(axis, rate, widest) {
     is_sure = is_negligible(error, limit) or sample.misses(axis, rate, widest + error)
-    return if is_sure { :contradicts } else { :unclear }
+    return if is_sure { :surely_contradicts } else { :unclear }
   }
 
   // A variant that strays tends to widen the allowance, so an excuse needs the margin as well.
@@ -211,11 +216,11 @@ fn weigh(
 pub inline fn possible_error(doubt: F64) -> F64 { doubt_margin * doubt * degrees_per_radian }
 
 pub inline fn excusable_rounding(error: F64, tolerance: F64) -> F64 {
-  min(error, rounding_share * tolerance)
+  min(error, steady_spin_hair * tolerance)
 }
 
 // Any spin is about the momentum, to within the error, so nothing turns it.
-fn is_steady(motion: Motion) -> Bool {
+fn is_steady_spin(motion: Motion) -> Bool {
   turning = vector.zero.plus_cross(motion.momentum, motion.rate)
   turning.norm() <= doubt_margin * motion.doubt * motion.momentum.norm()
 }

@@ -1,5 +1,15 @@
 // What a verdict means, in the terms that claims use. None of this is run, and it shares no test
 // with the code that judges a case. Every road to a verdict is proved against it.
+//
+// These words, from the weakest up, say how far a reading is from a case's prediction:
+// - It *misses* if it's further than a limit, which is its tolerance unless another is given.
+// - It misses *beyond rounding* if the hair for a steady spin doesn't cover that.
+// - It *contradicts* the case if it misses by more than its tolerance and the allowance together.
+// - It *surely contradicts* the case if neither rounding nor the integrator's error could be why.
+//   Only that rules a case out.
+//
+// A reading is *excused* if it doesn't miss beyond rounding, or is surely within the allowance. A
+// sample whose readings are all excused *agrees* with the case, and the case has then *met* it.
 import ./allowance { Allowance, no_allowance }
 import ./course { prediction }
 import ./model { Case, Model, healthy }
@@ -52,9 +62,9 @@ pub spec fn is_ended_by(
   sample = record.samples.get(index) else return false
   tolerance = record.tolerance
   (on_x, on_y, on_z) = (
-    is_sure_miss(sample, :x, motion, allowance, tolerance),
-    is_sure_miss(sample, :y, motion, allowance, tolerance),
-    is_sure_miss(sample, :z, motion, allowance, tolerance),
+    surely_contradicts(sample, :x, motion, allowance, tolerance),
+    surely_contradicts(sample, :y, motion, allowance, tolerance),
+    surely_contradicts(sample, :z, motion, allowance, tolerance),
   )
 
   is_last = index == record.samples.size - 1
@@ -71,7 +81,7 @@ pub spec fn is_ended_by(
   }
 }
 
-// No sample before `end` contradicts the case.
+// Each sample before `end` agrees with the case.
 pub spec fn agrees_before(record: Record, end: Int, model: Model, case: Case) -> Bool {
   every i in 0..end { agrees(record, i, model, case) }
 }
@@ -85,7 +95,7 @@ pub spec fn agrees(record: Record, index: Int, model: Model, case: Case) -> Bool
 pub spec fn contradicts(record: Record, index: Int, axis: Axis, model: Model, case: Case) -> Bool {
   sample = record.samples.get(index) else return false
   limit = record.tolerance.along(axis) + allowance_at(record, index, model, case).size
-  is_miss(sample, axis, prediction(model, case, sample.time), limit)
+  misses(sample, axis, prediction(model, case, sample.time), limit)
 }
 
 pub spec fn motion_at(record: Record, index: Int, model: Model, case: Case) -> Motion {
@@ -98,7 +108,7 @@ pub spec fn allowance_at(record: Record, index: Int, model: Model, case: Case) -
   shares(model, case, sample.time, prediction(model, case, sample.time), model.variants.size / 2)
 }
 
-// Each reading needs no allowance, or is surely within it.
+// The sample agrees with a case that has this motion and allowance.
 pub spec fn is_allowed(
   sample: Sample,
   motion: Motion,
@@ -118,40 +128,41 @@ pub spec fn is_excused(
   allowance: Allowance,
   limit: F64,
 ) -> Bool {
-  if not is_beyond(sample, axis, motion, limit) { return true }
+  if not misses_beyond_rounding(sample, axis, motion, limit) { return true }
   miss = (in_degrees(motion, axis) - sample.readings.along(axis)).abs()
   error = 1000.0 * motion.doubt * degrees_per_radian
-  not is_miss(sample, axis, motion, limit + allowance.size)
+  not misses(sample, axis, motion, limit + allowance.size)
     and (error + allowance.error <= 0.1 * limit or miss + error <= limit + allowance.least)
 }
 
-// Each reading is within the tolerance itself.
-pub spec fn is_met(sample: Sample, motion: Motion, tolerance: Vector) -> Bool {
-  not is_miss(sample, :x, motion, tolerance.x)
-    and not is_miss(sample, :y, motion, tolerance.y)
-    and not is_miss(sample, :z, motion, tolerance.z)
+// No reading misses its tolerance, with no help from an allowance or the hair for a steady spin.
+pub spec fn misses_nothing(sample: Sample, motion: Motion, tolerance: Vector) -> Bool {
+  not misses(sample, :x, motion, tolerance.x)
+    and not misses(sample, :y, motion, tolerance.y)
+    and not misses(sample, :z, motion, tolerance.z)
 }
 
 // Only a reading can be missed, and never a gap.
-pub spec fn is_miss(sample: Sample, axis: Axis, motion: Motion, limit: F64) -> Bool {
+pub spec fn misses(sample: Sample, axis: Axis, motion: Motion, limit: F64) -> Bool {
   measured = sample.readings.along(axis)
   not measured.is_nan() and (in_degrees(motion, axis) - measured).abs() > limit
 }
 
-// The reading is further off than the tolerance. At rest or in a steady spin, where the error is
-// all rounding, a negligible one is added to that, up to a ten-thousandth of it.
-pub spec fn is_beyond(sample: Sample, axis: Axis, motion: Motion, limit: F64) -> Bool {
+// At rest or in a steady spin, where the error is all rounding, a negligible one is added to the
+// tolerance, up to a ten-thousandth of it. The tolerance has a hair of its own already, from
+// `Inquiry.tolerance`.
+pub spec fn misses_beyond_rounding(sample: Sample, axis: Axis, motion: Motion, limit: F64) -> Bool {
   error = 1000.0 * motion.doubt * degrees_per_radian
-  is_steady = vector.zero.plus_cross(motion.momentum, motion.rate).norm()
+  is_steady_spin = vector.zero.plus_cross(motion.momentum, motion.rate).norm()
     <= 1000.0 * motion.doubt * motion.momentum.norm()
-  is_miss(sample, axis, motion, limit)
-    and (not (is_steady and error <= 0.1 * limit)
-      or is_miss(sample, axis, motion, limit + min(error, 0.0001 * limit)))
+  misses(sample, axis, motion, limit)
+    and (not (is_steady_spin and error <= 0.1 * limit)
+      or misses(sample, axis, motion, limit + min(error, 0.0001 * limit)))
 }
 
-// The reading is beyond the tolerance, and the allowance too. A thousand times the estimated errors
-// is at most a tenth of the tolerance, or is too small to explain the miss.
-pub spec fn is_sure_miss(
+// A thousand times the estimated errors is at most a tenth of the tolerance, or is too small to
+// explain the miss.
+pub spec fn surely_contradicts(
   sample: Sample,
   axis: Axis,
   motion: Motion,
@@ -160,9 +171,9 @@ pub spec fn is_sure_miss(
 ) -> Bool {
   limit = tolerance.along(axis)
   error = 1000.0 * motion.doubt * degrees_per_radian + allowance.error
-  is_beyond(sample, axis, motion, limit)
-    and is_miss(sample, axis, motion, limit + allowance.size)
-    and (error <= 0.1 * limit or is_miss(sample, axis, motion, limit + allowance.size + error))
+  misses_beyond_rounding(sample, axis, motion, limit)
+    and misses(sample, axis, motion, limit + allowance.size)
+    and (error <= 0.1 * limit or misses(sample, axis, motion, limit + allowance.size + error))
 }
 
 // The estimated error is at most a tenth of the smallest tolerance.
@@ -285,7 +296,7 @@ pub proof fn only_excuses(
   exact = model.taken_as_exact()
   prove every i, sample in record.samples {
     if agrees(record, i, exact, case) {
-      is_within(sample, motion_at(record, i, model, case), record.tolerance)
+      misses_nothing_beyond_rounding(sample, motion_at(record, i, model, case), record.tolerance)
     }
   } by {
     needs_no_allowance(sample, motion_at(record, i, model, case), record.tolerance)
@@ -293,13 +304,14 @@ pub proof fn only_excuses(
 }
 
 proof fn needs_no_allowance(sample: Sample, motion: Motion, tolerance: Vector) {
-  claim is_allowed(sample, motion, no_allowance, tolerance) == is_within(sample, motion, tolerance)
+  claim is_allowed(sample, motion, no_allowance, tolerance)
+    == misses_nothing_beyond_rounding(sample, motion, tolerance)
 }
 
-spec fn is_within(sample: Sample, motion: Motion, tolerance: Vector) -> Bool {
-  not is_beyond(sample, :x, motion, tolerance.x)
-    and not is_beyond(sample, :y, motion, tolerance.y)
-    and not is_beyond(sample, :z, motion, tolerance.z)
+spec fn misses_nothing_beyond_rounding(sample: Sample, motion: Motion, tolerance: Vector) -> Bool {
+  not misses_beyond_rounding(sample, :x, motion, tolerance.x)
+    and not misses_beyond_rounding(sample, :y, motion, tolerance.y)
+    and not misses_beyond_rounding(sample, :z, motion, tolerance.z)
 }
 
 // Up to its onset, a case has the healthy spacecraft's shares.

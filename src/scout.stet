@@ -336,7 +336,7 @@ fn Scout.check_samples(edit self, leap: Leap, to: Seconds) {
     if view.clearance.clears_all(sample, low, high) {
       proof shares(sample.time.units - @now.units, to.units - @now.units)
       prove every lane, member in @members {
-        if @margin_held { @meets(member, sample) }
+        if @margin_held { @misses_nothing(member, sample) }
       } by {
         envelope.holds_cubic(@lanes, view.to_rate, lane, share)
         view.clearance.clears_envelope(
@@ -386,7 +386,7 @@ fn Scout.judge_strays(edit self, view: View) {
     edit @strays,
   )
   prove every lane, member in @members {
-    if @margin_held and @watch.has(lane) { @meets(member, sample) }
+    if @margin_held and @watch.has(lane) { @misses_nothing(member, sample) }
   } by {
     clearance.clears_lane(
       sample,
@@ -401,7 +401,7 @@ fn Scout.judge_strays(edit self, view: View) {
     @leaving.push(lane)
     if @plan.model.is_uncertain() { continue }
 
-    axis = clearance.sure_miss(sample, rate) else continue
+    axis = clearance.cited_axis(sample, rate) else continue
     member = @members[lane]
     cited = Citation { sample: @next_sample, axis, predicted: rate.along(axis) }
     prove if @margin_held {
@@ -490,9 +490,9 @@ spec fn Scout.stands(self, member: Int) -> Bool {
           <= 1e8))
 }
 
-spec fn Scout.meets(self, member: Int, sample: Sample) -> Bool {
+spec fn Scout.misses_nothing(self, member: Int, sample: Sample) -> Bool {
   case = @cases.get(member) else return false
   motion = prediction(@plan.model, case, sample.time)
-  rules.is_met(sample, motion, @plan.record.tolerance)
+  rules.misses_nothing(sample, motion, @plan.record.tolerance)
     and 0.0 <= motion.doubt <= @margin.doubt <= 1e8
 }

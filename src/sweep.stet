@@ -331,7 +331,7 @@ fn Batch.judge_lanes(
       @suspects.push(lane)
     }
   } else {
-    predictions.find_contradicted(sample, plan.record.tolerance, edit @suspects)
+    predictions.find_misses(sample, plan.record.tolerance, edit @suspects)
   }
 
   @leaving.clear()

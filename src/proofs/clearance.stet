@@ -12,7 +12,7 @@ proof fn clears_axis(
     clearance.is_near(rate, motion),
     clearance.is_clear(sample, rate, axis)
 
-  claim not is_miss(sample, axis, motion, clearance.tolerance.along(axis))
+  claim not misses(sample, axis, motion, clearance.tolerance.along(axis))
 
   if sample.reading(axis) is some(measured) {
     stays_within(
@@ -39,7 +39,7 @@ proof fn envelope_clears_axis(
   require in_degrees(motion, axis).abs() <= 1e8,
     (cubic.along(axis) - in_degrees(motion, axis)).abs() <= clearance.error + clearance.slack
 
-  claim not is_miss(sample, axis, motion, clearance.tolerance.along(axis))
+  claim not misses(sample, axis, motion, clearance.tolerance.along(axis))
 
   if sample.reading(axis) is some(measured) {
     (tolerance, error, slack) = (clearance.tolerance.along(axis), clearance.error, clearance.slack)
@@ -59,7 +59,7 @@ proof fn envelope_clears_axis(
   }
 }
 
-proof fn misses_axis(
+proof fn contradicts_on_axis(
   clearance: Clearance,
   sample: Sample,
   rate: Vector,
@@ -68,9 +68,9 @@ proof fn misses_axis(
 ) {
   require clearance.is_ordinary(sample),
     clearance.is_near(rate, motion),
-    clearance.is_beyond(sample, rate, axis)
+    clearance.is_sure_to_contradict(sample, rate, axis)
 
-  claim is_sure_miss(sample, axis, motion, no_allowance, clearance.tolerance)
+  claim surely_contradicts(sample, axis, motion, no_allowance, clearance.tolerance)
 
   (measured, tolerance) = (sample.readings.along(axis), clearance.tolerance.along(axis))
   needed = tolerance + leeway(clearance.doubt, tolerance)
