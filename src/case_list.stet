@@ -7,11 +7,10 @@ import ./figures { decimal_text }
 import ./findings { Study }
 import ./grid { Point }
 import ./inquiry { Amount }
-import ./outcomes { Outcomes, fits_key, undecided_key }
+import ./outcomes { Outcomes, fits_key, has_kind, is_known, is_ruled_out, undecided_key }
 import ./record { Record }
 import ./refine { Lead }
 import ./seconds { Time }
-import ./vector { Axis }
 
 // Enough to fill the lanes when most of a piece's cases have left them.
 const largest_piece = 1024
@@ -131,14 +130,14 @@ spec fn rows_text(name: [u8], study: Study, keys: [Int], found: Outcomes, first:
     + name
     + case_text(study, first + i)
     + verdict_text(key, study.record)
-    + (if key >= 0 { figures.exact(predicted).bytes } else { [] })
+    + (if has_kind(key, :ruled_out) { figures.exact(predicted).bytes } else { [] })
     + allowance_text(study, key, found.allowances.get(i) else 0.0)
     + "\n".bytes
 }
 
 spec fn allowance_text(study: Study, key: Int, allowance: F64) -> [u8] {
   if study.candidate.model.variants.is_empty() { return [] }
-  if key < 0 { return ",".bytes }
+  if not has_kind(key, :ruled_out) { return ",".bytes }
   ",".bytes + figures.allowance(allowance, study.record.tolerance).bytes
 }
 
@@ -155,11 +154,11 @@ spec fn size_and_onset(size: Amount, onset: Time) -> [u8] {
 }
 
 spec fn verdict_text(key: Int, record: Record) -> [u8] {
-  if key == fits_key { return "survives,,,,,".bytes }
-  if key < 0 { return "undecided,,,,,".bytes }
+  if has_kind(key, :fits) { return "survives,,,,,".bytes }
+  if has_kind(key, :undecided) { return "undecided,,,,,".bytes }
 
-  sample = record.samples.get(key / 3) else return []
-  axis = Axis.all[key % 3]
+  sample = outcomes.cited_sample(key, record) else return []
+  axis = outcomes.cited_axis(key)
   "ruled out,{sample.line},".bytes
     + decimal_text(sample.time.units, 6)
     + ",{axis.name},".bytes
@@ -168,7 +167,7 @@ spec fn verdict_text(key: Int, record: Record) -> [u8] {
 }
 
 fn text_of(study: Study, found: Outcomes) -> Text {
-  proved require every key in found.keys { key >= undecided_key }
+  proved require every key in found.keys { is_known(key) }
   claim result == rows_text(quoted(study.candidate.name), study, found.keys, found, found.first)
 
   (name, grid) = (quoted(study.candidate.name), study.candidate.grid)
@@ -189,10 +188,10 @@ fn text_of(study: Study, found: Outcomes) -> Text {
     prove text == start + name + case_text(study, found.first + i)
     if replace(edit last_key, key) != key { verdict = verdict_cells(key, study.record) }
     text.add(verdict)
-    if key >= 0 { text.add_f64(found.predictions[i]) }
+    if is_ruled_out(key) { text.add_f64(found.predictions[i]) }
     if study.candidate.model.is_uncertain() {
       text.push(',')
-      if key >= 0 {
+      if is_ruled_out(key) {
         text.add(figures.allowance(found.allowance(i), study.record.tolerance))
       }
     }
@@ -246,7 +245,7 @@ fn quoted(name: Str) -> Text {
 
 // Leaves out the prediction and the allowance, which come last.
 fn verdict_cells(key: Int, record: Record) -> Text {
-  claim if key >= undecided_key { result == verdict_text(key, record) }
+  claim if is_known(key) { result == verdict_text(key, record) }
 
   if key == fits_key { return "survives,,,,," }
   if key == undecided_key { return "undecided,,,,," }

@@ -2,7 +2,7 @@
 import ./baseline { Plan }
 import ./figures { Precision }
 import ./grid { Grid }
-import ./outcomes { Outcomes }
+import ./outcomes { Outcomes, has_kind, is_ruled_out }
 import ./patches { Patch }
 import ./vector
 
@@ -28,7 +28,7 @@ spec fn is_listed(keys: [Int], width: Int, row: Int, column: Int, with_ruled_out
   row >= 0
     and 0 <= column < width
     and keys.get(row * width + column) is some(key)
-    and (with_ruled_out or key < 0)
+    and (with_ruled_out or not has_kind(key, :ruled_out))
 }
 
 pub spec fn are_in_order(groups: [Group]) -> Bool {
@@ -53,7 +53,7 @@ pub fn of(plan: Plan, grid: Grid, edit found: Outcomes, with_ruled_out: Bool) ->
   for at, patch in all {
     invariant groups.size == at and every i in 0..at { groups[i].patch == all[i] }
 
-    if patch.key < 0 {
+    if not is_ruled_out(patch.key) {
       groups.push(Group { patch })
       continue
     }
@@ -91,7 +91,7 @@ fn listed_patches(keys: [Int], width: Size, with_ruled_out: Bool) -> List<Patch>
   }
 
   var all = patches.cover(keys, width)
-  if not with_ruled_out { all.retain(patch => patch.key < 0) }
+  if not with_ruled_out { all.retain(patch => not is_ruled_out(patch.key)) }
   all.sort_by_int(patch => patch.key)
   all
 }

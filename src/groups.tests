@@ -1,5 +1,6 @@
 import ./baseline { Plan }
 import ./trials { long_trial }
+import ./vector { Axis }
 
 // Returns whether any prediction had to be sharpened.
 fn expect_plain_ends(seed: u64) -> Bool {
@@ -15,7 +16,9 @@ fn expect_plain_ends(seed: u64) -> Bool {
 
 fn written(groups: [Group], plan: Plan) -> List<(Patch, Text, Text)> {
   groups.map(group => {
-    tolerance = plan.record.tolerance.along(outcomes.axis_of(max(group.patch.key, 0)))
+    key = group.patch.key
+    axis: Axis = if is_ruled_out(key) { outcomes.axis_of(key) } else { :x }
+    tolerance = plan.record.tolerance.along(axis)
     (group.patch, figures.rate(group.lowest, tolerance), figures.rate(group.highest, tolerance))
   })
 }

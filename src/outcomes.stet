@@ -7,7 +7,7 @@ import ./grid { Grid, Point }
 import ./pinpoint { Query }
 import ./model { Case }
 import ./principal { Frame }
-import ./record { Record, degrees_per_radian }
+import ./record { Record, Sample, degrees_per_radian }
 import ./replay { Citation, Verdict }
 import ./rules { is_due, is_verdict }
 import ./scout
@@ -24,11 +24,20 @@ const largest_batch = 768  // With few sizes, a strip is longer than it's meant 
 // A report only pinpoints a few cases, and small batches spread those over the cores.
 const queries_per_batch = 128
 
-// A verdict without its prediction. A citation's key is 0 or more, and rises with the sample and
-// then with the axis.
+// A *key* is a verdict without its prediction. A citation's is 0 or more, and rises with the sample
+// and then with the axis, so the case with the greater one lasted longer.
 pub const fits_key = -1
 pub const undecided_key = -2
 const unknown_key = -3
+
+// These are in the order of their keys, so sorting by key brings each kind's together.
+pub type VerdictKind = undecided | fits | ruled_out
+
+pub inline fn is_ruled_out(key: Int) -> Bool { key >= 0 }
+
+pub inline fn kind_of(key: Int) -> VerdictKind {
+  if is_ruled_out(key) { :ruled_out } else if key == fits_key { :fits } else { :undecided }
+}
 
 pub fn sample_of(key: Int) -> Size { key / Axis.all.size }
 
@@ -37,6 +46,21 @@ pub fn axis_of(key: Int) -> Axis { Axis.all[key % Axis.all.size] }
 pub fn measured(key: Int, record: Record) -> F64 {
   record.samples[sample_of(key)].reading(axis_of(key)) else panic("a gap is never cited")
 }
+
+// What a key says, for claims, which share nothing with the code above. Each key has just one kind.
+pub spec fn has_kind(key: Int, kind: VerdictKind) -> Bool {
+  match kind {
+    :undecided => key <= undecided_key
+    :fits => key == fits_key
+    :ruled_out => key >= 0
+  }
+}
+
+pub spec fn is_known(key: Int) -> Bool { key >= undecided_key }
+
+pub spec fn cited_sample(key: Int, record: Record) -> Sample? { record.samples.get(key / 3) }
+
+pub spec fn cited_axis(key: Int) -> Axis { Axis.all[key.floor_mod(3)] }
 
 // Each list has an item for each case, from the grid's case `first` on.
 pub type Outcomes {
@@ -324,6 +348,12 @@ spec fn are_entries(
           margin_held[i],
         )
     }
+}
+
+// The key of the cases that lasted longest, of those that are ruled out.
+pub fn Outcomes.last_citation(self) -> Int? {
+  key = try @keys.max()
+  if is_ruled_out(key) { key } else { none }
 }
 
 // The plain replay's prediction is at most this far from the one in `predictions`.

@@ -150,9 +150,7 @@ fn first_fit(plan: Plan, finer: Grid, found: Outcomes) -> Point? {
 // Of the cases that the same sample ruled out, this prefers one that met it on more axes, then the
 // nearest miss, and then the first. It sharpens those that it can't tell apart.
 pub fn lead(plan: Plan, grid: Grid, edit found: Outcomes) -> Lead? {
-  key = try found.keys.max()
-  if key < 0 { return none }
-
+  key = try found.last_citation()
   measured = outcomes.measured(key, plan.record)
   var rivals = List<Size>(), nearest = F64.infinity()
   for i, each_key in found.keys {
@@ -178,7 +176,8 @@ fn could_be_within(miss: F64, error: F64, limit: F64) -> Bool {
   miss <= (limit + error) * (1.0 + 8.0 * F64.epsilon())
 }
 
-// Joins the leads of two runs of cases. Both have to have been sharpened.
+// Joins the leads of two runs of cases. Both have to have been sharpened. As in `lead`, the later
+// citation wins, and then the nearer miss.
 pub fn better(earlier: Lead?, later: Lead?) -> Lead? {
   (some(a), some(b)) = (earlier, later) else return earlier else later
   if (b.key, -b.miss) > (a.key, -a.miss) { b } else { a }

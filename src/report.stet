@@ -8,39 +8,36 @@ import ./findings { Finding }
 import ./glitches { Glitch }
 import ./grid { Grid }
 import ./groups { Group }
-import ./outcomes { fits_key, undecided_key }
+import ./outcomes { VerdictKind, has_kind, kind_of }
 import ./patches { Patch }
 import ./record { Record }
 import ./replay { advice_if_undecided }
 import ./seconds
 import ./vector { Axis }
 
-table Section | title: Str {
-  surviving   | "SURVIVING"
-  undecided   | "UNDECIDED"
-  ruled_out   | "RULED OUT"
+table Section | title: Str  | kind: VerdictKind {
+  surviving   | "SURVIVING" | :fits
+  undecided   | "UNDECIDED" | :undecided
+  ruled_out   | "RULED OUT" | :ruled_out
 }
 
 // Each key is listed in just one section.
 spec fn Section.lists(self, key: Int) -> Bool {
   match self {
-    :surviving => key == fits_key
-    :undecided => key <= undecided_key
-    :ruled_out => key >= 0
+    :surviving => has_kind(key, :fits)
+    :undecided => has_kind(key, :undecided)
+    :ruled_out => has_kind(key, :ruled_out)
   }
 }
 
 fn Section.groups_of(self, finding: Finding) -> [Group] {
   claim identical(result, finding.groups.filter(group => @lists(group.patch.key)))
 
+  // The groups are in order of key, and so in order of kind. A section's are therefore all
+  // together.
   all = finding.groups[..]
-  undecided = all.partition_point(group => group.patch.key <= undecided_key)
-  unrefuted = all.partition_point(group => group.patch.key <= fits_key)
-  (from, to) = match self {
-    :surviving => (undecided, unrefuted)
-    :undecided => (0, undecided)
-    :ruled_out => (unrefuted, all.size)
-  }
+  from = all.partition_point(group => Int(kind_of(group.patch.key)) < Int(@kind))
+  to = all.partition_point(group => Int(kind_of(group.patch.key)) <= Int(@kind))
 
   proof only_between(self, all, from, to)
   all[from..to]
