@@ -24,9 +24,21 @@ const ball = """
 // 1 N m about x from 2 s on, with a gap over the onset.
 const rates = "time,x,y,z\n0,0,0,0\n1,0.03,0,0\n2,,,\n3,,0.01,0\n4,2.04,0,\n5,2.98,0,0\n"
 
-fn with_tool(scene: fn()) {
-  scenarios.run(main, autostart: false, files: [("ball.json", ball), ("rates.csv", rates)], scene)
+fn with_tool(scene: fn()) { scenarios.run(main, autostart: false, scene) }
+
+// Runs a command, such as "fit --csv", on this inquiry and this record.
+fn tumble(command: Str, inquiry_text: Str = ball, record: [u8] = rates) -> CommandResult {
+  write_inputs(inquiry_text, record)
+  (name, options) = command.cut(' ')
+  run_command("{name} q.json r.csv {options else ""}")
 }
+
+fn write_inputs(inquiry_text: Str = ball, record: [u8] = rates) {
+  write_file("q.json", inquiry_text)
+  write_file("r.csv", record)
+}
+
+fn with_header(rows: Str) -> Text { "time,x,y,z\n{rows}" }
 
 // Rounds the last cell of each row, whose final digits come from the integrator's rounding.
 fn rounded(case_list: Str) -> List<Text> {
@@ -42,7 +54,7 @@ fn rounded(case_list: Str) -> List<Text> {
 
 test "each case gets a verdict, and the same one from a plain replay" with scenarios {
   with_tool(() => {
-    result = run_command("fit ball.json rates.csv --csv")
+    result = tumble("fit --csv")
     expect rounded(result.stdout) == [
       "theory,size,onset,verdict,line,time,axis,measured,predicted",
       "no fault,,,ruled out,6,4,x,2.04,0",
@@ -56,8 +68,7 @@ test "each case gets a verdict, and the same one from a plain replay" with scena
       "X seized,1,2,ruled out,7,5,x,2.98,2",
       "X seized,2,2,ruled out,7,5,x,2.98,2",
     ]
-    expect run_command("fit ball.json rates.csv --csv --plain")
-      == CommandResult { stdout: result.stdout }
+    expect tumble("fit --csv --plain") == CommandResult { stdout: result.stdout }
   })
 }
 
@@ -108,25 +119,20 @@ const ball_report = """
 
 test "the report lists all that survives, and what ruled out the rest" with scenarios {
   with_tool(() => {
-    expect run_command("fit ball.json rates.csv") == CommandResult { stdout: ball_report }
-    expect run_command("fit ball.json rates.csv --brief").stdout
-      == ball_report.cut_text("\nRULED").0
+    expect tumble("fit") == CommandResult { stdout: ball_report }
+    expect tumble("fit --brief").stdout == ball_report.cut_text("\nRULED").0
   })
-}
-
-fn report_on(readings: Str) -> Text {
-  write_file("other.csv", "time,x,y,z\n{readings}")
-  run_command("fit ball.json other.csv").stdout
 }
 
 test "the report says when all, one or none of the explanations survive" with scenarios {
   with_tool(() => {
-    only_gaps = report_on("1,,,\n9,,,\n")
+    only_gaps = tumble("fit", ball, with_header("1,,,\n9,,,\n")).stdout
     expect only_gaps.starts_with("4 explanations survive") and not only_gaps.contains("RULED OUT")
     expect only_gaps.contains("The record has no readings") and only_gaps.contains("\n\nno fault\n")
     expect only_gaps.contains("  2 to 4     0.5 to 1  6\n")
-    expect report_on("9,0,0,0\n").starts_with("One explanation survives:\n  no fault\n\n")
-    expect report_on("9,0,5,0\n").starts_with("None of the cases")
+    expect tumble("fit", ball, with_header("9,0,0,0\n")).stdout
+      .starts_with("One explanation survives:\n  no fault\n\n")
+    expect tumble("fit", ball, with_header("9,0,5,0\n")).stdout.starts_with("None of the cases")
   })
 }
 
@@ -137,16 +143,15 @@ test "a theory isn't dismissed because its ranges are coarse" with scenarios {
     `{"from": 0.3, "to": 3.3, "step": 1}, "onset": {"from": 0.3, "to": 3.3, "step": 1.5}`,
   )
   with_tool(() => {
-    write_file("coarse.json", coarse)
-    report = run_command("fit coarse.json rates.csv").stdout
+    report = tumble("fit", coarse).stdout
     expect report.starts_with("2 explanations survive")
     expect report.contains("\n  leak, but only between its cases, as with size ")
     expect report.contains("\nleak         12          0          0         12\n")
 
-    rows = run_command("fit coarse.json rates.csv --csv").stdout
+    rows = tumble("fit --csv", coarse).stdout
     [row] = rows.lines().filter(line => line.contains("between")) else panic("there's one such row")
     ["leak", size, onset, ..] = row.split(',').list() else panic("it's the leak's")
-    check = run_command("replay coarse.json rates.csv --theory leak --size {size} --onset {onset}")
+    check = tumble("replay --theory leak --size {size} --onset {onset}", coarse)
     expect check.stdout.contains("\nIt survives")
   })
 }
@@ -201,26 +206,22 @@ const leak_rates = """
 
   """
 
-fn expect_fit_between(name: Str, theory: Str, readings: Str, truth: Str) {
-  write_file("r.csv", readings)
-  write_file(
-    "q.json",
+fn expect_fit_between(name: Str, theory: Str, record: Str, truth: Str) {
+  text = """
+    \{"inertia": [[420, 6, -4], [6, 360, 3], [-4, 3, 250]], "start": 0,
+      "initial_rate": [0.02, -0.06, 0.5], "noise": [0.01, 0.01, 0.01],
+      "thrusters": [\{"name": "B1", "torque": [0, 1.5, 0.3]}],
+      "wheels": [\{"name": "pitch", "axis": [0, 1, 0.2], "momentum": 14}], "theories": [{theory}]}
     """
-      \{"inertia": [[420, 6, -4], [6, 360, 3], [-4, 3, 250]], "start": 0,
-        "initial_rate": [0.02, -0.06, 0.5], "noise": [0.01, 0.01, 0.01],
-        "thrusters": [\{"name": "B1", "torque": [0, 1.5, 0.3]}],
-        "wheels": [\{"name": "pitch", "axis": [0, 1, 0.2], "momentum": 14}], "theories": [{theory}]}
-      """,
-  )
 
-  rows = run_command("fit q.json r.csv --csv").stdout.lines()
+  rows = tumble("fit --csv", text, record).stdout.lines()
   expect rows[rows.size - 1].ends_with(",survives between cases,,,,,")
   [_, size, onset, ..] = rows[rows.size - 1].split(',').list() else panic("a row has nine cells")
 
   line = "{name}, but only between its cases, as with size {size} from {onset} s. Try finer ranges."
-  expect run_command("fit q.json r.csv").stdout.starts_with("One explanation survives:\n  {line}\n")
+  expect tumble("fit", text, record).stdout.starts_with("One explanation survives:\n  {line}\n")
   for case in [truth, "--size {size} --onset {onset}"] {
-    expect run_command("replay q.json r.csv --theory '{name}' {case}").stdout
+    expect tumble("replay --theory '{name}' {case}", text, record).stdout
       .ends_with("\nIt survives: no reading contradicts it.\n")
   }
 }
@@ -236,34 +237,23 @@ test "a strong leak is found between its cases" with scenarios {
 }
 
 test "cases that the step can't decide are listed as such" with scenarios {
+  fast = ball.replace("[0, 0, 0]", "[0, 3000, 0]").replace(`"momentum": 2`, `"momentum": 900`)
   with_tool(() => {
-    write_file(
-      "fast.json",
-      ball.replace("[0, 0, 0]", "[0, 3000, 0]").replace("um\": 2", "um\": 900"),
-    )
-    write_file("late.csv", "time,x,y,z\n60,0,3000,0\n")
-    report = run_command("fit fast.json late.csv").stdout
+    report = tumble("fit", fast, with_header("60,0,3000,0\n")).stdout
     expect report.contains("The integrator's own error could be what decides 10 cases.")
     expect report.contains("\nUNDECIDED\n") and not report.contains("RULED OUT")
   })
 }
 
-// Writes free.json and free.csv, for a body that nothing acts on. Its middle axis is y.
-fn write_free_spin(initial_rate: Str, step: Str, readings: Str) {
-  write_file("free.csv", "time,x,y,z\n{readings}")
-  write_file(
-    "free.json",
+// A body whose middle axis is y, so that a spin about that is unstable.
+fn spinner(initial_rate: Str, fields: Str = no_theories) -> Text {
+  """
+    \{"inertia": [[300, 0, 0], [0, 200, 0], [0, 0, 110]], "start": 0,
+      "initial_rate": [{initial_rate}], "noise": [0.01, 0.01, 0.01], {fields}}
     """
-      \{"inertia": [[300, 0, 0], [0, 200, 0], [0, 0, 110]], "start": 0, "step": {step},
-        "initial_rate": [{initial_rate}], "noise": [0.01, 0.01, 0.01], "theories": []}
-      """,
-  )
 }
 
-fn free_spin_row(initial_rate: Str, step: Str, readings: Str) -> Text {
-  write_free_spin(initial_rate, step, readings)
-  run_command("fit free.json free.csv --csv").stdout.lines()[1]
-}
+fn with_step(step: Str) -> Text { "\"step\": {step}, {no_theories}" }
 
 // A spin that's almost exactly about the middle axis, and its exact rates at 270 s.
 const poised = "0.000001, 20, 0"
@@ -272,18 +262,19 @@ const poised_reading = "270,0.5872,-19.9727,-1.0221\n"
 test "a spin that magnifies rounding is undecided, however short the step" with scenarios {
   step = each("0.1", "0.05", "0.01", "0.001")
   with_tool(() => {
-    expect free_spin_row(poised, step, poised_reading) == "no fault,,,undecided,,,,,"
+    expect tumble("fit --csv", spinner(poised, with_step(step)), with_header(poised_reading))
+      == only_row("no fault,,,undecided,,,,,")
   })
 }
 
 test "a spin that's too sensitive gets no promise that a shorter step will do" with scenarios {
   step = each("0.1", "5")
   advice = "A shorter step may or may not help: some motions are too sensitive to predict."
+  (text, record) = (spinner(poised, with_step(step)), with_header(poised_reading))
   with_tool(() => {
-    write_free_spin(poised, step, poised_reading)
-    expect run_command("fit free.json free.csv").stdout.lines()[1..4]
+    expect tumble("fit", text, record).stdout.lines()[1..4]
       == ["The integrator's own error could be what decides 1 case.", advice, ""]
-    expect run_command("replay free.json free.csv --theory 'no fault'").stdout.lines()[2..]
+    expect tumble("replay --theory 'no fault'", text, record).stdout.lines()[2..]
       == ["", "It's undecided: the integrator's own error could be what decides it.", advice]
   })
 }
@@ -302,16 +293,17 @@ test "a spin that magnifies rounding is still ruled out before it has done so" w
 
     """
   with_tool(() => {
-    write_free_spin(poised, "0.1", "10,1,20,0\n{poised_reading}")
-    expect run_command("fit free.json free.csv --brief") == CommandResult { stdout: expected }
+    expect tumble("fit --brief", spinner(poised), with_header("10,1,20,0\n{poised_reading}"))
+      == CommandResult { stdout: expected }
   })
 }
 
 test "a spin survives if it's stable, or so exact that it has no error to magnify" with scenarios {
   (initial_rate, rates_later) = each(("20, 0.000001, 0", "20,0,0"), ("0, 20, 0", "0,20,0"))
+  record = with_header("270,{rates_later}\n3600,{rates_later}\n")
   with_tool(() => {
-    expect free_spin_row(initial_rate, "0.1", "270,{rates_later}\n3600,{rates_later}\n")
-      == "no fault,,,survives,,,,,"
+    expect tumble("fit --csv", spinner(initial_rate), record)
+      == only_row("no fault,,,survives,,,,,")
   })
 }
 
@@ -319,106 +311,97 @@ fn refusal(message: Str) -> CommandResult {
   CommandResult { exit_code: 2, stderr: "tumble: {message}\n" }
 }
 
-fn fit_edited(before: Str, after: Str) -> CommandResult {
-  write_file("bad.json", ball.replace(before, after))
-  run_command("fit bad.json rates.csv")
-}
-
 test "bad input is refused with its place" with scenarios {
   with_tool(() => {
-    expect run_command("fit ball.json x") == refusal("x: no such file or folder")
-    write_file("bad.csv", "time,x,y,z\n1,0,0,0\n2,0,?,0\n")
-    expect run_command("fit ball.json bad.csv")
-      == refusal("bad.csv: line 3: y must be a number, or blank for a gap")
-    expect fit_edited("0.02]", "-1]") == refusal(`bad.json: "noise[2]": must be above 0`)
-    expect fit_edited(`"name": "A",`, `"name": "B",`)
-      == refusal(`bad.json: theory "A stuck": no thruster is named A`)
-    expect fit_edited(`"to": 1, "step"`, `"to": 2, "step"`)
-      == refusal(`bad.json: theory "A stuck": a stuck thruster's size is its throttle, from 0 to 1`)
-    expect fit_edited(`"start": 0`, `"start": 3`)
-      == refusal(`bad.json: theory "A stuck": an onset is before the start, at 3 s`)
-    expect fit_edited(`"name": "leak"`, `"name": "no fault"`)
-      == refusal(`bad.json: theory "no fault": that name is taken, since it's always tried`)
-    expect fit_edited(`"to": 4, "step": 1`, `"to": 1e12, "step": 1e-6`)
-      == refusal(`bad.json: theory "A stuck": it has too many cases to hold in memory`)
+    write_inputs()
+    expect run_command("fit q.json x") == refusal("x: no such file or folder")
+    expect tumble("fit", ball, "time,x,y,z\n1,0,0,0\n2,0,?,0\n")
+      == refusal("r.csv: line 3: y must be a number, or blank for a gap")
+    expect tumble("fit", ball.replace("0.02]", "-1]"))
+      == refusal(`q.json: "noise[2]": must be above 0`)
+    expect tumble("fit", ball.replace(`"name": "A",`, `"name": "B",`))
+      == refusal(`q.json: theory "A stuck": no thruster is named A`)
+    expect tumble("fit", ball.replace(`"to": 1, "step"`, `"to": 2, "step"`))
+      == refusal(`q.json: theory "A stuck": a stuck thruster's size is its throttle, from 0 to 1`)
+    expect tumble("fit", ball.replace(`"start": 0`, `"start": 3`))
+      == refusal(`q.json: theory "A stuck": an onset is before the start, at 3 s`)
+    expect tumble("fit", ball.replace(`"name": "leak"`, `"name": "no fault"`))
+      == refusal(`q.json: theory "no fault": that name is taken, since it's always tried`)
+    expect tumble("fit", ball.replace(`"to": 4, "step": 1`, `"to": 1e12, "step": 1e-6`))
+      == refusal(`q.json: theory "A stuck": it has too many cases to hold in memory`)
   })
 }
 
 test "so is a bad uncertainty" with scenarios {
   with_tool(() => {
-    expect fit_edited(`"theories"`, `"uncertainty": {"thrust": {"A 1": 0.1}}, "theories"`)
-      == refusal(`bad.json: "uncertainty.thrust.A 1": no thruster has that name`)
+    expect tumble(
+      "fit",
+      ball.replace(`"theories"`, `"uncertainty": {"thrust": {"A 1": 0.1}}, "theories"`),
+    ) == refusal(`q.json: "uncertainty.thrust.A 1": no thruster has that name`)
   })
 }
 
 fn too_late(line: Int) -> CommandResult {
   late = "the reading is more than 100,000,000 steps after the start"
-  refusal("late.csv: line {line}: {late}: check its time, and the inquiry's start and step")
+  refusal("r.csv: line {line}: {late}: check its time, and the inquiry's start and step")
 }
 
 // The quotes leave the record to the general reader.
 test "a reading too many steps after the start is refused, by the first such line" with scenarios {
   header = each("time,x,y,z", "\"time\",x,y,z")
-  command = each("fit ball.json late.csv", "replay ball.json late.csv --theory 'no fault'")
+  command = each("fit", "replay --theory 'no fault'")
   with_tool(() => {
     rows = "1,0,0,0\n1700000000,,,\n10000000.000001,0,0,0\n1700000001,0,0,0\n"
-    write_file("late.csv", "{header}\n{rows}")
-    expect run_command(command) == too_late(4)
-
-    write_file("late.csv", "{header}\n1,0,0,0\n1700000000,,0,\n20000000,0,0,0\n")
-    expect run_command(command) == too_late(3)
+    expect tumble(command, ball, "{header}\n{rows}") == too_late(4)
+    expect tumble(command, ball, "{header}\n1,0,0,0\n1700000000,,0,\n20000000,0,0,0\n")
+      == too_late(3)
   })
 }
 
 // The first reading rules the case out, so the steps are never taken.
 test "exactly that many steps are allowed, from any start and of any length" with scenarios {
   (start, step, last) = each((0, "0.1", 10_000_000), (-50, "0.000001", 50), (1, "2", 200_000_001))
+  spacecraft = ball.replace(`"start": 0`, "\"start\": {start}, \"step\": {step}")
+  text = "{spacecraft.cut_text(`"theories"`).0}{no_theories}}"
   with_tool(() => {
-    spacecraft = ball.replace(`"start": 0`, "\"start\": {start}, \"step\": {step}")
-    write_file("late.json", spacecraft.cut_text(`"theories"`).0 + `"theories": []}`)
-    write_file("late.csv", "time,x,y,z\n{start},1,0,0\n{last},1,0,0\n1700000000,,,\n")
-    expect run_command("fit late.json late.csv --csv").stdout
-      .ends_with("\nno fault,,,ruled out,2,{start},x,1,0\n")
-
-    write_file("late.csv", "time,x,y,z\n{start},1,0,0\n{last}.000001,1,0,0\n")
-    expect run_command("fit late.json late.csv --csv") == too_late(3)
+    expect tumble("fit --csv", text, with_header("{start},1,0,0\n{last},1,0,0\n1700000000,,,\n"))
+      == only_row("no fault,,,ruled out,2,{start},x,1,0")
+    expect tumble("fit --csv", text, with_header("{start},1,0,0\n{last}.000001,1,0,0\n"))
+      == too_late(3)
   })
 }
 
 test "a record reads the same in any dress, and odd ones are still refused" with scenarios {
   with_tool(() => {
-    expected = report_on(rates.cut('\n').1 else "")
+    expected = tumble("fit").stdout
     for text in [
       "\u{feff}{rates}",
       rates.replace("\n", "\r\n"),
       rates.replace("2.04", "\"204e-2\""),
     ] {
-      write_file("other.csv", text)
-      expect run_command("fit ball.json other.csv").stdout == expected
+      expect tumble("fit", ball, text).stdout == expected
     }
 
     for text in ["", "\u{feff}x,time,x,y,z\n1,1,1,1,1\n", "time,x,y,z\n1,0,0,0\r"] {
-      write_file("other.csv", text)
-      expect run_command("fit ball.json other.csv").exit_code == 2
+      expect tumble("fit", ball, text).exit_code == 2
     }
   })
 }
 
 fn cut_warning(line: Int) -> Text {
-  "tumble: warning: cut.csv: line {line} has no line ending, so it may be cut short\n"
+  "tumble: warning: r.csv: line {line} has no line ending, so it may be cut short\n"
 }
 
 test "a last line with no ending is used, with a warning that names it" with scenarios {
   header = each("time,x,y,z", "\"time\",x,y,z")
-  command = each("fit ball.json cut.csv", "replay ball.json cut.csv --theory 'no fault'")
+  command = each("fit", "replay --theory 'no fault'")
   (rows, line) = each(("\n1,0,0,0\n2,0,0,0.4", 3), ("\r\n\r\n2,0,0,0\r\n1,,,", 4), ("", 1))
   with_tool(() => {
-    write_file("cut.csv", "{header}{rows}\n")
-    whole = run_command(command)
+    whole = tumble(command, ball, "{header}{rows}\n")
     expect whole.exit_code == 0 and whole.stderr.is_empty()
 
-    write_file("cut.csv", "{header}{rows}")
-    expect run_command(command) == CommandResult { stdout: whole.stdout, stderr: cut_warning(line) }
+    expect tumble(command, ball, "{header}{rows}")
+      == CommandResult { stdout: whole.stdout, stderr: cut_warning(line) }
   })
 }
 
@@ -426,8 +409,7 @@ test "wherever the record is cut within a line, that line is warned of" (positio
     with scenarios {
   kept = rates[..position % rates.size]
   with_tool(() => {
-    write_file("cut.csv", kept)
-    stderr = run_command("fit ball.json cut.csv --csv").stderr
+    stderr = tumble("fit --csv", ball, kept).stderr
     if kept.is_empty() or kept.ends_with("\n") {
       expect not stderr.contains("warning")
     } else {
@@ -440,9 +422,9 @@ test "wherever the record is cut within a line, that line is warned of" (positio
 test "other columns are ignored, even if they share a name or aren't UTF-8" with scenarios {
   headings = each(concat(["flag,flag"]), concat(["flag,", [u8(0xB0)], "C"]))
   with_tool(() => {
-    expected = report_on("4,2.04,0,\n")
-    write_file("other.csv", concat(["time,x,y,z,", headings, "\n4,2.04,0,,ok,1\n"]))
-    expect run_command("fit ball.json other.csv") == CommandResult { stdout: expected }
+    expected = tumble("fit", ball, with_header("4,2.04,0,\n")).stdout
+    expect tumble("fit", ball, concat(["time,x,y,z,", headings, "\n4,2.04,0,,ok,1\n"]))
+      == CommandResult { stdout: expected }
   })
 }
 
@@ -467,8 +449,7 @@ test "no other column changes the output, wherever it is and whatever it holds" 
   }
 
   with_tool(() => {
-    write_file("other.csv", file)
-    expect run_command("fit ball.json other.csv") == CommandResult { stdout: ball_report }
+    expect tumble("fit", ball, file) == CommandResult { stdout: ball_report }
   })
 }
 
@@ -476,27 +457,24 @@ test "a stray byte anywhere in the record is refused by its line" (position: u8,
     with scenarios {
   at = position % rates.size
   with_tool(() => {
-    write_file("bad.csv", concat([rates[..at], [byte | 0x80], rates[at..]]))
-    result = run_command("fit ball.json bad.csv")
+    result = tumble("fit", ball, concat([rates[..at], [byte | 0x80], rates[at..]]))
     line = 1 + rates[..at].count("\n")
     is_in_time_of_gaps = line == 4 and not rates[..at].ends_with(",")
     if is_in_time_of_gaps {
       expect result == CommandResult { stdout: ball_report }
     } else {
-      expect result.exit_code == 2 and result.stderr.starts_with("tumble: bad.csv: line {line}: ")
+      expect result.exit_code == 2 and result.stderr.starts_with("tumble: r.csv: line {line}: ")
     }
   })
 }
 
 test "a byte that isn't UTF-8 is refused with its place" with scenarios {
   with_tool(() => {
-    write_file("bad.csv", concat(["time,x,y,z\n1,0,0,0\n2,0,3", [u8(0xB0)], ",0\n"]))
-    expect run_command("fit ball.json bad.csv")
-      == refusal("bad.csv: line 3: y must be a number, or blank for a gap")
+    expect tumble("fit", ball, concat(["time,x,y,z\n1,0,0,0\n2,0,3", [u8(0xB0)], ",0\n"]))
+      == refusal("r.csv: line 3: y must be a number, or blank for a gap")
 
-    write_file("bad.csv", concat([[u8(0xFF), 0xFE], "t\0i\0m\0e\0\r\0\n\0"]))
-    expect run_command("fit ball.json bad.csv")
-      == refusal("bad.csv: line 1: it's in UTF-16, so save it as UTF-8")
+    expect tumble("fit", ball, concat([[u8(0xFF), 0xFE], "t\0i\0m\0e\0\r\0\n\0"]))
+      == refusal("r.csv: line 1: it's in UTF-16, so save it as UTF-8")
   })
 }
 
@@ -519,14 +497,10 @@ test "a record reads the same by either reader, whatever is between its rows" (p
     .join("")
 
   with_tool(() => {
-    write_file("other.csv", "time,x,y,z\n{body}5,2.98,0,0")
-    quick = run_command("fit ball.json other.csv --csv")
-    write_file("other.csv", "\"time\",x,y,z\n{body}5,2.98,0,0")
-    expect run_command("fit ball.json other.csv --csv") == quick
+    quick = tumble("fit --csv", ball, "time,x,y,z\n{body}5,2.98,0,0")
+    expect tumble("fit --csv", ball, "\"time\",x,y,z\n{body}5,2.98,0,0") == quick
   })
 }
-
-fn replay_of(options: Str) -> CommandResult { run_command("replay ball.json rates.csv {options}") }
 
 test "a replay shows each sample, up to the one that rules the case out" with scenarios {
   expected = """
@@ -540,19 +514,21 @@ test "a replay shows each sample, up to the one that rules the case out" with sc
 
     """
   with_tool(() => {
-    expect replay_of("--theory leak --size 1.5 --onset 2.5") == CommandResult { stdout: expected }
-    expect replay_of("--theory leak --size 1 --onset 2").stdout.contains("\nIt survives")
-    expect replay_of("--theory 'no fault'").stdout.ends_with("misses x by 2.0400 deg/s.\n")
+    expect tumble("replay --theory leak --size 1.5 --onset 2.5")
+      == CommandResult { stdout: expected }
+    expect tumble("replay --theory leak --size 1 --onset 2").stdout.contains("\nIt survives")
+    expect tumble("replay --theory 'no fault'").stdout.ends_with("misses x by 2.0400 deg/s.\n")
   })
 }
 
 test "a replay of a case that makes no sense is refused" with scenarios {
   with_tool(() => {
-    expect replay_of("--theory ghost") == refusal("ball.json: no theory is named ghost")
-    expect replay_of("--theory leak --size 1") == refusal("a fault needs a --size and an --onset")
-    expect replay_of("--theory 'no fault' --size 1")
+    expect tumble("replay --theory ghost") == refusal("q.json: no theory is named ghost")
+    expect tumble("replay --theory leak --size 1")
+      == refusal("a fault needs a --size and an --onset")
+    expect tumble("replay --theory 'no fault' --size 1")
       == refusal("with no fault, there's no --size or --onset")
-    expect replay_of("--theory leak --size 1 --onset=-1")
+    expect tumble("replay --theory leak --size 1 --onset=-1")
       == refusal("an onset is before the start, at 0 s")
   })
 }
@@ -567,16 +543,11 @@ test "damaged input is read or refused, and never panics" (position: u16, new_by
 
 test "a reader that goes away ends the tool with 141" with scenarios {
   with_tool(() => {
-    process = start_command(each("fit ball.json rates.csv", "fit ball.json rates.csv --csv"))
+    write_inputs()
+    process = start_command(each("fit q.json r.csv", "fit q.json r.csv --csv"))
     process.close_output()
     expect process.wait_for_exit(1m) == 141
   })
-}
-
-fn run_on(inquiry_text: Str, readings: Str, command: Str, options: Str = "") -> CommandResult {
-  write_file("q.json", inquiry_text)
-  write_file("r.csv", "time,x,y,z\n{readings}")
-  run_command("{command} q.json r.csv {options}")
 }
 
 // The example's spacecraft, and a record of B1 sticking on one that's a little different.
@@ -629,8 +600,11 @@ test "a replay shows the allowance at each sample" with scenarios {
 
     """
   with_tool(() => {
-    expect run_on(inexact, inexact_rates, "replay", "--theory 'B1 stuck' --size 0.12 --onset 131")
-      == CommandResult { stdout: expected }
+    expect tumble(
+      "replay --theory 'B1 stuck' --size 0.12 --onset 131",
+      inexact,
+      with_header(inexact_rates),
+    ) == CommandResult { stdout: expected }
   })
 }
 
@@ -658,7 +632,8 @@ test "the allowance keeps the true theory, and the report says that there is one
 
     """
   with_tool(() => {
-    expect run_on(inexact, inexact_rates, "fit", "--brief") == CommandResult { stdout: expected }
+    expect tumble("fit --brief", inexact, with_header(inexact_rates))
+      == CommandResult { stdout: expected }
   })
 }
 
@@ -712,7 +687,7 @@ test "the report gives each group's range of allowances" with scenarios {
 
     """
   with_tool(() => {
-    expect run_on(plate(two_values), plate_rates, "fit", each("", "--plain"))
+    expect tumble(each("fit", "fit --plain"), plate(two_values), with_header(plate_rates))
       == CommandResult { stdout: expected }
   })
 }
@@ -733,16 +708,22 @@ test "the CSV gives the allowance of each case that's ruled out" with scenarios 
 
     """
   with_tool(() => {
-    expect run_on(plate(two_values), plate_rates, "fit", each("--csv", "--csv --plain"))
-      == CommandResult { stdout: expected }
+    expect tumble(
+      each("fit --csv", "fit --csv --plain"),
+      plate(two_values),
+      with_header(plate_rates),
+    ) == CommandResult { stdout: expected }
   })
 }
 
 test "a variant with no inertia about an axis is refused" with scenarios {
   problem = "gives a variant whose inertia isn't positive definite"
   with_tool(() => {
-    expect run_on(plate(`{"inertia": [[0, 0, 0], [0, 0, 0], [0, 0, 100]]}`), plate_rates, "fit")
-      == refusal("q.json: \"uncertainty.inertia[2][2]\": {problem}")
+    expect tumble(
+      "fit",
+      plate(`{"inertia": [[0, 0, 0], [0, 0, 0], [0, 0, 100]]}`),
+      with_header(plate_rates),
+    ) == refusal("q.json: \"uncertainty.inertia[2][2]\": {problem}")
   })
 }
 
@@ -754,13 +735,10 @@ test "an uncertainty with only zeros changes nothing" with scenarios {
 
     """
   with_tool(() => {
-    expect run_on(text + `"theories": []}`, plate_rates, "fit", "--csv")
+    expect tumble("fit --csv", text + `"theories": []}`, with_header(plate_rates))
       == CommandResult { stdout: expected }
-    write_file(
-      "zeros.json",
-      ball.replace(`"theories"`, `"uncertainty": {"momentum": {"X": 0}}, "theories"`),
-    )
-    expect run_command("fit zeros.json rates.csv") == CommandResult { stdout: ball_report }
+    zeros = ball.replace(`"theories"`, `"uncertainty": {"momentum": {"X": 0}}, "theories"`)
+    expect tumble("fit", zeros) == CommandResult { stdout: ball_report }
   })
 }
 
@@ -795,42 +773,37 @@ test "a seized wheel stops in each variant from that one's own momentum" with sc
 
     """
   with_tool(() => {
-    expect run_on(text, readings, "replay", "--theory Seized --size 0.47 --onset 40")
+    expect tumble("replay --theory Seized --size 0.47 --onset 40", text, with_header(readings))
       == CommandResult { stdout: expected }
   })
 }
 
-// The spin is exactly about the middle axis, so only a variant that wobbles has any error.
-fn upright_spin_row(spreads: Str, readings: Str) -> Text {
-  text = """
-    \{"inertia": [[300, 0, 0], [0, 200, 0], [0, 0, 110]], "start": 0, "initial_rate": [0, 20, 0],
-      "noise": [0.01, 0.01, 0.01], "uncertainty": \{"initial_rate": [{spreads}]}, "theories": []}
-    """
-  run_on(text, readings, "fit", "--csv").stdout.lines()[1]
-}
-
+// The spin is exactly about the middle axis, so only a variant that wobbles has any error. By 10 s,
+// the wobble's share has only grown to about 0.000006 deg/s.
 test "a variant's error leaves a case undecided only where it could decide it" with scenarios {
+  (spreads, readings, verdict) = each(
+    ("1e-06, 0, 0", "{poised_reading}", "undecided,,,,,,"),
+    ("1e-06, 0, 0", "270,0,20,0\n", "survives,,,,,,"),
+    ("1e-06, 0.1, 0", "270,0,20.14,0\n", "survives,,,,,,"),
+    ("1e-06, 0.1, 0", "10,0,20.16,0\n{poised_reading}", "ruled out,2,10,y,20.16,20,0.10001"),
+  )
+  text = spinner("0, 20, 0", "\"uncertainty\": \{\"initial_rate\": [{spreads}]}, {no_theories}")
   with_tool(() => {
-    expect upright_spin_row("1e-06, 0, 0", poised_reading) == "no fault,,,undecided,,,,,,"
-    expect upright_spin_row("1e-06, 0, 0", "270,0,20,0\n") == "no fault,,,survives,,,,,,"
-    expect upright_spin_row("1e-06, 0.1, 0", "270,0,20.14,0\n") == "no fault,,,survives,,,,,,"
-
-    // By 10 s, the wobble's share has only grown to about 0.000006 deg/s.
-    expect upright_spin_row("1e-06, 0.1, 0", "10,0,20.16,0\n{poised_reading}")
-      == "no fault,,,ruled out,2,10,y,20.16,20,0.10001"
+    expect tumble("fit --csv", text, with_header(readings)).stdout.lines()[1]
+      == "no fault,,,{verdict}"
   })
 }
 
 // The thruster speeds up a spin that's exactly about the middle axis. Both cases miss, and since
 // the variants are too sensitive to predict, the search has no case that's ruled out to start from.
 test "a theory that fits between its cases isn't lost for an uncertainty" with scenarios {
-  text = """
-    \{"inertia": [[300, 0, 0], [0, 200, 0], [0, 0, 110]], "start": 0, "initial_rate": [0, 20, 0],
-      "noise": [0.01, 0.01, 0.01], "uncertainty": \{"initial_rate": [1e-6, 0, 0]},
-      "thrusters": [\{"name": "B", "torque": [0, 0.05, 0]}],
-      "theories": [\{"name": "B stuck", "fault": \{"stuck_thruster": "B"},
-        "size": \{"from": 0, "to": 1, "step": 1}, "onset": \{"from": 10, "to": 10}}]}
+  fields = """
+    "uncertainty": \{"initial_rate": [1e-6, 0, 0]},
+    "thrusters": [\{"name": "B", "torque": [0, 0.05, 0]}],
+    "theories": [\{"name": "B stuck", "fault": \{"stuck_thruster": "B"},
+      "size": \{"from": 0, "to": 1, "step": 1}, "onset": \{"from": 10, "to": 10}}]
     """
+  (text, record) = (spinner("0, 20, 0", fields), with_header("270,0,21.86,0\n"))
   expected = """
     theory,size,onset,verdict,line,time,axis,measured,predicted,allowance
     no fault,,,undecided,,,,,,
@@ -840,8 +813,8 @@ test "a theory that fits between its cases isn't lost for an uncertainty" with s
 
     """
   with_tool(() => {
-    expect run_on(text, "270,0,21.86,0\n", "fit", "--csv") == CommandResult { stdout: expected }
-    expect run_command("fit q.json r.csv").stdout.starts_with(
+    expect tumble("fit --csv", text, record) == CommandResult { stdout: expected }
+    expect tumble("fit", text, record).stdout.starts_with(
       "One explanation survives:\n  B stuck, but only between its cases, as with size 0.5"
     )
   })
@@ -850,16 +823,15 @@ test "a theory that fits between its cases isn't lost for an uncertainty" with s
 // The thruster's cases are all too sensitive to predict, and the leak's all miss long before that.
 test "a theory that the integrator's error may have lost is named, but not as a survivor"
     with scenarios {
-  text = """
-    \{"inertia": [[300, 0, 0], [0, 200, 0], [0, 0, 110]], "start": 0,
-      "initial_rate": [{poised}], "noise": [0.01, 0.01, 0.01],
-      "thrusters": [\{"name": "B", "torque": [0, 0.001, 0]}],
-      "theories": [
-        \{"name": "B stuck", "fault": \{"stuck_thruster": "B"},
-          "size": \{"from": 0, "to": 1, "step": 1}, "onset": \{"from": 1, "to": 1}},
-        \{"name": "Leak", "fault": \{"leak": \{"axis": [1, 0, 0]}},
-          "size": \{"from": 1, "to": 2, "step": 1}, "onset": \{"from": 1, "to": 1}}]}
+  fields = """
+    "thrusters": [\{"name": "B", "torque": [0, 0.001, 0]}],
+    "theories": [
+      \{"name": "B stuck", "fault": \{"stuck_thruster": "B"},
+        "size": \{"from": 0, "to": 1, "step": 1}, "onset": \{"from": 1, "to": 1}},
+      \{"name": "Leak", "fault": \{"leak": \{"axis": [1, 0, 0]}},
+        "size": \{"from": 1, "to": 2, "step": 1}, "onset": \{"from": 1, "to": 1}}]
     """
+  (text, record) = (spinner(poised, fields), with_header("10,0,20,0\n{poised_reading}"))
   expected = """
     None of the cases that were tried is known to fit the record.
     The integrator's own error could be what decides 3 cases.
@@ -892,18 +864,29 @@ test "a theory that the integrator's error may have lost is named, but not as a 
 
     """
   with_tool(() => {
-    expect run_on(text, "10,0,20,0\n{poised_reading}", "fit") == CommandResult { stdout: expected }
-    expect not run_command("fit q.json r.csv --csv").stdout.contains("between")
-    expect run_command("replay q.json r.csv --theory Leak --size 1")
+    expect tumble("fit", text, record) == CommandResult { stdout: expected }
+    expect not tumble("fit --csv", text, record).stdout.contains("between")
+    expect tumble("replay --theory Leak --size 1", text, record)
       == refusal("a fault needs a --size and an --onset")
   })
 }
 
-fn with_glitch_rule(fields: Str = `"theories": []`) -> Text {
+const no_theories = `"theories": []`
+
+// A small body with three different moments, which nothing acts on unless `fields` say so.
+fn small_inquiry(
+  fields: Str = no_theories,
+  noise: Str = "0.01, 0.01, 0.01",
+  initial_rate: Str = "0, 0, 0",
+) -> Text {
   """
-    \{"inertia": [[100, 0, 0], [0, 120, 0], [0, 0, 150]], "start": 0, "initial_rate": [0, 0, 0],
-      "noise": [0.01, 0.01, 0.01], "glitch": \{"jump": 0.5, "within": 2}, {fields}}
+    \{"inertia": [[100, 0, 0], [0, 120, 0], [0, 0, 150]], "start": 0,
+      "initial_rate": [{initial_rate}], "noise": [{noise}], {fields}}
     """
+}
+
+fn with_glitch_rule(fields: Str = no_theories, jump: F64 = 0.5, within: Int = 2) -> Text {
+  small_inquiry("\"glitch\": \{\"jump\": {jump}, \"within\": {within}}, {fields}")
 }
 
 const a1_stuck = """
@@ -947,7 +930,8 @@ test "a glitch doesn't rule out the true fault, and the report names it" with sc
 
     """
   with_tool(() => {
-    expect run_on(with_glitch_rule(a1_stuck), readings, "fit") == CommandResult { stdout: expected }
+    expect tumble("fit", with_glitch_rule(a1_stuck), with_header(readings))
+      == CommandResult { stdout: expected }
   })
 }
 
@@ -974,7 +958,7 @@ test "a replay shows a glitch as a gap, and names it on standard error" with sce
 
     """
   with_tool(() => {
-    expect run_on(text, readings, "replay", "--theory 'A1 stuck' --size 0.2 --onset 1")
+    expect tumble("replay --theory 'A1 stuck' --size 0.2 --onset 1", text, with_header(readings))
       == CommandResult { stdout, stderr }
   })
 }
@@ -986,14 +970,13 @@ fn only_row(row: Str, stderr: Str = "") -> CommandResult {
   }
 }
 
-fn csv_with_glitch_rule(readings: Str) -> CommandResult {
-  run_on(with_glitch_rule(), readings, "fit", "--csv")
-}
-
 test "the rest of a glitch's row is still evidence" with scenarios {
   with_tool(() => {
-    expect csv_with_glitch_rule("0,0,0,0\n1,0,0,0\n2,9,0,0.25\n3,0,0,0\n4,0,0,0\n")
-      == only_row("no fault,,,ruled out,4,2,z,0.25,0", "Set aside: x on line 4, at 2 s.\n")
+    expect tumble(
+      "fit --csv",
+      with_glitch_rule(),
+      with_header("0,0,0,0\n1,0,0,0\n2,9,0,0.25\n3,0,0,0\n4,0,0,0\n"),
+    ) == only_row("no fault,,,ruled out,4,2,z,0.25,0", "Set aside: x on line 4, at 2 s.\n")
   })
 }
 
@@ -1031,9 +1014,13 @@ test "a neighbour may be just `jump` and `within` away, but not a microsecond mo
     {about_tolerance}
     """
   with_tool(() => {
-    expect csv_with_glitch_rule(readings) == only_row("no fault,,,ruled out,4,2,x,1,0")
-    expect run_on(with_glitch_rule(), readings.replace("4,", "4.000001,"), "fit", "--brief")
-      == no_fault_survives(about)
+    expect tumble("fit --csv", with_glitch_rule(), with_header(readings))
+      == only_row("no fault,,,ruled out,4,2,x,1,0")
+    expect tumble(
+      "fit --brief",
+      with_glitch_rule(),
+      with_header(readings.replace("4,", "4.000001,")),
+    ) == no_fault_survives(about)
   })
 }
 
@@ -1049,8 +1036,11 @@ test "glitches are named by time, line and axis, even in a row that was sent twi
     {about_tolerance}
     """
   with_tool(() => {
-    expect run_on(with_glitch_rule(), readings, "fit", each("--brief", "--brief --plain"))
-      == no_fault_survives(about)
+    expect tumble(
+      each("fit --brief", "fit --brief --plain"),
+      with_glitch_rule(),
+      with_header(readings),
+    ) == no_fault_survives(about)
   })
 }
 
@@ -1061,7 +1051,7 @@ test "glitches are named even if no reading is left" with scenarios {
     Set aside: x on line 3, at 2 s.
     """
   with_tool(() => {
-    expect run_on(with_glitch_rule(), "1,0,,\n2,1,,\n", "fit", "--brief")
+    expect tumble("fit --brief", with_glitch_rule(), with_header("1,0,,\n2,1,,\n"))
       == no_fault_survives(about)
   })
 }
@@ -1069,15 +1059,15 @@ test "glitches are named even if no reading is left" with scenarios {
 test "blanking a glitch's neighbours doesn't put it back in use" with scenarios {
   survives = "no fault,,,survives,,,,,"
   with_tool(() => {
-    expect csv_with_glitch_rule("1,0,,\n2,9,,\n3,0,,\n")
+    expect tumble("fit --csv", with_glitch_rule(), with_header("1,0,,\n2,9,,\n3,0,,\n"))
       == only_row(survives, "Set aside: x on line 3, at 2 s.\n")
-    expect csv_with_glitch_rule("1,,,\n2,9,,\n3,,,\n")
+    expect tumble("fit --csv", with_glitch_rule(), with_header("1,,,\n2,9,,\n3,,,\n"))
       == only_row(survives, "Set aside: x on line 3, at 2 s, which has no neighbours.\n")
   })
 }
 
 test "a reading with no neighbours is named in order among the glitches" with scenarios {
-  text = with_glitch_rule().replace(`"within": 2`, `"within": 3`)
+  text = with_glitch_rule(within: 3)
   about = """
     The record has 6 readings, from 1 s to 6 s.
     Set aside: x on line 3, at 2 s, which has no neighbours.
@@ -1086,8 +1076,11 @@ test "a reading with no neighbours is named in order among the glitches" with sc
     {about_tolerance}
     """
   with_tool(() => {
-    expect run_on(text, "1,,0,0\n2,9,9,0\n3,,0,0\n6,,,0\n9.000001,,,0\n", "fit", "--brief")
-      == no_fault_survives(about)
+    expect tumble(
+      "fit --brief",
+      text,
+      with_header("1,,0,0\n2,9,9,0\n3,,0,0\n6,,,0\n9.000001,,,0\n"),
+    ) == no_fault_survives(about)
   })
 }
 
@@ -1098,8 +1091,11 @@ test "a row that was sent twice is no neighbour of its own" with scenarios {
 
     """
   with_tool(() => {
-    expect csv_with_glitch_rule("2,9,,\n2,9,,\n10,0.25,,\n11,0.5,,\n")
-      == only_row("no fault,,,ruled out,4,10,x,0.25,0", stderr)
+    expect tumble(
+      "fit --csv",
+      with_glitch_rule(),
+      with_header("2,9,,\n2,9,,\n10,0.25,,\n11,0.5,,\n"),
+    ) == only_row("no fault,,,ruled out,4,10,x,0.25,0", stderr)
   })
 }
 
@@ -1114,33 +1110,28 @@ test "taking readings out of the file never rules out a survivor" (seed: u64) wi
   }
 
   with_tool(() => {
-    if run_on(text, full, "fit", "--csv").stdout.contains(",survives,") {
-      expect run_on(text, patchy, "fit", "--csv").stdout.contains(",survives,")
+    if tumble("fit --csv", text, with_header(full)).stdout.contains(",survives,") {
+      expect tumble("fit --csv", text, with_header(patchy)).stdout.contains(",survives,")
     }
   })
 }
 
 test "a bad rule is refused, and so is a record whose only mistake is a glitch's" with scenarios {
   with_tool(() => {
-    expect run_on(with_glitch_rule().replace("0.5", "0"), "1,0,0,0\n2,0,0,0\n", "fit")
+    expect tumble("fit", with_glitch_rule(jump: 0.0), with_header("1,0,0,0\n2,0,0,0\n"))
       == refusal(`q.json: "glitch.jump": must be above 0`)
-    expect run_on(with_glitch_rule(), "-1,9,,\n0,0,,\n1,0,,\n", "fit")
+    expect tumble("fit", with_glitch_rule(), with_header("-1,9,,\n0,0,,\n1,0,,\n"))
       == refusal("r.csv: line 2: the sample is from before the start, at 0 s")
 
-    write_file("late.csv", "time,x,y,z\n9999999,0,,\n10000000,0,,\n10000001,9,,\n")
-    expect run_command(each("fit q.json late.csv", "replay q.json late.csv --theory 'no fault'"))
+    late = with_header("9999999,0,,\n10000000,0,,\n10000001,9,,\n")
+    expect tumble(each("fit", "replay --theory 'no fault'"), with_glitch_rule(), late)
       == too_late(4)
   })
 }
 
-// The same spacecraft, with no rule for glitches.
-fn small_inquiry(fields: Str = `"theories": []`) -> Text {
-  with_glitch_rule(fields).replace(`"glitch": {"jump": 0.5, "within": 2},`, "")
-}
-
 test "a record whose gaps are NaNs with signs is read" with scenarios {
   with_tool(() => {
-    expect run_on(small_inquiry(), "1,-nan,0,0\n2,0,+NaN,-NAN\n", "fit", "--brief")
+    expect tumble("fit --brief", small_inquiry(), with_header("1,-nan,0,0\n2,0,+NaN,-NAN\n"))
       == no_fault_survives("The record has 3 readings, from 1 s to 2 s.\n{about_tolerance}")
   })
 }
@@ -1172,7 +1163,7 @@ test "the end of a range is tried, even if no step lands on it" with scenarios {
 
     """
   with_tool(() => {
-    expect run_on(small_inquiry(uneven_ranges), readings, "fit", "--brief")
+    expect tumble("fit --brief", small_inquiry(uneven_ranges), with_header(readings))
       == CommandResult { stdout: expected }
   })
 }
@@ -1180,8 +1171,11 @@ test "the end of a range is tried, even if no step lands on it" with scenarios {
 // The truth is 0.96 from 0.95 s on.
 test "the search between cases reaches past the last whole step" with scenarios {
   with_tool(() => {
-    expect run_on(small_inquiry(uneven_ranges), "2,0.578,0,0\n100,54.482,0,0\n", "fit").stdout
-      .starts_with("One explanation survives:\n  A stuck, but only between its cases")
+    expect tumble(
+      "fit",
+      small_inquiry(uneven_ranges),
+      with_header("2,0.578,0,0\n100,54.482,0,0\n"),
+    ).stdout.starts_with("One explanation survives:\n  A stuck, but only between its cases")
   })
 }
 
@@ -1192,16 +1186,16 @@ test "a true seized wheel survives a reading that's taken while it stops" with s
     "theories": [\{"name": "W seized", "fault": \{"seized_wheel": "W"},
       "size": \{"from": 3000, "to": 3000}, "onset": \{"from": 1, "to": 1}}]
     """
-  text = small_inquiry(seized).replace("0.01", "1e-05")
+  text = small_inquiry(seized, noise: "1e-05, 1e-05, 1e-05")
   readings = "1,0,0,0\n1.003,5.156620,0,0\n1.01,5.729578,0,0\n"
   with_tool(() => {
-    expect run_on(text, readings, "fit", each("--csv", "--csv --plain"))
+    expect tumble(each("fit --csv", "fit --csv --plain"), text, with_header(readings))
       == only_row("no fault,,,ruled out,3,1.003,x,5.15662,0\nW seized,3000,1,survives,,,,,")
   })
 }
 
 test "a reading that's exactly at the tolerance is within it, on either side" with scenarios {
-  text = small_inquiry().replace(`"initial_rate": [0, 0, 0]`, `"initial_rate": [0, 0, 2]`)
+  text = small_inquiry(initial_rate: "0, 0, 2")
   readings = "1,0,0,1.95\n2,0,0,2.05\n3,0.05,-0.05,2\n4,0,0,1.9499\n"
   expected = """
     line  time (s)  x measured  predicted  y measured  predicted  z measured  predicted
@@ -1214,15 +1208,16 @@ test "a reading that's exactly at the tolerance is within it, on either side" wi
 
     """
   with_tool(() => {
-    expect run_on(text, readings, "replay", "--theory 'no fault'")
+    expect tumble("replay --theory 'no fault'", text, with_header(readings))
       == CommandResult { stdout: expected }
   })
 }
 
 test "so it is at rest, where the tolerance itself is rounded down" with scenarios {
-  text = small_inquiry(`"sigmas": 3, "theories": []`).replace("0.01", "0.15")
+  text = small_inquiry(`"sigmas": 3, "theories": []`, noise: "0.15, 0.15, 0.15")
   with_tool(() => {
-    expect run_on(text, "1,0.45,-0.45,0\n", "fit", "--csv") == only_row("no fault,,,survives,,,,,")
+    expect tumble("fit --csv", text, with_header("1,0.45,-0.45,0\n"))
+      == only_row("no fault,,,survives,,,,,")
   })
 }
 
@@ -1280,7 +1275,7 @@ test "a wheel that spins backward, and a leak of negative size, are reported" wi
 
     """
   with_tool(() => {
-    expect run_on(small_inquiry(fields), "1,0,0,0\n3,0,,-0.19\n5,,0,-0.57\n", "fit")
+    expect tumble("fit", small_inquiry(fields), with_header("1,0,0,0\n3,0,,-0.19\n5,,0,-0.57\n"))
       == CommandResult { stdout: expected }
   })
 }
@@ -1312,15 +1307,13 @@ test "the CSV quotes awkward names, and cites an untidy record by its own lines"
 
     """
   with_tool(() => {
-    write_file("q.json", small_inquiry(theories))
-    write_file("r.csv", untidy.replace("\n", "\r\n"))
-    expect run_command("fit q.json r.csv --csv") == CommandResult { stdout: expected }
+    expect tumble("fit --csv", small_inquiry(theories), untidy.replace("\n", "\r\n"))
+      == CommandResult { stdout: expected }
   })
 }
 
 test "each axis has its own tolerance, and the report warns of too few sigmas" with scenarios {
-  text =
-    small_inquiry(`"sigmas": 1, "theories": []`).replace("0.01, 0.01, 0.01", "0.01, 0.02, 0.04")
+  text = small_inquiry(`"sigmas": 1, "theories": []`, noise: "0.01, 0.02, 0.04")
   expected = """
     None of the cases that were tried is known to fit the record.
 
@@ -1340,7 +1333,7 @@ test "each axis has its own tolerance, and the report warns of too few sigmas" w
 
     """
   with_tool(() => {
-    expect run_on(text, "1,0.01,0.02,-0.04\n2,0,0.021,0.05\n", "fit")
+    expect tumble("fit", text, with_header("1,0.01,0.02,-0.04\n2,0,0.021,0.05\n"))
       == CommandResult { stdout: expected }
   })
 }
