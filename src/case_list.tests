@@ -12,14 +12,14 @@ fn expect_plain_rows(seed: u64, piece_size: Size, is_uncertain: Bool = false) ->
   expected
 }
 
-test "the rows are the plain ones, whatever the size of a piece" (seed: u64, size: u8) {
+test "the CSV's rows are the plain ones, whatever the size of a piece" (seed: u64, size: u8) {
   _ = expect_plain_rows(seed, 1 + size % 20)
 }
 
-test "they are with an allowance" (seed: u64, size: u8) {
+test "the CSV's rows are the plain ones with an allowance" (seed: u64, size: u8) {
   _ = expect_plain_rows(seed, 1 + size % 20, is_uncertain: true)
 }
 
-test "they are when a fit is found between cases" {
+test "the CSV's rows are the plain ones when a fit is found between cases" {
   expect expect_plain_rows(each(13, 17), 2).contains("survives between cases")
 }

@@ -101,7 +101,7 @@ test "the record is the one that blanking each glitch by hand would give" (seed:
   expect_plain_screening(rows, jump: 1 + rng.below(8), within: 1 + rng.below(8))
 }
 
-test "so it is when each reading has hundreds of neighbours" {
+test "just the glitches are blanked when each reading has hundreds of neighbours" {
   var rng = random.new(each(1, 2))
   rows = any_rows(edit rng, count: 500, times: each(3, 1000), rates: 1000)
   expect_plain_screening(rows, jump: 1, within: 400)

@@ -27,6 +27,6 @@ test "a group's range is written as the plain replay's is" (seed: u64) {
   _ = expect_plain_ends(seed)
 }
 
-test "it is when the scout's error could change a digit" {
+test "a group's range is the plain replay's when the scout's error could change a digit" {
   expect expect_plain_ends(each(2, 5, 7, 10, 14, 17))
 }

@@ -40,7 +40,7 @@ test "an impossible inertia is refused" {
 }
 
 // Its diagonal is the fixture's, but its principal moments are about 19, 80 and 201.
-test "so is one whose mistake is in a product of inertia" {
+test "an inertia whose mistake is in a product of inertia is refused" {
   expect refusal("3, -2], [3,", "90, -2], [90,") == `"inertia": can't be a real body's inertia`
 }
 
@@ -79,7 +79,7 @@ test "commands to one part may touch but not overlap" {
   expect refusal(`"to": 5}`, `"to": 4}`) == `"thrusters[1].commands[1]": must end after it begins`
 }
 
-test "other mistakes are refused with their place" {
+test "a mistake in an inquiry is refused with its place" {
   expect refusal("0.02]", "0]") == `"noise[2]": must be above 0`
   expect refusal("[2, 0, 0]", "[0, 0, 0]") == `"wheels[0].axis": must have a direction`
   expect refusal(`, "step": 0.25`, "") == `"theories[0].size": needs a step above 0`

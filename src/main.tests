@@ -236,7 +236,7 @@ test "a strong leak is found between its cases" with scenarios {
   with_tool(() => expect_fit_between("Leak", leak_theory, leak_rates, "--size 0.91 --onset 155.1"))
 }
 
-test "cases that the step can't decide are listed as such" with scenarios {
+test "cases that the step can't decide are listed as undecided" with scenarios {
   fast = ball.replace("[0, 0, 0]", "[0, 3000, 0]").replace(`"momentum": 2`, `"momentum": 900`)
   with_tool(() => {
     report = tumble("fit", fast, with_header("60,0,3000,0\n")).stdout
@@ -332,7 +332,7 @@ test "bad input is refused with its place" with scenarios {
   })
 }
 
-test "so is a bad uncertainty" with scenarios {
+test "a bad uncertainty is refused with its place" with scenarios {
   with_tool(() => {
     expect tumble(
       "fit",
@@ -359,7 +359,8 @@ test "a reading too many steps after the start is refused, by the first such lin
 }
 
 // The first reading rules the case out, so the steps are never taken.
-test "exactly that many steps are allowed, from any start and of any length" with scenarios {
+test "a reading may be exactly 100,000,000 steps after any start, whatever the step"
+    with scenarios {
   (start, step, last) = each((0, "0.1", 10_000_000), (-50, "0.000001", 50), (1, "2", 200_000_001))
   spacecraft = ball.replace(`"start": 0`, "\"start\": {start}, \"step\": {step}")
   text = "{spacecraft.cut_text(`"theories"`).0}{no_theories}}"
@@ -1116,7 +1117,8 @@ test "taking readings out of the file never rules out a survivor" (seed: u64) wi
   })
 }
 
-test "a bad rule is refused, and so is a record whose only mistake is a glitch's" with scenarios {
+test "a bad `glitch` is refused, and so is a record whose only mistake is a glitch's"
+    with scenarios {
   with_tool(() => {
     expect tumble("fit", with_glitch_rule(jump: 0.0), with_header("1,0,0,0\n2,0,0,0\n"))
       == refusal(`q.json: "glitch.jump": must be above 0`)
@@ -1213,7 +1215,8 @@ test "a reading that's exactly at the tolerance is within it, on either side" wi
   })
 }
 
-test "so it is at rest, where the tolerance itself is rounded down" with scenarios {
+test "a reading at the tolerance is within it at rest, where the tolerance is rounded down"
+    with scenarios {
   text = small_inquiry(`"sigmas": 3, "theories": []`, noise: "0.15, 0.15, 0.15")
   with_tool(() => {
     expect tumble("fit --csv", text, with_header("1,0.45,-0.45,0\n"))

@@ -62,6 +62,6 @@ test "the margin holds an error in any case of a wide batch" (seed: u64) {
   _ = expect_nudges_within_margin(seed)
 }
 
-test "it does in a batch that needs the allowance for the exponential's later terms" {
+test "the margin holds an error in a batch that needs the exponential's later terms" {
   expect expect_nudges_within_margin(32_103) > 0.9
 }

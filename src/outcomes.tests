@@ -25,21 +25,23 @@ test "the outcomes are the plain replay's, and sharpen to its last bit" (seed: u
   expect_plain_outcomes(any_trial(seed), skipped)
 }
 
-test "they are with an allowance" (seed: u64, skipped: u8) {
+test "the outcomes are the plain replay's with an allowance" (seed: u64, skipped: u8) {
   expect_plain_outcomes(uncertain_trial(seed), skipped)
 }
 
-test "they are after a long tumble" (seed: u64) { expect_plain_outcomes(long_trial(seed), 0) }
+test "the outcomes are the plain replay's after a long tumble" (seed: u64) {
+  expect_plain_outcomes(long_trial(seed), 0)
+}
 
-test "they are when the motion magnifies its errors" (seed: u64) {
+test "the outcomes are the plain replay's when the motion magnifies its errors" (seed: u64) {
   expect_plain_outcomes(poised_trial(seed), 0)
 }
 
-test "they are for any shape and size of spacecraft" (seed: u64) {
+test "the outcomes are the plain replay's for any shape and size of spacecraft" (seed: u64) {
   expect_plain_outcomes(odd_trial(seed), 0)
 }
 
-test "they are when the cases take several batches" {
+test "the outcomes are the plain replay's when the cases take several batches" {
   var trial = any_trial(each(3, 4, 5, 7))
   trial.grid.sizes = List.filled_by(1100 / trial.grid.onsets.size, i => Amount.units(i * 900_000))
   expect_plain_outcomes(trial, 5)

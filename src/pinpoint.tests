@@ -23,6 +23,6 @@ test "a pinpointed rate is the plain replay's, to the last bit" (seed: u64) {
   expect_plain_rates(seed)
 }
 
-test "it is for every kind of fault" {
+test "a pinpointed rate is the plain replay's for every kind of fault" {
   for seed in 0..30 { expect_plain_rates(u64(seed)) }
 }

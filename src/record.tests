@@ -21,7 +21,7 @@ test "a NaN with either sign is a gap, in any case" {
   expect cells(rows("1,{cell},0,0\n")) == cells([Sample(2, 1, none, 0.0, 0.0)])
 }
 
-test "nothing else that's like it is" {
+test "a cell that only resembles a NaN is refused" {
   cell = each("-", "--nan", "- nan", "nan-", "-nan0", "-inf", "+infinity")
   expect rows("1,{cell},0,0\n") fails BadRecord { line: 2, .. }
 }
@@ -114,12 +114,12 @@ test "what the quick reader takes, it reads as the general one does" (seed: u64)
   _ = expect_same_rows(any_text(seed))
 }
 
-test "it takes many records, and leaves many" {
+test "the quick reader takes many records, and leaves many" {
   expect 100 < List.filled_by(400, seed => any_text(u64(seed))).count(expect_same_rows) < 300
   expect expect_same_rows("time,x,y,z\n0.1246,-0.02741,,NaN\n")
 }
 
-test "the two agree on every short cell, as a time, a rate or a column that's ignored" {
+test "the two readers agree on every short cell, as a time, a rate or a column that's ignored" {
   var cells: List<Text> = [""], taken = 0
   for _ in 0..4 {
     cells = [""] + cells.flat_map(cell => "07-.,N\"\r ".char_list().map(char => "{cell}{char}"))
@@ -134,7 +134,10 @@ test "the two agree on every short cell, as a time, a rate or a column that's ig
 }
 
 // The quick reader's one division has to round just as `to_float` does.
-test "and on a number of any length, wherever its point is" (digits: u64, is_negative: Bool) {
+test "the two readers agree on a number of any length, wherever its point is" (
+  digits: u64,
+  is_negative: Bool,
+) {
   all = Int(digits % 1_000_000_000_000_000_000).zero_pad(18)
   for size in 1..=18 {
     for places in 0..size {

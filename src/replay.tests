@@ -148,7 +148,7 @@ test "the true case fits, and a later onset is ruled out by the first sample tha
   expect stuck_verdict(0.5, 9, record) is :ruled_out(Citation { sample: 26, axis: :y, .. })
 }
 
-test "with that reading gone, the next one is cited" {
+test "when the reading that would be cited is a gap, the next one is cited" {
   var record = stuck_record()
   record.samples[26].readings.y = F64.nan()
   expect stuck_verdict(0.5, 9, record) is :ruled_out(Citation { sample: 27, axis: :y, .. })
@@ -193,9 +193,11 @@ test "no step is so long that it rules out the true case" {
   if step == 0.1 { expect verdict == :fits } else { expect verdict is :undecided(_) }
 }
 
-test "nor does it in a long tumble, from any spin" (seed: u64) { expect_truth_to_stand(seed) }
+test "no step rules out the true case in a long tumble, from any spin" (seed: u64) {
+  expect_truth_to_stand(seed)
+}
 
-test "nor in the tumbles that were found to amplify the error most" {
+test "no step rules out the true case in the tumbles that were found to amplify the error most" {
   expect_truth_to_stand(each(148, 815, 10_970, 25_435, 31_069, 39_973))
 }
 

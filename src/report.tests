@@ -23,8 +23,10 @@ test "the report's counts and lists are the plain ones" (seed: u64, is_brief: Bo
   expect_plain_report(seed, is_brief)
 }
 
-test "they are with an allowance" (seed: u64) {
+test "the report's counts and lists are the plain ones with an allowance" (seed: u64) {
   expect_plain_report(seed, false, is_uncertain: true)
 }
 
-test "they are when a fit is found between cases" { expect_plain_report(13, false) }
+test "the report's counts and lists are the plain ones when a fit is found between cases" {
+  expect_plain_report(13, false)
+}

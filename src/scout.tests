@@ -37,22 +37,24 @@ test "an estimate has the plain replay's verdict, and is within its error" (seed
   _ = expect_plain_verdicts(any_trial(seed))
 }
 
-test "most cases get one" {
+test "most cases get an estimate" {
   counts = List.filled_by(60, seed => expect_plain_verdicts(any_trial(u64(seed))))
   expect 2 * counts.sum(each => each.0) > counts.sum(each => each.1)
 }
 
-test "that holds through a long tumble" (seed: u64) { _ = expect_plain_verdicts(long_trial(seed)) }
+test "an estimate has the plain verdict through a long tumble" (seed: u64) {
+  _ = expect_plain_verdicts(long_trial(seed))
+}
 
-test "and for any shape and size of spacecraft" (seed: u64) {
+test "an estimate has the plain verdict for any shape and size of spacecraft" (seed: u64) {
   _ = expect_plain_verdicts(odd_trial(seed))
 }
 
-test "and when the motion magnifies its errors" (seed: u64) {
+test "an estimate has the plain verdict when the motion magnifies its errors" (seed: u64) {
   _ = expect_plain_verdicts(poised_trial(seed))
 }
 
-test "and when a reading is as near to a case's tolerance as it can be" (seed: u64) {
+test "an estimate has the plain verdict when a reading is all but at the tolerance" (seed: u64) {
   var trial = any_trial(seed), rng = random.stream(seed, 1), flight = Flight(trial.model)
   truth = trial.grid.case(trial.model, trial.truth)
   for edit sample in trial.record.samples {
@@ -85,7 +87,7 @@ test "after every leap, each case's doubt and drift are within the margin" (seed
   expect_doubts_within_margin(long_trial(seed))
 }
 
-test "they are for any spacecraft, whether or not it magnifies its errors" (seed: u64) {
+test "the doubt and drift are within the margin, whether or not errors are magnified" (seed: u64) {
   for trial in [any_trial(seed), odd_trial(seed), ball_trial(seed), poised_trial(seed)] {
     expect_doubts_within_margin(trial)
   }
@@ -159,33 +161,35 @@ test "at each sample, every lane is within the margin of its plain replay" (seed
   _ = expect_margin_to_hold(any_trial(seed), seed)
 }
 
-test "it is through a long tumble" (seed: u64) { _ = expect_margin_to_hold(long_trial(seed), seed) }
+test "every lane is within the margin through a long tumble" (seed: u64) {
+  _ = expect_margin_to_hold(long_trial(seed), seed)
+}
 
-test "it is for any shape and size of spacecraft" (seed: u64) {
+test "every lane is within the margin for any shape and size of spacecraft" (seed: u64) {
   _ = expect_margin_to_hold(odd_trial(seed), seed)
 }
 
-test "it is when the motion magnifies its errors" (seed: u64) {
+test "every lane is within the margin when the motion magnifies its errors" (seed: u64) {
   _ = expect_margin_to_hold(poised_trial(seed), seed)
 }
 
-test "it is when rounding is the only error" (seed: u64) {
+test "every lane is within the margin when rounding is the only error" (seed: u64) {
   _ = expect_margin_to_hold(ball_trial(seed), seed)
 }
 
-test "it is when a wheel stops suddenly, between two microseconds" (seed: u64) {
+test "every lane is within the margin when a wheel stops between two microseconds" (seed: u64) {
   var trial = any_trial(seed)
   trial.model = model.Model(inquiry.read(fixtures.inquiry_text), :seized_wheel("X"))
   trial.grid.sizes = trial.grid.sizes.map(size => size * 7 * 10.pow(Int(seed % 6)))
   _ = expect_margin_to_hold(trial, seed)
 }
 
-test "it is in a trial where a seized wheel's level drifts by rounding" {
+test "every lane is within the margin when a seized wheel's level drifts by rounding" {
   expect expect_margin_to_hold(ball_trial(325), 325) > 0.0
 }
 
 // Of 600,000 trials, none took up more than 98%.
-test "it is in the trials that were found to take up most of the margin" {
+test "every lane is within the margin in the trials that were found to take up most of it" {
   seed: u64 = each(3497, 489_027, 508_812)
   expect expect_margin_to_hold(odd_trial(seed), seed) > 0.9
 }
@@ -217,7 +221,7 @@ test "the margin grows at least as fast as an error does" (seed: u64) {
   _ = expect_nudge_within_margin(seed)
 }
 
-test "it does in the tumbles that were found to amplify an error most" {
+test "the margin keeps up in the tumbles that were found to amplify an error most" {
   expect expect_nudge_within_margin(each(234, 245, 279, 416, 1085)) > 50.0
 }
 

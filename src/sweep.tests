@@ -21,11 +21,11 @@ test "the sweep gives a plain replay's verdicts, to the last bit" (seed: u64, ba
   _ = expect_plain_verdicts(any_trial(seed), 1 + batch_size % 60)
 }
 
-test "it does so when the healthy spacecraft is undecided partway through the record" {
+test "the sweep gives the plain verdicts when the healthy spacecraft is undecided partway" {
   _ = expect_plain_verdicts(any_trial(16_367_925_033_681_455_070), 1)
 }
 
-test "it does so for every kind of verdict" {
+test "the sweep gives the plain verdicts of every kind" {
   var verdicts = List<Verdict>()
   for seed in 0..60 {
     verdicts.append(expect_plain_verdicts(any_trial(u64(seed)), 20))
@@ -37,7 +37,7 @@ test "it does so for every kind of verdict" {
   }
 }
 
-test "it does so with an allowance" (seed: u64, batch_size: u8) {
+test "the sweep gives the plain verdicts with an allowance" (seed: u64, batch_size: u8) {
   _ = expect_plain_verdicts(uncertain_trial(seed), 1 + batch_size % 60)
 }
 
@@ -50,7 +50,7 @@ test "losing readings rules nothing out, and moves only the citations that were 
   expect_gaps_to_be_no_evidence(any_trial(seed), seed)
 }
 
-test "that holds with an allowance" (seed: u64) {
+test "with an allowance too, losing readings rules nothing out" (seed: u64) {
   expect_gaps_to_be_no_evidence(uncertain_trial(seed), seed)
 }
 

@@ -44,7 +44,7 @@ test "a number that makes no sense is refused with its place" {
   expect refusal(`"thrust": {"A": 0.1, "A": 0.2}`).starts_with(`"uncertainty.thrust`)
 }
 
-test "so is an asymmetric table" {
+test "an asymmetric table is refused with its place" {
   (rows, place) = each(
     ("[0, 1, 0], [0, 0, 0], [0, 0, 0]", "[0][1]"),
     ("[0, 0, 0], [0, 0, 0], [-1, 0, 0]", "[0][2]"),
@@ -54,7 +54,7 @@ test "so is an asymmetric table" {
     .starts_with("\"uncertainty.inertia{place}\": must be the same")
 }
 
-test "so is an unknown field or name, even with nothing uncertain" {
+test "an unknown field or name is refused, even with nothing uncertain" {
   expect refusal(`"noise": [1, 1, 1]`).starts_with(`"uncertainty": line 18: the name at`)
   expect refusal(`"thrust": {"X": 0}`) == `"uncertainty.thrust.X": no thruster has that name`
   expect refusal(`"momentum": {"A": 1}`) == `"uncertainty.momentum.A": no wheel has that name`
@@ -76,7 +76,7 @@ test "a variant's inertia has to be positive definite" {
     == "\"uncertainty.inertia[0][1]\": {not_definite}"
 }
 
-test "rounding never lets a singular one through" {
+test "rounding never lets a variant with a singular inertia through" {
   for tenths in 3..100 {
     (moment, spread) = (F64(tenths) / 10.0, F64(tenths - 1) / 10.0)
     body = with_inertia("[{moment}, 0.1, 0], [0.1, {moment}, 0], [0, 0, {moment}]")
