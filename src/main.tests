@@ -2,9 +2,25 @@
 import random
 import server/scenarios { CommandResult, run_command, start_command, write_file }
 
+pub fn with_tool(scene: fn()) { scenarios.run(main, autostart: false, scene) }
+
+// Runs a command, such as "fit --csv", on this inquiry and this record.
+pub fn tumble(command: Str, inquiry_text: Str = ball, record: [u8] = rates) -> CommandResult {
+  write_inputs(inquiry_text, record)
+  (name, options) = command.cut(' ')
+  run_command("{name} q.json r.csv {options else ""}")
+}
+
+pub fn write_inputs(inquiry_text: Str = ball, record: [u8] = rates) {
+  write_file("q.json", inquiry_text)
+  write_file("r.csv", record)
+}
+
+pub fn with_header(rows: Str) -> Text { "time,x,y,z\n{rows}" }
+
 // A ball of 180/pi kg m² at rest, so that a torque of 1 N m adds 1 deg/s each second. That makes
 // the predictions easy to work out by hand.
-const ball = """
+pub const ball = """
   \{
     "inertia": [[57.29577951308232, 0, 0], [0, 57.29577951308232, 0], [0, 0, 57.29577951308232]],
     "start": 0, "initial_rate": [0, 0, 0], "noise": [0.02, 0.02, 0.02],
@@ -22,57 +38,9 @@ const ball = """
   """
 
 // 1 N m about x from 2 s on, with a gap over the onset.
-const rates = "time,x,y,z\n0,0,0,0\n1,0.03,0,0\n2,,,\n3,,0.01,0\n4,2.04,0,\n5,2.98,0,0\n"
+pub const rates = "time,x,y,z\n0,0,0,0\n1,0.03,0,0\n2,,,\n3,,0.01,0\n4,2.04,0,\n5,2.98,0,0\n"
 
-fn with_tool(scene: fn()) { scenarios.run(main, autostart: false, scene) }
-
-// Runs a command, such as "fit --csv", on this inquiry and this record.
-fn tumble(command: Str, inquiry_text: Str = ball, record: [u8] = rates) -> CommandResult {
-  write_inputs(inquiry_text, record)
-  (name, options) = command.cut(' ')
-  run_command("{name} q.json r.csv {options else ""}")
-}
-
-fn write_inputs(inquiry_text: Str = ball, record: [u8] = rates) {
-  write_file("q.json", inquiry_text)
-  write_file("r.csv", record)
-}
-
-fn with_header(rows: Str) -> Text { "time,x,y,z\n{rows}" }
-
-// Rounds the last cell of each row, whose final digits come from the integrator's rounding.
-fn rounded(case_list: Str) -> List<Text> {
-  case_list.lines().map(row => {
-    (rest, some(last)) = row.cut_last(',') else panic("a row has several cells")
-    if last.to_float() is some(number) {
-      "{rest},{number.to_fixed(9).without_trailing_zeros()}"
-    } else {
-      "{row}"
-    }
-  })
-}
-
-test "each case gets a verdict, and the same one from a plain replay" with scenarios {
-  with_tool(() => {
-    result = tumble("fit --csv")
-    expect rounded(result.stdout) == [
-      "theory,size,onset,verdict,line,time,axis,measured,predicted",
-      "no fault,,,ruled out,6,4,x,2.04,0",
-      "A stuck,0.5,2,survives,,,,,",
-      "A stuck,1,2,ruled out,6,4,x,2.04,4",
-      "A stuck,0.5,3,ruled out,6,4,x,2.04,1",
-      "A stuck,1,3,ruled out,7,5,x,2.98,4",
-      "A stuck,0.5,4,ruled out,6,4,x,2.04,0",
-      "A stuck,1,4,ruled out,6,4,x,2.04,0",
-      "leak,1,2,survives,,,,,",
-      "X seized,1,2,ruled out,7,5,x,2.98,2",
-      "X seized,2,2,ruled out,7,5,x,2.98,2",
-    ]
-    expect tumble("fit --csv --plain") == CommandResult { stdout: result.stdout }
-  })
-}
-
-const ball_report = """
+pub const ball_report = """
   2 explanations survive, and this record can't tell them apart:
     A stuck
     leak
@@ -117,24 +85,72 @@ const ball_report = """
 
   """
 
-test "the report lists all that survives, and what ruled out the rest" with scenarios {
-  with_tool(() => {
-    expect tumble("fit") == CommandResult { stdout: ball_report }
-    expect tumble("fit --brief").stdout == ball_report.cut_text("\nRULED").0
-  })
+pub const no_theories = `"theories": []`
+
+// A small body with three different moments, which nothing acts on unless `fields` say so.
+pub fn small_inquiry(
+  fields: Str = no_theories,
+  noise: Str = "0.01, 0.01, 0.01",
+  initial_rate: Str = "0, 0, 0",
+) -> Text {
+  """
+    \{"inertia": [[100, 0, 0], [0, 120, 0], [0, 0, 150]], "start": 0,
+      "initial_rate": [{initial_rate}], "noise": [{noise}], {fields}}
+    """
 }
 
-test "the report says when all, one or none of the explanations survive" with scenarios {
-  with_tool(() => {
-    only_gaps = tumble("fit", ball, with_header("1,,,\n9,,,\n")).stdout
-    expect only_gaps.starts_with("4 explanations survive") and not only_gaps.contains("RULED OUT")
-    expect only_gaps.contains("The record has no readings") and only_gaps.contains("\n\nno fault\n")
-    expect only_gaps.contains("  2 to 4     0.5 to 1  6\n")
-    expect tumble("fit", ball, with_header("9,0,0,0\n")).stdout
-      .starts_with("One explanation survives:\n  no fault\n\n")
-    expect tumble("fit", ball, with_header("9,0,5,0\n")).stdout.starts_with("None of the cases")
-  })
+// A body whose middle axis is y, so that a spin about that is unstable.
+pub fn spinner(initial_rate: Str, fields: Str = no_theories) -> Text {
+  """
+    \{"inertia": [[300, 0, 0], [0, 200, 0], [0, 0, 110]], "start": 0,
+      "initial_rate": [{initial_rate}], "noise": [0.01, 0.01, 0.01], {fields}}
+    """
 }
+
+// A spin that's almost exactly about the middle axis, and its exact rates at 270 s.
+pub const poised = "0.000001, 20, 0"
+pub const poised_reading = "270,0.5872,-19.9727,-1.0221\n"
+
+pub fn refusal(message: Str) -> CommandResult {
+  CommandResult { exit_code: 2, stderr: "tumble: {message}\n" }
+}
+
+pub fn too_late(line: Int) -> CommandResult {
+  late = "the reading is more than 100,000,000 steps after the start"
+  refusal("r.csv: line {line}: {late}: check its time, and the inquiry's start and step")
+}
+
+pub fn only_row(row: Str, stderr: Str = "") -> CommandResult {
+  CommandResult {
+    stdout: "theory,size,onset,verdict,line,time,axis,measured,predicted\n{row}\n",
+    stderr,
+  }
+}
+
+// The brief report on a record that "no fault" survives, with these lines about that record.
+pub fn no_fault_survives(about_record: Str) -> CommandResult {
+  stdout = """
+    One explanation survives:
+      no fault
+
+    theory    cases  surviving  undecided  ruled out
+    no fault      1          1          0          0
+
+    {about_record}
+
+    SURVIVING
+
+    no fault
+
+    """
+  CommandResult { stdout }
+}
+
+pub const about_tolerance = """
+  A reading rules a case out if it misses by more than 0.05, 0.05 or 0.05 deg/s on x, y or z.
+  The chance that normal noise alone rules out the true case is at most 0.01%.
+  A verdict is about one size and onset. A fault between those that were tried may still fit.
+  """
 
 // The leak would have to be 1 N m from 2 s on, and neither is among its cases.
 test "a theory isn't dismissed because its ranges are coarse" with scenarios {
@@ -245,19 +261,7 @@ test "cases that the step can't decide are listed as undecided" with scenarios {
   })
 }
 
-// A body whose middle axis is y, so that a spin about that is unstable.
-fn spinner(initial_rate: Str, fields: Str = no_theories) -> Text {
-  """
-    \{"inertia": [[300, 0, 0], [0, 200, 0], [0, 0, 110]], "start": 0,
-      "initial_rate": [{initial_rate}], "noise": [0.01, 0.01, 0.01], {fields}}
-    """
-}
-
 fn with_step(step: Str) -> Text { "\"step\": {step}, {no_theories}" }
-
-// A spin that's almost exactly about the middle axis, and its exact rates at 270 s.
-const poised = "0.000001, 20, 0"
-const poised_reading = "270,0.5872,-19.9727,-1.0221\n"
 
 test "a spin that magnifies rounding is undecided, however short the step" with scenarios {
   step = each("0.1", "0.05", "0.01", "0.001")
@@ -307,247 +311,12 @@ test "a spin survives if it's stable, or so exact that it has no error to magnif
   })
 }
 
-fn refusal(message: Str) -> CommandResult {
-  CommandResult { exit_code: 2, stderr: "tumble: {message}\n" }
-}
-
-test "bad input is refused with its place" with scenarios {
-  with_tool(() => {
-    write_inputs()
-    expect run_command("fit q.json x") == refusal("x: no such file or folder")
-    expect tumble("fit", ball, "time,x,y,z\n1,0,0,0\n2,0,?,0\n")
-      == refusal("r.csv: line 3: y must be a number, or blank for a gap")
-    expect tumble("fit", ball.replace("0.02]", "-1]"))
-      == refusal(`q.json: "noise[2]": must be above 0`)
-    expect tumble("fit", ball.replace(`"name": "A",`, `"name": "B",`))
-      == refusal(`q.json: theory "A stuck": no thruster is named A`)
-    expect tumble("fit", ball.replace(`"to": 1, "step"`, `"to": 2, "step"`))
-      == refusal(`q.json: theory "A stuck": a stuck thruster's size is its throttle, from 0 to 1`)
-    expect tumble("fit", ball.replace(`"start": 0`, `"start": 3`))
-      == refusal(`q.json: theory "A stuck": an onset is before the start, at 3 s`)
-    expect tumble("fit", ball.replace(`"name": "leak"`, `"name": "no fault"`))
-      == refusal(`q.json: theory "no fault": that name is taken, since it's always tried`)
-    expect tumble("fit", ball.replace(`"to": 4, "step": 1`, `"to": 1e12, "step": 1e-6`))
-      == refusal(`q.json: theory "A stuck": it has too many cases to hold in memory`)
-  })
-}
-
 test "a bad uncertainty is refused with its place" with scenarios {
   with_tool(() => {
     expect tumble(
       "fit",
       ball.replace(`"theories"`, `"uncertainty": {"thrust": {"A 1": 0.1}}, "theories"`),
     ) == refusal(`q.json: "uncertainty.thrust.A 1": no thruster has that name`)
-  })
-}
-
-fn too_late(line: Int) -> CommandResult {
-  late = "the reading is more than 100,000,000 steps after the start"
-  refusal("r.csv: line {line}: {late}: check its time, and the inquiry's start and step")
-}
-
-// The quotes leave the record to the general reader.
-test "a reading too many steps after the start is refused, by the first such line" with scenarios {
-  header = each("time,x,y,z", "\"time\",x,y,z")
-  command = each("fit", "replay --theory 'no fault'")
-  with_tool(() => {
-    rows = "1,0,0,0\n1700000000,,,\n10000000.000001,0,0,0\n1700000001,0,0,0\n"
-    expect tumble(command, ball, "{header}\n{rows}") == too_late(4)
-    expect tumble(command, ball, "{header}\n1,0,0,0\n1700000000,,0,\n20000000,0,0,0\n")
-      == too_late(3)
-  })
-}
-
-// The first reading rules the case out, so the steps are never taken.
-test "a reading may be exactly 100,000,000 steps after any start, whatever the step"
-    with scenarios {
-  (start, step, last) = each((0, "0.1", 10_000_000), (-50, "0.000001", 50), (1, "2", 200_000_001))
-  spacecraft = ball.replace(`"start": 0`, "\"start\": {start}, \"step\": {step}")
-  text = "{spacecraft.cut_text(`"theories"`).0}{no_theories}}"
-  with_tool(() => {
-    expect tumble("fit --csv", text, with_header("{start},1,0,0\n{last},1,0,0\n1700000000,,,\n"))
-      == only_row("no fault,,,ruled out,2,{start},x,1,0")
-    expect tumble("fit --csv", text, with_header("{start},1,0,0\n{last}.000001,1,0,0\n"))
-      == too_late(3)
-  })
-}
-
-test "a record reads the same in any dress, and odd ones are still refused" with scenarios {
-  with_tool(() => {
-    expected = tumble("fit").stdout
-    for text in [
-      "\u{feff}{rates}",
-      rates.replace("\n", "\r\n"),
-      rates.replace("2.04", "\"204e-2\""),
-    ] {
-      expect tumble("fit", ball, text).stdout == expected
-    }
-
-    for text in ["", "\u{feff}x,time,x,y,z\n1,1,1,1,1\n", "time,x,y,z\n1,0,0,0\r"] {
-      expect tumble("fit", ball, text).exit_code == 2
-    }
-  })
-}
-
-fn cut_warning(line: Int) -> Text {
-  "tumble: warning: r.csv: line {line} has no line ending, so it may be cut short\n"
-}
-
-test "a last line with no ending is used, with a warning that names it" with scenarios {
-  header = each("time,x,y,z", "\"time\",x,y,z")
-  command = each("fit", "replay --theory 'no fault'")
-  (rows, line) = each(("\n1,0,0,0\n2,0,0,0.4", 3), ("\r\n\r\n2,0,0,0\r\n1,,,", 4), ("", 1))
-  with_tool(() => {
-    whole = tumble(command, ball, "{header}{rows}\n")
-    expect whole.exit_code == 0 and whole.stderr.is_empty()
-
-    expect tumble(command, ball, "{header}{rows}")
-      == CommandResult { stdout: whole.stdout, stderr: cut_warning(line) }
-  })
-}
-
-test "wherever the record is cut within a line, that line is warned of" (position: u8)
-    with scenarios {
-  kept = rates[..position % rates.size]
-  with_tool(() => {
-    stderr = tumble("fit --csv", ball, kept).stderr
-    if kept.is_empty() or kept.ends_with("\n") {
-      expect not stderr.contains("warning")
-    } else {
-      expect stderr.starts_with(cut_warning(kept.lines().size)) and stderr.count("warning") == 1
-    }
-  })
-}
-
-// The second is as Excel saves a degree sign on Windows.
-test "other columns are ignored, even if they share a name or aren't UTF-8" with scenarios {
-  headings = each(concat(["flag,flag"]), concat(["flag,", [u8(0xB0)], "C"]))
-  with_tool(() => {
-    expected = tumble("fit", ball, with_header("4,2.04,0,\n")).stdout
-    expect tumble("fit", ball, concat(["time,x,y,z,", headings, "\n4,2.04,0,,ok,1\n"]))
-      == CommandResult { stdout: expected }
-  })
-}
-
-data OtherColumn { place: u8, copies: u8, heading: List<u8>, cell: List<u8> }
-
-fn as_cell(bytes: [u8]) -> List<u8> {
-  concat(["#", bytes.filter(byte => byte is not ',' | '"' | '\r' | '\n')])
-}
-
-test "no other column changes the output, wherever it is and whatever it holds" (
-  others: List<OtherColumn>,
-) with scenarios {
-  var file = List<u8>()
-  for i, line in rates.lines() {
-    var cells = line.split(',').map(cell => copy cell.bytes)
-    for other in others.first_items(4) {
-      cell = as_cell(if i == 0 { other.heading } else { other.cell })
-      for _ in 0..=other.copies % 2 { cells.insert(other.place % (cells.size + 1), cell) }
-    }
-
-    file += cells.join(",") + ['\n']
-  }
-
-  with_tool(() => {
-    expect tumble("fit", ball, file) == CommandResult { stdout: ball_report }
-  })
-}
-
-test "a stray byte anywhere in the record is refused by its line" (position: u8, byte: u8)
-    with scenarios {
-  at = position % rates.size
-  with_tool(() => {
-    result = tumble("fit", ball, concat([rates[..at], [byte | 0x80], rates[at..]]))
-    line = 1 + rates[..at].count("\n")
-    is_in_time_of_gaps = line == 4 and not rates[..at].ends_with(",")
-    if is_in_time_of_gaps {
-      expect result == CommandResult { stdout: ball_report }
-    } else {
-      expect result.exit_code == 2 and result.stderr.starts_with("tumble: r.csv: line {line}: ")
-    }
-  })
-}
-
-test "a byte that isn't UTF-8 is refused with its place" with scenarios {
-  with_tool(() => {
-    expect tumble("fit", ball, concat(["time,x,y,z\n1,0,0,0\n2,0,3", [u8(0xB0)], ",0\n"]))
-      == refusal("r.csv: line 3: y must be a number, or blank for a gap")
-
-    expect tumble("fit", ball, concat([[u8(0xFF), 0xFE], "t\0i\0m\0e\0\r\0\n\0"]))
-      == refusal("r.csv: line 1: it's in UTF-16, so save it as UTF-8")
-  })
-}
-
-type Piece = row | gaps | short_row | lf | cr | space | mark
-
-// A quote in the header leaves the record to the general reader. The two find their lines in
-// different ways, which only a real file shows.
-test "a record reads the same by either reader, whatever is between its rows" (pieces: List<Piece>)
-    with scenarios {
-  body = pieces.first_items(8)
-    .map(piece => match piece {
-      :row => "4,2.04,0,"
-      :gaps => ",,,\n"
-      :short_row => "5,2.98\n"
-      :lf => "\n"
-      :cr => "\r"
-      :space => " "
-      :mark => "\u{feff}"
-    })
-    .join("")
-
-  with_tool(() => {
-    quick = tumble("fit --csv", ball, "time,x,y,z\n{body}5,2.98,0,0")
-    expect tumble("fit --csv", ball, "\"time\",x,y,z\n{body}5,2.98,0,0") == quick
-  })
-}
-
-test "a replay shows each sample, up to the one that rules the case out" with scenarios {
-  expected = """
-    line  time (s)  x measured  predicted  y measured  predicted  z measured  predicted
-       2         0      0.0000     0.0000      0.0000     0.0000      0.0000     0.0000
-       3         1      0.0300     0.0000      0.0000     0.0000      0.0000     0.0000
-       5         3           -     0.7500      0.0100     0.0000      0.0000     0.0000
-       6         4      2.0400     2.2500      0.0000     0.0000           -     0.0000
-
-    It's ruled out by line 6, at 4 s, where it misses x by 0.2100 deg/s.
-
-    """
-  with_tool(() => {
-    expect tumble("replay --theory leak --size 1.5 --onset 2.5")
-      == CommandResult { stdout: expected }
-    expect tumble("replay --theory leak --size 1 --onset 2").stdout.contains("\nIt survives")
-    expect tumble("replay --theory 'no fault'").stdout.ends_with("misses x by 2.0400 deg/s.\n")
-  })
-}
-
-test "a replay of a case that makes no sense is refused" with scenarios {
-  with_tool(() => {
-    expect tumble("replay --theory ghost") == refusal("q.json: no theory is named ghost")
-    expect tumble("replay --theory leak --size 1")
-      == refusal("a fault needs a --size and an --onset")
-    expect tumble("replay --theory 'no fault' --size 1")
-      == refusal("with no fault, there's no --size or --onset")
-    expect tumble("replay --theory leak --size 1 --onset=-1")
-      == refusal("an onset is before the start, at 0 s")
-  })
-}
-
-test "damaged input is read or refused, and never panics" (position: u16, new_byte: u8?) {
-  var input = concat([ball, rates])
-  index = Int(position) % input.size
-  if new_byte is some(byte) { input[index] = byte } else { _ = input.remove(index) }
-  _ = findings.candidates(inquiry.read(input[..ball.size])) catch _ { [] }
-  _ = record.read_samples(input[ball.size..].utf8_lossy(), 0) catch _ { [] }
-}
-
-test "a reader that goes away ends the tool with 141" with scenarios {
-  with_tool(() => {
-    write_inputs()
-    process = start_command(each("fit q.json r.csv", "fit q.json r.csv --csv"))
-    process.close_output()
-    expect process.wait_for_exit(1m) == 141
   })
 }
 
@@ -872,20 +641,6 @@ test "a theory that the integrator's error may have lost is named, but not as a 
   })
 }
 
-const no_theories = `"theories": []`
-
-// A small body with three different moments, which nothing acts on unless `fields` say so.
-fn small_inquiry(
-  fields: Str = no_theories,
-  noise: Str = "0.01, 0.01, 0.01",
-  initial_rate: Str = "0, 0, 0",
-) -> Text {
-  """
-    \{"inertia": [[100, 0, 0], [0, 120, 0], [0, 0, 150]], "start": 0,
-      "initial_rate": [{initial_rate}], "noise": [{noise}], {fields}}
-    """
-}
-
 fn with_glitch_rule(fields: Str = no_theories, jump: F64 = 0.5, within: Int = 2) -> Text {
   small_inquiry("\"glitch\": \{\"jump\": {jump}, \"within\": {within}}, {fields}")
 }
@@ -964,13 +719,6 @@ test "a replay shows a glitch as a gap, and names it on standard error" with sce
   })
 }
 
-fn only_row(row: Str, stderr: Str = "") -> CommandResult {
-  CommandResult {
-    stdout: "theory,size,onset,verdict,line,time,axis,measured,predicted\n{row}\n",
-    stderr,
-  }
-}
-
 test "the rest of a glitch's row is still evidence" with scenarios {
   with_tool(() => {
     expect tumble(
@@ -980,31 +728,6 @@ test "the rest of a glitch's row is still evidence" with scenarios {
     ) == only_row("no fault,,,ruled out,4,2,z,0.25,0", "Set aside: x on line 4, at 2 s.\n")
   })
 }
-
-// The brief report on a record that "no fault" survives, with these lines about that record.
-fn no_fault_survives(about_record: Str) -> CommandResult {
-  stdout = """
-    One explanation survives:
-      no fault
-
-    theory    cases  surviving  undecided  ruled out
-    no fault      1          1          0          0
-
-    {about_record}
-
-    SURVIVING
-
-    no fault
-
-    """
-  CommandResult { stdout }
-}
-
-const about_tolerance = """
-  A reading rules a case out if it misses by more than 0.05, 0.05 or 0.05 deg/s on x, y or z.
-  The chance that normal noise alone rules out the true case is at most 0.01%.
-  A verdict is about one size and onset. A fault between those that were tried may still fit.
-  """
 
 test "a neighbour may be just `jump` and `within` away, but not a microsecond more" with scenarios {
   readings = "0,0,,\n1,0,,\n2,1,,\n3,0,,\n4,1.5,,\n5,0,,\n6,0,,\n"
@@ -1131,13 +854,6 @@ test "a bad `glitch` is refused, and so is a record whose only mistake is a glit
   })
 }
 
-test "a record whose gaps are NaNs with signs is read" with scenarios {
-  with_tool(() => {
-    expect tumble("fit --brief", small_inquiry(), with_header("1,-nan,0,0\n2,0,+NaN,-NAN\n"))
-      == no_fault_survives("The record has 3 readings, from 1 s to 2 s.\n{about_tolerance}")
-  })
-}
-
 const uneven_ranges = """
   "thrusters": [\{"name": "A", "torque": [1, 0, 0]}],
   "theories": [\{"name": "A stuck", "fault": \{"stuck_thruster": "A"},
@@ -1221,97 +937,6 @@ test "a reading at the tolerance is within it at rest, where the tolerance is ro
   with_tool(() => {
     expect tumble("fit --csv", text, with_header("1,0.45,-0.45,0\n"))
       == only_row("no fault,,,survives,,,,,")
-  })
-}
-
-test "a wheel that spins backward, and a leak of negative size, are reported" with scenarios {
-  fields = """
-    "wheels": [\{"name": "W", "axis": [0, 0, 1], "momentum": -3}],
-    "theories": [
-      \{"name": "W seized", "fault": \{"seized_wheel": "W"},
-        "size": \{"from": 0.25, "to": 0.75, "step": 0.25}, "onset": \{"from": 1, "to": 2, "step": 1}},
-      \{"name": "Fading leak", "fault": \{"leak": \{"axis": [0, 0, 2], "decay": 100}},
-        "size": \{"from": -1, "to": 0.5, "step": 0.5}, "onset": \{"from": 2, "to": 2}}]
-    """
-  expected = """
-    2 explanations survive, and this record can't tell them apart:
-      W seized
-      Fading leak
-
-    theory       cases  surviving  undecided  ruled out
-    no fault         1          0          0          1
-    W seized         6          1          0          5
-    Fading leak      4          1          0          3
-
-    The record has 7 readings, from 1 s to 5 s.
-    A reading rules a case out if it misses by more than 0.05, 0.05 or 0.05 deg/s on x, y or z.
-    The chance that normal noise alone rules out the true case is at most 0.01%.
-    A verdict is about one size and onset. A fault between those that were tried may still fit.
-
-    SURVIVING
-
-    W seized
-      onset (s)  friction (N m)  cases
-      2          0.5             1
-
-    Fading leak
-      onset (s)  torque (N m)  cases
-      2          -0.5          1
-
-    RULED OUT
-
-    no fault
-      line  time (s)  axis  measured  predicted
-      3     3         z     -0.19000  0.00000
-
-    W seized
-      line  time (s)  axis  measured  predicted             onset (s)  friction (N m)  cases
-      3     3         z     -0.19000  -0.57296 to -0.38197  1          0.5 to 0.75     2
-      3     3         z     -0.19000  -0.09549              2          0.25            1
-      3     3         z     -0.19000  -0.28648              2          0.75            1
-      4     5         z     -0.57000  -0.38197              1          0.25            1
-
-    Fading leak
-      line  time (s)  axis  measured  predicted           onset (s)  torque (N m)  cases
-      3     3         z     -0.19000  -0.38007            2          -1            1
-      3     3         z     -0.19000  0.00000 to 0.19003  2          0 to 0.5      2
-
-    """
-  with_tool(() => {
-    expect tumble("fit", small_inquiry(fields), with_header("1,0,0,0\n3,0,,-0.19\n5,,0,-0.57\n"))
-      == CommandResult { stdout: expected }
-  })
-}
-
-test "the CSV quotes awkward names, and cites an untidy record by its own lines" with scenarios {
-  theories = """
-    "theories": [
-      \{"name": "-Y leak", "fault": \{"leak": \{"axis": [0, -1, 0]}},
-        "size": \{"from": 0, "to": 0.5, "step": 0.5}, "onset": \{"from": 2, "to": 6, "step": 4}},
-      \{"name": "Leak, \\"aft\\"", "fault": \{"leak": \{"axis": [1, 0, 0]}},
-        "size": \{"from": 1, "to": 1}, "onset": \{"from": 6, "to": 6}}]
-    """
-  untidy = """
-    z,note,y,x,time
-    0,"late, and sure",-7.2e-1,0,5
-    ,lost,,,4
-    0,,-2.4e-1,,3.0000000000000004
-    0,ok,0,0,1
-
-    """
-  expected = """
-    theory,size,onset,verdict,line,time,axis,measured,predicted
-    no fault,,,ruled out,4,3,y,-0.24,0
-    "'-Y leak",0,2,ruled out,4,3,y,-0.24,0
-    "'-Y leak",0.5,2,survives,,,,,
-    "'-Y leak",0,6,ruled out,4,3,y,-0.24,0
-    "'-Y leak",0.5,6,ruled out,4,3,y,-0.24,0
-    "Leak, ""aft\"\"\",1,6,ruled out,4,3,y,-0.24,0
-
-    """
-  with_tool(() => {
-    expect tumble("fit --csv", small_inquiry(theories), untidy.replace("\n", "\r\n"))
-      == CommandResult { stdout: expected }
   })
 }
 
