@@ -5,27 +5,18 @@ kept. Then it runs long records that would be slow if every pair of readings wer
 To try more, give it a first seed and how many to draw.
 """
 import collections
-import json
-import os
-import pathlib
 import random
-import subprocess
 import sys
 import time
 from decimal import Decimal
 
 sys.dont_write_bytecode = True
+import draws
 import simulate
+from program import fit, record_of, top_of
 
 GLITCH = {"jump": 0.5, "within": 3}
 TRUE_THEORY = "Thruster B1 stuck"
-
-
-def fit(inquiry, rows, *options):
-    pathlib.Path("inquiry.json").write_text(json.dumps(inquiry))
-    pathlib.Path("rates.csv").write_text("".join(",".join(row) + "\n" for row in rows))
-    command = [os.environ["PROGRAM"], "fit", "inquiry.json", "rates.csv", *options]
-    return subprocess.run(command, check=True, stdout=subprocess.PIPE, text=True).stdout
 
 
 def glitches(rows):
@@ -46,19 +37,20 @@ def check(inquiry, rates, seed):
     index, column = rng.choice([(i, j) for i in range(1, len(rows)) for j in (1, 2, 3) if rows[i][j]])
     row = rows[index]
     row[column] = str(Decimal(row[column]) + rng.choice([-1, 1]))
-    reports = {"without": fit(inquiry, rows), "with": fit({**inquiry, "glitch": GLITCH}, rows)}
+    record = record_of(rows[1:])
+    reports = {"without": fit(inquiry, record), "with": fit({**inquiry, "glitch": GLITCH}, record)}
 
     # Apart from the names, the report is the one that blanking those cells by hand gives.
     found = dict(glitches(rows))
     for i, j in found:
         rows[i][j] = ""
-    expected = fit(inquiry, rows).splitlines()
+    expected = fit(inquiry, record_of(rows[1:])).splitlines()
     at = 1 + [line.startswith("The record has") for line in expected].index(True)
     ends = {True: ".", False: ", which has no neighbours."}
     expected[at:at] = [f"Set aside: {rows[0][j]} on line {i + 1}, at {rows[i][0]} s{ends[found[i, j]]}" for i, j in found]
     assert reports["with"].splitlines() == expected, seed
 
-    labels = [f"kept {way} glitch" for way, report in reports.items() if TRUE_THEORY in report.split("\n\n")[0]]
+    labels = [f"kept {way} glitch" for way, report in reports.items() if TRUE_THEORY in "\n".join(top_of(report))]
     labels += ["good readings set aside" for cell in found if cell != (index, column)]
     return labels + ([] if (index, column) in found else [f"seed {seed}'s corrupt reading stayed"])
 
@@ -66,15 +58,16 @@ def check(inquiry, rates, seed):
 def check_long(label, rows, glitch):
     inquiry = {**simulate.example_inquiry(), "theories": [], "glitch": glitch}
     start = time.monotonic()
-    report = fit(inquiry, [["time", "x", "y", "z"]] + rows, "--brief")
+    report = fit(inquiry, record_of(rows), "--brief")
     print(f"{label}: {time.monotonic() - start:.2f} s")
     assert report.count("Set aside") == 3 * len(rows) and "The record has no readings" in report
 
 
 example = simulate.example_inquiry()
 truth = list(simulate.true_rates(example, "B1", throttle=0.12, onset=131, duration=300))
-first, count = map(int, sys.argv[1:3] or (0, 100))
-tally = collections.Counter(label for seed in range(first, first + count) for label in check(example, truth, seed))
+seeds = draws.seeds(100)
+count = len(seeds)
+tally = collections.Counter(label for seed in seeds for label in check(example, truth, seed))
 print(f"of {count}: {dict(tally)}")
 assert tally["kept with glitch"] >= 0.99 * count and tally["kept without glitch"] <= 0.01 * count
 

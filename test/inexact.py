@@ -6,33 +6,17 @@ To try more, give it a first seed and how many to draw. With "corners" after tho
 off by all that it may be.
 """
 import collections
-import csv
-import json
-import multiprocessing
-import os
-import pathlib
 import random
-import subprocess
 import sys
-import tempfile
 import time
 
 sys.dont_write_bytecode = True
+import draws
 import simulate
+from program import csv_rows, fit, top_of
 
-FOLDER = os.getcwd()
 UNCERTAINTY = {"inertia": [[8.4, 0, 0], [0, 7.2, 0], [0, 0, 5]], "initial_rate": [0.03, 0.03, 0.03]}
 TRUE_THEORY, TRUE_CASE = "Thruster B1 stuck", ("0.12", "131")
-
-
-def fit(inquiry, record, *options):
-    pathlib.Path("inquiry.json").write_text(json.dumps(inquiry))
-    command = [os.environ["PROGRAM"], "fit", "inquiry.json", record, *options]
-    return subprocess.run(command, check=True, stdout=subprocess.PIPE, text=True).stdout
-
-
-def rows(inquiry, record):
-    return list(csv.DictReader(fit(inquiry, record, "--csv").splitlines()))
 
 
 def cases(found):
@@ -51,20 +35,19 @@ def expect_only_excuses(exact, uncertain):
 def check(job):
     """Returns what was kept of the truth, with the uncertainty and without it."""
     seed, at_corner = job
-    os.chdir(tempfile.mkdtemp(dir=FOLDER))
     rng, entered, real = random.Random(seed), simulate.example_inquiry(), simulate.example_inquiry()
     for i in range(3):
         shares = [rng.choice([-1, 1]) if at_corner else rng.uniform(-1, 1) for _ in range(2)]
         real["inertia"][i][i] += shares[0] * UNCERTAINTY["inertia"][i][i]
         real["initial_rate"][i] += shares[1] * UNCERTAINTY["initial_rate"][i]
     rates = simulate.true_rates(real, "B1", throttle=0.12, onset=131, duration=300)
-    pathlib.Path("rates.csv").write_text(simulate.record(real, rates, 20, blackout=(118, 150), seed=seed))
+    record = simulate.record(real, rates, 20, blackout=(118, 150), seed=seed)
 
     # Fewer cases only make the theory harder to keep.
     [theory] = [each for each in entered["theories"] if each["name"] == TRUE_THEORY]
     theory["size"]["step"], theory["onset"]["step"] = 0.01, 1
     entered["theories"] = [theory]
-    exact, uncertain = rows(entered, "rates.csv"), rows({**entered, "uncertainty": UNCERTAINTY}, "rates.csv")
+    exact, uncertain = csv_rows(entered, record), csv_rows({**entered, "uncertainty": UNCERTAINTY}, record)
     expect_only_excuses(exact, uncertain)
 
     kept = set()
@@ -78,13 +61,13 @@ def check(job):
 
 
 def check_example():
-    entered, record = simulate.example_inquiry(), simulate.EXAMPLE / "rates.csv"
+    entered, record = simulate.example_inquiry(), simulate.example_record()
     uncertain = {**entered, "uncertainty": UNCERTAINTY}
     start = time.monotonic()
     report = fit(uncertain, record)
     print(f"the example's report: {time.monotonic() - start:.2f} s")
-    assert report.split("\n\n")[0].splitlines()[1:] == [f"  {TRUE_THEORY}", "  Leak beside B1"]
-    expect_only_excuses(rows(entered, record), rows(uncertain, record))
+    assert top_of(report)[1:] == [f"  {TRUE_THEORY}", "  Leak beside B1"]
+    expect_only_excuses(csv_rows(entered, record), csv_rows(uncertain, record))
 
     for theory in entered["theories"]:
         theory["size"]["step"], theory["onset"]["step"] = 0.01, 4
@@ -94,9 +77,8 @@ def check_example():
 
 if __name__ == "__main__":
     check_example()
-    first, count = map(int, sys.argv[1:3] or (0, 20))
-    with multiprocessing.Pool() as pool:
-        jobs = [(seed, sys.argv[3:] == ["corners"]) for seed in range(first, first + count)]
-        tally = collections.Counter(label for kept in pool.map(check, jobs, chunksize=1) for label in kept)
+    jobs = [(seed, sys.argv[3:] == ["corners"]) for seed in draws.seeds(20)]
+    count = len(jobs)
+    tally = collections.Counter(label for kept in draws.on_all_cores(check, jobs) for label in kept)
     print(f"kept, of {count}: {dict(tally)}")
     assert tally["case with the uncertainty"] >= 0.99 * count > 2 * tally["theory taken as exact"]

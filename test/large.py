@@ -1,22 +1,18 @@
 #!/usr/bin/env python3
 """Runs the built program on an hour's record, with a million cases and with thousands of survivors."""
 import csv
-import json
 import os
-import pathlib
-import subprocess
 import sys
 import time
 
 sys.dont_write_bytecode = True
+import program
 import simulate
 
 
-def fit(inquiry, label, *options):
-    pathlib.Path("inquiry.json").write_text(json.dumps(inquiry))
-    command = [os.environ["PROGRAM"], "fit", "inquiry.json", "rates.csv", *options]
+def timed_fit(inquiry, label, *options):
     start = time.monotonic()
-    output = subprocess.run(command, check=True, stdout=subprocess.PIPE, text=True).stdout
+    output = program.fit(inquiry, record, *options)
     print(f"{label}: {time.monotonic() - start:.2f} s")
     return output
 
@@ -34,24 +30,24 @@ def survivors(case_list):
 # The fault is faint, and the steps of 0.2 s put three samples in four between steps.
 inquiry = {**simulate.example_inquiry(), "sigmas": 6, "step": 0.2}
 rates = simulate.true_rates(inquiry, "B1", throttle=0.002, onset=600, duration=3600)
-pathlib.Path("rates.csv").write_text(simulate.record(inquiry, rates, 5, blackout=(500, 800)))
+record = simulate.record(inquiry, rates, 5, blackout=(500, 800))
 truth = ("Thruster B1 stuck", "0.002", "600")
 
 wide = with_ranges(inquiry, size=(0, 0.01, 0.00002), onset=(0, 1000, 2))
-assert truth in survivors(fit(wide, "a million cases", "--csv"))
-assert "Thruster B1 stuck" in fit(wide, "their report").split("\n\n")[0]
+assert truth in survivors(timed_fit(wide, "a million cases", "--csv"))
+assert "Thruster B1 stuck" in timed_fit(wide, "their report").split("\n\n")[0]
 
 narrow = with_ranges(inquiry, size=(0.001995, 0.002005, 0.0000001), onset=(599, 601, 0.02))
-found = survivors(fit(narrow, "40,000 cases that are hard to tell apart", "--csv"))
+found = survivors(timed_fit(narrow, "40,000 cases that are hard to tell apart", "--csv"))
 assert truth in found and len(found) > 5000, len(found)
 
 few = with_ranges(inquiry, size=(0.0018, 0.0022, 0.00004), onset=(550, 650, 12.5))
-assert fit(few, "400 cases", "--csv") == fit(few, "the same, plainly", "--csv", "--plain")
-assert fit(few, "their report") == fit(few, "the same, plainly", "--plain")
+assert timed_fit(few, "400 cases", "--csv") == timed_fit(few, "the same, plainly", "--csv", "--plain")
+assert timed_fit(few, "their report") == timed_fit(few, "the same, plainly", "--plain")
 
 # The cores share out bands, batches and pieces of the CSV, which mustn't show in the output.
 if hasattr(os, "sched_setaffinity"):
     many = with_ranges(inquiry, size=(0, 0.01, 0.0001), onset=(500, 700, 2))
-    outputs = fit(many, "40,000 cases"), fit(many, "their CSV", "--csv")
+    outputs = timed_fit(many, "40,000 cases"), timed_fit(many, "their CSV", "--csv")
     os.sched_setaffinity(0, {min(os.sched_getaffinity(0))})
-    assert outputs == (fit(many, "on one core"), fit(many, "their CSV", "--csv"))
+    assert outputs == (timed_fit(many, "on one core"), timed_fit(many, "their CSV", "--csv"))

@@ -2,22 +2,18 @@
 """Checks that the integrator's error never loses a true theory in silence. It draws records
 of B1 sticking that are long, or fine, or have a step that's too long, and counts what the report says.
 
-To try more, give it a kind of record, a first seed and how many to draw.
+To try more, give it a first seed, how many to draw, and any of the kinds of record: hour, two-hours,
+fine and coarse.
 """
 import collections
-import json
-import multiprocessing
-import os
-import pathlib
 import random
-import subprocess
 import sys
-import tempfile
 
 sys.dont_write_bytecode = True
+import draws
 import simulate
+from program import fit, run, top_of
 
-FOLDER = os.getcwd()
 TRUE_THEORY = "Thruster B1 stuck"
 WARNING = "The integrator's own error could be why no fit was found between the cases of {}."
 ADVICE = "A shorter step may or may not help: some motions are too sensitive to predict."
@@ -34,15 +30,8 @@ A verdict is about one size and onset. A fault between those that were tried may
 """
 
 
-def run(command, inquiry, record, *options):
-    pathlib.Path("inquiry.json").write_text(json.dumps(inquiry))
-    pathlib.Path("rates.csv").write_text(record)
-    arguments = [os.environ["PROGRAM"], command, "inquiry.json", "rates.csv", *options]
-    return subprocess.run(arguments, check=True, stdout=subprocess.PIPE, text=True).stdout
-
-
 def top_of_report(inquiry, record):
-    return run("fit", inquiry, record, "--brief").split("\n\n")[0].splitlines()
+    return top_of(fit(inquiry, record, "--brief"))
 
 
 def survives(inquiry, record, size, onset):
@@ -65,11 +54,11 @@ def check_hour():
 
     # These two reports are whole. The fit's digits show any change in the way that the search goes.
     thrusters = {**inquiry, "theories": inquiry["theories"][:2]}
-    assert run("fit", thrusters, record, "--brief") == (
+    assert fit(thrusters, record, "--brief") == (
         f"One explanation survives:\n  {TRUE_THEORY}, but only between its cases, "
         f"as with size 0.123393075 from 130.918037 s. Try finer ranges.\n{REST_OF_HOURS_REPORT}"
     )
-    assert run("fit", {**thrusters, "step": 0.3}, record, "--brief") == (
+    assert fit({**thrusters, "step": 0.3}, record, "--brief") == (
         "None of the cases that were tried is known to fit the record.\n"
         f"{WARNING.format(TRUE_THEORY)}\n{ADVICE}\n{REST_OF_HOURS_REPORT}"
     )
@@ -93,7 +82,6 @@ def draw(kind, seed):
 
 def check(job):
     """Returns whether the truth survives a replay, and what the report says of its theory and of A1's."""
-    os.chdir(tempfile.mkdtemp(dir=FOLDER))
     inquiry, record, size, onset = draw(*job)
     top = top_of_report(inquiry, record)
 
@@ -102,27 +90,24 @@ def check(job):
         assert not has_warning or (not is_named and top[-1] == ADVICE), top
         return "named" if is_named else "warned of" if has_warning else "dismissed"
 
-    # The search can miss for other reasons, and then a much shorter step misses too.
+    # The search can miss for other reasons. This puts a miss down to those if a much shorter step misses too.
     of_truth = said(TRUE_THEORY, top)
     if of_truth == "dismissed" and said(TRUE_THEORY, top_of_report({**inquiry, "step": 0.01}, record)) == "dismissed":
         of_truth = "missed at any step"
     return survives(inquiry, record, size, onset), of_truth, said("Thruster A1 stuck", top)
 
 
-def check_draws(kind, first, count):
-    with multiprocessing.Pool() as pool:
-        tally = collections.Counter(pool.map(check, [(kind, seed) for seed in range(first, first + count)], 1))
+def check_draws(kind, seeds):
+    tally = collections.Counter(draws.on_all_cores(check, [(kind, seed) for seed in seeds]))
     print(f"{kind}: {dict(tally)}")
 
     # A1 pushes about another axis, so it's plainly false.
     missed = tally.pop((True, "missed at any step", "dismissed"), 0)
     allowed = {(True, "named", "dismissed"), (False, "named", "dismissed"), (False, "warned of", "dismissed")}
-    return set(tally) <= allowed and missed <= count / 40
+    return set(tally) <= allowed and missed <= len(seeds) / 40
 
 
 if __name__ == "__main__":
-    draws = [("hour", 0, 8), ("two-hours", 0, 3), ("fine", 0, 40), ("coarse", 0, 16)]
-    if sys.argv[1:]:
-        draws = [(sys.argv[1], *map(int, sys.argv[2:]))]
-    assert all([check_draws(*each) for each in draws])
+    counts = {"hour": 8, "two-hours": 3, "fine": 40, "coarse": 16}
+    assert all([check_draws(kind, draws.seeds(counts[kind])) for kind in sys.argv[3:] or counts])
     check_hour()

@@ -2,19 +2,19 @@
 """Checks that with an uncertainty, quiet hours before the first onset cost `fit` about what they cost
 one `replay`. It compares processor time, which depends little on what else the machine is doing.
 """
-import json
-import os
-import pathlib
 import resource
-import subprocess
+import sys
+
+sys.dont_write_bytecode = True
+import program
+
+RECORD = "time,x,y,z\n100,0,0,0\n150,0.311,0,0\n200,1.130,0,0\n"
 
 
-def run(command, inquiry, *options):
+def timed_run(command, inquiry, *options):
     """Returns the output, and the processor time that it took."""
-    pathlib.Path("inquiry.json").write_text(json.dumps(inquiry))
     before = resource.getrusage(resource.RUSAGE_CHILDREN).ru_utime
-    arguments = [os.environ["PROGRAM"], command, "inquiry.json", "rates.csv", *options]
-    output = subprocess.run(arguments, check=True, stdout=subprocess.PIPE, text=True).stdout
+    output = program.run(command, inquiry, RECORD, *options)
     return output, resource.getrusage(resource.RUSAGE_CHILDREN).ru_utime - before
 
 
@@ -22,9 +22,9 @@ def check(label, inquiry, hours, *options):
     """Returns the output, which the hours mustn't change, since the spacecraft is at rest."""
     early = {**inquiry, "start": -3600 * hours}
     for _ in range(3):  # One timing can be unlucky, but flying the hours again is slow every time.
-        _, one_replay = run("replay", early, "--theory", "no fault")
-        expected, without = run("fit", inquiry, *options)
-        output, with_hours = run("fit", early, *options)
+        _, one_replay = timed_run("replay", early, "--theory", "no fault")
+        expected, without = timed_run("fit", inquiry, *options)
+        output, with_hours = timed_run("fit", early, *options)
         print(f"{label}: {without:.2f} s, or {with_hours:.2f} s with the hours, and a replay takes {one_replay:.2f} s")
         assert output == expected
 
@@ -34,7 +34,6 @@ def check(label, inquiry, hours, *options):
     raise AssertionError("the hours cost too much")
 
 
-pathlib.Path("rates.csv").write_text("time,x,y,z\n100,0,0,0\n150,0.311,0,0\n200,1.130,0,0\n")
 STUCK = {
     "inertia": [[420, 0, 0], [0, 360, 0], [0, 0, 250]], "start": 0, "initial_rate": [0, 0, 0],
     "noise": [0.01, 0.01, 0.01], "thrusters": [{"name": "A", "torque": [1, 0, 0]}],

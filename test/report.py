@@ -1,17 +1,11 @@
 #!/usr/bin/env python3
 """Checks that the example's report names each case exactly once, with the verdict that the CSV has."""
-import csv
-import os
-import pathlib
 import re
-import subprocess
+import sys
 
-EXAMPLE = pathlib.Path(__file__).resolve().parent.parent / "example"
-
-
-def fit(*options):
-    command = [os.environ["PROGRAM"], "fit", EXAMPLE / "inquiry.json", EXAMPLE / "rates.csv", *options]
-    return subprocess.run(command, check=True, stdout=subprocess.PIPE, text=True).stdout.splitlines()
+sys.dont_write_bytecode = True
+import simulate
+from program import csv_rows, fit
 
 
 def ends(cell):
@@ -30,14 +24,16 @@ def listed_rows(report):
             yield section, theory, re.split(r"  +", line.strip())
 
 
+inquiry, record = simulate.example_inquiry(), simulate.example_record()
+
 # The cases that the report hasn't named yet, by theory, onset and size.
 unnamed = {}
-for case in csv.DictReader(fit("--csv")):
+for case in csv_rows(inquiry, record):
     if case["theory"] != "no fault":
         by_onset = unnamed.setdefault(case["theory"], {})
         by_onset.setdefault(float(case["onset"]), {})[float(case["size"])] = case
 
-for section, theory, cells in listed_rows(fit()):
+for section, theory, cells in listed_rows(fit(inquiry, record).splitlines()):
     (first, last), (smallest, largest) = ends(cells[-3]), ends(cells[-2])
     cases = [
         by_size.pop(size)

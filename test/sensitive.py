@@ -5,30 +5,18 @@ To try more, give it a first seed and how many to draw.
 """
 import collections
 import copy
-import csv
-import json
 import math
-import multiprocessing
-import os
-import pathlib
 import random
-import subprocess
 import sys
-import tempfile
 from decimal import Decimal
 
 sys.dont_write_bytecode = True
+import draws
 from exact import PI, ZERO, add, dot, true_rates
+from program import csv_rows, record_of
 
-FOLDER = os.getcwd()
 TOLERANCE = 0.05
 TIMES = [10, 90, 170, 250, 330, 410]
-
-# Each has the principal axes as its rows, with the middle one second. Their numbers are exact in
-# decimal, and the tilted ones aren't in binary.
-UPRIGHT = "1 0 0, 0 1 0, 0 0 1"
-FRAMES = [UPRIGHT, UPRIGHT, "0 0 1, 1 0 0, 0 1 0", "0.6 0.8 0, -0.8 0.6 0, 0 0 1",
-          "0.36 0.48 -0.8, -0.8 0.6 0, 0.48 0.64 0.6"]
 
 
 def hundredths(rng, low, high):
@@ -37,9 +25,9 @@ def hundredths(rng, low, high):
 
 def draw(rng):
     """Returns an inquiry with one case, which spins about its middle axis, or very nearly."""
-    axes = [[Decimal(v) for v in row.split()] for row in rng.choice(FRAMES).split(",")]
+    axes = draws.any_axes(rng)
     moments = [300, rng.randint(180, 240), rng.randint(121, 150)]
-    inertia = [[dot(moments, [axis[i] * axis[j] for axis in axes]) for j in range(3)] for i in range(3)]
+    inertia = draws.inertia_of(axes, moments)
     wobble = rng.choice([0, Decimal(10) ** -rng.randint(1, 12), Decimal(10) ** -rng.randint(5, 7)])
     rate = ZERO
     for axis, share in zip(axes, [wobble * rng.randint(-9, 9), rng.randint(15, 25), wobble * rng.randint(-9, 9)]):
@@ -73,33 +61,28 @@ def draw(rng):
             "thrusters": thrusters, "wheels": wheels, "theories": [theory]}
 
 
-def row_for(time, rates, *options):
+def row_for(inquiry, time, rates, *options):
     """Returns the case's row, for a record with just this sample."""
-    pathlib.Path("rates.csv").write_text("time,x,y,z\n" + ",".join(map(str, [time, *rates])) + "\n")
-    command = [os.environ["PROGRAM"], "fit", "inquiry.json", "rates.csv", "--csv", *options]
-    output = subprocess.run(command, check=True, stdout=subprocess.PIPE, text=True).stdout
-    return list(csv.DictReader(output.splitlines()))[1]
+    return csv_rows(inquiry, record_of([[time, *rates]]), *options)[1]
 
 
 def check(seed):
     """Returns the true case's verdicts, and what was wrong."""
-    os.chdir(tempfile.mkdtemp(dir=FOLDER))
     inquiry = draw(random.Random(seed))
-    pathlib.Path("inquiry.json").write_text(json.dumps(inquiry, default=float))
     [theory] = inquiry["theories"]
     truth = true_rates(inquiry, theory["fault"], theory["size"]["from"], theory["onset"]["from"], TIMES)
     verdicts, faults = [], []
     for time, rates in zip(TIMES, truth):
-        row = row_for(time, rates)
+        row = row_for(inquiry, time, rates)
         verdicts.append(row["verdict"])
-        wrong = row_for(time, add(rates, [0, 0, 1.5 * TOLERANCE]))["verdict"]
+        wrong = row_for(inquiry, time, add(rates, [0, 0, 1.5 * TOLERANCE]))["verdict"]
         if row["verdict"] == "ruled out":
             faults.append(f"seed {seed}: the exact rates at {time} s rule it out")
         if wrong == "survives":
             faults.append(f"seed {seed}: it survives a wrong reading at {time} s")
         if time == TIMES[0] and inquiry["step"] < 1 and (row["verdict"], wrong) != ("survives", "ruled out"):
             faults.append(f"seed {seed}: it isn't decided even at {time} s")
-        if time == TIMES[seed % len(TIMES)] and row != row_for(time, rates, "--plain"):
+        if time == TIMES[seed % len(TIMES)] and row != row_for(inquiry, time, rates, "--plain"):
             faults.append(f"seed {seed}: --plain differs at {time} s")
     return verdicts, faults
 
@@ -129,18 +112,17 @@ def draw_variants(rng, inquiry):
 
 def check_allowance(seed):
     """The same, for readings that are just within the exact allowance, and just beyond it."""
-    os.chdir(tempfile.mkdtemp(dir=FOLDER))
     rng = random.Random(seed)
     inquiry = draw(rng)
     variants = draw_variants(rng, inquiry)
-    pathlib.Path("inquiry.json").write_text(json.dumps(inquiry, default=float))
     [theory] = inquiry["theories"]
     case = theory["fault"], theory["size"]["from"], theory["onset"]["from"]
     verdicts, faults = [], []
     for time, rates, *others in zip(TIMES, *(true_rates(each, *case, TIMES) for each in [inquiry, *variants])):
         allowance = max(math.dist(rates, other) for other in others)
         within, beyond = (
-            row_for(time, add(rates, [0, 0, allowance + share * TOLERANCE]))["verdict"] for share in (0.8, 1.2)
+            row_for(inquiry, time, add(rates, [0, 0, allowance + share * TOLERANCE]))["verdict"]
+            for share in (0.8, 1.2)
         )
         verdicts.append(within)
         if within == "ruled out" or beyond == "survives":
@@ -149,8 +131,7 @@ def check_allowance(seed):
 
 
 def expect_no_faults(check_one, seeds):
-    with multiprocessing.Pool() as pool:
-        results = pool.map(check_one, seeds, chunksize=1)
+    results = draws.on_all_cores(check_one, seeds)
     tally = collections.Counter(verdict for verdicts, _ in results for verdict in verdicts)
     failed = [faults[0] for _, faults in results if faults]
     print(*failed, f"{len(failed)} of {len(seeds)} motions failed: {dict(tally)}", sep="\n")
@@ -159,6 +140,6 @@ def expect_no_faults(check_one, seeds):
 
 
 if __name__ == "__main__":
-    first, count = map(int, sys.argv[1:] or (0, 40))
-    expect_no_faults(check, range(first, first + count))
-    expect_no_faults(check_allowance, range(first, first + count // 2))
+    seeds = draws.seeds(40)
+    expect_no_faults(check, seeds)
+    expect_no_faults(check_allowance, seeds[:len(seeds) // 2])

@@ -78,6 +78,10 @@ def example_inquiry():
     return json.loads((EXAMPLE / "inquiry.json").read_text())
 
 
+def example_record():
+    return (EXAMPLE / "rates.csv").read_text()
+
+
 if __name__ == "__main__":
     inquiry = example_inquiry()
     rates = true_rates(inquiry, "B1", throttle=0.12, onset=131, duration=300)

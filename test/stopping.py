@@ -4,17 +4,14 @@ exact readings before, during and after the stop. The true case has to survive t
 
 To try more, give it a first seed and how many to draw.
 """
-import csv
-import json
-import os
-import pathlib
 import random
-import subprocess
 import sys
 from decimal import Decimal
 
 sys.dont_write_bytecode = True
+import draws
 from exact import true_rates
+from program import csv_rows, record_of
 
 MICROSECOND = Decimal("0.000001")
 
@@ -37,23 +34,15 @@ def draw(rng):
     return inquiry, sorted(onset + max(wait, 0) * MICROSECOND for wait in rng.sample(waits, rng.randint(1, 8)))
 
 
-def verdict(*options):
-    command = [os.environ["PROGRAM"], "fit", "inquiry.json", "rates.csv", "--csv", *options]
-    output = subprocess.run(command, check=True, stdout=subprocess.PIPE, text=True).stdout
-    return list(csv.DictReader(output.splitlines()))[1]["verdict"]
-
-
 def check(seed):
     inquiry, times = draw(random.Random(seed))
     [theory] = inquiry["theories"]
     truth = true_rates(inquiry, theory["fault"], theory["size"]["from"], theory["onset"]["from"], times)
-    rows = [",".join(map(str, [time, *rates])) + "\n" for time, rates in zip(times, truth)]
-    pathlib.Path("inquiry.json").write_text(json.dumps(inquiry, default=float))
-    pathlib.Path("rates.csv").write_text("time,x,y,z\n" + "".join(rows))
-    return verdict(), verdict("--plain")
+    record = record_of([time, *rates] for time, rates in zip(times, truth))
+    return [csv_rows(inquiry, record, *options)[1]["verdict"] for options in ([], ["--plain"])]
 
 
-first, count = map(int, sys.argv[1:] or (0, 300))
-failed = {seed: found for seed in range(first, first + count) if (found := check(seed)) != ("survives",) * 2}
-print(f"{len(failed)} of {count} true cases didn't survive: {failed}")
+seeds = draws.seeds(300)
+failed = {seed: found for seed in seeds if (found := check(seed)) != ["survives"] * 2}
+print(f"{len(failed)} of {len(seeds)} true cases didn't survive: {failed}")
 assert not failed

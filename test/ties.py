@@ -4,18 +4,14 @@ the tolerance, in decimal. The true cases have to survive those, but not one tha
 
 To try more, give it a first seed and how many to draw.
 """
-import csv
-import json
-import os
-import pathlib
 import random
-import subprocess
 import sys
 from decimal import Decimal
 
 sys.dont_write_bytecode = True
-from exact import ZERO, add, dot
-from sensitive import FRAMES
+import draws
+from exact import ZERO, add
+from program import csv_rows, record_of
 
 
 def number(rng, low, high):
@@ -25,9 +21,9 @@ def number(rng, low, high):
 
 def draw(rng):
     """Returns an inquiry whose rates are the initial ones at these times, in each of its cases."""
-    axes = [[Decimal(v) for v in row.split()] for row in rng.choice(FRAMES).split(",")]
+    axes = draws.any_axes(rng)
     moments = rng.choice([[300, 200, 110], [110, 200, 300], [97, 97, 97], [100, 100, 150]])
-    inertia = [[dot(moments, [axis[i] * axis[j] for axis in axes]) for j in range(3)] for i in range(3)]
+    inertia = draws.inertia_of(axes, moments)
 
     # A body with equal moments is steady about any axis between theirs. The others' first is stable.
     axis = axes[0]
@@ -57,31 +53,25 @@ def draw(rng):
     return inquiry, [0, Decimal("0.35"), 41, 100, rng.choice([200, 3600])]
 
 
-def verdicts(rows, *options):
-    pathlib.Path("rates.csv").write_text("time,x,y,z\n" + "".join(",".join(map(str, row)) + "\n" for row in rows))
-    command = [os.environ["PROGRAM"], "fit", "inquiry.json", "rates.csv", "--csv", *options]
-    output = subprocess.run(command, check=True, stdout=subprocess.PIPE, text=True).stdout
-    return {row["verdict"] for row in csv.DictReader(output.splitlines())}
+def verdicts(inquiry, rows, *options):
+    return {row["verdict"] for row in csv_rows(inquiry, record_of(rows), *options)}
 
 
 def check(seed):
     """Returns what was wrong, if anything."""
     rng = random.Random(seed)
     inquiry, times = draw(rng)
-    pathlib.Path("inquiry.json").write_text(json.dumps(inquiry, default=float))
     tolerance = add(ZERO, inquiry["noise"], inquiry["sigmas"])
     ties = [[time, *add(inquiry["initial_rate"], tolerance, side)] for time in times for side in (1, -1)]
-    if (found := verdicts(ties) | verdicts(ties, "--plain")) != {"survives"}:
+    if (found := verdicts(inquiry, ties) | verdicts(inquiry, ties, "--plain")) != {"survives"}:
         return f"{found} at the tolerance"
     beyond = [100, *add(inquiry["initial_rate"], tolerance, rng.choice([1, -1]) * Decimal("1.000001"))]
-    if (found := verdicts(ties + [beyond])) != {"ruled out"}:
+    if (found := verdicts(inquiry, ties + [beyond])) != {"ruled out"}:
         return f"{found} beyond it"
 
 
-first, count = map(int, sys.argv[1:] or (0, 300))
-
 # In these two balls, rounding piles up to over a hundred times its estimate.
-seeds = {*range(first, first + count), 708, 1372}
+seeds = {*draws.seeds(300), 708, 1372}
 failed = {seed: fault for seed in seeds if (fault := check(seed))}
 print(f"{len(failed)} of {len(seeds)} spacecraft failed: {failed}")
 assert not failed
