@@ -42,8 +42,9 @@
 
 ### Output
 - A fit between cases isn't counted among the cases. It gets an extra row in the CSV.
-- The line on why no fit was found is only in the report, after the line that counts undecided cases. The two share one line of advice, which is the same for every undecided case and doesn't promise that a shorter step will help.
+- The report's line on why no fit was found comes after the line that counts undecided cases. The two share one line of advice, which is the same for every undecided case and doesn't promise that a shorter step will help.
 - A record with no readings gets no line on tolerances in the report, and so none on the allowance.
-- Glitches are named after the report's line that begins "The record has", even with `--brief`. `replay` names them all, even those after the sample that ends it. If the names can't be written to standard error, that's lost output.
+- With an uncertainty, quiet hours before a theory's first onset cost `fit` about what they cost one `replay`, however many cases it has.
+- Glitches are named after the report's line that begins "The record has", even with `--brief`, and aren't counted among its readings. One that has no neighbours is named as such. `replay` names them all, even those after the sample that ends it. If the names can't be written to standard error, that's lost output.
 - In the CSV, a theory's name that a spreadsheet could run as a formula, such as `-Y leak`, gets a `'` before it.
 - Only memory limits the number of cases in a report. If that runs out, the exit code is 102. `--csv` prints its rows as it finds them, so its memory grows with the number of sizes and of onsets, and not with that of their pairs.

@@ -1,5 +1,5 @@
 #!/usr/bin/env python3
-"""Checks that the integrator's error never loses a true theory in silence. It draws records
+"""Checks that on these draws, the integrator's error loses no true theory in silence. They're records
 of B1 sticking that are long, or fine, or have a step that's too long, and counts what the report says.
 
 To try more, give it a first seed, how many to draw, and any of the kinds of record: hour, two-hours,
