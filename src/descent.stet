@@ -4,7 +4,6 @@
 // The guesses only have to meet the *clues*, which are the samples that one has missed so far.
 // Each is where a guess had only just strayed, so the misses stay nearly linear in the size and the
 // onset, however wild the tumble becomes later. And a false theory is given up after a few clues.
-import arrays
 import parallel
 import ./baseline { Plan }
 import ./criteria { Criterion }
@@ -300,13 +299,10 @@ fn Search.misses(self, point: Point, clue: Sample, trio: [Probe]) -> List<Miss> 
   var misses = List<Miss>()
   for axis in Axis.all {
     measured = clue.reading(axis) else continue
-    (rate, tolerance) = (own.rate.along(axis), @plan.record.tolerance.along(axis))
-    share = (rate - measured) / (tolerance + own.slack)
-    [with_size, with_onset] = arrays.map([beside_in_size, beside_in_onset], beside => {
-      widening = beside.slack - own.slack
-      (beside.rate.along(axis) - rate - share * widening) / (tolerance + beside.slack)
-    })
-
+    tolerance = @plan.record.tolerance.along(axis)
+    share = (own.rate.along(axis) - measured) / (tolerance + own.slack)
+    with_size = own.change_to(beside_in_size, axis, share, tolerance)
+    with_onset = own.change_to(beside_in_onset, axis, share, tolerance)
     if not @criterion.counts(share + (with_size + with_onset)) { continue }
 
     misses.push(Miss {
@@ -317,4 +313,10 @@ fn Search.misses(self, point: Point, clue: Sample, trio: [Probe]) -> List<Miss> 
   }
 
   misses
+}
+
+// How much a miss of this share changes, from this probe to one beside it.
+fn Probe.change_to(self, beside: Probe, axis: Axis, share: F64, tolerance: F64) -> F64 {
+  widening = beside.slack - @slack
+  (beside.rate.along(axis) - @rate.along(axis) - share * widening) / (tolerance + beside.slack)
 }
